@@ -11,7 +11,7 @@ pub const pause = ","
 // These pairs mean something that neither word does alone, so each becomes a single word.
 const idioms: List<Text> = [
   "anything but", "far from", "less than", "lack of", "nothing but", "not only", "not just",
-  "no doubt", "no wonder", "even though",
+  "no doubt", "no wonder", "even though", "as promised", "as advertised", "as expected",
 ]
 
 const negative_verbs: List<Text> = [

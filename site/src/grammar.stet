@@ -1,0 +1,89 @@
+// The small words that shape a sentence. They're fixed, so no edit to the phrase list can make the
+// reader overlook a "never".
+import ./words { Word }
+
+pub type Role =
+  | plain
+  | filler  // It changes nothing, as "at all" doesn't in "not at all noisy".
+  | negator
+  | doubt       // What follows was hoped for or feared, and may not have happened.
+  | joint       // It starts a new clause of the same standing, as "and" does.
+  | contrast    // It starts a clause that outweighs the ones before, as "but" does.
+  | concession  // It starts a clause that the others outweigh, as "although" does.
+  | aside       // It would have ended the clause, but comes straight after a negator.
+
+pub table role_of(key: Str) -> Role {
+  "not" or "no" or "never" or "nor" or "neither" or "none" or "nothing" => :negator
+  "hardly" or "barely" or "scarcely" or "rarely" or "seldom" or "nowhere" => :negator
+  "without" or "zero" or "lacks" or "lacked" or "lacking" or "impossible" => :negator
+  "anything but" or "far from" or "less than" or "lack of" => :negator
+  "wish" or "wished" or "hope" or "hoped" or "hoping" or "if" or "unless" => :doubt
+  "expect" or "expected" or "expecting" or "supposed" or "supposedly" => :doubt
+  "promises" or "promised" or "advertised" or "claims" or "says" => :doubt
+  "asked" or "wanted" or "should" or "worried" or "feared" or "warned" => :doubt
+  "," or "and" or "because"                  => :joint
+  "but" or "however" or "yet" or "except" or "until" => :contrast
+  "although" or "though" or "even though" or "despite" => :concession
+  "a" or "an" or "the" or "any" or "at" or "all" or "single" or "bit" => :filler
+  "too" or "very" or "really" or "much" or "that" or "even" or "remotely" => :filler
+  "ever" or "once" or "always" or "still" or "also" => :filler
+  "it" or "they" or "is" or "are" or "was" or "were" or "been" => :filler
+  "hear" or "heard" or "notice" or "noticed" => :filler
+  else                                       => :plain
+}
+
+pub fn Role.is_break(self) -> Bool { self is :joint | :contrast | :concession }
+
+// The role of each word where it stands.
+pub fn roles(sentence: [Word]) -> List<Role> {
+  claim result.size == sentence.size
+  claim every at, word in sentence { (result[at] == :negator) == (role_of(word.key) == :negator) }
+
+  List.filled_by(sentence.size, at => role_at(sentence, at))
+}
+
+// Punctuation mustn't cut a negator off from its target, as it would in "never, ever quiet" or in
+// "not, as promised, quiet".
+fn role_at(sentence: [Word], at: Size) -> Role {
+  role = role_of(sentence[at].key)
+  if role == :negator { return role }
+  if role.is_break() and follows_negator(sentence, at) { return :aside }
+  if is_in_aside(sentence, at) { :filler } else { role }
+}
+
+// A "no" before a comma is an answer, as in "No, it was quiet".
+fn follows_negator(sentence: [Word], at: Size) -> Bool {
+  at > 0 and role_of(sentence[at - 1].key) == :negator and sentence[at - 1].key != "no"
+}
+
+const longest_aside = 5
+
+fn is_in_aside(sentence: [Word], at: Size) -> Bool {
+  opening = sentence[..at].find_last_where(word => word.key == words.pause) else return false
+  closing = sentence[at..].find_where(word => word.key == words.pause) else return false
+  follows_negator(sentence, opening) and at + closing - opening <= longest_aside + 1
+}
+
+// The words `start..end` of a sentence.
+pub data Clause { start: Size, end: Size } where start <= end
+
+// The clause that runs up to the word at `at`, and on from it.
+pub fn clause_around(sentence: [Role], at: Size) -> Clause {
+  require at <= sentence.size
+  claim result.start <= at <= result.end <= sentence.size
+  claim result.start == 0 or sentence[result.start - 1].is_break()
+  claim result.end == sentence.size or sentence[result.end].is_break()
+  claim every inside in result.start..result.end { not sentence[inside].is_break() }
+
+  var start = at, end = at
+  while start > 0 and not sentence[start - 1].is_break() { start -= 1 }
+  while end < sentence.size and not sentence[end].is_break() { end += 1 }
+  Clause { start, end }
+}
+
+// Whether the writer grants this clause only to make another point, as in "quiet by day but loud
+// at night" or "although it was quiet by day, …".
+pub fn is_conceded(sentence: [Role], clause: Clause) -> Bool {
+  (clause.start > 0 and sentence[clause.start - 1] == :concession)
+    or sentence[clause.end..].has(:contrast)
+}
