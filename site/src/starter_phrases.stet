@@ -1,0 +1,37 @@
+// The phrase list that the page starts with.
+import ./phrases { Meaning, Phrase, PhraseList, Tone }
+import ./topics { Topic }
+
+pub const list = PhraseList {
+  phrases: [
+    group(:noise, none, "soundproofing, glazing, sound insulation"),
+    group(:noise, :praise, "quiet, quieter, peaceful, silent, silence, tranquil, soundproof"),
+    group(:noise, :complaint, "noise, noisy, loud, racket, din, thin walls, paper thin, rattled"),
+    group(:noise, :complaint, "earplugs, woke us, woke me, kept us awake, kept me awake"),
+    group(:noise, :complaint, "couldn't sleep, heard every"),
+    group(:beds, none, "bed, mattress, mattresses, pillow, bunk"),
+    group(:beds, :praise, "comfy, supportive, like a cloud"),
+    group(:beds, :complaint, "lumpy, sagged, saggy, rock hard, springs, backache"),
+    group(:showers, none, "shower, water pressure, pressure"),
+    group(:showers, :praise, "hot water, rain shower"),
+    group(:showers, :complaint, "trickle, dribble, lukewarm, cold water, ran cold"),
+    group(:cleanliness, none, "housekeeping, cleanliness"),
+    group(:cleanliness, :praise, "clean, spotless, immaculate, spotlessly"),
+    group(:cleanliness, :complaint, "dirty, dust, dusty, grubby, mold, stain, stained, bed bugs"),
+    group(:wifi, none, "wi-fi, wifi, internet, connection"),
+    group(:wifi, :complaint, "kept dropping, buffering"),
+    group(:breakfast, none, "breakfast, buffet, coffee, pastries, croissant, eggs"),
+    group(:breakfast, :praise, "homemade"),
+    group(:breakfast, :complaint, "stale, rubbery"),
+    group(none, :praise, "good, great, excellent, wonderful, lovely, superb, perfect, best"),
+    group(none, :praise, "comfortable, powerful, strong, hot, fast, reliable, worked, work"),
+    group(none, :praise, "delicious, fresh, generous"),
+    group(none, :complaint, "bad, poor, terrible, awful, dreadful, worst, disappointing, useless"),
+    group(none, :complaint, "uncomfortable, hard, weak, cold, slow, patchy, broken, overpriced"),
+    group(none, none, "quiet word, out loud, went to bed, bed and breakfast"),
+  ].flatten(),
+}
+
+fn group(topic: Topic?, tone: Tone?, texts: Str) -> List<Phrase> {
+  texts.split_text(", ").map(text => Phrase { text, meaning: Meaning { topic, tone } })
+}
