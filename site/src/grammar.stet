@@ -38,6 +38,9 @@ pub fn Role.is_break(self) -> Bool { self is :joint | :contrast | :concession }
 pub fn roles(sentence: [Word]) -> List<Role> {
   claim result.size == sentence.size
   claim every at, word in sentence { (result[at] == :negator) == (role_of(word.key) == :negator) }
+  claim every at, word in sentence {
+    if result[at].is_break() { role_of(word.key).is_break() }
+  }
 
   List.filled_by(sentence.size, at => role_at(sentence, at))
 }

@@ -13,7 +13,7 @@ pub const list = PhraseList {
     group(:beds, :praise, "comfy, supportive, like a cloud"),
     group(:beds, :complaint, "lumpy, sagged, saggy, rock hard, springs, backache"),
     group(:showers, none, "shower, water pressure, pressure"),
-    group(:showers, :praise, "hot water, rain shower"),
+    group(:showers, :praise, "hot water"),
     group(:showers, :complaint, "trickle, dribble, lukewarm, cold water, ran cold"),
     group(:cleanliness, none, "housekeeping, cleanliness"),
     group(:cleanliness, :praise, "clean, spotless, immaculate, spotlessly"),
@@ -28,6 +28,7 @@ pub const list = PhraseList {
     group(none, :praise, "delicious, fresh, generous"),
     group(none, :complaint, "bad, poor, terrible, awful, dreadful, worst, disappointing, useless"),
     group(none, :complaint, "uncomfortable, hard, weak, cold, slow, patchy, broken, overpriced"),
+    group(none, :complaint, "problem, trouble"),
     group(none, none, "quiet word, out loud, went to bed, bed and breakfast"),
   ].flatten(),
 }

@@ -1,0 +1,109 @@
+// Decides what a phrase amounts to, given the negators and doubts around it.
+//
+// The two tones aren't treated alike, since false praise costs a traveler more than lost praise.
+// A negator spoils praise from anywhere earlier in its clause, but it only turns a complaint into
+// praise from right beside it.
+import ./grammar { Clause, Role }
+import ./phrases { Match, Tone }
+
+pub table Verdict  | tone: Tone? | explanation: Str {
+  praise           | :praise     | "is praise"
+  complaint        | :complaint  | "is a complaint"
+  denied_praise    | :complaint  | "denies the praise, so it's a complaint"
+  denied_complaint | :praise     | "denies the complaint, so it's praise"
+  missing          | :complaint  | "says it was missing, so it's a complaint"
+  doubted          | none        | "was only hoped, feared or asked, so it doesn't count"
+  unclear          | none        | "is near a negative that may apply to it, so it doesn't count"
+  named            | none        | "names the topic"
+}
+
+// A sentence, as far as this module needs to know it.
+pub data Context { roles: List<Role>, matches: List<Match>, is_question: Bool }
+
+pub fn judge_praise(context: Context, phrase: Match) -> Verdict {
+  require phrase.end <= context.roles.size
+
+  // It's only praise if a clause ends between it and each negator that came before.
+  claim if result.tone == :praise {
+    every at in 0..phrase.end {
+      if context.roles[at] == :negator {
+        any between in at + 1..phrase.start { context.roles[between].is_break() }
+      }
+    }
+  }
+
+  // In a statement with nothing to qualify it, praise does count.
+  claim if not context.is_question and not context.roles.any(is_qualifier) { result == :praise }
+
+  clause = grammar.clause_around(context.roles, phrase.start)
+  lead = context.roles[clause.start..phrase.end]
+  if context.is_question or lead.has(:doubt) { return :doubted }
+  if lead.has(:negator) or is_denied_afterward(context.roles, phrase, clause) {
+    return :denied_praise
+  }
+
+  if ends_qualified_list(context, phrase) or is_taken_back(context, clause) { return :unclear }
+  :praise
+}
+
+pub fn judge_complaint(context: Context, phrase: Match) -> Verdict {
+  require phrase.end <= context.roles.size
+
+  // It takes a negator before it to make a complaint into praise.
+  claim if result.tone == :praise { context.roles[..phrase.start].has(:negator) }
+  claim if not context.is_question and not context.roles.any(is_qualifier) { result == :complaint }
+
+  clause = grammar.clause_around(context.roles, phrase.start)
+  lead = context.roles[clause.start..phrase.start]
+  if context.is_question or lead.has(:doubt) { return :doubted }
+  if is_denied_afterward(context.roles, phrase, clause) { return :unclear }
+  if not lead.has(:negator) { return :complaint }
+
+  // "Didn't hear any noise" is praise, but "didn't block the noise" isn't.
+  is_adjacent = lead.last_where(role => not is_padding(role)) == :negator
+  negators = context.roles[clause.start..phrase.end].count(role => role == :negator)
+  if is_adjacent and negators == 1 { :denied_complaint } else { :unclear }
+}
+
+fn is_qualifier(role: Role) -> Bool { role is :negator | :doubt }
+
+fn is_padding(role: Role) -> Bool { role is :filler | :aside }
+
+// "Quiet it was not."
+fn is_denied_afterward(roles: [Role], phrase: Match, clause: Clause) -> Bool {
+  rest = roles[min(phrase.end, clause.end)..clause.end]
+  before_aside = rest[..rest.find(:aside) else rest.size]
+  before_aside.last_where(role => role != :filler) == :negator
+}
+
+// "Never clean and quiet" and "we hoped for a clean, calm, quiet room". A negator that was spent on
+// a complaint, as in "no noise and comfy beds", doesn't carry on.
+fn ends_qualified_list(context: Context, phrase: Match) -> Bool {
+  claim if result { context.roles.any(is_qualifier) }
+
+  var start = phrase.start
+  while start > 0 and context.roles[start - 1] == :joint {
+    item = grammar.clause_around(context.roles, start - 1)
+    if context.roles[item.start..item.end].any(is_qualifier) {
+      return not context.matches.any(it => it.end == item.end and it.meaning.tone == :complaint)
+    }
+
+    if item.end - item.start > 1 { return false }
+    start = item.start
+  }
+
+  false
+}
+
+// "Quiet, but not at night." The next clause denies something without saying what.
+fn is_taken_back(context: Context, clause: Clause) -> Bool {
+  claim if result { context.roles.any(is_qualifier) }
+
+  var turn = clause.end
+  while context.roles.get(turn) == :joint { turn += 1 }
+  if context.roles.get(turn) != :contrast { return false }
+
+  next = grammar.clause_around(context.roles, turn + 1)
+  context.roles[next.start..next.end].has(:negator)
+    and not context.matches.any(it => next.start <= it.start < next.end)
+}

@@ -1,0 +1,67 @@
+import ./phrases { Index }
+import ./starter_phrases
+import ./words
+
+// The verdict on the last phrase about noise.
+fn verdict(text: Str) -> Verdict {
+  sentence = words.split(text)
+  matches = Index(starter_phrases.list).search(sentence)
+  context = Context { roles: grammar.roles(sentence), matches, is_question: text.has('?') }
+  phrase = matches.last_where(it => it.meaning.topic == :noise) else panic("there's no phrase")
+  if phrase.meaning.tone == :praise {
+    judge_praise(context, phrase)
+  } else {
+    judge_complaint(context, phrase)
+  }
+}
+
+test "denied praise is a complaint" {
+  text = each(
+    "It was never quiet.",
+    "It wasn't exactly what I would call quiet.",
+    "Never, ever quiet.",
+    "Neither clean nor quiet.",
+    "Far from peaceful.",
+    "Anything but quiet.",
+    "A not-so-quiet street.",
+    "Quiet it was not.",
+    "Quiet it is not, sadly.",
+  )
+  expect verdict(text) == :denied_praise
+}
+
+test "a negator in another clause leaves praise alone" {
+  text = each(
+    "Not cheap, but quiet.",
+    "There's no view and the room is quiet.",
+    "No dust and quiet too.",
+    "A quiet room with no view.",
+    "Not only quiet but clean.",
+    "Nothing but silence.",
+    "Quiet but not clean.",
+  )
+  expect verdict(text) == :praise
+}
+
+test "praise that a negator may reach doesn't count" {
+  text = each(
+    "Never clean and quiet.",
+    "Not a relaxing, calm, quiet place.",
+    "We hoped for a calm and quiet room.",
+    "Quiet, but not at night.",
+    "The street was quiet but our room was not.",
+  )
+  expect verdict(text) == :unclear
+}
+
+test "a complaint is praise only when it's directly denied" {
+  expect verdict(each("No noise.", "Not at all noisy.", "We never heard any noise."))
+    == :denied_complaint
+  expect verdict(each("The windows didn't block the noise.", "Never not noisy.")) == :unclear
+  expect verdict(each("Not cheap, and noisy.", "I couldn't sleep.")) == :complaint
+}
+
+test "hopes, fears and questions don't count" {
+  text = each("It's supposed to be quiet.", "We were worried about noise.", "You call this quiet?")
+  expect verdict(text) == :doubted
+}
