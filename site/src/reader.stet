@@ -1,0 +1,140 @@
+// Reads one sentence: which topics it's about, and where it stands on each.
+import ./grammar { Clause }
+import ./negation { Context, Verdict }
+import ./phrases { Index, Match }
+import ./stances { Stance }
+import ./topics { Topic }
+import ./words { Word }
+
+// What one phrase says about one topic.
+pub data Finding { topic: Topic, phrase: Match, verdict: Verdict, is_conceded: Bool }
+
+pub type Reading {
+  pub readonly text: Text,
+  pub readonly words: List<Word>,
+  pub readonly findings: List<Finding>,
+}
+  claim every finding in @findings { is_honest(finding, @words) }
+
+// "Never quiet" can't count as praise, whatever the phrase list holds. A finding is only praise if
+// it's a complaint that a negator comes before, or else it's praise, and a comma or a word such as
+// "but" separates it from every negator before it.
+spec fn is_honest(finding: Finding, sentence: [Word]) -> Bool {
+  phrase = finding.phrase
+  phrase.end <= sentence.size
+    and if finding.verdict.tone == :praise {
+      match phrase.meaning.tone {
+        some(:praise) => every at in 0..phrase.end {
+          if grammar.role_of(sentence[at].key) == :negator {
+            any between in at + 1..phrase.start {
+              grammar.role_of(sentence[between].key).is_break()
+            }
+          }
+        }
+        some(:complaint) => any at in 0..phrase.start {
+          grammar.role_of(sentence[at].key) == :negator
+        }
+        none => false
+      }
+    }
+}
+
+pub fn read_sentence(text: Str, index: Index) -> Reading {
+  claim result.text == text
+
+  sentence = words.split(text)
+  context = Context {
+    roles: grammar.roles(sentence),
+    matches: index.search(sentence),
+    is_question: text.has('?'),
+  }
+
+  var findings = List<Finding>()
+  for phrase in context.matches {
+    clause = grammar.clause_around(context.roles, phrase.start)
+    topic = topic_of(phrase, clause, context, sentence) else continue
+    verdict = match phrase.meaning.tone {
+      some(:praise) => negation.judge_praise(context, phrase)
+      some(:complaint) => negation.judge_complaint(context, phrase)
+      none => if is_missing(phrase, clause, context, sentence) { :missing } else { :named }
+    }
+
+    is_conceded = grammar.is_conceded(context.roles, clause)
+    findings.push(Finding { topic, phrase, verdict, is_conceded })
+  }
+
+  Reading { text, words: sentence, findings }
+}
+
+pub fn read_review(text: Str, index: Index) -> List<Reading> {
+  words.sentences(text).map(sentence => read_sentence(sentence, index))
+}
+
+// An opinion such as "great" is about the nearest topic that its clause names. If there's none, it
+// may go on from an earlier clause, as in "the bed looked lovely but was hard".
+fn topic_of(phrase: Match, clause: Clause, context: Context, sentence: [Word]) -> Topic? {
+  if phrase.meaning.topic is not none or phrase.meaning.tone is none { return phrase.meaning.topic }
+
+  subjects = context.matches.filter(it => it.meaning.topic is not none and it.meaning.tone is none)
+  nearby = subjects.filter(it => clause.start <= it.start < clause.end)
+  if nearby.min_by(it => distance(phrase, it)) is some(subject) { return subject.meaning.topic }
+  if has_own_subject(phrase, clause, context, sentence) { return none }
+  (try subjects.last_where(it => it.end <= clause.start)).meaning.topic
+}
+
+// A tie goes to the subject that follows, since that's where an adjective's noun is.
+fn distance(opinion: Match, subject: Match) -> (Int, Bool) {
+  is_before = subject.start < opinion.start
+  (if is_before { opinion.start - subject.end } else { subject.start - opinion.end }, is_before)
+}
+
+const prepositions: List<Text> = ["in", "on", "by", "for", "with", "after", "every", "enough", "as"]
+
+// "The staff were great" and "great location" are about something that isn't a topic.
+fn has_own_subject(phrase: Match, clause: Clause, context: Context, sentence: [Word]) -> Bool {
+  is_followed_by_noun = phrase.end < clause.end
+    and context.roles[phrase.end] == :plain
+    and not prepositions.has(sentence[phrase.end].key)
+  is_followed_by_noun or context.roles[clause.start..phrase.start].has(:plain)
+}
+
+// "There was no Wi-Fi" is a complaint, but "no Wi-Fi problems" isn't.
+fn is_missing(subject: Match, clause: Clause, context: Context, sentence: [Word]) -> Bool {
+  subject.start > 0
+    and sentence[subject.start - 1].key == "no"
+    and not context.matches.any(
+      it => subject.end <= it.start < clause.end and it.meaning.tone is not none
+    )
+}
+
+pub fn Reading.mentions(self, topic: Topic) -> Bool { @findings.any(it => it.topic == topic) }
+
+// A conceded opinion only gives way to another on the same topic. So "a comfy bed but a weak
+// shower" still praises the bed.
+pub fn Reading.is_outweighed(self, finding: Finding) -> Bool {
+  finding.is_conceded
+    and @findings.any(
+      it => it.topic == finding.topic and it.verdict.tone is not none and not it.is_conceded
+    )
+}
+
+pub fn Reading.stance(self, topic: Topic) -> Stance {
+  claim if result.praises() {
+    @findings.any(it => it.topic == topic and it.verdict.tone == :praise)
+  }
+
+  claim if result.complains() {
+    @findings.any(it => it.topic == topic and it.verdict.tone == :complaint)
+  }
+
+  stances.combine(@findings.map(finding => @stance_of(finding, topic)))
+}
+
+fn Reading.stance_of(self, finding: Finding, topic: Topic) -> Stance {
+  if finding.topic != topic or @is_outweighed(finding) { return :neutral }
+  match finding.verdict.tone {
+    some(:praise) => :praise
+    some(:complaint) => :complaint
+    none => :neutral
+  }
+}

@@ -1,0 +1,87 @@
+import ./phrases { Meaning, Phrase }
+import ./starter_phrases
+
+// Gives the stance on each topic that has one, as in "noise praise, beds complaint".
+fn says(text: Str) -> Text {
+  reading = read_sentence(text, Index(starter_phrases.list))
+  taken = Topic.all.filter(topic => reading.stance(topic) != :neutral)
+  taken.map(topic => "{topic.name} {reading.stance(topic).name}").join(", ")
+}
+
+test "each clause goes to its own topic" {
+  expect says("Great bed, terrible shower.") == "beds praise, showers complaint"
+  expect says("The Wi-Fi was slow and breakfast was good.") == "wifi complaint, breakfast praise"
+  expect says("A hard mattress with great coffee.") == "beds complaint, breakfast praise"
+  expect says("No hot water and no noise.") == "noise praise, showers complaint"
+}
+
+test "an opinion of something else isn't pinned on a topic" {
+  expect says("The staff were wonderful.") == ""
+  expect says("We had breakfast and the staff were awful.") == ""
+  expect says("Twin beds, great location.") == ""
+  expect says("I had a quiet word with the manager.") == ""
+}
+
+test "an opinion with no subject goes on from the clause before" {
+  expect says("The bed was big and comfortable.") == "beds praise"
+  expect says("The Wi-Fi is free but slow in the evenings.") == "wifi complaint"
+}
+
+test "the main clause outweighs a conceded one on the same topic" {
+  expect says("Quiet by day but loud at night.") == "noise complaint"
+  expect says("The street is loud, but our room was quiet.") == "noise praise"
+  expect says("It was loud at night, although quiet by day.") == "noise complaint"
+  expect says("The bed looked lovely but was hard.") == "beds complaint"
+}
+
+test "a contrast between two topics keeps both" {
+  expect says("A comfy bed but a weak shower.") == "beds praise, showers complaint"
+  expect says("Although it was noisy, it was clean.") == "noise complaint, cleanliness praise"
+}
+
+test "praise and a complaint of the same standing are mixed" {
+  expect says("One room was quiet and the other was noisy.") == "noise mixed"
+}
+
+test "a topic that's only named has no stance, unless it was missing" {
+  expect says("We didn't try the breakfast.") == ""
+  expect says("There was no Wi-Fi.") == "wifi complaint"
+  expect says("No Wi-Fi problems.") == ""
+  expect says("No problems with the Wi-Fi.") == "wifi praise"
+}
+
+type Padding = really | ever | comma | exactly | at_all | what_you_would_call
+
+test "no padding lets a negated quiet through" (padding: List<Padding>) {
+  negator = each("never", "not", "wasn’t", "hardly", "far from", "anything but")
+  var text = "It {negator}"
+  for at, piece in padding {
+    // A comma further on may fairly start a new clause.
+    if piece == :comma and at > 0 { continue }
+    text.add(if piece == :comma { "," } else { " {piece.name.replace("_", " ")}" })
+  }
+
+  expect says("{text} quiet.") == "noise complaint"
+}
+
+test "never quiet isn't praise even if the list says that it is" {
+  var list = starter_phrases.list
+  list.add(Phrase {
+    text: each("never quiet", "was never"),
+    meaning: Meaning { topic: :noise, tone: :praise },
+  })
+
+  expect read_sentence("It was never quiet.", Index(list)).stance(:noise) == :complaint
+}
+
+test "any text can be read" (pieces: List<u8>, noise: Text) {
+  vocabulary = [
+    "not", "no", "but", "and", ",", "quiet", "noisy", "bed", "great", "though", "?", "if",
+  ]
+  text = pieces.map(piece => Text(vocabulary[piece % vocabulary.size])).join(" ")
+  for reading in read_review("{text} {noise}", Index(starter_phrases.list)) {
+    for topic in Topic.all {
+      expect reading.stance(topic) == :neutral or reading.mentions(topic)
+    }
+  }
+}
