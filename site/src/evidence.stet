@@ -1,0 +1,55 @@
+// All that a hotel's guests have said, topic by topic.
+import ./ballots { Ballot, ReadHotel }
+import ./corrections { Corrections }
+import ./hotels { Hotel }
+import ./standards { Standard }
+import ./tallies { Standing, Tally }
+import ./topics { Topic }
+
+pub data Evidence { key topic: Topic, ballots: List<Ballot>, tally: Tally, standing: Standing }
+
+pub fn gather(
+  source: ReadHotel,
+  topic: Topic,
+  corrections: Corrections,
+  standard: Standard,
+) -> Evidence {
+  claim result.topic == topic and result.ballots.size == source.hotel.reviews.size
+  claim result.tally == tallies.count(result.ballots, standard.discount)
+  claim result.standing == result.tally.standing(standard)
+
+  // However much a few guests write, they can't make or break a hotel.
+  claim if result.ballots.count(it => it.vote != :neutral) < standard.least_mentions {
+    result.standing == :unknown
+  }
+
+  // No hotel is blamed without a complaint to quote, or recommended without praise.
+  claim if result.standing.has_complaints() {
+    result.ballots.any(it => it.quotes.any(quote => quote.stance.complains()))
+  }
+
+  claim if result.standing == :praised {
+    result.ballots.any(it => it.quotes.any(quote => quote.stance.praises()))
+  }
+
+  cast = ballots.cast(source, topic, corrections)
+  tally = tallies.count(cast, standard.discount)
+  Evidence { topic, ballots: cast, tally, standing: tally.standing(standard) }
+}
+
+pub type Assessment { pub readonly hotel: Hotel, evidence: List<Evidence> }
+  claim @evidence.size == Topic.all.size
+  claim every topic: Topic { @evidence[Int(topic)].topic == topic }
+
+pub fn assess(source: ReadHotel, corrections: Corrections, standard: Standard) -> Assessment {
+  Assessment {
+    hotel: source.hotel,
+    evidence: Topic.all.map(topic => gather(source, topic, corrections, standard)),
+  }
+}
+
+pub fn Assessment.on(self, topic: Topic) -> read Evidence {
+  claim result.topic == topic
+
+  @evidence[Int(topic)]
+}

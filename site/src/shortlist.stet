@@ -1,0 +1,63 @@
+// Sorts the hotels into those that are kept, those that are unknown, and those with complaints.
+import json { Json }
+import ./evidence { Assessment }
+import ./topics { Topic }
+
+pub type Group = kept | unknown | rejected
+
+pub fn group_of(hotel: Assessment, ticked: [Topic]) -> Group {
+  claim (result == :kept) == every topic in ticked { hotel.on(topic).standing == :praised }
+
+  // A complaint is never hidden behind an unknown, and an unknown is never passed off as one.
+  claim (result == :rejected) == any topic in ticked { hotel.on(topic).standing.has_complaints() }
+
+  if ticked.any(topic => hotel.on(topic).standing.has_complaints()) { return :rejected }
+  if ticked.any(topic => hotel.on(topic).standing == :unknown) { :unknown } else { :kept }
+}
+
+pub proof fn ticking_never_adds_a_hotel(hotel: Assessment, ticked: [Topic], more: [Topic]) {
+  require every topic in ticked { more.has(topic) }
+  claim if group_of(hotel, more) == :kept { group_of(hotel, ticked) == :kept }
+}
+
+pub table Order | label: Str {
+  evidence      | "Strongest evidence"
+  price         | "Lowest price"
+}
+
+pub Order is Json
+
+pub fn members(
+  hotels: [Assessment],
+  ticked: [Topic],
+  group: Group,
+  order: Order,
+) -> List<Assessment> {
+  claim is_permutation(result, hotels.filter(hotel => group_of(hotel, ticked) == group))
+
+  var found = hotels.filter(hotel => group_of(hotel, ticked) == group)
+  found.sort_by(
+    hotel => (if order == :evidence { -weakest(hotel, ticked) } else { 0 }, hotel.hotel.price)
+  )
+  found
+}
+
+// A hotel is only as good as its worst topic. With none ticked, they all tie.
+fn weakest(hotel: Assessment, ticked: [Topic]) -> Int {
+  ticked.map(topic => hotel.on(topic).tally.strength()).min() else 0
+}
+
+pub data Move { name: Text, from: Group, to: Group }
+
+// `before` and `after` have the same hotels, in the same order.
+pub fn moves(before: [Assessment], after: [Assessment], ticked: [Topic]) -> List<Move> {
+  require before.size == after.size
+
+  var found = List<Move>()
+  for at, hotel in before {
+    (from, to) = (group_of(hotel, ticked), group_of(after[at], ticked))
+    if from != to { found.push(Move { name: hotel.hotel.name, from, to }) }
+  }
+
+  found
+}
