@@ -1,0 +1,32 @@
+import ./ballots { ReadHotel }
+import ./corrections { Corrections }
+import ./evidence
+import ./phrases { Index }
+import ./standards { Standard }
+import ./starter_phrases
+
+test "no two hotels or reviews share an id, since links and corrections go by them" {
+  expect Set.of(all.map(hotel => hotel.id)).size == 12
+  expect Set.of(all.flat_map(hotel => hotel.reviews.map(review => review.id))).size == review_count
+}
+
+test "each hotel's reviews are listed from the newest" {
+  for hotel in all {
+    expect hotel.reviews.reversed().is_sorted_by(review => review.date)
+  }
+}
+
+// These were counted by hand from town.json, in quarters of a vote: praise, mixed and complaint.
+test "the town's evidence on noise" {
+  tallies = all.map(hotel => {
+    source = ReadHotel(hotel, Index(starter_phrases.list))
+    tally = evidence.gather(source, :noise, Corrections {}, Standard {}).tally
+    "{hotel.id} {tally.praise} {tally.mixed} {tally.complaint}"
+  })
+
+  expect tallies == [
+    "cloister 28 0 4", "signal 20 0 5", "tranquil 4 0 28", "lantern 16 0 4", "figtree 8 0 0",
+    "meridian 16 4 12", "saltloft 4 0 0", "customs 4 0 5", "marguerite 20 0 4", "bunkhouse 4 0 20",
+    "belvedere 6 0 16", "weavers 20 0 4",
+  ]
+}
