@@ -1,0 +1,31 @@
+// Turns tallies into the words that the page shows.
+import ../rules/standards { Standard, full_vote }
+import ../rules/tallies { Tally }
+
+// Gives "2¼" for 9 quarters.
+pub fn votes(quarters: Int) -> Text {
+  fraction = ["", "¼", "½", "¾"][quarters % full_vote]
+  if quarters < full_vote and not fraction.is_empty() {
+    fraction
+  } else {
+    "{quarters / full_vote}{fraction}"
+  }
+}
+
+// A share isn't given for an unknown topic, where "100%" would say more than two guests can.
+pub fn summary(tally: Tally, standard: Standard) -> Text {
+  if tally.standing(standard) != :unknown and tally.percent() is some(percent) {
+    "{percent}% in favor: {breakdown(tally)}"
+  } else if tally.mentions() == 0 {
+    "No votes, and it takes {standard.least_mentions}"
+  } else {
+    "Only {votes(tally.mentions())} of the {standard.least_mentions.with_noun("vote", "votes")} needed: {breakdown(tally)}"
+  }
+}
+
+fn breakdown(tally: Tally) -> Text {
+  mixed = if tally.mixed > 0 { ", {votes(tally.mixed)} both ways" } else { "" }
+  "{votes(tally.praise)} for, {votes(tally.complaint)} against{mixed}"
+}
+
+expect [0, 1, 4, 9, 14].map(votes) == ["0", "¼", "1", "2¼", "3½"]
