@@ -20,6 +20,9 @@
 
 body { background: var(--paper) }
 
+h1, h2, h3 { font-family: var(--font-heading); letter-spacing: -0.01em }
+h1, h2, h3, h4, p { margin: 0 }
+
 /* A column of the page's width, inside a band that may be wider. */
 .page-width {
   width: min(100% - 2rem, 72rem);

@@ -1,7 +1,8 @@
 // All that a hotel's guests have said, topic by topic.
-import ./ballots { Ballot, ReadHotel }
+import ./ballots { Ballot, Quote, ReadHotel }
 import ./corrections { Corrections }
 import ./hotels { Hotel }
+import ./stances { Stance }
 import ./standards { Standard }
 import ./tallies { Standing, Tally }
 import ./topics { Topic }
@@ -52,4 +53,26 @@ pub fn Assessment.on(self, topic: Topic) -> read Evidence {
   claim result.topic == topic
 
   @evidence[Int(topic)]
+}
+
+// The sentences of one review that are on one side.
+pub data Excerpt { ballot: Ballot, quotes: List<Quote> }
+
+// A review that goes both ways is quoted on both sides.
+pub fn Evidence.excerpts(self, side: Side) -> List<Excerpt> {
+  @ballots
+    .map(ballot => Excerpt {
+      ballot,
+      quotes: ballot.quotes.filter(quote => side.takes(quote.stance)),
+    })
+    .filter(excerpt => not excerpt.quotes.is_empty())
+}
+
+pub type Side = praise | complaint | neither
+
+table Side.takes(self, stance: Stance) -> Bool {
+  :praise    | :praise or :mixed    => true
+  :complaint | :complaint or :mixed => true
+  :neither   | :neutral             => true
+  _          | _                    => false
 }

@@ -5,6 +5,9 @@ import ./hotels { Hotel, Renovation, Review }
 import ./phrases { Index }
 import ./starter_phrases
 
+// As a constant, this is built once, and not for each generated input.
+pub const starter_index = Index(starter_phrases.list)
+
 pub fn june(day: Int) -> Date { Date.of(2026, 6, day) else panic("June has no such day") }
 
 // The reviews have the ids 1, 2 and so on, and were written on those days of June.
@@ -23,7 +26,7 @@ pub fn hotel(
 
   ReadHotel(
     Hotel { id: name, name, area: "", price, brochure: "", renovation, reviews },
-    Index(starter_phrases.list),
+    starter_index,
   )
 }
 

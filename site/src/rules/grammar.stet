@@ -62,10 +62,13 @@ fn follows_negator(sentence: [Word], at: Size) -> Bool {
 const longest_aside = 5
 
 fn is_in_aside(sentence: [Word], at: Size) -> Bool {
-  opening = sentence[..at].find_last_where(word => word.key == words.pause) else return false
-  closing = sentence[at..].find_where(word => word.key == words.pause) else return false
-  follows_negator(sentence, opening) and at + closing - opening <= longest_aside + 1
+  earliest = max(0, at - longest_aside - 1)
+  opening = earliest + (sentence[earliest..at].find_last_where(is_pause) else return false)
+  follows_negator(sentence, opening)
+    and sentence[at..].first_items(opening + longest_aside + 2 - at).any(is_pause)
 }
+
+fn is_pause(word: Word) -> Bool { word.key == words.pause }
 
 // The words `start..end` of a sentence.
 pub data Clause { start: Size, end: Size } where start <= end

@@ -1,11 +1,10 @@
-import ./phrases { Index }
-import ./starter_phrases
+import ./fixtures { starter_index }
 import ./words
 
 // The verdict on the last phrase about noise.
 fn verdict(text: Str) -> Verdict {
   sentence = words.split(text)
-  matches = Index(starter_phrases.list).search(sentence)
+  matches = starter_index.search(sentence)
   context = Context { roles: grammar.roles(sentence), matches, is_question: text.has('?') }
   phrase = matches.last_where(it => it.meaning.topic == :noise) else panic("there's no phrase")
   if phrase.meaning.tone == :praise {

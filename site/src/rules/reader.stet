@@ -1,5 +1,5 @@
 // Reads one sentence: which topics it's about, and where it stands on each.
-import ./grammar { Clause }
+import ./grammar { Clause, Role }
 import ./negation { Context, Verdict }
 import ./phrases { Index, Match }
 import ./stances { Stance }
@@ -12,6 +12,7 @@ pub data Finding { topic: Topic, phrase: Match, verdict: Verdict, is_conceded: B
 pub type Reading {
   pub readonly text: Text,
   pub readonly words: List<Word>,
+  pub readonly roles: List<Role>,
   pub readonly findings: List<Finding>,
 }
   claim every finding in @findings { is_honest(finding, @words) }
@@ -63,7 +64,7 @@ pub fn read_sentence(text: Str, index: Index) -> Reading {
     findings.push(Finding { topic, phrase, verdict, is_conceded })
   }
 
-  Reading { text, words: sentence, findings }
+  Reading { text, words: sentence, roles: context.roles, findings }
 }
 
 pub fn read_review(text: Str, index: Index) -> List<Reading> {

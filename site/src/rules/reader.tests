@@ -1,9 +1,10 @@
+import ./fixtures { starter_index }
 import ./phrases { Meaning, Phrase }
 import ./starter_phrases
 
 // Gives the stance on each topic that has one, as in "noise praise, beds complaint".
 fn says(text: Str) -> Text {
-  reading = read_sentence(text, Index(starter_phrases.list))
+  reading = read_sentence(text, starter_index)
   taken = Topic.all.filter(topic => reading.stance(topic) != :neutral)
   taken.map(topic => "{topic.name} {reading.stance(topic).name}").join(", ")
 }
@@ -79,7 +80,7 @@ test "any text can be read" (pieces: List<u8>, noise: Text) {
     "not", "no", "but", "and", ",", "quiet", "noisy", "bed", "great", "though", "?", "if",
   ]
   text = pieces.map(piece => Text(vocabulary[piece % vocabulary.size])).join(" ")
-  for reading in read_review("{text} {noise}", Index(starter_phrases.list)) {
+  for reading in read_review("{text} {noise}", starter_index) {
     for topic in Topic.all {
       expect reading.stance(topic) == :neutral or reading.mentions(topic)
     }

@@ -1,9 +1,8 @@
 import ./ballots { ReadHotel }
 import ./corrections { Corrections }
 import ./evidence
-import ./phrases { Index }
+import ./fixtures { starter_index }
 import ./standards { Standard }
-import ./starter_phrases
 
 test "no two hotels or reviews share an id, since links and corrections go by them" {
   expect Set.of(all.map(hotel => hotel.id)).size == 12
@@ -19,7 +18,7 @@ test "each hotel's reviews are listed from the newest" {
 // These were counted by hand from town.json, in quarters of a vote: praise, mixed and complaint.
 test "the town's evidence on noise" {
   tallies = all.map(hotel => {
-    source = ReadHotel(hotel, Index(starter_phrases.list))
+    source = ReadHotel(hotel, starter_index)
     tally = evidence.gather(source, :noise, Corrections {}, Standard {}).tally
     "{hotel.id} {tally.praise} {tally.mixed} {tally.complaint}"
   })

@@ -3,8 +3,10 @@ import ../rules/shortlist { Group, Order }
 import ../trip
 import ./filters { Filters }
 import ./hotel_card { HotelCard }
+import ./street { Street }
 
 pub view Finder() {
+  <Street/>
   <Filters/>
   <div class="page-width groups">
     for group in Group.all if group == :kept or not trip.ticked.is_empty() {

@@ -11,13 +11,30 @@
 
 .about, .topics { display: grid; align-content: start; padding: 1.25rem }
 .about { gap: 0.75rem; border-inline-end: 1px solid var(--border) }
-.topics { gap: 1.25rem }
+.topics { gap: 1rem }
+.topic { display: grid; gap: 0.9rem }
+.topic + .topic { padding-top: 1rem; border-top: 1px solid var(--border) }
+
+.nameplate { display: flex; align-items: center; gap: 0.9rem }
+
+.portrait {
+  flex: none;
+  width: 4.6rem;
+  height: 5.4rem;
+  padding-top: 0.3rem;
+  overflow: hidden;
+  border-radius: 2.3rem 2.3rem 6px 6px;
+  background: linear-gradient(var(--night), #2f4370);
+}
+
+.portrait :global(svg) { height: 100% }
 
 h3 { font-size: 1.35rem; line-height: 1.15 }
 b { color: var(--foreground) }
 
 .brochure, .renovation { color: var(--muted-foreground); font-size: 0.9rem }
 .brochure i { font-family: var(--font-heading); font-size: 1rem }
+time { white-space: nowrap }
 .renovation { display: flex; gap: 0.4rem }
 .renovation :global(svg) { flex: none; margin-top: 0.15rem }
 

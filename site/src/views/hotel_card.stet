@@ -2,8 +2,11 @@ import icons { Icon }
 import locale
 import ../rules/evidence { Assessment }
 import ../rules/hotels { Hotel }
+import ../rules/shortlist
 import ../rules/topics { Topic }
 import ../trip
+import ./facade { Facade }
+import ./quotes { BothSides }
 import ./score { Score }
 
 pub view HotelCard(assessment: Assessment) {
@@ -11,18 +14,40 @@ pub view HotelCard(assessment: Assessment) {
 
   <li class="hotel" id="hotel-{hotel.id}">
     <div class="about">
-      <div>
-        <h3>{hotel.name}</h3>
-        <p class="muted">"{hotel.area} · " <b>"${hotel.price}"</b> " a night"</p>
-      </div>
+      <Nameplate assessment={assessment}><h3>{hotel.name}</h3></Nameplate>
       <Particulars hotel={hotel}/>
     </div>
     <div class="topics">
-      for topic in (if trip.ticked.is_empty() { Topic.all.list() } else { trip.ticked }) {
-        <Score evidence={assessment.on(topic)}/>
+      if trip.ticked.is_empty() {
+        for topic in Topic.all { <Score evidence={assessment.on(topic)}/> }
+      }
+      for topic in trip.ticked {
+        <div class="topic">
+          <Score evidence={assessment.on(topic)}/>
+          <BothSides
+            evidence={assessment.on(topic)}
+            limit={if trip.ticked.size == 1 { 2 } else { 1 }}
+          />
+        </div>
       }
     </div>
   </li>
+}
+
+// The children are the heading.
+pub view Nameplate(assessment: Assessment, children: view()) {
+  hotel = assessment.hotel
+
+  <div class="nameplate">
+    <div class="portrait">
+      <Facade hotel_id={hotel.id} group={shortlist.group_of(assessment, trip.ticked)}/>
+    </div>
+    <div>
+      children()
+      <p class="muted">{hotel.area}</p>
+      <p class="muted"><b>"${hotel.price}"</b> " a night"</p>
+    </div>
+  </div>
 }
 
 pub view Particulars(hotel: Hotel) {
@@ -30,7 +55,7 @@ pub view Particulars(hotel: Hotel) {
   if hotel.renovation is some(renovation) {
     <p class="renovation">
       <Icon name={icons.hammer}/>
-      <span>"{renovation.work}, {locale.date(renovation.finished)}"</span>
+      <span>"{renovation.work}, " <time>{locale.date(renovation.finished)}</time></span>
     </p>
   }
 }

@@ -1,0 +1,16 @@
+.masthead { background: var(--night); color: #eef1f8 }
+
+.masthead .page-width {
+  display: flex;
+  flex-wrap: wrap;
+  align-items: center;
+  justify-content: space-between;
+  gap: 0.25rem 1rem;
+  padding-block: 0.7rem;
+}
+
+.masthead a { color: inherit; text-decoration: none }
+.masthead a:focus-visible { outline-color: var(--lamp) }
+
+.name { display: flex; align-items: center; gap: 0.4rem; font: 600 1.3rem var(--font-heading) }
+.name :global(svg) { color: var(--lamp) }

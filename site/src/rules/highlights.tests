@@ -1,0 +1,43 @@
+import ./fixtures { starter_index }
+
+fn reading_of(text: Str) -> Reading { reader.read_sentence(text, starter_index) }
+
+fn marked(text: Str, about: [Topic]) -> Text {
+  pieces(reading_of(text), about)
+    .map(it => if it.mark == :plain { it.text } else { "[{it.mark.name}: {it.text}]" })
+    .join("")
+}
+
+test "a negator is marked with its phrase" {
+  expect marked("It was never really quiet.", [:noise]) == "It was [complaint: never really quiet]."
+  expect marked("Quiet it was not.", [:noise]) == "[complaint: Quiet it was not]."
+  expect marked("No noise at all.", [:noise]) == "[praise: No noise] at all."
+}
+
+test "only the topics asked for are marked" {
+  expect marked("Quiet, with a hard bed.", [:beds])
+    == "Quiet, with a [complaint: hard] [subject: bed]."
+}
+
+test "what didn't count is set aside, and explained" {
+  text = "Quiet by day but loud at night."
+  expect marked(text, [:noise]) == "[set_aside: Quiet] by day but [complaint: loud] at night."
+  reading = reading_of(text)
+  expect reading.findings.map(it => explain(reading, it))
+    == ["“Quiet” gives way to the sentence's main point.", "“loud” is a complaint."]
+}
+
+test "the pieces always spell the sentence" (picks: List<u8>, tail: Text) {
+  vocabulary = [
+    "not", "no", "but", "and", ",", "quiet", "noisy", "bed", "great", "if", "é", "sleep",
+  ]
+  text = picks.map(pick => Text(vocabulary[pick % vocabulary.size])).join(" ") + tail
+  reading = reading_of(text)
+  expect pieces(reading, Topic.all).map(piece => piece.text).join("") == text
+  for finding in reading.findings { expect explain(reading, finding).starts_with("“") }
+}
+
+test "a sentence of a thousand words is explained in good time" {
+  reading = reading_of("great bed ".repeat(500))
+  expect reading.findings.count(it => explain(reading, it) == "“great” is praise.") == 500
+}

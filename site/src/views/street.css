@@ -1,0 +1,38 @@
+.night {
+  --quay: 2.7rem;
+  overflow: hidden;
+  color: #eef1f8;
+  background:
+    linear-gradient(#0b1326, #0b1326) bottom / 100% var(--quay) no-repeat,
+    radial-gradient(circle at 88% 3.8rem, #fdf3d4 1.1rem, #fdf3d422 1.17rem, transparent 3.8rem),
+    radial-gradient(1px 1px at 23px 31px, #fff7 99%, transparent) 0 0 / 197px 113px,
+    radial-gradient(1px 1px at 91px 67px, #fff3 99%, transparent) 0 0 / 131px 89px,
+    linear-gradient(var(--night), #2f4370);
+}
+
+hgroup { padding-top: 1rem }
+h1 { color: inherit; font-size: clamp(1.7rem, 4vw, 2.7rem); font-weight: 500; line-height: 1.1 }
+h1 em { color: var(--lamp); white-space: nowrap }
+hgroup p { margin-top: 0.4rem; color: #c3cce2; font-size: 1.05rem }
+
+ul { display: flex; align-items: end; gap: 0.7%; margin: 0.75rem 0 0; padding: 0; list-style: none }
+li { flex-basis: 0; min-width: 0 }
+
+a { display: block; color: #98a5c4; text-decoration: none }
+a:hover, [data-group="kept"] a { color: var(--lamp) }
+a:focus-visible { outline-color: var(--lamp); outline-offset: -2px }
+
+.name {
+  display: block;
+  height: var(--quay);
+  padding-top: 0.35rem;
+  font-size: 0.78rem;
+  line-height: 1.15;
+  text-align: center;
+  transition: color 0.5s;
+}
+
+@media (width < 56rem) {
+  .night { --quay: 0.6rem; background-size: 100% var(--quay), 0 0, 197px 113px, 131px 89px, auto }
+  .name { overflow: hidden; visibility: hidden }
+}

@@ -1,0 +1,15 @@
+import test_tabs { css, open_tab }
+
+with test_tabs
+
+test "the lights are on in just the hotels on the shortlist" {
+  tab = open_tab("/")
+  lit = css(".night li:has(.facade-kept) .name")
+  expect tab.texts(lit) == [
+    "Cloister House", "The Signal Box", "The Lantern Inn", "Pension Marguerite", "Weavers' Yard",
+  ]
+  expect tab.texts(css(".night li:has(.facade-unknown) .name"))
+    == ["Fig Tree Court", "The Salt Loft", "The Customs House"]
+  tab.click("A good bed")
+  expect tab.texts(lit) == ["The Signal Box", "The Lantern Inn", "Weavers' Yard"]
+}
