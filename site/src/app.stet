@@ -1,13 +1,19 @@
 import icons { Icon }
 import widgets/tooltips
+import ./address
+import ./trip
 import ./views/finder { Finder }
+import ./views/hotel_sheet { HotelSheet }
 
-view Page() {
+view Page() at "/" {
   <header class="masthead">
     <div class="page-width">
       <a class="name" href="/"><Icon name={icons.ear}/>"Overheard"</a>
     </div>
   </header>
   <main><Finder/></main>
+  if trip.hotels.first_where(it => address.hotel_id == it.hotel.id) is some(opened) {
+    <HotelSheet assessment={opened} key={opened.hotel.id}/>
+  }
   <tooltips.Tooltips/>
 }

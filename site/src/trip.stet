@@ -26,7 +26,7 @@ pub live standard = @wishes.value.standard
 pub live order = @wishes.value.order
 
 live index = Index(starter_phrases.list)
-live read_hotels = town.all.map(hotel => ReadHotel(hotel, @index))
+pub live read_hotels = town.all.map(hotel => ReadHotel(hotel, @index))
 pub live hotels = @read_hotels.map(hotel => evidence.assess(hotel, Corrections {}, @standard))
 
 pub fn members(group: Group) -> List<Assessment> {

@@ -11,6 +11,7 @@
 
 .about, .topics { display: grid; align-content: start; padding: 1.25rem }
 .about { gap: 0.75rem; border-inline-end: 1px solid var(--border) }
+.about > button { justify-self: start }
 .topics { gap: 1rem }
 .topic { display: grid; gap: 0.9rem }
 .topic + .topic { padding-top: 1rem; border-top: 1px solid var(--border) }

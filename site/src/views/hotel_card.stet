@@ -1,5 +1,6 @@
 import icons { Icon }
 import locale
+import ../address
 import ../rules/evidence { Assessment }
 import ../rules/hotels { Hotel }
 import ../rules/shortlist
@@ -16,6 +17,14 @@ pub view HotelCard(assessment: Assessment) {
     <div class="about">
       <Nameplate assessment={assessment}><h3>{hotel.name}</h3></Nameplate>
       <Particulars hotel={hotel}/>
+      <button
+        class="small"
+        aria-label="All the evidence for {hotel.name}"
+        on.click={address.open_hotel(hotel.id, trip.ticked.first())}
+      >
+        "All the evidence"
+        <Icon name={icons.arrow_right}/>
+      </button>
     </div>
     <div class="topics">
       if trip.ticked.is_empty() {

@@ -75,7 +75,7 @@ fn notes(excerpt: Excerpt) -> List<Text> {
   }
 
   if excerpt.ballot.is_outdated {
-    found.push("before the renovation, so it counts as {trip.standard.discount.label}")
+    found.push("pre-renovation, worth {trip.standard.discount.label}")
   }
 
   found

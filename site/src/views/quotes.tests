@@ -17,7 +17,7 @@ test "a quote says when it was discounted, and only on a topic that was renovate
   tab = open_tab("/")
   tab.click("A good breakfast")
   expect tab.texts(css("#hotel-customs .side-complaint figcaption"))
-    == ["Niall, May 2026 · before the renovation, so it counts as ¼ of a vote", "Emil, Nov 2026"]
+    == ["Niall, May 2026 · pre-renovation, worth ¼ of a vote", "Emil, Nov 2026"]
 }
 
 test "a review that goes both ways is quoted on both sides" {

@@ -18,9 +18,9 @@ hgroup p { margin-top: 0.4rem; color: #c3cce2; font-size: 1.05rem }
 ul { display: flex; align-items: end; gap: 0.7%; margin: 0.75rem 0 0; padding: 0; list-style: none }
 li { flex-basis: 0; min-width: 0 }
 
-a { display: block; color: #98a5c4; text-decoration: none }
-a:hover, [data-group="kept"] a { color: var(--lamp) }
-a:focus-visible { outline-color: var(--lamp); outline-offset: -2px }
+button { display: block; width: 100%; min-width: 0; padding: 0; background: none; color: #98a5c4; white-space: normal }
+button:hover, [data-group="kept"] button { color: var(--lamp) }
+button:focus-visible { outline-color: var(--lamp); outline-offset: -2px }
 
 .name {
   display: block;

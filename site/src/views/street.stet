@@ -1,4 +1,5 @@
 // The town at night, which is also a picture of the shortlist.
+import ../address
 import ../rules/shortlist { Group }
 import ../rules/town
 import ../trip
@@ -19,14 +20,15 @@ pub view Street() {
           group = shortlist.group_of(assessment, trip.ticked)
 
           <li style.flex-grow={facade.width_of(hotel.id)} data-group={group.name}>
-            <a
-              href="#hotel-{hotel.id}"
+            <button
+              class="plain"
+              on.click={address.open_hotel(hotel.id, trip.ticked.first())}
               aria-label="{hotel.name}: {status(group)}"
               data-tip="{hotel.name}: {status(group)}"
             >
               <Facade hotel_id={hotel.id} group={group}/>
               <span class="name">{hotel.name}</span>
-            </a>
+            </button>
           </li>
         }
       </ul>

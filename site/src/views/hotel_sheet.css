@@ -1,0 +1,14 @@
+.hotel-sheet { width: min(50rem, 100vw); max-width: 100vw }
+
+.contents, .evidence { display: grid; grid-template-columns: minmax(0, 1fr); gap: 1rem }
+.top { display: flex; align-items: start; justify-content: space-between }
+
+h2 { font-size: 1.7rem }
+
+.dot { display: inline-block; width: 0.5rem; height: 0.5rem; border-radius: 50%; background: var(--tone) }
+.dot[data-tone="unknown"] { border: 1px solid var(--tone); background: none }
+
+.reviews { margin: 0; padding: 0; list-style: none }
+.reviews li { padding-block: 0.75rem; border-bottom: 1px solid var(--border) }
+.reviews h4 { color: var(--muted-foreground); font-size: 0.82rem; font-weight: 400 }
+.sentence { font: 1.1rem/1.5 var(--font-heading) }
