@@ -1,7 +1,9 @@
 import icons { Icon }
+import widgets/toasts
 import widgets/tooltips
 import ./address
 import ./trip
+import ./views/correction_dialog { CorrectionDialog }
 import ./views/finder { Finder }
 import ./views/hotel_sheet { HotelSheet }
 
@@ -15,5 +17,7 @@ view Page() at "/" {
   if trip.hotels.first_where(it => address.hotel_id == it.hotel.id) is some(opened) {
     <HotelSheet assessment={opened} key={opened.hotel.id}/>
   }
+  <CorrectionDialog/>
+  <toasts.ToastList/>
   <tooltips.Tooltips/>
 }

@@ -7,3 +7,12 @@ pub fn listed(tab: BrowserTab, group: Str) -> List<Text> { tab.texts(css("#group
 pub fn summaries(tab: BrowserTab, hotel: Str) -> List<Text> {
   tab.texts(css("#hotel-{hotel} .summary"))
 }
+
+pub const sarcasm = "Wonderfully quiet, for anyone who sleeps through a brass band."
+
+// `choice` is a radio button's label, such as "Noise: Complaint".
+pub fn correct(tab: BrowserTab, sentence: Str, choice: Str) {
+  tab.click("Misread? {sentence}")
+  tab.click(choice)
+  tab.click("Save")
+}

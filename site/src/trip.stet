@@ -1,8 +1,8 @@
 // What the traveler is looking for, and how each hotel measures up to it.
 import json { Json }
 import storage
+import ./notebook
 import ./rules/ballots { ReadHotel }
-import ./rules/corrections { Corrections }
 import ./rules/evidence { Assessment }
 import ./rules/phrases { Index }
 import ./rules/shortlist { Group, Order }
@@ -27,7 +27,7 @@ pub live order = @wishes.value.order
 
 live index = Index(starter_phrases.list)
 pub live read_hotels = town.all.map(hotel => ReadHotel(hotel, @index))
-pub live hotels = @read_hotels.map(hotel => evidence.assess(hotel, Corrections {}, @standard))
+pub live hotels = @read_hotels.map(hotel => evidence.assess(hotel, notebook.corrected, @standard))
 
 pub fn members(group: Group) -> List<Assessment> {
   shortlist.members(@hotels, @ticked, group, @order)

@@ -24,3 +24,9 @@ pub fn Corrections.set(edit self, spot: Spot, stance: Stance?) {
     @stances.retain((other, _) => other != spot)
   }
 }
+
+pub data Correction { spot: Spot, stance: Stance? }
+
+pub fn Corrections.apply(edit self, changes: [Correction]) {
+  for change in changes { @set(change.spot, change.stance) }
+}

@@ -11,4 +11,3 @@ h2 { font-size: 1.7rem }
 .reviews { margin: 0; padding: 0; list-style: none }
 .reviews li { padding-block: 0.75rem; border-bottom: 1px solid var(--border) }
 .reviews h4 { color: var(--muted-foreground); font-size: 0.82rem; font-weight: 400 }
-.sentence { font: 1.1rem/1.5 var(--font-heading) }

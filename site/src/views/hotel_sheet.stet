@@ -7,7 +7,7 @@ import ../rules/evidence { Assessment }
 import ../rules/topics { Topic }
 import ../trip
 import ./hotel_card { Nameplate, Particulars }
-import ./quotes { BothSides, Marked, Quotes }
+import ./quotes { BothSides, Quotes, Sentence }
 import ./score { Score }
 import ./timeline { Timeline }
 
@@ -79,7 +79,7 @@ view Reviews(hotel_id: Str) {
       <li>
         <h4>{quotes.byline(it.review)}</h4>
         for at, reading in it.sentences key at {
-          <p class="sentence"><Marked reading={reading} about={Topic.all.list()}/></p>
+          <Sentence review={it.review} reading={reading} about={Topic.all.list()}/>
         }
       </li>
     }

@@ -9,7 +9,7 @@ test "a hotel's drawer has every quote, and Back closes it" {
     "never quiet", "racket", "Anything but peaceful", "Quiet", "loud", "thin walls",
     "Not what I would call tranquil", "Quiet it was not",
   ]
-  expect tab.texts(css("dialog .side-neither blockquote")) == ["It's supposed to be quiet."]
+  expect tab.texts(css("dialog .side-neither .words")) == ["It's supposed to be quiet."]
   tab.back()
   expect tab.count(css("dialog")) == 0
 }

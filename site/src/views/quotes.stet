@@ -1,11 +1,15 @@
 // Guests' own words, with the phrases that were read marked in them.
+import icons { Icon }
 import locale
+import ../notebook
+import ../rules/ballots { Quote }
 import ../rules/evidence { Evidence, Excerpt, Side }
 import ../rules/highlights
 import ../rules/hotels { Review }
 import ../rules/reader { Reading }
 import ../rules/topics { Topic }
 import ../trip
+import ./correction_dialog
 
 pub view Marked(reading: Reading, about: List<Topic>) {
   for at, piece in highlights.pieces(reading, about) key at {
@@ -15,6 +19,31 @@ pub view Marked(reading: Reading, about: List<Topic>) {
       <mark data-tone={piece.mark.name}>{piece.text}</mark>
     }
   }
+}
+
+// A sentence with its button. A correction shows in place of the marks that it overrules.
+pub view Sentence(review: Review, reading: Reading, about: List<Topic>) {
+  live corrected = about.filter(topic => quote_on(topic).is_corrected)
+
+  fn quote_on(topic: Topic) -> Quote { ballots.quote(review, reading, topic, notebook.corrected) }
+
+  <p class="sentence">
+    <span class="words">
+      <Marked reading={reading} about={about.filter(topic => not @corrected.has(topic))}/>
+    </span>
+    for topic in @corrected {
+      stance = quote_on(topic).stance
+      <span class="badge" data-tone={stance.name}>"You said {topic.label}: {stance.label}"</span>
+    }
+    <button
+      class="plain"
+      aria-label="Misread? {reading.text}"
+      on.click={correction_dialog.open(review, reading)}
+    >
+      <Icon name={icons.pencil}/>
+      "Misread?"
+    </button>
+  </p>
 }
 
 // The newest reviews on each side, up to `limit` of them.
@@ -53,7 +82,7 @@ view Quotation(excerpt: Excerpt, topic: Topic) {
   <figure class.outdated={ballot.is_outdated}>
     <blockquote>
       for at, quote in excerpt.quotes key at {
-        <p><Marked reading={quote.reading} about={[topic]}/></p>
+        <Sentence review={ballot.review} reading={quote.reading} about={[topic]}/>
       }
     </blockquote>
     <figcaption>{([byline(ballot.review)] + notes(excerpt)).join(" · ")}</figcaption>

@@ -4,7 +4,7 @@ with test_tabs
 
 test "a ticked topic shows the latest quotes on both sides" {
   tab = open_tab("/")
-  expect tab.texts(css("#hotel-tranquil .side-praise blockquote"))
+  expect tab.texts(css("#hotel-tranquil .side-praise .words"))
     == ["We had a room at the back and it was quiet."]
   expect tab.texts(css("#hotel-tranquil .side-complaint h4")) == ["Complaints latest 2 of 7"]
   expect tab.texts(css("#hotel-tranquil .side-complaint mark")) == ["never quiet", "racket"]

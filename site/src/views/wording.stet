@@ -1,4 +1,6 @@
-// Turns tallies into the words that the page shows.
+// Turns tallies and changes to the shortlist into the words that the page shows.
+import locale
+import ../rules/shortlist { Group, Move }
 import ../rules/standards { Standard, full_vote }
 import ../rules/tallies { Tally }
 
@@ -29,3 +31,32 @@ fn breakdown(tally: Tally) -> Text {
 }
 
 expect [0, 1, 4, 9, 14].map(votes) == ["0", "¼", "1", "2¼", "3½"]
+
+pub fn moves(all: [Move]) -> Text {
+  if all.is_empty() { return "No hotel changed its group." }
+
+  var sentences = List<Text>()
+  for phrase, moved in all.group_by(move => Text(movement(move.from, move.to))) {
+    sentences.push("{locale.list(moved.map(move => move.name))} {phrase}.")
+  }
+
+  sentences.join(" ")
+}
+
+table movement(from: Group, to: Group) -> Str {
+  _     | :kept     => "joined your shortlist"
+  :kept | _         => "left your shortlist"
+  _     | :unknown  => "moved to Unknown"
+  _     | :rejected => "moved to Guests complained"
+}
+
+// This finishes "The hotel would…".
+pub table outlook(from: Group, to: Group) -> Str {
+  :kept     | :kept     => "stay on your shortlist"
+  _         | :kept     => "join your shortlist"
+  :kept     | _         => "leave your shortlist"
+  :unknown  | :unknown  => "stay under Unknown"
+  _         | :unknown  => "move to Unknown"
+  :rejected | :rejected => "stay under Guests complained"
+  _         | :rejected => "move to Guests complained"
+}

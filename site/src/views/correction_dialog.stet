@@ -1,0 +1,126 @@
+// Where the traveler says what a sentence really means.
+import widgets/dialog
+import ../notebook
+import ../rules/ballots
+import ../rules/corrections { Correction, Spot }
+import ../rules/evidence
+import ../rules/highlights
+import ../rules/hotels { Review }
+import ../rules/reader { Reading }
+import ../rules/shortlist
+import ../rules/stances { Stance }
+import ../rules/topics { Topic }
+import ../trip
+import ./quotes { Marked }
+import ./score { TopicIcon }
+import ./wording
+
+data Sentence { review: Review, reading: Reading }
+
+var opened: Sentence? = none
+
+pub fn open(review: Review, reading: Reading) { @opened = Sentence { review, reading } }
+
+pub view CorrectionDialog() {
+  if @opened is some(sentence) {
+    <dialog.Dialog class="correction" aria-label="Correct a sentence" on.close={@opened = none}>
+      <Form review={sentence.review} reading={sentence.reading}/>
+    </dialog.Dialog>
+  }
+}
+
+view Form(review: Review, reading: Reading) {
+  var choices = Map<Topic, Stance>()
+
+  live changes = Topic.all.filter_map(topic => change_to(topic))
+
+  fn current(topic: Topic) -> Stance {
+    ballots.quote(review, reading, topic, notebook.corrected).stance
+  }
+
+  // Choosing what the reader found takes the correction away.
+  fn change_to(topic: Topic) -> Correction? {
+    chosen = try @choices.get(topic)
+    if chosen == current(topic) { return none }
+    spot = Spot { review_id: review.id, sentence: reading.text, topic }
+    Correction { spot, stance: if chosen == reading.stance(topic) { none } else { chosen } }
+  }
+
+  fn save() {
+    notebook.correct(@changes)
+    @opened = none
+  }
+
+  <form on.submit={save()}>
+    <h2>"What did {review.guest} mean?"</h2>
+    <Explanation reading={reading}/>
+    <div class="choices">
+      for topic in Topic.all {
+        <Choice
+          topic={topic}
+          chosen={@choices.get(topic) else current(topic)}
+          on.choose={@choices[topic] = value}
+        />
+      }
+    </div>
+    <div class="preview" role="status">
+      for line in preview(review, @changes) { <p>{line}</p> }
+    </div>
+    <footer>
+      <button type="button" on.click={@opened = none}>"Cancel"</button>
+      <button class="primary" disabled={@changes.is_empty()}>"Save"</button>
+    </footer>
+  </form>
+}
+
+pub view Explanation(reading: Reading) {
+  live opinions = reading.findings.filter(finding => finding.verdict != :named)
+
+  <div class="explanation">
+    <blockquote><Marked reading={reading} about={Topic.all.list()}/></blockquote>
+    <ul>
+      for at, finding in @opinions key at {
+        <li><b>"{finding.topic.label}: "</b>{highlights.explain(reading, finding)}</li>
+      }
+      if @opinions.is_empty() { <li>"The phrase list finds no opinion of a topic here."</li> }
+    </ul>
+  </div>
+}
+
+view Choice(topic: Topic, chosen: Stance, on.choose: Stance) {
+  <div class="choice" role="radiogroup" aria-label={topic.label}>
+    <span class="topic"><TopicIcon topic={topic}/>{topic.label}</span>
+    for stance in Stance.all {
+      <label data-tone={stance.name}>
+        <input
+          type="radio"
+          name="stance-{topic.name}"
+          aria-label="{topic.label}: {stance.label}"
+          checked={stance == chosen}
+          on.change={on.choose(stance)}
+        />
+        {stance.label}
+      </label>
+    }
+  </div>
+}
+
+// Says what saving would do to the hotel.
+fn preview(review: Review, changes: [Correction]) -> List<Text> {
+  if changes.is_empty() {
+    return ["Pick a different meaning to see what it would change."]
+  }
+
+  source = trip.read_hotels.first_where(it => it.hotel.reviews.has(review))
+    else panic("every review has a hotel")
+  var proposed = copy notebook.corrected
+  proposed.apply(changes)
+  before = evidence.assess(source, notebook.corrected, trip.standard)
+  after = evidence.assess(source, proposed, trip.standard)
+  scores = changes.map(
+    it => "{it.spot.topic.label} · {wording.summary(after.on(it.spot.topic).tally, trip.standard)}"
+  )
+  outcome =
+    wording.outlook(shortlist.group_of(before, trip.ticked), shortlist.group_of(after, trip.ticked))
+  ["{source.hotel.name} would {outcome}."] + scores
+}
