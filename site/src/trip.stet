@@ -41,3 +41,5 @@ pub fn tick(topic: Topic, is_ticked: Bool) {
 }
 
 pub fn set_order(chosen: Order) { @wishes.change(it => it.order = chosen) }
+
+pub fn set_standard(chosen: Standard) { @wishes.change(it => it.standard = chosen) }

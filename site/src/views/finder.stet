@@ -3,6 +3,7 @@ import ../rules/shortlist { Group, Order }
 import ../trip
 import ./filters { Filters }
 import ./hotel_card { HotelCard }
+import ./standard_settings { StandardSettings }
 import ./street { Street }
 
 pub view Finder() {
@@ -24,10 +25,15 @@ view Hotels(group: Group) {
         <h2>"{title(group)} " <span class="count">"{@members.size}"</span></h2>
         <p class="muted">{description(group)}</p>
       </div>
-      if group == :kept and not trip.ticked.is_empty() {
-        <select aria-label="Sort by" value={trip.order} on.change={trip.set_order(value)}>
-          for order in Order.all { <option value={order.name}>{order.label}</option> }
-        </select>
+      if group == :kept {
+        <div class="row">
+          <StandardSettings/>
+          if not trip.ticked.is_empty() {
+            <select aria-label="Sort by" value={trip.order} on.change={trip.set_order(value)}>
+              for order in Order.all { <option value={order.name}>{order.label}</option> }
+            </select>
+          }
+        </div>
       }
     </header>
     if @members.is_empty() {

@@ -1,0 +1,2 @@
+.settings { display: grid; gap: 1rem }
+.settings > button { justify-self: start }
