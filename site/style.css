@@ -18,7 +18,7 @@
   --mixed-soft: light-dark(#fbeecd, #443512);
 }
 
-body { background: var(--paper) }
+html, body { background: var(--paper) }
 
 h1, h2, h3 { font-family: var(--font-heading); letter-spacing: -0.01em }
 h1, h2, h3, h4, p { margin: 0 }
@@ -40,3 +40,8 @@ h1, h2, h3, h4, p { margin: 0 }
 @media (prefers-reduced-motion: reduce) {
   *, ::before, ::after { animation: none !important; transition: none !important }
 }
+
+/* The screens other than the finder. */
+.screen { display: grid; grid-template-columns: minmax(0, 1fr); gap: 1.25rem; padding-block: 2rem 4rem }
+.screen > header { display: flex; flex-wrap: wrap; align-items: end; justify-content: space-between; gap: 0.75rem }
+.screen h1 { font-size: 2rem }

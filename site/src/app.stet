@@ -1,19 +1,32 @@
 import icons { Icon }
 import widgets/toasts
 import widgets/tooltips
-import ./address
+import ./address { Screen }
 import ./trip
 import ./views/correction_dialog { CorrectionDialog }
 import ./views/finder { Finder }
 import ./views/hotel_sheet { HotelSheet }
+import ./views/phrase_editor { PhraseEditor }
 
 view Page() at "/" {
   <header class="masthead">
     <div class="page-width">
       <a class="name" href="/"><Icon name={icons.ear}/>"Overheard"</a>
+      <nav>
+        for screen in Screen.all {
+          <a href={address.link_to(screen)} aria-current={if screen == address.screen { "page" }}>
+            {screen.label}
+          </a>
+        }
+      </nav>
     </div>
   </header>
-  <main><Finder/></main>
+  <main>
+    match address.screen {
+      :hotels => <Finder/>
+      :phrases => <PhraseEditor/>
+    }
+  </main>
   if trip.hotels.first_where(it => address.hotel_id == it.hotel.id) is some(opened) {
     <HotelSheet assessment={opened} key={opened.hotel.id}/>
   }

@@ -5,17 +5,22 @@ import storage
 import widgets/toasts
 import ./rules/corrections { Correction, Corrections }
 import ./rules/evidence { Assessment }
+import ./rules/phrases { Phrase, PhraseList }
 import ./rules/shortlist
+import ./rules/starter_phrases
 import ./trip
 import ./views/wording
 
-data Notebook { corrections: Corrections = Corrections {} }
+// `own_phrases` is none until the list has been edited.
+data Notebook { corrections: Corrections = Corrections {}, own_phrases: PhraseList? = none }
 Notebook is Json
 
 // Undo would erase what another tab has just saved, so that withdraws the offer.
 live saved = storage.slot("notebook", Notebook {}, on.outside_change: report.stop())
 
 pub live corrected = @saved.value.corrections
+pub live phrase_list = @saved.value.own_phrases else starter_phrases.list
+pub live has_own_phrases = @saved.value.own_phrases is not none
 
 pub fn correct(changes: List<Correction>) {
   before = snapshot()
@@ -24,6 +29,27 @@ pub fn correct(changes: List<Correction>) {
     if changes.all(it => it.stance is none) { "Correction removed." } else { "Corrected." },
     before,
   )
+}
+
+pub fn revise_phrases(removed: List<Text>, added: List<Phrase>) {
+  if removed.is_empty() and added.is_empty() { return }
+
+  before = snapshot()
+  what = wording.revision(@phrase_list, removed, added)
+  @saved.change(it => {
+    var list = it.own_phrases else starter_phrases.list
+    for text in removed { list.remove(text) }
+    for phrase in added { list.add(phrase) }
+    it.own_phrases = list
+  })
+
+  report(what, before)
+}
+
+pub fn restore_phrases() {
+  before = snapshot()
+  @saved.change(it => it.own_phrases = none)
+  report("The original list is back.", before)
 }
 
 data Snapshot { notebook: Notebook, hotels: List<Assessment> }

@@ -7,7 +7,6 @@ import ./rules/evidence { Assessment }
 import ./rules/phrases { Index }
 import ./rules/shortlist { Group, Order }
 import ./rules/standards { Standard }
-import ./rules/starter_phrases
 import ./rules/topics { Topic }
 import ./rules/town
 
@@ -25,7 +24,7 @@ pub live ticked = Topic.all.filter(topic => @wishes.value.ticked.has(topic))
 pub live standard = @wishes.value.standard
 pub live order = @wishes.value.order
 
-live index = Index(starter_phrases.list)
+pub live index = Index(notebook.phrase_list)
 pub live read_hotels = town.all.map(hotel => ReadHotel(hotel, @index))
 pub live hotels = @read_hotels.map(hotel => evidence.assess(hotel, notebook.corrected, @standard))
 

@@ -1,5 +1,6 @@
-// Turns tallies and changes to the shortlist into the words that the page shows.
+// Turns tallies, and changes and their effects, into the words that the page shows.
 import locale
+import ../rules/phrases { Phrase, PhraseList }
 import ../rules/shortlist { Group, Move }
 import ../rules/standards { Standard, full_vote }
 import ../rules/tallies { Tally }
@@ -59,4 +60,15 @@ pub table outlook(from: Group, to: Group) -> Str {
   _         | :unknown  => "move to Unknown"
   :rejected | :rejected => "stay under Guests complained"
   _         | :rejected => "move to Guests complained"
+}
+
+// Describes an edit that's about to be made to this list.
+pub fn revision(list: PhraseList, removed: [Text], added: [Phrase]) -> Text {
+  var sentences = removed.map(text => "Removed “{text}”.")
+  for phrase in added {
+    is_moved = list.find(phrase.text) is some(listed) and listed.meaning != phrase.meaning
+    sentences.push(if is_moved { "Moved “{phrase.text}” here." } else { "Added “{phrase.text}”." })
+  }
+
+  if sentences.size > 3 { "Changed {sentences.size} phrases." } else { sentences.join(" ") }
 }

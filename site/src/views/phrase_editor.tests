@@ -1,0 +1,75 @@
+import test_tabs { BrowserTab, css, open_tab, role }
+import ../reading_back { correct, listed, sarcasm, summaries }
+
+with test_tabs
+
+fn add(tab: BrowserTab, field: Str, text: Str) {
+  tab.type(field, text)
+  tab.press_in(field, "enter")
+}
+
+test "a new phrase is read in every review, and is kept" {
+  tab = open_tab("/")
+  tab.click("Phrase list")
+  add(tab, "Noise: Praise", "pin drop")
+  expect tab.is_visible("Added “pin drop”. Fig Tree Court joined your shortlist.")
+  tab.reload()
+  tab.click("Hotels")
+  expect summaries(tab, "figtree") == ["100% in favor: 3 for, 0 against"]
+}
+
+test "a new complaint is praise where it's denied" {
+  tab = open_tab("/?screen=phrases")
+  add(tab, "Noise: Complaints", "peep")
+  expect tab.is_visible("Added “peep”. Fig Tree Court joined your shortlist.")
+}
+
+test "removing a phrase loses its votes, and Undo brings them back" {
+  tab = open_tab("/?screen=phrases")
+  tab.click("Remove: peaceful")
+  tab.click("Hotels")
+  expect summaries(tab, "lantern") == ["75% in favor: 3 for, 1 against"]
+  tab.click("Undo")
+  expect summaries(tab, "lantern") == ["80% in favor: 4 for, 1 against"]
+}
+
+test "never quiet can't be listed as praise" {
+  tab = open_tab("/?screen=phrases")
+  add(tab, "Noise: Praise", "never quiet")
+  expect tab.has_text(role(:alert), "“never quiet” has a negative in it")
+  expect tab.count(css(".chip", showing: "never quiet")) == 0
+  expect tab.is_disabled("Restore the original list")
+  add(tab, "Noise: Praise", "hushed")
+  expect tab.count(css(".chip", showing: "hushed")) == 1 and tab.count(css(".danger")) == 0
+}
+
+test "a phrase that's listed elsewhere moves" {
+  tab = open_tab("/?screen=phrases")
+  add(tab, "Any topic: Phrases to skip", "Earplugs")
+  expect tab.is_visible("Moved “Earplugs” here. No hotel changed its group.")
+  expect tab.count(css(".chip", showing: "arplugs")) == 1
+}
+
+test "corrections outlast changes to the list, and its restoring" {
+  tab = open_tab("/")
+  correct(tab, sarcasm, "Noise: Complaint")
+  tab.click("Phrase list")
+  tab.click("Remove: quiet")
+  tab.click("Hotels")
+  expect summaries(tab, "lantern") == ["50% in favor: 2 for, 2 against"]
+  tab.click("Phrase list")
+  tab.click("Restore the original list")
+  tab.click("Hotels")
+  expect summaries(tab, "lantern") == ["60% in favor: 3 for, 2 against"]
+  expect listed(tab, "kept").size == 4
+}
+
+test "a phrase can be reworded, but isn't lost to a wording that's refused" {
+  tab = open_tab("/?screen=phrases")
+  tab.click("soundproof")
+  add(tab, "Noise: Praise", "not soundproof")
+  expect tab.has_text(role(:alert), "has a negative in it")
+  tab.click("soundproof")
+  add(tab, "Noise: Praise", "soundproofed")
+  expect tab.is_visible("Removed “soundproof”. Added “soundproofed”. No hotel changed its group.")
+}
