@@ -4,6 +4,7 @@ import ../notebook
 import ../rules/phrases { Meaning, Phrase, Refusal }
 import ../rules/topics { Topic }
 import ./score { TopicIcon }
+import ./trial { Trial }
 
 pub view PhraseEditor() {
   <div class="page-width screen">
@@ -18,6 +19,7 @@ pub view PhraseEditor() {
         "Restore the original list"
       </button>
     </header>
+    <Trial/>
     <div class="cards">
       for topic in Topic.all {
         <section>
