@@ -16,11 +16,12 @@ pub table role_of(key: Str) -> Role {
   "not" or "no" or "never" or "nor" or "neither" or "none" or "nothing" => :negator
   "hardly" or "barely" or "scarcely" or "rarely" or "seldom" or "nowhere" => :negator
   "without" or "zero" or "lacks" or "lacked" or "lacking" or "impossible" => :negator
-  "anything but" or "far from" or "less than" or "lack of" => :negator
+  "anything but" or "far from" or "less than" or "lack of" or "less" => :negator
   "wish" or "wished" or "hope" or "hoped" or "hoping" or "if" or "unless" => :doubt
   "expect" or "expected" or "expecting" or "supposed" or "supposedly" => :doubt
   "promises" or "promised" or "advertised" or "claims" or "says" => :doubt
   "asked" or "wanted" or "should" or "worried" or "feared" or "warned" => :doubt
+  "would have" or "would be" or "could have" or "could be" => :doubt
   "," or "and" or "because"                  => :joint
   "but" or "however" or "yet" or "except" or "until" => :contrast
   "although" or "though" or "even though" or "despite" => :concession

@@ -76,31 +76,35 @@ fn is_denied_afterward(roles: [Role], phrase: Match, clause: Clause) -> Bool {
   before_aside.last_where(role => role != :filler) == :negator
 }
 
-// "Never clean and quiet" and "we hoped for a clean, calm, quiet room". A negator that was spent on
+const longest_list_item = 2
+
+// "Never clean and very quiet" and "we hoped for a calm, quiet room". A negator that was spent on
 // a complaint, as in "no noise and comfy beds", doesn't carry on.
 fn ends_qualified_list(context: Context, phrase: Match) -> Bool {
   claim if result { context.roles.any(is_qualifier) }
 
   var start = phrase.start
+  if start > 0 and context.roles[start - 1] == :filler { start -= 1 }
   while start > 0 and context.roles[start - 1] == :joint {
     item = grammar.clause_around(context.roles, start - 1)
     if context.roles[item.start..item.end].any(is_qualifier) {
       return not context.matches.any(it => it.end == item.end and it.meaning.tone == :complaint)
     }
 
-    if item.end - item.start > 1 { return false }
+    if item.end - item.start > longest_list_item { return false }
     start = item.start
   }
 
   false
 }
 
-// "Quiet, but not at night." The next clause denies something without saying what.
+// "Quiet, but not at night" and "Quiet, not!" The next clause denies something without saying what.
 fn is_taken_back(context: Context, clause: Clause) -> Bool {
   claim if result { context.roles.any(is_qualifier) }
 
   var turn = clause.end
   while context.roles.get(turn) == :joint { turn += 1 }
+  if turn == context.roles.size - 1 and context.roles[turn] == :negator { return true }
   if context.roles.get(turn) != :contrast { return false }
 
   next = grammar.clause_around(context.roles, turn + 1)

@@ -21,6 +21,7 @@ test "denied praise is a complaint" {
     "Never, ever quiet.",
     "Neither clean nor quiet.",
     "Far from peaceful.",
+    "Less quiet than promised.",
     "Anything but quiet.",
     "A not-so-quiet street.",
     "Quiet it was not.",
@@ -37,6 +38,7 @@ test "a negator in another clause leaves praise alone" {
     "A quiet room with no view.",
     "Not only quiet but clean.",
     "Nothing but silence.",
+    "It was noise-free.",
     "Quiet but not clean.",
   )
   expect verdict(text) == :praise
@@ -47,6 +49,9 @@ test "praise that a negator may reach doesn't count" {
     "Never clean and quiet.",
     "Not a relaxing, calm, quiet place.",
     "We hoped for a calm and quiet room.",
+    "Not a nice and very quiet place.",
+    "We never had a night that was, you know, quiet.",
+    "The room was quiet, NOT.",
     "Quiet, but not at night.",
     "The street was quiet but our room was not.",
   )
@@ -57,10 +62,17 @@ test "a complaint is praise only when it's directly denied" {
   expect verdict(each("No noise.", "Not at all noisy.", "We never heard any noise."))
     == :denied_complaint
   expect verdict(each("The windows didn't block the noise.", "Never not noisy.")) == :unclear
-  expect verdict(each("Not cheap, and noisy.", "I couldn't sleep.")) == :complaint
+  expect verdict(each("Not cheap, and noisy.", "I couldn't sleep.", "Nothing except noise."))
+    == :complaint
 }
 
 test "hopes, fears and questions don't count" {
-  text = each("It's supposed to be quiet.", "We were worried about noise.", "You call this quiet?")
+  text = each(
+    "It's supposed to be quiet.",
+    "We were worried about noise.",
+    "You call this quiet?",
+    "It would have been quiet without the band.",
+    "It could be quieter.",
+  )
   expect verdict(text) == :doubted
 }

@@ -6,6 +6,7 @@ pub const list = PhraseList {
   phrases: [
     group(:noise, none, "soundproofing, glazing, sound insulation"),
     group(:noise, :praise, "quiet, quieter, peaceful, silent, silence, tranquil, soundproof"),
+    group(:noise, :praise, "noise-free"),
     group(:noise, :complaint, "noise, noisy, loud, racket, din, thin walls, paper thin, rattled"),
     group(:noise, :complaint, "earplugs, woke us, woke me, kept us awake, kept me awake"),
     group(:noise, :complaint, "couldn't sleep, heard every"),

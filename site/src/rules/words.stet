@@ -12,6 +12,7 @@ pub const pause = ","
 const idioms: List<Text> = [
   "anything but", "far from", "less than", "lack of", "nothing but", "not only", "not just",
   "no doubt", "no wonder", "even though", "as promised", "as advertised", "as expected",
+  "nothing except", "would have", "would be", "could have", "could be",
 ]
 
 const negative_verbs: List<Text> = [
