@@ -6,6 +6,7 @@ import ./rules/topics { Topic }
 pub table Screen | label: Str {
   hotels         | "Hotels"
   phrases        | "Phrase list"
+  corrections    | "Corrections"
 }
 
 pub live screen = Screen.from_name(router.query("screen") else "") else :hotels

@@ -2,8 +2,10 @@ import icons { Icon }
 import widgets/toasts
 import widgets/tooltips
 import ./address { Screen }
+import ./notebook
 import ./trip
 import ./views/correction_dialog { CorrectionDialog }
+import ./views/correction_list { CorrectionList }
 import ./views/finder { Finder }
 import ./views/hotel_sheet { HotelSheet }
 import ./views/phrase_editor { PhraseEditor }
@@ -16,6 +18,9 @@ view Page() at "/" {
         for screen in Screen.all {
           <a href={address.link_to(screen)} aria-current={if screen == address.screen { "page" }}>
             {screen.label}
+            if screen == :corrections and not notebook.corrected.stances.is_empty() {
+              <b>" {notebook.corrected.stances.size}"</b>
+            }
           </a>
         }
       </nav>
@@ -25,6 +30,7 @@ view Page() at "/" {
     match address.screen {
       :hotels => <Finder/>
       :phrases => <PhraseEditor/>
+      :corrections => <CorrectionList/>
     }
   </main>
   if trip.hotels.first_where(it => address.hotel_id == it.hotel.id) is some(opened) {

@@ -1,0 +1,73 @@
+// The screen that lists the traveler's corrections.
+import ../address
+import ../notebook
+import ../rules/corrections { Correction, Spot }
+import ../rules/reader
+import ../rules/stances { Stance }
+import ../rules/town
+import ../trip
+import ./quotes
+
+pub view CorrectionList() {
+  live all = notebook.corrected.stances.map((spot, stance) => (spot, stance)).reversed()
+
+  <div class="page-width screen">
+    <header>
+      <hgroup>
+        <h1>"Your corrections"</h1>
+        <p>
+          "These overrule the reader, whatever the phrase list says. They're saved in this browser."
+        </p>
+      </hgroup>
+    </header>
+    if @all.is_empty() {
+      <div class="nothing">
+        <p>
+          "You haven't corrected anything yet. Press “Misread?” beside any sentence that the reader got wrong."
+        </p>
+        <p>"It has no ear for sarcasm, for one thing."</p>
+        <button on.click={address.open_hotel("lantern", :noise)}>"Check The Lantern Inn"</button>
+      </div>
+    } else {
+      <ul tabindex="-1">
+        for entry in @all key "{entry.0.review_id} {entry.0.topic.name} {entry.0.sentence}" {
+          <Row spot={entry.0} stance={entry.1}/>
+        }
+      </ul>
+    }
+  </div>
+}
+
+view Row(spot: Spot, stance: Stance) {
+  live found = reader.read_sentence(spot.sentence, trip.index).stance(spot.topic)
+
+  <li>
+    <div>
+      <q>{spot.sentence}</q>
+      <p class="source muted">{source(spot)}</p>
+    </div>
+    <p class="verdict">
+      "{spot.topic.label}: the reader says "
+      <span class="badge" data-tone={@found.name}>{@found.label}</span>
+      " and you say "
+      <span class="badge" data-tone={stance.name}>{stance.label}</span>
+    </p>
+    <button
+      class="small"
+      aria-label="Remove the correction on {spot.topic.label}: {spot.sentence}"
+      on.click={notebook.correct([Correction { spot, stance: none }])}
+    >
+      "Remove"
+    </button>
+  </li>
+}
+
+fn source(spot: Spot) -> Text {
+  for hotel in town.all {
+    if hotel.reviews.first_where(it => it.id == spot.review_id) is some(review) {
+      return "{hotel.name} · {quotes.byline(review)}"
+    }
+  }
+
+  "This review is no longer listed."
+}
