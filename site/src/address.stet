@@ -5,6 +5,7 @@ import ./rules/topics { Topic }
 
 pub table Screen | label: Str {
   hotels         | "Hotels"
+  compare        | "Compare"
   phrases        | "Phrase list"
   corrections    | "Corrections"
 }

@@ -4,6 +4,7 @@ import widgets/tooltips
 import ./address { Screen }
 import ./notebook
 import ./trip
+import ./views/comparison { Comparison }
 import ./views/correction_dialog { CorrectionDialog }
 import ./views/correction_list { CorrectionList }
 import ./views/finder { Finder }
@@ -29,6 +30,7 @@ view Page() at "/" {
   <main>
     match address.screen {
       :hotels => <Finder/>
+      :compare => <Comparison/>
       :phrases => <PhraseEditor/>
       :corrections => <CorrectionList/>
     }

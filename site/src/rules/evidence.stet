@@ -38,6 +38,11 @@ pub fn gather(
   Evidence { topic, ballots: cast, tally, standing: tally.standing(standard) }
 }
 
+// An unknown topic has no share to compare, since "100%" would say more than two guests can.
+pub fn Evidence.known_percent(self) -> Int? {
+  if @standing == :unknown { none } else { @tally.percent() }
+}
+
 pub type Assessment { pub readonly hotel: Hotel, evidence: List<Evidence> }
   claim @evidence.size == Topic.all.size
   claim every topic: Topic { @evidence[Int(topic)].topic == topic }
