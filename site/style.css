@@ -7,7 +7,7 @@
   --font-size: 15px;
   --radius: 10px;
 
-  --paper: light-dark(#f7f3ec, #14161c);
+  --paper: light-dark(#f7f3ec, #12100e);
   --night: #131f3a;
   --lamp: #ffd27a;
   --praise: light-dark(#1b7451, #6fd3a4);

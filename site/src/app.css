@@ -19,3 +19,7 @@ nav { display: flex; gap: 0.15rem }
 nav a { padding: 0.35rem 0.7rem; border-radius: 2rem; white-space: nowrap }
 nav a:hover, nav a[aria-current] { background: #ffffff1f }
 .masthead nav a[aria-current] { color: var(--lamp) }
+
+@media (width < 28rem) {
+  nav a { padding-inline: 0.5rem; font-size: 0.9rem }
+}

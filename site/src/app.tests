@@ -1,5 +1,5 @@
 import test_tabs { css, open_tab }
-import ./reading_back { listed, summaries }
+import ./reading_back { correct, listed, sarcasm, summaries }
 
 with test_tabs
 
@@ -62,4 +62,25 @@ test "an empty shortlist says what to do" {
   for wish in ["A good bed", "Wi-Fi that works", "A good breakfast"] { tab.click(wish) }
   expect listed(tab, "kept") == []
   expect tab.has_text(css("#group-kept"), "Untick a topic")
+}
+
+test "the tip about sarcasm goes once the sentence is corrected" {
+  tab = open_tab("/")
+  expect tab.count(css(".tip")) == 1
+  correct(tab, sarcasm, "Noise: Complaint")
+  expect tab.count(css(".tip")) == 0
+}
+
+test "every screen fits a phone" {
+  set_time_limit(120s)
+  tab = open_tab("/")
+  tab.resize(360, 740)
+  correct(tab, sarcasm, "Noise: Complaint")
+  for screen in ["Compare", "Phrase list", "Corrections 1", "Hotels"] {
+    tab.click(screen)
+    expect not tab.overflows_horizontally(css("html"))
+  }
+
+  tab.click("All the evidence for The Signal Box")
+  expect not tab.overflows_horizontally(css("dialog"))
 }

@@ -18,6 +18,7 @@ Notebook is Json
 // Undo would erase what another tab has just saved, so that withdraws the offer.
 live saved = storage.slot("notebook", Notebook {}, on.outside_change: report.stop())
 
+pub live is_blank = @saved.value == Notebook {}
 pub live corrected = @saved.value.corrections
 pub live phrase_list = @saved.value.own_phrases else starter_phrases.list
 pub live has_own_phrases = @saved.value.own_phrases is not none

@@ -1,9 +1,8 @@
 .comparison {
-  --background: var(--card);
   padding: 0.75rem 1.25rem;
   border: 1px solid var(--border);
   border-radius: 14px;
-  background: var(--card);
+  background: var(--background);
 }
 
 .hotel { font: 600 1.05rem var(--font-heading) }

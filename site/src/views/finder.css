@@ -23,6 +23,13 @@ select { width: auto }
 
 ul { display: grid; grid-template-columns: minmax(0, 1fr); gap: 1rem; margin: 0; padding: 0; list-style: none }
 
+/* This keeps a link's target, or the focus, clear of the row of topics that sticks to the top. */
+section, section :global(button) { scroll-margin-top: 5rem }
+section:focus { outline: none }
+
+.tip { display: flex; gap: 0.5rem; margin-bottom: 1rem; padding: 0.6rem 0.9rem; border-radius: var(--radius); background: var(--mixed-soft) }
+.tip :global(svg) { flex: none; margin-top: 0.2rem; color: var(--mixed) }
+
 .nobody {
   padding: 1.5rem;
   border: 1px dashed var(--input);

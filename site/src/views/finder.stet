@@ -1,5 +1,9 @@
 // The main screen: the topics to tick, and the hotels in their three groups.
+import icons { Icon }
+import ../notebook
+import ../rules/evidence { Assessment }
 import ../rules/shortlist { Group, Order }
+import ../rules/standards { Standard }
 import ../trip
 import ./filters { Filters }
 import ./hotel_card { HotelCard }
@@ -19,7 +23,7 @@ pub view Finder() {
 view Hotels(group: Group) {
   live members = trip.members(group)
 
-  <section id="group-{group.name}" data-tone={group.name}>
+  <section id="group-{group.name}" tabindex="-1" data-tone={group.name}>
     <header>
       <div>
         <h2>"{title(group)} " <span class="count">"{@members.size}"</span></h2>
@@ -36,6 +40,12 @@ view Hotels(group: Group) {
         </div>
       }
     </header>
+    if group == :kept and @members.any(member => is_flattered(member)) {
+      <p class="tip">
+        <Icon name={icons.lightbulb}/>
+        "One hotel is only here because the reader has no ear for sarcasm. Can you find the sentence, and correct it?"
+      </p>
+    }
     if @members.is_empty() {
       <p class="nobody">{when_empty(group)}</p>
     } else {
@@ -44,6 +54,14 @@ view Hotels(group: Group) {
       </ul>
     }
   </section>
+}
+
+// The Lantern Inn owes its place to a sarcastic guest, as long as nothing has been changed.
+fn is_flattered(member: Assessment) -> Bool {
+  member.hotel.id == "lantern"
+    and trip.ticked == [:noise]
+    and trip.standard == Standard {}
+    and notebook.is_blank
 }
 
 fn title(group: Group) -> Str {
@@ -63,7 +81,7 @@ fn description(group: Group) -> Text {
   percent = trip.standard.least_percent
   match group {
     :kept => "At least {votes} on each topic that you ticked, with {percent}% or more in favor."
-    :unknown => "Too few guests have said either way. These may be fine."
+    :unknown => "There are too few votes to tell, either way. These may be fine."
     :rejected => "Enough guests spoke up on a topic, and less than {percent}% were in favor."
   }
 }

@@ -3,6 +3,8 @@
 .contents, .evidence { display: grid; grid-template-columns: minmax(0, 1fr); gap: 1rem }
 .top { display: flex; align-items: start; justify-content: space-between }
 
+.contents :global([role="tablist"]) { flex-wrap: wrap; row-gap: 0 }
+
 h2 { font-size: 1.7rem }
 
 .dot { display: inline-block; width: 0.5rem; height: 0.5rem; border-radius: 50%; background: var(--tone) }

@@ -44,3 +44,13 @@ test "a link to a hotel that doesn't exist shows the finder" {
   tab = open_tab("/?hotel=ritz&topic=spa")
   expect tab.count(css("dialog")) == 0 and tab.count(css("#group-kept h3")) == 5
 }
+
+test "closing the drawer comes back to the same place in the list" {
+  set_time_limit(120s)
+  tab = open_tab("/")
+  tab.click("3 unknown")
+  place = tab.bounding_box(css("#hotel-figtree"))
+  tab.click("All the evidence for Fig Tree Court")
+  tab.click("Close")
+  expect tab.bounding_box(css("#hotel-figtree")) == place
+}

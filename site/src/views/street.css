@@ -15,7 +15,15 @@ h1 { color: inherit; font-size: clamp(1.7rem, 4vw, 2.7rem); font-weight: 500; li
 h1 em { color: var(--lamp); white-space: nowrap }
 hgroup p { margin-top: 0.4rem; color: #c3cce2; font-size: 1.05rem }
 
-ul { display: flex; align-items: end; gap: 0.7%; margin: 0.75rem 0 0; padding: 0; list-style: none }
+/* It keeps its height while it's empty, so that the topics don't move under the pointer. */
+.legend { display: flex; flex-wrap: wrap; gap: 0 1rem; min-height: 1.5rem; margin-top: 0.5rem; font-size: 0.9rem }
+.legend a { display: flex; align-items: center; gap: 0.35rem; color: inherit; text-decoration-color: #fff5 }
+.legend a::before { content: ""; width: 0.65rem; height: 0.85rem; border-radius: 0.4rem 0.4rem 0 0 }
+.legend [data-group="kept"]::before { background: var(--lamp); box-shadow: 0 0 6px #ffb84d }
+.legend [data-group="unknown"]::before { background: #9aa5bd }
+.legend [data-group="rejected"]::before { background: #0b1326; box-shadow: 0 0 0 1px #7b86a3 }
+
+ul { display: flex; align-items: end; gap: 0.7%; margin: 0; padding: 0; list-style: none }
 li { flex-basis: 0; min-width: 0 }
 
 button { display: block; width: 100%; min-width: 0; padding: 0; background: none; color: #98a5c4; white-space: normal }

@@ -14,6 +14,7 @@ pub view Street() {
           "Tick what matters to you, and {town.review_count} made-up reviews decide which hotels in {town.name} keep their lights on."
         </p>
       </hgroup>
+      <Legend/>
       <ul aria-label="The hotels of {town.name}">
         for assessment in trip.hotels key assessment.hotel.id {
           hotel = assessment.hotel
@@ -36,7 +37,23 @@ pub view Street() {
   </div>
 }
 
-pub table status(group: Group) -> Str {
+view Legend() {
+  <p class="legend">
+    for group in Group.all if not trip.ticked.is_empty() {
+      <a href="#group-{group.name}" data-group={group.name}>
+        "{trip.members(group).size} {legend(group)}"
+      </a>
+    }
+  </p>
+}
+
+table legend(group: Group) -> Str {
+  :kept     => "shortlisted"
+  :unknown  => "unknown"
+  :rejected => "complained about"
+}
+
+table status(group: Group) -> Str {
   :kept     => "on your shortlist"
   :unknown  => "unknown"
   :rejected => "guests complained"

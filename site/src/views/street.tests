@@ -10,6 +10,7 @@ test "the lights are on in just the hotels on the shortlist" {
   ]
   expect tab.texts(css(".night li:has(.facade-unknown) .name"))
     == ["Fig Tree Court", "The Salt Loft", "The Customs House"]
+  expect tab.texts(css(".legend a")) == ["5 shortlisted", "3 unknown", "4 complained about"]
   tab.click("A good bed")
   expect tab.texts(lit) == ["The Signal Box", "The Lantern Inn", "Weavers' Yard"]
 }
