@@ -1,4 +1,4 @@
-import test_tabs { css, open_tab }
+import test_tabs { css, open_blank_tab, open_tab }
 import ./reading_back { correct, listed, sarcasm, summaries }
 
 with test_tabs
@@ -83,4 +83,28 @@ test "every screen fits a phone" {
 
   tab.click("All the evidence for The Signal Box")
   expect not tab.overflows_horizontally(css("dialog"))
+}
+
+test "saved data that's damaged gives way to the defaults" {
+  tab = open_blank_tab()
+  tab.store(:local, "wishes", `{"standard":{"least_mentions":0}}`)
+  tab.store(:local, "notebook", "[")
+  tab.visit("/")
+  expect listed(tab, "kept").size == 5
+}
+
+test "a correction of a review that has gone can still be removed" {
+  tab = open_blank_tab()
+  spot = `{"review_id":9,"sentence":"Gone.","topic":"noise"}`
+  tab.store(:local, "notebook", `{"corrections":{"stances":[[` + spot + `,"praise"]]}}`)
+  tab.visit("/?screen=corrections")
+  expect tab.is_visible("This review is no longer listed.")
+  tab.click("Remove the correction on Noise: Gone.")
+  expect tab.is_visible("Check The Lantern Inn")
+}
+
+test "random use breaks nothing" {
+  set_time_limit(5m)
+  tab = open_tab(each("/", "/?screen=phrases", "/?screen=compare", "/?hotel=customs"))
+  tab.run_random_steps(40)
 }

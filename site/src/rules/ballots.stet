@@ -31,6 +31,7 @@ pub fn quote(review: Review, reading: Reading, topic: Topic, corrections: Correc
   spec correction =
     corrections.stances.get(Spot { review_id: review.id, sentence: reading.text, topic })
   claim result.stance == (correction else reading.stance(topic))
+  claim result.reading == reading and result.is_corrected == (correction is not none)
 
   corrected = corrections.stances.get(Spot { review_id: review.id, sentence: reading.text, topic })
   Quote {
@@ -59,6 +60,10 @@ pub type Ballot {
 pub fn cast(source: ReadHotel, topic: Topic, corrections: Corrections) -> List<Ballot> {
   claim result.size == source.hotel.reviews.size
   claim every at, ballot in result { ballot.review == source.hotel.reviews[at] }
+  claim every at, ballot in result {
+    ballot.quotes == quotes_of(source.reviews[at], topic, corrections)
+  }
+
   claim every ballot in result {
     ballot.is_outdated
       == (source.hotel.renovation is some(renovation)
@@ -71,10 +76,24 @@ pub fn cast(source: ReadHotel, topic: Topic, corrections: Corrections) -> List<B
 
 fn ballot_of(source: ReadReview, hotel: Hotel, topic: Topic, corrections: Corrections) -> Ballot {
   review = source.review
-  quotes = source.sentences
-    .map(reading => quote(review, reading, topic, corrections))
-    .filter(it => it.is_corrected or it.reading.mentions(topic))
+  quotes = quotes_of(source, topic, corrections)
   vote = stances.combine(quotes.map(it => it.stance))
   is_outdated = hotel.renovation_of(topic) is some(renovation) and review.date < renovation.finished
   Ballot { review, quotes, vote, is_outdated }
+}
+
+// The sentences that bear on the topic. None that takes a side is left out, and none is made up.
+fn quotes_of(source: ReadReview, topic: Topic, corrections: Corrections) -> List<Quote> {
+  claim every reading in source.sentences {
+    quoted = quote(source.review, reading, topic, corrections)
+    quoted.stance == :neutral or result.has(quoted)
+  }
+
+  claim every it in result {
+    any reading in source.sentences { it == quote(source.review, reading, topic, corrections) }
+  }
+
+  source.sentences
+    .map(reading => quote(source.review, reading, topic, corrections))
+    .filter(it => it.is_corrected or it.reading.mentions(topic))
 }

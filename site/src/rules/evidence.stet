@@ -15,7 +15,7 @@ pub fn gather(
   corrections: Corrections,
   standard: Standard,
 ) -> Evidence {
-  claim result.topic == topic and result.ballots.size == source.hotel.reviews.size
+  claim result.topic == topic and result.ballots == ballots.cast(source, topic, corrections)
   claim result.tally == tallies.count(result.ballots, standard.discount)
   claim result.standing == result.tally.standing(standard)
 
@@ -48,6 +48,11 @@ pub type Assessment { pub readonly hotel: Hotel, evidence: List<Evidence> }
   claim every topic: Topic { @evidence[Int(topic)].topic == topic }
 
 pub fn assess(source: ReadHotel, corrections: Corrections, standard: Standard) -> Assessment {
+  claim result.hotel == source.hotel
+  claim every topic: Topic {
+    result.on(topic) == gather(source, topic, corrections, standard)
+  }
+
   Assessment {
     hotel: source.hotel,
     evidence: Topic.all.map(topic => gather(source, topic, corrections, standard)),

@@ -33,6 +33,8 @@ pub table role_of(key: Str) -> Role {
   else                                       => :plain
 }
 
+claim role_of("never") == :negator and role_of("not") == :negator and role_of("no") == :negator
+
 pub fn Role.is_break(self) -> Bool { self is :joint | :contrast | :concession }
 
 // The role of each word where it stands.

@@ -14,6 +14,8 @@ pub table Discount | quarters: Int | label: Str {
 
 pub Discount is Json
 
+claim every discount: Discount { discount == :full or discount.quarters < full_vote }
+
 pub type Mentions = Int where 1 <= it <= 8
 pub type Share = Int where 55 <= it <= 100
 
