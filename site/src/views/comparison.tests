@@ -34,3 +34,9 @@ test "a share opens its quotes, and closing them comes back to the table" {
   tab.click("Close")
   expect tab.address() == "/?screen=compare"
 }
+
+test "a share has the color of its standing" {
+  tab = open_tab("/?screen=compare")
+  expect tab.texts(css(".share[aria-label*=Noise][data-tone=criticized]")) == ["16%", "12%", "27%"]
+  expect tab.texts(css(".share[aria-label*=Noise][data-tone=disputed]")) == ["50%"]
+}

@@ -54,3 +54,18 @@ test "closing the drawer comes back to the same place in the list" {
   tab.click("Close")
   expect tab.bounding_box(css("#hotel-figtree")) == place
 }
+
+test "each tab's dot has the color of its own topic's standing" {
+  tab = open_tab("/?hotel=marguerite")
+  expect tab.texts(css("[role=tab]:has([data-tone=praised])"))
+    == ["Noise", "Cleanliness", "Breakfast"]
+  expect tab.texts(css("[role=tab]:has([data-tone=unknown])")) == ["Wi-Fi"]
+}
+
+test "the timeline's dots follow the discount" {
+  tab = open_tab("/")
+  tab.click("What's enough?")
+  tab.type("Before a renovation", "½ of a vote")
+  tab.visit("/?hotel=belvedere&topic=noise")
+  expect tab.count(css(".vote.weight-2")) == 6
+}

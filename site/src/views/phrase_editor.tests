@@ -73,3 +73,18 @@ test "a phrase can be reworded, but isn't lost to a wording that's refused" {
   add(tab, "Noise: Praise", "soundproofed")
   expect tab.is_visible("Removed “soundproof”. Added “soundproofed”. No hotel changed its group.")
 }
+
+test "a change that moves several hotels names them all" {
+  tab = open_tab("/")
+  tab.click("Quiet nights")
+  tab.click("A clean room")
+  tab.click("Phrase list")
+  tab.click("Remove: mold")
+  expect tab.is_visible("Removed “mold”. Hotel Tranquil moved to Unknown.")
+  add(tab, "Cleanliness: Complaints", "mold")
+  expect tab.is_visible("Added “mold”. Hotel Tranquil moved to Guests complained.")
+  add(tab, "Cleanliness: Complaints", "immaculate")
+  expect tab.is_visible(
+    "Moved “immaculate” here. Cloister House, Fig Tree Court, Grand Meridian, and Villa Belvedere left your shortlist."
+  )
+}
