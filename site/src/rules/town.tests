@@ -2,7 +2,9 @@ import ./ballots { ReadHotel }
 import ./corrections { Corrections }
 import ./evidence
 import ./fixtures { starter_index }
+import ./stances { Stance }
 import ./standards { Standard }
+import ./topics { Topic }
 
 test "no two hotels or reviews share an id, since links and corrections go by them" {
   expect Set.of(all.map(hotel => hotel.id)).size == 12
@@ -27,5 +29,40 @@ test "the town's evidence on noise" {
     "cloister 28 0 4", "signal 20 0 5", "tranquil 4 0 28", "lantern 16 0 4", "figtree 8 0 0",
     "meridian 16 4 12", "saltloft 4 0 0", "customs 4 0 5", "marguerite 20 0 4", "bunkhouse 4 0 20",
     "belvedere 6 0 16", "weavers 20 0 4",
+  ]
+}
+
+table sign(vote: Stance) -> Str {
+  :praise    => "+"
+  :complaint => "-"
+  :mixed     => "±"
+  :neutral   => "."
+}
+
+fn votes_of(hotel: Hotel) -> Text {
+  source = ReadHotel(hotel, starter_index)
+  on_topics = Topic.all.map(topic => {
+    ballots.cast(source, topic, Corrections {}).map(ballot => Text(sign(ballot.vote))).join("")
+  })
+
+  on_topics.join(" ")
+}
+
+// These were recorded from the reader, so that a change to its grammar can't move a vote unseen.
+// Each group is a topic, and each sign in it a review.
+test "every review in the town keeps its votes" {
+  expect all.map(hotel => "{hotel.id} {votes_of(hotel)}") == [
+    "cloister +++.+-+.+.+ -..-...-.+. ...+...+.+. ...+...+..+ .-....-..-. ..+..+..+.+",
+    "signal +++++----- .+.+..+... ...+...+.+ ....+..+.+ +....+...+ ..-.....-.",
+    "tranquil -----+--.. +....+...+ ..-.....-. ......-.-- ...+...+.+ .+.....+.+",
+    "lantern +++-+.... +..+.++.. ..-...-++ ...+.+.+. ....-.... ++...+.+.",
+    "figtree +.+..... .+..+.+. ..+.+.+. ..+..+.+ ...-..+. +..+...+",
+    "meridian +±.-+-+.+- +..+.+...+ ..+...++.. ..+..++... ..+....++. .+..-..++.",
+    "saltloft +... ..+. .+.. +..+ .+++ ....",
+    "customs +..-----. .+.-..-.- +++.-..-. +.+..-.-. ..-..-..- .-.-..-..",
+    "marguerite ++.-+.++. ...-.+-.+ .--..-..- .+...+.+. ....-.... +.++...+.",
+    "bunkhouse ----..-+. ..+.-...- .+..+..+. ...--..-- +..+..+.+ ......-..",
+    "belvedere ----++++++ +...+..+.. ..+...+.+. ..+...+..+ ...+...-.+ .+...+..+.",
+    "weavers ++.+-+.+.. +.+.+.+--- .+..+.+..- ...+.+..+. +..+..+... ..-..+.-+.",
   ]
 }
