@@ -1,4 +1,4 @@
-import test_tabs { css, open_tab }
+import test_tabs { BrowserTab, css, open_tab }
 
 with test_tabs
 
@@ -26,4 +26,27 @@ test "an empty review asks for some words" {
   tab = open_tab("/?screen=phrases")
   tab.type("A review to try", " ")
   expect tab.has_text(css(".readings"), "Write a sentence or two")
+}
+
+fn votes_for(tab: BrowserTab, review: Str) -> List<Text> {
+  tab.type("A review to try", review)
+  tab.texts(css(".votes .badge"))
+}
+
+test "a negative denies praise however it's put" {
+  tab = open_tab("/?screen=phrases")
+  for review in [
+    "Nobody could call it quiet.",
+    "We havent had a quiet night.",
+    "It hasnt been quiet.",
+    "It aint quiet.",
+    "We were unable to find a quiet spot.",
+    "It was everything but quiet.",
+    "The least quiet hotel in town.",
+  ] {
+    expect votes_for(tab, review) == ["Noise: Complaint"]
+  }
+
+  expect votes_for(tab, "Nobody was noisy.") == ["Noise: Praise"]
+  expect votes_for(tab, "At least it was quiet.") == ["Noise: Praise"]
 }
