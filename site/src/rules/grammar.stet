@@ -34,6 +34,8 @@ pub table role_of(key: Str) -> Role {
 }
 
 claim role_of("never") == :negator and role_of("not") == :negator and role_of("no") == :negator
+claim role_of("nobody") == :negator and role_of("unable") == :negator
+claim role_of("everything but") == :negator and role_of("the least") == :negator
 
 pub fn Role.is_break(self) -> Bool { self is :joint | :contrast | :concession }
 

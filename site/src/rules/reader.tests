@@ -65,6 +65,29 @@ test "no padding lets a negated quiet through" (padding: List<Padding>) {
   expect says("{text} quiet.") == "noise complaint"
 }
 
+// Every English word that ends in "n't".
+const contractions: List<Text> = [
+  "ain't", "amn't", "aren't", "can't", "couldn't", "daren't", "didn't", "doesn't", "don't",
+  "hadn't", "hasn't", "haven't", "isn't", "mayn't", "mightn't", "mustn't", "needn't", "oughtn't",
+  "shan't", "shouldn't", "usedn't", "wasn't", "weren't", "won't", "wouldn't",
+]
+
+const negatives: List<Text> = [
+  ["never", "not", "hardly", "far from", "nobody", "unable", "everything but", "the least"],
+  contractions,
+  contractions.map(word => word.replace("'", "")),
+].flatten()
+
+test "every negative does to every opinion what never does" {
+  opinions = starter_phrases.list.phrases.filter(it => it.meaning.tone is not none)
+  for negative in negatives {
+    for opinion in opinions {
+      expect says("The bed was {negative} {opinion.text}.")
+        == says("The bed was never {opinion.text}.")
+    }
+  }
+}
+
 test "never quiet isn't praise even if the list says that it is" {
   var list = starter_phrases.list
   list.add(Phrase {
