@@ -17,6 +17,7 @@ pub table role_of(key: Str) -> Role {
   "hardly" or "barely" or "scarcely" or "rarely" or "seldom" or "nowhere" => :negator
   "without" or "zero" or "lacks" or "lacked" or "lacking" or "impossible" => :negator
   "anything but" or "far from" or "less than" or "lack of" or "less" => :negator
+  "nobody" or "unable" or "everything but" or "the least" => :negator
   "wish" or "wished" or "hope" or "hoped" or "hoping" or "if" or "unless" => :doubt
   "expect" or "expected" or "expecting" or "supposed" or "supposedly" => :doubt
   "promises" or "promised" or "advertised" or "claims" or "says" => :doubt

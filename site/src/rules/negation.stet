@@ -5,6 +5,7 @@
 // praise from right beside it.
 import ./grammar { Clause, Role }
 import ./phrases { Match, Tone }
+import ./words { Word }
 
 pub table Verdict  | tone: Tone? | explanation: Str {
   praise           | :praise     | "is praise"
@@ -18,7 +19,8 @@ pub table Verdict  | tone: Tone? | explanation: Str {
 }
 
 // A sentence, as far as this module needs to know it.
-pub data Context { roles: List<Role>, matches: List<Match>, is_question: Bool }
+pub data Context { words: List<Word>, roles: List<Role>, matches: List<Match>, is_question: Bool }
+  where roles.size == words.size
 
 pub fn judge_praise(context: Context, phrase: Match) -> Verdict {
   require phrase.end <= context.roles.size
@@ -53,16 +55,24 @@ pub fn judge_complaint(context: Context, phrase: Match) -> Verdict {
   claim if result.tone == :praise { context.roles[..phrase.start].has(:negator) }
   claim if not context.is_question and not context.roles.any(is_qualifier) { result == :complaint }
 
-  clause = grammar.clause_around(context.roles, phrase.start)
-  lead = context.roles[clause.start..phrase.start]
+  roles = List.filled_by(context.roles.size, at => role_toward(phrase, at, context))
+  clause = grammar.clause_around(roles, phrase.start)
+  lead = roles[clause.start..phrase.start]
   if context.is_question or lead.has(:doubt) { return :doubted }
-  if is_denied_afterward(context.roles, phrase, clause) { return :unclear }
+  if is_denied_afterward(roles, phrase, clause) { return :unclear }
   if not lead.has(:negator) { return :complaint }
 
   // "Didn't hear any noise" is praise, but "didn't block the noise" isn't.
   is_adjacent = lead.last_where(role => not is_padding(role)) == :negator
-  negators = context.roles[clause.start..phrase.end].count(role => role == :negator)
+  negators = roles[clause.start..phrase.end].count(role => role == :negator)
   if is_adjacent and negators == 1 { :denied_complaint } else { :unclear }
+}
+
+// Two negators only bear on a complaint that comes straight after them. "We loved everything but
+// the noise" and "it was, to say the least, noisy" are complaints still.
+fn role_toward(complaint: Match, at: Size, context: Context) -> Role {
+  is_narrow = context.words[at].key is "everything but" | "the least"
+  if is_narrow and at + 1 != complaint.start { :plain } else { context.roles[at] }
 }
 
 fn is_qualifier(role: Role) -> Bool { role is :negator | :doubt }

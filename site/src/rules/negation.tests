@@ -1,17 +1,10 @@
 import ./fixtures { starter_index }
-import ./words
+import ./reader
 
 // The verdict on the last phrase about noise.
 fn verdict(text: Str) -> Verdict {
-  sentence = words.split(text)
-  matches = starter_index.search(sentence)
-  context = Context { roles: grammar.roles(sentence), matches, is_question: text.has('?') }
-  phrase = matches.last_where(it => it.meaning.topic == :noise) else panic("there's no phrase")
-  if phrase.meaning.tone == :praise {
-    judge_praise(context, phrase)
-  } else {
-    judge_complaint(context, phrase)
-  }
+  findings = reader.read_sentence(text, starter_index).findings
+  (findings.last_where(it => it.topic == :noise) else panic("there's no phrase")).verdict
 }
 
 test "denied praise is a complaint" {
@@ -64,6 +57,15 @@ test "a complaint is praise only when it's directly denied" {
   expect verdict(each("The windows didn't block the noise.", "Never not noisy.")) == :unclear
   expect verdict(each("Not cheap, and noisy.", "I couldn't sleep.", "Nothing except noise."))
     == :complaint
+}
+
+test "everything but and the least leave a complaint that they don't come straight before" {
+  text = each(
+    "We loved everything but the noise.",
+    "It was, to say the least, noisy.",
+    "Noisy to say the least.",
+  )
+  expect verdict(text) == :complaint
 }
 
 test "hopes, fears and questions don't count" {

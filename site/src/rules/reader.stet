@@ -45,6 +45,7 @@ pub fn read_sentence(text: Str, index: Index) -> Reading {
 
   sentence = words.split(text)
   context = Context {
+    words: sentence,
     roles: grammar.roles(sentence),
     matches: index.search(sentence),
     is_question: text.has('?'),
@@ -53,11 +54,11 @@ pub fn read_sentence(text: Str, index: Index) -> Reading {
   var findings = List<Finding>()
   for phrase in context.matches {
     clause = grammar.clause_around(context.roles, phrase.start)
-    topic = topic_of(phrase, clause, context, sentence) else continue
+    topic = topic_of(phrase, clause, context) else continue
     verdict = match phrase.meaning.tone {
       some(:praise) => negation.judge_praise(context, phrase)
       some(:complaint) => negation.judge_complaint(context, phrase)
-      none => if is_missing(phrase, clause, context, sentence) { :missing } else { :named }
+      none => if is_missing(phrase, clause, context) { :missing } else { :named }
     }
 
     is_conceded = grammar.is_conceded(context.roles, clause)
@@ -73,13 +74,13 @@ pub fn read_review(text: Str, index: Index) -> List<Reading> {
 
 // An opinion such as "great" is about the nearest topic that its clause names. If there's none, it
 // may go on from an earlier clause, as in "the bed looked lovely but was hard".
-fn topic_of(phrase: Match, clause: Clause, context: Context, sentence: [Word]) -> Topic? {
+fn topic_of(phrase: Match, clause: Clause, context: Context) -> Topic? {
   if phrase.meaning.topic is not none or phrase.meaning.tone is none { return phrase.meaning.topic }
 
   subjects = context.matches.filter(it => it.meaning.topic is not none and it.meaning.tone is none)
   nearby = subjects.filter(it => clause.start <= it.start < clause.end)
   if nearby.min_by(it => distance(phrase, it)) is some(subject) { return subject.meaning.topic }
-  if has_own_subject(phrase, clause, context, sentence) { return none }
+  if has_own_subject(phrase, clause, context) { return none }
   (try subjects.last_where(it => it.end <= clause.start)).meaning.topic
 }
 
@@ -92,17 +93,17 @@ fn distance(opinion: Match, subject: Match) -> (Int, Bool) {
 const prepositions: List<Text> = ["in", "on", "by", "for", "with", "after", "every", "enough", "as"]
 
 // "The staff were great" and "great location" are about something that isn't a topic.
-fn has_own_subject(phrase: Match, clause: Clause, context: Context, sentence: [Word]) -> Bool {
+fn has_own_subject(phrase: Match, clause: Clause, context: Context) -> Bool {
   is_followed_by_noun = phrase.end < clause.end
     and context.roles[phrase.end] == :plain
-    and not prepositions.has(sentence[phrase.end].key)
+    and not prepositions.has(context.words[phrase.end].key)
   is_followed_by_noun or context.roles[clause.start..phrase.start].has(:plain)
 }
 
 // "There was no Wi-Fi" is a complaint, but "no Wi-Fi problems" isn't.
-fn is_missing(subject: Match, clause: Clause, context: Context, sentence: [Word]) -> Bool {
+fn is_missing(subject: Match, clause: Clause, context: Context) -> Bool {
   subject.start > 0
-    and sentence[subject.start - 1].key == "no"
+    and context.words[subject.start - 1].key == "no"
     and not context.matches.any(
       it => subject.end <= it.start < clause.end and it.meaning.tone is not none
     )

@@ -12,12 +12,15 @@ pub const pause = ","
 const idioms: List<Text> = [
   "anything but", "far from", "less than", "lack of", "nothing but", "not only", "not just",
   "no doubt", "no wonder", "even though", "as promised", "as advertised", "as expected",
-  "nothing except", "would have", "would be", "could have", "could be",
+  "nothing except", "would have", "would be", "could have", "could be", "everything but",
+  "the least",
 ]
 
+// "Cannot", and each "n't" word as it's written without its apostrophe.
 const negative_verbs: List<Text> = [
-  "cannot", "cant", "couldnt", "didnt", "doesnt", "dont", "hadnt", "isnt", "arent", "wasnt",
-  "werent", "wont", "wouldnt",
+  "cannot", "aint", "amnt", "arent", "cant", "couldnt", "darent", "didnt", "doesnt", "dont",
+  "hadnt", "hasnt", "havent", "isnt", "maynt", "mightnt", "mustnt", "neednt", "oughtnt", "shant",
+  "shouldnt", "usednt", "wasnt", "werent", "wont", "wouldnt",
 ]
 
 // A sentence ends with its line, or at a stop that a space and no small letter follow. So
