@@ -59,6 +59,17 @@ test "a complaint is praise only when it's directly denied" {
     == :complaint
 }
 
+test "a negative that ends its own thought doesn't deny the complaint that follows" {
+  text = each(
+    "We tried to sleep but couldn't, too noisy.",
+    "We saw nobody and it was noisy.",
+    "It was never, with all the noise, a restful stay.",
+  )
+  expect verdict(text) == :unclear
+  expect verdict(each("Never, ever noisy.", "Not, however, noisy.", "Not yet noisy."))
+    == :denied_complaint
+}
+
 test "everything but and the least leave a complaint that they don't come straight before" {
   text = each(
     "We loved everything but the noise.",
