@@ -88,6 +88,16 @@ test "every negative does to every opinion what never does" {
   }
 }
 
+test "no complaint becomes praise by starting a new thought after a negative" {
+  turn = each(", ", " - ", " and ", " but ", " because ", " although ")
+  opening = each("", "too ", "it was ", "with all the ")
+  ending = each(".", ", sadly.")
+  for negative in negatives {
+    reading = read_sentence("We {negative}{turn}{opening}noise{ending}", starter_index)
+    expect not reading.stance(:noise).praises()
+  }
+}
+
 test "never quiet isn't praise even if the list says that it is" {
   var list = starter_phrases.list
   list.add(Phrase {
