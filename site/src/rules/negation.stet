@@ -62,10 +62,25 @@ pub fn judge_complaint(context: Context, phrase: Match) -> Verdict {
   if is_denied_afterward(roles, phrase, clause) { return :unclear }
   if not lead.has(:negator) { return :complaint }
 
-  // "Didn't hear any noise" is praise, but "didn't block the noise" isn't.
-  is_adjacent = lead.last_where(role => not is_padding(role)) == :negator
   negators = roles[clause.start..phrase.end].count(role => role == :negator)
-  if is_adjacent and negators == 1 { :denied_complaint } else { :unclear }
+  if denier_of(phrase, context) is not none and negators == 1 { :denied_complaint } else { :unclear }
+}
+
+// Finds the negator that's right beside a complaint. "Didn't hear any noise" has one, and "didn't
+// block the noise" hasn't.
+fn denier_of(complaint: Match, context: Context) -> Size? {
+  at = try context.roles[..complaint.start].find_last_where(role => not is_padding(role))
+  is_beside = role_toward(complaint, at, context) == :negator
+    and not starts_new_thought(context.words[at + 1..complaint.start])
+  if is_beside { at } else { none }
+}
+
+// The words after a negator do in "we couldn't, too noisy", but not in "not, however, noisy" or
+// "never, ever noisy".
+fn starts_new_thought(between: [Word]) -> Bool {
+  between.any(word => grammar.role_of(word.key).is_break())
+    and between.count(word => word.key == words.pause) < 2
+    and not (between.last() is some(last) and last.key is "ever" | "yet")
 }
 
 // Two negators only bear on a complaint that comes straight after them. "We loved everything but
