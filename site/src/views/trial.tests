@@ -50,3 +50,44 @@ test "a negative denies praise however it's put" {
   expect votes_for(tab, "Nobody was noisy.") == ["Noise: Praise"]
   expect votes_for(tab, "At least it was quiet.") == ["Noise: Praise"]
 }
+
+test "a negative later in the clause stops praise" {
+  tab = open_tab("/?screen=phrases")
+  for review in [
+    "A quiet night is impossible here.",
+    "Quiet is not the word I would use.",
+    "Quiet hours are never enforced.",
+    "The hot water never came.",
+    "The hot water didn't work.",
+  ] {
+    expect votes_for(tab, review) == ["None"]
+  }
+
+  expect votes_for(tab, "The bed was comfy, the hot water never came.") == ["Beds: Praise"]
+}
+
+test "a negative that isn't about the praise leaves it alone" {
+  tab = open_tab("/?screen=phrases")
+  for review in [
+    "A quiet room with no view.",
+    "Not cheap, but quiet.",
+    "No, it was quiet.",
+    "There's no view and the room is quiet.",
+    "The room was quiet and we didn't want to leave.",
+  ] {
+    expect votes_for(tab, review) == ["Noise: Praise"]
+  }
+
+  expect votes_for(tab, "No noise, comfy bed.") == ["Noise: Praise", "Beds: Praise"]
+  expect votes_for(tab, "Quiet but not clean.") == ["Noise: Praise", "Cleanliness: Complaint"]
+  expect votes_for(tab, "Quiet it was not.") == ["Noise: Complaint"]
+}
+
+test "praise that the traveler lists is denied like any other" {
+  tab = open_tab("/?screen=phrases")
+  tab.type("Noise: Praise", "restful")
+  tab.press_in("Noise: Praise", "enter")
+  expect votes_for(tab, "A restful night.") == ["Noise: Praise"]
+  expect votes_for(tab, "A restful night was impossible.") == ["Noise: Complaint"]
+  expect votes_for(tab, "Nobody found it restful.") == ["Noise: Complaint"]
+}
