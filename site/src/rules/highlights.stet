@@ -38,7 +38,7 @@ fn mark_of(reading: Reading, finding: Finding) -> Mark {
 
 // The bytes of a finding's phrase, stretched to take in the word that qualifies it.
 fn extent(reading: Reading, finding: Finding) -> (Size, Size) {
-  roles = reading.roles
+  roles = reading.context.roles
   clause = grammar.clause_around(roles, finding.phrase.start)
   var start = finding.phrase.start, end = finding.phrase.end
   if qualifier_of(finding) is some(qualifier) {
@@ -49,7 +49,7 @@ fn extent(reading: Reading, finding: Finding) -> (Size, Size) {
     }
   }
 
-  (reading.words[start].from, reading.words[end - 1].to)
+  (reading.context.words[start].from, reading.context.words[end - 1].to)
 }
 
 fn qualifier_of(finding: Finding) -> Role? {

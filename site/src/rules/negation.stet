@@ -66,6 +66,12 @@ pub fn judge_complaint(context: Context, phrase: Match) -> Verdict {
   if denier_of(phrase, context) is not none and negators == 1 { :denied_complaint } else { :unclear }
 }
 
+// Whether the negator at `at` is spent on a complaint, as it is in "no noise".
+pub fn denies_complaint(at: Size, context: Context) -> Bool {
+  next = context.matches.first_where(it => it.start > at) else return false
+  next.meaning.tone == :complaint and denier_of(next, context) == at
+}
+
 // Finds the negator that's right beside a complaint. "Didn't hear any noise" has one, and "didn't
 // block the noise" hasn't.
 fn denier_of(complaint: Match, context: Context) -> Size? {

@@ -3,6 +3,7 @@ import ./grammar { Clause, Role }
 import ./negation { Context, Verdict }
 import ./phrases { Index, Match }
 import ./stances { Stance }
+import ./stops
 import ./topics { Topic }
 import ./words { Word }
 
@@ -11,11 +12,16 @@ pub data Finding { topic: Topic, phrase: Match, verdict: Verdict, is_conceded: B
 
 pub type Reading {
   pub readonly text: Text,
-  pub readonly words: List<Word>,
-  pub readonly roles: List<Role>,
+  pub readonly context: Context,
   pub readonly findings: List<Finding>,
 }
-  claim every finding in @findings { is_honest(finding, @words) }
+  claim @context.roles == grammar.roles(@context.words)
+  claim every finding in @findings { is_honest(finding, @context.words) }
+
+  // Praise that a negative stops never counts, whatever the phrase list holds.
+  claim every finding in @findings {
+    if finding.verdict.tone == :praise { stops.is_clear(finding.phrase, @context) }
+  }
 
 // "Never quiet" can't count as praise, whatever the phrase list holds. A finding is only praise if
 // it's a complaint that a negator comes before, or else it's praise, and a comma or a word such as
@@ -65,7 +71,7 @@ pub fn read_sentence(text: Str, index: Index) -> Reading {
     findings.push(Finding { topic, phrase, verdict, is_conceded })
   }
 
-  Reading { text, words: sentence, roles: context.roles, findings }
+  Reading { text, context, findings }
 }
 
 pub fn read_review(text: Str, index: Index) -> List<Reading> {

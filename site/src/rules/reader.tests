@@ -1,5 +1,5 @@
 import ./fixtures { starter_index }
-import ./phrases { Meaning, Phrase }
+import ./phrases { Meaning, Phrase, PhraseList }
 import ./starter_phrases
 
 // Gives the stance on each topic that has one, as in "noise praise, beds complaint".
@@ -95,6 +95,44 @@ test "no complaint becomes praise by starting a new thought after a negative" {
   for negative in negatives {
     reading = read_sentence("We {negative}{turn}{opening}noise{ending}", starter_index)
     expect not reading.stance(:noise).praises()
+  }
+}
+
+// The starter list, with praise of the traveler's own that has a joining word or a comma in it.
+const own_index = Index(PhraseList {
+  phrases: starter_phrases.list.phrases + [
+    Phrase { text: "peace and calm", meaning: Meaning { topic: :noise, tone: :praise } },
+    Phrase { text: "big, soft", meaning: Meaning { topic: :beds, tone: :praise } },
+  ],
+})
+
+// Praise on every topic, in each form that it takes.
+const praises: List<Text> = [
+  "quiet", "a comfy room", "hot water", "spotless sheets", "fast Wi-Fi", "homemade jam",
+  "a great bed", "peace and calm", "a big, soft one", "a night without noise",
+  "a room with no dust",
+]
+
+fn is_favorable(text: Str) -> Bool {
+  reading = read_sentence(text, own_index)
+  Topic.all.any(topic => reading.stance(topic).praises())
+}
+
+test "no praise counts with a negative later in its clause" {
+  praise = each(praises)
+  expect is_favorable("{praise} is on offer.")
+  for negative in negatives {
+    for gap in ["", "is", "for two tired guests was", "with the window open is"] {
+      expect not is_favorable("{praise} {gap} {negative} on offer.")
+    }
+  }
+}
+
+test "any praise counts with a negative that only adds something" {
+  addition = each("with no view", "without a view", "with almost no view", "with hardly a view")
+  for praise in praises {
+    expect is_favorable("{praise} {addition}.")
+    expect not is_favorable("{praise} {addition} is not on offer.")
   }
 }
 

@@ -1,0 +1,31 @@
+// Finds a negative that stops praise from counting. Nobody can always tell what a negative applies
+// to, so these rules would rather lose true praise than count false praise.
+import ./negation { Context }
+import ./phrases { Match }
+
+// Whether no negative stops this phrase, which would otherwise be praise.
+pub spec fn is_clear(phrase: Match, context: Context) -> Bool {
+  roles = context.roles
+
+  // Each negator after it is in another clause, or is harmless.
+  every at in phrase.end..roles.size {
+    if roles[at] == :negator {
+      (any between in phrase.end..at { roles[between].is_break() })
+        or is_harmless(at, phrase, context)
+    }
+  }
+}
+
+// The second negator in "neither noisy nor dirty" only carries on what the first began.
+fn is_harmless(at: Size, phrase: Match, context: Context) -> Bool {
+  is_addition(at, context)
+    or (phrase.meaning.tone == :complaint and negation.denies_complaint(at, context))
+}
+
+const degrees: List<Text> = ["almost", "nearly", "virtually", "practically", "absolutely"]
+
+// "Without a view", "with no view" and "with almost no view" only add something.
+fn is_addition(at: Size, context: Context) -> Bool {
+  context.words[at].key == "without"
+    or context.words[..at].last_where(word => not degrees.has(word.key))?.key == "with"
+}
