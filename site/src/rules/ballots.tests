@@ -36,6 +36,14 @@ test "a correction can give a vote to a sentence that the reader missed" {
   expect votes(hotel(["Not a peep."]), :noise, corrections) == [:praise]
 }
 
+test "a correction can give back praise that a negative stopped" {
+  sentence = "So quiet I didn't wake once."
+  var corrections = Corrections {}
+  expect votes(hotel([sentence]), :noise, corrections) == [:neutral]
+  corrections.set(Spot { review_id: 1, sentence, topic: :noise }, :praise)
+  expect votes(hotel([sentence]), :noise, corrections) == [:praise]
+}
+
 test "a review is outdated only before the day that its topic was renovated" {
   inn = hotel(
     ["Noisy and lumpy.", "Noisy and lumpy.", "Noisy and lumpy."],

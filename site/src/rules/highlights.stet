@@ -53,6 +53,9 @@ fn extent(reading: Reading, finding: Finding) -> (Size, Size) {
 }
 
 fn qualifier_of(finding: Finding) -> Role? {
+  // The negator that stopped it may be far away, so `explain` names that one instead.
+  if finding.stopped_by is not none and finding.phrase.meaning.tone == :praise { return none }
+
   match finding.verdict {
     :denied_praise | :denied_complaint | :missing | :unclear => :negator
     :doubted => :doubt
@@ -66,6 +69,10 @@ pub fn explain(reading: Reading, finding: Finding) -> Text {
   is_outweighed = finding.verdict.tone is not none and reading.is_outweighed(finding)
   why = if is_outweighed {
     "gives way to the sentence's main point"
+  } else if finding.stopped_by is some(at) {
+    word = reading.context.words[at]
+    side = if at < finding.phrase.start { "before" } else { "after" }
+    "may be denied by the negative “{reading.text[word.from..word.to]}” {side} it, so it doesn't count"
   } else {
     finding.verdict.explanation
   }

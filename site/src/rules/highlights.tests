@@ -27,6 +27,20 @@ test "what didn't count is set aside, and explained" {
     == ["“Quiet” gives way to the sentence's main point.", "“loud” is a complaint."]
 }
 
+fn explained(text: Str) -> List<Text> {
+  reading = reading_of(text)
+  reading.findings.map(it => explain(reading, it))
+}
+
+test "stopped praise is set aside, and its explanation names the negative" {
+  expect marked("The hot water didn't work.", [:showers])
+    == "The [set_aside: hot water] didn't work."
+  expect explained("The hot water didn't work.")
+    == ["“hot water” may be denied by the negative “didn't” after it, so it doesn't count."]
+  expect explained("A night without noise is impossible here.")
+    == ["“without noise” may be denied by the negative “impossible” after it, so it doesn't count."]
+}
+
 test "the pieces always spell the sentence" (picks: List<u8>, tail: Text) {
   vocabulary = [
     "not", "no", "but", "and", ",", "quiet", "noisy", "bed", "great", "if", "é", "sleep",

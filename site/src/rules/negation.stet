@@ -63,7 +63,11 @@ pub fn judge_complaint(context: Context, phrase: Match) -> Verdict {
   if not lead.has(:negator) { return :complaint }
 
   negators = roles[clause.start..phrase.end].count(role => role == :negator)
-  if denier_of(phrase, context) is not none and negators == 1 { :denied_complaint } else { :unclear }
+  if denier_of(phrase, context) is not none and negators == 1 {
+    :denied_complaint
+  } else {
+    :unclear
+  }
 }
 
 // Whether the negator at `at` is spent on a complaint, as it is in "no noise".

@@ -7,8 +7,15 @@ import ./stops
 import ./topics { Topic }
 import ./words { Word }
 
-// What one phrase says about one topic.
-pub data Finding { topic: Topic, phrase: Match, verdict: Verdict, is_conceded: Bool }
+// What one phrase says about one topic. If it would have been praise but for a negator, it's
+// unclear, and `stopped_by` is that word's position.
+pub data Finding {
+  topic: Topic,
+  phrase: Match,
+  verdict: Verdict,
+  stopped_by: Size?,
+  is_conceded: Bool,
+}
 
 pub type Reading {
   pub readonly text: Text,
@@ -61,14 +68,16 @@ pub fn read_sentence(text: Str, index: Index) -> Reading {
   for phrase in context.matches {
     clause = grammar.clause_around(context.roles, phrase.start)
     topic = topic_of(phrase, clause, context) else continue
-    verdict = match phrase.meaning.tone {
+    judged = match phrase.meaning.tone {
       some(:praise) => negation.judge_praise(context, phrase)
       some(:complaint) => negation.judge_complaint(context, phrase)
       none => if is_missing(phrase, clause, context) { :missing } else { :named }
     }
 
+    stopped_by = if judged.tone == :praise { stops.find(phrase, context) } else { none }
+    verdict = if stopped_by is none { judged } else { :unclear }
     is_conceded = grammar.is_conceded(context.roles, clause)
-    findings.push(Finding { topic, phrase, verdict, is_conceded })
+    findings.push(Finding { topic, phrase, verdict, stopped_by, is_conceded })
   }
 
   Reading { text, context, findings }
@@ -122,8 +131,15 @@ pub fn Reading.mentions(self, topic: Topic) -> Bool { @findings.any(it => it.top
 pub fn Reading.is_outweighed(self, finding: Finding) -> Bool {
   finding.is_conceded
     and @findings.any(
-      it => it.topic == finding.topic and it.verdict.tone is not none and not it.is_conceded
+      it => it.topic == finding.topic and not it.is_conceded and outweighs(it, finding)
     )
+}
+
+// Stopped praise can't cancel a complaint. But nor does it leave the vote to conceded praise, as
+// it would in "quiet by day, but a peaceful night is impossible here".
+fn outweighs(main: Finding, conceded: Finding) -> Bool {
+  main.verdict.tone is not none
+    or (main.stopped_by is not none and conceded.verdict.tone == :praise)
 }
 
 pub fn Reading.stance(self, topic: Topic) -> Stance {

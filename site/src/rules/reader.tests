@@ -35,6 +35,15 @@ test "the main clause outweighs a conceded one on the same topic" {
   expect says("The bed looked lovely but was hard.") == "beds complaint"
 }
 
+test "stopped praise neither cancels a conceded complaint nor revives conceded praise" {
+  expect says("Loud by day, but a quiet night is impossible too.") == "noise complaint"
+  expect says("Quiet by day, but a peaceful night is impossible here.") == ""
+}
+
+test "a denied complaint isn't stopped by the denial of another" {
+  expect says(each("Neither noisy nor dirty.", "No noise no problems.")) == "noise praise"
+}
+
 test "a contrast between two topics keeps both" {
   expect says("A comfy bed but a weak shower.") == "beds praise, showers complaint"
   expect says("Although it was noisy, it was clean.") == "noise complaint, cleanliness praise"

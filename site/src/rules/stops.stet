@@ -1,5 +1,6 @@
 // Finds a negative that stops praise from counting. Nobody can always tell what a negative applies
 // to, so these rules would rather lose true praise than count false praise.
+import ./grammar
 import ./negation { Context }
 import ./phrases { Match }
 
@@ -14,6 +15,23 @@ pub spec fn is_clear(phrase: Match, context: Context) -> Bool {
         or is_harmless(at, phrase, context)
     }
   }
+}
+
+// The position of a negator that stops this phrase.
+pub fn find(phrase: Match, context: Context) -> Size? {
+  require phrase.end <= context.roles.size
+  claim (result is none) == is_clear(phrase, context)
+
+  later_in_clause(phrase, context)
+}
+
+// "The hot water never came."
+fn later_in_clause(phrase: Match, context: Context) -> Size? {
+  for at in phrase.end..grammar.clause_around(context.roles, phrase.end).end {
+    if context.roles[at] == :negator and not is_harmless(at, phrase, context) { return at }
+  }
+
+  none
 }
 
 // The second negator in "neither noisy nor dirty" only carries on what the first began.
