@@ -91,3 +91,17 @@ test "praise that the traveler lists is denied like any other" {
   expect votes_for(tab, "A restful night was impossible.") == ["Noise: Complaint"]
   expect votes_for(tab, "Nobody found it restful.") == ["Noise: Complaint"]
 }
+
+test "a negative stops praise across punctuation" {
+  tab = open_tab("/?screen=phrases")
+  for review in [
+    "It was never once, day or night, quiet.",
+    "It was not exactly, shall we say, quiet.",
+    "It was not at all, in my view, quiet.",
+    "Quiet, it was not.",
+    "Quiet - not really.",
+    "Quiet: never.",
+  ] {
+    expect votes_for(tab, review) == ["None"]
+  }
+}
