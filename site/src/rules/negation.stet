@@ -78,7 +78,7 @@ pub fn denies_complaint(at: Size, context: Context) -> Bool {
 
 // Finds the negator that's right beside a complaint. "Didn't hear any noise" has one, and "didn't
 // block the noise" hasn't.
-fn denier_of(complaint: Match, context: Context) -> Size? {
+pub fn denier_of(complaint: Match, context: Context) -> Size? {
   at = try context.roles[..complaint.start].find_last_where(role => not is_padding(role))
   is_beside = role_toward(complaint, at, context) == :negator
     and not starts_new_thought(context.words[at + 1..complaint.start])

@@ -145,6 +145,54 @@ test "any praise counts with a negative that only adds something" {
   }
 }
 
+const marks: List<Text> = [", ", "; ", ": ", " - ", " — ", " (", "... "]
+
+table Aside      | text: Str {
+  time           | "day or night"
+  hedge          | "shall we say"
+  statement      | "I am sorry to say"
+  joined         | "and we stayed for a whole week in June"
+  with_complaint | "with all the trouble"
+}
+
+type Asides = List<Aside> where it.size <= 4
+
+test "no asides hide a negative from the praise after it" (asides: Asides, picks: [u8; 3]) {
+  negative = negatives[picks[0] % negatives.size]
+  mark = marks[picks[1] % marks.size]
+  lead = "It was {negative} {["once", "exactly", "at all"][picks[2] % 3]}"
+  before = ([lead] + asides.map(aside => Text(aside.text))).join(mark)
+  for praise in praises {
+    expect not is_favorable("{before}{mark}{praise}.")
+    expect not is_favorable("{before}{mark}cheap and truly {praise}.")
+  }
+}
+
+test "any praise counts once an earlier negative has ended" {
+  lead = each(
+    "No view, but",
+    "No view, although",
+    "No problems at all,",
+    "No view, we had",
+    "No view and there was a sofa and",
+    "No view, the hotel is lovely,",
+  )
+  for praise in praises { expect is_favorable("{lead} {praise}.") }
+}
+
+test "no praise counts before a bare denial" {
+  denial = each("it was not", "not really", "never", "which it isnt", "far from it", "sadly no")
+  for praise in praises {
+    for mark in marks {
+      for ending in [".", ", I have to say.", " and we left."] {
+        expect not is_favorable("{praise}{mark}{denial}{ending}")
+      }
+    }
+
+    expect not is_favorable("{praise} and cheap, however, {denial}.")
+  }
+}
+
 test "never quiet isn't praise even if the list says that it is" {
   var list = starter_phrases.list
   list.add(Phrase {

@@ -3,16 +3,38 @@
 import ./grammar
 import ./negation { Context }
 import ./phrases { Match }
+import ./shapes
 
 // Whether no negative stops this phrase, which would otherwise be praise.
 pub spec fn is_clear(phrase: Match, context: Context) -> Bool {
-  roles = context.roles
+  is_clear_in_clause(phrase, context)
+    and if is_reached_from_afar(phrase, context) {
+      is_clear_after(phrase, context) and is_clear_before(phrase, context)
+    }
+}
 
-  // Each negator after it is in another clause, or is harmless.
-  every at in phrase.end..roles.size {
-    if roles[at] == :negator {
-      (any between in phrase.end..at { roles[between].is_break() })
+// Each negator after it is in another clause, or is harmless.
+spec fn is_clear_in_clause(phrase: Match, context: Context) -> Bool {
+  every at in phrase.end..context.roles.size {
+    if context.roles[at] == :negator {
+      (any between in phrase.end..at { context.roles[between].is_break() })
         or is_harmless(at, phrase, context)
+    }
+  }
+}
+
+spec fn is_clear_after(phrase: Match, context: Context) -> Bool {
+  every at in phrase.end..context.words.size { shapes.bare_denial_after(context.words, at) is none }
+}
+
+// Each negator before it has a "but" or the like between, denies a complaint, or is outside the
+// statement that the phrase is in.
+spec fn is_clear_before(phrase: Match, context: Context) -> Bool {
+  every at in 0..phrase.start {
+    if context.roles[at] == :negator {
+      (any between in at..phrase.start { context.roles[between] is :contrast | :concession })
+        or negation.denies_complaint(at, context)
+        or (statement_start(phrase, context) is some(start) and at < start)
     }
   }
 }
@@ -46,4 +68,32 @@ const degrees: List<Text> = ["almost", "nearly", "virtually", "practically", "ab
 fn is_addition(at: Size, context: Context) -> Bool {
   context.words[at].key == "without"
     or context.words[..at].last_where(word => not degrees.has(word.key))?.key == "with"
+}
+
+// A negator in another clause can deny "quiet" or "without noise". It only echoes "no noise", as in
+// "no view, no noise" and "no noise, none at all".
+fn is_reached_from_afar(phrase: Match, context: Context) -> Bool {
+  phrase.meaning.tone != :complaint
+    or (negation.denier_of(phrase, context) is some(at) and is_addition(at, context))
+}
+
+// Where the statement that has this phrase in it starts, if there is one. Its verb may come just
+// after the phrase, as in "the hot water was endless".
+fn statement_start(phrase: Match, context: Context) -> Size? {
+  var start = grammar.clause_around(context.roles, phrase.start).start
+  var end = min(phrase.end + 1, context.words.size)
+  while not shapes.is_statement(context.words[start..end]) {
+    if start == 0 or not continues_list(start - 1, context) { return none }
+    end = start - 1
+    start = grammar.clause_around(context.roles, end).start
+  }
+
+  start
+}
+
+// Both breaks in "the room is clean, quiet and cheap" do. The last in "it wasn't once, I am sorry
+// to say, quiet" doesn't.
+fn continues_list(at: Size, context: Context) -> Bool {
+  context.words[at].key == "and"
+    or context.matches.any(it => it.end == at and it.meaning.tone == :praise)
 }

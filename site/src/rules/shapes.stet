@@ -1,0 +1,84 @@
+// Knows two shapes of clause by their small words: a statement, and a bare denial.
+import ./grammar
+import ./words { Word }
+
+type Part =
+  | pronoun
+  | article
+  | verb
+  | pronoun_with_verb
+  | helper   // It goes with a verb, or hangs what follows on an earlier word.
+  | setting  // It goes on to say when or where.
+  | preposition
+  | padding
+  | content
+
+table listed_part(key: Str) -> Part? {
+  "i" or "we" or "you" or "he" or "she" or "it" or "they" => :pronoun
+  "there" or "this" or "everything"       => :pronoun
+  "a" or "an" or "the" or "all" or "any" or "both" or "each" or "every" => :article
+  "my" or "our" or "his" or "her" or "its" or "their" => :article
+  "am" or "is" or "are" or "was" or "were" or "has" or "have" or "had" => :verb
+  "feels" or "felt" or "seems" or "seemed" or "stays" or "stayed" or "remained" => :verb
+  "looked" or "slept" or "got" or "found" or "enjoyed" or "loved" or "works" or "worked" => :verb
+  "i'm" or "i've" or "we're" or "we've" or "it's" or "they're" => :pronoun_with_verb
+  "there's" or "that's" or "everything's" => :pronoun_with_verb
+  "do" or "does" or "did" or "will" or "would" or "can" or "could" or "might" => :helper
+  "be" or "been" or "think" or "to" or "that" or "which" or "who" or "what" => :helper
+  "when" or "where" or "while"            => :setting
+  "at" or "in" or "by" or "on" or "for" or "after" or "during" => :preposition
+  "so" or "very" or "too" or "quite" or "much" or "even" or "just" or "well" or "or" => :padding
+  "ever" or "once" or "always" or "often" or "still" or "also" or "then" or "here" => :padding
+  "otherwise" or "overall" or "alas" or "afraid" or "true" or "case" => :padding
+  "one" or "single" or "bit" or "slightest" or "way" or "chance" => :padding
+  "family" or "friendly" or "lovely" or "lively" or "costly" or "smelly" or "ugly" => :content
+  else                                    => none
+}
+
+// Most words that end in "ly" are padding, as "really" and "sadly" are.
+fn part_of(word: Word) -> Part {
+  listed_part(word.key) else if word.key.ends_with("ly") { :padding } else { :content }
+}
+
+// Whether these words open with a subject and its verb. "The room is" and "at night it was" do,
+// but "was the room", "a room that was" and "thought it was" don't.
+pub fn is_statement(clause: [Word]) -> Bool {
+  parts = clause.map(part_of).filter(part => part != :padding)
+  start = if parts.first() == :preposition { after_preposition(parts) else return false } else { 0 }
+  if parts.get(start) == :pronoun_with_verb { return true }
+
+  size = parts[start..].find(:verb) else return false
+  [first, ..] = parts[start..start + size] else return false
+  rest = parts[start + 1..start + size]
+  first is :pronoun | :article | :content
+    and rest.all(
+      part => part is :content | :preposition or (part == :article and first == :article)
+    )
+}
+
+// Where the subject starts in "at night it was" or "in the morning the shower was".
+fn after_preposition(parts: [Part]) -> Size? {
+  rest = try parts.slice(2, parts.size)
+  2 + try rest.find_where(part => part is :pronoun | :article | :pronoun_with_verb)
+}
+
+// If the word at `at` is punctuation, and the clause after it denies something without saying what,
+// as "it was not" and "not really" do, this is the position of its negator.
+pub fn bare_denial_after(sentence: [Word], at: Size) -> Size? {
+  require at < sentence.size
+
+  if sentence[at].key != words.pause { return none }
+
+  var negator: Size? = none
+  for next in at + 1..sentence.size {
+    role = grammar.role_of(sentence[next].key)
+    if role.is_break() { break }
+    if role == :negator {
+      negator = negator else next
+    } else if part_of(sentence[next]) is :content | :setting {
+      return none
+    }
+  }
+
+  negator
+}
