@@ -37,6 +37,10 @@ test "stopped praise is set aside, and its explanation names the negative" {
     == "The [set_aside: hot water] didn't work."
   expect explained("The hot water didn't work.")
     == ["“hot water” may be denied by the negative “didn't” after it, so it doesn't count."]
+  expect explained("It was Never once, day or night, quiet.")
+    == ["“quiet” may be denied by the negative “Never” before it, so it doesn't count."]
+  expect explained("Quiet - not really.")
+    == ["“Quiet” may be denied by the negative “not” after it, so it doesn't count."]
   expect explained("A night without noise is impossible here.")
     == ["“without noise” may be denied by the negative “impossible” after it, so it doesn't count."]
 }

@@ -2,7 +2,7 @@
 //
 // The two tones aren't treated alike, since false praise costs a traveler more than lost praise.
 // A negator spoils praise from anywhere earlier in its clause, but it only turns a complaint into
-// praise from right beside it.
+// praise from right beside it. What comes out as praise here still has to get past stops.stet.
 import ./grammar { Clause, Role }
 import ./phrases { Match, Tone }
 import ./words { Word }
@@ -44,7 +44,7 @@ pub fn judge_praise(context: Context, phrase: Match) -> Verdict {
     return :denied_praise
   }
 
-  if ends_qualified_list(context, phrase) or is_taken_back(context, clause) { return :unclear }
+  if ends_doubted_list(context, phrase) or is_taken_back(context, clause) { return :unclear }
   :praise
 }
 
@@ -113,16 +113,16 @@ fn is_denied_afterward(roles: [Role], phrase: Match, clause: Clause) -> Bool {
 
 const longest_list_item = 2
 
-// "Never clean and very quiet" and "we hoped for a calm, quiet room". A negator that was spent on
-// a complaint, as in "no noise and comfy beds", doesn't carry on.
-fn ends_qualified_list(context: Context, phrase: Match) -> Bool {
+// "We hoped for a calm, quiet room". A doubt that was spent on a complaint, as in "we feared noise,
+// comfy beds", doesn't carry on.
+fn ends_doubted_list(context: Context, phrase: Match) -> Bool {
   claim if result { context.roles.any(is_qualifier) }
 
   var start = phrase.start
   if start > 0 and context.roles[start - 1] == :filler { start -= 1 }
   while start > 0 and context.roles[start - 1] == :joint {
     item = grammar.clause_around(context.roles, start - 1)
-    if context.roles[item.start..item.end].any(is_qualifier) {
+    if context.roles[item.start..item.end].has(:doubt) {
       return not context.matches.any(it => it.end == item.end and it.meaning.tone == :complaint)
     }
 

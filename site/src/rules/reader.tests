@@ -40,8 +40,20 @@ test "stopped praise neither cancels a conceded complaint nor revives conceded p
   expect says("Quiet by day, but a peaceful night is impossible here.") == ""
 }
 
-test "a denied complaint isn't stopped by the denial of another" {
-  expect says(each("Neither noisy nor dirty.", "No noise no problems.")) == "noise praise"
+test "a denied complaint isn't stopped by a negative that only echoes it" {
+  text = each(
+    "Neither noisy nor dirty.",
+    "No noise no problems.",
+    "No view, no noise.",
+    "No noise, none at all.",
+  )
+  expect says(text) == "noise praise"
+}
+
+test "a negative is only spent on a complaint that it denies" {
+  expect says("No noise at all, comfy bed.") == "noise praise, beds praise"
+  expect says("Couldn't sleep, comfy bed.") == "noise complaint"
+  expect says("No view, no noise, comfy bed.") == "noise praise"
 }
 
 test "a contrast between two topics keeps both" {

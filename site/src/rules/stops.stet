@@ -44,13 +44,38 @@ pub fn find(phrase: Match, context: Context) -> Size? {
   require phrase.end <= context.roles.size
   claim (result is none) == is_clear(phrase, context)
 
-  later_in_clause(phrase, context)
+  if later_in_clause(phrase, context) is some(at) { return at }
+  if not is_reached_from_afar(phrase, context) { return none }
+  if in_bare_denial(phrase, context) is some(at) { return at }
+  earlier_in_sentence(phrase, context)
 }
 
 // "The hot water never came."
 fn later_in_clause(phrase: Match, context: Context) -> Size? {
   for at in phrase.end..grammar.clause_around(context.roles, phrase.end).end {
     if context.roles[at] == :negator and not is_harmless(at, phrase, context) { return at }
+  }
+
+  none
+}
+
+// "Quiet, it was not."
+fn in_bare_denial(phrase: Match, context: Context) -> Size? {
+  for mark in phrase.end..context.words.size {
+    if shapes.bare_denial_after(context.words, mark) is some(at) { return at }
+  }
+
+  none
+}
+
+// "It was never once, day or night, quiet."
+fn earlier_in_sentence(phrase: Match, context: Context) -> Size? {
+  for at in reverse 0..phrase.start {
+    if context.roles[at] is :contrast | :concession { return none }
+    if context.roles[at] == :negator and not negation.denies_complaint(at, context) {
+      is_outside = statement_start(phrase, context) is some(start) and at < start
+      return if is_outside { none } else { at }
+    }
   }
 
   none
