@@ -6,7 +6,8 @@ type Part =
   | pronoun
   | article
   | verb
-  | pronoun_with_verb
+  | opener   // It has a verb in it, or is sure to be followed by one.
+  | venue    // It only names what the whole review is about.
   | helper   // It goes with a verb, or hangs what follows on an earlier word.
   | setting  // It goes on to say when or where.
   | preposition
@@ -14,22 +15,24 @@ type Part =
   | content
 
 table listed_part(key: Str) -> Part? {
-  "i" or "we" or "you" or "he" or "she" or "it" or "they" => :pronoun
-  "there" or "this" or "everything"       => :pronoun
+  "i" or "you" or "it" or "there" or "this" or "everything" => :pronoun
   "a" or "an" or "the" or "all" or "any" or "both" or "each" or "every" => :article
   "my" or "our" or "his" or "her" or "its" or "their" => :article
   "am" or "is" or "are" or "was" or "were" or "has" or "have" or "had" => :verb
   "feels" or "felt" or "seems" or "seemed" or "stays" or "stayed" or "remained" => :verb
   "looked" or "slept" or "got" or "found" or "enjoyed" or "loved" or "works" or "worked" => :verb
-  "i'm" or "i've" or "we're" or "we've" or "it's" or "they're" => :pronoun_with_verb
-  "there's" or "that's" or "everything's" => :pronoun_with_verb
+  "kept" or "came" or "gave" or "made" or "serves" or "served" => :verb
+  "we" or "he" or "she" or "they"         => :opener
+  "i'm" or "i've" or "we're" or "we've" or "it's" or "they're" => :opener
+  "there's" or "that's" or "everything's" => :opener
+  "room" or "rooms" or "hotel" or "place" => :venue
   "do" or "does" or "did" or "will" or "would" or "can" or "could" or "might" => :helper
   "be" or "been" or "think" or "to" or "that" or "which" or "who" or "what" => :helper
   "when" or "where" or "while"            => :setting
   "at" or "in" or "by" or "on" or "for" or "after" or "during" => :preposition
   "so" or "very" or "too" or "quite" or "much" or "even" or "just" or "well" or "or" => :padding
   "ever" or "once" or "always" or "often" or "still" or "also" or "then" or "here" => :padding
-  "otherwise" or "overall" or "alas" or "afraid" or "true" or "case" => :padding
+  "most" or "otherwise" or "overall" or "alas" or "afraid" or "true" or "case" => :padding
   "one" or "single" or "bit" or "slightest" or "way" or "chance" => :padding
   "family" or "friendly" or "lovely" or "lively" or "costly" or "smelly" or "ugly" => :content
   else                                    => none
@@ -45,21 +48,21 @@ fn part_of(word: Word) -> Part {
 pub fn is_statement(clause: [Word]) -> Bool {
   parts = clause.map(part_of).filter(part => part != :padding)
   start = if parts.first() == :preposition { after_preposition(parts) else return false } else { 0 }
-  if parts.get(start) == :pronoun_with_verb { return true }
+  if parts.get(start) == :opener { return true }
 
   size = parts[start..].find(:verb) else return false
   [first, ..] = parts[start..start + size] else return false
   rest = parts[start + 1..start + size]
-  first is :pronoun | :article | :content
+  first is :pronoun | :article | :venue | :content
     and rest.all(
-      part => part is :content | :preposition or (part == :article and first == :article)
+      part => part is :venue | :content | :preposition or (part == :article and first == :article)
     )
 }
 
 // Where the subject starts in "at night it was" or "in the morning the shower was".
 fn after_preposition(parts: [Part]) -> Size? {
   rest = try parts.slice(2, parts.size)
-  2 + try rest.find_where(part => part is :pronoun | :article | :pronoun_with_verb)
+  2 + try rest.find_where(part => part is :pronoun | :article | :opener)
 }
 
 // If the word at `at` is punctuation, and the clause after it denies something without saying what,

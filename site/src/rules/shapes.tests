@@ -5,6 +5,9 @@ test "a statement opens with a subject and its verb" {
     "so it felt",
     "it's",
     "we had a",
+    "they serve a",
+    "the staff kept it",
+    "rooms are",
     "all was",
     "thankfully the room at the back was",
     "at least it was",
@@ -37,6 +40,7 @@ fn is_bare(text: Str) -> Bool { bare_denial_after(words.split(", {text}"), 0) is
 
 test "a bare denial doesn't say what it denies" {
   expect is_bare(each("never", "it's not", "not in the slightest", "sadly not and we left"))
+  expect is_bare(each("this hotel is not", "it most certainly was not"))
   expect not is_bare(each("", "it was", "no view", "not friendly", "we heard nothing"))
   expect not is_bare("when nobody is here")
 }
