@@ -56,6 +56,12 @@ test "a negative is only spent on a complaint that it denies" {
   expect says("No view, no noise, comfy bed.") == "noise praise"
 }
 
+test "a negative after two joined phrases of praise stops both" {
+  expect says("Quiet and clean are not words I would use.") == ""
+  expect says("Quiet and clean it was not.") == "cleanliness complaint"
+  expect says("The bed was comfy and hot water never came.") == "beds praise"
+}
+
 test "a contrast between two topics keeps both" {
   expect says("A comfy bed but a weak shower.") == "beds praise, showers complaint"
   expect says("Although it was noisy, it was clean.") == "noise complaint, cleanliness praise"
