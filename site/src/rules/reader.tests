@@ -152,6 +152,8 @@ test "no praise counts with a negative later in its clause" {
     for gap in ["", "is", "for two tired guests was", "with the window open is"] {
       expect not is_favorable("{praise} {gap} {negative} on offer.")
     }
+
+    expect not is_favorable("Silent and spotless and comfy {praise} is {negative} on offer.")
   }
 }
 

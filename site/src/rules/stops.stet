@@ -17,7 +17,7 @@ pub spec fn is_clear(phrase: Match, context: Context) -> Bool {
 spec fn is_clear_in_clause(phrase: Match, context: Context) -> Bool {
   every at in phrase.end..context.roles.size {
     if context.roles[at] == :negator {
-      (any between in phrase.end..at { context.roles[between].is_break() })
+      (any between in phrase.end..at { ends_clause(between, context) })
         or is_harmless(at, phrase, context)
     }
   }
@@ -79,6 +79,18 @@ fn earlier_in_sentence(phrase: Match, context: Context) -> Size? {
   }
 
   none
+}
+
+// The "and" in "quiet and clean are not words I'd use" only joins two phrases of praise. The one in
+// "the bed was comfy and hot water never came" ends a statement.
+fn ends_clause(at: Size, context: Context) -> Bool {
+  if not context.roles[at].is_break() { return false }
+
+  joins_praise = context.words[at].key == "and"
+    and context.matches.any(it => it.end == at and it.meaning.tone == :praise)
+    and context.matches.any(it => it.start == at + 1 and it.meaning.tone == :praise)
+  not joins_praise
+    or shapes.is_statement(context.words[grammar.clause_around(context.roles, at).start..at])
 }
 
 // The second negator in "neither noisy nor dirty" only carries on what the first began.
