@@ -59,6 +59,7 @@ test "a negative is only spent on a complaint that it denies" {
 test "a negative after two joined phrases of praise stops both" {
   expect says("Quiet and clean are not words I would use.") == ""
   expect says("Quiet and clean it was not.") == "cleanliness complaint"
+  expect says("A quiet bed and breakfast it was not.") == ""
   expect says("The bed was comfy and hot water never came.") == "beds praise"
 }
 

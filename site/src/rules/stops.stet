@@ -52,7 +52,8 @@ pub fn find(phrase: Match, context: Context) -> Size? {
 
 // "The hot water never came."
 fn later_in_clause(phrase: Match, context: Context) -> Size? {
-  for at in phrase.end..grammar.clause_around(context.roles, phrase.end).end {
+  for at in phrase.end..context.roles.size {
+    if ends_clause(at, context) { return none }
     if context.roles[at] == :negator and not is_harmless(at, phrase, context) { return at }
   }
 
@@ -81,11 +82,14 @@ fn earlier_in_sentence(phrase: Match, context: Context) -> Size? {
   none
 }
 
-// The "and" in "quiet and clean are not words I'd use" only joins two phrases of praise. The one in
-// "the bed was comfy and hot water never came" ends a statement.
 fn ends_clause(at: Size, context: Context) -> Bool {
   if not context.roles[at].is_break() { return false }
 
+  // The "and" in "a quiet bed and breakfast it was not" is inside a listed phrase.
+  if context.matches.any(it => it.start < at < it.end - 1) { return false }
+
+  // The one in "quiet and clean are not words I'd use" only joins two phrases of praise, but the
+  // one in "the bed was comfy and hot water never came" ends a statement.
   joins_praise = context.words[at].key == "and"
     and context.matches.any(it => it.end == at and it.meaning.tone == :praise)
     and context.matches.any(it => it.start == at + 1 and it.meaning.tone == :praise)
