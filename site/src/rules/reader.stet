@@ -30,6 +30,13 @@ pub type Reading {
     if finding.verdict.tone == :praise { stops.is_clear(finding.phrase, @context) }
   }
 
+  // Stopped praise counts for neither side, and there's a negator to show for it.
+  claim every finding in @findings {
+    if finding.stopped_by is some(at) {
+      finding.verdict.tone is none and @context.roles.get(at) == :negator
+    }
+  }
+
 // "Never quiet" can't count as praise, whatever the phrase list holds. A finding is only praise if
 // it's a complaint that a negator comes before, or else it's praise, and a comma or a word such as
 // "but" separates it from every negator before it.

@@ -69,6 +69,9 @@ fn after_preposition(parts: [Part]) -> Size? {
 // as "it was not" and "not really" do, this is the position of its negator.
 pub fn bare_denial_after(sentence: [Word], at: Size) -> Size? {
   require at < sentence.size
+  claim if result is some(found) {
+    at < found < sentence.size and grammar.role_of(sentence[found].key) == :negator
+  }
 
   if sentence[at].key != words.pause { return none }
 

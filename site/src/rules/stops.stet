@@ -43,6 +43,9 @@ spec fn is_clear_before(phrase: Match, context: Context) -> Bool {
 pub fn find(phrase: Match, context: Context) -> Size? {
   require phrase.end <= context.roles.size
   claim (result is none) == is_clear(phrase, context)
+  claim if result is some(at) and context.roles == grammar.roles(context.words) {
+    context.roles.get(at) == :negator
+  }
 
   if later_in_clause(phrase, context) is some(at) { return at }
   if not is_reached_from_afar(phrase, context) { return none }
@@ -71,6 +74,10 @@ fn in_bare_denial(phrase: Match, context: Context) -> Size? {
 
 // "It was never once, day or night, quiet."
 fn earlier_in_sentence(phrase: Match, context: Context) -> Size? {
+  require phrase.end <= context.roles.size
+  claim (result is none) == is_clear_before(phrase, context)
+  claim if result is some(at) { context.roles.get(at) == :negator }
+
   for at in reverse 0..phrase.start {
     if context.roles[at] is :contrast | :concession { return none }
     if context.roles[at] == :negator and not negation.denies_complaint(at, context) {
