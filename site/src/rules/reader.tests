@@ -174,6 +174,7 @@ table Aside      | text: Str {
   statement      | "I am sorry to say"
   joined         | "and we stayed for a whole week in June"
   with_complaint | "with all the trouble"
+  despite        | "despite the brochure"
 }
 
 type Asides = List<Aside> where it.size <= 4
@@ -193,6 +194,7 @@ test "any praise counts once an earlier negative has ended" {
   lead = each(
     "No view, but",
     "No view, although",
+    "No view despite",
     "No problems at all,",
     "No view, we had",
     "No view and there was a sofa and",

@@ -32,7 +32,7 @@ spec fn is_clear_after(phrase: Match, context: Context) -> Bool {
 spec fn is_clear_before(phrase: Match, context: Context) -> Bool {
   every at in 0..phrase.start {
     if context.roles[at] == :negator {
-      (any between in at..phrase.start { context.roles[between] is :contrast | :concession })
+      (any between in at..phrase.start { is_turn(between, phrase, context) })
         or negation.denies_complaint(at, context)
         or (statement_start(phrase, context) is some(start) and at < start)
     }
@@ -79,7 +79,7 @@ fn earlier_in_sentence(phrase: Match, context: Context) -> Size? {
   claim if result is some(at) { context.roles.get(at) == :negator }
 
   for at in reverse 0..phrase.start {
-    if context.roles[at] is :contrast | :concession { return none }
+    if is_turn(at, phrase, context) { return none }
     if context.roles[at] == :negator and not negation.denies_complaint(at, context) {
       is_outside = statement_start(phrase, context) is some(start) and at < start
       return if is_outside { none } else { at }
@@ -87,6 +87,14 @@ fn earlier_in_sentence(phrase: Match, context: Context) -> Size? {
   }
 
   none
+}
+
+// Whether this is a "but" or the like. "Despite" only covers its own clause, so it's no more than
+// an aside in "never once, despite the brochure, quiet".
+fn is_turn(at: Size, phrase: Match, context: Context) -> Bool {
+  context.roles[at] is :contrast | :concession
+    and (context.words[at].key != "despite"
+      or grammar.clause_around(context.roles, phrase.start).start == at + 1)
 }
 
 fn ends_clause(at: Size, context: Context) -> Bool {
