@@ -136,14 +136,19 @@ pub fn Reading.mentions(self, topic: Topic) -> Bool { @findings.any(it => it.top
 // A conceded opinion only gives way to another on the same topic. So "a comfy bed but a weak
 // shower" still praises the bed.
 pub fn Reading.is_outweighed(self, finding: Finding) -> Bool {
+  // Stopped praise can't help a hotel by canceling a complaint.
+  claim if result and finding.verdict.tone == :complaint {
+    @findings.any(it => it.topic == finding.topic and not it.is_conceded and it.stopped_by is none)
+  }
+
   finding.is_conceded
     and @findings.any(
       it => it.topic == finding.topic and not it.is_conceded and outweighs(it, finding)
     )
 }
 
-// Stopped praise can't cancel a complaint. But nor does it leave the vote to conceded praise, as
-// it would in "quiet by day, but a peaceful night is impossible here".
+// Stopped praise doesn't leave the vote to conceded praise, as it would in "quiet by day, but a
+// peaceful night is impossible here".
 fn outweighs(main: Finding, conceded: Finding) -> Bool {
   main.verdict.tone is not none
     or (main.stopped_by is not none and conceded.verdict.tone == :praise)
