@@ -18,6 +18,9 @@ test "each hotel's votes are spelled out" {
   tab = open_tab("/")
   expect summaries(tab, "cloister") == ["87% in favor: 7 for, 1 against"]
   expect summaries(tab, "signal") == ["80% in favor: 5 for, 1¼ against"]
+  expect summaries(tab, "bunkhouse") == ["16% in favor: 1 for, 5 against"]
+  expect tab.texts(css("#hotel-bunkhouse .side-praise .words"))
+    == ["Peaceful in February, when nobody is here."]
   expect summaries(tab, "meridian") == ["50% in favor: 4 for, 3 against, 1 both ways"]
   expect summaries(tab, "customs") == ["Only 2¼ of the 3 votes needed: 1 for, 1¼ against"]
   expect tab.texts(css("#group-rejected .badge"))

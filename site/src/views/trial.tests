@@ -105,3 +105,12 @@ test "a negative stops praise across punctuation" {
     expect votes_for(tab, review) == ["None"]
   }
 }
+
+test "stopped praise says why, and the limits that the page admits to are real" {
+  tab = open_tab("/?screen=phrases")
+  expect votes_for(tab, "So quiet I didn't wake once.") == ["None"]
+  expect tab.texts(css(".explanation li"))
+    == ["Noise: “quiet” may be denied by the negative “didn't” after it, so it doesn't count."]
+  expect votes_for(tab, "So much for peace and quiet.") == ["Noise: Praise"]
+  expect tab.has_text(css(".writing"), "miss some denials, such as “so much for peace and quiet”")
+}
