@@ -24,6 +24,7 @@ These are proved for any reviews, phrase list, corrections and settings, for cal
 | **A review casts at most one vote on each topic,** however many sentences it spends on it. No vote weighs more than one. | ballots, tallies |
 | A review votes in favor just when one of its sentences counts as praise and none counts as a complaint. | ballots |
 | **"Never quiet" isn't praise for quiet.** A phrase that's listed as praise is never read as praise if a negator is inside it, or comes before it with no punctuation or joining word between. | reader, negation |
+| **Praise that a negative stops never counts in a hotel's favor,** by the three rules under "Negatives" below, unless you correct it. It isn't a complaint either, and can't cancel one. Telling which words end a clause, act as a "but", only add something, deny a complaint, or make a bare denial or a statement is only tested. | reader, stops |
 | A phrase that's listed as a complaint is only read as praise after a negator, as in "no noise". | reader, negation |
 | **Too few mentions are unknown.** A topic is unknown just when its votes weigh less than the number that you ask for. | tallies, evidence |
 | A hotel is shortlisted just when every ticked topic has enough votes, and a large enough share in favor. It's complained about just when some ticked topic has enough votes and too small a share. Otherwise it's unknown. | tallies, shortlist |
@@ -33,10 +34,26 @@ These are proved for any reviews, phrase list, corrections and settings, for cal
 
 The rest is only tested:
 
-- **Understanding English.** That's cutting text into sentences and words, the list of negators beyond "never", "not" and "no", finding phrases, giving them to topics, and weighing contrast and doubt. So is negation that reaches across punctuation or backward, as in "never, ever quiet" and "quiet it was not".
+- **Understanding English.** That's cutting text into sentences and words, the list of negators beyond "never", "not", "no", "nobody", "unable", "everything but" and "the least", finding phrases, giving them to topics, and weighing contrast and doubt. So is reading "never, ever quiet" and "quiet it was not" as complaints.
 - **The page.** That's all that it draws, the order of the hotels, editing the phrase list, saving and Undo.
 
 The reader is only a phrase list and a little grammar. It misses sarcasm and any phrase that it doesn't have, and in "the bed and the shower were great" it credits only the shower. That's what corrections are for.
+
+## Negatives
+
+No reader can always tell what a negative applies to, and this one would rather lose some praise than count false praise. Praise is a complaint if a negative comes before it in its clause ("never quiet") or ends its clause ("quiet it was not"). Otherwise, three rules can stop it, on every topic:
+
+1. **A negative later in the same clause:** "the hot water never came". One that only adds something, as "with no view" or "without a view" does, doesn't stop it.
+2. **A bare denial just after punctuation,** such as "it was not", "not really" or "never". It stops all the praise before it in the sentence.
+3. **A negative earlier in the sentence,** across punctuation or an "and": "it was never once, day or night, quiet". It doesn't reach that far if a "but" or the like comes between, if it's right beside a complaint that it denies ("no noise, comfy bed"), or if the praise is in a statement of its own ("no view, the room is quiet").
+
+Stopped praise counts for neither side, and its explanation says why. "Nobody", "unable", "everything but", "the least" and every "n't" word without its apostrophe are negatives, just as "never" is. "At least" isn't one.
+
+The rules have limits:
+
+- **Some true praise is lost,** such as "so quiet I didn't wake once". A statement is known by its small words and a short list of verbs, so "no view, the garden offers silence" is lost too.
+- **A denial with no negative in it is missed,** such as "so much for peace and quiet". So is one in the next sentence ("Quiet. Not really."), one after a comma that isn't bare ("quiet, not at night"), and one that an aside with a "though" in it cuts off ("never once, though we tried, quiet").
+- **Some negatives don't mean it.** "Quiet to say the least" reads as a complaint.
 
 ## Choices that the brief left open
 
@@ -44,6 +61,10 @@ The reader is only a phrase list and a little grammar. It misses sarcasm and any
 - A review from before a renovation starts at ¼ of a vote, whether it's praise or a complaint. That's only on the topics that the work affected, since new windows say nothing about breakfast. One from the day that the work ended counts in full. The discount also applies to the number of votes, so a renovation can make a hotel unknown again.
 - A review that both praises and complains about a topic casts one vote "both ways", which is a mention but isn't in favor.
 - Within a sentence, what follows "but" outweighs what came before, on the same topic only. Hopes, fears and questions don't count.
+- A denied complaint, such as "no noise", is praise that rule 1 can stop. Rules 2 and 3 only stop it in the form "without noise" or "with no noise", since "no view, no noise" and "no noise, none at all" mean what they say.
+- An "and" between two phrases of praise doesn't end the clause for rule 1, so "quiet and clean are not words I'd use" stops both. It does after a statement, as in "the bed was comfy and hot water never came".
+- Stopped praise never cancels a complaint before a "but". Praise before the "but" still gives way to it, as in "quiet by day, but a peaceful night is impossible here".
+- A negative doesn't deny a complaint that starts a new thought, so "we couldn't, too noisy" counts for neither side. "Everything but" and "the least" only deny one that comes straight after them, so "we loved everything but the noise" is a complaint.
 - A hotel that's unknown on one ticked topic and complained about on another is listed as complained about.
 - Negators and joining words can't be edited, and a phrase with a negator can't be listed as praise.
 - Your correction overrules the reader, even on a sentence with a negator in it. "I have never slept so well" needs that.
@@ -52,6 +73,6 @@ The reader is only a phrase list and a little grammar. It misses sarcasm and any
 
 ## The code
 
-site/src/rules has no state or views. A review goes through `words`, `grammar`, `phrases`, `negation` and `reader`, and its votes through `ballots`, `tallies`, `evidence` and `shortlist`. The reviews are in town.json. Above that, trip.stet, notebook.stet and address.stet hold the state, and site/src/views draws it.
+site/src/rules has no state or views. A review goes through `words`, `grammar`, `phrases`, `negation`, `stops` (with `shapes`) and `reader`, and its votes through `ballots`, `tallies`, `evidence` and `shortlist`. The reviews are in town.json. Above that, trip.stet, notebook.stet and address.stet hold the state, and site/src/views draws it.
 
 It uses Stet's look, icons, dialog, tabs, toasts, tooltips, popover, MultiSelect and extra/data_table. It leaves out extra/undo, since a toast's single Undo needs no history. The phrases are chips and the corrections are a list of quotations, so neither is a table.
