@@ -70,6 +70,22 @@ pub data Excerpt { ballot: Ballot, quotes: List<Quote> }
 
 // A review that goes both ways is quoted on both sides.
 pub fn Evidence.excerpts(self, side: Side) -> List<Excerpt> {
+  // A side has each review that has a sentence for it, once and in order, and no other.
+  claim result.map(excerpt => excerpt.ballot)
+    == @ballots.filter(ballot => ballot.quotes.any(quote => belongs_on(side, quote.stance)))
+
+  // Of each, it has all the sentences that belong there, and only those.
+  claim every excerpt in result {
+    excerpt.quotes == excerpt.ballot.quotes.filter(quote => belongs_on(side, quote.stance))
+  }
+
+  // No vote is counted without being quoted, and no review is quoted against its vote.
+  claim every ballot in @ballots {
+    is_quoted = result.any(excerpt => excerpt.ballot == ballot)
+    (if side == :praise { is_quoted == ballot.vote.praises() })
+      and (if side == :complaint { is_quoted == ballot.vote.complains() })
+  }
+
   @ballots
     .map(ballot => Excerpt {
       ballot,
@@ -79,6 +95,16 @@ pub fn Evidence.excerpts(self, side: Side) -> List<Excerpt> {
 }
 
 pub type Side = praise | complaint | neither
+
+// The claims go by this, and not by `Side.takes`, so that a slip in either is caught.
+spec fn belongs_on(side: Side, stance: Stance) -> Bool {
+  match stance {
+    :praise => side == :praise
+    :complaint => side == :complaint
+    :mixed => side != :neither
+    :neutral => side == :neither
+  }
+}
 
 table Side.takes(self, stance: Stance) -> Bool {
   :praise    | :praise or :mixed    => true

@@ -1,4 +1,5 @@
 import test_tabs { css, open_tab }
+import ../reading_back { correct, sarcasm }
 
 with test_tabs
 
@@ -25,4 +26,13 @@ test "a review that goes both ways is quoted on both sides" {
   side = each("praise", "complaint")
   expect tab.texts(css("#hotel-meridian .side-{side} figcaption"))
     .has("Helga, Nov 2026 · this review goes both ways")
+}
+
+test "a sentence that goes both ways is quoted on both sides" {
+  tab = open_tab("/")
+  correct(tab, sarcasm, "Noise: Both")
+  tab.click("All the evidence for The Lantern Inn")
+  expect tab.texts(css("dialog .side-praise .words")).has(sarcasm)
+  expect tab.texts(css("dialog .side-complaint .words")).has(sarcasm)
+  expect tab.texts(css("dialog .words")).count(words => words == sarcasm) == 2
 }

@@ -1,0 +1,33 @@
+import ./corrections { Spot }
+import ./fixtures { hotel }
+
+const inn = hotel([
+  "Quiet by day and loud at night.",
+  "Quiet. Nice staff. Thin walls. Peaceful garden.",
+  "A lumpy bed.",
+  "We hoped for quiet. It was noisy.",
+])
+
+// Each excerpt's review, and its sentences.
+fn quoted(side: Side, corrections: Corrections = Corrections {}) -> List<Text> {
+  gather(inn, :noise, corrections, Standard {})
+    .excerpts(side)
+    .map(it => "{it.ballot.review.id}: {it.quotes.map(quote => quote.reading.text).join(" ")}")
+}
+
+test "each side has its own sentences, and one that goes both ways is on both" {
+  expect quoted(:praise) == ["1: Quiet by day and loud at night.", "2: Quiet. Peaceful garden."]
+  expect quoted(:complaint)
+    == ["1: Quiet by day and loud at night.", "2: Thin walls.", "4: It was noisy."]
+  expect quoted(:neither) == ["4: We hoped for quiet."]
+}
+
+test "a corrected sentence is quoted where the traveler put it" {
+  var corrections = Corrections {}
+  corrections.set(Spot { review_id: 2, sentence: "Thin walls.", topic: :noise }, :neutral)
+  corrections.set(Spot { review_id: 3, sentence: "A lumpy bed.", topic: :noise }, :mixed)
+  expect quoted(:praise, corrections).last() == "3: A lumpy bed."
+  expect quoted(:complaint, corrections)
+    == ["1: Quiet by day and loud at night.", "3: A lumpy bed.", "4: It was noisy."]
+  expect quoted(:neither, corrections) == ["2: Thin walls.", "4: We hoped for quiet."]
+}
