@@ -53,6 +53,20 @@ pub data Move { name: Text, from: Group, to: Group }
 pub fn moves(before: [Assessment], after: [Assessment], ticked: [Topic]) -> List<Move> {
   require before.size == after.size
 
+  // Each hotel that changed its group is reported once, with both of its groups, and no other is.
+  claim result
+    == range_list(0, before.size)
+      .filter(at => group_of(before[at], ticked) != group_of(after[at], ticked))
+      .map(at => Move {
+        name: before[at].hotel.name,
+        from: group_of(before[at], ticked),
+        to: group_of(after[at], ticked),
+      })
+
+  // The traveler is only told that nothing moved if nothing did.
+  claim result.is_empty()
+    == every at, hotel in before { group_of(hotel, ticked) == group_of(after[at], ticked) }
+
   var found = List<Move>()
   for at, hotel in before {
     (from, to) = (group_of(hotel, ticked), group_of(after[at], ticked))
