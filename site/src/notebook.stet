@@ -39,8 +39,7 @@ pub fn revise_phrases(removed: List<Text>, added: List<Phrase>) {
   what = wording.revision(@phrase_list, removed, added)
   @saved.change(it => {
     var list = it.own_phrases else starter_phrases.list
-    for text in removed { list.remove(text) }
-    for phrase in added { list.add(phrase) }
+    list.revise(removed, added)
     it.own_phrases = list
   })
 

@@ -24,6 +24,9 @@ pub fn PhraseList.meaning(self, meaning: Meaning) -> List<Text> {
   @phrases.filter(phrase => phrase.meaning == meaning).map(phrase => phrase.text)
 }
 
+// Whether these are two spellings of one phrase.
+pub spec fn is_same(a: Str, b: Str) -> Bool { key_of(words.split(a)) == key_of(words.split(b)) }
+
 // Finds the entry for this text, however the two are spelled.
 pub fn PhraseList.find(self, text: Str) -> Phrase? {
   key = key_of(words.split(text))
@@ -31,14 +34,52 @@ pub fn PhraseList.find(self, text: Str) -> Phrase? {
 }
 
 pub fn PhraseList.remove(edit self, text: Str) {
+  claim @phrases == (old @phrases).filter(phrase => not is_same(phrase.text, text))
+
   key = key_of(words.split(text))
   @phrases.retain(phrase => key_of(words.split(phrase.text)) != key)
 }
 
 // A phrase has one meaning, so one that's listed already moves.
 pub fn PhraseList.add(edit self, take phrase: Phrase) {
+  claim @phrases == (old @phrases).filter(other => not is_same(other.text, phrase.text)) + [phrase]
+
   @remove(phrase.text)
   @phrases.push(phrase)
+}
+
+pub fn PhraseList.revise(edit self, removed: [Text], added: [Phrase]) {
+  claim is_revision(old self, self, removed, added)
+
+  for at, text in removed {
+    invariant is_revision(old self, self, removed[..at], [])
+
+    @remove(text)
+  }
+
+  for at, phrase in added {
+    invariant is_revision(old self, self, removed, added[..at])
+
+    @add(phrase)
+  }
+}
+
+// A phrase is listed afterward just when it's the last to be added in any spelling, or else it was
+// there before and the edit doesn't name it.
+pub spec fn is_revision(
+  before: PhraseList,
+  after: PhraseList,
+  removed: [Text],
+  added: [Phrase],
+) -> Bool {
+  every phrase: Phrase {
+    after.phrases.has(phrase)
+      == if added.last_where(it => is_same(it.text, phrase.text)) is some(latest) {
+        latest == phrase
+      } else {
+        before.phrases.has(phrase) and not removed.any(text => is_same(phrase.text, text))
+      }
+  }
 }
 
 // Says why a phrase would be of no use in the list. The reader doesn't depend on this check.

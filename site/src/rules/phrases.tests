@@ -41,3 +41,35 @@ test "the starter list has no phrase twice, and none that would be refused" {
     expect phrase.refusal() is none and starter_phrases.list.find(phrase.text) == phrase
   }
 }
+
+// Some ways to write four phrases, two of which begin alike. `words` says which phrase it is.
+table Spelling | text: Str      | words: Str {
+  bell         | "bell"         | "bell"
+  bells        | "Bells"        | "bell"
+  bell_tower   | "bell tower"   | "bell tower"
+  bell_towers  | "BELL-TOWER'S" | "bell tower"
+  tower        | "tower"        | "tower"
+  belt         | "belt"         | "belt"
+}
+
+data Revision { removed: List<Spelling>, added: List<(Spelling, Meaning)> }
+
+test "after any edits, the reader finds what a plain map holds" (revisions: List<Revision>) {
+  var list = PhraseList { phrases: [] }, model = Map<Text, Meaning>()
+  for revision in revisions {
+    list.revise(
+      revision.removed.map(it => Text(it.text)),
+      revision.added.map(((it, meaning)) => Phrase { text: it.text, meaning }),
+    )
+    for it in revision.removed { _ = model.swap_remove(it.words) }
+    for (it, meaning) in revision.added { model[it.words] = meaning }
+
+    expect list.phrases.size == model.size
+    index = Index(list)
+    for it in Spelling.all {
+      sentence = words.split(it.text)
+      whole = index.search(sentence).first_where(found => found.end - found.start == sentence.size)
+      expect whole?.meaning == model.get(it.words)
+    }
+  }
+}
