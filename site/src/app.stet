@@ -11,6 +11,18 @@ import ./views/finder { Finder }
 import ./views/hotel_sheet { HotelSheet }
 import ./views/phrase_editor { PhraseEditor }
 
+// Nothing is saved but by these, so the notebook only changes by the rules in rules/notebooks.
+claim never uses Storage.set except [
+  notebook.write,
+  notebook.undo,
+  trip.tick,
+  trip.set_order,
+  trip.set_standard,
+]
+
+// Nothing is undone unless the traveler asks.
+claim before notebook.undo(_) { toasts.show_with_button returned true }
+
 view Page() at "/" {
   <header class="masthead">
     <div class="page-width">

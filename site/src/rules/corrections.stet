@@ -28,14 +28,18 @@ pub fn Corrections.set(edit self, spot: Spot, stance: Stance?) {
 pub data Correction { spot: Spot, stance: Stance? }
 
 pub fn Corrections.apply(edit self, changes: [Correction]) {
-  // The last change to a spot decides it, and a spot that none names stays as it was.
-  claim every spot: Spot {
-    if changes.last_where(change => change.spot == spot) is some(change) {
-      @stances.get(spot) == change.stance
-    } else {
-      @stances.get(spot) == (old @stances).get(spot)
-    }
-  }
+  claim is_applied(old self, self, changes)
 
   for change in changes { @set(change.spot, change.stance) }
+}
+
+// The last change to a spot decides it, and a spot that none names stays as it was.
+pub spec fn is_applied(before: Corrections, after: Corrections, changes: [Correction]) -> Bool {
+  every spot: Spot {
+    if changes.last_where(change => change.spot == spot) is some(change) {
+      after.stances.get(spot) == change.stance
+    } else {
+      after.stances.get(spot) == before.stances.get(spot)
+    }
+  }
 }

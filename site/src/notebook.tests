@@ -1,0 +1,73 @@
+import test_tabs { BrowserTab, css, open_blank_tab, open_tab, role }
+import ./reading_back { listed, sarcasm }
+
+with test_tabs
+
+// What another tab would save for one correction.
+const other_work =
+  `{"corrections":{"stances":[[{"review_id":9,"sentence":"Gone.","topic":"noise"},"praise"]]}}`
+
+fn saved_corrections(tab: BrowserTab) -> List<Text> {
+  tab.visit("/?screen=corrections")
+  tab.reload()
+  tab.texts(css("main q"))
+}
+
+test "Undo keeps what another tab saved unheard before the change" {
+  tab = open_tab("/")
+  tab.store(:local, "notebook", other_work, is_heard: false)
+  reading_back.correct(tab, sarcasm, "Noise: Complaint")
+  tab.click("Undo")
+  expect saved_corrections(tab) == ["Gone."]
+}
+
+test "Undo keeps what another tab saved unheard after the change" {
+  tab = open_tab("/")
+  reading_back.correct(tab, sarcasm, "Noise: Complaint")
+  tab.store(:local, "notebook", other_work, is_heard: false)
+  tab.click("Undo")
+  expect tab.is_visible("That can't be undone, since another tab has made a change.")
+  expect saved_corrections(tab) == ["Gone."]
+}
+
+test "a change that can't be saved says so, and can still be undone" {
+  tab = open_tab("/")
+  tab.set_storage_full(true)
+  reading_back.correct(tab, sarcasm, "Noise: Complaint")
+  expect tab.has_text(role(:alert), "Your changes couldn't be saved on this device.")
+  expect not listed(tab, "kept").has("The Lantern Inn")
+  tab.click("Undo")
+  expect listed(tab, "kept").has("The Lantern Inn")
+}
+
+test "Undo brings back a list that was thrown away, and that's saved" {
+  tab = open_tab("/?screen=phrases")
+  tab.type("Noise: Praise", "pin drop")
+  tab.press_in("Noise: Praise", "enter")
+  tab.click("Restore the original list")
+  expect tab.is_visible("The original list is back. Fig Tree Court left your shortlist.")
+  tab.click("Undo")
+  tab.reload()
+  tab.click("Hotels")
+  expect listed(tab, "kept").has("Fig Tree Court")
+}
+
+test "a notebook that an earlier build saved is still read" {
+  tab = open_blank_tab()
+  spot = `{"review_id":402,"sentence":"` + sarcasm + `","topic":"noise"}`
+  phrase = `{"text":"quiet","meaning":{"topic":"noise","tone":"praise"}}`
+  tab.store(
+    :local,
+    "notebook",
+    `{"corrections":{"stances":[[`
+      + spot
+      + `,"mixed"]]},"own_phrases":{"phrases":[`
+      + phrase
+      + `]}}`,
+  )
+  tab.visit("/?screen=phrases")
+  expect tab.count(css(".chip")) == 1
+  tab.click("Corrections 1")
+  expect tab.texts(css("main .source")) == ["The Lantern Inn · Dev, Nov 2026"]
+  expect tab.texts(css("main .verdict")) == ["Noise: the reader says Praise and you say Both"]
+}
