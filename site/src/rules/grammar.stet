@@ -15,7 +15,7 @@ pub type Role =
 pub table role_of(key: Str) -> Role {
   "not" or "no" or "never" or "nor" or "neither" or "none" or "nothing" => :negator
   "hardly" or "barely" or "scarcely" or "rarely" or "seldom" or "nowhere" => :negator
-  "without" or "zero" or "lacks" or "lacked" or "lacking" or "impossible" => :negator
+  "without" or "zero" or "lack" or "lacks" or "lacked" or "lacking" or "impossible" => :negator
   "anything but" or "far from" or "less than" or "lack of" or "less" => :negator
   "nobody" or "unable" or "everything but" or "the least" => :negator
   "wish" or "wished" or "hope" or "hoped" or "hoping" or "if" or "unless" => :doubt

@@ -116,6 +116,17 @@ test "every negative does to every opinion what never does" {
   }
 }
 
+test "a negative isn't lost to the way that it's written" {
+  text = each(
+    "It wasn´t quiet.",
+    "It wouldn't've been quiet.",
+    "Nothing's quiet here.",
+    "Nobody'd call it quiet.",
+    "They lack quiet rooms.",
+  )
+  expect says(text) == "noise complaint"
+}
+
 test "no complaint becomes praise by starting a new thought after a negative" {
   turn = each(", ", " - ", " and ", " but ", " because ", " although ")
   opening = each("", "too ", "it was ", "with all the ")

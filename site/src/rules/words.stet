@@ -75,15 +75,23 @@ fn leading_word(text: Str) -> Str {
   if run.starts_with(word) { word } else { "" }
 }
 
-fn is_apostrophe(c: Char) -> Bool { c is '\'' | '’' | '‘' | '`' }
+fn is_apostrophe(c: Char) -> Bool { c is '\'' | '’' | '‘' | '`' | '´' | 'ʼ' | '′' }
 
 fn is_pause(text: Str) -> Bool {
   [",", ";", ":", "(", ")", "—", "–", "- ", ". ", "! ", "? "].any(mark => text.starts_with(mark))
 }
 
+// A verb that's joined to a negative doesn't hide it, in "wouldn't've" or in "nothing's".
 fn key_of(written: Str) -> Text {
-  key = unicode.lower(written).replace("’", "'").replace("‘", "'").replace("`", "'")
-  if key.ends_with("n't") or negative_verbs.has(key) { "not" } else { key }
+  var key = ""
+  for c in unicode.lower(written).chars {
+    key.push_char(if is_apostrophe(c) { '\'' } else { c })
+  }
+
+  if key.trim_suffix("'ve").ends_with("n't") or negative_verbs.has(key) { return "not" }
+
+  (head, _) = key.cut('\'')
+  if head is "nothing" | "nobody" | "nowhere" { head } else { key }
 }
 
 fn add_word(edit found: List<Word>, take word: Word) {

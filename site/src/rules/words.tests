@@ -19,7 +19,7 @@ test "words lose their case, their hyphens and their quotation marks" {
 }
 
 test "every way of writing a negative verb reads as not" {
-  verb = each("wasn't", "Wasn’t", "wasnt", "couldn`t", "cannot")
+  verb = each("wasn't", "Wasn’t", "wasnt", "couldn`t", "wasn´t", "wasnʼt", "wasn′t", "cannot")
   expect keys("it {verb} quiet") == ["it", "not", "quiet"]
 }
 
