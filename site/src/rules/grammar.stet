@@ -1,5 +1,6 @@
 // The small words that shape a sentence. They're fixed, so no edit to the phrase list can make the
 // reader overlook a "never".
+import ./rulebook
 import ./words { Word }
 
 pub type Role =
@@ -38,6 +39,17 @@ claim role_of("never") == :negator and role_of("not") == :negator and role_of("n
 claim role_of("nobody") == :negator and role_of("unable") == :negator
 claim role_of("everything but") == :negator and role_of("the least") == :negator
 
+// The table has the rulebook's words, and no others.
+pub proof fn role_is_by_the_book(key: Str) {
+  claim (role_of(key) == :negator) == rulebook.negatives.has(key)
+  claim (role_of(key) == :doubt) == rulebook.doubts.has(key)
+  claim (role_of(key) == :joint) == rulebook.joints.has(key)
+  claim (role_of(key) == :contrast) == rulebook.contrasts.has(key)
+  claim (role_of(key) == :concession) == rulebook.concessions.has(key)
+  claim (role_of(key) == :filler) == rulebook.fillers.has(key)
+  claim role_of(key) != :aside
+}
+
 pub fn Role.is_break(self) -> Bool { self is :joint | :contrast | :concession }
 
 // The role of each word where it stands.
@@ -48,12 +60,25 @@ pub fn roles(sentence: [Word]) -> List<Role> {
     if result[at].is_break() { role_of(word.key).is_break() }
   }
 
+  claim every at, role in result { is_by_the_book(role, sentence, at) }
+
   List.filled_by(sentence.size, at => role_at(sentence, at))
+}
+
+pub spec fn is_by_the_book(role: Role, sentence: [Word], at: Int) -> Bool {
+  (role == :negator) == rulebook.is_negative(sentence, at)
+    and role.is_break() == rulebook.is_break(sentence, at)
+    and (role is :contrast | :concession) == rulebook.is_turn(sentence, at)
+    and (role is :filler | :aside) == rulebook.is_skipped(sentence, at)
 }
 
 // Punctuation mustn't cut a negator off from its target, as it would in "never, ever quiet" or in
 // "not, as promised, quiet".
 fn role_at(sentence: [Word], at: Size) -> Role {
+  require at < sentence.size
+  claim is_by_the_book(result, sentence, at)
+
+  proof role_is_by_the_book(sentence[at].key)
   role = role_of(sentence[at].key)
   if role == :negator { return role }
   if role.is_break() and follows_negator(sentence, at) { return :aside }
@@ -62,12 +87,16 @@ fn role_at(sentence: [Word], at: Size) -> Role {
 
 // A "no" before a comma is an answer, as in "No, it was quiet".
 fn follows_negator(sentence: [Word], at: Size) -> Bool {
+  claim result == rulebook.is_left_hanging(sentence, at - 1)
+
   at > 0 and role_of(sentence[at - 1].key) == :negator and sentence[at - 1].key != "no"
 }
 
 const longest_aside = 5
 
 fn is_in_aside(sentence: [Word], at: Size) -> Bool {
+  claim result == rulebook.is_in_aside(sentence, at)
+
   earliest = max(0, at - longest_aside - 1)
   opening = earliest + (sentence[earliest..at].find_last_where(is_pause) else return false)
   follows_negator(sentence, opening)

@@ -4,7 +4,8 @@
 // A negator spoils praise from anywhere earlier in its clause, but it only turns a complaint into
 // praise from right beside it. What comes out as praise here still has to get past stops.stet.
 import ./grammar { Clause, Role }
-import ./phrases { Match, Tone }
+import ./phrases { Index, Match, Tone }
+import ./rulebook
 import ./words { Word }
 
 pub table Verdict  | tone: Tone? | explanation: Str {
@@ -19,20 +20,31 @@ pub table Verdict  | tone: Tone? | explanation: Str {
 }
 
 // A sentence, as far as this module needs to know it.
-pub data Context { words: List<Word>, roles: List<Role>, matches: List<Match>, is_question: Bool }
-  where roles.size == words.size
+pub type Context {
+  pub readonly words: List<Word>,
+  pub readonly roles: List<Role>,
+  pub readonly matches: List<Match>,
+  pub readonly is_question: Bool,
+}
+  claim @roles.size == @words.size
+  claim every at, role in @roles { grammar.is_by_the_book(role, @words, at) }
+  claim every phrase in @matches { phrase.end <= @words.size }
+
+pub fn Context.new(text: Str, index: Index) -> Context {
+  sentence = words.split(text)
+  Context {
+    words: sentence,
+    roles: grammar.roles(sentence),
+    matches: index.search(sentence),
+    is_question: text.has('?'),
+  }
+}
 
 pub fn judge_praise(context: Context, phrase: Match) -> Verdict {
   require phrase.end <= context.roles.size
 
   // It's only praise if a clause ends between it and each negator that came before.
-  claim if result.tone == :praise {
-    every at in 0..phrase.end {
-      if context.roles[at] == :negator {
-        any between in at + 1..phrase.start { context.roles[between].is_break() }
-      }
-    }
-  }
+  claim if result.tone == :praise { rulebook.is_undenied(phrase, context.words) }
 
   // In a statement with nothing to qualify it, praise does count.
   claim if not context.is_question and not context.roles.any(is_qualifier) { result == :praise }
@@ -51,8 +63,11 @@ pub fn judge_praise(context: Context, phrase: Match) -> Verdict {
 pub fn judge_complaint(context: Context, phrase: Match) -> Verdict {
   require phrase.end <= context.roles.size
 
-  // It takes a negator before it to make a complaint into praise.
-  claim if result.tone == :praise { context.roles[..phrase.start].has(:negator) }
+  // It takes a negator right beside it to make a complaint into praise.
+  claim if result.tone == :praise {
+    any at in 0..phrase.start { rulebook.denies(context.words, at, phrase) }
+  }
+
   claim if not context.is_question and not context.roles.any(is_qualifier) { result == :complaint }
 
   roles = List.filled_by(context.roles.size, at => role_toward(phrase, at, context))
@@ -79,6 +94,10 @@ pub fn denies_complaint(at: Size, context: Context) -> Bool {
 // Finds the negator that's right beside a complaint. "Didn't hear any noise" has one, and "didn't
 // block the noise" hasn't.
 pub fn denier_of(complaint: Match, context: Context) -> Size? {
+  claim every at: Size {
+    (result == at) == rulebook.denies(context.words, at, complaint)
+  }
+
   at = try context.roles[..complaint.start].find_last_where(role => not is_padding(role))
   is_beside = role_toward(complaint, at, context) == :negator
     and not starts_new_thought(context.words[at + 1..complaint.start])
@@ -88,6 +107,8 @@ pub fn denier_of(complaint: Match, context: Context) -> Size? {
 // The words after a negator do in "we couldn't, too noisy", but not in "not, however, noisy" or
 // "never, ever noisy".
 fn starts_new_thought(between: [Word]) -> Bool {
+  claim result == not rulebook.is_same_thought(between)
+
   between.any(word => grammar.role_of(word.key).is_break())
     and between.count(word => word.key == words.pause) < 2
     and not (between.last() is some(last) and last.key is "ever" | "yet")

@@ -2,6 +2,7 @@
 import ./grammar { Clause, Role }
 import ./negation { Context, Verdict }
 import ./phrases { Index, Match }
+import ./rulebook
 import ./stances { Stance }
 import ./stops
 import ./topics { Topic }
@@ -23,7 +24,12 @@ pub type Reading {
   pub readonly findings: List<Finding>,
 }
   claim @context.roles == grammar.roles(@context.words)
-  claim every finding in @findings { is_honest(finding, @context.words) }
+  claim every finding in @findings { finding.phrase.end <= @context.words.size }
+
+  // "Never quiet" can't count as praise, whatever the phrase list holds.
+  claim every finding in @findings {
+    if finding.verdict.tone == :praise { rulebook.reads_as_praise(finding.phrase, @context.words) }
+  }
 
   // Praise that a negative stops never counts, whatever the phrase list holds.
   claim every finding in @findings {
@@ -37,40 +43,10 @@ pub type Reading {
     }
   }
 
-// "Never quiet" can't count as praise, whatever the phrase list holds. A finding is only praise if
-// it's a complaint that a negator comes before, or else it's praise, and a comma or a word such as
-// "but" separates it from every negator before it.
-spec fn is_honest(finding: Finding, sentence: [Word]) -> Bool {
-  phrase = finding.phrase
-  phrase.end <= sentence.size
-    and if finding.verdict.tone == :praise {
-      match phrase.meaning.tone {
-        some(:praise) => every at in 0..phrase.end {
-          if grammar.role_of(sentence[at].key) == :negator {
-            any between in at + 1..phrase.start {
-              grammar.role_of(sentence[between].key).is_break()
-            }
-          }
-        }
-        some(:complaint) => any at in 0..phrase.start {
-          grammar.role_of(sentence[at].key) == :negator
-        }
-        none => false
-      }
-    }
-}
-
 pub fn read_sentence(text: Str, index: Index) -> Reading {
   claim result.text == text
 
-  sentence = words.split(text)
-  context = Context {
-    words: sentence,
-    roles: grammar.roles(sentence),
-    matches: index.search(sentence),
-    is_question: text.has('?'),
-  }
-
+  context = Context(text, index)
   var findings = List<Finding>()
   for phrase in context.matches {
     clause = grammar.clause_around(context.roles, phrase.start)

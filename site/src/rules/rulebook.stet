@@ -1,0 +1,117 @@
+// The rules for negatives, as the claims state them. The reader is proved to agree with these.
+//
+// The word lists are here a second time on purpose. Nothing in this file may call the reader's
+// code, and the reader may only use this file in its claims, or one slip would change both.
+import ./phrases { Match }
+import ./words { Word }
+
+// Every "n't" word has the key "not".
+pub const negatives: List<Text> = [
+  "anything but", "barely", "everything but", "far from", "hardly", "impossible", "lack", "lack of",
+  "lacked", "lacking", "lacks", "less", "less than", "neither", "never", "no", "nobody", "none",
+  "nor", "not", "nothing", "nowhere", "rarely", "scarcely", "seldom", "the least", "unable",
+  "without", "zero",
+]
+
+pub const doubts: List<Text> = [
+  "advertised", "asked", "claims", "could be", "could have", "expect", "expected", "expecting",
+  "feared", "hope", "hoped", "hoping", "if", "promised", "promises", "says", "should", "supposed",
+  "supposedly", "unless", "wanted", "warned", "wish", "wished", "worried", "would be", "would have",
+]
+
+// All punctuation has the key ",".
+pub const joints: List<Text> = [",", "and", "because"]
+pub const contrasts: List<Text> = ["but", "except", "however", "until", "yet"]
+pub const concessions: List<Text> = ["although", "despite", "even though", "though"]
+
+// These may stand between a negative and the complaint that it denies.
+pub const fillers: List<Text> = [
+  "a", "all", "also", "always", "an", "any", "are", "at", "been", "bit", "even", "ever", "hear",
+  "heard", "is", "it", "much", "notice", "noticed", "once", "really", "remotely", "single", "still",
+  "that", "the", "they", "too", "very", "was", "were",
+]
+
+pub spec fn is_joining(key: Str) -> Bool {
+  joints.has(key) or contrasts.has(key) or concessions.has(key)
+}
+
+pub spec fn is_negative(sentence: [Word], at: Int) -> Bool {
+  0 <= at < sentence.size and negatives.has(sentence[at].key)
+}
+
+spec fn is_word(sentence: [Word], at: Int, key: Str) -> Bool {
+  0 <= at < sentence.size and sentence[at].key == key
+}
+
+// Punctuation or a joining word parts two clauses, but not in "never, ever quiet" or in "not, I
+// think, quiet".
+pub spec fn is_break(sentence: [Word], at: Int) -> Bool {
+  0 <= at < sentence.size
+    and is_joining(sentence[at].key)
+    and not is_left_hanging(sentence, at - 1)
+    and not is_in_aside(sentence, at)
+}
+
+// Any negative but "no" is still waiting for what it denies.
+pub spec fn is_left_hanging(sentence: [Word], at: Int) -> Bool {
+  is_negative(sentence, at) and not is_word(sentence, at, "no")
+}
+
+// An aside is up to five words between two marks, the first of them straight after such a negative.
+// Its closing mark is in it.
+pub spec fn is_in_aside(sentence: [Word], at: Int) -> Bool {
+  any opening in 0..at {
+    is_word(sentence, opening, ",")
+      and is_left_hanging(sentence, opening - 1)
+      and (every inside in opening + 1..at { not is_word(sentence, inside, ",") })
+      and (any closing in at..=opening + 6 { is_word(sentence, closing, ",") })
+  }
+}
+
+// A break that's a "but" or an "although".
+pub spec fn is_turn(sentence: [Word], at: Int) -> Bool {
+  is_break(sentence, at) and not joints.has(sentence[at].key)
+}
+
+// A word that a negative reaches over to deny a complaint.
+pub spec fn is_skipped(sentence: [Word], at: Int) -> Bool {
+  0 <= at < sentence.size
+    and not is_negative(sentence, at)
+    and not is_break(sentence, at)
+    and (fillers.has(sentence[at].key) or is_joining(sentence[at].key) or is_in_aside(sentence, at))
+}
+
+// Listed praise is only praise if it has no negative in it, and a break parts it from each one
+// before it. A listed complaint is only praise if a negative denies it.
+pub spec fn reads_as_praise(phrase: Match, sentence: [Word]) -> Bool {
+  match phrase.meaning.tone {
+    some(:praise) => is_undenied(phrase, sentence)
+    some(:complaint) => any at in 0..phrase.start { denies(sentence, at, phrase) }
+    none => false
+  }
+}
+
+pub spec fn is_undenied(praise: Match, sentence: [Word]) -> Bool {
+  every at in 0..praise.end {
+    if is_negative(sentence, at) {
+      any between in at + 1..praise.start { is_break(sentence, between) }
+    }
+  }
+}
+
+// Whether the word at `at` is a negative that's right beside this complaint.
+pub spec fn denies(sentence: [Word], at: Int, complaint: Match) -> Bool {
+  is_negative(sentence, at)
+    and at < complaint.start <= sentence.size
+    and (every between in at + 1..complaint.start { is_skipped(sentence, between) })
+    and (if sentence[at].key is "everything but" | "the least" { at + 1 == complaint.start })
+    and is_same_thought(sentence[at + 1..complaint.start])
+}
+
+// A joining word or a mark starts a new thought, unless it's in an aside or leads to "ever" or
+// "yet".
+pub spec fn is_same_thought(between: [Word]) -> Bool {
+  (every word in between { not is_joining(word.key) })
+    or between.count(word => word.key == ",") >= 2
+    or between[between.size - 1].key is "ever" | "yet"
+}
