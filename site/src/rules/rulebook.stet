@@ -39,7 +39,7 @@ pub spec fn is_negative(sentence: [Word], at: Int) -> Bool {
   0 <= at < sentence.size and negatives.has(sentence[at].key)
 }
 
-spec fn is_word(sentence: [Word], at: Int, key: Str) -> Bool {
+pub spec fn is_word(sentence: [Word], at: Int, key: Str) -> Bool {
   0 <= at < sentence.size and sentence[at].key == key
 }
 

@@ -1,5 +1,7 @@
 // Knows two shapes of clause by their small words: a statement, and a bare denial.
 import ./grammar
+import ./rulebook
+import ./rulebook_shapes
 import ./words { Word }
 
 type Part =
@@ -40,15 +42,47 @@ table listed_part(key: Str) -> Part? {
 
 // Most words that end in "ly" are padding, as "really" and "sadly" are.
 fn part_of(word: Word) -> Part {
+  claim is_by_the_book(result, word.key)
+
   listed_part(word.key) else if word.key.ends_with("ly") { :padding } else { :content }
+}
+
+spec fn is_by_the_book(part: Part, key: Str) -> Bool {
+  (part == :pronoun) == rulebook_shapes.pronouns.has(key)
+    and (part == :article) == rulebook_shapes.articles.has(key)
+    and (part == :verb) == rulebook_shapes.verbs.has(key)
+    and (part == :opener) == rulebook_shapes.openers.has(key)
+    and (part == :preposition) == rulebook_shapes.prepositions.has(key)
+    and (part == :padding) == rulebook_shapes.is_padding(key)
+    and (part is :venue | :content) == rulebook_shapes.is_noun(key)
+    and (part is :setting | :content) == not rulebook_shapes.is_small(key)
 }
 
 // Whether these words open with a subject and its verb. "The room is" and "at night it was" do,
 // but "was the room", "a room that was" and "thought it was" don't.
 pub fn is_statement(clause: [Word]) -> Bool {
+  claim result == rulebook_shapes.is_statement(clause)
+
   parts = clause.map(part_of).filter(part => part != :padding)
-  start = if parts.first() == :preposition { after_preposition(parts) else return false } else { 0 }
-  if parts.get(start) == :opener { return true }
+  spec bare = clause.filter(word => not rulebook_shapes.is_padding(word.key))
+  prove parts == bare.map(part_of)
+  prove are_parts_of(parts, bare)
+  proof subject_start_is_by_the_book(parts, bare)
+  start = subject_start(parts) else return false
+  proof subject_and_verb_are_by_the_book(parts, bare, start)
+  has_subject_and_verb(parts, start)
+}
+
+// That's after the setting in "at night it was" or "in the morning the shower was".
+fn subject_start(parts: [Part]) -> Size? {
+  if (try parts.first()) != :preposition { return 0 }
+
+  rest = try parts.slice(2, parts.size)
+  2 + try rest.find_where(part => part is :pronoun | :article | :opener)
+}
+
+fn has_subject_and_verb(parts: [Part], start: Size) -> Bool {
+  if parts[start] == :opener { return true }
 
   size = parts[start..].find(:verb) else return false
   [first, ..] = parts[start..start + size] else return false
@@ -59,19 +93,28 @@ pub fn is_statement(clause: [Word]) -> Bool {
     )
 }
 
-// Where the subject starts in "at night it was" or "in the morning the shower was".
-fn after_preposition(parts: [Part]) -> Size? {
-  rest = try parts.slice(2, parts.size)
-  2 + try rest.find_where(part => part is :pronoun | :article | :opener)
+spec fn are_parts_of(parts: [Part], clause: [Word]) -> Bool {
+  parts.size == clause.size and every at, word in clause { is_by_the_book(parts[at], word.key) }
+}
+
+proof fn subject_start_is_by_the_book(parts: [Part], clause: [Word]) {
+  require are_parts_of(parts, clause)
+  claim every start in 0..clause.size {
+    (subject_start(parts) == start) == rulebook_shapes.is_subject_start(clause, start)
+  }
+}
+
+proof fn subject_and_verb_are_by_the_book(parts: [Part], clause: [Word], start: Size) {
+  require are_parts_of(parts, clause) and start < parts.size
+  claim has_subject_and_verb(parts, start) == rulebook_shapes.has_subject_and_verb(clause, start)
 }
 
 // If the word at `at` is punctuation, and the clause after it denies something without saying what,
 // as "it was not" and "not really" do, this is the position of its negator.
 pub fn bare_denial_after(sentence: [Word], at: Size) -> Size? {
   require at < sentence.size
-  claim if result is some(found) {
-    at < found < sentence.size and grammar.role_of(sentence[found].key) == :negator
-  }
+  claim (result is not none) == rulebook_shapes.is_bare_denial_after(sentence, at)
+  claim if result is some(found) { at < found and rulebook.is_negative(sentence, found) }
 
   if sentence[at].key != words.pause { return none }
 
