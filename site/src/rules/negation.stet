@@ -6,6 +6,7 @@
 import ./grammar { Clause, Role }
 import ./phrases { Index, Match, Tone }
 import ./rulebook
+import ./rulebook_stops
 import ./words { Word }
 
 pub table Verdict  | tone: Tone? | explanation: Str {
@@ -26,7 +27,7 @@ pub type Context {
   pub readonly matches: List<Match>,
   pub readonly is_question: Bool,
 }
-  claim @roles.size == @words.size
+  claim @roles == grammar.roles(@words) and @roles.size == @words.size
   claim every at, role in @roles { grammar.is_by_the_book(role, @words, at) }
   claim every phrase in @matches { phrase.end <= @words.size }
 
@@ -87,6 +88,8 @@ pub fn judge_complaint(context: Context, phrase: Match) -> Verdict {
 
 // Whether the negator at `at` is spent on a complaint, as it is in "no noise".
 pub fn denies_complaint(at: Size, context: Context) -> Bool {
+  claim result == rulebook_stops.denies_complaint(context.words, at, context.matches)
+
   next = context.matches.first_where(it => it.start > at) else return false
   next.meaning.tone == :complaint and denier_of(next, context) == at
 }

@@ -3,6 +3,7 @@ import ./grammar { Clause, Role }
 import ./negation { Context, Verdict }
 import ./phrases { Index, Match }
 import ./rulebook
+import ./rulebook_stops
 import ./stances { Stance }
 import ./stops
 import ./topics { Topic }
@@ -23,7 +24,6 @@ pub type Reading {
   pub readonly context: Context,
   pub readonly findings: List<Finding>,
 }
-  claim @context.roles == grammar.roles(@context.words)
   claim every finding in @findings { finding.phrase.end <= @context.words.size }
 
   // "Never quiet" can't count as praise, whatever the phrase list holds.
@@ -33,13 +33,15 @@ pub type Reading {
 
   // Praise that a negative stops never counts, whatever the phrase list holds.
   claim every finding in @findings {
-    if finding.verdict.tone == :praise { stops.is_clear(finding.phrase, @context) }
+    if finding.verdict.tone == :praise {
+      rulebook_stops.is_clear(finding.phrase, @context.words, @context.matches)
+    }
   }
 
   // Stopped praise counts for neither side, and there's a negator to show for it.
   claim every finding in @findings {
     if finding.stopped_by is some(at) {
-      finding.verdict.tone is none and @context.roles.get(at) == :negator
+      finding.verdict.tone is none and rulebook.is_negative(@context.words, at)
     }
   }
 

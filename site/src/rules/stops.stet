@@ -3,49 +3,15 @@
 import ./grammar
 import ./negation { Context }
 import ./phrases { Match }
+import ./rulebook
+import ./rulebook_stops
 import ./shapes
-
-// Whether no negative stops this phrase, which would otherwise be praise.
-pub spec fn is_clear(phrase: Match, context: Context) -> Bool {
-  is_clear_in_clause(phrase, context)
-    and if is_reached_from_afar(phrase, context) {
-      is_clear_after(phrase, context) and is_clear_before(phrase, context)
-    }
-}
-
-// Each negator after it is in another clause, or is harmless.
-spec fn is_clear_in_clause(phrase: Match, context: Context) -> Bool {
-  every at in phrase.end..context.roles.size {
-    if context.roles[at] == :negator {
-      (any between in phrase.end..at { ends_clause(between, context) })
-        or is_harmless(at, phrase, context)
-    }
-  }
-}
-
-spec fn is_clear_after(phrase: Match, context: Context) -> Bool {
-  every at in phrase.end..context.words.size { shapes.bare_denial_after(context.words, at) is none }
-}
-
-// Each negator before it has a "but" or the like between, denies a complaint, or is outside the
-// statement that the phrase is in.
-spec fn is_clear_before(phrase: Match, context: Context) -> Bool {
-  every at in 0..phrase.start {
-    if context.roles[at] == :negator {
-      (any between in at..phrase.start { is_turn(between, phrase, context) })
-        or negation.denies_complaint(at, context)
-        or (statement_start(phrase, context) is some(start) and at < start)
-    }
-  }
-}
 
 // The position of a negator that stops this phrase.
 pub fn find(phrase: Match, context: Context) -> Size? {
   require phrase.end <= context.roles.size
-  claim (result is none) == is_clear(phrase, context)
-  claim if result is some(at) and context.roles == grammar.roles(context.words) {
-    context.roles.get(at) == :negator
-  }
+  claim (result is none) == rulebook_stops.is_clear(phrase, context.words, context.matches)
+  claim if result is some(at) { rulebook.is_negative(context.words, at) }
 
   if later_in_clause(phrase, context) is some(at) { return at }
   if not is_reached_from_afar(phrase, context) { return none }
@@ -55,6 +21,10 @@ pub fn find(phrase: Match, context: Context) -> Size? {
 
 // "The hot water never came."
 fn later_in_clause(phrase: Match, context: Context) -> Size? {
+  claim (result is none)
+    == rulebook_stops.is_clear_in_clause(phrase, context.words, context.matches)
+  claim if result is some(at) { rulebook.is_negative(context.words, at) }
+
   for at in phrase.end..context.roles.size {
     if ends_clause(at, context) { return none }
     if context.roles[at] == :negator and not is_harmless(at, phrase, context) { return at }
@@ -65,6 +35,9 @@ fn later_in_clause(phrase: Match, context: Context) -> Size? {
 
 // "Quiet, it was not."
 fn in_bare_denial(phrase: Match, context: Context) -> Size? {
+  claim (result is none) == rulebook_stops.is_clear_after(phrase, context.words)
+  claim if result is some(at) { rulebook.is_negative(context.words, at) }
+
   for mark in phrase.end..context.words.size {
     if shapes.bare_denial_after(context.words, mark) is some(at) { return at }
   }
@@ -75,8 +48,8 @@ fn in_bare_denial(phrase: Match, context: Context) -> Size? {
 // "It was never once, day or night, quiet."
 fn earlier_in_sentence(phrase: Match, context: Context) -> Size? {
   require phrase.end <= context.roles.size
-  claim (result is none) == is_clear_before(phrase, context)
-  claim if result is some(at) { context.roles.get(at) == :negator }
+  claim (result is none) == rulebook_stops.is_clear_before(phrase, context.words, context.matches)
+  claim if result is some(at) { rulebook.is_negative(context.words, at) }
 
   for at in reverse 0..phrase.start {
     if is_turn(at, phrase, context) { return none }
@@ -92,12 +65,16 @@ fn earlier_in_sentence(phrase: Match, context: Context) -> Size? {
 // Whether this is a "but" or the like. "Despite" only covers its own clause, so it's no more than
 // an aside in "never once, despite the brochure, quiet".
 fn is_turn(at: Size, phrase: Match, context: Context) -> Bool {
+  claim result == rulebook_stops.shields(context.words, at, phrase)
+
   context.roles[at] is :contrast | :concession
     and (context.words[at].key != "despite"
       or grammar.clause_around(context.roles, phrase.start).start == at + 1)
 }
 
 fn ends_clause(at: Size, context: Context) -> Bool {
+  claim result == rulebook_stops.ends_clause(context.words, at, context.matches)
+
   if not context.roles[at].is_break() { return false }
 
   // The "and" in "a quiet bed and breakfast it was not" is inside a listed phrase.
@@ -122,6 +99,8 @@ const degrees: List<Text> = ["almost", "nearly", "virtually", "practically", "ab
 
 // "Without a view", "with no view" and "with almost no view" only add something.
 fn is_addition(at: Size, context: Context) -> Bool {
+  claim result == rulebook_stops.is_addition(context.words, at)
+
   context.words[at].key == "without"
     or context.words[..at].last_where(word => not degrees.has(word.key))?.key == "with"
 }
@@ -129,6 +108,8 @@ fn is_addition(at: Size, context: Context) -> Bool {
 // A negator in another clause can deny "quiet" or "without noise". It only echoes "no noise", as in
 // "no view, no noise" and "no noise, none at all".
 fn is_reached_from_afar(phrase: Match, context: Context) -> Bool {
+  claim result == rulebook_stops.is_reached_from_afar(phrase, context.words)
+
   phrase.meaning.tone != :complaint
     or (negation.denier_of(phrase, context) is some(at) and is_addition(at, context))
 }
@@ -136,9 +117,22 @@ fn is_reached_from_afar(phrase: Match, context: Context) -> Bool {
 // Where the statement that has this phrase in it starts, if there is one. Its verb may come just
 // after the phrase, as in "the hot water was endless".
 fn statement_start(phrase: Match, context: Context) -> Size? {
+  require phrase.end <= context.words.size
+  spec expected = rulebook_stops.statement_start(
+    context.words,
+    phrase.start,
+    min(phrase.end + 1, context.words.size),
+    context.matches,
+  )
+  claim (result else 0) == expected
+
   var start = grammar.clause_around(context.roles, phrase.start).start
   var end = min(phrase.end + 1, context.words.size)
   while not shapes.is_statement(context.words[start..end]) {
+    invariant start <= end <= context.words.size
+      and rulebook_stops.clause_start(context.words, start) == start
+    invariant rulebook_stops.statement_start(context.words, start, end, context.matches) == expected
+
     if start == 0 or not continues_list(start - 1, context) { return none }
     end = start - 1
     start = grammar.clause_around(context.roles, end).start
