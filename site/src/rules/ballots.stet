@@ -3,8 +3,10 @@ import ./corrections { Corrections, Spot }
 import ./hotels { Hotel, Review }
 import ./phrases { Index }
 import ./reader { Reading }
+import ./rulebook_stops
 import ./stances { Stance }
 import ./topics { Topic }
+import ./words
 
 pub data ReadReview { review: Review, sentences: List<Reading> }
 
@@ -15,6 +17,7 @@ pub type ReadHotel { pub readonly hotel: Hotel, pub readonly reviews: List<ReadR
 
 pub fn ReadHotel.new(hotel: Hotel, index: Index) -> ReadHotel {
   claim result.hotel == hotel
+  claim every it in result.reviews { reader.are_readings_of(it.sentences, it.review.text, index) }
 
   reviews = hotel.reviews.map(review => ReadReview {
     review,
@@ -27,13 +30,12 @@ pub fn ReadHotel.new(hotel: Hotel, index: Index) -> ReadHotel {
 // A sentence, and where it stands on one topic once any correction is applied.
 pub data Quote { reading: Reading, stance: Stance, is_corrected: Bool }
 
-pub fn quote(review: Review, reading: Reading, topic: Topic, corrections: Corrections) -> Quote {
-  spec correction =
-    corrections.stances.get(Spot { review_id: review.id, sentence: reading.text, topic })
+pub fn quote(review_id: Int, reading: Reading, topic: Topic, corrections: Corrections) -> Quote {
+  spec correction = corrections.stances.get(Spot { review_id, sentence: reading.text, topic })
   claim result.stance == (correction else reading.stance(topic))
   claim result.reading == reading and result.is_corrected == (correction is not none)
 
-  corrected = corrections.stances.get(Spot { review_id: review.id, sentence: reading.text, topic })
+  corrected = corrections.stances.get(Spot { review_id, sentence: reading.text, topic })
   Quote {
     reading,
     stance: corrected else reading.stance(topic),
@@ -61,7 +63,9 @@ pub fn cast(source: ReadHotel, topic: Topic, corrections: Corrections) -> List<B
   claim result.size == source.hotel.reviews.size
   claim every at, ballot in result { ballot.review == source.hotel.reviews[at] }
   claim every at, ballot in result {
-    ballot.quotes == quotes_of(source.reviews[at], topic, corrections)
+    sentences = source.reviews[at].sentences
+    ballot.quotes == quotes_of(ballot.review.id, sentences, topic, corrections)
+      and ballot.vote == vote_of(ballot.review.id, sentences, topic, corrections)
   }
 
   claim every ballot in result {
@@ -76,24 +80,123 @@ pub fn cast(source: ReadHotel, topic: Topic, corrections: Corrections) -> List<B
 
 fn ballot_of(source: ReadReview, hotel: Hotel, topic: Topic, corrections: Corrections) -> Ballot {
   review = source.review
-  quotes = quotes_of(source, topic, corrections)
-  vote = stances.combine(quotes.map(it => it.stance))
+  quotes = quotes_of(review.id, source.sentences, topic, corrections)
   is_outdated = hotel.renovation_of(topic) is some(renovation) and review.date < renovation.finished
-  Ballot { review, quotes, vote, is_outdated }
+  Ballot { review, quotes, vote: sum_up(quotes), is_outdated }
+}
+
+fn sum_up(quotes: [Quote]) -> Stance { stances.combine(quotes.map(it => it.stance)) }
+
+fn vote_of(review_id: Int, sentences: [Reading], topic: Topic, corrections: Corrections) -> Stance {
+  // It only praises if the traveler said so, or a sentence has praise that no negative touches.
+  claim if result.praises() {
+    any reading in sentences {
+      if corrections.stances.get(Spot { review_id, sentence: reading.text, topic }) is some(said) {
+        said.praises()
+      } else {
+        rulebook_stops.has_clear_praise(reading.context.words, reading.context.matches, topic)
+      }
+    }
+  }
+
+  // No correction is overlooked, and nor is any plain praise or complaint.
+  claim every reading in sentences {
+    if corrections.stances.get(Spot { review_id, sentence: reading.text, topic }) is some(said) {
+      (if said.praises() { result.praises() }) and (if said.complains() { result.complains() })
+    } else {
+      (if reader.plainly_says(reading, topic, :praise) { result.praises() })
+        and (if reader.plainly_says(reading, topic, :complaint) { result.complains() })
+    }
+  }
+
+  sum_up(quotes_of(review_id, sentences, topic, corrections))
+}
+
+// How a review that's only being tried out would vote. With no corrections, its id doesn't matter.
+pub fn trial_vote(sentences: [Reading], topic: Topic) -> Stance {
+  vote_of(0, sentences, topic, Corrections {})
+}
+
+pub proof fn a_trial_votes_as_a_real_review_does(source: ReadHotel, topic: Topic) {
+  claim every at, ballot in cast(source, topic, Corrections {}) {
+    ballot.vote == trial_vote(source.reviews[at].sentences, topic)
+  }
+}
+
+// "Never quiet" can't count as praise, all the way from a review's text to its vote.
+pub proof fn denied_praise_wins_no_vote(
+  hotel: Hotel,
+  index: Index,
+  topic: Topic,
+  corrections: Corrections,
+) {
+  claim if ReadHotel(hotel, index) returns source {
+    every ballot in cast(source, topic, corrections) {
+      if ballot.vote is :praise | :mixed {
+        has_true_praise(ballot.review, index, topic, corrections)
+      }
+    }
+  }
+
+  if ReadHotel(hotel, index) returns source {
+    prove every it in source.reviews {
+      if vote_of(it.review.id, it.sentences, topic, corrections).praises() {
+        has_true_praise(it.review, index, topic, corrections)
+      }
+    } by {
+      one_review_needs_true_praise(it, index, topic, corrections)
+    }
+  }
+}
+
+// Whether some sentence was corrected to praise, or else has praise that no negative touches.
+spec fn has_true_praise(
+  review: Review,
+  index: Index,
+  topic: Topic,
+  corrections: Corrections,
+) -> Bool {
+  opaque
+
+  any sentence in words.sentences(review.text) {
+    if corrections.stances.get(Spot { review_id: review.id, sentence, topic }) is some(said) {
+      said is :praise | :mixed
+    } else {
+      split = words.split(sentence)
+      rulebook_stops.has_clear_praise(split, index.search(split), topic)
+    }
+  }
+}
+
+proof fn one_review_needs_true_praise(
+  it: ReadReview,
+  index: Index,
+  topic: Topic,
+  corrections: Corrections,
+) {
+  require reader.are_readings_of(it.sentences, it.review.text, index)
+  claim if vote_of(it.review.id, it.sentences, topic, corrections).praises() {
+    has_true_praise(it.review, index, topic, corrections)
+  }
 }
 
 // The sentences that bear on the topic. None that takes a side is left out, and none is made up.
-fn quotes_of(source: ReadReview, topic: Topic, corrections: Corrections) -> List<Quote> {
-  claim every reading in source.sentences {
-    quoted = quote(source.review, reading, topic, corrections)
+fn quotes_of(
+  review_id: Int,
+  sentences: [Reading],
+  topic: Topic,
+  corrections: Corrections,
+) -> List<Quote> {
+  claim every reading in sentences {
+    quoted = quote(review_id, reading, topic, corrections)
     quoted.stance == :neutral or result.has(quoted)
   }
 
   claim every it in result {
-    any reading in source.sentences { it == quote(source.review, reading, topic, corrections) }
+    any reading in sentences { it == quote(review_id, reading, topic, corrections) }
   }
 
-  source.sentences
-    .map(reading => quote(source.review, reading, topic, corrections))
+  sentences
+    .map(reading => quote(review_id, reading, topic, corrections))
     .filter(it => it.is_corrected or it.reading.mentions(topic))
 }

@@ -70,6 +70,9 @@ pub spec fn is_by_the_book(role: Role, sentence: [Word], at: Int) -> Bool {
     and role.is_break() == rulebook.is_break(sentence, at)
     and (role is :contrast | :concession) == rulebook.is_turn(sentence, at)
     and (role is :filler | :aside) == rulebook.is_skipped(sentence, at)
+    and (if role == :doubt {
+      0 <= at < sentence.size and rulebook.doubts.has(sentence[at].key)
+    })
 }
 
 // Punctuation mustn't cut a negator off from its target, as it would in "never, ever quiet" or in

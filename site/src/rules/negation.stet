@@ -32,6 +32,9 @@ pub type Context {
   claim every phrase in @matches { phrase.end <= @words.size }
 
 pub fn Context.new(text: Str, index: Index) -> Context {
+  claim result.words == words.split(text) and result.matches == index.search(result.words)
+  claim result.is_question == text.has('?')
+
   sentence = words.split(text)
   Context {
     words: sentence,

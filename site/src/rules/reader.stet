@@ -1,7 +1,7 @@
 // Reads one sentence: which topics it's about, and where it stands on each.
 import ./grammar { Clause, Role }
 import ./negation { Context, Verdict }
-import ./phrases { Index, Match }
+import ./phrases { Index, Match, Tone }
 import ./rulebook
 import ./rulebook_stops
 import ./stances { Stance }
@@ -24,11 +24,24 @@ pub type Reading {
   pub readonly context: Context,
   pub readonly findings: List<Finding>,
 }
-  claim every finding in @findings { finding.phrase.end <= @context.words.size }
+  // Each finding is a phrase of the sentence, and is on that phrase's topic if it has one.
+  claim every finding in @findings {
+    @context.matches.has(finding.phrase)
+      and (finding.phrase.meaning.topic else finding.topic) == finding.topic
+  }
 
   // "Never quiet" can't count as praise, whatever the phrase list holds.
   claim every finding in @findings {
     if finding.verdict.tone == :praise { rulebook.reads_as_praise(finding.phrase, @context.words) }
+  }
+
+  // This is the promise under "Try to fool the reader". It doesn't depend on the rulebook.
+  claim every finding in @findings {
+    if finding.phrase.meaning.tone == :praise and finding.verdict.tone == :praise {
+      every at in max(0, finding.phrase.start - 1)..finding.phrase.end {
+        @context.words[at].key is not "never" | "not" | "no"
+      }
+    }
   }
 
   // Praise that a negative stops never counts, whatever the phrase list holds.
@@ -45,31 +58,94 @@ pub type Reading {
     }
   }
 
+  // In a plain statement, each phrase means what the list says.
+  claim if is_plain_statement(@context) {
+    every phrase in @context.matches { is_taken_as_listed(phrase, @findings) }
+  }
+
+spec fn is_plain_statement(context: Context) -> Bool {
+  not context.is_question and rulebook.is_plain(context.words)
+}
+
+spec fn is_taken_as_listed(phrase: Match, findings: [Finding]) -> Bool {
+  if phrase.meaning.topic is some(topic) and phrase.meaning.tone is some(tone) {
+    any it in findings {
+      it.topic == topic and it.verdict.tone == tone and not it.is_conceded
+    }
+  }
+}
+
+// Whether it's a plain statement with a phrase that's listed under this topic and tone.
+pub spec fn plainly_says(reading: Reading, topic: Topic, tone: Tone) -> Bool {
+  is_plain_statement(reading.context) and any phrase in reading.context.matches {
+    phrase.meaning.topic == topic and phrase.meaning.tone == tone
+  }
+}
+
 pub fn read_sentence(text: Str, index: Index) -> Reading {
-  claim result.text == text
+  claim is_reading_of(result, text, index)
 
   context = Context(text, index)
   var findings = List<Finding>()
-  for phrase in context.matches {
-    clause = grammar.clause_around(context.roles, phrase.start)
-    topic = topic_of(phrase, clause, context) else continue
-    judged = match phrase.meaning.tone {
-      some(:praise) => negation.judge_praise(context, phrase)
-      some(:complaint) => negation.judge_complaint(context, phrase)
-      none => if is_missing(phrase, clause, context) { :missing } else { :named }
+  for at, phrase in context.matches {
+    invariant if is_plain_statement(context) {
+      every done in context.matches[..at] { is_taken_as_listed(done, findings) }
     }
 
-    stopped_by = if judged.tone == :praise { stops.find(phrase, context) } else { none }
-    verdict = if stopped_by is none { judged } else { :unclear }
-    is_conceded = grammar.is_conceded(context.roles, clause)
-    findings.push(Finding { topic, phrase, verdict, stopped_by, is_conceded })
+    findings.push(finding_of(phrase, context) else continue)
   }
 
   Reading { text, context, findings }
 }
 
+fn finding_of(phrase: Match, context: Context) -> Finding? {
+  require phrase.end <= context.words.size
+  claim if is_plain_statement(context)
+      and phrase.meaning.topic is some(topic)
+      and phrase.meaning.tone is some(tone) {
+    result is some(it) and it.topic == topic and it.verdict.tone == tone and not it.is_conceded
+  }
+
+  proof if is_plain_statement(context) { plain_words_have_plain_roles(context) }
+  clause = grammar.clause_around(context.roles, phrase.start)
+  topic = try topic_of(phrase, clause, context)
+  judged = match phrase.meaning.tone {
+    some(:praise) => negation.judge_praise(context, phrase)
+    some(:complaint) => negation.judge_complaint(context, phrase)
+    none => if is_missing(phrase, clause, context) { :missing } else { :named }
+  }
+
+  stopped_by = if judged.tone == :praise { stops.find(phrase, context) } else { none }
+  verdict = if stopped_by is none { judged } else { :unclear }
+  is_conceded = grammar.is_conceded(context.roles, clause)
+  Finding { topic, phrase, verdict, stopped_by, is_conceded }
+}
+
+proof fn plain_words_have_plain_roles(context: Context) {
+  require rulebook.is_plain(context.words)
+  claim every role in context.roles { role is not :negator | :doubt | :contrast | :concession }
+}
+
 pub fn read_review(text: Str, index: Index) -> List<Reading> {
+  claim are_readings_of(result, text, index)
+
   words.sentences(text).map(sentence => read_sentence(sentence, index))
+}
+
+// One reading for each of the review's sentences, in order.
+pub spec fn are_readings_of(readings: [Reading], review: Str, index: Index) -> Bool {
+  opaque
+
+  sentences = words.sentences(review)
+  readings.size == sentences.size
+    and every at, reading in readings { is_reading_of(reading, sentences[at], index) }
+}
+
+pub spec fn is_reading_of(reading: Reading, sentence: Str, index: Index) -> Bool {
+  reading.text == sentence
+    and reading.context.words == words.split(sentence)
+    and reading.context.matches == index.search(reading.context.words)
+    and reading.context.is_question == sentence.has('?')
 }
 
 // An opinion such as "great" is about the nearest topic that its clause names. If there's none, it
@@ -140,6 +216,14 @@ pub fn Reading.stance(self, topic: Topic) -> Stance {
   claim if result.complains() {
     @findings.any(it => it.topic == topic and it.verdict.tone == :complaint)
   }
+
+  claim if result.praises() {
+    rulebook_stops.has_clear_praise(@context.words, @context.matches, topic)
+  }
+
+  // A reader that took no side would keep the claims above, but not these.
+  claim if plainly_says(self, topic, :praise) { result.praises() }
+  claim if plainly_says(self, topic, :complaint) { result.complains() }
 
   stances.combine(@findings.map(finding => @stance_of(finding, topic)))
 }

@@ -115,3 +115,13 @@ pub spec fn is_same_thought(between: [Word]) -> Bool {
     or between.count(word => word.key == ",") >= 2
     or between[between.size - 1].key is "ever" | "yet"
 }
+
+// A sentence with no negative, doubt, "but" or "although" in it.
+pub spec fn is_plain(sentence: [Word]) -> Bool {
+  every word in sentence {
+    not (negatives.has(word.key)
+      or doubts.has(word.key)
+      or contrasts.has(word.key)
+      or concessions.has(word.key))
+  }
+}

@@ -3,7 +3,20 @@
 import ./phrases { Match }
 import ./rulebook { denies, is_break, is_negative, is_turn, is_word }
 import ./rulebook_shapes { is_bare_denial_after, is_statement }
+import ./topics { Topic }
 import ./words { Word }
+
+// Whether the sentence has praise that may be about this topic, and that no negative denies or
+// stops.
+pub spec fn has_clear_praise(sentence: [Word], found: [Match], topic: Topic) -> Bool {
+  opaque
+
+  any phrase in found {
+    (phrase.meaning.topic else topic) == topic
+      and rulebook.reads_as_praise(phrase, sentence)
+      and is_clear(phrase, sentence, found)
+  }
+}
 
 // Whether no negative stops this phrase, which would otherwise be praise.
 pub spec fn is_clear(phrase: Match, sentence: [Word], found: [Match]) -> Bool {

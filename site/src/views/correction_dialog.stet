@@ -35,7 +35,7 @@ view Form(review: Review, reading: Reading) {
   live changes = Topic.all.filter_map(topic => change_to(topic))
 
   fn current(topic: Topic) -> Stance {
-    ballots.quote(review, reading, topic, notebook.corrected).stance
+    ballots.quote(review.id, reading, topic, notebook.corrected).stance
   }
 
   // Choosing what the reader found takes the correction away.

@@ -25,7 +25,9 @@ pub view Marked(reading: Reading, about: List<Topic>) {
 pub view Sentence(review: Review, reading: Reading, about: List<Topic>) {
   live corrected = about.filter(topic => quote_on(topic).is_corrected)
 
-  fn quote_on(topic: Topic) -> Quote { ballots.quote(review, reading, topic, notebook.corrected) }
+  fn quote_on(topic: Topic) -> Quote {
+    ballots.quote(review.id, reading, topic, notebook.corrected)
+  }
 
   <p class="sentence">
     <span class="words">

@@ -1,4 +1,5 @@
 // A place to write a review, and see how it would be read and how it would vote.
+import ../rules/ballots
 import ../rules/reader { Reading }
 import ../rules/stances { Stance }
 import ../rules/topics { Topic }
@@ -43,6 +44,6 @@ pub view Trial() {
 
 fn votes(sentences: [Reading]) -> List<(Topic, Stance)> {
   Topic.all
-    .map(topic => (topic, stances.combine(sentences.map(reading => reading.stance(topic)))))
+    .map(topic => (topic, ballots.trial_vote(sentences, topic)))
     .filter(((_, vote)) => vote != :neutral)
 }

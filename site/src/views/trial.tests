@@ -22,6 +22,13 @@ test "a tried review has one vote on a topic, and follows the phrase list" {
   expect tab.texts(css(".votes .badge")) == ["Noise: Praise"]
 }
 
+test "a tried review's vote takes in all of its sentences" {
+  tab = open_tab("/?screen=phrases")
+  expect votes_for(tab, "Quiet street. Comfy bed. The lift kept me awake.")
+    == ["Noise: Both", "Beds: Praise"]
+  expect votes_for(tab, "It was seldom quiet. Scarcely peaceful.") == ["Noise: Complaint"]
+}
+
 test "an empty review asks for some words" {
   tab = open_tab("/?screen=phrases")
   tab.type("A review to try", " ")
