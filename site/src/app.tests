@@ -52,6 +52,19 @@ test "the shortlist can be sorted by price" {
   ]
 }
 
+test "the topics, the order and the standard are each saved without losing the others" {
+  (first, second) = (open_tab("/"), open_tab("/"))
+  first.click("A good bed")
+  second.type("Sort by", "Lowest price")
+  first.click("What's enough?")
+  first.type("Votes needed", "2")
+  second.click("A clean room")
+  first.reload()
+  expect ["Quiet nights", "A good bed", "A clean room"].all(wish => first.is_checked(wish))
+  expect first.value("Sort by") == "price"
+  expect first.has_text(css("#group-kept header"), "At least 2 votes")
+}
+
 test "with nothing ticked, all the hotels are listed with all their topics" {
   tab = open_tab("/")
   tab.click("Quiet nights")

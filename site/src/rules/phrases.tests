@@ -73,3 +73,26 @@ test "after any edits, the reader finds what a plain map holds" (revisions: List
     }
   }
 }
+
+type Note = ding | dong
+type Tune = List<Note> where 1 <= it.size <= 5
+
+fn spelled(notes: [Note]) -> Text { notes.map(note => Text(note.name)).join(" ") }
+
+test "a search takes the longest phrase at each word, as a plain one does" (
+  listed: List<Tune>,
+  extra: List<Tune>,
+) {
+  list = PhraseList { phrases: listed.map(tune => Phrase { text: spelled(tune), meaning: loud }) }
+  var notes = List<Note>()
+  for tune in extra + listed { notes.extend(tune) }
+
+  var expected = List<Text>(), at = 0
+  while at < notes.size {
+    longest = listed.filter(tune => notes[at..].starts_with(tune)).max_by(tune => tune.size)
+    if longest is some(tune) { expected.push(spelled(tune)) }
+    at += longest?.size else 1
+  }
+
+  expect found_in(list, spelled(notes)) == expected
+}

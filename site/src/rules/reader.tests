@@ -28,6 +28,41 @@ test "an opinion with no subject goes on from the clause before" {
   expect says("The Wi-Fi is free but slow in the evenings.") == "wifi complaint"
 }
 
+test "it goes on from the latest topic, and a preposition after it isn't its subject" {
+  rest = each(
+    "in June",
+    "on Sundays",
+    "by noon",
+    "for calls",
+    "with video",
+    "after six",
+    "every day",
+    "enough",
+    "as ever",
+  )
+  expect says("We skipped breakfast, and the Wi-Fi was free but slow {rest}.") == "wifi complaint"
+}
+
+test "an opinion between two topics goes to the one that follows" {
+  expect says("After the shower great coffee.") == "breakfast praise"
+}
+
+test "an idiom isn't taken for the negative or the doubt in it" {
+  idiom = each(
+    "nothing but",
+    "nothing except",
+    "not only",
+    "not just",
+    "no doubt",
+    "no wonder",
+    "as promised",
+    "as advertised",
+    "as expected",
+  )
+  expect says("It was {idiom} quiet.") == "noise praise"
+  expect says("It was {idiom} noisy.") == "noise complaint"
+}
+
 test "the main clause outweighs a conceded one on the same topic" {
   expect says("Quiet by day but loud at night.") == "noise complaint"
   expect says("The street is loud, but our room was quiet.") == "noise praise"

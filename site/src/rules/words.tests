@@ -5,6 +5,7 @@ test "a review is cut at the ends of its sentences and lines" {
     == ["Quiet room.", "Great bed!", "Wi-Fi?", "None"]
   expect sentences("quiet\n\nclean") == ["quiet", "clean"]
   expect sentences("They said “quiet.” It was.") == ["They said “quiet.”", "It was."]
+  expect sentences(`(Quiet.) "Clean." ‘Comfy.’ Go.`).size == 4
   expect sentences(" \n ") == []
 }
 

@@ -22,6 +22,21 @@ test "correcting a sarcastic guest takes the hotel off the shortlist" {
   expect tab.texts(css("#hotel-lantern .side-complaint mark")) == ["kept us awake"]
 }
 
+test "the preview goes by earlier corrections, the ticked topics and the standard" {
+  tab = open_tab("/")
+  tab.click("What's enough?")
+  tab.type("Votes needed", "4")
+  tab.click("Wi-Fi that works")
+  tab.visit("/?hotel=figtree")
+  correct(tab, "You could hear a pin drop at night.", "Noise: Praise")
+  tab.click("Misread? Not a peep from the other rooms.")
+  tab.click("Noise: Praise")
+  expect tab.texts(css(".preview p"))
+    == ["Fig Tree Court would stay under Unknown.", "Noise · 100% in favor: 4 for, 0 against"]
+  tab.click("Save")
+  expect tab.is_visible("Corrected. No hotel changed its group.")
+}
+
 test "a sentence that the reader missed can bring a hotel out of the unknown" {
   tab = open_tab("/?hotel=figtree")
   correct(tab, "You could hear a pin drop at night.", "Noise: Praise")

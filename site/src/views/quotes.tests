@@ -36,3 +36,11 @@ test "a sentence that goes both ways is quoted on both sides" {
   expect tab.texts(css("dialog .side-complaint .words")).has(sarcasm)
   expect tab.texts(css("dialog .words")).count(words => words == sarcasm) == 2
 }
+
+test "a discounted quote says what the traveler made it worth" {
+  tab = open_tab("/")
+  tab.click("What's enough?")
+  tab.type("Before a renovation", "½ of a vote")
+  expect tab.texts(css("#hotel-customs .side-complaint figcaption")).first()
+    == "Niall, May 2026 · pre-renovation, worth ½ of a vote"
+}

@@ -34,3 +34,8 @@ test "hotels that move in different ways are each named with their own move" {
   expect moves(all) == "Abbey and Crown left your shortlist. Bell joined your shortlist."
   expect moves([]) == "No hotel changed its group."
 }
+
+test "a large edit is reported by its size" {
+  added = ["hush", "calm"].map(text => Phrase { text, meaning: phrases.Meaning {} })
+  expect revision(PhraseList { phrases: [] }, ["din", "loud"], added) == "Changed 4 phrases."
+}
