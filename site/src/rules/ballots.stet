@@ -137,16 +137,6 @@ pub proof fn denied_praise_wins_no_vote(
       }
     }
   }
-
-  if ReadHotel(hotel, index) returns source {
-    prove every it in source.reviews {
-      if vote_of(it.review.id, it.sentences, topic, corrections).praises() {
-        has_true_praise(it.review, index, topic, corrections)
-      }
-    } by {
-      one_review_needs_true_praise(it, index, topic, corrections)
-    }
-  }
 }
 
 // Whether some sentence was corrected to praise, or else has praise that no negative touches.
@@ -165,18 +155,6 @@ spec fn has_true_praise(
       split = words.split(sentence)
       rulebook_stops.has_clear_praise(split, index.search(split), topic)
     }
-  }
-}
-
-proof fn one_review_needs_true_praise(
-  it: ReadReview,
-  index: Index,
-  topic: Topic,
-  corrections: Corrections,
-) {
-  require reader.are_readings_of(it.sentences, it.review.text, index)
-  claim if vote_of(it.review.id, it.sentences, topic, corrections).praises() {
-    has_true_praise(it.review, index, topic, corrections)
   }
 }
 

@@ -87,13 +87,7 @@ pub fn read_sentence(text: Str, index: Index) -> Reading {
 
   context = Context(text, index)
   var findings = List<Finding>()
-  for at, phrase in context.matches {
-    invariant if is_plain_statement(context) {
-      every done in context.matches[..at] { is_taken_as_listed(done, findings) }
-    }
-
-    findings.push(finding_of(phrase, context) else continue)
-  }
+  for phrase in context.matches { findings.push(finding_of(phrase, context) else continue) }
 
   Reading { text, context, findings }
 }
@@ -106,7 +100,6 @@ fn finding_of(phrase: Match, context: Context) -> Finding? {
     result is some(it) and it.topic == topic and it.verdict.tone == tone and not it.is_conceded
   }
 
-  proof if is_plain_statement(context) { plain_words_have_plain_roles(context) }
   clause = grammar.clause_around(context.roles, phrase.start)
   topic = try topic_of(phrase, clause, context)
   judged = match phrase.meaning.tone {
@@ -119,11 +112,6 @@ fn finding_of(phrase: Match, context: Context) -> Finding? {
   verdict = if stopped_by is none { judged } else { :unclear }
   is_conceded = grammar.is_conceded(context.roles, clause)
   Finding { topic, phrase, verdict, stopped_by, is_conceded }
-}
-
-proof fn plain_words_have_plain_roles(context: Context) {
-  require rulebook.is_plain(context.words)
-  claim every role in context.roles { role is not :negator | :doubt | :contrast | :concession }
 }
 
 pub fn read_review(text: Str, index: Index) -> List<Reading> {

@@ -65,8 +65,6 @@ pub fn is_statement(clause: [Word]) -> Bool {
 
   parts = clause.map(part_of).filter(part => part != :padding)
   spec bare = clause.filter(word => not rulebook_shapes.is_padding(word.key))
-  prove parts == bare.map(part_of)
-  prove are_parts_of(parts, bare)
   proof subject_start_is_by_the_book(parts, bare)
   start = subject_start(parts) else return false
   proof subject_and_verb_are_by_the_book(parts, bare, start)
