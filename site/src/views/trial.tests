@@ -119,5 +119,7 @@ test "stopped praise says why, and the limits that the page admits to are real" 
   expect tab.texts(css(".explanation li"))
     == ["Noise: “quiet” may be denied by the negative “didn't” after it, so it doesn't count."]
   expect votes_for(tab, "So much for peace and quiet.") == ["Noise: Praise"]
+  expect votes_for(tab, "It was never\nquiet.") == ["Noise: Praise"]
+  expect tab.has_text(css(".writing"), "a new line starts a new sentence")
   expect tab.has_text(css(".writing"), "miss some denials, such as “so much for peace and quiet”")
 }
