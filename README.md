@@ -23,19 +23,36 @@ These are proved for any reviews, phrase list, corrections and settings, for cal
 |-|-|
 | **A review casts at most one vote on each topic,** however many sentences it spends on it. No vote weighs more than one. | ballots, tallies |
 | A review votes in favor just when one of its sentences counts as praise and none counts as a complaint. | ballots |
-| **"Never quiet" isn't praise for quiet.** A phrase that's listed as praise is never read as praise if a negator is inside it, or comes before it with no punctuation or joining word between. | reader, negation |
-| **Praise that a negative stops never counts in a hotel's favor,** by the three rules under "Negatives" below, unless you correct it. It isn't a complaint either, and can't cancel one. Telling which words end a clause, act as a "but", only add something, deny a complaint, or make a bare denial or a statement is only tested. | reader, stops |
-| A phrase that's listed as a complaint is only read as praise after a negator, as in "no noise". | reader, negation |
+| **"Never quiet" isn't praise for quiet.** A phrase that's listed as praise is never read as praise if a negative is inside it, or comes before it in its sentence with no punctuation or joining word between. Those in "never, ever quiet" and "not, I think, quiet" don't part the two. | reader, negation |
+| **Praise that a negative stops never counts in a hotel's favor,** by the three rules under "Negatives" below, unless you correct it. It isn't a complaint either, and can't cancel one. | reader, stops, shapes |
+| A phrase that's listed as a complaint is only read as praise if a negative is right beside it, as in "no noise" or "never heard any noise". | reader, negation |
+| **Those three rules hold from a review's text to its vote.** It only votes in favor, or both ways, if you corrected one of its sentences to say so, or an uncorrected one has praise that passes them all. | ballots (`denied_praise_wins_no_vote`) |
+| Plain words do count. A phrase that's listed as a topic's praise or complaint reaches the vote if it's found in an uncorrected sentence with no negative, doubt, question mark, "but" or the like. | reader, ballots |
+| "Try to fool the reader" gives its sentences the votes that they'd get in a real review with no corrections. | ballots |
 | **Too few mentions are unknown.** A topic is unknown just when its votes weigh less than the number that you ask for. | tallies, evidence |
 | A hotel is shortlisted just when every ticked topic has enough votes, and a large enough share in favor. It's complained about just when some ticked topic has enough votes and too small a share. Otherwise it's unknown. | tallies, shortlist |
 | No topic is held against a hotel without a complaint to quote, or passed without praise to quote. Ticking another topic never adds a hotel to the shortlist. | evidence, shortlist |
 | A vote is discounted just when its review is dated before a renovation that affected its topic. | ballots, tallies |
+| **Each side has all of its quotes, and only those.** A sentence that goes both ways is on both. | evidence |
 | A correction decides what its sentence says on its topic, and setting one changes no other. | corrections, ballots |
+| The moves that are reported after a change are those of every hotel that changed its group, and no other. | shortlist |
+| An edit to the phrase list adds and removes just the phrases that it names, and a phrase that's added has no other entry. | phrases |
+| Editing or restoring the phrase list loses no correction, and a correction leaves the list alone. | notebooks |
+| Undo puts back your corrections and phrases exactly as they were. If they've been changed since, it changes nothing. | notebooks |
+| Your corrections and phrases read back the same from the text that they're saved as. | notebooks |
+
+Two claims in app.stet cover every handler: nothing is undone unless a toast's button was pressed, and only five named functions save anything. Claims about a page are experimental.
+
+The claims on negatives don't take the reader's word for anything in its grammar. They go by the three `rulebook` files, which define a negative, a clause's end, an addition, a bare denial and a statement with word lists of their own. To change one of those, change both the reader and the rulebook, or `stet prove` fails. That shows that the two agree, and not that they know all of English.
 
 The rest is only tested:
 
-- **Understanding English.** That's cutting text into sentences and words, the list of negators beyond "never", "not", "no", "nobody", "unable", "everything but" and "the least", finding phrases, giving them to topics, and weighing contrast and doubt. So is reading "never, ever quiet" and "quiet it was not" as complaints.
-- **The page.** That's all that it draws, the order of the hotels, editing the phrase list, saving and Undo.
+- **What the proofs start from.** That's cutting text into sentences and words, reading "wasn't" as "not" and "far from" as one word, finding the listed phrases, and telling that two spellings are one phrase. Each of the rulebook's negatives is tried in whole sentences.
+- **The rest of understanding English.** That's giving an opinion such as "great" to a topic, weighing contrast and doubt, reading "never quiet" and "quiet it was not" as complaints, and counting the praise that a negative leaves alone.
+- **The page.** That's all that it draws, such as a card's latest quotes and the words for a move, the order of the hotels, which phrases it refuses, and that it hands the rules the right values.
+- **The browser's storage.** That's reloading, two tabs, storage that's full or damaged, saving your settings, and that saving and Undo work on the newest saved data.
+
+The limits on your settings are checked at run time, as they're entered or loaded.
 
 The reader is only a phrase list and a little grammar. It misses sarcasm and any phrase that it doesn't have, and in "the bed and the shower were great" it credits only the shower. That's what corrections are for.
 
@@ -53,6 +70,7 @@ The rules have limits:
 
 - **Some true praise is lost,** such as "so quiet I didn't wake once". A statement is known by its small words and a short list of verbs, so "no view, the garden offers silence" is lost too.
 - **A denial with no negative in it is missed,** such as "so much for peace and quiet". So is one in the next sentence ("Quiet. Not really."), one after a comma that isn't bare ("quiet, not at night"), and one that an aside with a "though" in it cuts off ("never once, though we tried, quiet").
+- **A negative doesn't reach past its sentence,** which also ends at a new line, or at any stop before a capital or a digit. So "not even St. Mary's wing was quiet" counts as praise.
 - **Some negatives don't mean it.** "Quiet to say the least" reads as a complaint.
 
 ## Choices that the brief left open
@@ -69,10 +87,10 @@ The rules have limits:
 - Negators and joining words can't be edited, and a phrase with a negator can't be listed as praise.
 - Your correction overrules the reader, even on a sentence with a negator in it. "I have never slept so well" needs that.
 - "Strongest evidence" ranks a hotel by its weakest ticked topic, and puts 9 of 10 ahead of 3 of 3.
-- Undo is offered for the latest correction or change to the phrase list, until another tab makes one.
+- Undo is offered for the latest correction or change to the phrase list, until another tab makes one. If this tab missed that change, Undo is refused and says why.
 
 ## The code
 
-site/src/rules has no state or views. A review goes through `words`, `grammar`, `phrases`, `negation`, `stops` (with `shapes`) and `reader`, and its votes through `ballots`, `tallies`, `evidence` and `shortlist`. The reviews are in town.json. Above that, trip.stet, notebook.stet and address.stet hold the state, and site/src/views draws it.
+site/src/rules has no state or views. A review goes through `words`, `grammar`, `phrases`, `negation`, `stops` (with `shapes`) and `reader`, and its votes through `ballots`, `tallies`, `evidence` and `shortlist`. Your changes go through `notebooks`, and the `rulebook` files are only for claims and tests. The reviews are in town.json. Above that, trip.stet, notebook.stet and address.stet hold the state, and site/src/views draws it.
 
 It uses Stet's look, icons, dialog, tabs, toasts, tooltips, popover, MultiSelect and extra/data_table. It leaves out extra/undo, since a toast's single Undo needs no history. The phrases are chips and the corrections are a list of quotations, so neither is a table.

@@ -11,7 +11,7 @@ import ./views/finder { Finder }
 import ./views/hotel_sheet { HotelSheet }
 import ./views/phrase_editor { PhraseEditor }
 
-// Nothing is saved but by these, so the notebook only changes by the rules in rules/notebooks.
+// Nothing is saved but by these, so a new handler can't go around rules/notebooks.
 claim never uses Storage.set except [
   notebook.write,
   notebook.undo,
