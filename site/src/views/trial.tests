@@ -123,3 +123,15 @@ test "stopped praise says why, and the limits that the page admits to are real" 
   expect tab.has_text(css(".writing"), "a new line starts a new sentence")
   expect tab.has_text(css(".writing"), "miss some denials, such as “so much for peace and quiet”")
 }
+
+test "a list of complaints after a negative wins no vote" {
+  tab = open_tab("/?screen=phrases")
+  for review in [
+    "Sleep was impossible, thin walls, loud neighbors.",
+    "Sleep was impossible, lumpy bed, dirty room.",
+    "We tried to sleep but couldn't, sadly, too noisy.",
+    "We saw nobody, however, noise was constant.",
+  ] {
+    expect votes_for(tab, review) == ["None"]
+  }
+}
