@@ -44,6 +44,16 @@ pub type Reading {
     }
   }
 
+  // A guest's complaint is never made into praise by a negative from across a mark. This doesn't
+  // depend on what the rulebook calls an aside or a denial.
+  claim every finding in @findings {
+    if finding.phrase.meaning.tone == :complaint and finding.verdict.tone == :praise {
+      any at in 0..finding.phrase.start {
+        is_unparted_negative(@context.words, at, finding.phrase.start)
+      }
+    }
+  }
+
   // Praise that a negative stops never counts, whatever the phrase list holds.
   claim every finding in @findings {
     if finding.verdict.tone == :praise {
@@ -62,6 +72,16 @@ pub type Reading {
   claim if is_plain_statement(@context) {
     every phrase in @context.matches { is_taken_as_listed(phrase, @findings) }
   }
+
+// Whether the word at `at` is a negative with no punctuation between it and `end`. The comma in
+// "never, ever" doesn't count.
+spec fn is_unparted_negative(sentence: [Word], at: Int, end: Int) -> Bool {
+  rulebook.is_negative(sentence, at) and every mark in at + 1..end {
+    if rulebook.is_word(sentence, mark, ",") {
+      rulebook.is_word(sentence, mark - 1, "never") and rulebook.is_word(sentence, mark + 1, "ever")
+    }
+  }
+}
 
 spec fn is_plain_statement(context: Context) -> Bool {
   not context.is_question and rulebook.is_plain(context.words)
