@@ -25,7 +25,7 @@ These are proved for any reviews, phrase list, corrections and settings, for cal
 | A review votes in favor just when one of its sentences counts as praise and none counts as a complaint. | ballots |
 | **"Never quiet" isn't praise for quiet.** A phrase that's listed as praise is never read as praise if a negative is inside it, or comes before it in its sentence with no punctuation or joining word between. Those in "never, ever quiet" and "not, I think, quiet" don't part the two. | reader, negation |
 | **Praise that a negative stops never counts in a hotel's favor,** by the three rules under "Negatives" below, unless you correct it. It isn't a complaint either, and can't cancel one. | reader, stops, shapes |
-| A phrase that's listed as a complaint is only read as praise if a negative is right beside it, as in "no noise" or "never heard any noise". | reader, negation |
+| A phrase that's listed as a complaint is only read as praise if a negative is right beside it, as in "no noise" or "never heard any noise". No punctuation comes between them, except in "never, ever noisy". | reader, negation |
 | **Those three rules hold from a review's text to its vote.** It only votes in favor, or both ways, if you corrected one of its sentences to say so, or an uncorrected one has praise that passes them all. | ballots (`denied_praise_wins_no_vote`) |
 | Plain words do count. A phrase that's listed as a topic's praise or complaint reaches the vote if it's found in an uncorrected sentence with no negative, doubt, question mark, "but" or the like. | reader, ballots |
 | "Try to fool the reader" gives its sentences the votes that they'd get in a real review with no corrections. | ballots |
@@ -82,7 +82,7 @@ The rules have limits:
 - A denied complaint, such as "no noise", is praise that rule 1 can stop. Rules 2 and 3 only stop it in the form "without noise" or "with no noise", since "no view, no noise" and "no noise, none at all" mean what they say.
 - An "and" between two phrases of praise doesn't end the clause for rule 1, so "quiet and clean are not words I'd use" stops both. It does after a statement, as in "the bed was comfy and hot water never came".
 - Stopped praise never cancels a complaint before a "but". Praise before the "but" still gives way to it, as in "quiet by day, but a peaceful night is impossible here".
-- A negative doesn't deny a complaint that starts a new thought, so "we couldn't, too noisy" counts for neither side. "Everything but" and "the least" only deny one that comes straight after them, so "we loved everything but the noise" is a complaint.
+- A negative doesn't deny a complaint across punctuation or a joining word, except in "never, ever" and "not yet". If the mark comes straight after it, as in "we couldn't, too noisy" and "not, however, noisy", the complaint counts for neither side. "Everything but" and "the least" only deny one that comes straight after them, so "we loved everything but the noise" is a complaint.
 - A hotel that's unknown on one ticked topic and complained about on another is listed as complained about.
 - Negators and joining words can't be edited, and a phrase with a negator can't be listed as praise.
 - Your correction overrules the reader, even on a sentence with a negator in it. "I have never slept so well" needs that.

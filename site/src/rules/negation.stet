@@ -104,20 +104,21 @@ pub fn denier_of(complaint: Match, context: Context) -> Size? {
     (result == at) == rulebook.denies(context.words, at, complaint)
   }
 
-  at = try context.roles[..complaint.start].find_last_where(role => not is_padding(role))
+  at = try context.roles[..complaint.start].find_last(:negator)
+  lead = context.words[at..complaint.start]
   is_beside = role_toward(complaint, at, context) == :negator
-    and not starts_new_thought(context.words[at + 1..complaint.start])
+    and (lead[1..].all(word => grammar.role_of(word.key) == :filler) or is_set_phrase(lead))
   if is_beside { at } else { none }
 }
 
-// The words after a negator do in "we couldn't, too noisy", but not in "not, however, noisy" or
-// "never, ever noisy".
-fn starts_new_thought(between: [Word]) -> Bool {
-  claim result == not rulebook.is_same_thought(between)
-
-  between.any(word => grammar.role_of(word.key).is_break())
-    and between.count(word => word.key == words.pause) < 2
-    and not (between.last() is some(last) and last.key is "ever" | "yet")
+// Only these two deny a complaint across a mark or a joining word. Any other may start a new
+// thought, as in "sleep was impossible, thin walls, loud neighbors".
+fn is_set_phrase(lead: [Word]) -> Bool {
+  match lead {
+    [first, second] => first.key == "not" and second.key == "yet"
+    [first, mark, last] => first.key == "never" and mark.key == words.pause and last.key == "ever"
+    else => false
+  }
 }
 
 // Two negators only bear on a complaint that comes straight after them. "We loved everything but
@@ -128,8 +129,6 @@ fn role_toward(complaint: Match, at: Size, context: Context) -> Role {
 }
 
 fn is_qualifier(role: Role) -> Bool { role is :negator | :doubt }
-
-fn is_padding(role: Role) -> Bool { role is :filler | :aside }
 
 // "Quiet it was not."
 fn is_denied_afterward(roles: [Role], phrase: Match, clause: Clause) -> Bool {

@@ -64,10 +64,11 @@ test "a negative that ends its own thought doesn't deny the complaint that follo
     "We tried to sleep but couldn't, too noisy.",
     "We saw nobody and it was noisy.",
     "It was never, with all the noise, a restful stay.",
+    "We couldn't, however, noise was constant.",
+    "Not, however, noisy.",
   )
   expect verdict(text) == :unclear
-  expect verdict(each("Never, ever noisy.", "Not, however, noisy.", "Not yet noisy."))
-    == :denied_complaint
+  expect verdict(each("Never, ever noisy.", "Not yet noisy.")) == :denied_complaint
 }
 
 test "everything but and the least leave a complaint that they don't come straight before" {

@@ -73,14 +73,6 @@ pub spec fn is_turn(sentence: [Word], at: Int) -> Bool {
   is_break(sentence, at) and not joints.has(sentence[at].key)
 }
 
-// A word that a negative reaches over to deny a complaint.
-pub spec fn is_skipped(sentence: [Word], at: Int) -> Bool {
-  0 <= at < sentence.size
-    and not is_negative(sentence, at)
-    and not is_break(sentence, at)
-    and (fillers.has(sentence[at].key) or is_joining(sentence[at].key) or is_in_aside(sentence, at))
-}
-
 // Listed praise is only praise if it has no negative in it, and a break parts it from each one
 // before it. A listed complaint is only praise if a negative denies it.
 pub spec fn reads_as_praise(phrase: Match, sentence: [Word]) -> Bool {
@@ -103,17 +95,18 @@ pub spec fn is_undenied(praise: Match, sentence: [Word]) -> Bool {
 pub spec fn denies(sentence: [Word], at: Int, complaint: Match) -> Bool {
   is_negative(sentence, at)
     and at < complaint.start <= sentence.size
-    and (every between in at + 1..complaint.start { is_skipped(sentence, between) })
     and (if sentence[at].key is "everything but" | "the least" { at + 1 == complaint.start })
-    and is_same_thought(sentence[at + 1..complaint.start])
+    and ((every between in at + 1..complaint.start { fillers.has(sentence[between].key) })
+      or is_set_phrase(sentence, at, complaint.start))
 }
 
-// A joining word or a mark starts a new thought, unless it's in an aside or leads to "ever" or
-// "yet".
-pub spec fn is_same_thought(between: [Word]) -> Bool {
-  (every word in between { not is_joining(word.key) })
-    or between.count(word => word.key == ",") >= 2
-    or between[between.size - 1].key is "ever" | "yet"
+// Whether the words `from..to` are "not yet" or "never, ever".
+spec fn is_set_phrase(sentence: [Word], from: Int, to: Int) -> Bool {
+  (to == from + 2 and is_word(sentence, from, "not") and is_word(sentence, from + 1, "yet"))
+    or (to == from + 3
+      and is_word(sentence, from, "never")
+      and is_word(sentence, from + 1, ",")
+      and is_word(sentence, from + 2, "ever"))
 }
 
 // A sentence with no negative, doubt, "but" or "although" in it.
