@@ -135,3 +135,15 @@ test "a list of complaints after a negative wins no vote" {
     expect votes_for(tab, review) == ["None"]
   }
 }
+
+test "a complaint isn't denied across an ellipsis, a typed dash or an emoji" {
+  tab = open_tab("/?screen=phrases")
+  for review in [
+    "Sleep was impossible… too much noise.",
+    "Sleep was impossible...too much noise.",
+    "Sleep was impossible--too noisy.",
+    "Sleep was impossible 😡 too noisy.",
+  ] {
+    expect votes_for(tab, review) == ["None"]
+  }
+}
