@@ -1,3 +1,4 @@
+import unicode
 import ./fixtures { starter_index }
 import ./phrases { Meaning, Phrase, PhraseList }
 import ./starter_phrases
@@ -282,4 +283,24 @@ test "any text can be read" (pieces: List<u8>, noise: Text) {
       expect reading.stance(topic) == :neutral or reading.mentions(topic)
     }
   }
+}
+
+// All of ASCII's marks, all of Unicode's general punctuation, and some emoji.
+const symbols: List<Text> = [(0x21, 0x7f), (0x2010, 0x2060), (0x1f620, 0x1f630)]
+  .flat_map(((from, to)) => List.filled_by(to - from, n => from + n))
+  .filter_map(code => Char.of(code))
+  .filter(c => unicode.is_punctuation_or_symbol(c))
+  .map(c => "{c}")
+
+test "no mark of any kind lets a negative make a complaint into praise" {
+  negative = each("impossible", "none", "couldn't")
+  for mark in symbols {
+    for gap in ["{mark} ", " {mark} ", "{mark}{mark}", " {mark}"] {
+      expect not is_favorable("We {negative}{gap}noise.")
+      expect not is_favorable("We {negative}{gap}too noisy.")
+      expect not is_favorable("We {negative} at all{gap}noisy.")
+    }
+  }
+
+  expect says(each("A no-noise hotel.", "No\u{a0}noise.")) == "noise praise"
 }
