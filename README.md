@@ -25,7 +25,7 @@ These are proved for any reviews, phrase list, corrections and settings, for cal
 | A review votes in favor just when one of its sentences counts as praise and none counts as a complaint. | ballots |
 | **"Never quiet" isn't praise for quiet.** A phrase that's listed as praise is never read as praise if a negative is inside it, or comes before it in its sentence with no punctuation or joining word between. Those in "never, ever quiet" and "not, I think, quiet" don't part the two. | reader, negation |
 | **Praise that a negative stops never counts in a hotel's favor,** by the three rules under "Negatives" below, unless you correct it. It isn't a complaint either, and can't cancel one. | reader, stops, shapes |
-| A phrase that's listed as a complaint is only read as praise if a negative is right beside it, as in "no noise" or "never heard any noise". No punctuation comes between them, except in "never, ever noisy". | reader, negation |
+| A phrase that's listed as a complaint is only read as praise if a negative is right beside it, as in "no noise" or "never heard any noise". No punctuation or symbol comes between them, except in "never, ever noisy". | reader, negation |
 | **Those three rules hold from a review's text to its vote.** It only votes in favor, or both ways, if you corrected one of its sentences to say so, or an uncorrected one has praise that passes them all. | ballots (`denied_praise_wins_no_vote`) |
 | Plain words do count. A phrase that's listed as a topic's praise or complaint reaches the vote if it's found in an uncorrected sentence with no negative, doubt, question mark, "but" or the like. | reader, ballots |
 | "Try to fool the reader" gives its sentences the votes that they'd get in a real review with no corrections. | ballots |

@@ -107,6 +107,7 @@ pub fn denier_of(complaint: Match, context: Context) -> Size? {
   at = try context.roles[..complaint.start].find_last(:negator)
   lead = context.words[at..complaint.start]
   is_beside = role_toward(complaint, at, context) == :negator
+    and not context.words[at + 1..complaint.start + 1].any(word => word.is_set_off)
     and (lead[1..].all(word => grammar.role_of(word.key) == :filler) or is_set_phrase(lead))
   if is_beside { at } else { none }
 }

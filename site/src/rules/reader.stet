@@ -73,14 +73,17 @@ pub type Reading {
     every phrase in @context.matches { is_taken_as_listed(phrase, @findings) }
   }
 
-// Whether the word at `at` is a negative with no punctuation between it and `end`. The comma in
-// "never, ever" doesn't count.
+// Whether the word at `at` is a negative with no punctuation or symbol between it and the word at
+// `end`. The comma in "never, ever" doesn't count.
 spec fn is_unparted_negative(sentence: [Word], at: Int, end: Int) -> Bool {
-  rulebook.is_negative(sentence, at) and every mark in at + 1..end {
-    if rulebook.is_word(sentence, mark, ",") {
-      rulebook.is_word(sentence, mark - 1, "never") and rulebook.is_word(sentence, mark + 1, "ever")
+  rulebook.is_negative(sentence, at)
+    and end < sentence.size
+    and (every next in at + 1..=end { not sentence[next].is_set_off })
+    and every mark in at + 1..end {
+      if sentence[mark].key == "," {
+        sentence[mark - 1].key == "never" and sentence[mark + 1].key == "ever"
+      }
     }
-  }
 }
 
 spec fn is_plain_statement(context: Context) -> Bool {

@@ -94,7 +94,8 @@ pub spec fn is_undenied(praise: Match, sentence: [Word]) -> Bool {
 // Whether the word at `at` is a negative that's right beside this complaint.
 pub spec fn denies(sentence: [Word], at: Int, complaint: Match) -> Bool {
   is_negative(sentence, at)
-    and at < complaint.start <= sentence.size
+    and at < complaint.start < sentence.size
+    and (every next in at + 1..=complaint.start { not sentence[next].is_set_off })
     and (if sentence[at].key is "everything but" | "the least" { at + 1 == complaint.start })
     and ((every between in at + 1..complaint.start { fillers.has(sentence[between].key) })
       or is_set_phrase(sentence, at, complaint.start))

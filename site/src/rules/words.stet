@@ -3,7 +3,10 @@ import unicode
 
 // A word or a punctuation mark, which covers the bytes `from..to` of its sentence. Words are
 // compared by their `key`, which is in lower case, and is "not" for a word such as "wasn't".
-pub data Word { key: Text, from: Size, to: Size }
+//
+// A word `is_set_off` if it follows a symbol that isn't sure to end a clause, and so is no word
+// itself, such as "…", "/" or an emoji.
+pub data Word { key: Text, from: Size, to: Size, is_set_off: Bool = false }
 
 // Every comma, dash, bracket and the like has this key, since the reader treats them all alike.
 pub const pause = ","
@@ -57,7 +60,9 @@ pub fn split(sentence: Str) -> List<Word> {
     written = leading_word(rest)
     size = if written.is_empty() { rest.first_chars(1).size } else { written.size }
     if not written.is_empty() {
-      add_word(edit found, Word { key: key_of(written), from: at, to: at + size })
+      gap = sentence[found.last()?.to else 0..at]
+      is_set_off = gap != "-" and not unicode.trim(gap).is_empty()
+      add_word(edit found, Word { key: key_of(written), from: at, to: at + size, is_set_off })
     } else if is_pause(rest) {
       found.push(Word { key: pause, from: at, to: at + size })
     }
