@@ -17,6 +17,17 @@ test "each hotel's reviews are listed from the newest" {
   }
 }
 
+// A saved correction names its sentence by its text, so it would stop counting if the town's
+// reviews were ever cut differently.
+test "the town's reviews are cut at each stop, as saved corrections expect" {
+  for hotel in all {
+    for it in ReadHotel(hotel, starter_index).reviews {
+      by_hand = it.review.text.replace(". ", ".\n").replace("! ", "!\n").replace("? ", "?\n")
+      expect it.sentences.map(reading => reading.text) == by_hand.lines().map(line => Text(line))
+    }
+  }
+}
+
 // These were counted by hand from town.json, in quarters of a vote: praise, mixed and complaint.
 test "the town's evidence on noise" {
   tallies = all.map(hotel => {
