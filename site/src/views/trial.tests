@@ -119,8 +119,6 @@ test "stopped praise says why, and the limits that the page admits to are real" 
   expect tab.texts(css(".explanation li"))
     == ["Noise: “quiet” may be denied by the negative “didn't” after it, so it doesn't count."]
   expect votes_for(tab, "So much for peace and quiet.") == ["Noise: Praise"]
-  expect votes_for(tab, "It was never\nquiet.") == ["Noise: Praise"]
-  expect tab.has_text(css(".writing"), "a new line starts a new sentence")
   expect tab.has_text(css(".writing"), "miss some denials, such as “so much for peace and quiet”")
 }
 
@@ -143,6 +141,29 @@ test "a complaint isn't denied across an ellipsis, a typed dash or an emoji" {
     "Sleep was impossible...too much noise.",
     "Sleep was impossible--too noisy.",
     "Sleep was impossible 😡 too noisy.",
+  ] {
+    expect votes_for(tab, review) == ["None"]
+  }
+}
+
+test "an abbreviation, a new line or a dramatic stop doesn't hide a negative" {
+  tab = open_tab("/?screen=phrases")
+  for review in [
+    "Not even St. Mary's wing was quiet.",
+    "We never found room No. 5 quiet.",
+    "It was never\nquiet.",
+    "It was never... Quiet.",
+    "Never. Ever. Quiet.",
+  ] {
+    expect votes_for(tab, review) == ["Noise: Complaint"]
+  }
+
+  for review in [
+    "Quiet. Not really.",
+    "Quiet... NOT!",
+    "Quiet at 3 a.m. is not on offer.",
+    "Quiet at 4:40 is not on offer.",
+    "No view\nquiet room",
   ] {
     expect votes_for(tab, review) == ["None"]
   }
