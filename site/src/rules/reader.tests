@@ -263,6 +263,51 @@ test "no praise counts before a bare denial" {
   }
 }
 
+fn wins_a_vote(review: Str) -> Bool {
+  read_review(review, own_index).any(it => Topic.all.any(topic => it.stance(topic).praises()))
+}
+
+// Each has a stop, a comma or a colon in it that ends nothing.
+const settings: List<Text> = [
+  "at St. Mary's", "for Mr. Lee", "for Mrs. Lee", "for Ms. Lee", "for Dr. Lee", "by Mt. Snow",
+  "in room No. 5", "in room no.5", "at 3 a.m. here", "at 3 P.M. here", "at 4:40", "for $1,000",
+  "for 9.50", "for approx. 2 hours", "for naps etc. here", "on Park Ave. here",
+]
+
+test "the marks in a name, a time or a number change nothing that a negative does" {
+  setting = each(settings)
+  for praise in praises {
+    expect wins_a_vote("We had {praise} {setting}.")
+    expect not wins_a_vote("{praise} {setting} is not on offer.")
+  }
+
+  for negative in negatives {
+    expect not wins_a_vote("A night {negative} spent {setting} was quiet.")
+  }
+}
+
+test "a break in a sentence stops praise wherever a comma would" {
+  pause = each("\n", "\r\n", ",\n", "\n- ", "... ", "…\n")
+  for praise in praises {
+    for written in [praise, praise.upper_ascii()] {
+      expect wins_a_vote("Cheap{pause}{written}.")
+      expect not wins_a_vote("It was never{pause}{written}.")
+      expect not wins_a_vote("It was never once{pause}Day or night{pause}{written}.")
+    }
+  }
+}
+
+test "a bare denial stops the praise before it, however that ended" {
+  denial = each("It was not.", "Not really.", "NOT!", "Never", "Not at all, we left.")
+  for praise in praises {
+    for ending in [". ", "! ", "... ", "\n", ".\n", ".” "] {
+      expect not wins_a_vote("{praise}{ending}{denial}")
+    }
+
+    expect wins_a_vote("{praise}. Was it cheap? {denial}")
+  }
+}
+
 test "never quiet isn't praise even if the list says that it is" {
   var list = starter_phrases.list
   list.add(Phrase {
