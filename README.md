@@ -69,8 +69,8 @@ Stopped praise counts for neither side, and its explanation says why. "Nobody", 
 The rules have limits:
 
 - **Some true praise is lost,** such as "so quiet I didn't wake once". A statement is known by its small words and a short list of verbs, so "no view, the garden offers silence" is lost too.
-- **A denial with no negative in it is missed,** such as "so much for peace and quiet". So is one in the next sentence ("Quiet. Not really."), one after a comma that isn't bare ("quiet, not at night"), and one that an aside with a "though" in it cuts off ("never once, though we tried, quiet").
-- **A negative doesn't reach past its sentence,** which also ends at a new line, or at any stop before a capital or a digit. So "not even St. Mary's wing was quiet" counts as praise.
+- **A denial with no negative in it is missed,** such as "so much for peace and quiet". So is one after a comma that isn't bare ("quiet, not at night"), and one that an aside with a "though" in it cuts off ("never once, though we tried, quiet").
+- **A negative doesn't reach past its sentence.** That ends at a blank line, or at a stop that no small letter follows. Where the end is in doubt, the sentence runs on as it would after a comma: at a new line, an ellipsis or a known abbreviation, before a bare denial ("Quiet. Not really."), and in "Never. Ever. Quiet." The marks in "St. Mary's", "No. 5" and "4:40" end nothing. An unknown abbreviation still ends the sentence, so "not even Prof. Lee found it quiet" counts as praise.
 - **Some negatives don't mean it.** "Quiet to say the least" reads as a complaint.
 
 ## Choices that the brief left open
@@ -91,6 +91,6 @@ The rules have limits:
 
 ## The code
 
-site/src/rules has no state or views. A review goes through `words`, `grammar`, `phrases`, `negation`, `stops` (with `shapes`) and `reader`, and its votes through `ballots`, `tallies`, `evidence` and `shortlist`. Your changes go through `notebooks`, and the `rulebook` files are only for claims and tests. The reviews are in town.json. Above that, trip.stet, notebook.stet and address.stet hold the state, and site/src/views draws it.
+site/src/rules has no state or views. A review goes through `sentences`, `words`, `grammar`, `phrases`, `negation`, `stops` (with `shapes`) and `reader`, and its votes through `ballots`, `tallies`, `evidence` and `shortlist`. Your changes go through `notebooks`, and the `rulebook` files are only for claims and tests. The reviews are in town.json. Above that, trip.stet, notebook.stet and address.stet hold the state, and site/src/views draws it.
 
 It uses Stet's look, icons, dialog, tabs, toasts, tooltips, popover, MultiSelect and extra/data_table. It leaves out extra/undo, since a toast's single Undo needs no history. The phrases are chips and the corrections are a list of quotations, so neither is a table.

@@ -4,6 +4,7 @@ import ./hotels { Hotel, Review }
 import ./phrases { Index }
 import ./reader { Reading }
 import ./rulebook_stops
+import ./sentences
 import ./stances { Stance }
 import ./topics { Topic }
 import ./words
@@ -148,7 +149,7 @@ spec fn has_true_praise(
 ) -> Bool {
   opaque
 
-  any sentence in words.sentences(review.text) {
+  any sentence in sentences.split(review.text) {
     if corrections.stances.get(Spot { review_id: review.id, sentence, topic }) is some(said) {
       said is :praise | :mixed
     } else {

@@ -4,6 +4,7 @@ import ./negation { Context, Verdict }
 import ./phrases { Index, Match, Tone }
 import ./rulebook
 import ./rulebook_stops
+import ./sentences
 import ./stances { Stance }
 import ./stops
 import ./topics { Topic }
@@ -140,16 +141,16 @@ fn finding_of(phrase: Match, context: Context) -> Finding? {
 pub fn read_review(text: Str, index: Index) -> List<Reading> {
   claim are_readings_of(result, text, index)
 
-  words.sentences(text).map(sentence => read_sentence(sentence, index))
+  sentences.split(text).map(sentence => read_sentence(sentence, index))
 }
 
 // One reading for each of the review's sentences, in order.
 pub spec fn are_readings_of(readings: [Reading], review: Str, index: Index) -> Bool {
   opaque
 
-  sentences = words.sentences(review)
-  readings.size == sentences.size
-    and every at, reading in readings { is_reading_of(reading, sentences[at], index) }
+  texts = sentences.split(review)
+  readings.size == texts.size
+    and every at, reading in readings { is_reading_of(reading, texts[at], index) }
 }
 
 pub spec fn is_reading_of(reading: Reading, sentence: Str, index: Index) -> Bool {

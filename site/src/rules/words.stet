@@ -1,4 +1,4 @@
-// Cuts a review into sentences, and a sentence into words.
+// Cuts a sentence into words.
 import unicode
 
 // A word or a punctuation mark, which covers the bytes `from..to` of its sentence. Words are
@@ -26,32 +26,11 @@ const negative_verbs: List<Text> = [
   "shouldnt", "usednt", "wasnt", "werent", "wont", "wouldnt",
 ]
 
-// A sentence ends with its line, or at a stop that a space and no small letter follow. So
-// "at 3 a.m. again" stays whole.
-pub fn sentences(text: Str) -> List<Text> {
-  var found = List<Text>()
-  for line in text.lines() {
-    var sentence = ""
-    for piece in line.words() {
-      if ends_with_stop(sentence) and not starts_small(piece) {
-        found.push(replace(edit sentence, ""))
-      }
+// A name follows each of these, unless it's a street's "St." and the next sentence has begun.
+const titles: List<Text> = ["dr", "mr", "mrs", "ms", "mt", "st"]
+const first_words: List<Text> = ["a", "i", "it", "my", "our", "the", "there", "they", "we"]
 
-      sentence.add(if sentence.is_empty() { "{piece}" } else { " {piece}" })
-    }
-
-    if not sentence.is_empty() { found.push(sentence) }
-  }
-
-  found
-}
-
-fn ends_with_stop(text: Str) -> Bool {
-  bare = unicode.trim_where(text, c => c is '"' | '”' | '’' | ')')
-  bare.ends_with(".") or bare.ends_with("!") or bare.ends_with("?")
-}
-
-fn starts_small(text: Str) -> Bool { text.char_list().first() is some(c) and unicode.is_lower(c) }
+const abbreviations: List<Text> = ["approx", "ave", "etc", "hrs", "incl", "min", "mins", "rd", "vs"]
 
 pub fn split(sentence: Str) -> List<Word> {
   var found = List<Word>(), at = 0
@@ -63,7 +42,12 @@ pub fn split(sentence: Str) -> List<Word> {
       gap = sentence[found.last()?.to else 0..at]
       is_set_off = gap != "-" and not unicode.trim(gap).is_empty()
       add_word(edit found, Word { key: key_of(written), from: at, to: at + size, is_set_off })
-    } else if is_pause(rest) {
+    } else if edit found.last() is some(last)
+        and last.to == at
+        and rest.strip_prefix(".") is some(following)
+        and runs_into(last.key, following.trim()) {
+      if last.key == "no" { last.key = "number" }
+    } else if is_pause(rest) and not is_in_number(sentence, at) {
       found.push(Word { key: pause, from: at, to: at + size })
     }
 
@@ -83,7 +67,30 @@ fn leading_word(text: Str) -> Str {
 fn is_apostrophe(c: Char) -> Bool { c is '\'' | '’' | '‘' | '`' | '´' | 'ʼ' | '′' }
 
 fn is_pause(text: Str) -> Bool {
-  [",", ";", ":", "(", ")", "—", "–", "- ", ". ", "! ", "? "].any(mark => text.starts_with(mark))
+  marks = [",", ";", ":", "(", ")", "—", "–", "\n", "- ", ". ", "! ", "? "]
+  marks.any(mark => text.starts_with(mark))
+}
+
+// The mark in "4:40" or "1,000".
+fn is_in_number(sentence: Str, at: Size) -> Bool {
+  sentence.bytes.slice(at - 1, at + 2) is some([before, ',' | ':', after])
+    and before.is_digit()
+    and after.is_digit()
+}
+
+// A single letter may be an initial, or the end of "a.m." or "e.g."
+pub fn is_abbreviation(key: Str) -> Bool {
+  titles.has(key) or abbreviations.has(key) or (key.size == 1 and key[0] is 'a'..='z')
+}
+
+// Whether a stop after this word is sure to end nothing, as in "St. Mary's", "No. 5" and "at 3 a.m.
+// again".
+pub fn runs_into(key: Str, following: Str) -> Bool {
+  next = leading_word(following)
+  first = next.char_list().first() else return false
+  if key == "no" { return first.is_digit() }
+  if not unicode.is_upper(first) { return is_abbreviation(key) }
+  titles.has(key) and not first_words.has(key_of(next))
 }
 
 // A verb that's joined to a negative doesn't hide it, in "wouldn't've" or in "nothing's".

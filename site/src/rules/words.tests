@@ -1,22 +1,16 @@
 fn keys(sentence: Str) -> List<Text> { split(sentence).map(word => word.key) }
 
-test "a review is cut at the ends of its sentences and lines" {
-  expect sentences("Quiet room.  Great bed! Wi-Fi? None")
-    == ["Quiet room.", "Great bed!", "Wi-Fi?", "None"]
-  expect sentences("quiet\n\nclean") == ["quiet", "clean"]
-  expect sentences("They said “quiet.” It was.") == ["They said “quiet.”", "It was."]
-  expect sentences(`(Quiet.) "Clean." ‘Comfy.’ Go.`).size == 4
-  expect sentences(" \n ") == []
-}
-
-test "a stop inside a sentence doesn't end it" {
-  expect sentences("Bells at 6 a.m. every day. It cost 9.50 too.")
-    == ["Bells at 6 a.m. every day.", "It cost 9.50 too."]
-}
-
 test "words lose their case, their hyphens and their quotation marks" {
   expect keys("A 'QUIET' café, not-so-good Wi-Fi.")
     == ["a", "quiet", "café", ",", "not", "so", "good", "wi", "fi"]
+}
+
+test "an abbreviation's stop is only a pause where a sentence may end with it" {
+  expect keys("St. Mary's, No. 5") == ["st", "mary's", ",", "number", "5"]
+  expect keys("Main St. The bed") == ["main", "st", ",", "the", "bed"]
+  expect keys("6 a.m. or 4:40 p.m. Great")
+    == ["6", "a", "m", "or", "4", "40", "p", "m", ",", "great"]
+  expect keys("No. Quiet") == ["no", ",", "quiet"]
 }
 
 test "every way of writing a negative verb reads as not" {

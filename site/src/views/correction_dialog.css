@@ -4,7 +4,7 @@ form { display: grid; grid-template-columns: minmax(0, 1fr); gap: 1rem }
 h2 { font-size: 1.4rem }
 
 .explanation { padding: 0.9rem 1rem; border-radius: var(--radius); background: var(--muted); overflow-wrap: anywhere }
-blockquote { margin: 0; padding: 0; border: 0; color: var(--foreground); font: 1.2rem/1.4 var(--font-heading) }
+blockquote { margin: 0; padding: 0; border: 0; color: var(--foreground); font: 1.2rem/1.4 var(--font-heading); white-space: pre-line }
 ul { margin: 0.5rem 0 0; padding: 0; color: var(--muted-foreground); font-size: 0.88rem; list-style: none }
 li { margin: 0 }
 

@@ -30,7 +30,7 @@ pub view Trial() {
         if votes(@sentences).is_empty() { <span class="badge">"None"</span> }
       </p>
       <p class="muted">
-        "Words such as “never”, “but” and “hoped” are built in, so a phrase of praise never counts straight after a “never” in its sentence (a new line starts a new sentence). Simple rules catch many other negatives, but they lose some true praise, and miss some denials, such as “so much for peace and quiet”."
+        "Words such as “never”, “but” and “hoped” are built in, so a phrase of praise never counts straight after a “never” in its sentence. Simple rules catch many other negatives, but they lose some true praise, and miss some denials, such as “so much for peace and quiet”."
       </p>
     </div>
     <div class="readings">

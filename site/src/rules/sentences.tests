@@ -1,0 +1,37 @@
+test "a review is cut at the ends of its sentences and paragraphs" {
+  expect split("Quiet room.  Great bed! Wi-Fi? None")
+    == ["Quiet room.", "Great bed!", "Wi-Fi?", "None"]
+  expect split("quiet\n\nclean") == ["quiet", "clean"]
+  expect split("Quiet.\nclean") == ["Quiet.", "clean"]
+  expect split("They said “quiet.” It was.") == ["They said “quiet.”", "It was."]
+  expect split(`(Quiet.) "Clean." ‘Comfy.’ Go.`).size == 4
+  expect split(" \n ") == []
+}
+
+test "a stop inside a sentence doesn't end it" {
+  expect split("Bells at 6 a.m. every day. It cost 9.50 too.")
+    == ["Bells at 6 a.m. every day.", "It cost 9.50 too."]
+}
+
+test "a sentence runs on where its end is in doubt" {
+  text = each(
+    "Quiet\nClean",
+    "Bells at 6 a.m. Great bed.",
+    "Was room No. 5 at St. Mary's quiet?",
+    "Well... Quiet.",
+    "Quiet. Not really.",
+    "Never. Ever. Quiet.",
+  )
+  expect split(text) == [text]
+}
+
+test "a question, or a negative with more to say, stands alone" {
+  expect split("Noisy\nWho built this?\nDirty") == ["Noisy", "Who built this?", "Dirty"]
+  expect split("Quiet. No view. Clean.") == ["Quiet.", "No view.", "Clean."]
+  expect split("Clean. It is never, ever quiet.") == ["Clean.", "It is never, ever quiet."]
+  expect split("Never. The bar was loud.") == ["Never.", "The bar was loud."]
+}
+
+test "cutting any text loses nothing but a byte order mark" (text: Text) {
+  expect split(text).join(" ").words().list() == text.trim_prefix("\u{feff}").words().list()
+}
