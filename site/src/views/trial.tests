@@ -122,28 +122,25 @@ test "stopped praise says why, and the limits that the page admits to are real" 
   expect tab.has_text(css(".writing"), "miss some denials, such as “so much for peace and quiet”")
 }
 
-test "a list of complaints after a negative wins no vote" {
+test "complaints aren't denied or lost after a negative that has ended its thought" {
   tab = open_tab("/?screen=phrases")
   for review in [
     "Sleep was impossible, thin walls, loud neighbors.",
-    "Sleep was impossible, lumpy bed, dirty room.",
-    "We tried to sleep but couldn't, sadly, too noisy.",
     "We saw nobody, however, noise was constant.",
-  ] {
-    expect votes_for(tab, review) == ["None"]
-  }
-}
-
-test "a complaint isn't denied across an ellipsis, a typed dash or an emoji" {
-  tab = open_tab("/?screen=phrases")
-  for review in [
     "Sleep was impossible… too much noise.",
     "Sleep was impossible...too much noise.",
     "Sleep was impossible--too noisy.",
     "Sleep was impossible 😡 too noisy.",
+    "Sleep was impossible\nNoisy",
   ] {
-    expect votes_for(tab, review) == ["None"]
+    expect votes_for(tab, review) == ["Noise: Complaint"]
   }
+
+  expect votes_for(tab, "Sleep was impossible, lumpy bed, dirty room.")
+    == ["Beds: Complaint", "Cleanliness: Complaint"]
+
+  // This one has the same words as "not, sadly, too noisy".
+  expect votes_for(tab, "We tried to sleep but couldn't, sadly, too noisy.") == ["None"]
 }
 
 test "an abbreviation, a new line or a dramatic stop doesn't hide a negative" {
