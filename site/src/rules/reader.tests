@@ -173,6 +173,23 @@ test "no complaint becomes praise by starting a new thought after a negative" {
   }
 }
 
+test "every complaint counts after a negative that needs nothing more" {
+  ending = each(
+    "Sleep was impossible",
+    "We were unable",
+    "We saw nobody",
+    "Views: none",
+    "We got nothing",
+    "Sleep: zero",
+  )
+  complaints = starter_phrases.list.phrases.filter(it => it.meaning.tone == :complaint)
+  for mark in marks + [" and ", " because ", "… ", "\n", ", sadly, "] {
+    for it in complaints {
+      expect says("{ending}{mark}{it.text} bed, sadly.") == says("{it.text} bed, sadly.")
+    }
+  }
+}
+
 // The starter list, with praise of the traveler's own that has a joining word or a comma in it.
 const own_index = Index(PhraseList {
   phrases: starter_phrases.list.phrases + [
