@@ -82,7 +82,7 @@ The rules have limits:
 - A denied complaint, such as "no noise", is praise that rule 1 can stop. Rules 2 and 3 only stop it in the form "without noise" or "with no noise", since "no view, no noise" and "no noise, none at all" mean what they say.
 - An "and" between two phrases of praise doesn't end the clause for rule 1, so "quiet and clean are not words I'd use" stops both. It does after a statement, as in "the bed was comfy and hot water never came".
 - Stopped praise never cancels a complaint before a "but". Praise before the "but" still gives way to it, as in "quiet by day, but a peaceful night is impossible here".
-- A negative doesn't deny a complaint across punctuation or a joining word, except in "never, ever" and "not yet". If the mark comes straight after it, as in "we couldn't, too noisy" and "not, however, noisy", the complaint counts for neither side. "Everything but" and "the least" only deny one that comes straight after them, so "we loved everything but the noise" is a complaint.
+- A negative doesn't deny a complaint across punctuation or a joining word, except in "never, ever" and "not yet". If the mark comes straight after it, as in "we couldn't, too noisy" and "not, however, noisy", the complaint counts for neither side. It does count after a negative that needs nothing more, as in "sleep was impossible, thin walls". "Everything but" and "the least" only deny one that comes straight after them, so "we loved everything but the noise" is a complaint.
 - A hotel that's unknown on one ticked topic and complained about on another is listed as complained about.
 - Negators and joining words can't be edited, and a phrase with a negator can't be listed as praise.
 - Your correction overrules the reader, even on a sentence with a negator in it. "I have never slept so well" needs that.

@@ -107,6 +107,7 @@ pub fn denier_of(complaint: Match, context: Context) -> Size? {
   at = try context.roles[..complaint.start].find_last(:negator)
   lead = context.words[at..complaint.start]
   is_beside = role_toward(complaint, at, context) == :negator
+    and not grammar.role_of(context.words[complaint.start].key).is_break()
     and not context.words[at + 1..complaint.start + 1].any(word => word.is_set_off)
     and (lead[1..].all(word => grammar.role_of(word.key) == :filler) or is_set_phrase(lead))
   if is_beside { at } else { none }
@@ -126,7 +127,18 @@ fn is_set_phrase(lead: [Word]) -> Bool {
 // the noise" and "it was, to say the least, noisy" are complaints still.
 fn role_toward(complaint: Match, at: Size, context: Context) -> Role {
   is_narrow = context.words[at].key is "everything but" | "the least"
-  if is_narrow and at + 1 != complaint.start { :plain } else { context.roles[at] }
+  is_spent = (is_narrow and at + 1 != complaint.start)
+    or (at < complaint.start and ends_its_thought(at, context.words))
+  if is_spent { :plain } else { context.roles[at] }
+}
+
+// The negator does in "sleep was impossible, thin walls". It's still waiting for what it denies in
+// "not, however, noisy" and in "nobody, luckily, was noisy".
+fn ends_its_thought(at: Size, sentence: [Word]) -> Bool {
+  at > 0
+    and sentence[at].key is "impossible" | "nobody" | "none" | "nothing" | "unable" | "zero"
+    and sentence.get(at + 1) is some(next)
+    and (next.is_set_off or grammar.role_of(next.key).is_break())
 }
 
 fn is_qualifier(role: Role) -> Bool { role is :negator | :doubt }

@@ -62,12 +62,13 @@ test "a complaint is praise only when it's directly denied" {
 test "a negative that ends its own thought doesn't deny the complaint that follows" {
   text = each(
     "We tried to sleep but couldn't, too noisy.",
-    "We saw nobody and it was noisy.",
+    "Nobody, luckily, was noisy.",
     "It was never, with all the noise, a restful stay.",
     "We couldn't, however, noise was constant.",
     "Not, however, noisy.",
   )
   expect verdict(text) == :unclear
+  expect verdict("We saw nobody and it was noisy.") == :complaint
   expect verdict(each("Never, ever noisy.", "Not yet noisy.")) == :denied_complaint
 }
 

@@ -80,7 +80,7 @@ spec fn is_unparted_negative(sentence: [Word], at: Int, end: Int) -> Bool {
   rulebook.is_negative(sentence, at)
     and end < sentence.size
     and (every next in at + 1..=end { not sentence[next].is_set_off })
-    and every mark in at + 1..end {
+    and every mark in at + 1..=end {
       if sentence[mark].key == "," {
         sentence[mark - 1].key == "never" and sentence[mark + 1].key == "ever"
       }

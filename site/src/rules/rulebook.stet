@@ -95,6 +95,7 @@ pub spec fn is_undenied(praise: Match, sentence: [Word]) -> Bool {
 pub spec fn denies(sentence: [Word], at: Int, complaint: Match) -> Bool {
   is_negative(sentence, at)
     and at < complaint.start < sentence.size
+    and not is_joining(sentence[complaint.start].key)
     and (every next in at + 1..=complaint.start { not sentence[next].is_set_off })
     and (if sentence[at].key is "everything but" | "the least" { at + 1 == complaint.start })
     and ((every between in at + 1..complaint.start { fillers.has(sentence[between].key) })
