@@ -165,3 +165,20 @@ test "an abbreviation, a new line or a dramatic stop doesn't hide a negative" {
     expect votes_for(tab, review) == ["None"]
   }
 }
+
+test "a negative isn't lost to a common way of typing it" {
+  tab = open_tab("/?screen=phrases")
+  for review in [
+    "Least quiet hotel in town.",
+    "Noone could call it quiet.",
+    "Neither's quiet.",
+    "It wasn\"t quiet.",
+    "It wasn t quiet.",
+  ] {
+    expect votes_for(tab, review) == ["Noise: Complaint"]
+  }
+
+  expect votes_for(tab, "A non-soundproof room.") == ["None"]
+  expect votes_for(tab, "At the very least it was quiet.") == ["Noise: Praise"]
+  expect votes_for(tab, "A non-smoking quiet room.") == ["Noise: Praise"]
+}
