@@ -354,6 +354,35 @@ const symbols: List<Text> = [(0x21, 0x7f), (0x2010, 0x2060), (0x1f620, 0x1f630)]
   .filter(c => unicode.is_punctuation_or_symbol(c))
   .map(c => "{c}")
 
+test "a negative verb denies praise whatever is typed for its apostrophe" {
+  for mark in symbols + [" ", " '", "' "] {
+    for verb in ["wasn't", "ISN'T", "can't"] {
+      expect says("It {verb.replace("'", mark)} be quiet.") == "noise complaint"
+    }
+  }
+}
+
+test "a negative denies praise with a soft hyphen inside it, or a verb joined to it" {
+  for negative in rulebook.negatives + negatives {
+    for at in 1..negative.size {
+      expect says("It was {negative[..at]}\u{ad}{negative[at..]} quiet.") == "noise complaint"
+    }
+  }
+
+  for negative in ["nobody", "noone", "none", "nothing", "nowhere", "neither"] {
+    for verb in ["", "'s", "'d", "'ll", "'ve"] {
+      expect says("{negative}{verb} quiet.") == "noise complaint"
+    }
+  }
+}
+
+test "no praise counts with a negative prefix" {
+  prefix = each("non-", "Non ", "un-", "least ", "our least ")
+  for it in starter_phrases.list.phrases.filter(it => it.meaning.tone == :praise) {
+    expect not is_favorable("{prefix}{it.text} bed.")
+  }
+}
+
 test "no mark of any kind lets a negative make a complaint into praise" {
   negative = each("impossible", "none", "couldn't")
   for mark in symbols {
