@@ -64,7 +64,7 @@ No reader can always tell what a negative applies to, and this one would rather 
 2. **A bare denial just after punctuation,** such as "it was not", "not really" or "never". It stops all the praise before it in the sentence.
 3. **A negative earlier in the sentence,** across punctuation or an "and": "it was never once, day or night, quiet". It doesn't reach that far if a "but" or the like comes between, if it's right beside a complaint that it denies ("no noise, comfy bed"), or if the praise is in a statement of its own ("no view, the room is quiet").
 
-Stopped praise counts for neither side, and its explanation says why. "Nobody", "unable", "everything but", "the least" and every "n't" word without its apostrophe are negatives, just as "never" is. "At least" isn't one.
+Stopped praise counts for neither side, and its explanation says why. "Nobody", "unable", "everything but", "the least" and every "n't" word without its apostrophe are negatives, just as "never" is. So are "noone", "least" without its "the", and an "n't" word with another mark for its apostrophe. "At least" isn't one. A word after "non-" or "un-" isn't read at all.
 
 The rules have limits:
 

@@ -1,5 +1,6 @@
 // Cuts a sentence into words.
 import unicode
+import ./grammar
 
 // A word or a punctuation mark, which covers the bytes `from..to` of its sentence. Words are
 // compared by their `key`, which is in lower case, and is "not" for a word such as "wasn't".
@@ -36,12 +37,14 @@ pub fn split(sentence: Str) -> List<Word> {
   var found = List<Word>(), at = 0
   while at < sentence.size {
     rest = sentence[at..]
-    written = leading_word(rest)
+    mistyped = mistyped_negative(rest)
+    written = mistyped else leading_word(rest)
     size = if written.is_empty() { rest.first_chars(1).size } else { written.size }
     if not written.is_empty() {
       gap = sentence[found.last()?.to else 0..at]
       is_set_off = gap != "-" and not unicode.trim(gap).is_empty()
-      add_word(edit found, Word { key: key_of(written), from: at, to: at + size, is_set_off })
+      key = if mistyped is none { key_of(written) } else { "not" }
+      add_word(edit found, Word { key, from: at, to: at + size, is_set_off })
     } else if edit found.last() is some(last)
         and last.to == at
         and rest.strip_prefix(".") is some(following)
@@ -59,10 +62,26 @@ pub fn split(sentence: Str) -> List<Word> {
 
 // An apostrophe is part of a word only when it's inside it. At either end, it's a quotation mark.
 fn leading_word(text: Str) -> Str {
-  (run, _) = unicode.split_prefix_where(text, c => unicode.is_word_char(c) or is_apostrophe(c))
-  word = unicode.trim_where(run, is_apostrophe)
+  (run, _) = unicode.split_prefix_where(text, c => unicode.is_word_char(c) or is_inner_mark(c))
+  word = unicode.trim_where(run, is_inner_mark)
   if run.starts_with(word) { word } else { "" }
 }
+
+// An "n't" word with something else for its apostrophe, as in "wasn;t" or "wasn t".
+fn mistyped_negative(text: Str) -> Str? {
+  (stem, rest) = unicode.split_prefix_where(text, unicode.is_letter)
+  if not (stem.ends_with("n") or stem.ends_with("N")) { return none }
+
+  (gap, after) = unicode.split_prefix_where(rest, c => not unicode.is_word_char(c))
+  is_negative = gap.char_count() <= 2
+    and leading_word(after) is "t" | "T"
+    and negative_verbs.has("{stem.lower_ascii()}t")
+  if is_negative { text[..stem.size + gap.size + 1] } else { none }
+}
+
+const soft_hyphen = '\u{ad}'
+
+fn is_inner_mark(c: Char) -> Bool { is_apostrophe(c) or c == soft_hyphen }
 
 fn is_apostrophe(c: Char) -> Bool { c is '\'' | '’' | '‘' | '`' | '´' | 'ʼ' | '′' }
 
@@ -97,20 +116,39 @@ pub fn runs_into(key: Str, following: Str) -> Bool {
 fn key_of(written: Str) -> Text {
   var key = ""
   for c in unicode.lower(written).chars {
-    key.push_char(if is_apostrophe(c) { '\'' } else { c })
+    if c != soft_hyphen {
+      key.push_char(if is_apostrophe(c) { '\'' } else { c })
+    }
   }
 
   if key.trim_suffix("'ve").ends_with("n't") or negative_verbs.has(key) { return "not" }
 
-  (head, _) = key.cut('\'')
-  if head is "nothing" | "nobody" | "nowhere" { head } else { key }
+  (head, verb) = key.cut('\'')
+  if (verb else "s") is not "s" | "d" | "ll" | "re" | "ve" { return key }
+  match head {
+    "neither" | "nobody" | "none" | "nothing" | "nowhere" => head
+    "noone" => "nobody"
+    else => key
+  }
+}
+
+// A negative prefix is joined to its word, so that "non-soundproof" is no more praise than
+// "unclean" is.
+fn is_one_word(first: Str, second: Str) -> Bool {
+  idioms.has("{first} {second}") or (first is "non" | "un" and grammar.role_of(second) == :plain)
 }
 
 fn add_word(edit found: List<Word>, take word: Word) {
-  if edit found.last() is some(last) and idioms.has("{last.key} {word.key}") {
+  if edit found.last() is some(last) and is_one_word(last.key, word.key) {
     last.key.add(" {word.key}")
     last.to = word.to
-  } else {
-    found.push(word)
+    return
   }
+
+  // "Least quiet" only drops its "the", but "at least" and "not least" deny nothing.
+  if word.key == "least" and (found.last()?.key else "") is not "at" | "very" | "not" {
+    word.key = "the least"
+  }
+
+  found.push(word)
 }
