@@ -315,7 +315,14 @@ test "a break in a sentence stops praise wherever a comma would" {
 }
 
 test "a bare denial stops the praise before it, however that ended" {
-  denial = each("It was not.", "Not really.", "NOT!", "Never", "Not at all, we left.")
+  denial = each(
+    "No. 3 trains an hour.",
+    "It was not.",
+    "Not really.",
+    "NOT!",
+    "Never",
+    "Not at all, we left.",
+  )
   for praise in praises {
     for ending in [". ", "! ", "... ", "\n", ".\n", ".” "] {
       expect not wins_a_vote("{praise}{ending}{denial}")

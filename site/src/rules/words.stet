@@ -45,11 +45,8 @@ pub fn split(sentence: Str) -> List<Word> {
       is_set_off = gap != "-" and not unicode.trim(gap).is_empty()
       key = if mistyped is none { key_of(written) } else { "not" }
       add_word(edit found, Word { key, from: at, to: at + size, is_set_off })
-    } else if edit found.last() is some(last)
-        and last.to == at
-        and rest.strip_prefix(".") is some(following)
-        and runs_into(last.key, following.trim()) {
-      if last.key == "no" { last.key = "number" }
+    } else if is_idle_stop(found, rest, at) {
+      if edit found.last() is some(last) and last.key == "no" { last.key = "number" }
     } else if is_pause(rest) and not is_in_number(sentence, at) {
       found.push(Word { key: pause, from: at, to: at + size })
     }
@@ -88,6 +85,16 @@ fn is_apostrophe(c: Char) -> Bool { c is '\'' | '’' | '‘' | '`' | '´' | 'ʼ
 fn is_pause(text: Str) -> Bool {
   marks = [",", ";", ":", "(", ")", "—", "–", "\n", "- ", ". ", "! ", "? "]
   marks.any(mark => text.starts_with(mark))
+}
+
+// Whether `rest`, which starts at `at`, opens with an abbreviation's stop that ends nothing. A "no"
+// that opens its clause is an answer, as in "quiet, no. 3 trains an hour".
+fn is_idle_stop(before: [Word], rest: Str, at: Size) -> Bool {
+  last = before.last() else return false
+  following = rest.strip_prefix(".") else return false
+  is_answer =
+    last.key == "no" and (last.is_set_off or (before.get(before.size - 2)?.key else pause) == pause)
+  last.to == at and not is_answer and runs_into(last.key, following.trim())
 }
 
 // The mark in "4:40" or "1,000".

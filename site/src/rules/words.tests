@@ -6,7 +6,7 @@ test "words lose their case, their hyphens and their quotation marks" {
 }
 
 test "an abbreviation's stop is only a pause where a sentence may end with it" {
-  expect keys("St. Mary's, No. 5") == ["st", "mary's", ",", "number", "5"]
+  expect keys("St. Mary's, room No. 5") == ["st", "mary's", ",", "room", "number", "5"]
   expect keys("Main St. The bed") == ["main", "st", ",", "the", "bed"]
   expect keys("6 a.m. or 4:40 p.m. Great")
     == ["6", "a", "m", "or", "4", "40", "p", "m", ",", "great"]
