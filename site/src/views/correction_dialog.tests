@@ -102,3 +102,17 @@ test "two tabs keep each other's corrections" {
     expect summaries(tab, "marguerite") == ["100% in favor: 5 for, 0 against"]
   }
 }
+
+test "a correction is kept when the phrase list changed under the open dialog" {
+  tab = open_tab("/?screen=phrases")
+  tab.click("Remove: quiet")
+  tab.click("Hotels")
+  tab.click("All the evidence for The Lantern Inn")
+  tab.click(role(:tab, "All reviews"))
+  tab.click("Misread? {sarcasm}")
+  tab.click("Undo")
+  expect tab.texts(css(".explanation li")) == ["Noise: “quiet” is praise."]
+  tab.click("Noise: Neither")
+  tab.click("Save")
+  expect summaries(tab, "lantern") == ["75% in favor: 3 for, 1 against"]
+}
