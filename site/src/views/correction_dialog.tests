@@ -116,3 +116,20 @@ test "a correction is kept when the phrase list changed under the open dialog" {
   tab.click("Save")
   expect summaries(tab, "lantern") == ["75% in favor: 3 for, 1 against"]
 }
+
+test "a sentence counts as the traveler chose, whatever changed while the dialog was open" {
+  (tab, other) = (open_tab("/?hotel=lantern"), open_tab("/?screen=phrases"))
+  if each(true, false) { correct(tab, sarcasm, "Noise: Both") }
+  tab.click("Misread? {sarcasm}")
+
+  chosen = each(Stance.all)
+  field = each("Noise: Complaints", "Any topic: Phrases to skip")
+  other.type(field, "quiet")
+  other.press_in(field, "enter")
+  tab.click("Noise: {chosen.label}")
+  tab.click(if tab.is_disabled("Save") { "Cancel" } else { "Save" })
+
+  tab.click(role(:tab, "Noise"))
+  expect tab.texts(css("dialog .side-praise .words")).has(sarcasm) == chosen.praises()
+  expect tab.texts(css("dialog .side-complaint .words")).has(sarcasm) == chosen.complains()
+}
