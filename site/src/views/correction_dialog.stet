@@ -15,16 +15,17 @@ import ./quotes { Marked }
 import ./score { TopicIcon }
 import ./wording
 
-data Sentence { review: Review, reading: Reading }
+// Its reading isn't kept, since Undo or another tab can change the phrase list while it's open.
+data Sentence { review: Review, text: Text }
 
 var opened: Sentence? = none
 
-pub fn open(review: Review, reading: Reading) { @opened = Sentence { review, reading } }
+pub fn open(review: Review, text: Str) { @opened = Sentence { review, text } }
 
 pub view CorrectionDialog() {
   if @opened is some(sentence) {
     <dialog.Dialog class="correction" aria-label="Correct a sentence" on.close={@opened = none}>
-      <Form review={sentence.review} reading={sentence.reading}/>
+      <Form review={sentence.review} reading={reader.read_sentence(sentence.text, trip.index)}/>
     </dialog.Dialog>
   }
 }
