@@ -35,3 +35,13 @@ test "the discount cuts both ways" {
   expect summaries(tab, "signal") == ["100% in favor: 5 for, 0 against"]
   expect summaries(tab, "belvedere") == ["0% in favor: 0 for, 4 against"]
 }
+
+test "changing one setting keeps another that a second tab saved unheard" {
+  tab = open_tab("/")
+  tab.store(:local, "wishes", `{"standard":{"least_percent":90}}`, is_heard: false)
+  tab.click("What's enough?")
+  tab.type("Votes needed", "2")
+  tab.reload()
+  expect tab.texts(css("#group-kept > header p"))
+    == ["At least 2 votes on each topic that you ticked, with 90% or more in favor."]
+}
