@@ -45,3 +45,19 @@ test "changing one setting keeps another that a second tab saved unheard" {
   expect tab.texts(css("#group-kept > header p"))
     == ["At least 2 votes on each topic that you ticked, with 90% or more in favor."]
 }
+
+test "each control changes its own setting alone, in the newest saved wishes" {
+  saved = `{"ticked":["beds"],"standard":{"least_mentions":5,"least_percent":90,"discount":"half"},"order":"price"}`
+  (control, typed, from, to) = each(
+    ("Votes needed", "2", ":5", ":2"),
+    ("Share in favor", "60", ":90", ":60"),
+    ("Before a renovation", "nothing", "half", "nothing"),
+    ("Sort by", "Strongest evidence", "price", "evidence"),
+  )
+  tab = open_tab("/")
+  tab.type("Sort by", "Lowest price")
+  tab.click("What's enough?")
+  tab.store(:local, "wishes", saved, is_heard: false)
+  tab.type(control, typed)
+  expect tab.stored(:local, "wishes") == saved.replace(from, to)
+}
