@@ -17,7 +17,7 @@ claim never uses Storage.set except [
   notebook.undo,
   trip.tick,
   trip.set_order,
-  trip.set_standard,
+  trip.adjust_standard,
 ]
 
 // Nothing is undone unless the traveler asks.

@@ -6,7 +6,7 @@ import ./rules/ballots { ReadHotel }
 import ./rules/evidence { Assessment }
 import ./rules/phrases { Index }
 import ./rules/shortlist { Group, Order }
-import ./rules/standards { Standard }
+import ./rules/standards { Adjustment, Standard }
 import ./rules/topics { Topic }
 import ./rules/town
 
@@ -41,4 +41,4 @@ pub fn tick(topic: Topic, is_ticked: Bool) {
 
 pub fn set_order(chosen: Order) { @wishes.change(it => it.order = chosen) }
 
-pub fn set_standard(chosen: Standard) { @wishes.change(it => it.standard = chosen) }
+pub fn adjust_standard(change: Adjustment) { @wishes.change(it => it.standard.adjust(change)) }

@@ -18,7 +18,7 @@ pub view StandardSettings() {
           min="1"
           max="8"
           value={standard.least_mentions}
-          on.input={trip.set_standard(Standard { ..trip.standard, least_mentions: value })}
+          on.input={trip.adjust_standard(:mentions(value))}
         />
         <small>"Each review has one vote on each topic."</small>
       </label>
@@ -31,7 +31,7 @@ pub view StandardSettings() {
           max="100"
           step="5"
           value={standard.least_percent}
-          on.input={trip.set_standard(Standard { ..trip.standard, least_percent: value })}
+          on.input={trip.adjust_standard(:share(value))}
         />
       </label>
       <label>
@@ -39,7 +39,7 @@ pub view StandardSettings() {
         <select
           aria-label="Before a renovation"
           value={standard.discount}
-          on.change={trip.set_standard(Standard { ..trip.standard, discount: value })}
+          on.change={trip.adjust_standard(:discount(value))}
         >
           for discount in Discount.all { <option value={discount.name}>{discount.label}</option> }
         </select>
@@ -48,7 +48,7 @@ pub view StandardSettings() {
       <button
         class="small"
         disabled={standard == Standard {}}
-        on.click={trip.set_standard(Standard {})}
+        on.click={trip.adjust_standard(:usual)}
       >
         "Back to the usual"
       </button>
