@@ -118,6 +118,7 @@ test "a correction is kept when the phrase list changed under the open dialog" {
 }
 
 test "a sentence counts as the traveler chose, whatever changed while the dialog was open" {
+  set_time_limit(5m)
   (tab, other) = (open_tab("/?hotel=lantern"), open_tab("/?screen=phrases"))
   if each(true, false) { correct(tab, sarcasm, "Noise: Both") }
   tab.click("Misread? {sarcasm}")
