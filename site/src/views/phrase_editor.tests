@@ -88,3 +88,12 @@ test "a change that moves several hotels names them all" {
     "Moved “immaculate” here. Cloister House, Fig Tree Court, Grand Meridian, and Villa Belvedere left your shortlist."
   )
 }
+
+test "a phrase that's accepted counts, even with brackets round it or a doubt in it" {
+  tab = open_tab("/?screen=phrases")
+  add(tab, "Noise: Praise", "(pin drop)")
+  expect tab.is_visible("Added “(pin drop)”. Fig Tree Court joined your shortlist.")
+  add(tab, "Any topic: Praise", "better than expected")
+  tab.type("A review to try", "The bed was better than expected.")
+  expect tab.texts(css(".votes .badge")) == ["Beds: Praise"]
+}
