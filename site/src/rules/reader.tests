@@ -342,6 +342,33 @@ test "never quiet isn't praise even if the list says that it is" {
   expect read_sentence("It was never quiet.", Index(list)).stance(:noise) == :complaint
 }
 
+table Token  | text: Str {
+  plain      | "calm"
+  other      | "drop"
+  negative   | "never"
+  answer     | "no"
+  doubt      | "hoped"
+  contrast   | "but"
+  joint      | "and"
+  concession | "though"
+  filler     | "the"
+  comma      | ","
+  bracket    | ")"
+}
+
+type Tokens = List<Token> where 1 <= it.size <= 4
+
+test "any phrase that the list accepts counts as listed" (tokens: Tokens, tone: Tone) {
+  text = tokens.map(it => Text(it.text)).join(" ")
+  phrase = Phrase { text, meaning: Meaning { topic: :noise, tone } }
+  if phrase.refusal() is not none { return }
+
+  index = Index(PhraseList { phrases: [phrase] })
+  said = unicode.trim_where(text, c => c is ',' | ')' | ' ')
+  expected = if tone == :praise { Stance.praise } else { Stance.complaint }
+  expect read_sentence("It felt {said} here.", index).stance(:noise) == expected
+}
+
 test "any text can be read" (pieces: List<u8>, noise: Text) {
   vocabulary = [
     "not", "no", "but", "and", ",", "quiet", "noisy", "bed", "great", "though", "?", "if",
