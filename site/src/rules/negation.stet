@@ -54,8 +54,12 @@ pub fn judge_praise(context: Context, phrase: Match) -> Verdict {
   claim if not context.is_question and not context.roles.any(is_qualifier) { result == :praise }
 
   clause = grammar.clause_around(context.roles, phrase.start)
+  if context.is_question or context.roles[clause.start..phrase.start].has(:doubt) {
+    return :doubted
+  }
+
+  // A doubt inside the phrase is part of the praise, as in "better than expected". A negator isn't.
   lead = context.roles[clause.start..phrase.end]
-  if context.is_question or lead.has(:doubt) { return :doubted }
   if lead.has(:negator) or is_denied_afterward(context.roles, phrase, clause) {
     return :denied_praise
   }

@@ -25,19 +25,19 @@ pub fn PhraseList.meaning(self, meaning: Meaning) -> List<Text> {
 }
 
 // Whether these are two spellings of one phrase.
-pub spec fn is_same(a: Str, b: Str) -> Bool { key_of(words.split(a)) == key_of(words.split(b)) }
+pub spec fn is_same(a: Str, b: Str) -> Bool { key_of(a) == key_of(b) }
 
 // Finds the entry for this text, however the two are spelled.
 pub fn PhraseList.find(self, text: Str) -> Phrase? {
-  key = key_of(words.split(text))
-  @phrases.first_where(phrase => key_of(words.split(phrase.text)) == key)
+  key = key_of(text)
+  @phrases.first_where(phrase => key_of(phrase.text) == key)
 }
 
 pub fn PhraseList.remove(edit self, text: Str) {
   claim @phrases == (old @phrases).filter(phrase => not is_same(phrase.text, text))
 
-  key = key_of(words.split(text))
-  @phrases.retain(phrase => key_of(words.split(phrase.text)) != key)
+  key = key_of(text)
+  @phrases.retain(phrase => key_of(phrase.text) != key)
 }
 
 // A phrase has one meaning, so one that's listed already moves.
@@ -93,7 +93,15 @@ pub fn Phrase.refusal(self) -> Refusal? {
 }
 
 // A final "s" is dropped, so that "bed" finds "beds" and "bed's" too.
-fn key_of(phrase: [Word]) -> Text { phrase.map(word => stem(word.key)).join(" ") }
+fn key_of(text: Str) -> Text { words_of(text).map(word => stem(word.key)).join(" ") }
+
+// A mark at either end, such as a bracket, is no part of a phrase.
+fn words_of(text: Str) -> List<Word> {
+  all = words.split(text)
+  first = all.find_where(word => word.key != words.pause) else return []
+  last = all.find_last_where(word => word.key != words.pause) else return []
+  all[first..last + 1].list()
+}
 
 fn stem(key: Str) -> Text { key.trim_suffix("'s").trim_suffix("s") }
 
@@ -103,9 +111,8 @@ pub type Index { meanings: Map<Text, Meaning>, longest: Size }
 pub fn Index.new(list: PhraseList) -> Index {
   var meanings = Map<Text, Meaning>(), longest: Size = 0
   for phrase in list.phrases {
-    phrase_words = words.split(phrase.text)
-    meanings[key_of(phrase_words)] = phrase.meaning
-    longest = max(longest, phrase_words.size)
+    meanings[key_of(phrase.text)] = phrase.meaning
+    longest = max(longest, words_of(phrase.text).size)
   }
 
   Index { meanings, longest }

@@ -27,7 +27,8 @@ pub data Standard {
 
 pub Standard is Json
 
-// A change names only what the traveler touched, so that it can't put back a stale copy of the rest.
+// A change names only what the traveler touched, so that it can't put back a stale copy of the
+// rest.
 pub type Adjustment = mentions(Mentions) | share(Share) | discount(Discount) | usual
 
 pub fn Standard.adjust(edit self, adjustment: Adjustment) {
