@@ -97,3 +97,10 @@ test "a phrase that's accepted counts, even with brackets round it or a doubt in
   tab.type("A review to try", "The bed was better than expected.")
   expect tab.texts(css(".votes .badge")) == ["Beds: Praise"]
 }
+
+test "two refused phrases in one paste are both named" {
+  tab = open_tab("/?screen=phrases")
+  tab.paste("Noise: Praise", "never loud, hushed, not a peep")
+  expect tab.has_text(role(:alert), "“never loud” has a negative in it")
+  expect tab.has_text(role(:alert), "“not a peep” has a negative in it")
+}
