@@ -104,3 +104,14 @@ test "two refused phrases in one paste are both named" {
   expect tab.has_text(role(:alert), "“never loud” has a negative in it")
   expect tab.has_text(role(:alert), "“not a peep” has a negative in it")
 }
+
+test "each pasted phrase is either listed or named as refused" {
+  set_time_limit(2m)
+  pasted = [each("hushed", "never loud"), each("restful", "however"), each("serene", "?!")]
+  tab = open_tab("/?screen=phrases")
+  tab.paste("Noise: Praise", pasted.join(", "))
+  for text in pasted {
+    is_listed = tab.count(css(".chip", showing: text)) == 1
+    expect is_listed != tab.texts(css(".danger")).any(message => message.contains("“{text}”"))
+  }
+}
