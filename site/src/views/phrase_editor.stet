@@ -47,26 +47,26 @@ pub view PhraseEditor() {
 }
 
 view Phrases(owner: Str, label: Str, meaning: Meaning) {
-  var problem: Text? = none
+  var problems = List<Text>()
 
   live listed = notebook.phrase_list.meaning(meaning)
 
   fn change(chosen: List<Option>) {
     texts = chosen.map(option => option.value)
     var added = List<Phrase>()
-    @problem = none
+    @problems.clear()
     for text in texts {
       if @listed.has(text) { continue }
       phrase = Phrase { text, meaning }
       if phrase.refusal() is some(refusal) {
-        @problem = "“{text}” {reason(refusal)}"
+        @problems.push("“{text}” {reason(refusal)}")
       } else {
         added.push(phrase)
       }
     }
 
     // A phrase that was being reworded stays as it was if the new wording is refused.
-    removed = if @problem is none { @listed.filter(text => not texts.has(text)) } else { [] }
+    removed = if @problems.is_empty() { @listed.filter(text => not texts.has(text)) } else { [] }
     notebook.revise_phrases(removed, added)
   }
 
@@ -80,7 +80,7 @@ view Phrases(owner: Str, label: Str, meaning: Meaning) {
       chosen={@listed.map(text => Option { value: text, label: text })}
       on.change={change(value)}
     />
-    if @problem is some(message) { <p class="danger" role="alert">{message}</p> }
+    if not @problems.is_empty() { <p class="danger" role="alert">{@problems.join(" ")}</p> }
   </div>
 }
 
