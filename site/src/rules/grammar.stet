@@ -69,6 +69,7 @@ pub spec fn is_by_the_book(role: Role, sentence: [Word], at: Int) -> Bool {
   (role == :negator) == rulebook.is_negative(sentence, at)
     and role.is_break() == rulebook.is_break(sentence, at)
     and (role is :contrast | :concession) == rulebook.is_turn(sentence, at)
+    and (if role is :filler | :aside { rulebook.is_passed_over(sentence, at) })
     and (if role == :doubt {
       0 <= at < sentence.size and rulebook.doubts.has(sentence[at].key)
     })

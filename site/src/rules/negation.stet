@@ -50,6 +50,8 @@ pub fn judge_praise(context: Context, phrase: Match) -> Verdict {
   // It's only praise if a clause ends between it and each negator that came before.
   claim if result.tone == :praise { rulebook.is_undenied(phrase, context.words) }
 
+  claim if result.tone == :complaint { rulebook.is_denied_outright(phrase, context.words) }
+
   // In a statement with nothing to qualify it, praise does count.
   claim if not context.is_question and not context.roles.any(is_qualifier) { result == :praise }
 

@@ -62,6 +62,13 @@ pub type Reading {
     }
   }
 
+  // Listed praise is only held against a hotel if a negative denies it outright.
+  claim every finding in @findings {
+    if finding.phrase.meaning.tone == :praise and finding.verdict.tone == :complaint {
+      rulebook.is_denied_outright(finding.phrase, @context.words)
+    }
+  }
+
   // Stopped praise counts for neither side, and there's a negator to show for it.
   claim every finding in @findings {
     if finding.stopped_by is some(at) {
@@ -231,6 +238,16 @@ pub fn Reading.stance(self, topic: Topic) -> Stance {
 
   claim if result.praises() {
     rulebook_stops.has_clear_praise(@context.words, @context.matches, topic)
+  }
+
+  // A complaint that was found is only ever dropped for praise that counts, in the main clause.
+  claim every finding in @findings {
+    if finding.topic == topic and finding.verdict.tone == :complaint and not result.complains() {
+      finding.is_conceded
+        and @findings.any(
+          it => it.topic == topic and it.verdict.tone == :praise and not it.is_conceded
+        )
+    }
   }
 
   // A reader that took no side would keep the claims above, but not these.

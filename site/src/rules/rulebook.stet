@@ -91,6 +91,22 @@ pub spec fn is_undenied(praise: Match, sentence: [Word]) -> Bool {
   }
 }
 
+// A negative comes before it in its clause, as in "never quiet", or comes after it and goes on to
+// nothing else, as in "quiet it was not".
+pub spec fn is_denied_outright(praise: Match, sentence: [Word]) -> Bool {
+  not is_undenied(praise, sentence) or any at in praise.end..sentence.size {
+    is_negative(sentence, at)
+      and (every between in praise.end..at { not is_break(sentence, between) })
+      and (at + 1 == sentence.size or is_passed_over(sentence, at + 1))
+  }
+}
+
+// A filler, a joining word or a word in an aside.
+pub spec fn is_passed_over(sentence: [Word], at: Int) -> Bool {
+  0 <= at < sentence.size
+    and (fillers.has(sentence[at].key) or is_joining(sentence[at].key) or is_in_aside(sentence, at))
+}
+
 // Whether the word at `at` is a negative that's right beside this complaint.
 pub spec fn denies(sentence: [Word], at: Int, complaint: Match) -> Bool {
   is_negative(sentence, at)

@@ -72,6 +72,8 @@ pub fn Tally.standing(self, standard: Standard) -> Standing {
   claim (result == :unknown) == not is_enough
   claim (result == :praised)
     == (is_enough and 100 * @praise >= standard.least_percent * @mentions())
+  claim result.has_complaints()
+    == (is_enough and 100 * @praise < standard.least_percent * @mentions())
   claim if result == :praised { @praise > @mixed + @complaint }
   claim if result.has_complaints() { @mixed + @complaint > 0 }
 
