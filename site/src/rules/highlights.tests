@@ -45,6 +45,11 @@ test "stopped praise is set aside, and its explanation names the negative" {
     == ["“without noise” may be denied by the negative “impossible” after it, so it doesn't count."]
 }
 
+test "praise that was only hoped for isn't blamed on a negative" {
+  expect explained("We hoped for a calm and quiet room.")
+    == ["“quiet” was only hoped, feared or asked, so it doesn't count."]
+}
+
 test "the pieces always spell the sentence" (picks: List<u8>, tail: Text) {
   vocabulary = [
     "not", "no", "but", "and", ",", "quiet", "noisy", "bed", "great", "if", "é", "sleep",
