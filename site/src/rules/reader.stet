@@ -76,6 +76,13 @@ pub type Reading {
     }
   }
 
+  // The traveler is only told of a negative if the sentence has one.
+  claim every finding in @findings {
+    if finding.verdict == :unclear {
+      any at in 0..@context.words.size { rulebook.is_negative(@context.words, at) }
+    }
+  }
+
   // In a plain statement, each phrase means what the list says.
   claim if is_plain_statement(@context) {
     every phrase in @context.matches { is_taken_as_listed(phrase, @findings) }
