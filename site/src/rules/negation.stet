@@ -51,6 +51,7 @@ pub fn judge_praise(context: Context, phrase: Match) -> Verdict {
   claim if result.tone == :praise { rulebook.is_undenied(phrase, context.words) }
 
   claim if result.tone == :complaint { rulebook.is_denied_outright(phrase, context.words) }
+  claim if result == :unclear { rulebook.has_negative(context.words) }
 
   // In a statement with nothing to qualify it, praise does count.
   claim if not context.is_question and not context.roles.any(is_qualifier) { result == :praise }
@@ -66,8 +67,8 @@ pub fn judge_praise(context: Context, phrase: Match) -> Verdict {
     return :denied_praise
   }
 
-  if ends_doubted_list(context, phrase) or is_taken_back(context, clause) { return :unclear }
-  :praise
+  if ends_doubted_list(context, phrase) { return :doubted }
+  if is_taken_back(context, clause) { :unclear } else { :praise }
 }
 
 pub fn judge_complaint(context: Context, phrase: Match) -> Verdict {
@@ -78,6 +79,7 @@ pub fn judge_complaint(context: Context, phrase: Match) -> Verdict {
     any at in 0..phrase.start { rulebook.denies(context.words, at, phrase) }
   }
 
+  claim if result == :unclear { rulebook.has_negative(context.words) }
   claim if not context.is_question and not context.roles.any(is_qualifier) { result == :complaint }
 
   roles = List.filled_by(context.roles.size, at => role_toward(phrase, at, context))
@@ -180,7 +182,7 @@ fn ends_doubted_list(context: Context, phrase: Match) -> Bool {
 
 // "Quiet, but not at night" and "Quiet, not!" The next clause denies something without saying what.
 fn is_taken_back(context: Context, clause: Clause) -> Bool {
-  claim if result { context.roles.any(is_qualifier) }
+  claim if result { context.roles.has(:negator) }
 
   var turn = clause.end
   while context.roles.get(turn) == :joint { turn += 1 }

@@ -41,7 +41,6 @@ test "praise that a negator may reach doesn't count" {
   text = each(
     "Never clean and quiet.",
     "Not a relaxing, calm, quiet place.",
-    "We hoped for a calm and quiet room.",
     "Not a nice and very quiet place.",
     "We never had a night that was, you know, quiet.",
     "The room was quiet, NOT.",
@@ -88,6 +87,7 @@ test "hopes, fears and questions don't count" {
     "You call this quiet?",
     "It would have been quiet without the band.",
     "It could be quieter.",
+    "We hoped for a calm and quiet room.",
   )
   expect verdict(text) == :doubted
 }

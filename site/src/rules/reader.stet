@@ -78,9 +78,7 @@ pub type Reading {
 
   // The traveler is only told of a negative if the sentence has one.
   claim every finding in @findings {
-    if finding.verdict == :unclear {
-      any at in 0..@context.words.size { rulebook.is_negative(@context.words, at) }
-    }
+    if finding.verdict == :unclear { rulebook.has_negative(@context.words) }
   }
 
   // In a plain statement, each phrase means what the list says.
@@ -132,6 +130,11 @@ pub fn read_sentence(text: Str, index: Index) -> Reading {
 
 fn finding_of(phrase: Match, context: Context) -> Finding? {
   require phrase.end <= context.words.size
+  claim if result is some(it) and it.verdict.tone == :praise {
+    it.phrase == phrase and rulebook_stops.is_clear(phrase, context.words, context.matches)
+  }
+
+  claim if result?.verdict == :unclear { rulebook.has_negative(context.words) }
   claim if is_plain_statement(context)
       and phrase.meaning.topic is some(topic)
       and phrase.meaning.tone is some(tone) {

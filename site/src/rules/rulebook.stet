@@ -39,6 +39,10 @@ pub spec fn is_negative(sentence: [Word], at: Int) -> Bool {
   0 <= at < sentence.size and negatives.has(sentence[at].key)
 }
 
+pub spec fn has_negative(sentence: [Word]) -> Bool {
+  any at in 0..sentence.size { is_negative(sentence, at) }
+}
+
 pub spec fn is_word(sentence: [Word], at: Int, key: Str) -> Bool {
   0 <= at < sentence.size and sentence[at].key == key
 }
