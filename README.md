@@ -15,6 +15,17 @@ It's written in Stet, whose pages are experimental. It has only been tried in Ch
     stet test           # runs the tests, a few of which need Chromium
     stet release        # writes the site to site/dist
 
+## Open questions for the owner
+
+The first four let a guest's warning count in a hotel's favor, and the proofs permit each of them. None comes up in the town's reviews.
+
+1. **Should a denied complaint be praise?** It is now, so "no noise" counts, and so do "not even earplugs helped", "no noise insulation" and "I have never heard that much noise". A further denial doesn't stop it either, as in "no noise - not really". Counting it for neither side would end all of these, and would take some true votes from the town.
+2. **Should a "though", a "however" or a statement shield praise from an earlier negative?** They do now, by rule 3, so "never once, though we tried, quiet", "not exactly, however, quiet" and "I don't think, honestly, it was quiet" count. Closing that would lose "no view; however, quiet" and "no view, the room is quiet".
+3. **Should a later negative reach back over an "and" or a comma?** It mostly doesn't now, so "hot water and towels were not provided" and "quiet, though not at night" count. Closing that would lose "clean and not expensive".
+4. **Should praise after a "but" cancel a complaint before it?** It does now, so "it was never quiet, but the garden was peaceful" votes in favor. It could vote both ways, which would also change "the street is noisy, but the rooms are silent" in the town.
+5. **Should a complaint count when a negative is only somewhere before it in its clause?** It counts for neither side now, so "we couldn't hear the TV for the noise" is lost, which raises a hotel's share. Counting it would make "the Wi-Fi never gave me trouble" a complaint.
+6. **Should "Restore the original list" ask first?** It throws away your own phrases at one press, and Undo is offered for ten seconds or until your next change. Saved data that can't be read also gives way to the defaults without a message, and the text under "Try to fool the reader" isn't kept after a reload.
+
 ## The rules that it keeps
 
 These are proved for any reviews, phrase list, corrections and settings, for calls that return.
@@ -24,7 +35,9 @@ These are proved for any reviews, phrase list, corrections and settings, for cal
 | **A review casts at most one vote on each topic,** however many sentences it spends on it. No vote weighs more than one. | ballots, tallies |
 | A review votes in favor just when one of its sentences counts as praise and none counts as a complaint. | ballots |
 | **"Never quiet" isn't praise for quiet.** A phrase that's listed as praise is never read as praise if a negative is inside it, or comes before it in its sentence with no punctuation or joining word between. Those in "never, ever quiet" and "not, I think, quiet" don't part the two. | reader, negation |
-| **Praise that a negative stops never counts in a hotel's favor,** by the three rules under "Negatives" below, unless you correct it. It isn't a complaint either, and can't cancel one. | reader, stops, shapes |
+| **Praise that a negative stops never counts in a hotel's favor,** by the three rules under "Negatives" below, unless you correct it. | reader, stops, shapes |
+| Listed praise is only a complaint if a negative denies it outright, as in "never quiet" and "quiet it was not". | reader, negation |
+| A phrase that's read as a complaint reaches its sentence's stance, unless it's conceded, as it is before a "but", and the main clause has praise that counts on the same topic. Stopped praise can't cancel it. | reader |
 | A phrase that's listed as a complaint is only read as praise if a negative is right beside it, as in "no noise" or "never heard any noise". No punctuation or symbol comes between them, except in "never, ever noisy". | reader, negation |
 | **Those three rules hold from a review's text to its vote.** It only votes in favor, or both ways, if you corrected one of its sentences to say so, or an uncorrected one has praise that passes them all. | ballots (`denied_praise_wins_no_vote`) |
 | Plain words do count. A phrase that's listed as a topic's praise or complaint reaches the vote if it's found in an uncorrected sentence with no negative, doubt, question mark, "but" or the like. | reader, ballots |
@@ -47,14 +60,14 @@ The claims on negatives don't take the reader's word for anything in its grammar
 
 The rest is only tested:
 
-- **What the proofs start from.** That's cutting text into sentences and words, reading "wasn't" as "not" and "far from" as one word, finding the listed phrases, and telling that two spellings are one phrase. Each of the rulebook's negatives is tried in whole sentences.
-- **The rest of understanding English.** That's giving an opinion such as "great" to a topic, weighing contrast and doubt, reading "never quiet" and "quiet it was not" as complaints, and counting the praise that a negative leaves alone.
+- **What the proofs start from.** That's cutting text into sentences and words, telling which marks are punctuation, reading "wasn't" as "not" and "far from" as one word, finding the listed phrases, and telling that two spellings are one phrase. Each of the rulebook's negatives is tried in whole sentences.
+- **The rest of understanding English.** That's giving an opinion such as "great" to a topic, telling which clause is conceded, weighing doubt, reading "never quiet" and "quiet it was not" as complaints, and counting the praise and the complaints that a negative leaves alone.
 - **The page.** That's all that it draws, such as a card's latest quotes and the words for a move, the order of the hotels, which phrases it refuses, and that it hands the rules the right values.
 - **The browser's storage.** That's reloading, two tabs, storage that's full or damaged, saving your settings, and that saving and Undo work on the newest saved data.
 
 The limits on your settings are checked at run time, as they're entered or loaded.
 
-The reader is only a phrase list and a little grammar. It misses sarcasm and any phrase that it doesn't have, and in "the bed and the shower were great" it credits only the shower. That's what corrections are for.
+The reader is only a phrase list and a little grammar. It misses sarcasm and any phrase that it doesn't have. It knows one sense of each word, so "the shower needs work" is praise, and "we came in spring" is a complaint about springs. In "the bed and the shower were great" it credits only the shower. That's what corrections are for.
 
 ## Negatives
 
@@ -71,7 +84,7 @@ The rules have limits:
 - **Some true praise is lost,** such as "so quiet I didn't wake once". A statement is known by its small words and a short list of verbs, so "no view, the garden offers silence" is lost too.
 - **A denial with no negative in it is missed,** such as "so much for peace and quiet". So is one after a comma that isn't bare ("quiet, not at night"), and one that an aside with a "though" in it cuts off ("never once, though we tried, quiet").
 - **A negative doesn't reach past its sentence.** That ends at a blank line, or at a stop that no small letter follows. Where the end is in doubt, the sentence runs on as it would after a comma: at a new line, an ellipsis or a known abbreviation, before a bare denial ("Quiet. Not really."), and in "Never. Ever. Quiet." The marks in "St. Mary's", "No. 5" and "4:40" end nothing. An unknown abbreviation still ends the sentence, so "not even Prof. Lee found it quiet" counts as praise.
-- **Some negatives don't mean it.** "Quiet to say the least" reads as a complaint.
+- **Some negatives don't mean it.** "Quiet to say the least" reads as a complaint, and so does the praise in "sleep was impossible, comfy bed". "Not even earplugs helped" reads as praise.
 
 ## Choices that the brief left open
 
@@ -84,7 +97,7 @@ The rules have limits:
 - Stopped praise never cancels a complaint before a "but". Praise before the "but" still gives way to it, as in "quiet by day, but a peaceful night is impossible here".
 - A negative doesn't deny a complaint across punctuation or a joining word, except in "never, ever" and "not yet". If the mark comes straight after it, as in "we couldn't, too noisy" and "not, however, noisy", the complaint counts for neither side. It does count after a negative that needs nothing more, as in "sleep was impossible, thin walls". "Everything but" and "the least" only deny one that comes straight after them, so "we loved everything but the noise" is a complaint.
 - A hotel that's unknown on one ticked topic and complained about on another is listed as complained about.
-- Negators and joining words can't be edited, and a phrase with a negator can't be listed as praise.
+- Negators and joining words can't be edited, and a phrase with a negator can't be listed as praise. One with a doubt in it can, as "better than expected" has. A bracket or the like at either end of a phrase is ignored.
 - Your correction overrules the reader, even on a sentence with a negator in it. "I have never slept so well" needs that.
 - "Strongest evidence" ranks a hotel by its weakest ticked topic, and puts 9 of 10 ahead of 3 of 3.
 - Undo is offered for the latest correction or change to the phrase list, until another tab makes one. If this tab missed that change, Undo is refused and says why.
