@@ -38,7 +38,7 @@ These are proved for any reviews, phrase list, corrections and settings, for cal
 | **Praise that a negative stops never counts in a hotel's favor,** by the three rules under "Negatives" below, unless you correct it. | reader, stops, shapes |
 | Listed praise is only a complaint if a negative denies it outright, as in "never quiet" and "quiet it was not". | reader, negation |
 | A phrase that's read as a complaint reaches its sentence's stance, unless it's conceded, as it is before a "but", and the main clause has praise that counts on the same topic. Stopped praise can't cancel it. | reader |
-| A phrase that's listed as a complaint is only read as praise if a negative is right beside it, as in "no noise" or "never heard any noise". No punctuation or symbol comes between them, except in "never, ever noisy". | reader, negation |
+| A phrase that's listed as a complaint is only read as praise if a negative is right beside it, as in "no noise" or "never heard any noise". No punctuation or symbol comes between them, except a hyphen or the comma in "never, ever noisy". | reader, negation |
 | **Those three rules hold from a review's text to its vote.** It only votes in favor, or both ways, if you corrected one of its sentences to say so, or an uncorrected one has praise that passes them all. | ballots (`denied_praise_wins_no_vote`) |
 | Plain words do count. A phrase that's listed as a topic's praise or complaint reaches the vote if it's found in an uncorrected sentence with no negative, doubt, question mark, "but" or the like. | reader, ballots |
 | "Try to fool the reader" gives its sentences the votes that they'd get in a real review with no corrections. | ballots |
