@@ -62,6 +62,7 @@ test "a negative that ends its own thought doesn't deny the complaint that follo
   text = each(
     "We tried to sleep but couldn't, too noisy.",
     "Nobody, luckily, was noisy.",
+    "Sleep was impossible, not even earplugs helped.",
     "It was never, with all the noise, a restful stay.",
     "We couldn't, however, noise was constant.",
     "Not, however, noisy.",
