@@ -190,6 +190,15 @@ test "every complaint counts after a negative that needs nothing more" {
   }
 }
 
+test "a second negative makes no praise of a complaint that the first still reaches" {
+  mark = each(marks + [" and ", " but ", "… ", "\n"])
+  for first in rulebook.negatives.filter(negative => negative != "no") {
+    for second in ["no", "not even", "never"] {
+      expect not is_favorable("It was {first}{mark}{second} noise.")
+    }
+  }
+}
+
 // The starter list, with praise of the traveler's own that has a joining word or a comma in it.
 const own_index = Index(PhraseList {
   phrases: starter_phrases.list.phrases + [
