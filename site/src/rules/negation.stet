@@ -89,7 +89,8 @@ pub fn judge_complaint(context: Context, phrase: Match) -> Verdict {
   if is_denied_afterward(roles, phrase, clause) { return :unclear }
   if not lead.has(:negator) { return :complaint }
 
-  negators = roles[clause.start..phrase.end].count(role => role == :negator)
+  // Even a spent negator casts doubt on a second, as in "sleep was impossible, no earplugs helped".
+  negators = context.roles[clause.start..phrase.end].count(role => role == :negator)
   if denier_of(phrase, context) is not none and negators == 1 {
     :denied_complaint
   } else {

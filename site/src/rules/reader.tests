@@ -193,6 +193,8 @@ test "every complaint counts after a negative that needs nothing more" {
 test "a second negative makes no praise of a complaint that the first still reaches" {
   mark = each(marks + [" and ", " but ", "… ", "\n"])
   for first in rulebook.negatives.filter(negative => negative != "no") {
+    // "Nothing but" is an idiom, and no negative.
+    if first == "nothing" and mark == " but " { continue }
     for second in ["no", "not even", "never"] {
       expect not is_favorable("It was {first}{mark}{second} noise.")
     }
