@@ -31,3 +31,11 @@ test "a corrected sentence is quoted where the traveler put it" {
     == ["1: Quiet by day and loud at night.", "3: A lumpy bed.", "4: It was noisy."]
   expect quoted(:neither, corrections) == ["2: Thin walls.", "4: We hoped for quiet."]
 }
+
+test "a warning before a but is quoted among the complaints, and wins the hotel no place" {
+  warning = "Our room was never quiet, but the garden was peaceful."
+  found = gather(hotel([warning, warning, warning]), :noise, Corrections {}, Standard {})
+  expect found.standing.has_complaints()
+  expect found.excerpts(each(Side.praise, Side.complaint)).map(it => it.quotes[0].reading.text)
+    == [warning, warning, warning]
+}

@@ -182,3 +182,45 @@ test "a negative isn't lost to a common way of typing it" {
   expect votes_for(tab, "At the very least it was quiet.") == ["Noise: Praise"]
   expect votes_for(tab, "A non-smoking quiet room.") == ["Noise: Praise"]
 }
+
+test "praise after a but doesn't cancel a warning" {
+  tab = open_tab("/?screen=phrases")
+  for review in [
+    "Our room was never quiet, but the garden was peaceful.",
+    "Although it was never quiet, the garden was peaceful.",
+    "The room was noisy, but the garden was peaceful.",
+    "The garden was peaceful, though the room was noisy.",
+    "The street is never quiet, but the rooms are silent.",
+    "Our room was noisy, but the back rooms are quieter.",
+  ] {
+    expect votes_for(tab, review) == ["Noise: Both"]
+    expect not tab.has_text(css(".explanation"), "gives way")
+  }
+
+  expect tab.texts(css(".explanation li"))
+    == ["Noise: “noisy” is a complaint.", "Noise: “quieter” is praise."]
+  expect tab.texts(css(".explanation mark[data-tone=complaint]")) == ["noisy"]
+  expect votes_for(tab, "The room was not clean, but the lobby was spotless.")
+    == ["Cleanliness: Both"]
+  expect votes_for(tab, "The bed was lumpy, but the pillows were great.") == ["Beds: Both"]
+}
+
+test "a complaint about somewhere else gives way to praise of the room" {
+  tab = open_tab("/?screen=phrases")
+  for review in [
+    "The street is noisy, but the rooms are silent.",
+    "Although the station is loud, our room was quiet.",
+    "It was noisy, but the breakfast room was peaceful.",
+  ] {
+    expect votes_for(tab, review) == ["Noise: Praise"]
+    expect tab.has_text(css(".explanation"), "gives way")
+  }
+}
+
+test "praise gives way to a complaint, on the same topic only" {
+  tab = open_tab("/?screen=phrases")
+  expect votes_for(tab, "Quiet by day but loud at night.") == ["Noise: Complaint"]
+  expect votes_for(tab, "The room was quiet, but the street was loud.") == ["Noise: Complaint"]
+  expect votes_for(tab, "Our room was never quiet, but the breakfast was great.")
+    == ["Noise: Complaint", "Breakfast: Praise"]
+}
