@@ -140,6 +140,23 @@ pub proof fn denied_praise_wins_no_vote(
   }
 }
 
+// Nothing else in a review, and no other correction, can make "never quiet" vote in favor.
+pub proof fn denied_praise_is_never_outvoted(
+  source: ReadHotel,
+  topic: Topic,
+  corrections: Corrections,
+) {
+  claim every at, ballot in cast(source, topic, corrections) {
+    every reading in source.reviews[at].sentences {
+      spot = Spot { review_id: ballot.review.id, sentence: reading.text, topic }
+      if reading.findings.any(it => it.topic == topic and it.verdict == :denied_praise)
+          and not corrections.stances.has(spot) {
+        ballot.vote is :complaint | :mixed
+      }
+    }
+  }
+}
+
 // Whether some sentence was corrected to praise, or else has praise that no negative touches.
 spec fn has_true_praise(
   review: Review,

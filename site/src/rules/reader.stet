@@ -250,14 +250,14 @@ pub fn Reading.stance(self, topic: Topic) -> Stance {
     rulebook_stops.has_clear_praise(@context.words, @context.matches, topic)
   }
 
-  // A complaint that was found is only ever dropped for praise that counts, in the main clause.
-  claim every finding in @findings {
-    if finding.topic == topic and finding.verdict.tone == :complaint and not result.complains() {
-      finding.is_conceded
-        and @findings.any(
-          it => it.topic == topic and it.verdict.tone == :praise and not it.is_conceded
-        )
-    }
+  // A complaint that was found counts just when it doesn't give way to praise of the room.
+  claim result.complains() == any it in @findings {
+    it.topic == topic and it.verdict.tone == :complaint and not gives_way_to_praise(it, self)
+  }
+
+  // Praise in the main clause always counts, so with such a complaint the sentence goes both ways.
+  claim every it in @findings {
+    if it.topic == topic and it.verdict.tone == :praise and not it.is_conceded { result.praises() }
   }
 
   // A reader that took no side would keep the claims above, but not these.
@@ -265,6 +265,19 @@ pub fn Reading.stance(self, topic: Topic) -> Stance {
   claim if plainly_says(self, topic, :complaint) { result.complains() }
 
   stances.combine(@findings.map(finding => @stance_of(finding, topic)))
+}
+
+// "The street is noisy, but the rooms are silent."
+spec fn gives_way_to_praise(complaint: Finding, reading: Reading) -> Bool {
+  complaint.is_conceded
+    and complaint.verdict != :denied_praise
+    and not rulebook.is_about_a_room(complaint.phrase, reading.context.words)
+    and any praise in reading.findings {
+      praise.topic == complaint.topic
+        and praise.verdict.tone == :praise
+        and not praise.is_conceded
+        and rulebook.is_about_a_room(praise.phrase, reading.context.words)
+    }
 }
 
 fn Reading.stance_of(self, finding: Finding, topic: Topic) -> Stance {

@@ -131,6 +131,16 @@ spec fn is_set_phrase(sentence: [Word], from: Int, to: Int) -> Bool {
       and is_word(sentence, from + 2, "ever"))
 }
 
+// Whether "room" is in the same clause as the start of this phrase.
+pub spec fn is_about_a_room(phrase: Match, sentence: [Word]) -> Bool {
+  any at, word in sentence {
+    word.key is "room" | "rooms" | "room's"
+      and every between in min(at, phrase.start)..max(at, phrase.start) {
+        not is_break(sentence, between)
+      }
+  }
+}
+
 // A sentence with no negative, doubt, "but" or "although" in it.
 pub spec fn is_plain(sentence: [Word]) -> Bool {
   every word in sentence {
