@@ -17,14 +17,13 @@ It's written in Stet, whose pages are experimental. It has only been tried in Ch
 
 ## Open questions for the owner
 
-The first four let a guest's warning count in a hotel's favor, and the proofs permit each of them. None comes up in the town's reviews.
+The first three let a guest's warning count in a hotel's favor, and the proofs permit each of them. None comes up in the town's reviews.
 
 1. **Should a denied complaint be praise?** It is now, so "no noise" counts, and so do "not even earplugs helped", "no noise insulation" and "I have never heard that much noise". A further denial doesn't stop it either, as in "no noise - not really". Counting it for neither side would end all of these, and would take some true votes from the town.
 2. **Should a "though", a "however" or a statement shield praise from an earlier negative?** They do now, by rule 3, so "never once, though we tried, quiet", "not exactly, however, quiet" and "I don't think, honestly, it was quiet" count. Closing that would lose "no view; however, quiet" and "no view, the room is quiet".
 3. **Should a later negative reach back over an "and" or a comma?** It mostly doesn't now, so "hot water and towels were not provided" and "quiet, though not at night" count. Closing that would lose "clean and not expensive".
-4. **Should praise after a "but" cancel a complaint before it?** It does now, so "it was never quiet, but the garden was peaceful" votes in favor. It could vote both ways, which would also change "the street is noisy, but the rooms are silent" in the town.
-5. **Should a complaint count when a negative is only somewhere before it in its clause?** It counts for neither side now, so "we couldn't hear the TV for the noise" is lost, which raises a hotel's share. Counting it would make "the Wi-Fi never gave me trouble" a complaint.
-6. **Should "Restore the original list" ask first?** It throws away your own phrases at one press, and Undo is offered for ten seconds or until your next change. Saved data that can't be read also gives way to the defaults without a message, and the text under "Try to fool the reader" isn't kept after a reload.
+4. **Should a complaint count when a negative is only somewhere before it in its clause?** It counts for neither side now, so "we couldn't hear the TV for the noise" is lost, which raises a hotel's share. Counting it would make "the Wi-Fi never gave me trouble" a complaint.
+5. **Should "Restore the original list" ask first?** It throws away your own phrases at one press, and Undo is offered for ten seconds or until your next change. Saved data that can't be read also gives way to the defaults without a message, and the text under "Try to fool the reader" isn't kept after a reload.
 
 ## The rules that it keeps
 
@@ -37,7 +36,8 @@ These are proved for any reviews, phrase list, corrections and settings, for cal
 | **"Never quiet" isn't praise for quiet.** A phrase that's listed as praise is never read as praise if a negative is inside it, or comes before it in its sentence with no punctuation or joining word between. Those in "never, ever quiet" and "not, I think, quiet" don't part the two. | reader, negation |
 | **Praise that a negative stops never counts in a hotel's favor,** by the three rules under "Negatives" below, unless you correct it. | reader, stops, shapes |
 | Listed praise is only a complaint if a negative denies it outright, as in "never quiet" and "quiet it was not". | reader, negation |
-| A phrase that's read as a complaint reaches its sentence's stance, unless it's conceded, as it is before a "but", and the main clause has praise that counts on the same topic. Stopped praise can't cancel it. | reader |
+| **A complaint only gives way to praise of the room.** A sentence complains just when it has a complaint that doesn't give way to praise by the rule under "Contrasts" below. Praise that counts in the main clause always reaches its stance too. Stopped praise can't cancel a complaint. | reader |
+| **A review in which the reader finds denied praise never votes in favor** on that topic, unless you correct that sentence on that topic. It votes against, or both ways. | ballots (`denied_praise_is_never_outvoted`) |
 | A phrase that's listed as a complaint is only read as praise if a negative is right beside it, as in "no noise" or "never heard any noise". No punctuation or symbol comes between them, except a hyphen or the comma in "never, ever noisy". | reader, negation |
 | **Those three rules hold from a review's text to its vote.** It only votes in favor, or both ways, if you corrected one of its sentences to say so, or an uncorrected one has praise that passes them all. | ballots (`denied_praise_wins_no_vote`) |
 | Plain words do count. A phrase that's listed as a topic's praise or complaint reaches the vote if it's found in an uncorrected sentence with no negative, doubt, question mark, "but" or the like. | reader, ballots |
@@ -61,7 +61,7 @@ The claims on negatives don't take the reader's word for anything in its grammar
 The rest is only tested:
 
 - **What the proofs start from.** That's cutting text into sentences and words, telling which marks are punctuation, reading "wasn't" as "not" and "far from" as one word, finding the listed phrases, and telling that two spellings are one phrase. Each of the rulebook's negatives is tried in whole sentences.
-- **The rest of understanding English.** That's giving an opinion such as "great" to a topic, telling which clause is conceded, weighing doubt, reading "never quiet" and "quiet it was not" as complaints, and counting the praise and the complaints that a negative leaves alone.
+- **The rest of understanding English.** That's giving an opinion such as "great" to a topic, telling which clause is conceded, letting praise give way, weighing doubt, reading "never quiet" and "quiet it was not" as complaints, and counting the praise and the complaints that a negative leaves alone.
 - **The page.** That's all that it draws, such as a card's latest quotes and the words for a move, the order of the hotels, which phrases it refuses, and that it hands the rules the right values.
 - **The browser's storage.** That's reloading, two tabs, storage that's full or damaged, saving your settings, and that saving and Undo work on the newest saved data.
 
@@ -86,12 +86,27 @@ The rules have limits:
 - **A negative doesn't reach past its sentence.** That ends at a blank line, or at a stop that no small letter follows. Where the end is in doubt, the sentence runs on as it would after a comma: at a new line, an ellipsis or a known abbreviation, before a bare denial ("Quiet. Not really."), and in "Never. Ever. Quiet." The marks in "St. Mary's", "No. 5" and "4:40" end nothing. An unknown abbreviation still ends the sentence, so "not even Prof. Lee found it quiet" counts as praise.
 - **Some negatives don't mean it.** "Quiet to say the least" reads as a complaint, and so does the praise in "sleep was impossible, comfy bed". "Not even earplugs helped" reads as praise.
 
+## Contrasts
+
+A clause is conceded if it comes before a "but", "however", "yet", "except" or "until", or straight after an "although", "though" or "despite". What it says can give way to the main clause, on the same topic only. The rule is the same for every topic:
+
+- **Praise gives way to a complaint,** so "quiet by day but loud at night" is a complaint.
+- **A complaint gives way to praise only if the praise's clause has the word "room" or "rooms", and the complaint's clause has neither.** So "the street is noisy, but the rooms are silent" is praise. "Room's" counts as "room", and "bedroom" doesn't.
+- **Denied praise, such as "never quiet", never gives way.**
+- **Where a complaint doesn't give way to praise, the sentence goes both ways,** and is quoted on both sides, as "the room was noisy, but the garden was peaceful" is.
+
+No reader can always tell which half matters, and the rule has limits:
+
+- "Quiet despite the noise outside" goes both ways.
+- "It was noisy, but the breakfast room was peaceful" is still praise.
+- A clause ends at an "and" or a comma too. So "the street is noisy, but the room was big and quiet" goes both ways, and "the room was small and noisy, but the back rooms are quiet" is praise.
+
 ## Choices that the brief left open
 
 - "Enough" starts at 3 votes with 70% in favor. Shares are rounded down.
 - A review from before a renovation starts at ¼ of a vote, whether it's praise or a complaint. That's only on the topics that the work affected, since new windows say nothing about breakfast. One from the day that the work ended counts in full. The discount also applies to the number of votes, so a renovation can make a hotel unknown again.
 - A review that both praises and complains about a topic casts one vote "both ways", which is a mention but isn't in favor.
-- Within a sentence, what follows "but" outweighs what came before, on the same topic only. Hopes, fears and questions don't count.
+- Hopes, fears and questions don't count.
 - A denied complaint, such as "no noise", is praise that rule 1 can stop. Rules 2 and 3 only stop it in the form "without noise" or "with no noise", since "no view, no noise" and "no noise, none at all" mean what they say.
 - An "and" between two phrases of praise doesn't end the clause for rule 1, so "quiet and clean are not words I'd use" stops both. It does after a statement, as in "the bed was comfy and hot water never came".
 - Stopped praise never cancels a complaint before a "but". Praise before the "but" still gives way to it, as in "quiet by day, but a peaceful night is impossible here".

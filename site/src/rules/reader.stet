@@ -18,6 +18,7 @@ pub data Finding {
   verdict: Verdict,
   stopped_by: Size?,
   is_conceded: Bool,
+  is_about_a_room: Bool,
 }
 
 pub type Reading {
@@ -29,6 +30,10 @@ pub type Reading {
   claim every finding in @findings {
     @context.matches.has(finding.phrase)
       and (finding.phrase.meaning.topic else finding.topic) == finding.topic
+  }
+
+  claim every finding in @findings {
+    finding.is_about_a_room == rulebook.is_about_a_room(finding.phrase, @context.words)
   }
 
   // "Never quiet" can't count as praise, whatever the phrase list holds.
@@ -134,6 +139,10 @@ fn finding_of(phrase: Match, context: Context) -> Finding? {
     it.phrase == phrase and rulebook_stops.is_clear(phrase, context.words, context.matches)
   }
 
+  claim if result is some(it) {
+    it.is_about_a_room == rulebook.is_about_a_room(phrase, context.words)
+  }
+
   claim if result?.verdict == :unclear { rulebook.has_negative(context.words) }
   claim if is_plain_statement(context)
       and phrase.meaning.topic is some(topic)
@@ -152,7 +161,9 @@ fn finding_of(phrase: Match, context: Context) -> Finding? {
   stopped_by = if judged.tone == :praise { stops.find(phrase, context) } else { none }
   verdict = if stopped_by is none { judged } else { :unclear }
   is_conceded = grammar.is_conceded(context.roles, clause)
-  Finding { topic, phrase, verdict, stopped_by, is_conceded }
+  is_about_a_room =
+    context.words[clause.start..clause.end].any(word => word.key is "room" | "rooms" | "room's")
+  Finding { topic, phrase, verdict, stopped_by, is_conceded, is_about_a_room }
 }
 
 pub fn read_review(text: Str, index: Index) -> List<Reading> {
@@ -230,9 +241,16 @@ pub fn Reading.is_outweighed(self, finding: Finding) -> Bool {
     )
 }
 
-// Stopped praise doesn't leave the vote to conceded praise, as it would in "quiet by day, but a
-// peaceful night is impossible here".
 fn outweighs(main: Finding, conceded: Finding) -> Bool {
+  if conceded.verdict == :denied_praise { return false }
+
+  // Silent rooms answer a noisy street, but a peaceful garden doesn't answer a noisy room.
+  if conceded.verdict.tone == :complaint and main.verdict.tone == :praise {
+    return main.is_about_a_room and not conceded.is_about_a_room
+  }
+
+  // Stopped praise doesn't leave the vote to conceded praise, as it would in "quiet by day, but a
+  // peaceful night is impossible here".
   main.verdict.tone is not none
     or (main.stopped_by is not none and conceded.verdict.tone == :praise)
 }

@@ -71,6 +71,58 @@ test "the main clause outweighs a conceded one on the same topic" {
   expect says("The bed looked lovely but was hard.") == "beds complaint"
 }
 
+// Each way of granting one clause so as to make the other's point.
+fn contrasted(conceded: Str, main: Str) -> List<Text> {
+  rulebook.contrasts.map(word => "{conceded}, {word} {main}.")
+    + rulebook.concessions.flat_map(word => [
+      "{word} {conceded}, {main}.",
+      "{main}, {word} {conceded}.",
+    ])
+}
+
+table Place | text: Str      | is_room: Bool {
+  street    | "the street"   | false
+  bathroom  | "a bathroom"   | false
+  room      | "our room"     | true
+  rooms     | "the Rooms"    | true
+  part      | "a room’s end" | true
+}
+
+test "on every topic, a complaint only gives way from outside the room to praise inside it" {
+  (topic, good, bad) = each(
+    ("noise", "quiet", "noisy"),
+    ("beds", "comfy", "lumpy"),
+    ("showers", "hot water", "a trickle"),
+    ("cleanliness", "spotless", "dirty"),
+    ("wifi", "fast Wi-Fi", "buffering"),
+    ("breakfast", "homemade", "stale"),
+  )
+  for blamed in Place.all {
+    for praised in Place.all {
+      praise = "{praised.text} was {good}"
+      expected = if praised.is_room and not blamed.is_room { "praise" } else { "mixed" }
+      for text in contrasted("{blamed.text} was {bad}", praise) {
+        expect says(text) == "{topic} {expected}"
+      }
+
+      for text in contrasted("{blamed.text} was never {good}", praise) {
+        expect says(text) == "{topic} mixed"
+      }
+
+      for text in contrasted(praise, "{blamed.text} was {bad}") {
+        expect says(text) == "{topic} complaint"
+      }
+    }
+  }
+}
+
+test "a room only counts in the phrase's own clause" {
+  expect says("Quiet despite the noise outside.") == "noise mixed"
+  expect says("The street is noisy, but the room was big and quiet.") == "noise mixed"
+  expect says("The room was small and noisy, but the back rooms are quiet.") == "noise praise"
+  expect says("The street is noisy, but we heard no noise in the room.") == "noise praise"
+}
+
 test "stopped praise neither cancels a conceded complaint nor revives conceded praise" {
   expect says("Loud by day, but a quiet night is impossible too.") == "noise complaint"
   expect says("Quiet by day, but a peaceful night is impossible here.") == ""

@@ -34,7 +34,8 @@ test "each joining word gives its clauses their weight" {
   }
 
   for word in concessions {
-    expect on_noise("Quiet by day {word} loud at night.") == :praise
+    expect on_noise("Quiet by day {word} loud at night.") == :mixed
+    expect on_noise("Quiet in the room {word} loud outside.") == :praise
   }
 }
 
