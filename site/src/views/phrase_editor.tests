@@ -115,3 +115,10 @@ test "each pasted phrase is either listed or named as refused" {
     expect is_listed != tab.texts(css(".danger")).any(message => message.contains("“{text}”"))
   }
 }
+
+test "listing never quiet as a complaint doesn't let it give way" {
+  tab = open_tab("/?screen=phrases")
+  add(tab, "Noise: Complaints", "never quiet")
+  tab.type("A review to try", "The street is never quiet, but the rooms are silent.")
+  expect tab.texts(css(".votes .badge")) == ["Noise: Both"]
+}
