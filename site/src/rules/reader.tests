@@ -116,6 +116,10 @@ test "on every topic, a complaint only gives way from outside the room to praise
   }
 }
 
+test "a listed complaint with a negative in it, but no praise, gives way like any other" {
+  expect says("We couldn't sleep on the terrace, but the room was quiet.") == "noise praise"
+}
+
 test "a room only counts in the phrase's own clause" {
   expect says("Quiet despite the noise outside.") == "noise mixed"
   expect says("The street is noisy, but the room was big and quiet.") == "noise mixed"
@@ -403,6 +407,22 @@ test "never quiet isn't praise even if the list says that it is" {
   })
 
   expect read_sentence("It was never quiet.", Index(list)).stance(:noise) == :complaint
+}
+
+test "denied praise never gives way, even if it's listed whole as a complaint" {
+  (topic, praise) = each((Topic.noise, "quiet"), (Topic.showers, "hot water"))
+  for negative in rulebook.negatives + ["wasn't"] {
+    for text in [
+      "{negative} {praise}",
+      "{negative} at all {praise}",
+      "{praise} it was {negative}",
+    ] {
+      var list = starter_phrases.list
+      list.add(Phrase { text, meaning: Meaning { topic, tone: :complaint } })
+      reading = read_sentence("Although {text}, the room was {praise}.", Index(list))
+      expect reading.stance(topic).complains()
+    }
+  }
 }
 
 table Token  | text: Str {
