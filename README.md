@@ -61,7 +61,7 @@ The claims on negatives don't take the reader's word for anything in its grammar
 The rest is only tested:
 
 - **What the proofs start from.** That's cutting text into sentences and words, telling which marks are punctuation, reading "wasn't" as "not" and "far from" as one word, finding the listed phrases, and telling that two spellings are one phrase. Each of the rulebook's negatives is tried in whole sentences.
-- **The rest of understanding English.** That's giving an opinion such as "great" to a topic, telling which clause is conceded, letting praise give way, weighing doubt, reading "never quiet" and "quiet it was not" as complaints, and counting the praise and the complaints that a negative leaves alone.
+- **The rest of understanding English.** That's giving an opinion such as "great" to a topic, telling which clause is conceded, letting praise give way, weighing doubt, finding that "never quiet" and "quiet it was not" are denied praise, and counting the praise and the complaints that a negative leaves alone.
 - **The page.** That's all that it draws, such as a card's latest quotes and the words for a move, the order of the hotels, which phrases it refuses, and that it hands the rules the right values.
 - **The browser's storage.** That's reloading, two tabs, storage that's full or damaged, saving your settings, and that saving and Undo work on the newest saved data.
 
@@ -92,7 +92,7 @@ A clause is conceded if it comes before a "but", "however", "yet", "except" or "
 
 - **Praise gives way to a complaint,** so "quiet by day but loud at night" is a complaint.
 - **A complaint gives way to praise only if the praise's clause has the word "room" or "rooms", and the complaint's clause has neither.** So "the street is noisy, but the rooms are silent" is praise. "Room's" counts as "room", and "bedroom" doesn't.
-- **Denied praise, such as "never quiet", never gives way.**
+- **Denied praise, such as "never quiet", never gives way.** That includes a listed complaint that has both a negative and listed praise in it.
 - **Where a complaint doesn't give way to praise, the sentence goes both ways,** and is quoted on both sides, as "the room was noisy, but the garden was peaceful" is.
 
 No reader can always tell which half matters, and the rule has limits:

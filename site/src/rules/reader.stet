@@ -128,12 +128,14 @@ pub fn read_sentence(text: Str, index: Index) -> Reading {
 
   context = Context(text, index)
   var findings = List<Finding>()
-  for phrase in context.matches { findings.push(finding_of(phrase, context) else continue) }
+  for phrase in context.matches {
+    findings.push(finding_of(phrase, context, index) else continue)
+  }
 
   Reading { text, context, findings }
 }
 
-fn finding_of(phrase: Match, context: Context) -> Finding? {
+fn finding_of(phrase: Match, context: Context, index: Index) -> Finding? {
   require phrase.end <= context.words.size
   claim if result is some(it) and it.verdict.tone == :praise {
     it.phrase == phrase and rulebook_stops.is_clear(phrase, context.words, context.matches)
@@ -154,7 +156,10 @@ fn finding_of(phrase: Match, context: Context) -> Finding? {
   topic = try topic_of(phrase, clause, context)
   judged = match phrase.meaning.tone {
     some(:praise) => negation.judge_praise(context, phrase)
-    some(:complaint) => negation.judge_complaint(context, phrase)
+    some(:complaint) => match negation.judge_complaint(context, phrase) {
+      :complaint if hides_denied_praise(phrase, context, index) => :denied_praise
+      other => other
+    }
     none => if is_missing(phrase, clause, context) { :missing } else { :named }
   }
 
@@ -214,6 +219,15 @@ fn has_own_subject(phrase: Match, clause: Clause, context: Context) -> Bool {
     and context.roles[phrase.end] == :plain
     and not prepositions.has(context.words[phrase.end].key)
   is_followed_by_noun or context.roles[clause.start..phrase.start].has(:plain)
+}
+
+// "Never quiet" is still denied praise if the traveler lists it whole as a complaint.
+fn hides_denied_praise(complaint: Match, context: Context, index: Index) -> Bool {
+  inside = context.words[complaint.start..complaint.end]
+  at = context.roles[complaint.start..complaint.end].find(:negator) else return false
+  (index.search(inside[..at]) + index.search(inside[at + 1..])).any(
+    it => it.meaning.tone == :praise
+  )
 }
 
 // "There was no Wi-Fi" is a complaint, but "no Wi-Fi problems" isn't.
