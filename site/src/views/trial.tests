@@ -224,3 +224,11 @@ test "praise gives way to a complaint, on the same topic only" {
   expect votes_for(tab, "Our room was never quiet, but the breakfast was great.")
     == ["Noise: Complaint", "Breakfast: Praise"]
 }
+
+test "earplugs that didn't help and noise insulation aren't read backwards" {
+  tab = open_tab("/?screen=phrases")
+  expect votes_for(tab, "Not even earplugs helped.") == ["Noise: Complaint"]
+  expect votes_for(tab, "No noise insulation.") == ["Noise: Complaint"]
+  expect votes_for(tab, "Great noise insulation.") == ["Noise: Praise"]
+  expect votes_for(tab, "No noise at all.") == ["Noise: Praise"]
+}
