@@ -171,6 +171,27 @@ test "a topic that's only named has no stance, unless it was missing" {
   expect says("No problems with the Wi-Fi.") == "wifi praise"
 }
 
+test "each name for soundproofing takes the opinion that's given of it" {
+  name = each("soundproofing", "glazing", "sound insulation", "noise insulation")
+  expect says("There was no {name}.") == "noise complaint"
+  expect says("We asked about it, and they have {name}.") == ""
+  for tone in Tone.all {
+    for opinion in starter_phrases.list.meaning(Meaning { tone }) {
+      expect says("{opinion} {name}.") == "noise {tone.name}"
+      expect says("The {name} was {opinion}.") == "noise {tone.name}"
+    }
+  }
+
+  for negative in rulebook.negatives { expect not is_favorable("{negative} {name}.") }
+}
+
+test "earplugs that weren't enough are a complaint, wherever that's said" {
+  opening = each("", "Sadly, ", "We tried, but ", "Sleep was impossible, ", "It was so loud that ")
+  for ending in ["helped", "were enough", "could block it out", "will save you, sadly"] {
+    expect says("{opening}not even earplugs {ending}.") == "noise complaint"
+  }
+}
+
 type Padding = really | ever | comma | exactly | at_all | what_you_would_call
 
 test "no padding lets a negated quiet through" (padding: List<Padding>) {
