@@ -19,7 +19,7 @@ It's written in Stet, whose pages are experimental. It has only been tried in Ch
 
 The first three let a guest's warning count in a hotel's favor, and the proofs permit each of them. None comes up in the town's reviews.
 
-1. **Should a denied complaint be praise?** It is now, so "no noise" counts, and so do "not even earplugs helped", "no noise insulation" and "I have never heard that much noise". A further denial doesn't stop it either, as in "no noise - not really". Counting it for neither side would end all of these, and would take some true votes from the town.
+1. **Should a denied complaint be praise?** It is now, so "no noise" counts, and so does "I have never heard that much noise". A further denial doesn't stop it either, as in "no noise - not really". Counting it for neither side would end all of these, and would take some true votes from the town.
 2. **Should a "though", a "however" or a statement shield praise from an earlier negative?** They do now, by rule 3, so "never once, though we tried, quiet", "not exactly, however, quiet" and "I don't think, honestly, it was quiet" count. Closing that would lose "no view; however, quiet" and "no view, the room is quiet".
 3. **Should a later negative reach back over an "and" or a comma?** It mostly doesn't now, so "hot water and towels were not provided" and "quiet, though not at night" count. Closing that would lose "clean and not expensive".
 4. **Should a complaint count when a negative is only somewhere before it in its clause?** It counts for neither side now, so "we couldn't hear the TV for the noise" is lost, which raises a hotel's share. Counting it would make "the Wi-Fi never gave me trouble" a complaint.
@@ -84,7 +84,7 @@ The rules have limits:
 - **Some true praise is lost,** such as "so quiet I didn't wake once". A statement is known by its small words and a short list of verbs, so "no view, the garden offers silence" is lost too.
 - **A denial with no negative in it is missed,** such as "so much for peace and quiet". So is one after a comma that isn't bare ("quiet, not at night"), and one that an aside with a "though" in it cuts off ("never once, though we tried, quiet").
 - **A negative doesn't reach past its sentence.** That ends at a blank line, or at a stop that no small letter follows. Where the end is in doubt, the sentence runs on as it would after a comma: at a new line, an ellipsis or a known abbreviation, before a bare denial ("Quiet. Not really."), and in "Never. Ever. Quiet." The marks in "St. Mary's", "No. 5" and "4:40" end nothing. An unknown abbreviation still ends the sentence, so "not even Prof. Lee found it quiet" counts as praise.
-- **Some negatives don't mean it.** "Quiet to say the least" reads as a complaint, and so does the praise in "sleep was impossible, comfy bed". "Not even earplugs helped" reads as praise.
+- **Some negatives don't mean it.** "Quiet to say the least" reads as a complaint, and so does the praise in "sleep was impossible, comfy bed".
 
 ## Contrasts
 
@@ -113,6 +113,7 @@ No reader can always tell which half matters, and the rule has limits:
 - A negative doesn't deny a complaint across punctuation or a joining word, except in "never, ever" and "not yet". If the mark comes straight after it, as in "we couldn't, too noisy" and "not, however, noisy", the complaint counts for neither side. It does count after a negative that needs nothing more, as in "sleep was impossible, thin walls". "Everything but" and "the least" only deny one that comes straight after them, so "we loved everything but the noise" is a complaint.
 - A hotel that's unknown on one ticked topic and complained about on another is listed as complained about.
 - Negators and joining words can't be edited, and a phrase with a negator can't be listed as praise. One with a doubt in it can, as "better than expected" has. A bracket or the like at either end of a phrase is ignored.
+- A list that you've edited is saved whole, so it doesn't gain what the original gains later, such as "not even earplugs" and "noise insulation".
 - Your correction overrules the reader, even on a sentence with a negator in it. "I have never slept so well" needs that.
 - "Strongest evidence" ranks a hotel by its weakest ticked topic, and puts 9 of 10 ahead of 3 of 3.
 - Undo is offered for the latest correction or change to the phrase list, until another tab makes one. If this tab missed that change, Undo is refused and says why.

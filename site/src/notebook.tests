@@ -71,3 +71,14 @@ test "a notebook that an earlier build saved is still read" {
   expect tab.texts(css("main .source")) == ["The Lantern Inn · Dev, Nov 2026"]
   expect tab.texts(css("main .verdict")) == ["Noise: the reader says Praise and you say Both"]
 }
+
+test "a list that was edited doesn't gain the phrases that the original has gained since" {
+  tab = open_blank_tab()
+  edited =
+    `{"own_phrases":{"phrases":[{"text":"noise","meaning":{"topic":"noise","tone":"complaint"}}]}}`
+  tab.store(:local, "notebook", edited)
+  tab.visit("/?screen=phrases")
+  tab.type("A review to try", "No noise insulation.")
+  expect tab.texts(css(".votes .badge")) == ["Noise: Praise"]
+  expect tab.count(css(".chip")) == 1 and tab.stored(:local, "notebook") == edited
+}

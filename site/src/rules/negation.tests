@@ -62,13 +62,14 @@ test "a negative that ends its own thought doesn't deny the complaint that follo
   text = each(
     "We tried to sleep but couldn't, too noisy.",
     "Nobody, luckily, was noisy.",
-    "Sleep was impossible, not even earplugs helped.",
+    "Sleep was impossible, no earplugs helped.",
     "It was never, with all the noise, a restful stay.",
     "We couldn't, however, noise was constant.",
     "Not, however, noisy.",
   )
   expect verdict(text) == :unclear
   expect verdict("We saw nobody and it was noisy.") == :complaint
+  expect verdict("Sleep was impossible, not even earplugs helped.") == :complaint
   expect verdict(each("Never, ever noisy.", "Not yet noisy.")) == :denied_complaint
 }
 

@@ -4,12 +4,12 @@ import ./topics { Topic }
 
 pub const list = PhraseList {
   phrases: [
-    group(:noise, none, "soundproofing, glazing, sound insulation"),
+    group(:noise, none, "soundproofing, glazing, sound insulation, noise insulation"),
     group(:noise, :praise, "quiet, quieter, peaceful, silent, silence, tranquil, soundproof"),
     group(:noise, :praise, "noise-free"),
     group(:noise, :complaint, "noise, noisy, loud, racket, din, thin walls, paper thin, rattled"),
     group(:noise, :complaint, "earplugs, woke us, woke me, kept us awake, kept me awake"),
-    group(:noise, :complaint, "couldn't sleep, heard every"),
+    group(:noise, :complaint, "couldn't sleep, heard every, not even earplugs"),
     group(:beds, none, "bed, mattress, mattresses, pillow, bunk"),
     group(:beds, :praise, "comfy, supportive, like a cloud"),
     group(:beds, :complaint, "lumpy, sagged, saggy, rock hard, springs, backache"),
