@@ -122,3 +122,47 @@ test "listing never quiet as a complaint doesn't let it give way" {
   tab.type("A review to try", "The street is never quiet, but the rooms are silent.")
   expect tab.texts(css(".votes .badge")) == ["Noise: Both"]
 }
+
+// Whether "pin drop" is in the saved list, and whether the hotel that it wins a place for has one.
+fn pin_drop_after_reload(tab: BrowserTab) -> (Bool, Bool) {
+  tab.reload()
+  is_listed = tab.count(css(".chip", showing: "pin drop")) == 1
+  tab.click("Hotels")
+  is_shortlisted = listed(tab, "kept").has("Fig Tree Court")
+  tab.click("Phrase list")
+  (is_listed, is_shortlisted)
+}
+
+test "restoring the list asks first, and anything but a yes changes nothing" {
+  tab = open_tab("/?screen=phrases")
+  add(tab, "Noise: Praise", "pin drop")
+  before = tab.stored(:local, "notebook")
+  tab.click("Restore the original list")
+  expect tab.stored(:local, "notebook") == before
+  expect tab.has_text(
+    css("dialog"),
+    "Your changes to the list will be lost. Your corrections will be kept.",
+  )
+
+  match each("decline", "escape", "walk away") {
+    "decline" => tab.click("Cancel")
+    "escape" => tab.press("escape")
+    else => tab.reload()
+  }
+
+  expect tab.count(css("dialog")) == 0 and tab.stored(:local, "notebook") == before
+  expect pin_drop_after_reload(tab) == (true, true)
+}
+
+test "agreeing restores the list, and Undo brings the traveler's own back" {
+  tab = open_tab("/?screen=phrases")
+  add(tab, "Noise: Praise", "pin drop")
+  tab.click("Restore the original list")
+  tab.click("Cancel")
+  tab.click("Restore the original list")
+  tab.click("Restore")
+  expect tab.is_visible("The original list is back. Fig Tree Court left your shortlist.")
+  is_undone = each(false, true)
+  if is_undone { tab.click("Undo") }
+  expect pin_drop_after_reload(tab) == (is_undone, is_undone)
+}
