@@ -1,4 +1,5 @@
 import icons { Icon }
+import widgets/dialog
 import widgets/toasts
 import widgets/tooltips
 import ./address { Screen }
@@ -22,6 +23,11 @@ claim never uses Storage.set except [
 
 // Nothing is undone unless the traveler asks.
 claim before notebook.undo(_) { toasts.show_with_button returned true }
+
+// The traveler's own phrase list is never thrown away without a yes.
+claim before notebook.write(change) {
+  if change == :restore_phrases { dialog.confirm returned true }
+}
 
 view Page() at "/" {
   <header class="masthead">
