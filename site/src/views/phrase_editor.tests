@@ -47,7 +47,7 @@ test "a phrase that's listed elsewhere moves" {
   tab = open_tab("/?screen=phrases")
   add(tab, "Any topic: Phrases to skip", "Earplugs")
   expect tab.is_visible("Moved “Earplugs” here. No hotel changed its group.")
-  expect tab.count(css(".chip", showing: "arplugs")) == 1
+  expect tab.texts(css(".chip", showing: "arplugs")) == ["not even earplugs ×", "Earplugs ×"]
 }
 
 test "corrections outlast changes to the list, and its restoring" {
