@@ -5,7 +5,7 @@ A hotel finder whose filters come from what guests wrote. It reads 109 made-up r
 - **Tick a topic,** such as "Quiet nights". The hotels fall into your shortlist, the unknown and the complained about, with quotes on both sides. Those on the shortlist keep their lights on.
 - **Open a hotel** for all its quotes, a timeline of its votes, and its reviews in full.
 - **Press "Misread?"** beside a sentence to see why it was read that way, and to correct it. The page says what that does to the shortlist. Try the sarcastic guest at The Lantern Inn.
-- **Edit the phrase list,** and every review is read again. Try adding "pin drop" as praise for noise.
+- **Edit the phrase list,** and every review is read again. Try adding "pin drop" as praise for noise. "Restore the original list" asks first, keeps your corrections, and can be undone.
 - **"What's enough?"** sets how much evidence you ask for, and **Compare** shows every hotel on every topic.
 
 It's written in Stet, whose pages are experimental. It has only been tried in Chromium.
@@ -23,7 +23,7 @@ The first three let a guest's warning count in a hotel's favor, and the proofs p
 2. **Should a "though", a "however" or a statement shield praise from an earlier negative?** They do now, by rule 3, so "never once, though we tried, quiet", "not exactly, however, quiet" and "I don't think, honestly, it was quiet" count. Closing that would lose "no view; however, quiet" and "no view, the room is quiet".
 3. **Should a later negative reach back over an "and" or a comma?** It mostly doesn't now, so "hot water and towels were not provided" and "quiet, though not at night" count. Closing that would lose "clean and not expensive".
 4. **Should a complaint count when a negative is only somewhere before it in its clause?** It counts for neither side now, so "we couldn't hear the TV for the noise" is lost, which raises a hotel's share. Counting it would make "the Wi-Fi never gave me trouble" a complaint.
-5. **Should "Restore the original list" ask first?** It throws away your own phrases at one press, and Undo is offered for ten seconds or until your next change. Saved data that can't be read also gives way to the defaults without a message, and the text under "Try to fool the reader" isn't kept after a reload.
+5. **Should the page say when it can't read your saved work?** That gives way to the defaults without a message, and the text under "Try to fool the reader" isn't kept after a reload.
 
 ## The rules that it keeps
 
@@ -54,7 +54,7 @@ These are proved for any reviews, phrase list, corrections and settings, for cal
 | Undo puts back your corrections and phrases exactly as they were. If they've been changed since, it changes nothing. | notebooks |
 | Your corrections and phrases read back the same from the text that they're saved as. | notebooks |
 
-Two claims in app.stet cover every handler: nothing is undone unless a toast's button was pressed, and only five named functions save anything. Claims about a page are experimental.
+Three claims in app.stet cover every handler: nothing is undone unless a toast's button was pressed, the original list is only restored after a yes to a question, and only five named functions save anything. Claims about a page are experimental.
 
 The claims on negatives don't take the reader's word for anything in its grammar. They go by the three `rulebook` files, which define a negative, a clause's end, an addition, a bare denial and a statement with word lists of their own. To change one of those, change both the reader and the rulebook, or `stet prove` fails. That shows that the two agree, and not that they know all of English.
 

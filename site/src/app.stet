@@ -57,6 +57,7 @@ view Page() at "/" {
     <HotelSheet assessment={opened} key={opened.hotel.id}/>
   }
   <CorrectionDialog/>
+  <dialog.ConfirmDialog/>
   <toasts.ToastList/>
   <tooltips.Tooltips/>
 }

@@ -1,6 +1,7 @@
 // What the traveler has taught the reader. It's saved in the browser, and each change reports what
 // it did to the shortlist.
 import storage
+import widgets/dialog
 import widgets/toasts
 import ./rules/corrections { Correction }
 import ./rules/notebooks { Change, Notebook, Step }
@@ -27,7 +28,17 @@ pub fn revise_phrases(removed: List<Text>, added: List<Phrase>) {
   save(:revise_phrases(removed, added), wording.revision(@phrase_list, removed, added))
 }
 
-pub fn restore_phrases() { save(:restore_phrases, "The original list is back.") }
+pub action restore_phrases() {
+  skip if running
+
+  is_agreed = await dialog.confirm(
+    "Restore the original list?",
+    detail: "Your changes to the list will be lost. Your corrections will be kept.",
+    accept: "Restore",
+    is_destructive: true,
+  )
+  if is_agreed { save(:restore_phrases, "The original list is back.") }
+}
 
 fn save(change: Change, what: Str) {
   before = copy trip.hotels

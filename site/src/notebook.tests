@@ -45,6 +45,7 @@ test "Undo brings back a list that was thrown away, and that's saved" {
   tab.type("Noise: Praise", "pin drop")
   tab.press_in("Noise: Praise", "enter")
   tab.click("Restore the original list")
+  tab.click("Restore")
   expect tab.is_visible("The original list is back. Fig Tree Court left your shortlist.")
   tab.click("Undo")
   tab.reload()

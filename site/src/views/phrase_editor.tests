@@ -59,6 +59,7 @@ test "corrections outlast changes to the list, and its restoring" {
   expect summaries(tab, "lantern") == ["50% in favor: 2 for, 2 against"]
   tab.click("Phrase list")
   tab.click("Restore the original list")
+  tab.click("Restore")
   tab.click("Hotels")
   expect summaries(tab, "lantern") == ["60% in favor: 3 for, 2 against"]
   expect listed(tab, "kept").size == 4
@@ -165,4 +166,14 @@ test "agreeing restores the list, and Undo brings the traveler's own back" {
   is_undone = each(false, true)
   if is_undone { tab.click("Undo") }
   expect pin_drop_after_reload(tab) == (is_undone, is_undone)
+}
+
+test "a correction that another tab makes while the question is open is kept" {
+  (asking, other) = (open_tab("/?screen=phrases"), open_tab("/"))
+  add(asking, "Noise: Praise", "pin drop")
+  asking.click("Restore the original list")
+  correct(other, sarcasm, "Noise: Complaint")
+  asking.click("Restore")
+  expect pin_drop_after_reload(asking) == (false, false)
+  expect asking.is_visible("Corrections 1")
 }
