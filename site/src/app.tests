@@ -1,4 +1,4 @@
-import test_tabs { css, open_blank_tab, open_tab }
+import test_tabs { BrowserTab, css, open_blank_tab, open_tab }
 import ./reading_back { correct, listed, sarcasm, summaries }
 
 with test_tabs
@@ -107,6 +107,42 @@ test "saved data that's damaged gives way to the defaults" {
   tab.store(:local, "notebook", "[")
   tab.visit("/")
   expect listed(tab, "kept").size == 5
+}
+
+const lost_notebook = "Your saved corrections and phrases couldn't be read, so the page is using the defaults for those. Your next change to them will replace what was saved."
+
+fn warnings(tab: BrowserTab) -> List<Text> { tab.texts(css("main > [role=alert]")) }
+
+fn expect_on_every_screen(tab: BrowserTab, expected: List<Text>) {
+  for screen in ["Compare", "Phrase list", "Corrections", "Hotels"] {
+    tab.click(screen)
+    expect warnings(tab) == expected
+  }
+}
+
+test "corrections that were cut short are said to be unreadable, until the next is saved" {
+  tab = open_tab("/")
+  correct(tab, sarcasm, "Noise: Complaint")
+  whole = tab.stored(:local, "notebook") else panic("it was just saved")
+  damaged = whole[..whole.size - 1]
+  tab.store(:local, "notebook", damaged)
+  tab.reload()
+  expect_on_every_screen(tab, [lost_notebook])
+
+  tab.click("A good bed")
+  tab.reload()
+  expect warnings(tab) == [lost_notebook] and tab.stored(:local, "notebook") == damaged
+
+  correct(tab, sarcasm, "Noise: Complaint")
+  expect warnings(tab) == []
+  tab.reload()
+  expect warnings(tab) == [] and tab.is_visible("Corrections 1")
+}
+
+test "with nothing saved there's no warning, and opening the page saves nothing" {
+  tab = open_tab("/")
+  expect_on_every_screen(tab, [])
+  expect tab.stored_keys(:local) == []
 }
 
 test "a correction of a review that has gone can still be removed" {
