@@ -109,7 +109,22 @@ test "saved data that's damaged gives way to the defaults" {
   expect listed(tab, "kept").size == 5
 }
 
-const lost_notebook = "Your saved corrections and phrases couldn't be read, so the page is using the defaults for those. Your next change to them will replace what was saved."
+// All that the page saves. A case's name is its key, and `wrong` is JSON that doesn't fit it.
+table Slot | contents: Str             | wrong: Str {
+  notebook | "corrections and phrases" | `{"own_phrases":{"phrases":[{"text":7}]}}`
+  wishes   | "ticks and settings"      | `{"standard":{"least_mentions":0}}`
+}
+
+fn change(tab: BrowserTab, slot: Slot) {
+  match slot {
+    :notebook => correct(tab, sarcasm, "Noise: Both")
+    :wishes => tab.click("A good bed")
+  }
+}
+
+fn warning(slot: Slot, exception: Str = "") -> Text {
+  "Your saved {slot.contents} couldn't be read, so the page is using the defaults for those{exception}. Your next change to them will replace what was saved."
+}
 
 fn warnings(tab: BrowserTab) -> List<Text> { tab.texts(css("main > [role=alert]")) }
 
@@ -127,11 +142,11 @@ test "corrections that were cut short are said to be unreadable, until the next 
   damaged = whole[..whole.size - 1]
   tab.store(:local, "notebook", damaged)
   tab.reload()
-  expect_on_every_screen(tab, [lost_notebook])
+  expect_on_every_screen(tab, [warning(:notebook)])
 
   tab.click("A good bed")
   tab.reload()
-  expect warnings(tab) == [lost_notebook] and tab.stored(:local, "notebook") == damaged
+  expect warnings(tab) == [warning(:notebook)] and tab.stored(:local, "notebook") == damaged
 
   correct(tab, sarcasm, "Noise: Complaint")
   expect warnings(tab) == []
@@ -143,6 +158,56 @@ test "with nothing saved there's no warning, and opening the page saves nothing"
   tab = open_tab("/")
   expect_on_every_screen(tab, [])
   expect tab.stored_keys(:local) == []
+}
+
+test "a warning names whatever can't be read, which is left alone until a change replaces it" {
+  set_time_limit(5m)
+  slot = each(Slot.all)
+  damaged = each("", "\{", "null", "[]", slot.wrong)
+  tab = open_blank_tab()
+  tab.store(:local, slot.name, damaged)
+  tab.visit("/")
+  for other in Slot.all.filter(it => it != slot) { change(tab, other) }
+  expect warnings(tab) == [warning(slot)] and tab.stored(:local, slot.name) == damaged
+  change(tab, slot)
+  expect warnings(tab) == []
+}
+
+test "all that the page saves has its warning on every screen" {
+  tab = open_tab("/")
+  for slot in Slot.all { change(tab, slot) }
+  expect tab.stored_keys(:local) == Slot.all.map(slot => Text(slot.name))
+
+  for key in tab.stored_keys(:local) { tab.store(:local, key, "\{") }
+  tab.reload()
+  expect_on_every_screen(tab, Slot.all.map(slot => warning(slot)))
+}
+
+const remembered = ", apart from what this tab remembers"
+
+test "the warning outlasts a change that couldn't be saved" {
+  slot = each(Slot.all)
+  tab = open_blank_tab()
+  tab.store(:local, slot.name, "\{")
+  tab.visit("/")
+  tab.set_storage_full(true)
+  change(tab, slot)
+  expect warnings(tab) == [warning(slot, exception: remembered)]
+  tab.reload()
+  expect warnings(tab) == [warning(slot)] and tab.stored(:local, slot.name) == "\{"
+}
+
+test "a tab that's open warns of damage as it happens, and stops once another tab saves" {
+  slot = each(Slot.all)
+  first = open_tab("/")
+  change(first, slot)
+  first.store(:local, slot.name, "\{")
+  expect warnings(first) == [warning(slot, exception: remembered)]
+
+  second = open_tab("/")
+  expect warnings(second) == [warning(slot)]
+  change(second, slot)
+  expect warnings(first) == [] and warnings(second) == []
 }
 
 test "a correction of a review that has gone can still be removed" {
