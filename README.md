@@ -23,7 +23,6 @@ The first three let a guest's warning count in a hotel's favor, and the proofs p
 2. **Should a "though", a "however" or a statement shield praise from an earlier negative?** They do now, by rule 3, so "never once, though we tried, quiet", "not exactly, however, quiet" and "I don't think, honestly, it was quiet" count. Closing that would lose "no view; however, quiet" and "no view, the room is quiet".
 3. **Should a later negative reach back over an "and" or a comma?** It mostly doesn't now, so "hot water and towels were not provided" and "quiet, though not at night" count. Closing that would lose "clean and not expensive".
 4. **Should a complaint count when a negative is only somewhere before it in its clause?** It counts for neither side now, so "we couldn't hear the TV for the noise" is lost, which raises a hotel's share. Counting it would make "the Wi-Fi never gave me trouble" a complaint.
-5. **Should the page say when it can't read your saved work?** That gives way to the defaults without a message, and the text under "Try to fool the reader" isn't kept after a reload.
 
 ## The rules that it keeps
 
@@ -63,7 +62,7 @@ The rest is only tested:
 - **What the proofs start from.** That's cutting text into sentences and words, telling which marks are punctuation, reading "wasn't" as "not" and "far from" as one word, finding the listed phrases, and telling that two spellings are one phrase. Each of the rulebook's negatives is tried in whole sentences.
 - **The rest of understanding English.** That's giving an opinion such as "great" to a topic, telling which clause is conceded, letting praise give way, weighing doubt, finding that "never quiet" and "quiet it was not" are denied praise, and counting the praise and the complaints that a negative leaves alone.
 - **The page.** That's all that it draws, such as a card's latest quotes and the words for a move, the order of the hotels, which phrases it refuses, and that it hands the rules the right values.
-- **The browser's storage.** That's reloading, two tabs, storage that's full or damaged, saving your settings, and that saving and Undo work on the newest saved data.
+- **The browser's storage.** That's reloading, two tabs, storage that's full or damaged, the message about damage, saving your settings, and that saving and Undo work on the newest saved data.
 
 The limits on your settings are checked at run time, as they're entered or loaded.
 
@@ -100,6 +99,15 @@ No reader can always tell which half matters, and the rule has limits:
 - "Quiet despite the noise outside" goes both ways.
 - "It was noisy, but the breakfast room was peaceful" is still praise.
 - A clause ends at an "and" or a comma too. So "the street is noisy, but the room was big and quiet" goes both ways, and "the room was small and noisy, but the back rooms are quiet" is praise.
+
+## Saved work
+
+Your corrections and phrases are saved together, and your ticks and settings apart from them. If either can't be read, each of the four screens says which, that it's using the defaults for those, and that your next change to them will replace what was saved. The message stays until that change is saved. Opening the page writes over nothing.
+
+- A tab that was open before the damage keeps what it had read, as it keeps a change that it couldn't save, and its message says so.
+- Undo takes back the change that replaced unreadable work, but doesn't put the damaged text back.
+- Damage that leaves text of the right shape goes unnoticed. A field with a misspelled name is taken to be missing, and gets its default if it has one.
+- The text under "Try to fool the reader" isn't kept after a reload.
 
 ## Choices that the brief left open
 

@@ -11,6 +11,7 @@ import ./views/correction_list { CorrectionList }
 import ./views/finder { Finder }
 import ./views/hotel_sheet { HotelSheet }
 import ./views/phrase_editor { PhraseEditor }
+import ./views/unreadable { UnreadableWarnings }
 
 // Nothing is saved but by these, so a new handler can't go around rules/notebooks.
 claim never uses Storage.set except [
@@ -46,6 +47,7 @@ view Page() at "/" {
     </div>
   </header>
   <main>
+    <UnreadableWarnings/>
     match address.screen {
       :hotels => <Finder/>
       :compare => <Comparison/>

@@ -117,7 +117,7 @@ table Slot | contents: Str             | wrong: Str {
 
 fn change(tab: BrowserTab, slot: Slot) {
   match slot {
-    :notebook => correct(tab, sarcasm, "Noise: Both")
+    :notebook => correct(tab, "So quiet that I could hear my own watch.", "Noise: Both")
     :wishes => tab.click("A good bed")
   }
 }
@@ -148,7 +148,7 @@ test "corrections that were cut short are said to be unreadable, until the next 
   tab.reload()
   expect warnings(tab) == [warning(:notebook)] and tab.stored(:local, "notebook") == damaged
 
-  correct(tab, sarcasm, "Noise: Complaint")
+  change(tab, :notebook)
   expect warnings(tab) == []
   tab.reload()
   expect warnings(tab) == [] and tab.is_visible("Corrections 1")

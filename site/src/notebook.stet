@@ -13,6 +13,7 @@ import ./views/wording
 // Another tab's change can't be undone from here, so it withdraws the offer.
 live saved = storage.slot("notebook", Notebook {}, on.outside_change: report.stop())
 
+pub live is_unreadable = @saved.is_unreadable
 pub live is_blank = @saved.value == Notebook {}
 pub live corrected = @saved.value.corrections
 pub live phrase_list = @saved.value.phrase_list()

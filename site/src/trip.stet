@@ -20,6 +20,8 @@ Wishes is Json
 
 live wishes = storage.slot("wishes", Wishes {})
 
+pub live is_unreadable = @wishes.is_unreadable
+pub live is_blank = @wishes.value == Wishes {}
 pub live ticked = Topic.all.filter(topic => @wishes.value.ticked.has(topic))
 pub live standard = @wishes.value.standard
 pub live order = @wishes.value.order
