@@ -15,15 +15,6 @@ It's written in Stet, whose pages are experimental. It has only been tried in Ch
     stet test           # runs the tests, a few of which need Chromium
     stet release        # writes the site to site/dist
 
-## Open questions for the owner
-
-The first three let a guest's warning count in a hotel's favor, and the proofs permit each of them. None comes up in the town's reviews.
-
-1. **Should a denied complaint be praise?** It is now, so "no noise" counts, and so does "I have never heard that much noise". A further denial doesn't stop it either, as in "no noise - not really". Counting it for neither side would end all of these, and would take some true votes from the town.
-2. **Should a "though", a "however" or a statement shield praise from an earlier negative?** They do now, by rule 3, so "never once, though we tried, quiet", "not exactly, however, quiet" and "I don't think, honestly, it was quiet" count. Closing that would lose "no view; however, quiet" and "no view, the room is quiet".
-3. **Should a later negative reach back over an "and" or a comma?** It mostly doesn't now, so "hot water and towels were not provided" and "quiet, though not at night" count. Closing that would lose "clean and not expensive".
-4. **Should a complaint count when a negative is only somewhere before it in its clause?** It counts for neither side now, so "we couldn't hear the TV for the noise" is lost, which raises a hotel's share. Counting it would make "the Wi-Fi never gave me trouble" a complaint.
-
 ## The rules that it keeps
 
 These are proved for any reviews, phrase list, corrections and settings, for calls that return.
@@ -35,7 +26,7 @@ These are proved for any reviews, phrase list, corrections and settings, for cal
 | **"Never quiet" isn't praise for quiet.** A phrase that's listed as praise is never read as praise if a negative is inside it, or comes before it in its sentence with no punctuation or joining word between. Those in "never, ever quiet" and "not, I think, quiet" don't part the two. | reader, negation |
 | **Praise that a negative stops never counts in a hotel's favor,** by the three rules under "Negatives" below, unless you correct it. | reader, stops, shapes |
 | Listed praise is only a complaint if a negative denies it outright, as in "never quiet" and "quiet it was not". | reader, negation |
-| **A complaint only gives way to praise of the room.** A sentence complains just when it has a complaint that doesn't give way to praise by the rule under "Contrasts" below. Praise that counts in the main clause always reaches its stance too. Stopped praise can't cancel a complaint. | reader |
+| **Only praise of a room can cancel a complaint.** A sentence complains just when it has a complaint that doesn't give way to praise by the rule under "Contrasts" below. Praise that counts in the main clause always reaches its stance too. Stopped praise can't cancel a complaint. | reader |
 | **A review in which the reader finds denied praise never votes in favor** on that topic, unless you correct that sentence on that topic. It votes against, or both ways. | ballots (`denied_praise_is_never_outvoted`) |
 | A phrase that's listed as a complaint is only read as praise if a negative is right beside it, as in "no noise" or "never heard any noise". No punctuation or symbol comes between them, except a hyphen or the comma in "never, ever noisy". | reader, negation |
 | **Those three rules hold from a review's text to its vote.** It only votes in favor, or both ways, if you corrected one of its sentences to say so, or an uncorrected one has praise that passes them all. | ballots (`denied_praise_wins_no_vote`) |
@@ -81,7 +72,11 @@ Stopped praise counts for neither side, and its explanation says why. "Nobody", 
 The rules have limits:
 
 - **Some true praise is lost,** such as "so quiet I didn't wake once". A statement is known by its small words and a short list of verbs, so "no view, the garden offers silence" is lost too.
-- **A denial with no negative in it is missed,** such as "so much for peace and quiet". So is one after a comma that isn't bare ("quiet, not at night"), and one that an aside with a "though" in it cuts off ("never once, though we tried, quiet").
+- **A denial with no negative in it is missed,** such as "so much for peace and quiet".
+- **A denied complaint is praise.** So "no noise" counts, and so do "I have never heard that much noise" and "no noise - not really".
+- **A "though", a "however" or a statement shields praise from an earlier negative,** by rule 3. That keeps "no view; however, quiet" and "no view, the room is quiet". It also lets "never once, though we tried, quiet", "not exactly, however, quiet" and "I don't think, honestly, it was quiet" count as praise.
+- **A later negative mostly doesn't reach back over an "and" or a comma,** unless it's a bare denial. That keeps "clean and not expensive". It also lets "hot water and towels were not provided", "quiet, not at night" and "quiet, though not at night" count as praise.
+- **A complaint with a negative somewhere before it in its clause counts for neither side,** unless the negative is right beside it. So "the Wi-Fi never gave me trouble" is no complaint, but "we couldn't hear the TV for the noise" is lost, which raises a hotel's share.
 - **A negative doesn't reach past its sentence.** That ends at a blank line, or at a stop that no small letter follows. Where the end is in doubt, the sentence runs on as it would after a comma: at a new line, an ellipsis or a known abbreviation, before a bare denial ("Quiet. Not really."), and in "Never. Ever. Quiet." The marks in "St. Mary's", "No. 5" and "4:40" end nothing. An unknown abbreviation still ends the sentence, so "not even Prof. Lee found it quiet" counts as praise.
 - **Some negatives don't mean it.** "Quiet to say the least" reads as a complaint, and so does the praise in "sleep was impossible, comfy bed".
 
@@ -93,6 +88,7 @@ A clause is conceded if it comes before a "but", "however", "yet", "except" or "
 - **A complaint gives way to praise only if the praise's clause has the word "room" or "rooms", and the complaint's clause has neither.** So "the street is noisy, but the rooms are silent" is praise. "Room's" counts as "room", and "bedroom" doesn't.
 - **Denied praise, such as "never quiet", never gives way.** That includes a listed complaint that has both a negative and listed praise in it.
 - **Where a complaint doesn't give way to praise, the sentence goes both ways,** and is quoted on both sides, as "the room was noisy, but the garden was peaceful" is.
+- Other than denied praise, an opinion also gives way to one on its own side, which changes no vote.
 
 No reader can always tell which half matters, and the rule has limits:
 

@@ -192,6 +192,26 @@ test "earplugs that weren't enough are a complaint, wherever that's said" {
   }
 }
 
+test "the limits that README.md gives for negatives are real" {
+  for text in [
+    "I have never heard that much noise.",
+    "No noise - not really.",
+    "No view; however, quiet.",
+    "Never once, though we tried, quiet.",
+    "Not exactly, however, quiet.",
+    "I don't think, honestly, it was quiet.",
+    "Quiet, not at night.",
+    "Quiet, though not at night.",
+  ] {
+    expect says(text) == "noise praise"
+  }
+
+  expect says("Clean and not expensive.") == "cleanliness praise"
+  expect says("Hot water and towels were not provided.") == "showers praise"
+  expect says("The Wi-Fi never gave me trouble.") == ""
+  expect says("We couldn't hear the TV for the noise.") == ""
+}
+
 type Padding = really | ever | comma | exactly | at_all | what_you_would_call
 
 test "no padding lets a negated quiet through" (padding: List<Padding>) {
