@@ -7,7 +7,9 @@ pub view UnreadableWarnings() {
   if notebook.is_unreadable {
     <Warning contents="corrections and phrases" is_blank={notebook.is_blank}/>
   }
-  if trip.is_unreadable { <Warning contents="ticks and settings" is_blank={trip.is_blank}/> }
+  if trip.is_unreadable {
+    <Warning contents="ticks and settings" is_blank={trip.is_blank}/>
+  }
 }
 
 // A tab keeps what it had read before the damage, and any change that it couldn't save.
