@@ -96,9 +96,39 @@ No reader can always tell which half matters, and the rule has limits:
 - "It was noisy, but the breakfast room was peaceful" is still praise.
 - A clause ends at an "and" or a comma too. So "the street is noisy, but the room was big and quiet" goes both ways, and "the room was small and noisy, but the back rooms are quiet" is praise.
 
+## My hotels
+
+The switch at the top chooses between Port Marlow and your own hotels. The street, the groups, Compare and the reported moves cover only the chosen set. Ticks, settings and phrases are shared, and Corrections lists those of both sets. Your hotels follow all of the town's rules.
+
+You can add, edit and delete up to 20. Each has a name of 1 to 60 characters that no other of yours has, and a price in whole dollars from 1 to 9,999. It may have an area, and one renovation, which needs its end date, what was done and at least one topic. Deleting a hotel asks first. Corrections go with their reviews, and every change has Undo, which brings them back.
+
+Reviews are pasted into a hotel, many at once:
+
+    2026-11-03 Maria
+    Very quiet room.
+
+    Silent all night.
+    2026-10-12 Tom
+    We never heard any noise.
+
+- **A line that begins with a date starts a review,** even if it's indented. The rest of that line is the guest's name, and the text runs to the next such line.
+- **A review is known by its hotel, date and guest.** A paste is taken from top to bottom. A review that's already there is skipped if its text is the same, apart from blank space at the ends. Otherwise the new text replaces the old, and the name stays as it was first spelled. Corrections stay on its unchanged sentences, and its others go.
+- **The whole paste is refused** for text before the first date, an impossible date, a missing name or text, a name over 60 characters, a text over 4,000, or taking your hotels past 1,000 reviews in all. The message gives the reason and the first faulty line.
+- **Names of hotels and guests are compared ignoring case and spacing,** so "Mary Ann" and "maryann" are one guest. Accents count.
+
+Pasting has limits:
+
+- **A date in another form is taken for text.** So "3 Nov 2026 Maria" or "2026-11-3 Maria", and what follows it, becomes part of the review above. A line of a review that happens to begin with a date starts a new one.
+- **You must tell apart two guests with the same name and date,** as "Maria K" and "Maria S". Otherwise the second replaces the first. One guest under two spellings, such as "Maria" and "Maria K", is two guests.
+- A character is a Unicode code point, so some emoji count as several. Blank space at the ends isn't counted.
+
+## Not counted
+
+Under each topic in any hotel's evidence, "Not counted" lists, newest first, each sentence in which the reader finds one of that topic's phrases or names, but which counts for neither side on it after your corrections. A sentence with none of them, such as "not a peep", is only under "All reviews".
+
 ## Saved work
 
-Your corrections and phrases are saved together, and your ticks and settings apart from them. If either can't be read, each of the four screens says which, that it's using the defaults for those, and that your next change to them will replace what was saved. The message stays until that change is saved. Opening the page writes over nothing.
+Three things are saved apart: your phrases with your corrections of the town, your hotels with their reviews and corrections, and your ticks and settings with the switch. If one can't be read, each of the four screens says which, that it's using the defaults for those, and that your next change to them will replace what was saved. The message stays until that change is saved. Opening the page writes over nothing.
 
 - A tab that was open before the damage keeps what it had read, as it keeps a change that it couldn't save, and its message says so.
 - Undo takes back the change that replaced unreadable work, but doesn't put the damaged text back.
@@ -117,10 +147,10 @@ Your corrections and phrases are saved together, and your ticks and settings apa
 - A negative doesn't deny a complaint across punctuation or a joining word, except in "never, ever" and "not yet". If the mark comes straight after it, as in "we couldn't, too noisy" and "not, however, noisy", the complaint counts for neither side. It does count after a negative that needs nothing more, as in "sleep was impossible, thin walls". "Everything but" and "the least" only deny one that comes straight after them, so "we loved everything but the noise" is a complaint.
 - A hotel that's unknown on one ticked topic and complained about on another is listed as complained about.
 - Negators and joining words can't be edited, and a phrase with a negator can't be listed as praise. One with a doubt in it can, as "better than expected" has. A bracket or the like at either end of a phrase is ignored.
-- A list that you've edited is saved whole, so it doesn't gain what the original gains later, such as "not even earplugs" and "noise insulation".
+- A list that you've edited is saved whole, so it doesn't gain what the original gains later, such as "noise insulation", "amazing" and "filthy".
 - Your correction overrules the reader, even on a sentence with a negator in it. "I have never slept so well" needs that.
 - "Strongest evidence" ranks a hotel by its weakest ticked topic, and puts 9 of 10 ahead of 3 of 3.
-- Undo is offered for the latest correction or change to the phrase list, until another tab makes one. If this tab missed that change, Undo is refused and says why.
+- Undo is offered for the latest correction, change to the phrase list or change to your hotels, until another tab makes one. If this tab missed that change, Undo is refused and says why.
 
 ## The code
 
