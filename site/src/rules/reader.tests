@@ -17,6 +17,15 @@ test "each clause goes to its own topic" {
   expect says("No hot water and no noise.") == "noise praise, showers complaint"
 }
 
+test "the everyday words of real reviews are read, on whichever topic is named" {
+  praise = each("amazing", "fantastic", "nice")
+  expect says("The bed was {praise}.") == "beds praise"
+  expect says("The shower wasn't {praise}.") == "showers complaint"
+  expect says("The staff were {praise}.") == ""
+  expect says("Horrible coffee, horrible view.") == "breakfast complaint"
+  expect says("The room was filthy.") == "cleanliness complaint"
+}
+
 test "an opinion of something else isn't pinned on a topic" {
   expect says("The staff were wonderful.") == ""
   expect says("We had breakfast and the staff were awful.") == ""

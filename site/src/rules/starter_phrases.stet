@@ -19,6 +19,7 @@ pub const list = PhraseList {
     group(:cleanliness, none, "housekeeping, cleanliness"),
     group(:cleanliness, :praise, "clean, spotless, immaculate, spotlessly"),
     group(:cleanliness, :complaint, "dirty, dust, dusty, grubby, mold, stain, stained, bed bugs"),
+    group(:cleanliness, :complaint, "filthy"),
     group(:wifi, none, "wi-fi, wifi, internet, connection"),
     group(:wifi, :complaint, "kept dropping, buffering"),
     group(:breakfast, none, "breakfast, buffet, coffee, pastries, croissant, eggs"),
@@ -26,10 +27,10 @@ pub const list = PhraseList {
     group(:breakfast, :complaint, "stale, rubbery"),
     group(none, :praise, "good, great, excellent, wonderful, lovely, superb, perfect, best"),
     group(none, :praise, "comfortable, powerful, strong, hot, fast, reliable, worked, work"),
-    group(none, :praise, "delicious, fresh, generous"),
+    group(none, :praise, "delicious, fresh, generous, amazing, fantastic, nice"),
     group(none, :complaint, "bad, poor, terrible, awful, dreadful, worst, disappointing, useless"),
     group(none, :complaint, "uncomfortable, hard, weak, cold, slow, patchy, broken, overpriced"),
-    group(none, :complaint, "problem, trouble"),
+    group(none, :complaint, "problem, trouble, horrible"),
     group(none, none, "quiet word, out loud, went to bed, bed and breakfast"),
   ].flatten(),
 }
