@@ -192,7 +192,15 @@ fn quotes_of(
     any reading in sentences { it == quote(review_id, reading, topic, corrections) }
   }
 
+  // One that takes no side is kept, for "Not counted", just when it has a phrase of the topic.
+  claim every reading in sentences {
+    quoted = quote(review_id, reading, topic, corrections)
+    if quoted.stance == :neutral {
+      result.has(quoted) == any found in reading.context.matches { found.meaning.topic == topic }
+    }
+  }
+
   sentences
     .map(reading => quote(review_id, reading, topic, corrections))
-    .filter(it => it.is_corrected or it.reading.mentions(topic))
+    .filter(it => it.stance != :neutral or it.reading.mentions(topic))
 }

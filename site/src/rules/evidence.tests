@@ -39,3 +39,16 @@ test "a warning before a but is quoted among the complaints, and wins the hotel 
   expect found.excerpts(each(Side.praise, Side.complaint)).map(it => it.quotes[0].reading.text)
     == [warning, warning, warning]
 }
+
+test "a sentence isn't counted if it has a phrase or a name of the topic, and takes no side" {
+  source = hotel(["We couldn't hear the TV for the noise. The bed was enormous. Not a peep."])
+  var corrections = Corrections {}
+  corrections.set(Spot { review_id: 1, sentence: "Not a peep.", topic: :noise }, :neutral)
+  uncounted = Topic.all.map(topic => {
+    excerpts = gather(source, topic, corrections, Standard {}).excerpts(:neither)
+    excerpts.flat_map(it => it.quotes.map(quote => quote.reading.text)).join(" ")
+  })
+
+  expect uncounted
+    == ["We couldn't hear the TV for the noise.", "The bed was enormous.", "", "", "", ""]
+}

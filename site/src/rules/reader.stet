@@ -239,7 +239,10 @@ fn is_missing(subject: Match, clause: Clause, context: Context) -> Bool {
     )
 }
 
-pub fn Reading.mentions(self, topic: Topic) -> Bool { @findings.any(it => it.topic == topic) }
+// Whether it has one of the topic's phrases or names.
+pub fn Reading.mentions(self, topic: Topic) -> Bool {
+  @context.matches.any(it => it.meaning.topic == topic)
+}
 
 // A conceded opinion only gives way to another on the same topic. So "a comfy bed but a weak
 // shower" still praises the bed.

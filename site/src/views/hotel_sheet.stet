@@ -67,7 +67,7 @@ view TopicEvidence(assessment: Assessment, topic: Topic) {
     <Score evidence={evidence}/>
     <Timeline evidence={evidence} renovation={assessment.hotel.renovation_of(topic)}/>
     <BothSides evidence={evidence}/>
-    if not evidence.excerpts(:neither).is_empty() { <Quotes evidence={evidence} side={:neither}/> }
+    <Quotes evidence={evidence} side={:neither}/>
   </div>
 }
 

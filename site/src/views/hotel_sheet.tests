@@ -1,4 +1,5 @@
 import test_tabs { css, open_tab, role }
+import ../reading_back { correct }
 
 with test_tabs
 
@@ -68,4 +69,12 @@ test "the timeline's dots follow the discount" {
   tab.type("Before a renovation", "½ of a vote")
   tab.visit("/?hotel=belvedere&topic=noise")
   expect tab.count(css(".vote.weight-2")) == 6
+}
+
+test "each topic lists what wasn't counted, until it's corrected" {
+  tab = open_tab("/?hotel=saltloft&topic=noise")
+  expect tab.texts(css("dialog .side-neither h4")) == ["Not counted"]
+  expect tab.texts(css("dialog .side-neither .words")) == ["Is it quiet in summer?"]
+  correct(tab, "Is it quiet in summer?", "Noise: Complaint")
+  expect tab.texts(css("dialog .side-neither p")) == ["None found."]
 }

@@ -75,7 +75,7 @@ pub view Quotes(evidence: Evidence, side: Side, limit: Size? = none) {
 table heading(side: Side) -> Str {
   :praise    => "Praise"
   :complaint => "Complaints"
-  :neither   => "Mentioned, but not counted"
+  :neither   => "Not counted"
 }
 
 view Quotation(excerpt: Excerpt, topic: Topic) {
