@@ -1,0 +1,116 @@
+// The traveler's own hotels, the ways to change them, and how a change is undone.
+import json { Json }
+import ./hotels { Hotel }
+import ./listings { Listing }
+import ./names
+
+pub const most_hotels = 20
+
+// A hotel's number is never given to another, even after Undo, so a form that was left open can't
+// change the wrong one.
+pub type Collection { pub readonly hotels: Map<Int, Listing>, last_hotel: Int }
+  claim @hotels.size <= 20
+  claim every number, _ in @hotels { number <= @last_hotel }
+  // allow(slow-guard): there are at most 20.
+  claim every number, one in @hotels {
+    every other_number, other in @hotels {
+      number == other_number or names.key(one.name) != names.key(other.name)
+    }
+  }
+
+pub Collection is Json
+
+pub fn Collection.new() -> Collection { Collection { hotels: Map(), last_hotel: 0 } }
+
+// None of the town's hotels has an id like this.
+fn id_of(number: Int) -> Text { "my-{number}" }
+
+// This is none for one of the town's.
+pub fn number_of(hotel_id: Str) -> Int? { (try hotel_id.strip_prefix("my-")).to_int() }
+
+// The hotels in the form that the town's have, in the order that they were added.
+pub fn Collection.all(self) -> List<Hotel> {
+  @hotels.map((number, listing) => Hotel {
+    id: id_of(number),
+    name: listing.name,
+    area: listing.area,
+    price: listing.price,
+    brochure: "",
+    renovation: listing.renovation,
+    reviews: [],
+  })
+}
+
+pub type Change = add_hotel(Listing) | edit_hotel(number: Int, listing: Listing) | delete_hotel(Int)
+
+// What a change names may be `gone` if another tab has deleted it.
+pub type Refusal = too_many_hotels | name_taken | gone
+
+// The collection on each side of a change. Only `apply` makes one.
+pub type Step { pub readonly before: Collection, pub readonly after: Collection }
+
+pub fn Collection.apply(edit self, change: Change) -> Step {
+  claim if fails { identical(self, old self) }
+  claim if succeeds {
+    identical(result.before, old self) and identical(result.after, self)
+  }
+
+  var after = copy self
+  match change {
+    :add_hotel(listing) => after.add_hotel(listing)
+    :edit_hotel(number, listing) => after.edit_hotel(number, listing)
+    :delete_hotel(number) => after.delete_hotel(number)
+  }
+
+  Step { before: replace(edit self, after), after }
+}
+
+fn Collection.add_hotel(edit self, listing: Listing) {
+  claim succeeds == (old @hotels.size < 20 and not old @has_name(listing.name))
+  claim if succeeds { @hotels.values() == old @hotels.values() + [listing] }
+
+  if @hotels.size >= most_hotels { fail Refusal.too_many_hotels }
+  if @has_name(listing.name) { fail Refusal.name_taken }
+  @last_hotel += 1
+  @hotels[@last_hotel] = listing
+}
+
+fn Collection.edit_hotel(edit self, number: Int, listing: Listing) {
+  claim succeeds
+    == (old @hotels.has(number) and not old @has_name(listing.name, apart_from: number))
+  claim if succeeds { @hotels.get(number) == listing }
+  claim every other: Int {
+    other == number or @hotels.get(other) == (old @hotels).get(other)
+  }
+
+  if not @hotels.has(number) { fail Refusal.gone }
+  if @has_name(listing.name, apart_from: number) { fail Refusal.name_taken }
+  @hotels[number] = listing
+}
+
+fn Collection.has_name(self, name: Str, apart_from: Int? = none) -> Bool {
+  @hotels.any((number, other) => apart_from != number and names.key(other.name) == names.key(name))
+}
+
+fn Collection.delete_hotel(edit self, number: Int) {
+  claim not @hotels.has(number)
+  claim every other: Int {
+    other == number or @hotels.get(other) == (old @hotels).get(other)
+  }
+
+  if not @hotels.has(number) { fail Refusal.gone }
+  @hotels.retain((other, _) => other != number)
+}
+
+// Returns false if the collection has changed since that step.
+pub fn Collection.undo(edit self, step: Step) -> Bool {
+  claim result == (old self == step.after)
+  claim if result { identical(@hotels, step.before.hotels) }
+
+  // Undo never erases a later change, such as another tab's.
+  claim if not result { identical(self, old self) }
+
+  if self != step.after { return false }
+  self = Collection { ..step.before, last_hotel: max(@last_hotel, step.before.last_hotel) }
+  true
+}
