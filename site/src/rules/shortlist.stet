@@ -49,29 +49,34 @@ fn weakest(hotel: Assessment, ticked: [Topic]) -> Int {
 
 pub data Move { name: Text, from: Group, to: Group }
 
-// `before` and `after` have the same hotels, in the same order.
+// A hotel that was added or deleted hasn't moved, and one that was renamed has its new name.
 pub fn moves(before: [Assessment], after: [Assessment], ticked: [Topic]) -> List<Move> {
-  require before.size == after.size
-
   // Each hotel that changed its group is reported once, with both of its groups, and no other is.
   claim result
-    == range_list(0, before.size)
-      .filter(at => group_of(before[at], ticked) != group_of(after[at], ticked))
-      .map(at => Move {
-        name: before[at].hotel.name,
-        from: group_of(before[at], ticked),
-        to: group_of(after[at], ticked),
+    == after
+      .filter(hotel => earlier_group(hotel, before, ticked) != group_of(hotel, ticked))
+      .map(hotel => Move {
+        name: hotel.hotel.name,
+        from: earlier_group(hotel, before, ticked),
+        to: group_of(hotel, ticked),
       })
 
   // The traveler is only told that nothing moved if nothing did.
-  claim result.is_empty()
-    == every at, hotel in before { group_of(hotel, ticked) == group_of(after[at], ticked) }
+  claim result.is_empty() == every hotel in after {
+    earlier_group(hotel, before, ticked) == group_of(hotel, ticked)
+  }
 
   var found = List<Move>()
-  for at, hotel in before {
-    (from, to) = (group_of(hotel, ticked), group_of(after[at], ticked))
+  for hotel in after {
+    earlier = before.first_where(it => it.hotel.id == hotel.hotel.id) else continue
+    (from, to) = (group_of(earlier, ticked), group_of(hotel, ticked))
     if from != to { found.push(Move { name: hotel.hotel.name, from, to }) }
   }
 
   found
+}
+
+// A hotel that's new counts as having been where it is now.
+spec fn earlier_group(hotel: Assessment, before: [Assessment], ticked: [Topic]) -> Group {
+  group_of(before.first_where(it => it.hotel.id == hotel.hotel.id) else hotel, ticked)
 }

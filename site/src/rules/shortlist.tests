@@ -38,3 +38,10 @@ test "only the hotels that change their group have moved" {
     Move { name: "Crown", from: :rejected, to: :unknown },
   ]
 }
+
+test "adding or deleting a hotel moves no other" {
+  (all, strict) = (town(), town(standard: Standard { least_mentions: 4 }))
+  expect moves(all, all[1..], [:noise]) == [] and moves(all[1..], all, [:noise]) == []
+  expect moves(all, strict[1..], [:noise])
+    == [Move { name: "Crown", from: :rejected, to: :unknown }]
+}
