@@ -3,27 +3,34 @@ import widgets/dialog
 import widgets/toasts
 import widgets/tooltips
 import ./address { Screen }
+import ./collection
 import ./notebook
 import ./trip
 import ./views/comparison { Comparison }
 import ./views/correction_dialog { CorrectionDialog }
 import ./views/correction_list { CorrectionList }
 import ./views/finder { Finder }
+import ./views/hotel_form { HotelForm }
 import ./views/hotel_sheet { HotelSheet }
+import ./views/my_hotels { SetSwitch }
 import ./views/phrase_editor { PhraseEditor }
 import ./views/unreadable { UnreadableWarnings }
 
-// Nothing is saved but by these, so a new handler can't go around rules/notebooks.
+// Nothing is saved but by these, so a new handler can't go around the rules.
 claim never uses Storage.set except [
+  collection.write,
+  collection.undo,
   notebook.write,
   notebook.undo,
   trip.tick,
   trip.set_order,
+  trip.choose_set,
   trip.adjust_standard,
 ]
 
 // Nothing is undone unless the traveler asks.
 claim before notebook.undo(_) { toasts.show_with_button returned true }
+claim before collection.undo(_) { toasts.show_with_button returned true }
 
 // The traveler's own phrase list is never thrown away without a yes.
 claim before notebook.write(change) {
@@ -34,6 +41,7 @@ view Page() at "/" {
   <header class="masthead">
     <div class="page-width">
       <a class="name" href="/"><Icon name={icons.ear}/>"Overheard"</a>
+      <SetSwitch/>
       <nav>
         for screen in Screen.all {
           <a href={address.link_to(screen)} aria-current={if screen == address.screen { "page" }}>
@@ -55,9 +63,10 @@ view Page() at "/" {
       :corrections => <CorrectionList/>
     }
   </main>
-  if trip.hotels.first_where(it => address.hotel_id == it.hotel.id) is some(opened) {
+  if address.hotel_id is some(id) and trip.assessment(id) is some(opened) {
     <HotelSheet assessment={opened} key={opened.hotel.id}/>
   }
+  <HotelForm/>
   <CorrectionDialog/>
   <dialog.ConfirmDialog/>
   <toasts.ToastList/>

@@ -1,5 +1,5 @@
 import test_tabs { BrowserTab, css, open_blank_tab, open_tab }
-import ./reading_back { correct, listed, sarcasm, summaries }
+import ./reading_back { add_hotel, correct, listed, sarcasm, summaries }
 
 with test_tabs
 
@@ -110,16 +110,31 @@ test "saved data that's damaged gives way to the defaults" {
 }
 
 // All that the page saves. A case's name is its key, and `wrong` is JSON that doesn't fit it.
-table Slot | contents: Str             | wrong: Str {
-  notebook | "corrections and phrases" | `{"own_phrases":{"phrases":[{"text":7}]}}`
-  wishes   | "ticks and settings"      | `{"standard":{"least_mentions":0}}`
+table Slot | contents: Str                                 | wrong: Str {
+  hotels   | "hotels, with their reviews and corrections," | `{"hotels":[[1,{"name":""}]]}`
+  notebook | "corrections and phrases"                     | `{"own_phrases":{"phrases":[{"text":7}]}}`
+  wishes   | "ticks and settings"                          | `{"standard":{"least_mentions":0}}`
 }
 
 fn change(tab: BrowserTab, slot: Slot) {
   match slot {
     :notebook => correct(tab, "So quiet that I could hear my own watch.", "Noise: Both")
+    :hotels => {
+      tab.click("My hotels")
+      add_hotel(tab, "Inn {tab.count(css(".night li"))}")
+      tab.click("Port Marlow")
+    }
     :wishes => tab.click("A good bed")
   }
+}
+
+// Unlike adding one, this needs no switch, and so saves no setting.
+fn edit_hotel_by_link(tab: BrowserTab) {
+  tab.visit("/?hotel=my-1")
+  tab.click("Edit Inn 0")
+  tab.type("Dollars a night", "90")
+  tab.click("Save")
+  tab.click("Close")
 }
 
 fn warning(slot: Slot, exception: Str = "") -> Text {
@@ -164,10 +179,14 @@ test "a warning names whatever can't be read, which is left alone until a change
   set_time_limit(5m)
   slot = each(Slot.all)
   damaged = each("", "\{", "null", "[]", slot.wrong)
-  tab = open_blank_tab()
+  tab = open_tab("/")
+  change(tab, :hotels)
   tab.store(:local, slot.name, damaged)
-  tab.visit("/")
-  for other in Slot.all.filter(it => it != slot) { change(tab, other) }
+  tab.reload()
+  for other in Slot.all.filter(it => it != slot) {
+    if other == :hotels { edit_hotel_by_link(tab) } else { change(tab, other) }
+  }
+
   expect warnings(tab) == [warning(slot)] and tab.stored(:local, slot.name) == damaged
   change(tab, slot)
   expect warnings(tab) == []

@@ -2,16 +2,14 @@
 // it did to the shortlist.
 import storage
 import widgets/dialog
-import widgets/toasts
+import ./reports
 import ./rules/corrections { Correction }
 import ./rules/notebooks { Change, Notebook, Step }
 import ./rules/phrases { Phrase }
-import ./rules/shortlist
 import ./trip
 import ./views/wording
 
-// Another tab's change can't be undone from here, so it withdraws the offer.
-live saved = storage.slot("notebook", Notebook {}, on.outside_change: report.stop())
+live saved = storage.slot("notebook", Notebook {}, on.outside_change: reports.withdraw_undo())
 
 pub live is_unreadable = @saved.is_unreadable
 pub live is_blank = @saved.value == Notebook {}
@@ -44,19 +42,10 @@ pub action restore_phrases() {
 fn save(change: Change, what: Str) {
   before = copy trip.hotels
   step = write(change)
-  report("{what} {wording.moves(shortlist.moves(before, trip.hotels, trip.ticked))}", step)
+  reports.offer_undo("{what} {reports.moves_since(before)}", :in_notebook(step))
 }
 
 // These two work on the newest saved notebook, which this tab may not have heard of yet.
 fn write(change: Change) -> Step { @saved.change(it => it.apply(change)) }
 
-fn undo(step: Step) -> Bool { @saved.change(it => it.undo(step)) }
-
-// Only the latest change can be undone, since Undo puts back the whole notebook.
-action report(message: Text, step: Step) {
-  restart if running
-
-  if await toasts.show_with_button(message, "Undo") and not undo(step) {
-    toasts.show("That can't be undone, since another tab has made a change.")
-  }
-}
+pub fn undo(step: Step) -> Bool { @saved.change(it => it.undo(step)) }

@@ -83,3 +83,10 @@ test "a list that was edited doesn't gain the phrases that the original has gain
   expect tab.texts(css(".votes .badge")) == ["Noise: Praise"]
   expect tab.count(css(".chip")) == 1 and tab.stored(:local, "notebook") == edited
 }
+
+test "settings that an earlier build saved are still read, and show the town" {
+  tab = open_blank_tab()
+  tab.store(:local, "wishes", `{"ticked":["noise","beds"],"order":"price"}`)
+  tab.visit("/")
+  expect listed(tab, "kept") == ["The Signal Box", "The Lantern Inn", "Weavers' Yard"]
+}

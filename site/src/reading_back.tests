@@ -16,3 +16,12 @@ pub fn correct(tab: BrowserTab, sentence: Str, choice: Str) {
   tab.click(choice)
   tab.click("Save")
 }
+
+pub fn add_hotel(tab: BrowserTab, name: Str, price: Str = "120") {
+  tab.click("Add a hotel")
+  tab.type("Name", name)
+  tab.type("Dollars a night", price)
+  tab.click("Save")
+}
+
+pub fn refusals(tab: BrowserTab) -> List<Text> { tab.texts(css("dialog form [role=alert]")) }

@@ -1,8 +1,10 @@
 // What the traveler is looking for, and how each hotel measures up to it.
 import json { Json }
 import storage
+import ./collection
 import ./notebook
 import ./rules/ballots { ReadHotel }
+import ./rules/collections
 import ./rules/evidence { Assessment }
 import ./rules/phrases { Index }
 import ./rules/shortlist { Group, Order }
@@ -10,10 +12,18 @@ import ./rules/standards { Adjustment, Standard }
 import ./rules/topics { Topic }
 import ./rules/town
 
+pub table HotelSet | label: Str {
+  town             | town.name
+  mine             | "My hotels"
+}
+
+pub HotelSet is Json
+
 data Wishes {
   ticked: List<Topic> = [:noise],
   standard: Standard = Standard {},
   order: Order = :evidence,
+  chosen_set: HotelSet = :town,
 }
 
 Wishes is Json
@@ -25,10 +35,33 @@ pub live is_blank = @wishes.value == Wishes {}
 pub live ticked = Topic.all.filter(topic => @wishes.value.ticked.has(topic))
 pub live standard = @wishes.value.standard
 pub live order = @wishes.value.order
+pub live chosen_set = @wishes.value.chosen_set
 
 pub live index = Index(notebook.phrase_list)
-pub live read_hotels = town.all.map(hotel => ReadHotel(hotel, @index))
-pub live hotels = @read_hotels.map(hotel => evidence.assess(hotel, notebook.corrected, @standard))
+live read_town = town.all.map(hotel => ReadHotel(hotel, @index))
+live read_mine = collection.hotels.map(hotel => ReadHotel(hotel, @index))
+live assessed_town = @read_town.map(hotel => evidence.assess(hotel, notebook.corrected, @standard))
+live assessed_mine = @read_mine.map(hotel => evidence.assess(hotel, notebook.corrected, @standard))
+
+pub live hotels = if @chosen_set == :town { @assessed_town } else { @assessed_mine }
+
+pub fn set_of(hotel_id: Str) -> HotelSet {
+  if collections.number_of(hotel_id) is none { :town } else { :mine }
+}
+
+// These two look in either set, so that a link to a hotel works whichever is chosen.
+pub fn read_hotel(id: Str) -> ReadHotel? {
+  (if set_of(id) == :town { @read_town } else { @read_mine }).first_where(it => it.hotel.id == id)
+}
+
+pub fn assessment(id: Str) -> Assessment? {
+  among = if set_of(id) == :town { @assessed_town } else { @assessed_mine }
+  among.first_where(it => it.hotel.id == id)
+}
+
+pub fn source_of(review_id: Int) -> ReadHotel? {
+  @read_town.first_where(it => it.hotel.reviews.any(review => review.id == review_id))
+}
 
 pub fn members(group: Group) -> List<Assessment> {
   shortlist.members(@hotels, @ticked, group, @order)
@@ -42,5 +75,7 @@ pub fn tick(topic: Topic, is_ticked: Bool) {
 }
 
 pub fn set_order(chosen: Order) { @wishes.change(it => it.order = chosen) }
+
+pub fn choose_set(chosen: HotelSet) { @wishes.change(it => it.chosen_set = chosen) }
 
 pub fn adjust_standard(change: Adjustment) { @wishes.change(it => it.standard.adjust(change)) }

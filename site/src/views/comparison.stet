@@ -5,6 +5,7 @@ import ../address
 import ../rules/evidence { Assessment }
 import ../rules/topics { Topic }
 import ../trip
+import ./my_hotels { HowToBegin }
 import ./wording
 
 // The table sorts by these fields. Each topic has the share in favor, or none if it's unknown.
@@ -53,19 +54,23 @@ pub view Comparison() {
         </p>
       </hgroup>
     </header>
-    <div class="comparison">
-      <data_table.Table table={@table} label="Hotels by topic" cards={false} class="pin-first">
-        view cell(row, field) {
-          if Topic.from_name(field) is some(topic) {
-            <Share hotel_id={row.id} topic={topic}/>
-          } else if field == "price" {
-            "${row.price}"
-          } else {
-            <span class="hotel">{row.name}</span>
+    if trip.hotels.is_empty() {
+      <HowToBegin/>
+    } else {
+      <div class="comparison">
+        <data_table.Table table={@table} label="Hotels by topic" cards={false} class="pin-first">
+          view cell(row, field) {
+            if Topic.from_name(field) is some(topic) {
+              <Share hotel_id={row.id} topic={topic}/>
+            } else if field == "price" {
+              "${row.price}"
+            } else {
+              <span class="hotel">{row.name}</span>
+            }
           }
-        }
-      </data_table.Table>
-    </div>
+        </data_table.Table>
+      </div>
+    }
   </div>
 }
 

@@ -112,8 +112,7 @@ fn preview(review: Review, changes: [Correction]) -> List<Text> {
     return ["Pick a different meaning to see what it would change."]
   }
 
-  source = trip.read_hotels.first_where(it => it.hotel.reviews.has(review))
-    else panic("every review has a hotel")
+  source = trip.source_of(review.id) else panic("every review has a hotel")
   var proposed = copy notebook.corrected
   proposed.apply(changes)
   before = evidence.assess(source, notebook.corrected, trip.standard)

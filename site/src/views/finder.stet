@@ -7,6 +7,7 @@ import ../rules/standards { Standard }
 import ../trip
 import ./filters { Filters }
 import ./hotel_card { HotelCard }
+import ./my_hotels { AddButton, HowToBegin }
 import ./standard_settings { StandardSettings }
 import ./street { Street }
 
@@ -14,8 +15,12 @@ pub view Finder() {
   <Street/>
   <Filters/>
   <div class="page-width groups">
-    for group in Group.all if group == :kept or not trip.ticked.is_empty() {
-      <Hotels group={group}/>
+    if trip.hotels.is_empty() {
+      <HowToBegin/>
+    } else {
+      for group in Group.all if group == :kept or not trip.ticked.is_empty() {
+        <Hotels group={group}/>
+      }
     }
   </div>
 }
@@ -31,6 +36,7 @@ view Hotels(group: Group) {
       </div>
       if group == :kept {
         <div class="row">
+          if trip.chosen_set == :mine { <AddButton/> }
           <StandardSettings/>
           if not trip.ticked.is_empty() {
             <select aria-label="Sort by" value={trip.order} on.change={trip.set_order(value)}>

@@ -7,6 +7,7 @@ import ../rules/shortlist
 import ../rules/topics { Topic }
 import ../trip
 import ./facade { Facade }
+import ./my_hotels { HotelButtons }
 import ./quotes { BothSides }
 import ./score { Score }
 
@@ -25,6 +26,7 @@ pub view HotelCard(assessment: Assessment) {
         "All the evidence"
         <Icon name={icons.arrow_right}/>
       </button>
+      <HotelButtons hotel={hotel}/>
     </div>
     <div class="topics">
       if trip.ticked.is_empty() {
@@ -53,14 +55,16 @@ pub view Nameplate(assessment: Assessment, children: view()) {
     </div>
     <div>
       children()
-      <p class="muted">{hotel.area}</p>
+      if not hotel.area.is_empty() { <p class="muted">{hotel.area}</p> }
       <p class="muted"><b>"${hotel.price}"</b> " a night"</p>
     </div>
   </div>
 }
 
 pub view Particulars(hotel: Hotel) {
-  <p class="brochure">"The brochure says: " <i>"“{hotel.brochure}”"</i></p>
+  if not hotel.brochure.is_empty() {
+    <p class="brochure">"The brochure says: " <i>"“{hotel.brochure}”"</i></p>
+  }
   if hotel.renovation is some(renovation) {
     <p class="renovation">
       <Icon name={icons.hammer}/>

@@ -7,6 +7,7 @@ import ../rules/evidence { Assessment }
 import ../rules/topics { Topic }
 import ../trip
 import ./hotel_card { Nameplate, Particulars }
+import ./my_hotels { HotelButtons }
 import ./quotes { BothSides, Quotes, Sentence }
 import ./score { Score }
 import ./timeline { Timeline }
@@ -33,6 +34,7 @@ pub view HotelSheet(assessment: Assessment) {
         </button>
       </div>
       <div><Particulars hotel={hotel}/></div>
+      <HotelButtons hotel={hotel}/>
       <tabs.Tabs
         id="topics"
         aria-label="Topics"
@@ -72,7 +74,7 @@ view TopicEvidence(assessment: Assessment, topic: Topic) {
 }
 
 view Reviews(hotel_id: Str) {
-  source = trip.read_hotels.first_where(it => it.hotel.id == hotel_id) else return
+  source = trip.read_hotel(hotel_id) else return
 
   <ul class="reviews">
     for it in source.reviews key it.review.id {

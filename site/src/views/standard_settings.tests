@@ -47,7 +47,7 @@ test "changing one setting keeps another that a second tab saved unheard" {
 }
 
 test "each control changes its own setting alone, in the newest saved wishes" {
-  saved = `{"ticked":["beds"],"standard":{"least_mentions":5,"least_percent":90,"discount":"half"},"order":"price"}`
+  saved = `{"ticked":["beds"],"standard":{"least_mentions":5,"least_percent":90,"discount":"half"},"order":"price","chosen_set":"mine"}`
   (control, typed, from, to) = each(
     ("Votes needed", "2", ":5", ":2"),
     ("Share in favor", "60", ":90", ":60"),

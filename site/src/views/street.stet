@@ -10,12 +10,14 @@ pub view Street() {
     <div class="page-width">
       <hgroup>
         <h1>"Every hotel says it's quiet. " <em>"Ask the guests."</em></h1>
-        <p>
-          "Tick what matters to you, and {town.review_count} made-up reviews decide which hotels in {town.name} keep their lights on."
-        </p>
+        <p>{invitation()}</p>
       </hgroup>
       <Legend/>
-      <ul aria-label="The hotels of {town.name}">
+      <ul
+        aria-label={
+          if trip.chosen_set == :town { "The hotels of {town.name}" } else { "My hotels" }
+        }
+      >
         for assessment in trip.hotels key assessment.hotel.id {
           hotel = assessment.hotel
           group = shortlist.group_of(assessment, trip.ticked)
@@ -37,9 +39,17 @@ pub view Street() {
   </div>
 }
 
+fn invitation() -> Text {
+  if trip.chosen_set == :town {
+    "Tick what matters to you, and {town.review_count} made-up reviews decide which hotels in {town.name} keep their lights on."
+  } else {
+    "Tick what matters to you, and the reviews that you paste decide which of your hotels keep their lights on."
+  }
+}
+
 view Legend() {
   <p class="legend">
-    for group in Group.all if not trip.ticked.is_empty() {
+    for group in Group.all if not trip.ticked.is_empty() and not trip.hotels.is_empty() {
       <a href="#group-{group.name}" data-group={group.name}>
         "{trip.members(group).size} {legend(group)}"
       </a>

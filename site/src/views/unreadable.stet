@@ -1,9 +1,13 @@
 // Warns that saved work couldn't be read, so that nobody trusts a shortlist that ignores it.
 import icons { Icon }
+import ../collection
 import ../notebook
 import ../trip
 
 pub view UnreadableWarnings() {
+  if collection.is_unreadable {
+    <Warning contents="hotels, with their reviews and corrections," is_blank={collection.is_blank}/>
+  }
   if notebook.is_unreadable {
     <Warning contents="corrections and phrases" is_blank={notebook.is_blank}/>
   }

@@ -1,5 +1,6 @@
 // Turns tallies, and changes and their effects, into the words that the page shows.
 import locale
+import ../rules/collections { Refusal, most_hotels }
 import ../rules/phrases { Phrase, PhraseList }
 import ../rules/shortlist { Group, Move }
 import ../rules/standards { Standard, full_vote }
@@ -71,4 +72,10 @@ pub fn revision(list: PhraseList, removed: [Text], added: [Phrase]) -> Text {
   }
 
   if sentences.size > 3 { "Changed {sentences.size} phrases." } else { sentences.join(" ") }
+}
+
+pub table refusal(why: Refusal) -> Text {
+  :too_many_hotels => "You can't have more than {most_hotels} hotels. Delete one to make room."
+  :name_taken      => "You already have a hotel with that name."
+  :gone            => "That's no longer there. It may have been changed in another tab."
 }

@@ -1,0 +1,34 @@
+// Tells the traveler what a change did, and offers to undo it.
+import widgets/toasts
+import ./collection
+import ./notebook
+import ./rules/collections
+import ./rules/evidence { Assessment }
+import ./rules/notebooks
+import ./rules/shortlist
+import ./trip
+import ./views/wording
+
+pub type Step = in_notebook(notebooks.Step) | in_collection(collections.Step)
+
+pub fn moves_since(before: [Assessment]) -> Text {
+  wording.moves(shortlist.moves(before, trip.hotels, trip.ticked))
+}
+
+// Only the latest change can be undone, since Undo puts back the whole notebook or collection.
+pub action offer_undo(message: Text, step: Step) {
+  restart if running
+
+  if not await toasts.show_with_button(message, "Undo") { return }
+  is_undone = match step {
+    :in_notebook(it) => notebook.undo(it)
+    :in_collection(it) => collection.undo(it)
+  }
+
+  if not is_undone {
+    toasts.show("That can't be undone, since another tab has made a change.")
+  }
+}
+
+// Another tab's change can't be undone from here.
+pub fn withdraw_undo() { offer_undo.stop() }
