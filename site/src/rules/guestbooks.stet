@@ -1,0 +1,116 @@
+// The reviews of all the traveler's own hotels. Their corrections are kept with them, so that one
+// save changes both, and neither can be lost without the other.
+import json { Json }
+import time { Date }
+import ./corrections { Correction, Corrections, Spot }
+import ./hotels { Review }
+import ./names
+import ./pastes { Pasted }
+import ./sentences
+
+pub const most_reviews = 1000
+
+// What a review is known by. `hotel` is a number in the collection, and `guest` is a name's key.
+pub data Signature { hotel: Int, date: Date, guest: Text }
+pub Signature is Json
+
+// The town's reviews have ids above 0, and these count down from -1.
+pub fn is_pasted(review_id: Int) -> Bool { review_id < 0 }
+
+pub type Guestbook {
+  pub readonly reviews: Map<Signature, Review>,
+  pub readonly corrections: Corrections,
+  pub readonly last_id: Int,
+}
+  claim @reviews.size <= 1000 and @last_id <= 0
+
+  // So a hotel has at most one review by one guest on one date.
+  claim every signature, review in @reviews {
+    signature.date == review.date and signature.guest == names.key(review.guest)
+  }
+
+  claim every _, review in @reviews { @last_id <= review.id < 0 }
+
+  // A correction names just one review, and doesn't outlive it.
+  // allow(slow-guard): there are at most 1,000 reviews.
+  claim every signature, review in @reviews {
+    every other_signature, other in @reviews {
+      review.id != other.id or signature == other_signature
+    }
+  }
+
+  // allow(slow-guard): there are at most 1,000 reviews.
+  claim every spot, _ in @corrections.stances {
+    any _, review in @reviews { review.id == spot.review_id }
+  }
+
+pub Guestbook is Json
+
+pub fn Guestbook.new() -> Guestbook {
+  Guestbook { reviews: Map(), corrections: Corrections {}, last_id: 0 }
+}
+
+// Those of one date stay in the order that they were added.
+pub fn Guestbook.newest_first(self, hotel: Int) -> List<Review> {
+  var found = List<Review>()
+  for signature, review in @reviews {
+    if signature.hotel == hotel { found.push(review) }
+  }
+
+  found.sort_by(review => -review.date.day_number())
+  found
+}
+
+pub type Outcome = added | replaced | skipped | no_room
+
+pub fn Guestbook.put(edit self, hotel: Int, pasted: Pasted) -> Outcome {
+  signature = Signature { hotel, date: pasted.date, guest: names.key(pasted.guest) }
+  if @reviews.get(signature) is some(known) {
+    if known.text == pasted.text { return :skipped }
+
+    (id, kept) = (known.id, sentences.split(pasted.text))
+    @reviews[signature] = Review { ..known, text: pasted.text }
+    @corrections.stances.retain((spot, _) => spot.review_id != id or kept.has(spot.sentence))
+    return :replaced
+  }
+
+  if @reviews.size >= most_reviews { return :no_room }
+  @last_id -= 1
+  @reviews[signature] = Review {
+    id: @last_id,
+    guest: pasted.guest,
+    date: pasted.date,
+    text: pasted.text,
+  }
+
+  :added
+}
+
+// Returns false if there's no such review.
+pub fn Guestbook.delete(edit self, review_id: Int) -> Bool {
+  if not @reviews.any((_, review) => review.id == review_id) { return false }
+  @reviews.retain((_, review) => review.id != review_id)
+  @corrections.stances.retain((spot, _) => spot.review_id != review_id)
+  true
+}
+
+pub fn Guestbook.delete_hotel(edit self, hotel: Int) {
+  @reviews.retain((signature, _) => signature.hotel != hotel)
+  @corrections.stances.retain((spot, _) => @reviews.any((_, it) => it.id == spot.review_id))
+}
+
+// Returns false, and changes nothing, if it would correct a sentence that's no longer there.
+pub fn Guestbook.correct(edit self, changes: [Correction]) -> Bool {
+  if changes.any(it => it.stance is not none and not @has_sentence(it.spot)) { return false }
+  @corrections.apply(changes)
+  true
+}
+
+fn Guestbook.has_sentence(self, spot: Spot) -> Bool {
+  @reviews.any((_, it) => it.id == spot.review_id and sentences.split(it.text).has(spot.sentence))
+}
+
+// The ids that were given out since then aren't used again.
+pub fn Guestbook.go_back_to(edit self, earlier: Guestbook) {
+  self = Guestbook { ..earlier, last_id: min(@last_id, earlier.last_id) }
+}
