@@ -1,16 +1,24 @@
 // The traveler's own hotels, the ways to change them, and how a change is undone.
 import json { Json }
+import ./corrections { Correction }
+import ./guestbooks { Guestbook }
 import ./hotels { Hotel }
 import ./listings { Listing }
 import ./names
+import ./pastes { Fault }
 
 pub const most_hotels = 20
 
 // A hotel's number is never given to another, even after Undo, so a form that was left open can't
 // change the wrong one.
-pub type Collection { pub readonly hotels: Map<Int, Listing>, last_hotel: Int }
+pub type Collection {
+  pub readonly hotels: Map<Int, Listing>,
+  pub readonly guestbook: Guestbook,
+  last_hotel: Int,
+}
   claim @hotels.size <= 20
   claim every number, _ in @hotels { number <= @last_hotel }
+  claim every signature, _ in @guestbook.reviews { @hotels.has(signature.hotel) }
   // allow(slow-guard): there are at most 20.
   claim every number, one in @hotels {
     every other_number, other in @hotels {
@@ -20,7 +28,9 @@ pub type Collection { pub readonly hotels: Map<Int, Listing>, last_hotel: Int }
 
 pub Collection is Json
 
-pub fn Collection.new() -> Collection { Collection { hotels: Map(), last_hotel: 0 } }
+pub fn Collection.new() -> Collection {
+  Collection { hotels: Map(), guestbook: Guestbook(), last_hotel: 0 }
+}
 
 // None of the town's hotels has an id like this.
 fn id_of(number: Int) -> Text { "my-{number}" }
@@ -37,17 +47,35 @@ pub fn Collection.all(self) -> List<Hotel> {
     price: listing.price,
     brochure: "",
     renovation: listing.renovation,
-    reviews: [],
+    reviews: @guestbook.newest_first(number),
   })
 }
 
-pub type Change = add_hotel(Listing) | edit_hotel(number: Int, listing: Listing) | delete_hotel(Int)
+pub type Change =
+  | add_hotel(Listing)
+  | edit_hotel(number: Int, listing: Listing)
+  | delete_hotel(Int)
+  | paste(number: Int, text: Text)
+  | delete_review(Int)
+  | correct(List<Correction>)
 
 // What a change names may be `gone` if another tab has deleted it.
-pub type Refusal = too_many_hotels | name_taken | gone
+pub type Refusal =
+  | too_many_hotels
+  | name_taken
+  | gone
+  | faulty_paste(line: Int, fault: Fault)
+  | too_many_reviews(line: Int)
+
+// What a paste did with its reviews.
+pub data Counts { added: Int = 0, replaced: Int = 0, skipped: Int = 0 }
 
 // The collection on each side of a change. Only `apply` makes one.
-pub type Step { pub readonly before: Collection, pub readonly after: Collection }
+pub type Step {
+  pub readonly before: Collection,
+  pub readonly after: Collection,
+  pub readonly counts: Counts,
+}
 
 pub fn Collection.apply(edit self, change: Change) -> Step {
   claim if fails { identical(self, old self) }
@@ -55,14 +83,18 @@ pub fn Collection.apply(edit self, change: Change) -> Step {
     identical(result.before, old self) and identical(result.after, self)
   }
 
-  var after = copy self
+  // A paste can be refused partway through.
+  var after = copy self, counts = Counts {}
   match change {
     :add_hotel(listing) => after.add_hotel(listing)
     :edit_hotel(number, listing) => after.edit_hotel(number, listing)
     :delete_hotel(number) => after.delete_hotel(number)
+    :paste(number, text) => counts = after.paste(number, text)
+    :delete_review(id) => if not after.guestbook.delete(id) { fail Refusal.gone }
+    :correct(changes) => if not after.guestbook.correct(changes) { fail Refusal.gone }
   }
 
-  Step { before: replace(edit self, after), after }
+  Step { before: replace(edit self, after), after, counts }
 }
 
 fn Collection.add_hotel(edit self, listing: Listing) {
@@ -99,18 +131,44 @@ fn Collection.delete_hotel(edit self, number: Int) {
   }
 
   if not @hotels.has(number) { fail Refusal.gone }
+  @guestbook.delete_hotel(number)
   @hotels.retain((other, _) => other != number)
+}
+
+fn Collection.paste(edit self, number: Int, text: Str) -> Counts {
+  if not @hotels.has(number) { fail Refusal.gone }
+
+  var counts = Counts {}
+  for part in pastes.split(text) {
+    match part.content {
+      :faulty(fault) => fail Refusal.faulty_paste(part.line, fault)
+      :review(pasted) => match @guestbook.put(number, pasted) {
+        :added => counts.added += 1
+        :replaced => counts.replaced += 1
+        :skipped => counts.skipped += 1
+        :no_room => fail Refusal.too_many_reviews(part.line)
+      }
+    }
+  }
+
+  counts
 }
 
 // Returns false if the collection has changed since that step.
 pub fn Collection.undo(edit self, step: Step) -> Bool {
   claim result == (old self == step.after)
-  claim if result { identical(@hotels, step.before.hotels) }
+  claim if result {
+    identical(@hotels, step.before.hotels)
+      and identical(@guestbook.reviews, step.before.guestbook.reviews)
+      and identical(@guestbook.corrections, step.before.guestbook.corrections)
+  }
 
   // Undo never erases a later change, such as another tab's.
   claim if not result { identical(self, old self) }
 
   if self != step.after { return false }
-  self = Collection { ..step.before, last_hotel: max(@last_hotel, step.before.last_hotel) }
+  @hotels = step.before.hotels
+  @guestbook.go_back_to(step.before.guestbook)
+  @last_hotel = max(@last_hotel, step.before.last_hotel)
   true
 }

@@ -1,6 +1,9 @@
 // Turns tallies, and changes and their effects, into the words that the page shows.
 import locale
 import ../rules/collections { Refusal, most_hotels }
+import ../rules/guestbooks { most_reviews }
+import ../rules/names
+import ../rules/pastes { Fault, longest_text }
 import ../rules/phrases { Phrase, PhraseList }
 import ../rules/shortlist { Group, Move }
 import ../rules/standards { Standard, full_vote }
@@ -74,8 +77,26 @@ pub fn revision(list: PhraseList, removed: [Text], added: [Phrase]) -> Text {
   if sentences.size > 3 { "Changed {sentences.size} phrases." } else { sentences.join(" ") }
 }
 
-pub table refusal(why: Refusal) -> Text {
-  :too_many_hotels => "You can't have more than {most_hotels} hotels. Delete one to make room."
-  :name_taken      => "You already have a hotel with that name."
-  :gone            => "That's no longer there. It may have been changed in another tab."
+pub fn refusal(why: Refusal) -> Text {
+  match why {
+    :too_many_hotels => "You can't have more than {most_hotels} hotels. Delete one to make room."
+    :name_taken => "You already have a hotel with that name."
+    :gone => "That's no longer there. It may have been changed in another tab."
+    :faulty_paste(line, fault) => refused_at(line, described(fault))
+    :too_many_reviews(line) => refused_at(
+      line,
+      "this review would take your hotels past {most_reviews.with_commas()} reviews in all",
+    )
+  }
+}
+
+fn refused_at(line: Int, reason: Str) -> Text { "Line {line}: {reason}. Nothing was pasted." }
+
+table described(fault: Fault) -> Text {
+  :text_before_date => "there's text before the first date"
+  :impossible_date  => "there's no such date"
+  :no_name          => "the guest's name is missing after the date"
+  :long_name        => "the guest's name has more than {names.longest} characters"
+  :no_text          => "this review has no text"
+  :long_text        => "this review has more than {longest_text.with_commas()} characters"
 }
