@@ -4,6 +4,7 @@ import widgets/toasts
 import widgets/tooltips
 import ./address { Screen }
 import ./collection
+import ./correcting
 import ./notebook
 import ./trip
 import ./views/comparison { Comparison }
@@ -13,6 +14,7 @@ import ./views/finder { Finder }
 import ./views/hotel_form { HotelForm }
 import ./views/hotel_sheet { HotelSheet }
 import ./views/my_hotels { SetSwitch }
+import ./views/paste_dialog { PasteDialog }
 import ./views/phrase_editor { PhraseEditor }
 import ./views/unreadable { UnreadableWarnings }
 
@@ -46,8 +48,8 @@ view Page() at "/" {
         for screen in Screen.all {
           <a href={address.link_to(screen)} aria-current={if screen == address.screen { "page" }}>
             {screen.label}
-            if screen == :corrections and not notebook.corrected.stances.is_empty() {
-              <b>" {notebook.corrected.stances.size}"</b>
+            if screen == :corrections and not correcting.all.is_empty() {
+              <b>" {correcting.all.size}"</b>
             }
           </a>
         }
@@ -67,6 +69,7 @@ view Page() at "/" {
     <HotelSheet assessment={opened} key={opened.hotel.id}/>
   }
   <HotelForm/>
+  <PasteDialog/>
   <CorrectionDialog/>
   <dialog.ConfirmDialog/>
   <toasts.ToastList/>

@@ -6,7 +6,7 @@ import ./reports
 import ./rules/corrections { Correction }
 import ./rules/notebooks { Change, Notebook, Step }
 import ./rules/phrases { Phrase }
-import ./trip
+import ./trip { HotelSet }
 import ./views/wording
 
 live saved = storage.slot("notebook", Notebook {}, on.outside_change: reports.withdraw_undo())
@@ -17,10 +17,7 @@ pub live corrected = @saved.value.corrections
 pub live phrase_list = @saved.value.phrase_list()
 pub live has_own_phrases = @saved.value.own_phrases is not none
 
-pub fn correct(changes: List<Correction>) {
-  what = if changes.all(it => it.stance is none) { "Correction removed." } else { "Corrected." }
-  save(:correct(changes), what)
-}
+pub fn correct(changes: List<Correction>, what: Str) { save(:correct(changes), what) }
 
 pub fn revise_phrases(removed: List<Text>, added: List<Phrase>) {
   if removed.is_empty() and added.is_empty() { return }
@@ -42,7 +39,8 @@ pub action restore_phrases() {
 fn save(change: Change, what: Str) {
   before = copy trip.hotels
   step = write(change)
-  reports.offer_undo("{what} {reports.moves_since(before)}", :in_notebook(step))
+  changed: HotelSet = if change is :correct(_) { :town } else { trip.chosen_set }
+  reports.offer_undo(reports.with_moves(what, before, changed), :in_notebook(step))
 }
 
 // These two work on the newest saved notebook, which this tab may not have heard of yet.

@@ -1,5 +1,5 @@
 // Ways for the page tests to read what's shown.
-import test_tabs { BrowserTab, css }
+import test_tabs { BrowserTab, css, open_tab }
 
 // The hotels in "kept", "unknown" or "rejected", in order.
 pub fn listed(tab: BrowserTab, group: Str) -> List<Text> { tab.texts(css("#group-{group} h3")) }
@@ -25,3 +25,35 @@ pub fn add_hotel(tab: BrowserTab, name: Str, price: Str = "120") {
 }
 
 pub fn refusals(tab: BrowserTab) -> List<Text> { tab.texts(css("dialog form [role=alert]")) }
+
+pub fn paste(tab: BrowserTab, text: Str, hotel: Str = "Harbor View") {
+  tab.click("Paste reviews of {hotel}")
+  tab.type("Reviews", text)
+  tab.click("Add reviews")
+}
+
+pub const five_reviews = """
+  2026-11-03 Maria
+  Very quiet room.
+
+  Silent all night.
+  2026-10-12 Tom
+  We never heard any noise. Amazing bed.
+  2026-09-20 Aiko
+  Peaceful garden.
+  2026-03-05 Ben
+  It was never quiet.
+  2026-02-14 Lena
+  The bar was loud.
+  """
+
+pub const sixty_percent = "60% in favor: 3 for, 2 against"
+
+// Harbor View, whose id is "my-1", is the traveler's only hotel, and has the five reviews.
+pub fn open_harbor_view() -> BrowserTab {
+  tab = open_tab("/")
+  tab.click("My hotels")
+  add_hotel(tab, "Harbor View")
+  paste(tab, five_reviews)
+  tab
+}

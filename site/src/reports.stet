@@ -6,13 +6,15 @@ import ./rules/collections
 import ./rules/evidence { Assessment }
 import ./rules/notebooks
 import ./rules/shortlist
-import ./trip
+import ./trip { HotelSet }
 import ./views/wording
 
 pub type Step = in_notebook(notebooks.Step) | in_collection(collections.Step)
 
-pub fn moves_since(before: [Assessment]) -> Text {
-  wording.moves(shortlist.moves(before, trip.hotels, trip.ticked))
+// Moves are only reported for the chosen set, so a change to the other says nothing of them.
+pub fn with_moves(what: Str, before: [Assessment], changed: HotelSet) -> Text {
+  if changed != trip.chosen_set { return what }
+  "{what} {wording.moves(shortlist.moves(before, trip.hotels, trip.ticked))}"
 }
 
 // Only the latest change can be undone, since Undo puts back the whole notebook or collection.

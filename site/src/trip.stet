@@ -6,6 +6,8 @@ import ./notebook
 import ./rules/ballots { ReadHotel }
 import ./rules/collections
 import ./rules/evidence { Assessment }
+import ./rules/guestbooks
+import ./rules/hotels { Review }
 import ./rules/phrases { Index }
 import ./rules/shortlist { Group, Order }
 import ./rules/standards { Adjustment, Standard }
@@ -41,11 +43,11 @@ pub live index = Index(notebook.phrase_list)
 live read_town = town.all.map(hotel => ReadHotel(hotel, @index))
 live read_mine = collection.hotels.map(hotel => ReadHotel(hotel, @index))
 live assessed_town = @read_town.map(hotel => evidence.assess(hotel, notebook.corrected, @standard))
-live assessed_mine = @read_mine.map(hotel => evidence.assess(hotel, notebook.corrected, @standard))
+live assessed_mine = @read_mine.map(hotel => evidence.assess(hotel, collection.corrected, @standard))
 
 pub live hotels = if @chosen_set == :town { @assessed_town } else { @assessed_mine }
 
-pub fn set_of(hotel_id: Str) -> HotelSet {
+fn set_of(hotel_id: Str) -> HotelSet {
   if collections.number_of(hotel_id) is none { :town } else { :mine }
 }
 
@@ -59,8 +61,13 @@ pub fn assessment(id: Str) -> Assessment? {
   among.first_where(it => it.hotel.id == id)
 }
 
-pub fn source_of(review_id: Int) -> ReadHotel? {
-  @read_town.first_where(it => it.hotel.reviews.any(review => review.id == review_id))
+// The hotel that has this review, if the review still has that sentence.
+pub fn source_of(review: Review, sentence: Str) -> ReadHotel? {
+  among = if guestbooks.is_pasted(review.id) { @read_mine } else { @read_town }
+  among.first_where(hotel => hotel.reviews.any(it => {
+    (it.review.id, it.review.date, it.review.guest) == (review.id, review.date, review.guest)
+      and it.sentences.any(reading => reading.text == sentence)
+  }))
 }
 
 pub fn members(group: Group) -> List<Assessment> {

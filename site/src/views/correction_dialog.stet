@@ -1,7 +1,7 @@
 // Where the traveler says what a sentence really means.
 import widgets/dialog
-import ../notebook
-import ../rules/ballots
+import ../correcting
+import ../rules/ballots { ReadHotel }
 import ../rules/corrections { Correction, Spot }
 import ../rules/evidence
 import ../rules/highlights
@@ -35,8 +35,11 @@ view Form(review: Review, reading: Reading) {
 
   live changes = Topic.all.filter_map(topic => change_to(topic))
 
+  // Undo or another tab can take the sentence away while this is open.
+  live source = trip.source_of(review, reading.text)
+
   fn current(topic: Topic) -> Stance {
-    ballots.quote(review.id, reading, topic, notebook.corrected).stance
+    ballots.quote(review.id, reading, topic, correcting.beside(review.id)).stance
   }
 
   // Choosing what the reader found takes the correction away.
@@ -48,7 +51,7 @@ view Form(review: Review, reading: Reading) {
   }
 
   fn save() {
-    notebook.correct(@changes)
+    correcting.correct(@changes)
     @opened = none
   }
 
@@ -65,11 +68,15 @@ view Form(review: Review, reading: Reading) {
       }
     </div>
     <div class="preview" role="status">
-      for line in preview(review, @changes) { <p>{line}</p> }
+      if @source is some(source) {
+        for line in preview(source, review, @changes) { <p>{line}</p> }
+      } else {
+        <p>"This sentence has been deleted or replaced, so it can't be corrected."</p>
+      }
     </div>
     <footer>
       <button type="button" on.click={@opened = none}>"Cancel"</button>
-      <button class="primary" disabled={@changes.is_empty()}>"Save"</button>
+      <button class="primary" disabled={@changes.is_empty() or @source is none}>"Save"</button>
     </footer>
   </form>
 }
@@ -107,15 +114,15 @@ view Choice(topic: Topic, chosen: Stance, on.choose: Stance) {
 }
 
 // Says what saving would do to the hotel.
-fn preview(review: Review, changes: [Correction]) -> List<Text> {
+fn preview(source: ReadHotel, review: Review, changes: [Correction]) -> List<Text> {
   if changes.is_empty() {
     return ["Pick a different meaning to see what it would change."]
   }
 
-  source = trip.source_of(review.id) else panic("every review has a hotel")
-  var proposed = copy notebook.corrected
+  corrected = correcting.beside(review.id)
+  var proposed = copy corrected
   proposed.apply(changes)
-  before = evidence.assess(source, notebook.corrected, trip.standard)
+  before = evidence.assess(source, corrected, trip.standard)
   after = evidence.assess(source, proposed, trip.standard)
   scores = changes.map(
     it => "{it.spot.topic.label} · {wording.summary(after.on(it.spot.topic).tally, trip.standard)}"

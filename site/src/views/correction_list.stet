@@ -1,7 +1,9 @@
 // The screen that lists the traveler's corrections.
 import ../address
-import ../notebook
+import ../collection
+import ../correcting
 import ../rules/corrections { Correction, Spot }
+import ../rules/guestbooks
 import ../rules/reader
 import ../rules/stances { Stance }
 import ../rules/town
@@ -9,8 +11,6 @@ import ../trip
 import ./quotes
 
 pub view CorrectionList() {
-  live all = notebook.corrected.stances.map((spot, stance) => (spot, stance)).reversed()
-
   <div class="page-width screen">
     <header>
       <hgroup>
@@ -20,7 +20,7 @@ pub view CorrectionList() {
         </p>
       </hgroup>
     </header>
-    if @all.is_empty() {
+    if correcting.all.is_empty() {
       <div class="nothing">
         <p>
           "You haven't corrected anything yet. Press “Misread?” beside any sentence that the reader got wrong."
@@ -30,7 +30,8 @@ pub view CorrectionList() {
       </div>
     } else {
       <ul tabindex="-1">
-        for entry in @all key "{entry.0.review_id} {entry.0.topic.name} {entry.0.sentence}" {
+        for entry in correcting.all
+            key "{entry.0.review_id} {entry.0.topic.name} {entry.0.sentence}" {
           <Row spot={entry.0} stance={entry.1}/>
         }
       </ul>
@@ -55,7 +56,7 @@ view Row(spot: Spot, stance: Stance) {
     <button
       class="small"
       aria-label="Remove the correction on {spot.topic.label}: {spot.sentence}"
-      on.click={notebook.correct([Correction { spot, stance: none }])}
+      on.click={correcting.correct([Correction { spot, stance: none }])}
     >
       "Remove"
     </button>
@@ -63,7 +64,8 @@ view Row(spot: Spot, stance: Stance) {
 }
 
 fn source(spot: Spot) -> Text {
-  for hotel in town.all {
+  among = if guestbooks.is_pasted(spot.review_id) { collection.hotels } else { town.all }
+  for hotel in among {
     if hotel.reviews.first_where(it => it.id == spot.review_id) is some(review) {
       return "{hotel.name} · {quotes.byline(review)}"
     }

@@ -4,6 +4,7 @@ import ../rules/collections
 import ../rules/hotels { Hotel }
 import ../trip { HotelSet }
 import ./hotel_form
+import ./paste_dialog
 
 pub view SetSwitch() {
   <div class="switch" role="group" aria-label="Which hotels">
@@ -39,6 +40,15 @@ pub view HotelButtons(hotel: Hotel) {
   number = collections.number_of(hotel.id) else return
 
   <div class="buttons">
+    <button
+      class="small"
+      class.primary={hotel.reviews.is_empty()}
+      aria-label="Paste reviews of {hotel.name}"
+      on.click={paste_dialog.open(number, hotel.name)}
+    >
+      <Icon name={icons.clipboard_paste}/>
+      "Paste reviews"
+    </button>
     <button class="small ghost" aria-label="Edit {hotel.name}" on.click={hotel_form.change(number)}>
       "Edit"
     </button>

@@ -1,7 +1,7 @@
 // Guests' own words, with the phrases that were read marked in them.
 import icons { Icon }
 import locale
-import ../notebook
+import ../correcting
 import ../rules/ballots { Quote }
 import ../rules/evidence { Evidence, Excerpt, Side }
 import ../rules/highlights
@@ -26,7 +26,7 @@ pub view Sentence(review: Review, reading: Reading, about: List<Topic>) {
   live corrected = about.filter(topic => quote_on(topic).is_corrected)
 
   fn quote_on(topic: Topic) -> Quote {
-    ballots.quote(review.id, reading, topic, notebook.corrected)
+    ballots.quote(review.id, reading, topic, correcting.beside(review.id))
   }
 
   <p class="sentence">

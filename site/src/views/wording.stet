@@ -1,6 +1,6 @@
 // Turns tallies, and changes and their effects, into the words that the page shows.
 import locale
-import ../rules/collections { Refusal, most_hotels }
+import ../rules/collections { Counts, Refusal, most_hotels }
 import ../rules/guestbooks { most_reviews }
 import ../rules/names
 import ../rules/pastes { Fault, longest_text }
@@ -75,6 +75,10 @@ pub fn revision(list: PhraseList, removed: [Text], added: [Phrase]) -> Text {
   }
 
   if sentences.size > 3 { "Changed {sentences.size} phrases." } else { sentences.join(" ") }
+}
+
+pub fn pasted(counts: Counts) -> Text {
+  "{counts.added.with_noun("review", "reviews")} added, {counts.replaced.with_commas()} replaced, {counts.skipped.with_commas()} skipped."
 }
 
 pub fn refusal(why: Refusal) -> Text {

@@ -1,0 +1,30 @@
+// The traveler's corrections. The town's are saved in the notebook, and the rest with their hotels.
+import widgets/toasts
+import ./collection
+import ./notebook
+import ./rules/corrections { Correction, Corrections, Spot }
+import ./rules/guestbooks
+import ./rules/stances { Stance }
+import ./views/wording
+
+// Those of the traveler's own hotels come first, and each set's go from the latest.
+pub live all = (entries(notebook.corrected) + entries(collection.corrected)).reversed()
+
+fn entries(made: Corrections) -> List<(Spot, Stance)> {
+  made.stances.map((spot, stance) => (spot, stance))
+}
+
+// The corrections of the set that this review is in.
+pub fn beside(review_id: Int) -> Corrections {
+  if guestbooks.is_pasted(review_id) { collection.corrected } else { notebook.corrected }
+}
+
+// The changes are all to one review.
+pub fn correct(changes: List<Correction>) {
+  what = if changes.all(it => it.stance is none) { "Correction removed." } else { "Corrected." }
+  if changes.any(it => guestbooks.is_pasted(it.spot.review_id)) {
+    collection.correct(changes, what) catch why { toasts.show(wording.refusal(why), kind: :error) }
+  } else {
+    notebook.correct(changes, what)
+  }
+}

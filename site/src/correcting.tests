@@ -1,0 +1,72 @@
+import test_tabs { css, open_tab }
+import ./reading_back {
+  add_hotel, five_reviews, open_harbor_view, paste, sarcasm, sixty_percent, summaries,
+}
+
+with test_tabs
+
+test "a correction of my hotel leaves the same review of another alone" {
+  tab = open_harbor_view()
+  add_hotel(tab, "Bell")
+  paste(tab, five_reviews, hotel: "Bell")
+  tab.click("All the evidence for Bell")
+  tab.click("Misread? Peaceful garden.")
+  tab.click("Noise: Complaint")
+  expect tab.texts(css(".preview p"))
+    == ["Bell would stay under Guests complained.", "Noise · 40% in favor: 2 for, 3 against"]
+  tab.click("Save")
+  tab.reload()
+  expect summaries(tab, "my-2") == ["40% in favor: 2 for, 3 against"]
+  expect summaries(tab, "my-1") == [sixty_percent]
+}
+
+test "Corrections has both sets, but moves are only reported for the chosen one" {
+  tab = open_harbor_view()
+  reading_back.correct(tab, "It was never quiet.", "Noise: Praise")
+  expect tab.is_visible("Corrected. Harbor View joined your shortlist.")
+  tab.visit("/?hotel=lantern")
+  reading_back.correct(tab, sarcasm, "Noise: Complaint")
+  expect tab.is_visible("Corrected.")
+  tab.click("Close")
+  tab.click("Corrections 2")
+  expect tab.texts(css("main .source"))
+    == ["Harbor View · Ben, Mar 2026", "The Lantern Inn · Dev, Nov 2026"]
+  tab.click("Remove the correction on Noise: It was never quiet.")
+  expect tab.is_visible("Correction removed. Harbor View left your shortlist.")
+}
+
+test "a sentence that goes while it's being corrected says so, and can't be saved" {
+  tab = open_harbor_view()
+  tab.click("Misread? The bar was loud.")
+  tab.click("Noise: Praise")
+  other = open_tab("/")
+  if each(true, false) {
+    tab.click("Undo")
+    paste(other, five_reviews.replace("Lena", "Nina"))
+  } else {
+    paste(other, "2026-02-14 Lena\nThe pub was loud.")
+  }
+
+  expect tab.texts(css(".preview p"))
+    == ["This sentence has been deleted or replaced, so it can't be corrected."]
+  expect tab.is_disabled("Save")
+}
+
+test "a correction is refused if another tab has replaced its sentence unheard" {
+  tab = open_harbor_view()
+  replaced = (tab.stored(:local, "hotels") else panic("it was just saved")).replace("bar", "pub")
+  tab.store(:local, "hotels", replaced, is_heard: false)
+  reading_back.correct(tab, "The bar was loud.", "Noise: Praise")
+  expect tab.is_visible("That's no longer there. It may have been changed in another tab.")
+  expect tab.stored(:local, "hotels") == replaced
+}
+
+test "hotels that can't be read leave no corrections for those that replace them" {
+  tab = open_harbor_view()
+  reading_back.correct(tab, "It was never quiet.", "Noise: Praise")
+  tab.store(:local, "hotels", "\{")
+  tab.reload()
+  add_hotel(tab, "Harbor View")
+  paste(tab, five_reviews)
+  expect summaries(tab, "my-1") == [sixty_percent]
+}
