@@ -39,6 +39,11 @@ claim before notebook.write(change) {
   if change == :restore_phrases { dialog.confirm returned true }
 }
 
+// Nor is one of their hotels.
+claim before collection.write(change) {
+  if change is :delete_hotel(_) { dialog.confirm returned true }
+}
+
 view Page() at "/" {
   <header class="masthead">
     <div class="page-width">

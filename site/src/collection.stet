@@ -1,10 +1,13 @@
-// The traveler's own hotels, which are saved in the browser. A change that's refused fails with a
-// `collections.Refusal`, and saves nothing.
+// The traveler's own hotels, which are saved in the browser. A change that's refused saves
+// nothing. If it came from a form, it fails with a `collections.Refusal` for the form to show.
 import storage
+import widgets/dialog
 import widgets/toasts
+import ./address
 import ./reports
 import ./rules/collections { Change, Collection, Step }
 import ./rules/corrections { Correction }
+import ./rules/hotels { Hotel, Review }
 import ./rules/listings { Listing }
 import ./trip
 import ./views/wording
@@ -25,6 +28,26 @@ pub fn edit_hotel(number: Int, listing: Listing) {
   save(:edit_hotel(number, listing), "Changed {listing.name}.")
 }
 
+pub action delete_hotel(number: Int, hotel: Hotel) {
+  skip if running
+
+  is_agreed = await dialog.confirm(
+    "Delete {hotel.name}?",
+    detail: "{hotel.reviews.size.with_noun("review", "reviews")} will go with it, and so will any corrections that you made there.",
+    accept: "Delete",
+    is_destructive: true,
+  )
+  if not is_agreed { return }
+
+  step = write(:delete_hotel(number)) catch why { return reports.refuse(why) }
+  if address.hotel_id == hotel.id { address.close_hotel() }
+
+  // Another tab may have pasted more since the question was asked.
+  gone = step.before.guestbook.reviews.size - step.after.guestbook.reviews.size
+  message = "Deleted {hotel.name}, with {gone.with_noun("review", "reviews")}."
+  reports.offer_undo(message, :in_collection(step))
+}
+
 pub fn paste(number: Int, text: Str) {
   before = copy trip.hotels
   step = write(:paste(number, text))
@@ -38,7 +61,15 @@ pub fn paste(number: Int, text: Str) {
   }
 }
 
-pub fn correct(changes: List<Correction>, what: Str) { save(:correct(changes), what) }
+pub fn delete_review(review: Review) {
+  save(:delete_review(review.id), "Deleted {review.guest}'s review.") catch why {
+    reports.refuse(why)
+  }
+}
+
+pub fn correct(changes: List<Correction>, what: Str) {
+  save(:correct(changes), what) catch why { reports.refuse(why) }
+}
 
 fn save(change: Change, what: Str) {
   before = copy trip.hotels

@@ -1,11 +1,9 @@
 // The traveler's corrections. The town's are saved in the notebook, and the rest with their hotels.
-import widgets/toasts
 import ./collection
 import ./notebook
 import ./rules/corrections { Correction, Corrections, Spot }
 import ./rules/guestbooks
 import ./rules/stances { Stance }
-import ./views/wording
 
 // Those of the traveler's own hotels come first, and each set's go from the latest.
 pub live all = (entries(notebook.corrected) + entries(collection.corrected)).reversed()
@@ -23,7 +21,7 @@ pub fn beside(review_id: Int) -> Corrections {
 pub fn correct(changes: List<Correction>) {
   what = if changes.all(it => it.stance is none) { "Correction removed." } else { "Corrected." }
   if changes.any(it => guestbooks.is_pasted(it.spot.review_id)) {
-    collection.correct(changes, what) catch why { toasts.show(wording.refusal(why), kind: :error) }
+    collection.correct(changes, what)
   } else {
     notebook.correct(changes, what)
   }

@@ -17,6 +17,8 @@ pub fn with_moves(what: Str, before: [Assessment], changed: HotelSet) -> Text {
   "{what} {wording.moves(shortlist.moves(before, trip.hotels, trip.ticked))}"
 }
 
+pub fn refuse(why: collections.Refusal) { toasts.show(wording.refusal(why), kind: :error) }
+
 // Only the latest change can be undone, since Undo puts back the whole notebook or collection.
 pub action offer_undo(message: Text, step: Step) {
   restart if running

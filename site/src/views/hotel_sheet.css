@@ -13,3 +13,6 @@ h2 { font-size: 1.7rem }
 .reviews { margin: 0; padding: 0; list-style: none }
 .reviews li { padding-block: 0.75rem; border-bottom: 1px solid var(--border) }
 .reviews h4 { color: var(--muted-foreground); font-size: 0.82rem; font-weight: 400 }
+
+.pasted { display: flex; align-items: center; justify-content: space-between; gap: 0.5rem }
+.pasted button { flex: none; color: var(--muted-foreground) }

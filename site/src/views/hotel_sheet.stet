@@ -1,9 +1,13 @@
 // A drawer with all of one hotel's evidence.
 import icons { Icon }
+import locale
 import widgets/dialog
 import widgets/tabs
 import ../address
+import ../collection
 import ../rules/evidence { Assessment }
+import ../rules/guestbooks
+import ../rules/hotels { Review }
 import ../rules/topics { Topic }
 import ../trip
 import ./hotel_card { Nameplate, Particulars }
@@ -76,14 +80,36 @@ view TopicEvidence(assessment: Assessment, topic: Topic) {
 view Reviews(hotel_id: Str) {
   source = trip.read_hotel(hotel_id) else return
 
+  if source.reviews.is_empty() { <p class="muted">"You haven't pasted any reviews yet."</p> }
   <ul class="reviews">
     for it in source.reviews key it.review.id {
       <li>
-        <h4>{quotes.byline(it.review)}</h4>
+        if guestbooks.is_pasted(it.review.id) {
+          <PastedHeading review={it.review}/>
+        } else {
+          <h4>{quotes.byline(it.review)}</h4>
+        }
         for at, reading in it.sentences key at {
           <Sentence review={it.review} reading={reading} about={Topic.all.list()}/>
         }
       </li>
     }
   </ul>
+}
+
+// It gives the day too, since that's part of what a pasted review is known by.
+view PastedHeading(review: Review) {
+  byline = "{review.guest}, {locale.date(review.date)}"
+
+  <div class="pasted">
+    <h4>{byline}</h4>
+    <button
+      class="small ghost"
+      aria-label="Delete the review by {byline}"
+      on.click={collection.delete_review(review)}
+    >
+      <Icon name={icons.trash}/>
+      "Delete"
+    </button>
+  </div>
 }

@@ -1,5 +1,6 @@
 // The ways into the traveler's own hotels.
 import icons { Icon }
+import ../collection
 import ../rules/collections
 import ../rules/hotels { Hotel }
 import ../trip { HotelSet }
@@ -51,6 +52,13 @@ pub view HotelButtons(hotel: Hotel) {
     </button>
     <button class="small ghost" aria-label="Edit {hotel.name}" on.click={hotel_form.change(number)}>
       "Edit"
+    </button>
+    <button
+      class="small ghost"
+      aria-label="Delete {hotel.name}"
+      on.click={collection.delete_hotel(number, hotel)}
+    >
+      "Delete"
     </button>
   </div>
 }

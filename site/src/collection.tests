@@ -1,0 +1,121 @@
+import test_tabs { css, open_tab, role }
+import ./reading_back { open_harbor_view, sixty_percent, summaries }
+
+with test_tabs
+
+const delete_aiko = "Delete the review by Aiko, Sep 20, 2026"
+
+fn corrected_sentences() -> List<Text> {
+  other = open_tab("/?screen=corrections")
+  other.texts(css("main q"))
+}
+
+test "a correction outlasts a longer text, goes with its review, and comes back with Undo" {
+  tab = open_harbor_view()
+  tab.visit("/?hotel=my-1")
+  reading_back.correct(tab, "Peaceful garden.", "Noise: Complaint")
+  forty_percent = "40% in favor: 2 for, 3 against"
+  expect summaries(tab, "my-1") == [forty_percent]
+
+  reading_back.paste(tab, "2026-09-20 Aiko\nPeaceful garden. The room was filthy.")
+  expect summaries(tab, "my-1") == [forty_percent]
+  tab.click(role(:tab, "Cleanliness"))
+  expect tab.texts(css("dialog .summary")) == ["Only 1 of the 3 votes needed: 0 for, 1 against"]
+
+  tab.click(role(:tab, "All reviews"))
+  tab.click(delete_aiko)
+  expect tab.is_visible("Deleted Aiko's review. No hotel changed its group.")
+  expect summaries(tab, "my-1") == ["50% in favor: 2 for, 2 against"]
+  expect corrected_sentences() == []
+
+  tab.click("Undo")
+  expect summaries(tab, "my-1") == [forty_percent] and corrected_sentences() == ["Peaceful garden."]
+
+  tab.click(delete_aiko)
+  reading_back.paste(tab, "2026-09-20 Aiko\nPeaceful garden.")
+  expect summaries(tab, "my-1") == [sixty_percent] and corrected_sentences() == []
+}
+
+test "my hotels outlast a restored phrase list and a reload, and reach another tab" {
+  tab = open_harbor_view()
+  tab.click("Phrase list")
+  tab.type("Noise: Complaints", "garden")
+  tab.press_in("Noise: Complaints", "enter")
+  tab.click("Hotels")
+  expect summaries(tab, "my-1") == ["40% in favor: 2 for, 2 against, 1 both ways"]
+  for control in ["Phrase list", "Restore the original list", "Restore", "Hotels"] {
+    tab.click(control)
+  }
+
+  tab.reload()
+  for it in [tab, open_tab("/")] {
+    expect it.attribute("My hotels", "aria-pressed") == "true"
+    expect summaries(it, "my-1") == [sixty_percent]
+  }
+}
+
+test "deleting a hotel asks first, and Undo brings back its reviews and corrections" {
+  tab = open_harbor_view()
+  tab.click("A good bed")
+  reading_back.correct(tab, "Amazing bed.", "Beds: Both")
+  tab.click("A good bed")
+  if each(false, true) { tab.click("All the evidence for Harbor View") }
+  before = tab.stored(:local, "hotels")
+  tab.click("Delete Harbor View")
+  expect tab.is_visible(
+    "5 reviews will go with it, and so will any corrections that you made there."
+  )
+  tab.click("Cancel")
+  expect tab.stored(:local, "hotels") == before
+
+  tab.click("Delete Harbor View")
+  tab.click("Delete")
+  expect tab.is_visible("Deleted Harbor View, with 5 reviews.") and tab.address() == "/"
+  expect tab.texts(css("h2")) == ["You have no hotels yet"] and corrected_sentences() == []
+  tab.click("Undo")
+  expect summaries(tab, "my-1") == [sixty_percent] and corrected_sentences() == ["Amazing bed."]
+}
+
+test "a paste into a hotel that another tab deleted is refused, and stays in the box" {
+  first = open_harbor_view()
+  first.click("Paste reviews of Harbor View")
+  first.type("Reviews", "2026-12-01 Zoe\nQuiet.")
+  expect first.is_visible("Undo")
+
+  second = open_tab("/")
+  for control in ["Delete Harbor View", "Delete"] { second.click(control) }
+  reading_back.add_hotel(second, "Harbor View")
+  expect not first.is_visible("Undo")
+  first.click("Add reviews")
+  expect reading_back.refusals(first)
+    == ["That's no longer there. It may have been changed in another tab."]
+  expect first.value("Reviews") == "2026-12-01 Zoe\nQuiet."
+}
+
+test "Undo keeps what another tab saved unheard" {
+  tab = open_harbor_view()
+  renamed = (tab.stored(:local, "hotels") else panic("it was just saved")).replace("Harbor", "Sea")
+  tab.store(:local, "hotels", renamed, is_heard: false)
+  tab.click("Undo")
+  expect tab.is_visible("That can't be undone, since another tab has made a change.")
+  expect tab.stored(:local, "hotels") == renamed
+}
+
+test "a paste that can't be saved says so, and can still be undone" {
+  tab = open_harbor_view()
+  tab.set_storage_full(true)
+  reading_back.paste(tab, "2026-12-01 Zoe\nQuiet.")
+  expect tab.has_text(role(:alert), "Your changes couldn't be saved on this device.")
+  expect summaries(tab, "my-1") == ["66% in favor: 4 for, 2 against"]
+  tab.click("Undo")
+  expect summaries(tab, "my-1") == [sixty_percent]
+}
+
+test "saved hotels that break a rule are said to be unreadable" {
+  (from, to) = each((`"price":120`, `"price":0`), (`"id":-2`, `"id":-1`), ("Tom", "Maria"))
+  tab = open_harbor_view()
+  before = tab.stored(:local, "hotels") else panic("it was just saved")
+  tab.store(:local, "hotels", before.replace(from, to))
+  tab.reload()
+  expect tab.has_text(css("main > [role=alert]"), "Your saved hotels")
+}
