@@ -20,6 +20,9 @@
 
 html, body { background: var(--paper) }
 
+/* A name or a review that the traveler enters may have a word of any length. */
+:is(h2, h3, h4, p, q, figcaption, .toast) { overflow-wrap: anywhere }
+
 h1, h2, h3 { font-family: var(--font-heading); letter-spacing: -0.01em }
 h1, h2, h3, h4, p { margin: 0 }
 
@@ -45,3 +48,8 @@ h1, h2, h3, h4, p { margin: 0 }
 .screen { display: grid; grid-template-columns: minmax(0, 1fr); gap: 1.25rem; padding-block: 2rem 4rem }
 .screen > header { display: flex; flex-wrap: wrap; align-items: end; justify-content: space-between; gap: 0.75rem }
 .screen h1 { font-size: 2rem }
+
+/* On a small screen, a toast's Undo would lie on top of a form's Save. */
+@media (width < 56rem) {
+  :root:has(dialog form) .toasts { --toasts-inset: 0.5rem 1rem auto auto }
+}

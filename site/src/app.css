@@ -25,5 +25,6 @@ nav a:hover, nav a[aria-current] { background: #ffffff1f }
 }
 
 @media (width < 28rem) {
+  .masthead .page-width { column-gap: 0.5rem }
   nav a { padding-inline: 0.5rem; font-size: 0.9rem }
 }

@@ -1,5 +1,5 @@
-import test_tabs { BrowserTab, css, open_blank_tab, open_tab }
-import ./reading_back { add_hotel, correct, listed, sarcasm, summaries }
+import test_tabs { BrowserTab, css, open_blank_tab, open_tab, role }
+import ./reading_back { add_hotel, correct, listed, paste, sarcasm, summaries }
 
 with test_tabs
 
@@ -243,4 +243,29 @@ test "random use breaks nothing" {
   set_time_limit(5m)
   tab = open_tab(each("/", "/?screen=phrases", "/?screen=compare", "/?hotel=customs"))
   tab.run_random_steps(40)
+}
+
+test "my hotels fit a phone too, with the longest words" {
+  set_time_limit(120s)
+  (name, word) = ("W".repeat(60), "W".repeat(200))
+  tab = open_tab("/")
+  tab.resize(360, 740)
+  tab.click("My hotels")
+  add_hotel(tab, name)
+
+  // The toast for the new hotel is still up, and mustn't cover this form's button.
+  paste(tab, "2026-11-03 {name}\nQuiet {word}.", hotel: name)
+  correct(tab, "Quiet {word}.", "Noise: Both")
+  tab.reload()
+  for screen in ["Corrections 1", "Hotels", "Compare"] {
+    tab.click(screen)
+    expect not tab.overflows_horizontally(css("html"))
+  }
+
+  tab.click("{name}, Noise: Unknown")
+  expect not tab.overflows_horizontally(css("dialog"))
+  tab.click(role(:tab, "All reviews"))
+  expect not tab.overflows_horizontally(css("dialog"))
+  tab.click("Delete {name}")
+  expect not tab.overflows_horizontally(css("dialog.confirm"))
 }

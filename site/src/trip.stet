@@ -7,7 +7,7 @@ import ./rules/ballots { ReadHotel }
 import ./rules/collections
 import ./rules/evidence { Assessment }
 import ./rules/guestbooks
-import ./rules/hotels { Review }
+import ./rules/hotels { Hotel, Review }
 import ./rules/phrases { Index }
 import ./rules/shortlist { Group, Order }
 import ./rules/standards { Adjustment, Standard }
@@ -49,6 +49,11 @@ pub live hotels = if @chosen_set == :town { @assessed_town } else { @assessed_mi
 
 fn set_of(hotel_id: Str) -> HotelSet {
   if collections.number_of(hotel_id) is none { :town } else { :mine }
+}
+
+// All the hotels of the set that this one is in.
+pub fn set_around(id: Str) -> List<Hotel> {
+  if set_of(id) == :town { town.all } else { collection.hotels }
 }
 
 // These two look in either set, so that a link to a hotel works whichever is chosen.

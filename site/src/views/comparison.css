@@ -5,7 +5,15 @@
   background: var(--background);
 }
 
-.hotel { font: 600 1.05rem var(--font-heading) }
+/* The first column is pinned, so a long name mustn't take the whole width. */
+.hotel {
+  display: block;
+  width: max-content;
+  max-width: min(18rem, 42vw);
+  font: 600 1.05rem var(--font-heading);
+  white-space: normal;
+  overflow-wrap: anywhere;
+}
 
 .share {
   display: block;

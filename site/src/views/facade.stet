@@ -1,11 +1,19 @@
 // A drawing of a hotel's front. Its windows are lit while it's on the shortlist.
+import ../rules/collections
 import ../rules/shortlist { Group }
+import ../rules/town
 
 type Roof = gable | steps | flat | mansard | dome | belfry | sawtooth
 
 data Design { floors: Int, bays: Int, roof: Roof, wall: Literal }
 
-table design_of(hotel_id: Str) -> Design {
+// The traveler's own hotels take the town's designs in turn.
+fn design_of(hotel_id: Str) -> Design {
+  number = collections.number_of(hotel_id) else return town_design(hotel_id)
+  town_design(town.all[number.floor_mod(town.all.size)].id)
+}
+
+table town_design(hotel_id: Str) -> Design {
   "cloister"   => Design { floors: 2, bays: 4, roof: :belfry, wall: "#d9c7a3" }
   "signal"     => Design { floors: 3, bays: 3, roof: :gable, wall: "#c2634a" }
   "tranquil"   => Design { floors: 4, bays: 3, roof: :flat, wall: "#8fb8c9" }

@@ -71,7 +71,7 @@ view TopicEvidence(assessment: Assessment, topic: Topic) {
 
   <div class="evidence">
     <Score evidence={evidence}/>
-    <Timeline evidence={evidence} renovation={assessment.hotel.renovation_of(topic)}/>
+    <Timeline hotel={assessment.hotel} evidence={evidence}/>
     <BothSides evidence={evidence}/>
     <Quotes evidence={evidence} side={:neither}/>
   </div>

@@ -19,3 +19,8 @@
 .begin p { font-size: 0.9rem; text-align: center }
 
 .buttons { display: flex; flex-wrap: wrap; gap: 0.25rem }
+.buttons .ghost { padding-inline: 0.4rem }
+
+@media (width < 28rem) {
+  .switch button { padding-inline: 0.5rem; font-size: 0.85rem }
+}

@@ -23,7 +23,7 @@ hgroup p { margin-top: 0.4rem; color: #c3cce2; font-size: 1.05rem }
 .legend [data-group="unknown"]::before { background: #9aa5bd }
 .legend [data-group="rejected"]::before { background: #0b1326; box-shadow: 0 0 0 1px #7b86a3 }
 
-ul { display: flex; align-items: end; gap: 0.7%; margin: 0; padding: 0; list-style: none }
+ul { display: flex; align-items: end; justify-content: center; gap: 0.7%; min-height: calc(var(--quay) + 1rem); margin: 0; padding: 0; list-style: none }
 li { flex-basis: 0; min-width: 0 }
 
 button { display: block; width: 100%; min-width: 0; padding: 0; background: none; color: #98a5c4; white-space: normal }
@@ -31,9 +31,13 @@ button:hover, [data-group="kept"] button { color: var(--lamp) }
 button:focus-visible { outline-color: var(--lamp); outline-offset: -2px }
 
 .name {
-  display: block;
-  height: var(--quay);
-  padding-top: 0.35rem;
+  display: -webkit-box;
+  -webkit-box-orient: vertical;
+  -webkit-line-clamp: 2;
+  height: 2.3em;
+  margin-block: 0.35rem calc(var(--quay) - 0.35rem - 2.3em);
+  overflow: hidden;
+  text-overflow: ellipsis;
   font-size: 0.78rem;
   line-height: 1.15;
   text-align: center;
@@ -42,5 +46,5 @@ button:focus-visible { outline-color: var(--lamp); outline-offset: -2px }
 
 @media (width < 56rem) {
   .night { --quay: 0.6rem; background-size: 100% var(--quay), 0 0, 197px 113px, 131px 89px, auto }
-  .name { overflow: hidden; visibility: hidden }
+  .name { height: var(--quay); margin: 0; visibility: hidden }
 }

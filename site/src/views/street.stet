@@ -21,8 +21,14 @@ pub view Street() {
         for assessment in trip.hotels key assessment.hotel.id {
           hotel = assessment.hotel
           group = shortlist.group_of(assessment, trip.ticked)
+          width = facade.width_of(hotel.id)
 
-          <li style.flex-grow={facade.width_of(hotel.id)} data-group={group.name}>
+          // A few hotels stay the size of the town's, and don't swell to fill the street.
+          <li
+            style.flex-grow={width}
+            style.max-width="{F64(width) / 13.0}rem"
+            data-group={group.name}
+          >
             <button
               class="plain"
               on.click={address.open_hotel(hotel.id, trip.ticked.first())}

@@ -15,6 +15,7 @@
 
 .before span, .tick { position: absolute; color: var(--muted-foreground); font-size: 0.78rem; white-space: nowrap }
 .before span { top: 0.15rem; right: 0.4rem }
+.before .after { right: auto; left: calc(100% + 0.5rem) }
 .tick { top: 100%; padding-top: 0.2rem; translate: -50% }
 
 /* A dot's area is its weight, and one that counts for nothing is hollow. */
