@@ -51,5 +51,5 @@ h1, h2, h3, h4, p { margin: 0 }
 
 /* On a small screen, a toast's Undo would lie on top of a form's Save. */
 @media (width < 56rem) {
-  :root:has(dialog form) .toasts { --toasts-inset: 0.5rem 1rem auto auto }
+  dialog:has(> form) .toasts { --toasts-inset: 0.5rem 1rem auto auto }
 }

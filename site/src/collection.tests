@@ -1,5 +1,7 @@
-import test_tabs { css, open_tab, role }
+import json
+import test_tabs { css, open_blank_tab, open_tab, role }
 import ./reading_back { open_harbor_view, sixty_percent, summaries }
+import ./rules/listings { Form }
 
 with test_tabs
 
@@ -118,4 +120,47 @@ test "saved hotels that break a rule are said to be unreadable" {
   tab.store(:local, "hotels", before.replace(from, to))
   tab.reload()
   expect tab.has_text(css("main > [role=alert]"), "Your saved hotels")
+}
+
+// Each review has about 400 characters, and praises the quiet and complains of the bed.
+fn fullest() -> Collection {
+  chat = " We walked down to the market after a long day, and then up to the castle.".repeat(5)
+  var mine = Collection()
+  for number in 1..=20 {
+    reviews =
+      List.filled_by(50, at => "2026-06-01 Guest {at}\nQuiet at {number}/{at}. A lumpy bed.{chat}")
+    _ = mine.apply(:add_hotel(Form { name: "Inn {number}", price: "100" }.listing()))
+    _ = mine.apply(:paste(number, reviews.join("\n")))
+  }
+
+  mine
+}
+
+test "with 20 hotels of 50 reviews the page still works, and takes no more" {
+  set_time_limit(10m)
+  tab = open_blank_tab()
+  tab.store(:local, "hotels", json.encode(fullest()))
+  tab.visit("/")
+  tab.click("My hotels")
+  expect reading_back.listed(tab, "kept").size == 20
+  tab.click("A good bed")
+  reading_back.correct(tab, "Quiet at 20/0.", "Noise: Complaint")
+  tab.reload()
+  expect reading_back.listed(tab, "rejected").size == 20
+  expect summaries(tab, "my-20")
+    == ["98% in favor: 49 for, 1 against", "0% in favor: 0 for, 50 against"]
+
+  reading_back.add_hotel(tab, "Inn 21")
+  expect reading_back.refusals(tab)
+    == ["You can't have more than 20 hotels. Delete one to make room."]
+  tab.click("Cancel")
+
+  replacement = "2026-06-01 Guest 7\nLoud."
+  reading_back.paste(tab, "{replacement}\n2026-06-02 Zoe\nQuiet.", hotel: "Inn 1")
+  expect reading_back.refusals(tab)
+    == ["Line 3: this review would take your hotels past 1,000 reviews in all. Nothing was pasted."]
+  tab.type("Reviews", replacement)
+  tab.click("Add reviews")
+  expect summaries(tab, "my-1")
+    == ["98% in favor: 49 for, 1 against", "0% in favor: 0 for, 49 against"]
 }

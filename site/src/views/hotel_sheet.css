@@ -16,3 +16,9 @@ h2 { font-size: 1.7rem }
 
 .pasted { display: flex; align-items: center; justify-content: space-between; gap: 0.5rem }
 .pasted button { flex: none; color: var(--muted-foreground) }
+
+/* A hotel may have 1,000 reviews, so those that are out of sight aren't laid out. */
+.reviews li:nth-child(n + 30), .evidence :global(figure:nth-child(n + 30)) {
+  content-visibility: auto;
+  contain-intrinsic-block-size: auto 6rem;
+}
