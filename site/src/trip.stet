@@ -43,7 +43,9 @@ pub live index = Index(notebook.phrase_list)
 live read_town = town.all.map(hotel => ReadHotel(hotel, @index))
 live read_mine = collection.hotels.map(hotel => ReadHotel(hotel, @index))
 live assessed_town = @read_town.map(hotel => evidence.assess(hotel, notebook.corrected, @standard))
-live assessed_mine = @read_mine.map(hotel => evidence.assess(hotel, collection.corrected, @standard))
+
+live assessed_mine =
+  @read_mine.map(hotel => evidence.assess(hotel, collection.corrected, @standard))
 
 pub live hotels = if @chosen_set == :town { @assessed_town } else { @assessed_mine }
 

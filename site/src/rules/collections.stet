@@ -1,11 +1,13 @@
 // The traveler's own hotels, the ways to change them, and how a change is undone.
 import json { Json }
-import ./corrections { Correction }
+import ./ballots { ReadHotel }
+import ./corrections { Correction, Corrections }
 import ./guestbooks { Guestbook }
 import ./hotels { Hotel }
 import ./listings { Listing }
 import ./names
 import ./pastes { Fault }
+import ./topics { Topic }
 
 pub const most_hotels = 20
 
@@ -28,6 +30,10 @@ pub type Collection {
 
 pub Collection is Json
 
+pub proof fn a_saved_collection_reads_back(mine: Collection) {
+  claim json.try_decode<Collection>(json.encode(mine)) == mine
+}
+
 pub fn Collection.new() -> Collection {
   Collection { hotels: Map(), guestbook: Guestbook(), last_hotel: 0 }
 }
@@ -49,6 +55,25 @@ pub fn Collection.all(self) -> List<Hotel> {
     renovation: listing.renovation,
     reviews: @guestbook.newest_first(number),
   })
+}
+
+// However often a review is pasted, its guest has one ballot for that hotel and date.
+pub proof fn a_guest_votes_once(
+  mine: Collection,
+  source: ReadHotel,
+  topic: Topic,
+  corrections: Corrections,
+) {
+  claim if mine.all().has(source.hotel) {
+    cast = ballots.cast(source, topic, corrections)
+    every at, one in cast {
+      every other_at, other in cast {
+        at == other_at
+          or one.review.date != other.review.date
+          or names.key(one.review.guest) != names.key(other.review.guest)
+      }
+    }
+  }
 }
 
 pub type Change =
@@ -81,6 +106,25 @@ pub fn Collection.apply(edit self, change: Change) -> Step {
   claim if fails { identical(self, old self) }
   claim if succeeds {
     identical(result.before, old self) and identical(result.after, self)
+  }
+
+  // No id passes from one review to another, and only a correction makes one.
+  claim guestbooks.keeps_ids(old @guestbook, @guestbook)
+  claim change is :correct(_) or guestbooks.adds_no_correction(old @guestbook, @guestbook)
+
+  // So a guest's words are never overruled by what the traveler said of another review.
+  claim if change is not :correct(_) {
+    every signature, review in @guestbook.reviews {
+      every spot, _ in @guestbook.corrections.stances {
+        if spot.review_id == review.id { old @guestbook.reviews.get(signature)?.id == review.id }
+      }
+    }
+  }
+
+  // Adding or editing a hotel loses no review or correction, and nor does a paste lose a review.
+  claim if change is :add_hotel(_) | :edit_hotel(_, _) { identical(@guestbook, old @guestbook) }
+  claim if change is :paste(_, _) {
+    every signature, _ in old @guestbook.reviews { @guestbook.reviews.has(signature) }
   }
 
   // A paste can be refused partway through.
@@ -136,6 +180,15 @@ fn Collection.delete_hotel(edit self, number: Int) {
 }
 
 fn Collection.paste(edit self, number: Int, text: Str) -> Counts {
+  claim if succeeds {
+    @guestbook.reviews.size == old @guestbook.reviews.size + result.added
+  }
+
+  claim if succeeds and pastes.split(text) returns parts {
+    result.added + result.replaced + result.skipped == parts.size
+      and every part in parts { part.content is :review(_) }
+  }
+
   if not @hotels.has(number) { fail Refusal.gone }
 
   var counts = Counts {}
@@ -165,6 +218,9 @@ pub fn Collection.undo(edit self, step: Step) -> Bool {
 
   // Undo never erases a later change, such as another tab's.
   claim if not result { identical(self, old self) }
+
+  // It doesn't free an id for another review to take.
+  claim @guestbook.last_id <= old @guestbook.last_id
 
   if self != step.after { return false }
   @hotels = step.before.hotels

@@ -52,18 +52,75 @@ pub fn Guestbook.new() -> Guestbook {
 
 // Those of one date stay in the order that they were added.
 pub fn Guestbook.newest_first(self, hotel: Int) -> List<Review> {
+  claim every signature, review in @reviews {
+    if signature.hotel == hotel { result.has(review) }
+  }
+
+  claim every review in result {
+    @reviews.get(Signature { hotel, date: review.date, guest: names.key(review.guest) }) == review
+  }
+
+  claim result.all_distinct(review => review.id)
+  claim every at in 1..result.size {
+    result[at - 1].date.day_number() >= result[at].date.day_number()
+  }
+
   var found = List<Review>()
   for signature, review in @reviews {
+    invariant found.all_distinct(it => it.id)
+    invariant every key, later in @reviews {
+      if _rest.has(key) {
+        every it in found { it.id != later.id }
+      }
+    }
+
     if signature.hotel == hotel { found.push(review) }
   }
 
+  spec unsorted = found
   found.sort_by(review => -review.date.day_number())
+  proof permutation_distinct(found, unsorted, review => review.id)
   found
+}
+
+// Each review has the id that it had before, or else one that was never given out.
+pub spec fn keeps_ids(before: Guestbook, after: Guestbook) -> Bool {
+  after.last_id <= before.last_id and every signature, review in after.reviews {
+    review.id < before.last_id or before.reviews.get(signature)?.id == review.id
+  }
+}
+
+pub spec fn adds_no_correction(before: Guestbook, after: Guestbook) -> Bool {
+  every spot, stance in after.corrections.stances { before.corrections.stances.get(spot) == stance }
 }
 
 pub type Outcome = added | replaced | skipped | no_room
 
 pub fn Guestbook.put(edit self, hotel: Int, pasted: Pasted) -> Outcome {
+  spec own = Signature { hotel, date: pasted.date, guest: names.key(pasted.guest) }
+  spec earlier = (old @reviews).get(own)
+  claim result == match earlier {
+    some(it) => if it.text == pasted.text { :skipped } else { :replaced }
+    none => if old @reviews.size < 1000 { :added } else { :no_room }
+  }
+
+  claim if result is :skipped | :no_room { identical(self, old self) }
+  claim result == :no_room or @reviews.get(own)?.text == pasted.text
+  claim every other: Signature {
+    other == own or @reviews.get(other) == (old @reviews).get(other)
+  }
+
+  claim @reviews.size == old @reviews.size + (if result == :added { 1 } else { 0 })
+  claim keeps_ids(old self, self) and adds_no_correction(old self, self)
+
+  // A correction goes just when its review is replaced by a text without its sentence.
+  claim every spot, _ in old @corrections.stances {
+    @corrections.stances.has(spot)
+      == (result != :replaced
+        or earlier?.id != spot.review_id
+        or sentences.split(pasted.text).has(spot.sentence))
+  }
+
   signature = Signature { hotel, date: pasted.date, guest: names.key(pasted.guest) }
   if @reviews.get(signature) is some(known) {
     if known.text == pasted.text { return :skipped }
@@ -88,6 +145,18 @@ pub fn Guestbook.put(edit self, hotel: Int, pasted: Pasted) -> Outcome {
 
 // Returns false if there's no such review.
 pub fn Guestbook.delete(edit self, review_id: Int) -> Bool {
+  claim result == any _, review in old @reviews { review.id == review_id }
+  claim every signature, review in old @reviews {
+    @reviews.get(signature) == (if review.id == review_id { none } else { some(review) })
+  }
+
+  claim every spot, _ in old @corrections.stances {
+    @corrections.stances.has(spot) == (spot.review_id != review_id)
+  }
+
+  claim every signature, _ in @reviews { old @reviews.has(signature) }
+  claim keeps_ids(old self, self) and adds_no_correction(old self, self)
+
   if not @reviews.any((_, review) => review.id == review_id) { return false }
   @reviews.retain((_, review) => review.id != review_id)
   @corrections.stances.retain((spot, _) => spot.review_id != review_id)
@@ -95,12 +164,31 @@ pub fn Guestbook.delete(edit self, review_id: Int) -> Bool {
 }
 
 pub fn Guestbook.delete_hotel(edit self, hotel: Int) {
+  claim every signature: Signature {
+    @reviews.get(signature)
+      == (if signature.hotel == hotel { none } else { (old @reviews).get(signature) })
+  }
+
+  claim every spot, _ in old @corrections.stances {
+    @corrections.stances.has(spot) == any _, review in @reviews { review.id == spot.review_id }
+  }
+
+  claim keeps_ids(old self, self) and adds_no_correction(old self, self)
+
   @reviews.retain((signature, _) => signature.hotel != hotel)
   @corrections.stances.retain((spot, _) => @reviews.any((_, it) => it.id == spot.review_id))
 }
 
 // Returns false, and changes nothing, if it would correct a sentence that's no longer there.
 pub fn Guestbook.correct(edit self, changes: [Correction]) -> Bool {
+  claim result == every it in changes { it.stance is none or old @has_sentence(it.spot) }
+  claim if result {
+    corrections.is_applied(old @corrections, @corrections, changes)
+  }
+
+  claim if not result { identical(self, old self) }
+  claim identical(@reviews, old @reviews) and @last_id == old @last_id
+
   if changes.any(it => it.stance is not none and not @has_sentence(it.spot)) { return false }
   @corrections.apply(changes)
   true
