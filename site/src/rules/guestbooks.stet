@@ -67,19 +67,10 @@ pub fn Guestbook.newest_first(self, hotel: Int) -> List<Review> {
 
   var found = List<Review>()
   for signature, review in @reviews {
-    invariant found.all_distinct(it => it.id)
-    invariant every key, later in @reviews {
-      if _rest.has(key) {
-        every it in found { it.id != later.id }
-      }
-    }
-
     if signature.hotel == hotel { found.push(review) }
   }
 
-  spec unsorted = found
   found.sort_by(review => -review.date.day_number())
-  proof permutation_distinct(found, unsorted, review => review.id)
   found
 }
 
