@@ -157,8 +157,9 @@ test "with 20 hotels of 50 reviews the page still works, and takes no more" {
 
   replacement = "2026-06-01 Guest 7\nLoud."
   reading_back.paste(tab, "{replacement}\n2026-06-02 Zoe\nQuiet.", hotel: "Inn 1")
-  expect reading_back.refusals(tab)
-    == ["Line 3: this review would take your hotels past 1,000 reviews in all. Nothing was pasted."]
+  expect reading_back.refusals(tab) == [
+    "Line 3: this review would take your hotels past 1,000 reviews in all. Nothing was pasted. Look for “2026-06-02 Zoe”.",
+  ]
   tab.type("Reviews", replacement)
   tab.click("Add reviews")
   expect summaries(tab, "my-1")

@@ -1,6 +1,8 @@
 // Where the traveler pastes reviews into a hotel of their own.
+import unicode
 import widgets/dialog
 import ../collection
+import ../rules/collections { Refusal }
 import ../rules/names
 import ./wording
 
@@ -33,7 +35,7 @@ view Box(target: Target) {
 
   fn save() {
     collection.paste(target.number, @text) catch refusal {
-      @problem = wording.refusal(refusal)
+      @problem = wording.refusal(refusal) + quoted_line(refusal, @text)
       return
     }
 
@@ -55,4 +57,13 @@ view Box(target: Target) {
       <button class="primary" disabled={names.trim(@text).is_empty()}>"Add reviews"</button>
     </footer>
   </form>
+}
+
+// The box has no line numbers, so this helps to find the place in a long paste.
+fn quoted_line(refusal: Refusal, text: Str) -> Text {
+  match refusal {
+    :faulty_paste(line, _) | :too_many_reviews(line) =>
+      " Look for “{unicode.truncate(names.trim(text.lines()[line - 1]), 50)}”."
+    else => ""
+  }
 }

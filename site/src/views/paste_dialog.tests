@@ -65,14 +65,19 @@ test "a review that's pasted again is skipped or replaced, and never votes twice
 }
 
 test "a faulty paste is refused whole, and stays in the box" {
-  (text, reason) = each(
-    ("2026-12-01 Zoe\nQuiet.\n2026-02-30 Sam\nLoud.", "Line 3: there's no such date"),
-    ("Quiet.", "Line 1: there's text before the first date"),
-    ("2026-12-01 Zoe", "Line 1: this review has no text"),
+  (text, reason, line) = each(
+    (
+      "2026-12-01 Zoe\nQuiet.\n2026-02-30 Sam\nLoud.",
+      "Line 3: there's no such date",
+      "2026-02-30 Sam",
+    ),
+    ("Quiet.", "Line 1: there's text before the first date", "Quiet."),
+    ("2026-12-01 Zoe", "Line 1: this review has no text", "2026-12-01 Zoe"),
   )
   tab = open_harbor_view()
   paste(tab, text)
-  expect refusals(tab) == ["{reason}. Nothing was pasted."] and tab.value("Reviews") == text
+  expect refusals(tab) == ["{reason}. Nothing was pasted. Look for “{line}”."]
+  expect tab.value("Reviews") == text
   tab.click("Cancel")
   tab.reload()
   expect summaries(tab, "my-1") == [sixty_percent]
