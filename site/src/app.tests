@@ -269,3 +269,10 @@ test "my hotels fit a phone too, with the longest words" {
   tab.click("Delete {name}")
   expect not tab.overflows_horizontally(css("dialog.confirm"))
 }
+
+test "random use of my hotels breaks nothing" {
+  set_time_limit(5m)
+  tab = reading_back.open_harbor_view()
+  tab.visit(each("/", "/?hotel=my-1"))
+  tab.run_random_steps(40)
+}
