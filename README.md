@@ -1,9 +1,10 @@
 # Overheard
 
-A hotel finder whose filters come from what guests wrote. It reads 109 made-up reviews of twelve made-up hotels, tells praise from complaint, and discounts what was written before a renovation. It runs in the browser with no server, and saves your changes there.
+A hotel finder whose filters come from what guests wrote. It reads 109 made-up reviews of twelve made-up hotels, tells praise from complaint, and discounts what was written before a renovation. It does the same for hotels of your own, from reviews that you paste. It runs in the browser with no server, and saves your changes there.
 
 - **Tick a topic,** such as "Quiet nights". The hotels fall into your shortlist, the unknown and the complained about, with quotes on both sides. Those on the shortlist keep their lights on.
-- **Open a hotel** for all its quotes, a timeline of its votes, and its reviews in full.
+- **Switch to "My hotels"** to add the ones that you're really choosing between, and paste in their reviews.
+- **Open a hotel** for all its quotes, what wasn't counted, a timeline of its votes, and its reviews in full.
 - **Press "Misread?"** beside a sentence to see why it was read that way, and to correct it. The page says what that does to the shortlist. Try the sarcastic guest at The Lantern Inn.
 - **Edit the phrase list,** and every review is read again. Try adding "pin drop" as praise for noise. "Restore the original list" asks first, keeps your corrections, and can be undone.
 - **"What's enough?"** sets how much evidence you ask for, and **Compare** shows every hotel on every topic.
@@ -37,14 +38,21 @@ These are proved for any reviews, phrase list, corrections and settings, for cal
 | No topic is held against a hotel without a complaint to quote, or passed without praise to quote. Ticking another topic never adds a hotel to the shortlist. | evidence, shortlist |
 | A vote is discounted just when its review is dated before a renovation that affected its topic. | ballots, tallies |
 | **Each side has all of its quotes, and only those.** A sentence that goes both ways is on both. | evidence |
+| A sentence that counts for neither side on a topic is under "Not counted" just when one of that topic's phrases or names is found in it. | ballots, evidence |
 | A correction decides what its sentence says on its topic, and setting one changes no other. | corrections, ballots |
-| The moves that are reported after a change are those of every hotel that changed its group, and no other. | shortlist |
+| The moves that are reported after a change are those of every hotel that changed its group, and no other. One that was added or deleted hasn't moved. | shortlist |
 | An edit to the phrase list adds and removes just the phrases that it names, and a phrase that's added has no other entry. | phrases |
 | Editing or restoring the phrase list loses no correction, and a correction leaves the list alone. | notebooks |
 | Undo puts back your corrections and phrases exactly as they were. If they've been changed since, it changes nothing. | notebooks |
-| Your corrections and phrases read back the same from the text that they're saved as. | notebooks |
+| Your corrections, phrases and hotels read back the same from the text that they're saved as. | notebooks, collections |
+| **One guest's review of one of your hotels on one date casts at most one vote on each topic,** however often you paste it. | guestbooks, collections (`a_guest_votes_once`) |
+| A pasted review is skipped just when it's there with the same text, and replaced just when it's there with another. Otherwise it's added, if there are fewer than 1,000. It changes no other review. | guestbooks |
+| **A correction of a pasted review only applies to that review.** It names the review by an id that no other has or is later given, even after Undo. No change to your hotels makes a correction or moves one to another review. | guestbooks, collections |
+| A correction goes with its review, or with its sentence when the text is replaced. Deleting or replacing one review loses no other's corrections. | guestbooks |
+| You have at most 20 hotels, no two with the same name, and 1,000 reviews. A change that's refused changes nothing, so a paste is taken whole or not at all. | collections |
+| Undo puts back your hotels, with their reviews and corrections, exactly as they were. If they've been changed since, it changes nothing. | collections |
 
-Three claims in app.stet cover every handler: nothing is undone unless a toast's button was pressed, the original list is only restored after a yes to a question, and only five named functions save anything. Claims about a page are experimental.
+The claims in app.stet cover every handler: nothing is undone unless a toast's button was pressed, the original list is only restored and a hotel only deleted after a yes to a question, and only eight named functions save anything. Claims about a page are experimental.
 
 The claims on negatives don't take the reader's word for anything in its grammar. They go by the three `rulebook` files, which define a negative, a clause's end, an addition, a bare denial and a statement with word lists of their own. To change one of those, change both the reader and the rulebook, or `stet prove` fails. That shows that the two agree, and not that they know all of English.
 
@@ -52,10 +60,11 @@ The rest is only tested:
 
 - **What the proofs start from.** That's cutting text into sentences and words, telling which marks are punctuation, reading "wasn't" as "not" and "far from" as one word, finding the listed phrases, and telling that two spellings are one phrase. Each of the rulebook's negatives is tried in whole sentences.
 - **The rest of understanding English.** That's giving an opinion such as "great" to a topic, telling which clause is conceded, letting praise give way, weighing doubt, finding that "never quiet" and "quiet it was not" are denied praise, and counting the praise and the complaints that a negative leaves alone.
+- **Taking in your hotels.** That's reading the form, cutting a paste into reviews and finding its first faulty line, telling that two spellings are one name, the counts that are reported, and giving each hotel its own reviews and corrections. Random pastes, corrections, deletions and Undos are compared with a plain list.
 - **The page.** That's all that it draws, such as a card's latest quotes and the words for a move, the order of the hotels, which phrases it refuses, and that it hands the rules the right values.
 - **The browser's storage.** That's reloading, two tabs, storage that's full or damaged, the message about damage, saving your settings, and that saving and Undo work on the newest saved data.
 
-The limits on your settings are checked at run time, as they're entered or loaded.
+The limits on your settings, and on a hotel's name and price, are checked at run time, as they're entered or loaded. Those on a guest's name and a review's length are checked as it's pasted.
 
 The reader is only a phrase list and a little grammar. It misses sarcasm and any phrase that it doesn't have. It knows one sense of each word, so "the shower needs work" is praise, and "we came in spring" is a complaint about springs. In "the bed and the shower were great" it credits only the shower. That's what corrections are for.
 
@@ -121,6 +130,7 @@ Pasting has limits:
 - **A date in another form is taken for text.** So "3 Nov 2026 Maria" or "2026-11-3 Maria", and what follows it, becomes part of the review above. A line of a review that happens to begin with a date starts a new one.
 - **You must tell apart two guests with the same name and date,** as "Maria K" and "Maria S". Otherwise the second replaces the first. One guest under two spellings, such as "Maria" and "Maria K", is two guests.
 - A character is a Unicode code point, so some emoji count as several. Blank space at the ends isn't counted.
+- With 1,000 reviews of 400 characters, no step took a second in Chromium. With 1,000 of 4,000, loading or pasting takes about 4 seconds, a hotel that has them all takes 6 to list them, and the tab can use 2 GB, which is too much for a phone. They also fill most of the browser's storage.
 
 ## Not counted
 
@@ -131,6 +141,7 @@ Under each topic in any hotel's evidence, "Not counted" lists, newest first, eac
 Three things are saved apart: your phrases with your corrections of the town, your hotels with their reviews and corrections, and your ticks and settings with the switch. If one can't be read, each of the four screens says which, that it's using the defaults for those, and that your next change to them will replace what was saved. The message stays until that change is saved. Opening the page writes over nothing.
 
 - A tab that was open before the damage keeps what it had read, as it keeps a change that it couldn't save, and its message says so.
+- A change that can't be saved is announced, and lasts until the tab is reloaded or another tab saves over it.
 - Undo takes back the change that replaced unreadable work, but doesn't put the damaged text back.
 - Damage that leaves text of the right shape goes unnoticed. A field with a misspelled name is taken to be missing, and gets its default if it has one.
 - The text under "Try to fool the reader" isn't kept after a reload.
@@ -150,10 +161,13 @@ Three things are saved apart: your phrases with your corrections of the town, yo
 - A list that you've edited is saved whole, so it doesn't gain what the original gains later, such as "noise insulation", "amazing" and "filthy".
 - Your correction overrules the reader, even on a sentence with a negator in it. "I have never slept so well" needs that.
 - "Strongest evidence" ranks a hotel by its weakest ticked topic, and puts 9 of 10 ahead of 3 of 3.
-- Undo is offered for the latest correction, change to the phrase list or change to your hotels, until another tab makes one. If this tab missed that change, Undo is refused and says why.
+- Undo is offered for the latest correction, change to the phrase list or change to your hotels, until another tab makes one. If this tab missed that change, Undo is refused and says why. A paste that only skips has nothing to undo.
+- A link to a hotel opens it whichever set is chosen. A change to the set that isn't chosen reports no moves.
+- A review may be dated in the future. Those of one date are listed in the order that they were added.
+- Saving a hotel's form saves all that it shows, even if another tab edited that hotel meanwhile.
 
 ## The code
 
-site/src/rules has no state or views. A review goes through `sentences`, `words`, `grammar`, `phrases`, `negation`, `stops` (with `shapes`) and `reader`, and its votes through `ballots`, `tallies`, `evidence` and `shortlist`. Your changes go through `notebooks`, and the `rulebook` files are only for claims and tests. The reviews are in town.json. Above that, trip.stet, notebook.stet and address.stet hold the state, and site/src/views draws it.
+site/src/rules has no state or views. A review goes through `sentences`, `words`, `grammar`, `phrases`, `negation`, `stops` (with `shapes`) and `reader`, and its votes through `ballots`, `tallies`, `evidence` and `shortlist`. Your phrases and the town's corrections go through `notebooks`. Your hotels go through `collections`, with `listings` for their form, and `pastes` and `guestbooks` for their reviews. The `rulebook` files are only for claims and tests. The town's reviews are in town.json. Above that, trip.stet, notebook.stet, collection.stet and address.stet hold the state, correcting.stet and reports.stet serve both sets, and site/src/views draws it.
 
-It uses Stet's look, icons, dialog, tabs, toasts, tooltips, popover, MultiSelect and extra/data_table. It leaves out extra/undo, since a toast's single Undo needs no history. The phrases are chips and the corrections are a list of quotations, so neither is a table.
+It uses Stet's look, icons, dialog, tabs, toasts, tooltips, popover, MultiSelect and extra/data_table. It leaves out extra/undo, since a toast's single Undo needs no history. The phrases are chips and the corrections are a list of quotations, so neither is a table. The switch is two buttons and not tabs, since it's a setting for every screen and has no panel.
