@@ -47,7 +47,7 @@ These are proved for any reviews, phrase list, corrections and settings, for cal
 | Your corrections, phrases and hotels read back the same from the text that they're saved as. | notebooks, collections |
 | **One guest's review of one of your hotels on one date casts at most one vote on each topic,** however often you paste it. | guestbooks, collections (`a_guest_votes_once`) |
 | A pasted review is skipped just when it's there with the same text, and replaced just when it's there with another. Otherwise it's added, if there are fewer than 1,000. It changes no other review. | guestbooks |
-| **A correction of a pasted review only applies to that review.** It names the review by an id that no other has or is later given, even after Undo. No change to your hotels makes a correction or moves one to another review. | guestbooks, collections |
+| **A correction of a pasted review only applies to that review.** It's only taken for the hotel, date and guest that it was made on, and is kept under an id that no other review has or is later given, even after Undo. No other change to your hotels makes a correction or moves one to another review. | guestbooks, collections |
 | A correction goes with its review, or with its sentence when the text is replaced. Deleting or replacing one review loses no other's corrections. | guestbooks |
 | You have at most 20 hotels, no two with the same name, and 1,000 reviews. A change that's refused changes nothing, so a paste is taken whole or not at all. | collections |
 | Undo puts back your hotels, with their reviews and corrections, exactly as they were. If they've been changed since, it changes nothing. | collections |
@@ -130,7 +130,7 @@ Pasting has limits:
 - **A date in another form is taken for text.** So "3 Nov 2026 Maria" or "2026-11-3 Maria", and what follows it, becomes part of the review above. A line of a review that happens to begin with a date starts a new one.
 - **You must tell apart two guests with the same name and date,** as "Maria K" and "Maria S". Otherwise the second replaces the first. One guest under two spellings, such as "Maria" and "Maria K", is two guests.
 - A character is a Unicode code point, so some emoji count as several. Blank space at the ends isn't counted.
-- With 1,000 reviews of 400 characters, no step took a second in Chromium. With 1,000 of 4,000, loading or pasting takes about 4 seconds, a hotel that has them all takes 6 to list them, and the tab can use 2 GB, which is too much for a phone. They also fill most of the browser's storage.
+- With 1,000 reviews of 400 characters, no step took a second in Chromium. With 1,000 of 4,000, loading or pasting takes about 4 seconds, a hotel that has them all takes 6 to list them, and the tab can use 2 GB, which is probably too much for a phone. They also fill most of the browser's storage.
 
 ## Not counted
 

@@ -67,8 +67,9 @@ pub fn delete_review(review: Review) {
   }
 }
 
-pub fn correct(changes: List<Correction>, what: Str) {
-  save(:correct(changes), what) catch why { reports.refuse(why) }
+pub fn correct(review_id: Int, changes: List<Correction>, what: Str) {
+  shown = @saved.value.guestbook.signature_of(review_id) else return reports.refuse(:gone)
+  save(:correct(shown, changes), what) catch why { reports.refuse(why) }
 }
 
 fn save(change: Change, what: Str) {

@@ -20,8 +20,8 @@ pub fn beside(review_id: Int) -> Corrections {
 // The changes are all to one review.
 pub fn correct(changes: List<Correction>) {
   what = if changes.all(it => it.stance is none) { "Correction removed." } else { "Corrected." }
-  if changes.any(it => guestbooks.is_pasted(it.spot.review_id)) {
-    collection.correct(changes, what)
+  if changes.first() is some(first) and guestbooks.is_pasted(first.spot.review_id) {
+    collection.correct(first.spot.review_id, changes, what)
   } else {
     notebook.correct(changes, what)
   }

@@ -61,6 +61,16 @@ test "a correction is refused if another tab has replaced its sentence unheard" 
   expect tab.stored(:local, "hotels") == replaced
 }
 
+test "a correction is refused if its review's id has gone to another guest unheard" {
+  tab = open_harbor_view()
+  lenas = tab.stored(:local, "hotels") else panic("it was just saved")
+  ninas = lenas.replace("Lena", "Nina").replace("lena", "nina")
+  tab.store(:local, "hotels", ninas, is_heard: false)
+  reading_back.correct(tab, "The bar was loud.", "Noise: Praise")
+  expect tab.is_visible("That's no longer there. It may have been changed in another tab.")
+  expect tab.stored(:local, "hotels") == ninas
+}
+
 test "hotels that can't be read leave no corrections for those that replace them" {
   tab = open_harbor_view()
   reading_back.correct(tab, "It was never quiet.", "Noise: Praise")

@@ -2,7 +2,7 @@
 import json { Json }
 import ./ballots { ReadHotel }
 import ./corrections { Correction, Corrections }
-import ./guestbooks { Guestbook }
+import ./guestbooks { Guestbook, Signature }
 import ./hotels { Hotel }
 import ./listings { Listing }
 import ./names
@@ -82,7 +82,7 @@ pub type Change =
   | delete_hotel(Int)
   | paste(number: Int, text: Text)
   | delete_review(Int)
-  | correct(List<Correction>)
+  | correct(review: Signature, changes: List<Correction>)
 
 // What a change names may be `gone` if another tab has deleted it.
 pub type Refusal =
@@ -110,15 +110,21 @@ pub fn Collection.apply(edit self, change: Change) -> Step {
 
   // No id passes from one review to another, and only a correction makes one.
   claim guestbooks.keeps_ids(old @guestbook, @guestbook)
-  claim change is :correct(_) or guestbooks.adds_no_correction(old @guestbook, @guestbook)
+  claim change is :correct(_, _) or guestbooks.adds_no_correction(old @guestbook, @guestbook)
 
   // So a guest's words are never overruled by what the traveler said of another review.
-  claim if change is not :correct(_) {
+  claim if change is not :correct(_, _) {
     every signature, review in @guestbook.reviews {
       every spot, _ in @guestbook.corrections.stances {
         if spot.review_id == review.id { old @guestbook.reviews.get(signature)?.id == review.id }
       }
     }
+  }
+
+  // A correction is only taken for the hotel, date and guest that it was made on.
+  claim if succeeds and change is :correct(review, changes) {
+    corrections.is_applied(old @guestbook.corrections, @guestbook.corrections, changes)
+      and every it in changes { @guestbook.reviews.get(review)?.id == it.spot.review_id }
   }
 
   // Adding or editing a hotel loses no review or correction, and nor does a paste lose a review.
@@ -135,7 +141,12 @@ pub fn Collection.apply(edit self, change: Change) -> Step {
     :delete_hotel(number) => after.delete_hotel(number)
     :paste(number, text) => counts = after.paste(number, text)
     :delete_review(id) => if not after.guestbook.delete(id) { fail Refusal.gone }
-    :correct(changes) => if not after.guestbook.correct(changes) { fail Refusal.gone }
+    :correct(review, changes) => {
+      // The ids start again if what was saved is lost, and a tab may not have heard of that.
+      id = after.guestbook.reviews.get(review)?.id
+      if changes.any(it => id != it.spot.review_id) { fail Refusal.gone }
+      if not after.guestbook.correct(changes) { fail Refusal.gone }
+    }
   }
 
   Step { before: replace(edit self, after), after, counts }

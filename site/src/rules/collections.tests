@@ -127,7 +127,9 @@ fn make(move: Move, edit model: List<Plain>, edit counts: Counts, mine: Collecti
       edit plain = model[nth % model.size]
       if not plain.says.has(saying) or plain.corrected.has(saying) { return none }
       plain.corrected.push(saying)
-      :correct([Correction { spot: spot_in(mine, plain, saying), stance: :mixed }])
+      spot = spot_in(mine, plain, saying)
+      review = mine.guestbook.signature_of(spot.review_id) else panic("it was just found")
+      :correct(review, [Correction { spot, stance: :mixed }])
     }
     :delete_review(nth) => {
       if model.is_empty() { return none }

@@ -85,6 +85,14 @@ pub spec fn adds_no_correction(before: Guestbook, after: Guestbook) -> Bool {
   every spot, stance in after.corrections.stances { before.corrections.stances.get(spot) == stance }
 }
 
+pub fn Guestbook.signature_of(self, review_id: Int) -> Signature? {
+  for signature, review in @reviews {
+    if review.id == review_id { return signature }
+  }
+
+  none
+}
+
 pub type Outcome = added | replaced | skipped | no_room
 
 pub fn Guestbook.put(edit self, hotel: Int, pasted: Pasted) -> Outcome {
