@@ -3,7 +3,7 @@
 A hotel finder whose filters come from what guests wrote. It reads 109 made-up reviews of twelve made-up hotels, tells praise from complaint, and discounts what was written before a renovation. It does the same for hotels of your own, from reviews that you paste. It runs in the browser with no server, and saves your changes there.
 
 - **Tick a topic,** such as "Quiet nights". The hotels fall into your shortlist, the unknown and the complained about, with quotes on both sides. Those on the shortlist keep their lights on.
-- **Switch to "My hotels"** to add the ones that you're really choosing between, and paste in their reviews.
+- **Switch to "My hotels"** to add the ones that you're really choosing between, and paste in their reviews. If you slip, "Edit" fixes a review's date, guest or hotel.
 - **Open a hotel** for all its quotes, what wasn't counted, a timeline of its votes, and its reviews in full.
 - **Press "Misread?"** beside a sentence to see why it was read that way, and to correct it. The page says what that does to the shortlist. Try the sarcastic guest at The Lantern Inn.
 - **Edit the phrase list,** and every review is read again. Try adding "pin drop" as praise for noise. "Restore the original list" asks first, keeps your corrections, and can be undone.
@@ -132,6 +132,18 @@ Pasting has limits:
 - A character is a Unicode code point, so some emoji count as several. Blank space at the ends isn't counted.
 - With 1,000 reviews of 400 characters, no step took a second in Chromium. With 1,000 of 4,000, loading or pasting takes about 4 seconds, a hotel that has them all takes 6 to list them, and the tab can use 2 GB, which is probably too much for a phone. They also fill most of the browser's storage.
 
+### Editing a review
+
+Under "All reviews", each pasted review has "Edit", which changes its date, guest and hotel in one save. The town's reviews have none. **An edit loses no review and no correction, and changes no review's text. Undo puts the review back exactly as it was.**
+
+- The review is counted, discounted and listed by its new hotel and date, and later pastes go by its new details. Its name is shown as you now spell it, without blank space at the ends.
+- The date is typed as in a paste, such as 2026-11-03, and any date or name that a paste takes is fine. A missing or impossible date, a missing name, a name over 60 characters, and a review or hotel that has been deleted are refused. A refusal says why, keeps what you typed, and changes nothing.
+- **An edit is also refused if another review already has that hotel, date and guest.** Keeping both would give one guest two votes, and keeping one would lose a review. Delete one of them, or tell the guests apart.
+- The page says that the review was changed, names its new hotel if it has one, and reports any move between groups. Saving with nothing changed just closes the form, and leaves the last Undo standing.
+- Only the fields that you changed are saved, so what another tab did to the review meanwhile is kept. But if it now has both another text and another date or guest, it can't be told from a different review, and the edit is refused.
+
+On a phone, a message never covers a form's title or its buttons.
+
 ## Not counted
 
 Under each topic in any hotel's evidence, "Not counted" lists, newest first, each sentence in which the reader finds one of that topic's phrases or names, but which counts for neither side on it after your corrections. A sentence with none of them, such as "not a peep", is only under "All reviews".
@@ -163,7 +175,7 @@ Three things are saved apart: your phrases with your corrections of the town, yo
 - "Strongest evidence" ranks a hotel by its weakest ticked topic, and puts 9 of 10 ahead of 3 of 3.
 - Undo is offered for the latest correction, change to the phrase list or change to your hotels, until another tab makes one. If this tab missed that change, Undo is refused and says why. A paste that only skips has nothing to undo.
 - A link to a hotel opens it whichever set is chosen. A change to the set that isn't chosen reports no moves.
-- A review may be dated in the future. Those of one date are listed in the order that they were added.
+- A review may be dated in the future. Those of one date are listed in the order that they were first pasted, even into another hotel.
 - Saving a hotel's form saves all that it shows, even if another tab edited that hotel meanwhile.
 
 ## The code
