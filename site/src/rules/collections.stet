@@ -7,6 +7,7 @@ import ./hotels { Hotel }
 import ./listings { Listing }
 import ./names
 import ./pastes { Fault }
+import ./review_edits { ReviewEdit }
 import ./topics { Topic }
 
 pub const most_hotels = 20
@@ -81,6 +82,7 @@ pub type Change =
   | edit_hotel(number: Int, listing: Listing)
   | delete_hotel(Int)
   | paste(number: Int, text: Text)
+  | edit_review(ReviewEdit)
   | delete_review(Int)
   | correct(review: Signature, changes: List<Correction>)
 
@@ -91,6 +93,9 @@ pub type Refusal =
   | gone
   | faulty_paste(line: Int, fault: Fault)
   | too_many_reviews(line: Int)
+  | review_gone
+  | hotel_gone
+  | signature_taken
 
 // What a paste did with its reviews.
 pub data Counts { added: Int = 0, replaced: Int = 0, skipped: Int = 0 }
@@ -109,11 +114,11 @@ pub fn Collection.apply(edit self, change: Change) -> Step {
   }
 
   // No id passes from one review to another, and only a correction makes one.
-  claim guestbooks.keeps_ids(old @guestbook, @guestbook)
+  claim change is :edit_review(_) or guestbooks.keeps_ids(old @guestbook, @guestbook)
   claim change is :correct(_, _) or guestbooks.adds_no_correction(old @guestbook, @guestbook)
 
   // So a guest's words are never overruled by what the traveler said of another review.
-  claim if change is not :correct(_, _) {
+  claim if change is not :correct(_, _) | :edit_review(_) {
     every signature, review in @guestbook.reviews {
       every spot, _ in @guestbook.corrections.stances {
         if spot.review_id == review.id { old @guestbook.reviews.get(signature)?.id == review.id }
@@ -133,6 +138,28 @@ pub fn Collection.apply(edit self, change: Change) -> Step {
     every signature, _ in old @guestbook.reviews { @guestbook.reviews.has(signature) }
   }
 
+  // An edit loses no review or correction, and changes no text. Each id stays with its text, so no
+  // correction passes to another review.
+  claim if change is :edit_review(_) {
+    @guestbook.reviews.size == old @guestbook.reviews.size
+      and identical(@guestbook.corrections, old @guestbook.corrections)
+      and identical(@hotels, old @hotels)
+      and @guestbook.last_id == old @guestbook.last_id
+      and every _, earlier in old @guestbook.reviews {
+        any _, review in @guestbook.reviews {
+          review.id == earlier.id and review.text == earlier.text
+        }
+      }
+  }
+
+  // It changes just what it names, in just the review that it names.
+  claim if succeeds and change is :edit_review(wanted) {
+    is_edited(old @guestbook, @guestbook, wanted)
+  }
+
+  // It's only refused if its review or hotel has gone, or another review is in the way.
+  claim if change is :edit_review(wanted) { succeeds == can_edit(old self, wanted) }
+
   // A paste can be refused partway through.
   var after = copy self, counts = Counts {}
   match change {
@@ -140,6 +167,7 @@ pub fn Collection.apply(edit self, change: Change) -> Step {
     :edit_hotel(number, listing) => after.edit_hotel(number, listing)
     :delete_hotel(number) => after.delete_hotel(number)
     :paste(number, text) => counts = after.paste(number, text)
+    :edit_review(wanted) => after.edit_review(wanted)
     :delete_review(id) => if not after.guestbook.delete(id) { fail Refusal.gone }
     :correct(review, changes) => {
       // The ids start again if what was saved is lost, and a tab may not have heard of that.
@@ -216,6 +244,50 @@ fn Collection.paste(edit self, number: Int, text: Str) -> Counts {
   }
 
   counts
+}
+
+fn Collection.edit_review(edit self, wanted: ReviewEdit) {
+  from = @guestbook.signature_of(wanted.shown.id) else fail Refusal.review_gone
+  review = @guestbook.reviews[from]
+  if not wanted.is_for(review) { fail Refusal.review_gone }
+
+  hotel = wanted.hotel else from.hotel
+  if not @hotels.has(hotel) { fail Refusal.hotel_gone }
+
+  (date, guest) = (wanted.date else review.date, wanted.guest else review.guest)
+  if not @guestbook.refile(from, hotel, date, guest) { fail Refusal.signature_taken }
+}
+
+spec fn signature_after(wanted: ReviewEdit, before: Signature) -> Signature {
+  Signature {
+    hotel: wanted.hotel else before.hotel,
+    date: wanted.date else before.date,
+    guest: if wanted.guest is some(name) { names.key(name) } else { before.guest },
+  }
+}
+
+spec fn is_edited(before: Guestbook, after: Guestbook, wanted: ReviewEdit) -> Bool {
+  every signature, earlier in before.reviews {
+    if earlier.id == wanted.shown.id {
+      after.reviews.get(signature_after(wanted, signature)) is some(review)
+        and review.id == earlier.id
+        and review.date == (wanted.date else earlier.date)
+        and review.guest == (wanted.guest else earlier.guest)
+    } else {
+      after.reviews.get(signature) == earlier
+    }
+  }
+}
+
+spec fn can_edit(mine: Collection, wanted: ReviewEdit) -> Bool {
+  any signature, review in mine.guestbook.reviews {
+    to = signature_after(wanted, signature)
+    review.id == wanted.shown.id
+      and (review.text == wanted.shown.text
+        or (review.date == wanted.shown.date and review.guest == wanted.shown.guest))
+      and mine.hotels.has(to.hotel)
+      and (to == signature or not mine.guestbook.reviews.has(to))
+  }
 }
 
 // Returns false if the collection has changed since that step.

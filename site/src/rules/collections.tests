@@ -1,4 +1,5 @@
 import ./corrections { Spot }
+import ./fixtures { june }
 import ./hotels { Review }
 import ./listings { Form }
 import ./town
@@ -60,6 +61,69 @@ test "a paste is refused whole, at its first faulty line, whatever the fault" {
   expect mine.apply(:paste(2, zoe + zoe)).counts == Counts { added: 1, skipped: 1 }
 }
 
+// Ann and Bo reviewed Abbey on June 1 and 2, and then Cy reviewed Bell on June 1.
+fn with_three_reviews() -> Collection {
+  var mine = with_hotels(["Abbey", "Bell"])
+  _ = mine.apply(:paste(1, "2026-06-01 Ann\nQuiet.\n2026-06-02 Bo\nLoud."))
+  _ = mine.apply(:paste(2, "2026-06-01 Cy\nQuiet."))
+  mine
+}
+
+fn reviews_of(mine: Collection, hotel: Int) -> List<Text> {
+  listed(mine, hotel).map(it => "{it.date.day} {it.guest}: {it.text}")
+}
+
+test "reviews of one date stay in the order that they were first pasted, wherever they move" {
+  var mine = with_three_reviews()
+  for shown in listed(mine, 1) {
+    _ = mine.apply(:edit_review(ReviewEdit { shown, hotel: 2, date: june(1) }))
+  }
+
+  expect reviews_of(mine, 1) == []
+  expect reviews_of(mine, 2) == ["1 Ann: Quiet.", "1 Bo: Loud.", "1 Cy: Quiet."]
+}
+
+test "an edit can't take another review's hotel, date and guest, even with the same text" {
+  var mine = with_three_reviews()
+  ann = listed(mine, 1)[1]
+  clash = each(
+    ReviewEdit { shown: ann, date: june(2), guest: "B O" },
+    ReviewEdit { shown: ann, hotel: 2, guest: "cy" },
+  )
+  expect mine.apply(:edit_review(clash)) fails Refusal.signature_taken
+  expect mine == with_three_reviews()
+
+  _ = mine.apply(:edit_review(ReviewEdit { shown: ann, guest: "ANN" }))
+  expect reviews_of(mine, 1) == ["2 Bo: Loud.", "1 ANN: Quiet."]
+}
+
+test "an edit keeps what was done to its review since it was shown" {
+  var mine = with_three_reviews()
+  shown = listed(mine, 1)[0]
+  _ = mine.apply(:edit_review(ReviewEdit { shown, hotel: 2, guest: "Bob" }))
+  _ = mine.apply(:edit_review(ReviewEdit { shown, date: june(9) }))
+  expect reviews_of(mine, 2) == ["9 Bob: Loud.", "1 Cy: Quiet."]
+}
+
+test "an edit is refused if its hotel or its review has gone, even if that was pasted again" {
+  var mine = with_three_reviews()
+  shown = listed(mine, 1)[0]
+  _ = mine.apply(:delete_hotel(2))
+  expect mine.apply(:edit_review(ReviewEdit { shown, hotel: 2 })) fails Refusal.hotel_gone
+
+  _ = mine.apply(:delete_review(shown.id))
+  _ = mine.apply(:paste(1, "2026-06-02 Bo\nLoud."))
+  expect mine.apply(:edit_review(ReviewEdit { shown, guest: "Bob" })) fails Refusal.review_gone
+}
+
+test "an edit doesn't land on a review that took its id after what was saved was lost" {
+  shown = listed(with_three_reviews(), 1)[1]
+  var afresh = with_hotels(["Crown"])
+  _ = afresh.apply(:paste(1, "2026-06-01 Di\nLumpy."))
+  expect listed(afresh, 1)[0].id == shown.id
+  expect afresh.apply(:edit_review(ReviewEdit { shown, guest: "Al" })) fails Refusal.review_gone
+}
+
 // With so few of each, random moves often name the same review.
 type Few = Int where 1 <= it <= 2
 type Saying = quiet | loud
@@ -68,6 +132,7 @@ data Written { day: Few, guest: Few, is_shouted: Bool, first: Saying, second: Sa
 type Move =
   | paste(hotel: Few, reviews: List<Written>)
   | correct(nth: u8, saying: Saying)
+  | edit_review(nth: u8, hotel: Few, day: Few, guest: Few)
   | delete_review(nth: u8)
   | delete_hotel(hotel: Few)
 
@@ -107,11 +172,14 @@ fn listed(mine: Collection, hotel: Int) -> List<Review> {
   mine.all().first_where(it => it.id == "my-{hotel}")?.reviews else []
 }
 
-fn spot_in(mine: Collection, plain: Plain, saying: Saying) -> Spot {
-  review = listed(mine, plain.hotel)
+fn review_in(mine: Collection, plain: Plain) -> Review {
+  listed(mine, plain.hotel)
       .first_where(it => it.date.day == plain.day and it.guest.ends_with("{plain.guest}"))
     else panic("the model has a review that the collection lacks")
-  Spot { review_id: review.id, sentence: sentence(saying), topic: :noise }
+}
+
+fn spot_in(mine: Collection, plain: Plain, saying: Saying) -> Spot {
+  Spot { review_id: review_in(mine, plain).id, sentence: sentence(saying), topic: :noise }
 }
 
 // Makes the move in the model, and gives the change that should do the same.
@@ -131,9 +199,25 @@ fn make(move: Move, edit model: List<Plain>, edit counts: Counts, mine: Collecti
       review = mine.guestbook.signature_of(spot.review_id) else panic("it was just found")
       :correct(review, [Correction { spot, stance: :mixed }])
     }
+    :edit_review(nth, hotel, day, guest) => {
+      if model.is_empty() { return none }
+      at = nth % model.size
+      shown = review_in(mine, model[at])
+      change =
+        Change.edit_review(ReviewEdit { shown, hotel, date: june(day), guest: "guest {guest}" })
+      holder = model.find_where(it => (it.hotel, it.day, it.guest) == (hotel, day, guest))
+      if not mine.hotels.has(hotel) or (holder else at) != at {
+        var tried = copy mine
+        expect tried.apply(change) fails
+        return none
+      }
+
+      model[at] = Plain { ..model[at], hotel, day, guest }
+      change
+    }
     :delete_review(nth) => {
       if model.is_empty() { return none }
-      :delete_review(spot_in(mine, model.remove(nth % model.size), :quiet).review_id)
+      :delete_review(review_in(mine, model.remove(nth % model.size)).id)
     }
     :delete_hotel(hotel) => {
       if not mine.hotels.has(hotel) { return none }
@@ -156,6 +240,8 @@ test "the collection agrees with a plain list, through saves and Undo" (moves: L
       expected = model.filter(it => it.hotel == hotel).sorted_by(it => -it.day)
       expect listed(mine, hotel).map(it => it.text)
         == expected.map(it => it.says.map(sentence).join(" "))
+      expect listed(mine, hotel).map(it => "{it.date.day} {names.key(it.guest)}")
+        == expected.map(it => "{it.day} guest{it.guest}")
     }
 
     spots = model.flat_map(it => it.corrected.map(saying => spot_in(mine, it, saying)))

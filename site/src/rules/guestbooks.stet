@@ -50,7 +50,7 @@ pub fn Guestbook.new() -> Guestbook {
   Guestbook { reviews: Map(), corrections: Corrections {}, last_id: 0 }
 }
 
-// Those of one date stay in the order that they were added.
+// Those of one date stay in the order that they were first pasted, which their ids give.
 pub fn Guestbook.newest_first(self, hotel: Int) -> List<Review> {
   claim every signature, review in @reviews {
     if signature.hotel == hotel { result.has(review) }
@@ -65,12 +65,16 @@ pub fn Guestbook.newest_first(self, hotel: Int) -> List<Review> {
     result[at - 1].date.day_number() >= result[at].date.day_number()
   }
 
+  claim every at in 1..result.size {
+    result[at - 1].date != result[at].date or result[at - 1].id > result[at].id
+  }
+
   var found = List<Review>()
   for signature, review in @reviews {
     if signature.hotel == hotel { found.push(review) }
   }
 
-  found.sort_by(review => -review.date.day_number())
+  found.sort_by(review => (-review.date.day_number(), -review.id))
   found
 }
 
@@ -140,6 +144,32 @@ pub fn Guestbook.put(edit self, hotel: Int, pasted: Pasted) -> Outcome {
   }
 
   :added
+}
+
+// Gives a review a new hotel, date and guest. Returns false if another review has those.
+pub fn Guestbook.refile(edit self, from: Signature, hotel: Int, date: Date, guest: Text) -> Bool {
+  require @reviews.has(from)
+  spec own = Signature { hotel, date, guest: names.key(guest) }
+  spec earlier = (old @reviews)[from]
+  claim result == (own == from or not old @reviews.has(own))
+  claim if not result { identical(self, old self) }
+  claim if result {
+    @reviews.get(own) == Review { ..earlier, date, guest }
+      and (own == from or not @reviews.has(from))
+  }
+
+  claim every other: Signature {
+    other == from or other == own or @reviews.get(other) == (old @reviews).get(other)
+  }
+
+  claim @reviews.size == old @reviews.size and @last_id == old @last_id
+  claim identical(@corrections, old @corrections)
+
+  to = Signature { hotel, date, guest: names.key(guest) }
+  if to != from and @reviews.has(to) { return false }
+  review = @reviews.swap_remove(from) else panic("it's required to be there")
+  @reviews[to] = Review { ..review, date, guest }
+  true
 }
 
 // Returns false if there's no such review.
