@@ -16,6 +16,7 @@ import ./views/hotel_sheet { HotelSheet }
 import ./views/my_hotels { SetSwitch }
 import ./views/paste_dialog { PasteDialog }
 import ./views/phrase_editor { PhraseEditor }
+import ./views/review_form { ReviewForm }
 import ./views/unreadable { UnreadableWarnings }
 
 // Nothing is saved but by these, so a new handler can't go around the rules.
@@ -75,6 +76,7 @@ view Page() at "/" {
   }
   <HotelForm/>
   <PasteDialog/>
+  <ReviewForm/>
   <CorrectionDialog/>
   <dialog.ConfirmDialog/>
   <toasts.ToastList/>

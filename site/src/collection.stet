@@ -9,6 +9,7 @@ import ./rules/collections { Change, Collection, Step }
 import ./rules/corrections { Correction }
 import ./rules/hotels { Hotel, Review }
 import ./rules/listings { Listing }
+import ./rules/review_edits { ReviewEdit }
 import ./trip
 import ./views/wording
 
@@ -59,6 +60,25 @@ pub fn paste(number: Int, text: Str) {
   } else {
     reports.offer_undo(message, :in_collection(step))
   }
+}
+
+pub fn edit_review(wanted: ReviewEdit) {
+  before = copy trip.hotels
+  step = write(:edit_review(wanted))
+
+  // Another tab may have made the same change, which leaves nothing to undo here.
+  if step.after == step.before { return }
+
+  book = step.after.guestbook
+  signature = book.signature_of(wanted.shown.id) else panic("an edit loses no review")
+  moved = if wanted.hotel is some(to) {
+    ", and moved it to {step.after.hotels[to].name}"
+  } else {
+    ""
+  }
+
+  what = "Changed {book.reviews[signature].guest}'s review{moved}."
+  reports.offer_undo(reports.with_moves(what, before, :mine), :in_collection(step))
 }
 
 pub fn delete_review(review: Review) {

@@ -164,4 +164,16 @@ test "with 20 hotels of 50 reviews the page still works, and takes no more" {
   tab.click("Add reviews")
   expect summaries(tab, "my-1")
     == ["98% in favor: 49 for, 1 against", "0% in favor: 0 for, 49 against"]
+
+  // An edit needs no room.
+  tab.visit("/?hotel=my-1&topic=all")
+  tab.click("Edit the review by Guest 7, Jun 1, 2026")
+  tab.type("Date", "2026-06-02")
+  tab.type("Guest", "Zoe")
+  tab.type("Hotel", "Inn 20")
+  tab.click("Save")
+  expect tab.is_visible("Changed Zoe's review, and moved it to Inn 20. No hotel changed its group.")
+  expect summaries(tab, "my-1")[0] == "100% in favor: 49 for, 0 against"
+  expect summaries(tab, "my-20")[0] == "96% in favor: 49 for, 2 against"
+  expect tab.texts(css("#hotel-my-20 .side-complaint figcaption"))[0] == "Zoe, Jun 2026"
 }

@@ -14,7 +14,8 @@ h2 { font-size: 1.7rem }
 .reviews li { padding-block: 0.75rem; border-bottom: 1px solid var(--border) }
 .reviews h4 { color: var(--muted-foreground); font-size: 0.82rem; font-weight: 400 }
 
-.pasted { display: flex; align-items: center; justify-content: space-between; gap: 0.5rem }
+.pasted { display: flex; align-items: center }
+.pasted h4 { flex: 1 }
 .pasted button { flex: none; color: var(--muted-foreground) }
 
 /* A hotel may have 1,000 reviews, so those that are out of sight aren't laid out. */

@@ -6,13 +6,14 @@ import widgets/tabs
 import ../address
 import ../collection
 import ../rules/evidence { Assessment }
-import ../rules/guestbooks
+import ../rules/collections
 import ../rules/hotels { Review }
 import ../rules/topics { Topic }
 import ../trip
 import ./hotel_card { Nameplate, Particulars }
 import ./my_hotels { HotelButtons }
 import ./quotes { BothSides, Quotes, Sentence }
+import ./review_form
 import ./score { Score }
 import ./timeline { Timeline }
 
@@ -79,13 +80,14 @@ view TopicEvidence(assessment: Assessment, topic: Topic) {
 
 view Reviews(hotel_id: Str) {
   source = trip.read_hotel(hotel_id) else return
+  number = collections.number_of(hotel_id)
 
   if source.reviews.is_empty() { <p class="muted">"You haven't pasted any reviews yet."</p> }
   <ul class="reviews">
     for it in source.reviews key it.review.id {
       <li>
-        if guestbooks.is_pasted(it.review.id) {
-          <PastedHeading review={it.review}/>
+        if number is some(hotel) {
+          <PastedHeading review={it.review} hotel={hotel}/>
         } else {
           <h4>{quotes.byline(it.review)}</h4>
         }
@@ -98,11 +100,19 @@ view Reviews(hotel_id: Str) {
 }
 
 // It gives the day too, since that's part of what a pasted review is known by.
-view PastedHeading(review: Review) {
+view PastedHeading(review: Review, hotel: Int) {
   byline = "{review.guest}, {locale.date(review.date)}"
 
   <div class="pasted">
     <h4>{byline}</h4>
+    <button
+      class="small ghost"
+      aria-label="Edit the review by {byline}"
+      on.click={review_form.open(review, hotel)}
+    >
+      <Icon name={icons.pencil}/>
+      "Edit"
+    </button>
     <button
       class="small ghost"
       aria-label="Delete the review by {byline}"
