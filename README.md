@@ -142,7 +142,7 @@ Under "All reviews", each pasted review has "Edit", which changes its date, gues
 - The page says that the review was changed, names its new hotel if it has one, and reports any move between groups. Saving with nothing changed just closes the form, and leaves the last Undo standing.
 - Only the fields that you changed are saved, so what another tab did to the review meanwhile is kept. But if it now has both another text and another date or guest, it can't be told from a different review, and the edit is refused.
 
-On a phone, a message never covers a form's title or its buttons.
+On a phone, the last change's message goes below this form and the paste form, and covers neither their titles nor their buttons. There and in a hotel's drawer, messages that need more than about a fifth of the screen scroll.
 
 ## Not counted
 

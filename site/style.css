@@ -49,7 +49,17 @@ h1, h2, h3, h4, p { margin: 0 }
 .screen > header { display: flex; flex-wrap: wrap; align-items: end; justify-content: space-between; gap: 0.75rem }
 .screen h1 { font-size: 2rem }
 
-/* On a small screen, a toast's Undo would lie on top of a form's Save. */
+/* On a small screen, there's no room for toasts beside a dialog. */
 @media (width < 56rem) {
-  dialog:has(> form) .toasts { --toasts-inset: 0.5rem 1rem auto auto }
+  /* These two can need the whole height, and a toast's Undo would lie on top of their Save. */
+  :is(.hotel-form, .correction) .toasts { --toasts-inset: 0.5rem 1rem auto auto }
+
+  /* Here toasts get a band at the bottom, and scroll if they need more. Its height has to overrule
+     their style attribute. */
+  :is(.paste, .review-form, .hotel-sheet) .toasts { max-height: 21dvh !important; overflow-y: auto }
+  :is(.paste, .review-form, .hotel-sheet) .toast { align-items: baseline }
+
+  /* A form keeps out of that band. It's at the top, so that it stays put as toasts come and go. */
+  dialog:is(.paste, .review-form) { margin-top: 0.5rem }
+  dialog:is(.paste, .review-form):has(.toast) { max-height: calc(79dvh - 1.5rem) }
 }

@@ -10,7 +10,8 @@ h2 { font-size: 1.7rem }
 .dot { display: inline-block; width: 0.5rem; height: 0.5rem; border-radius: 50%; background: var(--tone) }
 .dot[data-tone="unknown"] { border: 1px solid var(--tone); background: none }
 
-.reviews { margin: 0; padding: 0; list-style: none }
+/* The room below lets the last review's buttons scroll clear of a toast. */
+.reviews { margin: 0; padding: 0 0 21dvh; list-style: none }
 .reviews li { padding-block: 0.75rem; border-bottom: 1px solid var(--border) }
 .reviews h4 { color: var(--muted-foreground); font-size: 0.82rem; font-weight: 400 }
 

@@ -1,4 +1,4 @@
-import test_tabs { BrowserTab, css, open_tab }
+import test_tabs { BrowserTab, css, open_tab, wait }
 import ../reading_back { add_hotel, correct, listed, paste, refusals, sixty_percent, summaries }
 
 with test_tabs
@@ -224,4 +224,58 @@ test "an edit keeps what another tab saved unheard" {
   expect tab.has_text(css(".toast"), "Changed Lena's review, and moved it to Gong.")
   tab.visit("/?hotel=my-2&topic=all")
   expect tab.texts(css(".reviews .words")).last() == "The pub was loud."
+}
+
+// The title and the buttons of the open form are all in sight, and no message is over the form.
+fn expect_in_sight(tab: BrowserTab) {
+  wait(1s)
+  form = tab.bounding_box(css("dialog:has(> form)"))
+  messages = tab.bounding_box(css(".toasts"))
+  expect tab.is_visible("Undo") and form.y >= 0.0 and form.y + form.height <= messages.y
+  expect messages.y + messages.height <= 800.0
+  for part in tab.bounding_boxes(css("dialog > form :is(h2, footer button)")) {
+    expect form.y <= part.y and part.y + part.height <= form.y + form.height
+  }
+
+  expect not tab.overflows_horizontally(css("dialog:has(> form)"))
+}
+
+test "on a phone, no message covers a form's title or buttons, however long it is" {
+  set_time_limit(120s)
+  (hotel, guest) = each(("Bell", "Aiko"), ("W".repeat(60), "M".repeat(60)))
+  tab = open_two_hotels()
+  tab.resize(390, 800)
+  for control in ["Close", "Edit Bell"] { tab.click(control) }
+  tab.type("Name", hotel)
+  tab.click("Save")
+  tab.visit("/?hotel=my-1&topic=all")
+  change(tab, aiko, [("Guest", guest), ("Hotel", hotel)])
+
+  fill(tab, ben, [("Date", "")])
+  expect_in_sight(tab)
+  tab.click("Save")
+  expect_in_sight(tab)
+  for control in ["Cancel", "Close"] { tab.click(control) }
+
+  // A paste that only skips puts up a second message.
+  paste(tab, "2026-08-01 Omar\nVery quiet.", hotel: hotel)
+  tab.click("Paste reviews of {hotel}")
+  expect_in_sight(tab)
+  expect tab.count(css(".toast")) == 2
+  tab.type("Reviews", "Quiet.")
+  tab.click("Add reviews")
+  expect_in_sight(tab)
+  tab.click("Undo")
+  expect scores(tab) == [sixty_percent, two_for]
+}
+
+test "on a phone, the last review's Edit can be scrolled clear of a message" {
+  set_time_limit(120s)
+  tab = open_two_hotels()
+  tab.resize(390, 800)
+  paste(tab, List.filled_by(9, at => "2026-01-01 Guest {at}\nQuiet.").join("\n"))
+  tab.scroll_by(css("dialog"), 0.0, 5000.0)
+  wait(1s)
+  last = tab.bounding_box("Edit the review by Guest 8, Jan 1, 2026")
+  expect last.y + last.height <= tab.bounding_box(css(".toasts")).y
 }
