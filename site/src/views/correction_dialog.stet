@@ -1,5 +1,6 @@
 // Where the traveler says what a sentence really means.
 import widgets/dialog
+import ../collection
 import ../correcting
 import ../rules/ballots { ReadHotel }
 import ../rules/corrections { Correction, Spot }
@@ -70,6 +71,8 @@ view Form(review: Review, reading: Reading) {
     <div class="preview" role="status">
       if @source is some(source) {
         for line in preview(source, review, @changes) { <p>{line}</p> }
+      } else if is_edited(review) {
+        <p>"This review's date or guest has changed. Cancel, and press “Misread?” again."</p>
       } else {
         <p>"This sentence has been deleted or replaced, so it can't be corrected."</p>
       }
@@ -79,6 +82,11 @@ view Form(review: Review, reading: Reading) {
       <button class="primary" disabled={@changes.is_empty() or @source is none}>"Save"</button>
     </footer>
   </form>
+}
+
+// Whether a review that can't be found as it was is still there, under another date or guest.
+fn is_edited(review: Review) -> Bool {
+  collection.hotels.any(hotel => hotel.reviews.any(it => it.id == review.id and it.text == review.text))
 }
 
 pub view Explanation(reading: Reading) {

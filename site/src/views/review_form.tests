@@ -215,6 +215,21 @@ test "a hotel that another tab has deleted is refused, and the form stays as it 
   expect first.texts(css(".review-form option")).last() == "Bell"
 }
 
+test "a correction that's being made follows its review's move, but not a new date or guest" {
+  first = open_two_hotels()
+  for control in ["Misread? Peaceful garden.", "Noise: Complaint"] { first.click(control) }
+  second = open_tab("/?hotel=my-1&topic=all")
+  change(second, aiko, [("Guest", "Aiko T.")])
+  expect first.texts(css(".preview p"))
+    == ["This review's date or guest has changed. Cancel, and press “Misread?” again."]
+  expect first.is_disabled("Save")
+
+  second.click("Undo")
+  change(second, aiko, [("Hotel", "Bell")])
+  first.click("Save")
+  expect scores(second) == ["50% in favor: 2 for, 2 against", "66% in favor: 2 for, 1 against"]
+}
+
 test "an edit keeps what another tab saved unheard" {
   tab = open_two_hotels()
   fill(tab, lena, [("Hotel", "Bell")])
