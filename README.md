@@ -49,6 +49,8 @@ These are proved for any reviews, phrase list, corrections and settings, for cal
 | A pasted review is skipped just when it's there with the same text, and replaced just when it's there with another. Otherwise it's added, if there are fewer than 1,000. It changes no other review. | guestbooks |
 | **A correction of a pasted review only applies to that review.** It's only taken for the hotel, date and guest that it was made on, and is kept under an id that no other review has or is later given, even after Undo. No other change to your hotels makes a correction or moves one to another review. | guestbooks, collections |
 | A correction goes with its review, or with its sentence when the text is replaced. Deleting or replacing one review loses no other's corrections. | guestbooks |
+| **Editing a review loses no review and no correction, and changes no text.** It changes just the hotel, date or guest that it names, in that review alone. It's refused just when the review can't be found, its new hotel is gone, or another review has those three. | guestbooks, collections |
+| One of your hotels has its reviews from the newest, and those of one date in the order that they were first pasted. | guestbooks |
 | You have at most 20 hotels, no two with the same name, and 1,000 reviews. A change that's refused changes nothing, so a paste is taken whole or not at all. | collections |
 | Undo puts back your hotels, with their reviews and corrections, exactly as they were. If they've been changed since, it changes nothing. | collections |
 
@@ -60,11 +62,11 @@ The rest is only tested:
 
 - **What the proofs start from.** That's cutting text into sentences and words, telling which marks are punctuation, reading "wasn't" as "not" and "far from" as one word, finding the listed phrases, and telling that two spellings are one phrase. Each of the rulebook's negatives is tried in whole sentences.
 - **The rest of understanding English.** That's giving an opinion such as "great" to a topic, telling which clause is conceded, letting praise give way, weighing doubt, finding that "never quiet" and "quiet it was not" are denied praise, and counting the praise and the complaints that a negative leaves alone.
-- **Taking in your hotels.** That's reading the form, cutting a paste into reviews and finding its first faulty line, telling that two spellings are one name, the counts that are reported, and giving each hotel its own reviews and corrections. Random pastes, corrections, deletions and Undos are compared with a plain list.
+- **Taking in your hotels.** That's reading the forms for a hotel and a review, telling which of a review's fields you changed, cutting a paste into reviews and finding its first faulty line, telling that two spellings are one name, the counts that are reported, and giving each hotel its own reviews and corrections. Random pastes, edits, corrections, deletions and Undos are compared with a plain list.
 - **The page.** That's all that it draws, such as a card's latest quotes and the words for a move, the order of the hotels, which phrases it refuses, and that it hands the rules the right values.
 - **The browser's storage.** That's reloading, two tabs, storage that's full or damaged, the message about damage, saving your settings, and that saving and Undo work on the newest saved data.
 
-The limits on your settings, and on a hotel's name and price, are checked at run time, as they're entered or loaded. Those on a guest's name and a review's length are checked as it's pasted.
+The limits on your settings, and on a hotel's name and price, are checked at run time, as they're entered or loaded. Those on a guest's name and a review's length are checked as it's pasted, and the name again as it's edited.
 
 The reader is only a phrase list and a little grammar. It misses sarcasm and any phrase that it doesn't have. It knows one sense of each word, so "the shower needs work" is praise, and "we came in spring" is a complaint about springs. In "the bed and the shower were great" it credits only the shower. That's what corrections are for.
 
@@ -121,7 +123,7 @@ Reviews are pasted into a hotel, many at once:
     We never heard any noise.
 
 - **A line that begins with a date starts a review,** even if it's indented. The rest of that line is the guest's name, and the text runs to the next such line.
-- **A review is known by its hotel, date and guest.** A paste is taken from top to bottom. A review that's already there is skipped if its text is the same, apart from blank space at the ends. Otherwise the new text replaces the old, and the name stays as it was first spelled. Corrections stay on its unchanged sentences, and its others go.
+- **A review is known by its hotel, date and guest.** A paste is taken from top to bottom. A review that's already there is skipped if its text is the same, apart from blank space at the ends. Otherwise the new text replaces the old, and the name stays as it was spelled. Corrections stay on its unchanged sentences, and its others go.
 - **The whole paste is refused** for text before the first date, an impossible date, a missing name or text, a name over 60 characters, a text over 4,000, or taking your hotels past 1,000 reviews in all. The message gives the reason and the first faulty line.
 - **Names of hotels and guests are compared ignoring case and spacing,** so "Mary Ann" and "maryann" are one guest. Accents count.
 
@@ -130,7 +132,7 @@ Pasting has limits:
 - **A date in another form is taken for text.** So "3 Nov 2026 Maria" or "2026-11-3 Maria", and what follows it, becomes part of the review above. A line of a review that happens to begin with a date starts a new one.
 - **You must tell apart two guests with the same name and date,** as "Maria K" and "Maria S". Otherwise the second replaces the first. One guest under two spellings, such as "Maria" and "Maria K", is two guests.
 - A character is a Unicode code point, so some emoji count as several. Blank space at the ends isn't counted.
-- With 1,000 reviews of 400 characters, no step took a second in Chromium. With 1,000 of 4,000, loading or pasting takes about 4 seconds, a hotel that has them all takes 6 to list them, and the tab can use 2 GB, which is probably too much for a phone. They also fill most of the browser's storage.
+- With 1,000 reviews of 400 characters, no step took a second in Chromium. With 1,000 of 4,000, loading, pasting or editing takes about 4 seconds, a hotel that has them all takes 6 to list them, and the tab can use 2 GB, which is probably too much for a phone. They also fill most of the browser's storage.
 
 ### Editing a review
 
@@ -141,6 +143,7 @@ Under "All reviews", each pasted review has "Edit", which changes its date, gues
 - **An edit is also refused if another review already has that hotel, date and guest.** Keeping both would give one guest two votes, and keeping one would lose a review. Delete one of them, or tell the guests apart.
 - The page says that the review was changed, names its new hotel if it has one, and reports any move between groups. Saving with nothing changed just closes the form, and leaves the last Undo standing.
 - Only the fields that you changed are saved, so what another tab did to the review meanwhile is kept. But if it now has both another text and another date or guest, it can't be told from a different review, and the edit is refused.
+- If a review's date or guest changes while you're correcting one of its sentences, you're asked to start that correction again.
 
 On a phone, the last change's message goes below this form and the paste form, and covers neither their titles nor their buttons. There and in a hotel's drawer, messages that need more than about a fifth of the screen scroll.
 
@@ -180,6 +183,6 @@ Three things are saved apart: your phrases with your corrections of the town, yo
 
 ## The code
 
-site/src/rules has no state or views. A review goes through `sentences`, `words`, `grammar`, `phrases`, `negation`, `stops` (with `shapes`) and `reader`, and its votes through `ballots`, `tallies`, `evidence` and `shortlist`. Your phrases and the town's corrections go through `notebooks`. Your hotels go through `collections`, with `listings` for their form, and `pastes` and `guestbooks` for their reviews. The `rulebook` files are only for claims and tests. The town's reviews are in town.json. Above that, trip.stet, notebook.stet, collection.stet and address.stet hold the state, correcting.stet and reports.stet serve both sets, and site/src/views draws it.
+site/src/rules has no state or views. A review goes through `sentences`, `words`, `grammar`, `phrases`, `negation`, `stops` (with `shapes`) and `reader`, and its votes through `ballots`, `tallies`, `evidence` and `shortlist`. Your phrases and the town's corrections go through `notebooks`. Your hotels go through `collections`, with `listings` for their form, and `pastes`, `review_edits` and `guestbooks` for their reviews. The `rulebook` files are only for claims and tests. The town's reviews are in town.json. Above that, trip.stet, notebook.stet, collection.stet and address.stet hold the state, correcting.stet and reports.stet serve both sets, and site/src/views draws it.
 
-It uses Stet's look, icons, dialog, tabs, toasts, tooltips, popover, MultiSelect and extra/data_table. It leaves out extra/undo, since a toast's single Undo needs no history. The phrases are chips and the corrections are a list of quotations, so neither is a table. The switch is two buttons and not tabs, since it's a setting for every screen and has no panel.
+It uses Stet's look, icons, dialog, tabs, toasts, tooltips, popover, MultiSelect and extra/data_table. It leaves out extra/undo, since a toast's single Undo needs no history. The phrases are chips and the corrections are a list of quotations, so neither is a table. The switch is two buttons and not tabs, since it's a setting for every screen and has no panel. A review's hotel is chosen in a plain select and not a combobox or a menu, since there are at most 20 plain names. Its date is a text field, since a browser's date field can't hold every date that a paste takes.
