@@ -86,7 +86,9 @@ view Form(review: Review, reading: Reading) {
 
 // Whether a review that can't be found as it was is still there, under another date or guest.
 fn is_edited(review: Review) -> Bool {
-  collection.hotels.any(hotel => hotel.reviews.any(it => it.id == review.id and it.text == review.text))
+  collection.hotels.any(
+    hotel => hotel.reviews.any(it => it.id == review.id and it.text == review.text)
+  )
 }
 
 pub view Explanation(reading: Reading) {

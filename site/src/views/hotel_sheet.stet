@@ -5,8 +5,8 @@ import widgets/dialog
 import widgets/tabs
 import ../address
 import ../collection
-import ../rules/evidence { Assessment }
 import ../rules/collections
+import ../rules/evidence { Assessment }
 import ../rules/hotels { Review }
 import ../rules/topics { Topic }
 import ../trip

@@ -93,8 +93,7 @@ pub fn refusal(why: Refusal) -> Text {
     )
     :review_gone => "This review is no longer there. It may have been deleted in another tab."
     :hotel_gone => "That hotel is no longer there. It may have been deleted in another tab."
-    :signature_taken =>
-      "That hotel already has a review by that guest on that date. Delete one of the two, or tell the guests apart, as with an initial."
+    :signature_taken => "That hotel already has a review by that guest on that date. Delete one of the two, or tell the guests apart, as with an initial."
   }
 }
 
