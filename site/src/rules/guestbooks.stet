@@ -61,6 +61,12 @@ pub fn Guestbook.newest_first(self, hotel: Int) -> List<Review> {
   }
 
   claim result.all_distinct(review => review.id)
+  claim every at, one in result {
+    every other_at, other in result {
+      at == other_at or one.date != other.date or names.key(one.guest) != names.key(other.guest)
+    }
+  }
+
   claim every at in 1..result.size {
     result[at - 1].date.day_number() >= result[at].date.day_number()
   }
@@ -72,6 +78,10 @@ pub fn Guestbook.newest_first(self, hotel: Int) -> List<Review> {
   var found = List<Review>()
   for signature, review in @reviews {
     if signature.hotel == hotel { found.push(review) }
+  }
+
+  prove every review in found {
+    @reviews.get(Signature { hotel, date: review.date, guest: names.key(review.guest) }) == review
   }
 
   found.sort_by(review => (-review.date.day_number(), -review.id))
