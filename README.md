@@ -18,51 +18,65 @@ It's written in Stet, whose pages are experimental. It has only been tried in Ch
 
 ## The rules that it keeps
 
-These are proved for any reviews, phrase list, corrections and settings, for calls that return.
+The rules in these tables are proved for any reviews, phrase list, corrections and settings, for calls that return. The last column names files in site/src/rules.
 
-| Rule | Where, in site/src/rules |
+### Reading a review
+
+**These proofs start from the sentences, words and phrases that the reader finds. Finding them is only tested.** If it misses a negative or a sentence's end, the vote can be wrong though every rule here holds. [REVIEWS.md](REVIEWS.md) has cases in which "never quiet" counts as praise that way.
+
+| Rule | Where |
+|-|-|
+| **"Never quiet" isn't praise for quiet.** Listed praise is never read as praise if a negative is inside it, or comes before it with no punctuation or joining word between. The commas in "never, ever quiet" and "not, I think, quiet" don't part the two. | reader, negation |
+| **Praise that a negative stops never counts in a hotel's favor,** unless you correct it. "Negatives" below says when one does. | reader, stops, shapes |
+| Listed praise is only read as a complaint if there's a negative in its clause, as in "never quiet" and "quiet it was not". The guest may have meant that negative for something else. | reader, negation |
+| A listed complaint is only read as praise if a negative is right beside it, as in "no noise" or "never heard any noise". No punctuation or symbol comes between them, except a hyphen or the comma in "never, ever noisy". | reader, negation |
+| **The rules above hold for the vote too.** A review only votes in favor, or both ways, if it has praise that passes them, or a sentence that you corrected to say so. | ballots (`denied_praise_wins_no_vote`) |
+| **A review in which the reader finds denied praise votes against, or both ways,** unless you correct that sentence on that topic. It doesn't find any in a question, or after a doubt such as "feared". | ballots (`denied_praise_is_never_outvoted`) |
+| **Once the reader has counted a complaint, only praise of a room can cancel it,** by the rule under "Contrasts" below. Stopped praise can't. A doubt, a question mark or a negative can keep a complaint from being counted at all. | reader |
+| Praise that the reader counts in a sentence's main clause is never canceled. | reader |
+| Plain words do count. A topic's listed praise or complaint reaches the vote if its sentence is uncorrected, and has no negative, doubt, question mark, "but" or the like. | reader, ballots |
+| "Try to fool the reader" gives its text the votes that it would get as a real review with no corrections. Its box takes only 1,000 characters. | ballots |
+
+The proofs about negatives check the reader against the three `rulebook` files, which define a negative, a clause's end and the like with word lists of their own. To change one of those, change both the reader and the rulebook, or `stet prove` fails. That shows that the two agree, and not that they know all of English.
+
+### Votes and the shortlist
+
+| Rule | Where |
 |-|-|
 | **A review casts at most one vote on each topic,** however many sentences it spends on it. No vote weighs more than one. | ballots, tallies |
 | A review votes in favor just when one of its sentences counts as praise and none counts as a complaint. | ballots |
-| **"Never quiet" isn't praise for quiet.** A phrase that's listed as praise is never read as praise if a negative is inside it, or comes before it in its sentence with no punctuation or joining word between. Those in "never, ever quiet" and "not, I think, quiet" don't part the two. | reader, negation |
-| **Praise that a negative stops never counts in a hotel's favor,** by the three rules under "Negatives" below, unless you correct it. | reader, stops, shapes |
-| Listed praise is only a complaint if a negative denies it outright, as in "never quiet" and "quiet it was not". | reader, negation |
-| **Only praise of a room can cancel a complaint.** A sentence complains just when it has a complaint that doesn't give way to praise by the rule under "Contrasts" below. Praise that counts in the main clause always reaches its stance too. Stopped praise can't cancel a complaint. | reader |
-| **A review in which the reader finds denied praise never votes in favor** on that topic, unless you correct that sentence on that topic. It votes against, or both ways. | ballots (`denied_praise_is_never_outvoted`) |
-| A phrase that's listed as a complaint is only read as praise if a negative is right beside it, as in "no noise" or "never heard any noise". No punctuation or symbol comes between them, except a hyphen or the comma in "never, ever noisy". | reader, negation |
-| **Those three rules hold from a review's text to its vote.** It only votes in favor, or both ways, if you corrected one of its sentences to say so, or an uncorrected one has praise that passes them all. | ballots (`denied_praise_wins_no_vote`) |
-| Plain words do count. A phrase that's listed as a topic's praise or complaint reaches the vote if it's found in an uncorrected sentence with no negative, doubt, question mark, "but" or the like. | reader, ballots |
-| "Try to fool the reader" gives its sentences the votes that they'd get in a real review with no corrections. | ballots |
+| A vote is discounted just when its review is dated before a renovation that affected its topic. | ballots, tallies |
 | **Too few mentions are unknown.** A topic is unknown just when its votes weigh less than the number that you ask for. | tallies, evidence |
 | A hotel is shortlisted just when every ticked topic has enough votes, and a large enough share in favor. It's complained about just when some ticked topic has enough votes and too small a share. Otherwise it's unknown. | tallies, shortlist |
 | No topic is held against a hotel without a complaint to quote, or passed without praise to quote. Ticking another topic never adds a hotel to the shortlist. | evidence, shortlist |
-| A vote is discounted just when its review is dated before a renovation that affected its topic. | ballots, tallies |
 | **Each side has all of its quotes, and only those.** A sentence that goes both ways is on both. | evidence |
 | A sentence that counts for neither side on a topic is under "Not counted" just when one of that topic's phrases or names is found in it. | ballots, evidence |
+| A report of moves names every hotel of the chosen set that changed its group, and no other. One that was added or deleted hasn't moved. | shortlist |
+
+### Your corrections, phrases and hotels
+
+| Rule | Where |
+|-|-|
 | A correction decides what its sentence says on its topic, and setting one changes no other. | corrections, ballots |
-| The moves that are reported after a change are those of every hotel that changed its group, and no other. One that was added or deleted hasn't moved. | shortlist |
 | An edit to the phrase list adds and removes just the phrases that it names, and a phrase that's added has no other entry. | phrases |
 | Editing or restoring the phrase list loses no correction, and a correction leaves the list alone. | notebooks |
-| Undo puts back your corrections and phrases exactly as they were. If they've been changed since, it changes nothing. | notebooks |
-| Your corrections, phrases and hotels read back the same from the text that they're saved as. | notebooks, collections |
-| **One guest's review of one of your hotels on one date casts at most one vote on each topic,** however often you paste it. | guestbooks, collections (`a_guest_votes_once`) |
+| **One guest casts at most one vote on each topic for one of your hotels on one date,** however often you paste the review. If you edit its hotel, date or guest, pasting the original again adds a second review. | guestbooks, collections (`a_guest_votes_once`) |
 | A pasted review is skipped just when it's there with the same text, and replaced just when it's there with another. Otherwise it's added, if there are fewer than 1,000. It changes no other review. | guestbooks |
-| **A correction of a pasted review only applies to that review.** It's only taken for the hotel, date and guest that it was made on, and is kept under an id that no other review has or is later given, even after Undo. No other change to your hotels makes a correction or moves one to another review. | guestbooks, collections |
-| A correction goes with its review, or with its sentence when the text is replaced. Deleting or replacing one review loses no other's corrections. | guestbooks |
+| **A correction of a pasted review stays with that review,** even through an edit or Undo, and never passes to another. | guestbooks, collections |
+| A correction is removed when its review is deleted, or replaced by a text without its sentence. No other review's corrections are lost. | guestbooks |
 | **Editing a review loses no review and no correction, and changes no text.** It changes just the hotel, date or guest that it names, in that review alone. It's refused just when the review can't be found, its new hotel is gone, or another review has those three. | guestbooks, collections |
 | One of your hotels has its reviews from the newest, and those of one date in the order that they were first pasted. | guestbooks |
-| You have at most 20 hotels, no two with the same name, and 1,000 reviews. A change that's refused changes nothing, so a paste is taken whole or not at all. | collections |
-| Undo puts back your hotels, with their reviews and corrections, exactly as they were. If they've been changed since, it changes nothing. | collections |
+| You have at most 20 hotels, no two with the same name, and 1,000 reviews. A change that's refused changes nothing, so a refused paste adds no review. | collections |
+| Undo puts back your corrections and phrases, or your hotels with their reviews and corrections, exactly as they were. If they've been changed since, it changes nothing. | notebooks, collections |
+| Your corrections, phrases and hotels read back the same from the text that they're saved as. | notebooks, collections |
 
-The claims in app.stet cover every handler: nothing is undone unless a toast's button was pressed, the original list is only restored and a hotel only deleted after a yes to a question, and only eight named functions save anything. Claims about a page are experimental.
+Three more rules are proved for the whole page, in app.stet, though such proofs are experimental. Nothing is undone unless you pressed a message's button. The original list is only restored, and a hotel only deleted, after you've said yes. Nothing is saved but by eight named functions.
 
-The claims on negatives don't take the reader's word for anything in its grammar. They go by the three `rulebook` files, which define a negative, a clause's end, an addition, a bare denial and a statement with word lists of their own. To change one of those, change both the reader and the rulebook, or `stet prove` fails. That shows that the two agree, and not that they know all of English.
+### What's only tested
 
-The rest is only tested:
-
-- **What the proofs start from.** That's cutting text into sentences and words, telling which marks are punctuation, reading "wasn't" as "not" and "far from" as one word, finding the listed phrases, and telling that two spellings are one phrase. Each of the rulebook's negatives is tried in whole sentences.
+- **Finding sentences, words and phrases.** That includes telling which marks are punctuation, reading "wasn't" as "not", joining pairs such as "far from" and "not just" into one word, and telling that two spellings are one phrase. Each of the rulebook's negatives is tried in whole sentences.
 - **The rest of understanding English.** That's giving an opinion such as "great" to a topic, telling which clause is conceded, letting praise give way, weighing doubt, finding that "never quiet" and "quiet it was not" are denied praise, and counting the praise and the complaints that a negative leaves alone.
-- **Taking in your hotels.** That's reading the forms for a hotel and a review, telling which of a review's fields you changed, cutting a paste into reviews and finding its first faulty line, telling that two spellings are one name, the counts that are reported, and giving each hotel its own reviews and corrections. Random pastes, edits, corrections, deletions and Undos are compared with a plain list.
+- **Taking in your hotels.** That's reading the forms for a hotel and a review, telling which of a review's fields you changed, and telling that two spellings are one name. It's also cutting a paste into reviews, deciding whether to refuse it, putting each review into the right hotel in order, the counts that are reported, and giving each hotel its own reviews and corrections. Random pastes, edits, corrections, deletions and Undos are compared with a plain list.
 - **The page.** That's all that it draws, such as a card's latest quotes and the words for a move, the order of the hotels, which phrases it refuses, and that it hands the rules the right values.
 - **The browser's storage.** That's reloading, two tabs, storage that's full or damaged, the message about damage, saving your settings, and that saving and Undo work on the newest saved data.
 
