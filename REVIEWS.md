@@ -45,3 +45,61 @@ Work that can be lost or miscounted:
 - **A date such as "2026-11-3" merges its review into the one above,** with no warning. Three reviews, two of them complaints, became one vote. A line of text that begins with a date makes a new guest, and "2026-11-04: Maria" is a guest named ": Maria".
 - **Pasting the same batch again after editing one review's date adds that review a second time,** so its guest votes twice. Harbor View went from 3 for to 4 for. The ticket asks that later pastes go by the new details.
 - **Saving a hotel's form erases what another tab changed.** A new price in one tab removed the renovation that another had just added, and the hotel left the shortlist.
+
+## 2027-01-09, at 0c03ef3
+
+A second review of the same code, so the bugs above are still open. I used the release build in Chromium, and looked where the first review didn't. I read how each of the town's 109 reviews is marked, and gave the reader about 150 more sentences, many of them hopes, fears, questions and wrapped lines. I tried rewording, moving and pasting phrases (in two tabs, and 1,000 at once), the ends of each setting, sorting Compare, links, Back and Forward, odd renovation dates and prices, five time zones and languages, broken Unicode, 20 hotels and long names on a phone, and sentences of 4,000 characters. I found no bug in the tallies, the renovation discount, Compare or Back, no panic, and nothing slow.
+
+### Bugs
+
+To see each but the fourth, start with the default settings, add a hotel under "My hotels", tick just the topic concerned, and paste three reviews by different guests that all have the given text. ⏎ stands for one line break.
+
+1. **A line break near a question mark turns "never quiet", or the question itself, into praise.** Text that's copied from an email or a PDF often has its lines wrapped.
+   - Input: `Would I go back? no, it was never⏎quiet.`
+   - Right: no vote in favor. SPEC.md says that "never quiet" can't count as praise, and README.md that a sentence runs on at a new line. With a space for the break it casts no vote, and with a capital "No" it's a complaint.
+   - Seen: "100% in favor: 3 for, 0 against", and the hotel joins the shortlist.
+   - The same for `How could anyone call this place quiet⏎with a bar downstairs?` and `Was it quiet⏎at night? No.`, though README.md says that questions don't count. An abbreviation does it with no line break: `Was it quiet at 3 a.m. Sunday? No.`
+2. **"Could've", "would've" and "should've" make a wish into praise.**
+   - Input: `It could've been quieter.`
+   - Right: no vote, as for `It could have been quieter.` README.md says that hopes don't count, and any owner would call this guest unhappy.
+   - Seen: "100% in favor: 3 for, 0 against", and the hotel joins the shortlist. `It should've been quiet.`, `I would've liked a quieter room.`, `I'd have liked a quieter room.` and `The room could've been clean.` are praise too.
+3. **A fear or a question counts as a complaint if it has "no" before a topic's name.**
+   - Input: `We were worried there would be no breakfast. Breakfast was delicious.`
+   - Right: 3 for. README.md says "Hopes, fears and questions don't count", and `We feared the Wi-Fi would be slow.` rightly doesn't.
+   - Seen: "0% in favor: 0 for, 0 against, 3 both ways", under "Guests complained". `Is there no Wi-Fi?` gets "0 for, 3 against", and `We feared there would be no Wi-Fi.` is a complaint too.
+4. **Pressing Undo while a phrase is half typed undoes nothing, and can lose your own phrase list for good.**
+   - Input: under "Phrase list", add "pin drop", "hushed" and "restful" as praise for noise. Press "Restore the original list" and agree. Type "calm" in the same box, without Enter, and click the Undo beside "The original list is back."
+   - Right: the three phrases come back. That's the Undo that was pressed, and README.md says that restoring can be undone.
+   - Seen: "Added “calm”", and the list stays the original. A second Undo only removes "calm", and no other is offered. The Undo for a removed phrase is lost in the same way.
+5. **Only the first of two feared things is ignored.**
+   - Input: `We feared noise and thin walls. It was very quiet.`
+   - Right: 3 for, since fears don't count. A list of hopes, as in `We hoped for a calm, clean room.`, rightly casts no vote.
+   - Seen: "0% in favor: 0 for, 0 against, 3 both ways", under "Guests complained". `We expected a noisy, dirty room. It was spotless.` and `We were worried about noise and dust.` put a hotel there for cleanliness.
+
+### For the owner to decide
+
+I saw each of these. They follow from a rule or a limit in README.md, or could fairly be wanted, but they can hurt a user.
+
+Votes that a person would call wrong:
+
+- **The one thing that a guest disliked gets the praise.** "Everything was perfect apart from the Wi-Fi" and "Everything was great other than the shower" vote in favor, and three of them shortlist a hotel. "Great location with a lumpy bed" goes both ways on beds, and "Breakfast: 1/5" with "Location: great" on the next line praises breakfast.
+- **Common complaints count in favor:** "The hot water ran out", "The Wi-Fi refused to work", "Less noise would be nice" and "Clean: 1/10".
+- **The doubts are a short list that can't be edited.** "They promise quiet rooms", "We were told it was quiet" and "Hopefully it is quiet next time" are praise, and "I was afraid it might be noisy" is a complaint.
+- **Praise counts against a hotel:** "The room was dust-free", "Trouble-free Wi-Fi", "No-frills quiet hotel", and "no noise" with a line break between its words.
+
+The phrase list:
+
+- **Listing "never quiet" as a complaint under "Any topic" makes it stop counting.** "It was never quiet. Peaceful garden." then votes in favor, where it went both ways before. Listing it to be skipped does the same.
+- **A new phrase can take another's place without naming it.** Skipping "goods" removes "good", and adding "works" (for road works) as a noise complaint makes "The Wi-Fi works" one. The message is only "Moved “goods” here". Adding "didn't sleep" says "Added" and drops "couldn't sleep", so removing it again leaves neither.
+
+Work that can be lost or miscounted:
+
+- **Escape closes the paste form without asking, and its text is gone,** though a click outside is ignored to protect that text.
+- **Pasting a review again with its lines wrapped differently drops its corrections.** The message says "1 replaced" and doesn't mention them, and a hotel that I had corrected off the shortlist came back.
+- **A renovation may end in the future,** which discounts every review so far, with no warning. Harbor View became unknown.
+- **An invisible direction mark (U+202A) before a date merges that review into the one above.** Two reviews became "1 review added".
+
+What's shown:
+
+- **Votes of one date and side are one dot on the timeline,** so 4 for and 1 against looked like a tie.
+- **The released site says "There's nothing at this address" at /index.html.** It works at /.
