@@ -115,3 +115,12 @@ test "two tabs that paste the same reviews add them once" {
     expect summaries(tab, "my-1") == ["66% in favor: 4 for, 2 against"]
   }
 }
+
+test "three guests who write never quiet straight after an emoji are three complaints" {
+  tab = open_tab("/")
+  tab.click("My hotels")
+  add_hotel(tab, "Harbor View")
+  paste(tab, ["Al", "Bo", "Cy"].map(guest => "2026-11-03 {guest}\n☹️Never quiet.").join("\n"))
+  expect summaries(tab, "my-1") == ["0% in favor: 0 for, 3 against"]
+  expect listed(tab, "rejected") == ["Harbor View"]
+}
