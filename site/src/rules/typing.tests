@@ -1,5 +1,6 @@
 // How a review is typed mustn't change what it says. These tests go from a whole review's text to
 // its votes.
+import unicode
 import ./ballots
 import ./fixtures { starter_index }
 import ./reader
@@ -22,4 +23,32 @@ test "a word is read though an emoji touches it" {
 
   expect votes("‼️Not clean.") == "cleanliness complaint"
   expect votes("❤️Quiet room.") == "noise praise"
+}
+
+// Every character that has this Unicode property.
+fn all_with(property: Str) -> List<Text> {
+  var found = List<Text>()
+  for range in (unicode.property_ranges(property) else panic("it's unknown")).chunks(2) {
+    for code in range[0]..=range[1] { found.push("{Char.of(code) else continue}") }
+  }
+
+  found
+}
+
+// Each form that an emoji takes: bare, with either selector, with a skin tone, joined to another,
+// a keycap, and a flag.
+const emoji: List<Text> = [
+  all_with("Emoji")
+    .filter(it => it.size > 1)
+    .flat_map(it => [it, "{it}\u{fe0f}", "{it}\u{fe0e}", "{it}🏽", "{it}\u{200d}♀\u{fe0f}"]),
+  "0123456789#*".char_list().flat_map(c => ["{c}\u{fe0f}\u{20e3}", "{c}\u{20e3}"]),
+  ["🇫🇷", "🏴\u{e0067}\u{e0062}\u{e0077}\u{e006c}\u{e0073}\u{e007f}"],
+].flatten()
+
+test "no emoji hides a word that it touches, on either side" {
+  for it in emoji {
+    expect votes("{it}Never{it}quiet{it}") == "noise complaint"
+    expect votes("It{it}wasn't{it}clean{it}, {it}comfy{it}.") == "cleanliness complaint"
+    expect votes("{it}Lumpy{it}, {it}quiet{it}") == "noise praise, beds complaint"
+  }
 }
