@@ -1,4 +1,5 @@
 import ./fixtures { starter_index }
+import ./pastes
 
 fn reading_of(text: Str) -> Reading { reader.read_sentence(text, starter_index) }
 
@@ -54,7 +55,8 @@ test "the pieces always spell the sentence" (picks: List<u8>, tail: Text) {
   vocabulary = [
     "not", "no", "but", "and", ",", "quiet", "noisy", "bed", "great", "if", "é", "sleep",
   ]
-  text = picks.map(pick => Text(vocabulary[pick % vocabulary.size])).join(" ") + tail
+  drawn = picks.map(pick => Text(vocabulary[pick % vocabulary.size])).join(" ") + tail
+  text = drawn.first_chars(pastes.longest_text)
   reading = reading_of(text)
   expect pieces(reading, Topic.all).map(piece => piece.text).join("") == text
   for finding in reading.findings { expect explain(reading, finding).starts_with("“") }
