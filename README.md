@@ -105,6 +105,10 @@ The rules have limits:
 - **A negative doesn't reach past its sentence.** That ends at a blank line, or at a stop that no small letter follows. Where the end is in doubt, the sentence runs on as it would after a comma: at a new line, an ellipsis or a known abbreviation, before a bare denial ("Quiet. Not really."), and in "Never. Ever. Quiet." The marks in "St. Mary's", "No. 5" and "4:40" end nothing. An unknown abbreviation still ends the sentence, so "not even Prof. Lee found it quiet" counts as praise.
 - **Some negatives don't mean it.** "Quiet to say the least" reads as a complaint, and so does the praise in "sleep was impossible, comfy bed".
 
+## How a review is typed
+
+- **A word that touches an emoji** is read as if a space stood between them, so "☹️Never quiet" is a complaint.
+
 ## Contrasts
 
 A clause is conceded if it comes before a "but", "however", "yet", "except" or "until", or straight after an "although", "though" or "despite". What it says can give way to the main clause, on the same topic only. The rule is the same for every topic:

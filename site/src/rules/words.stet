@@ -1,5 +1,6 @@
 // Cuts a sentence into words.
 import unicode
+import ./characters { is_word_char }
 import ./grammar
 
 // A word or a punctuation mark, which covers the bytes `from..to` of its sentence. Words are
@@ -59,8 +60,9 @@ pub fn split(sentence: Str) -> List<Word> {
 
 // An apostrophe is part of a word only when it's inside it. At either end, it's a quotation mark.
 fn leading_word(text: Str) -> Str {
-  (run, _) = unicode.split_prefix_where(text, c => unicode.is_word_char(c) or is_inner_mark(c))
-  word = unicode.trim_where(run, is_inner_mark)
+  (run, rest) = unicode.split_prefix_where(text, c => is_word_char(c) or is_inner_mark(c))
+  has_keycap = characters.is_keycap_frame(rest) and run.bytes.last() is some('0'..='9')
+  word = unicode.trim_where(if has_keycap { run[..run.size - 1] } else { run }, is_inner_mark)
   if run.starts_with(word) { word } else { "" }
 }
 
@@ -69,7 +71,7 @@ fn mistyped_negative(text: Str) -> Str? {
   (stem, rest) = unicode.split_prefix_where(text, unicode.is_letter)
   if not (stem.ends_with("n") or stem.ends_with("N")) { return none }
 
-  (gap, after) = unicode.split_prefix_where(rest, c => not unicode.is_word_char(c))
+  (gap, after) = unicode.split_prefix_where(rest, c => not is_word_char(c))
   is_negative = gap.char_count() <= 2
     and leading_word(after) is "t" | "T"
     and negative_verbs.has("{stem.lower_ascii()}t")
