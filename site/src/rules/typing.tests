@@ -52,3 +52,10 @@ test "no emoji hides a word that it touches, on either side" {
     expect votes("{it}Lumpy{it}, {it}quiet{it}") == "noise praise, beds complaint"
   }
 }
+
+test "a negative is read with its apostrophe one letter early" {
+  expect votes("It was'nt quiet.") == "noise complaint"
+  expect votes("The room is'nt clean.") == "cleanliness complaint"
+  expect votes("The wifi did'nt work.") == "wifi complaint"
+  expect votes("It was'nt noisy.") == "noise praise"
+}
