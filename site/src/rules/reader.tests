@@ -258,6 +258,18 @@ test "every negative does to every opinion what never does" {
   }
 }
 
+fn keys(text: Str) -> List<Text> { words.split(text).map(word => word.key) }
+
+test "every n't word is the same word with its apostrophe one letter early" {
+  apostrophe = each("'", "’", "‘", "`", "´", "ʼ", "′")
+  for right in contractions.flat_map(word => [word, "{word}'ve"]) {
+    early = right.replace("n't", "{apostrophe}nt")
+    for written in [early, early.upper_ascii()] {
+      expect keys("It {written} be quiet.") == keys("It {right} be quiet.")
+    }
+  }
+}
+
 test "a negative isn't lost to the way that it's written" {
   text = each(
     "It wasn´t quiet.",
