@@ -108,6 +108,7 @@ The rules have limits:
 ## How a review is typed
 
 - **A word that touches an emoji** is read as if a space stood between them, so "☹️Never quiet" is a complaint.
+- **An "n't" word with its apostrophe one letter early,** such as "was'nt", is read as the rightly spelled word is.
 
 ## Contrasts
 

@@ -130,7 +130,8 @@ fn key_of(written: Str) -> Text {
     }
   }
 
-  if key.trim_suffix("'ve").ends_with("n't") or negative_verbs.has(key) { return "not" }
+  bare = key.trim_suffix("'ve")
+  if bare.ends_with("n't") or bare.ends_with("'nt") or negative_verbs.has(key) { return "not" }
 
   (head, verb) = key.cut('\'')
   if (verb else "s") is not "s" | "d" | "ll" | "re" | "ve" { return key }
