@@ -59,3 +59,23 @@ test "a negative is read with its apostrophe one letter early" {
   expect votes("The wifi did'nt work.") == "wifi complaint"
   expect votes("It was'nt noisy.") == "noise praise"
 }
+
+test "praise doesn't count where it runs into or out of a question" {
+  review = each(
+    "Would I go back? no, it was never\nquiet.",
+    "Was it quiet\nat night? No.",
+    "Was it quiet\nenough to sleep\nat night? No.",
+    "How could anyone call this place quiet\nwith a bar downstairs?",
+    "Was it quiet at 3 a.m. Sunday? No.",
+    "Very quiet room\nWould I go back? Yes.",
+  )
+  expect votes(review) == ""
+}
+
+test "a question leaves alone the praise that a stop parts from it, and any complaint" {
+  expect votes("Very quiet room.\nWould I go back? Yes.") == "noise praise"
+  expect votes("Would I go back?\nVery quiet room.") == "noise praise"
+  expect votes("Very quiet room\n\nWould I go back? Yes.") == "noise praise"
+  expect votes("The bar was loud\nWhy did we book?") == "noise complaint"
+  expect votes("It was never quiet\nWhy did we book?") == "noise complaint"
+}
