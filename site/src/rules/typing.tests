@@ -79,3 +79,41 @@ test "a question leaves alone the praise that a stop parts from it, and any comp
   expect votes("The bar was loud\nWhy did we book?") == "noise complaint"
   expect votes("It was never quiet\nWhy did we book?") == "noise complaint"
 }
+
+// Praise on each topic, and praise that's a denied complaint.
+const praises: List<Text> = [
+  "quiet", "comfy", "hot water", "spotless", "fast Wi-Fi", "homemade", "without noise",
+]
+
+// None of these is in favor of what's put for its "_".
+const unfavorable: List<Text> = [
+  "It was never _.",
+  "It was never, ever _. Why did we book?",
+  "Would I go back? no, it was never _ at night.",
+  "Why book? it was not once, day or night, _.",
+  "Was it _ enough at night? No.",
+  "How could anyone call this _ with a bar downstairs?",
+  "Was it _ at 3 a.m. Sunday, or on Park Ave. Monday? No.",
+  "Was it _... Or was it... What do you think?",
+]
+
+test "no way of wrapping its lines makes praise of a question or a denial" {
+  template = each(unfavorable)
+  parts = template.words().list()
+  for praise in praises {
+    for breaks in 0..(1 << (parts.size - 1)) {
+      var review = ""
+      for at, part in parts {
+        review.add(part.replace("_", praise))
+        review.add(if (breaks >> at) & 1 == 1 { "\n" } else { " " })
+      }
+
+      expect not is_favorable(review)
+    }
+  }
+}
+
+fn is_favorable(review: Str) -> Bool {
+  sentences = reader.read_review(review, starter_index)
+  Topic.all.any(topic => ballots.trial_vote(sentences, topic).praises())
+}
