@@ -80,3 +80,22 @@ test "hotels that can't be read leave no corrections for those that replace them
   paste(tab, five_reviews)
   expect summaries(tab, "my-1") == [sixty_percent]
 }
+
+test "praise that's lost beside a question says why, and can be corrected to praise" {
+  tab = open_harbor_view()
+  paste(tab, "2026-12-01 Zoe\nNo noise at all\nWould I go back? Yes.")
+  expect summaries(tab, "my-1") == [sixty_percent]
+  tab.visit("/?hotel=my-1&topic=noise")
+  expect tab.texts(css("dialog .side-neither .words")) == ["No noise at all"]
+
+  tab.click("Misread? No noise at all")
+  expect tab.texts(css(".explanation li"))
+    == ["Noise: “No noise” may be part of the question beside it, so it doesn't count."]
+  expect tab.is_checked("Noise: Neither")
+  tab.click("Noise: Praise")
+  tab.click("Save")
+  expect summaries(tab, "my-1") == ["66% in favor: 4 for, 2 against"]
+
+  tab.visit("/?screen=corrections")
+  expect tab.texts(css("main .verdict")) == ["Noise: the reader says Neither and you say Praise"]
+}

@@ -9,6 +9,7 @@ import ./rules/evidence { Assessment }
 import ./rules/guestbooks
 import ./rules/hotels { Hotel, Review }
 import ./rules/phrases { Index }
+import ./rules/sentences { Sentence }
 import ./rules/shortlist { Group, Order }
 import ./rules/standards { Adjustment, Standard }
 import ./rules/topics { Topic }
@@ -69,11 +70,11 @@ pub fn assessment(id: Str) -> Assessment? {
 }
 
 // The hotel that has this review, if the review still has that sentence.
-pub fn source_of(review: Review, sentence: Str) -> ReadHotel? {
+pub fn source_of(review: Review, sentence: Sentence) -> ReadHotel? {
   among = if guestbooks.is_pasted(review.id) { @read_mine } else { @read_town }
   among.first_where(hotel => hotel.reviews.any(it => {
     (it.review.id, it.review.date, it.review.guest) == (review.id, review.date, review.guest)
-      and it.sentences.any(reading => reading.text == sentence)
+      and it.sentences.any(reading => reading.sentence() == sentence)
   }))
 }
 

@@ -157,7 +157,8 @@ pub proof fn denied_praise_is_never_outvoted(
   }
 }
 
-// Whether some sentence was corrected to praise, or else has praise that no negative touches.
+// Whether some sentence was corrected to praise, or else has praise that no negative or question
+// touches.
 spec fn has_true_praise(
   review: Review,
   index: Index,
@@ -166,12 +167,15 @@ spec fn has_true_praise(
 ) -> Bool {
   opaque
 
-  any sentence in sentences.split(review.text) {
-    if corrections.stances.get(Spot { review_id: review.id, sentence, topic }) is some(said) {
+  any it in sentences.find(review.text) {
+    spot = Spot { review_id: review.id, sentence: it.text, topic }
+    if corrections.stances.get(spot) is some(said) {
       said is :praise | :mixed
     } else {
-      split = words.split(sentence)
-      rulebook_stops.has_clear_praise(split, index.search(split), topic)
+      split = words.split(it.text)
+      not it.text.has('?')
+        and not it.adjoins_question
+        and rulebook_stops.has_clear_praise(split, index.search(split), topic)
     }
   }
 }

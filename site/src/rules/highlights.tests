@@ -1,7 +1,8 @@
 import ./fixtures { starter_index }
 import ./pastes
+import ./sentences { Sentence }
 
-fn reading_of(text: Str) -> Reading { reader.read_sentence(text, starter_index) }
+fn reading_of(text: Str) -> Reading { reader.read_sentence(Sentence { text }, starter_index) }
 
 fn marked(text: Str, about: [Topic]) -> Text {
   pieces(reading_of(text), about)

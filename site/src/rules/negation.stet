@@ -7,6 +7,7 @@ import ./grammar { Clause, Role }
 import ./phrases { Index, Match, Tone }
 import ./rulebook
 import ./rulebook_stops
+import ./sentences { Sentence }
 import ./words { Word }
 
 pub table Verdict  | tone: Tone? | explanation: Str {
@@ -16,6 +17,7 @@ pub table Verdict  | tone: Tone? | explanation: Str {
   denied_complaint | :praise     | "denies the complaint, so it's praise"
   missing          | :complaint  | "says it was missing, so it's a complaint"
   doubted          | none        | "was only hoped, feared or asked, so it doesn't count"
+  questioned       | none        | "may be part of the question beside it, so it doesn't count"
   unclear          | none        | "is near a negative that may apply to it, so it doesn't count"
   named            | none        | "names the topic"
 }
@@ -26,21 +28,24 @@ pub type Context {
   pub readonly roles: List<Role>,
   pub readonly matches: List<Match>,
   pub readonly is_question: Bool,
+  pub readonly adjoins_question: Bool,
 }
   claim @roles == grammar.roles(@words) and @roles.size == @words.size
   claim every at, role in @roles { grammar.is_by_the_book(role, @words, at) }
   claim every phrase in @matches { phrase.end <= @words.size }
 
-pub fn Context.new(text: Str, index: Index) -> Context {
-  claim result.words == words.split(text) and result.matches == index.search(result.words)
-  claim result.is_question == text.has('?')
+pub fn Context.new(source: Sentence, index: Index) -> Context {
+  claim result.words == words.split(source.text) and result.matches == index.search(result.words)
+  claim result.is_question == source.text.has('?')
+  claim result.adjoins_question == source.adjoins_question
 
-  sentence = words.split(text)
+  sentence = words.split(source.text)
   Context {
     words: sentence,
     roles: grammar.roles(sentence),
     matches: index.search(sentence),
-    is_question: text.has('?'),
+    is_question: source.text.has('?'),
+    adjoins_question: source.adjoins_question,
   }
 }
 

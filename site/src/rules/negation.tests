@@ -3,7 +3,7 @@ import ./reader
 
 // The verdict on the last phrase about noise.
 fn verdict(text: Str) -> Verdict {
-  findings = reader.read_sentence(text, starter_index).findings
+  findings = reader.read_sentence(Sentence { text }, starter_index).findings
   (findings.last_where(it => it.topic == :noise) else panic("there's no phrase")).verdict
 }
 

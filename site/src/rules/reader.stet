@@ -4,7 +4,7 @@ import ./negation { Context, Verdict }
 import ./phrases { Index, Match, Tone }
 import ./rulebook
 import ./rulebook_stops
-import ./sentences
+import ./sentences { Sentence }
 import ./stances { Stance }
 import ./stops
 import ./topics { Topic }
@@ -67,6 +67,13 @@ pub type Reading {
     }
   }
 
+  // Nor does praise that's in a question, or that runs into or out of one.
+  claim every finding in @findings {
+    if finding.verdict.tone == :praise {
+      not @context.is_question and not @context.adjoins_question
+    }
+  }
+
   // Listed praise is only held against a hotel if a negative denies it outright.
   claim every finding in @findings {
     if finding.phrase.meaning.tone == :praise and finding.verdict.tone == :complaint {
@@ -105,7 +112,7 @@ spec fn is_unparted_negative(sentence: [Word], at: Int, end: Int) -> Bool {
 }
 
 spec fn is_plain_statement(context: Context) -> Bool {
-  not context.is_question and rulebook.is_plain(context.words)
+  not context.is_question and not context.adjoins_question and rulebook.is_plain(context.words)
 }
 
 spec fn is_taken_as_listed(phrase: Match, findings: [Finding]) -> Bool {
@@ -123,16 +130,16 @@ pub spec fn plainly_says(reading: Reading, topic: Topic, tone: Tone) -> Bool {
   }
 }
 
-pub fn read_sentence(text: Str, index: Index) -> Reading {
-  claim is_reading_of(result, text, index)
+pub fn read_sentence(sentence: Sentence, index: Index) -> Reading {
+  claim is_reading_of(result, sentence, index)
 
-  context = Context(text, index)
+  context = Context(sentence, index)
   var findings = List<Finding>()
   for phrase in context.matches {
     findings.push(finding_of(phrase, context, index) else continue)
   }
 
-  Reading { text, context, findings }
+  Reading { text: sentence.text, context, findings }
 }
 
 fn finding_of(phrase: Match, context: Context, index: Index) -> Finding? {
@@ -164,7 +171,14 @@ fn finding_of(phrase: Match, context: Context, index: Index) -> Finding? {
   }
 
   stopped_by = if judged.tone == :praise { stops.find(phrase, context) } else { none }
-  verdict = if stopped_by is none { judged } else { :unclear }
+  verdict = if stopped_by is not none {
+    Verdict.unclear
+  } else if judged.tone == :praise and context.adjoins_question {
+    Verdict.questioned
+  } else {
+    judged
+  }
+
   is_conceded = grammar.is_conceded(context.roles, clause)
   is_about_a_room =
     context.words[clause.start..clause.end].any(word => word.key is "room" | "rooms" | "room's")
@@ -174,23 +188,24 @@ fn finding_of(phrase: Match, context: Context, index: Index) -> Finding? {
 pub fn read_review(text: Str, index: Index) -> List<Reading> {
   claim are_readings_of(result, text, index)
 
-  sentences.split(text).map(sentence => read_sentence(sentence, index))
+  sentences.find(text).map(sentence => read_sentence(sentence, index))
 }
 
 // One reading for each of the review's sentences, in order.
 pub spec fn are_readings_of(readings: [Reading], review: Str, index: Index) -> Bool {
   opaque
 
-  texts = sentences.split(review)
-  readings.size == texts.size
-    and every at, reading in readings { is_reading_of(reading, texts[at], index) }
+  found = sentences.find(review)
+  readings.size == found.size
+    and every at, reading in readings { is_reading_of(reading, found[at], index) }
 }
 
-pub spec fn is_reading_of(reading: Reading, sentence: Str, index: Index) -> Bool {
-  reading.text == sentence
-    and reading.context.words == words.split(sentence)
+pub spec fn is_reading_of(reading: Reading, sentence: Sentence, index: Index) -> Bool {
+  reading.text == sentence.text
+    and reading.context.words == words.split(sentence.text)
     and reading.context.matches == index.search(reading.context.words)
-    and reading.context.is_question == sentence.has('?')
+    and reading.context.is_question == sentence.text.has('?')
+    and reading.context.adjoins_question == sentence.adjoins_question
 }
 
 // An opinion such as "great" is about the nearest topic that its clause names. If there's none, it
@@ -239,6 +254,10 @@ fn is_missing(subject: Match, clause: Clause, context: Context) -> Bool {
     )
 }
 
+pub fn Reading.sentence(self) -> Sentence {
+  Sentence { text: @text, adjoins_question: @context.adjoins_question }
+}
+
 // Whether it has one of the topic's phrases or names.
 pub fn Reading.mentions(self, topic: Topic) -> Bool {
   @context.matches.any(it => it.meaning.topic == topic)
@@ -261,8 +280,10 @@ pub fn Reading.is_outweighed(self, finding: Finding) -> Bool {
 fn outweighs(main: Finding, conceded: Finding) -> Bool {
   if conceded.verdict == :denied_praise { return false }
 
-  // Silent rooms answer a noisy street, but a peaceful garden doesn't answer a noisy room.
-  if conceded.verdict.tone == :complaint and main.verdict.tone == :praise {
+  // Silent rooms answer a noisy street, but a peaceful garden doesn't answer a noisy room. A
+  // question on the next line costs the guest their praise, but doesn't make them a complainer.
+  is_answer = main.verdict.tone == :praise or main.verdict == :questioned
+  if conceded.verdict.tone == :complaint and is_answer {
     return main.is_about_a_room and not conceded.is_about_a_room
   }
 
@@ -309,7 +330,7 @@ spec fn gives_way_to_praise(complaint: Finding, reading: Reading) -> Bool {
     and not rulebook.is_about_a_room(complaint.phrase, reading.context.words)
     and any praise in reading.findings {
       praise.topic == complaint.topic
-        and praise.verdict.tone == :praise
+        and (praise.verdict.tone == :praise or praise.verdict == :questioned)
         and not praise.is_conceded
         and rulebook.is_about_a_room(praise.phrase, reading.context.words)
     }

@@ -5,7 +5,7 @@ import ./starter_phrases
 
 // Gives the stance on each topic that has one, as in "noise praise, beds complaint".
 fn says(text: Str) -> Text {
-  reading = read_sentence(text, starter_index)
+  reading = read_sentence(Sentence { text }, starter_index)
   taken = Topic.all.filter(topic => reading.stance(topic) != :neutral)
   taken.map(topic => "{topic.name} {reading.stance(topic).name}").join(", ")
 }
@@ -286,7 +286,8 @@ test "no complaint becomes praise by starting a new thought after a negative" {
   opening = each("", "too ", "it was ", "with all the ")
   ending = each(".", ", sadly.")
   for negative in negatives {
-    reading = read_sentence("We {negative}{turn}{opening}noise{ending}", starter_index)
+    reading =
+      read_sentence(Sentence { text: "We {negative}{turn}{opening}noise{ending}" }, starter_index)
     expect not reading.stance(:noise).praises()
   }
 }
@@ -335,7 +336,7 @@ const praises: List<Text> = [
 ]
 
 fn is_favorable(text: Str) -> Bool {
-  reading = read_sentence(text, own_index)
+  reading = read_sentence(Sentence { text }, own_index)
   Topic.all.any(topic => reading.stance(topic).praises())
 }
 
@@ -468,7 +469,8 @@ test "never quiet isn't praise even if the list says that it is" {
     meaning: Meaning { topic: :noise, tone: :praise },
   })
 
-  expect read_sentence("It was never quiet.", Index(list)).stance(:noise) == :complaint
+  expect read_sentence(Sentence { text: "It was never quiet." }, Index(list)).stance(:noise)
+    == :complaint
 }
 
 test "denied praise never gives way, even if it's listed whole as a complaint" {
@@ -481,7 +483,8 @@ test "denied praise never gives way, even if it's listed whole as a complaint" {
     ] {
       var list = starter_phrases.list
       list.add(Phrase { text, meaning: Meaning { topic, tone: :complaint } })
-      reading = read_sentence("Although {text}, the room was {praise}.", Index(list))
+      reading =
+        read_sentence(Sentence { text: "Although {text}, the room was {praise}." }, Index(list))
       expect reading.stance(topic).complains()
     }
   }
@@ -511,7 +514,7 @@ test "any phrase that the list accepts counts as listed" (tokens: Tokens, tone: 
   index = Index(PhraseList { phrases: [phrase] })
   said = unicode.trim_where(text, c => c is ',' | ')' | ' ')
   expected = if tone == :praise { Stance.praise } else { Stance.complaint }
-  expect read_sentence("It felt {said} here.", index).stance(:noise) == expected
+  expect read_sentence(Sentence { text: "It felt {said} here." }, index).stance(:noise) == expected
 }
 
 test "any text can be read" (pieces: List<u8>, noise: Text) {

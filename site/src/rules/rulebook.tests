@@ -1,9 +1,12 @@
 // The claims start from a sentence's words. These tests start from its text, with each listed word.
 import ./fixtures { starter_index }
 import ./reader
+import ./sentences { Sentence }
 import ./stances { Stance }
 
-fn on_noise(text: Str) -> Stance { reader.read_sentence(text, starter_index).stance(:noise) }
+fn on_noise(text: Str) -> Stance {
+  reader.read_sentence(Sentence { text }, starter_index).stance(:noise)
+}
 
 test "each negative denies praise, denies a complaint, and stops praise by all three rules" {
   listed = each(negatives)

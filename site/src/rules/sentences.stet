@@ -5,15 +5,26 @@ import ./grammar
 import ./shapes
 import ./words
 
-pub fn split(review: Str) -> List<Text> {
-  var found = List<Text>(), paragraph = List<Text>()
+// A part with a question mark stands alone, so that it silences no complaint beside it. A sentence
+// `adjoins_question` if it would otherwise have run into or out of such a part.
+pub data Sentence { text: Text, adjoins_question: Bool = false }
+
+pub fn split(review: Str) -> List<Text> { find(review).map(sentence => sentence.text) }
+
+pub fn find(review: Str) -> List<Sentence> {
+  var found = List<Sentence>(), paragraph = List<Text>()
   for line in review.lines() {
     if line.is_blank() { paragraph.clear() }
     for at, piece in cut_at_stops(line) {
       if runs_on(paragraph, piece) and edit found.last() is some(sentence) {
-        sentence.add(if at == 0 { "\n{piece}" } else { " {piece}" })
+        if sentence.text.has('?') or piece.has('?') {
+          sentence.adjoins_question = true
+          found.push(Sentence { text: piece, adjoins_question: true })
+        } else {
+          sentence.text.add(if at == 0 { "\n{piece}" } else { " {piece}" })
+        }
       } else {
-        found.push(piece)
+        found.push(Sentence { text: piece })
       }
 
       paragraph.push(piece)
@@ -38,12 +49,9 @@ fn cut_at_stops(line: Str) -> List<Text> {
   found
 }
 
-// Whether the next piece goes on the sentence that the earlier ones end with. A question stands
-// alone, since nothing in it counts.
+// Whether the next piece goes on the sentence that the earlier ones end with.
 fn runs_on(earlier: [Text], next: Str) -> Bool {
   last = earlier.last() else return false
-  if last.has('?') or next.has('?') { return false }
-
   not ends_with_stop(last)
     or last.ends_with("..")
     or (key_before_stop(last) is some(key) and words.is_abbreviation(key))

@@ -32,6 +32,12 @@ test "a question, or a negative with more to say, stands alone" {
   expect split("Never. The bar was loud.") == ["Never.", "The bar was loud."]
 }
 
+test "a sentence knows when it would have run into or out of a question" {
+  found = find("Clean. Noisy\nWho built this? and why\nDirty. Who?\nQuiet.")
+  expect found.filter(it => it.adjoins_question).map(it => it.text)
+    == ["Noisy", "Who built this? and why", "Dirty."]
+}
+
 test "cutting any text loses nothing but a byte order mark" (text: Text) {
   expect split(text).join(" ").words().list() == text.trim_prefix("\u{feff}").words().list()
 }

@@ -117,3 +117,20 @@ fn is_favorable(review: Str) -> Bool {
   sentences = reader.read_review(review, starter_index)
   Topic.all.any(topic => ballots.trial_vote(sentences, topic).praises())
 }
+
+test "a question on the next line changes no complaint" {
+  for it in [
+    "The street is noisy, but the rooms are silent",
+    "The room was noisy, but the garden was peaceful",
+    "Quiet by day but loud at night",
+    "No Wi-Fi, and never clean",
+  ] {
+    expect complaints("{it}\nWhy not?") == complaints(it)
+    expect complaints("Why not? we say\n{it}") == complaints(it)
+  }
+}
+
+fn complaints(review: Str) -> List<Topic> {
+  sentences = reader.read_review(review, starter_index)
+  Topic.all.filter(topic => ballots.trial_vote(sentences, topic).complains())
+}

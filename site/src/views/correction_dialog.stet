@@ -8,6 +8,7 @@ import ../rules/evidence
 import ../rules/highlights
 import ../rules/hotels { Review }
 import ../rules/reader { Reading }
+import ../rules/sentences { Sentence }
 import ../rules/shortlist
 import ../rules/stances { Stance }
 import ../rules/topics { Topic }
@@ -17,16 +18,16 @@ import ./score { TopicIcon }
 import ./wording
 
 // Its reading isn't kept, since Undo or another tab can change the phrase list while it's open.
-data Sentence { review: Review, text: Text }
+data Opened { review: Review, sentence: Sentence }
 
-var opened: Sentence? = none
+var opened: Opened? = none
 
-pub fn open(review: Review, text: Str) { @opened = Sentence { review, text } }
+pub fn open(review: Review, sentence: Sentence) { @opened = Opened { review, sentence } }
 
 pub view CorrectionDialog() {
-  if @opened is some(sentence) {
+  if @opened is some(opened) {
     <dialog.Dialog class="correction" aria-label="Correct a sentence" on.close={@opened = none}>
-      <Form review={sentence.review} reading={reader.read_sentence(sentence.text, trip.index)}/>
+      <Form review={opened.review} reading={reader.read_sentence(opened.sentence, trip.index)}/>
     </dialog.Dialog>
   }
 }
@@ -37,7 +38,7 @@ view Form(review: Review, reading: Reading) {
   live changes = Topic.all.filter_map(topic => change_to(topic))
 
   // Undo or another tab can take the sentence away while this is open.
-  live source = trip.source_of(review, reading.text)
+  live source = trip.source_of(review, reading.sentence())
 
   fn current(topic: Topic) -> Stance {
     ballots.quote(review.id, reading, topic, correcting.beside(review.id)).stance

@@ -4,7 +4,9 @@ import ../collection
 import ../correcting
 import ../rules/corrections { Correction, Spot }
 import ../rules/guestbooks
+import ../rules/hotels { Review }
 import ../rules/reader
+import ../rules/sentences { Sentence }
 import ../rules/stances { Stance }
 import ../rules/town
 import ../trip
@@ -40,7 +42,7 @@ pub view CorrectionList() {
 }
 
 view Row(spot: Spot, stance: Stance) {
-  live found = reader.read_sentence(spot.sentence, trip.index).stance(spot.topic)
+  live found = reader.read_sentence(sentence_at(spot), trip.index).stance(spot.topic)
 
   <li>
     <div>
@@ -63,13 +65,25 @@ view Row(spot: Spot, stance: Stance) {
   </li>
 }
 
+// How a sentence is read depends on what's beside it in its review.
+fn sentence_at(spot: Spot) -> Sentence {
+  alone = Sentence { text: spot.sentence }
+  (_, review) = hotel_and_review(spot) else return alone
+  sentences.find(review.text).first_where(it => it.text == spot.sentence) else alone
+}
+
 fn source(spot: Spot) -> Text {
+  (hotel, review) = hotel_and_review(spot) else return "This review is no longer listed."
+  "{hotel} · {quotes.byline(review)}"
+}
+
+fn hotel_and_review(spot: Spot) -> (Text, Review)? {
   among = if guestbooks.is_pasted(spot.review_id) { collection.hotels } else { town.all }
   for hotel in among {
     if hotel.reviews.first_where(it => it.id == spot.review_id) is some(review) {
-      return "{hotel.name} · {quotes.byline(review)}"
+      return (hotel.name, review)
     }
   }
 
-  "This review is no longer listed."
+  none
 }

@@ -40,7 +40,7 @@ pub view Sentence(review: Review, reading: Reading, about: List<Topic>) {
     <button
       class="plain"
       aria-label="Misread? {reading.text}"
-      on.click={correction_dialog.open(review, reading.text)}
+      on.click={correction_dialog.open(review, reading.sentence())}
     >
       <Icon name={icons.pencil}/>
       "Misread?"
