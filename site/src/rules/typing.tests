@@ -134,3 +134,27 @@ fn complaints(review: Str) -> List<Topic> {
   sentences = reader.read_review(review, starter_index)
   Topic.all.filter(topic => ballots.trial_vote(sentences, topic).complains())
 }
+
+test "a sentence ends at its stop, with any space after it or none" {
+  for review in [
+    "The room was not big.\u{a0}It was very quiet.",
+    "The room was not big.It was very quiet.",
+    "No complaints!😊 Very quiet room.",
+  ] {
+    expect votes(review) == "noise praise"
+  }
+
+  expect votes("It was never quiet.\u{a0}Why did we book? Peaceful garden.") == "noise mixed"
+  expect votes("The wifi was not good.The room was quiet.") == "noise praise, wifi complaint"
+}
+
+test "a stop with no space after it hides no negative where the sentence goes on" {
+  review = each(
+    "Never.Ever.Quiet.",
+    "Not even St.Mary's was quiet.",
+    "Not even booking.com calls it quiet.",
+    "Not one night at 3 A.M. here was quiet.",
+    "IT WASN.T QUIET.",
+  )
+  expect votes(review) == "noise complaint"
+}
