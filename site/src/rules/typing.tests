@@ -4,13 +4,14 @@ import unicode
 import ./ballots
 import ./fixtures { starter_index }
 import ./reader
+import ./sentences
 import ./topics { Topic }
 
 // Gives the vote on each topic that has one, as in "noise praise, beds complaint".
 fn votes(review: Str) -> Text {
-  sentences = reader.read_review(review, starter_index)
+  readings = reader.read_review(review, starter_index)
   Topic.all
-    .map(topic => (topic, ballots.trial_vote(sentences, topic)))
+    .map(topic => (topic, ballots.trial_vote(readings, topic)))
     .filter(((_, vote)) => vote != :neutral)
     .map(((topic, vote)) => "{topic.name} {vote.name}")
     .join(", ")
@@ -114,8 +115,8 @@ test "no way of wrapping its lines makes praise of a question or a denial" {
 }
 
 fn is_favorable(review: Str) -> Bool {
-  sentences = reader.read_review(review, starter_index)
-  Topic.all.any(topic => ballots.trial_vote(sentences, topic).praises())
+  readings = reader.read_review(review, starter_index)
+  Topic.all.any(topic => ballots.trial_vote(readings, topic).praises())
 }
 
 test "a question on the next line changes no complaint" {
@@ -131,8 +132,8 @@ test "a question on the next line changes no complaint" {
 }
 
 fn complaints(review: Str) -> List<Topic> {
-  sentences = reader.read_review(review, starter_index)
-  Topic.all.filter(topic => ballots.trial_vote(sentences, topic).complains())
+  readings = reader.read_review(review, starter_index)
+  Topic.all.filter(topic => ballots.trial_vote(readings, topic).complains())
 }
 
 test "a sentence ends at its stop, with any space after it or none" {
@@ -157,4 +158,53 @@ test "a stop with no space after it hides no negative where the sentence goes on
     "IT WASN.T QUIET.",
   )
   expect votes(review) == "noise complaint"
+}
+
+// Short pieces with all the kinds of stop, space and mark that the reader tells apart.
+const pieces: List<Text> = [
+  "It was never", "Not big.", "It was quiet.", "quiet", "Why book?", "No noise!", "Not really.",
+  "Never.", "Ever.", "Quiet.", "St.", "Mary's was clean.", "Room No. 5", "At 3 a.m.", "Well...",
+  "“Comfy.”", "No view - lumpy", "Far from", "It wasn t", "Élan.", "😊", "☹️ Loud.", "ℹ️", "1️⃣",
+  "\n", "\n \n",
+]
+
+type Picks = List<u8> where it.size <= 12
+
+fn picked(picks: Picks) -> List<Text> { picks.map(pick => pieces[pick % pieces.size]) }
+
+// All that's read in each sentence, apart from where in it each word is.
+fn as_read(review: Str) -> List<(List<(Text, Bool)>, Bool, Bool)> {
+  reader.read_review(review, starter_index).map(
+    it => (
+      it.context.words.map(word => (word.key, word.is_set_off)),
+      it.context.is_question,
+      it.context.adjoins_question,
+    )
+  )
+}
+
+const spaces: List<Text> =
+  all_with("White_Space").filter(it => it != "\n") + ["\u{200b}", "\u{2060}", "\u{feff}"]
+
+test "every kind of space is read as a plain one" (picks: Picks) {
+  plain = picked(picks).join(" ")
+  for space in spaces { expect as_read(plain.replace(" ", space)) == as_read(plain) }
+}
+
+test "a stop before a capital or an emoji is read the same with no space" (picks: Picks) {
+  var tight = ""
+  for piece in picked(picks) {
+    is_needless = tight.bytes.last() is some('.' | '!' | '?') and piece[0] is not 'q' | '\n'
+    tight.add(if is_needless and not piece.starts_with("“") { piece } else { " {piece}" })
+  }
+
+  expect as_read(tight) == as_read(picked(picks).join(" "))
+
+  // The space that's read there isn't put into the guest's mouth.
+  written = tight.lines().map(line => Text(line.trim())).join("\n").replace("  ", " ")
+  for sentence in sentences.split(tight) { expect written.contains(sentence) }
+}
+
+test "every emoji ends a sentence straight after a stop" {
+  for it in emoji { expect votes("Not big!{it}Quiet.") == "noise praise" }
 }
