@@ -1,6 +1,7 @@
 // Cuts a review into sentences. No negative reaches past a sentence's end, so where an end is in
 // doubt the sentence runs on, and the mark there is read as a comma would be.
 import unicode
+import ./characters
 import ./grammar
 import ./shapes
 import ./words
@@ -15,13 +16,13 @@ pub fn find(review: Str) -> List<Sentence> {
   var found = List<Sentence>(), paragraph = List<Text>()
   for line in review.lines() {
     if line.is_blank() { paragraph.clear() }
-    for at, piece in cut_at_stops(line) {
+    for (gap, piece) in cut_at_stops(line) {
       if runs_on(paragraph, piece) and edit found.last() is some(sentence) {
         if sentence.text.has('?') or piece.has('?') {
           sentence.adjoins_question = true
           found.push(Sentence { text: piece, adjoins_question: true })
         } else {
-          sentence.text.add(if at == 0 { "\n{piece}" } else { " {piece}" })
+          sentence.text.add(gap + piece)
         }
       } else {
         found.push(Sentence { text: piece })
@@ -34,18 +35,42 @@ pub fn find(review: Str) -> List<Sentence> {
   found
 }
 
-// Cuts at each stop that a space and no small letter follow, but not inside "St. Mary's".
-fn cut_at_stops(line: Str) -> List<Text> {
-  var found = List<Text>(), piece = ""
-  for next in line.words() {
-    if ends_with_stop(piece) and not starts_small(next) and not is_mid_clause(piece, next) {
-      found.push(replace(edit piece, ""))
+// Cuts at each stop that a space and no small letter follow, but not inside "St. Mary's". Each
+// piece comes after the gap that was before it, so that a quote can be put together as it was
+// typed.
+fn cut_at_stops(line: Str) -> List<(Text, Text)> {
+  var found = List<(Text, Text)>()
+  for (gap, next) in cut_at_spaces(line.words().list().join(" ")) {
+    if edit found.last() is some(last) {
+      if ends_with_stop(last.1) and not starts_small(next) and not is_mid_clause(last.1, next) {
+        found.push((gap, next))
+      } else {
+        last.1.add(gap + next)
+      }
+    } else {
+      found.push(("\n", next))
     }
-
-    piece.add(if piece.is_empty() { "{next}" } else { " {next}" })
   }
 
-  if not piece.is_empty() { found.push(piece) }
+  found
+}
+
+// The gap is empty after a stop that's only read as if a space followed it.
+fn cut_at_spaces(line: Str) -> List<(Text, Text)> {
+  var found = List<(Text, Text)>(), rest = characters.trim(line)
+  while not rest.is_empty() {
+    (gap, from_run) = unicode.split_prefix_where(rest, characters.is_space)
+    (run, after) = unicode.split_prefix_where(from_run, c => not characters.is_space(c))
+    var start = 0
+    for end in 1..=run.size {
+      if end < run.size and not words.is_tight_stop(run, end - 1) { continue }
+      found.push((if start == 0 { gap } else { "" }, run[start..end]))
+      start = end
+    }
+
+    rest = after
+  }
+
   found
 }
 
@@ -92,4 +117,6 @@ fn ends_with_stop(text: Str) -> Bool {
   bare.ends_with(".") or bare.ends_with("!") or bare.ends_with("?")
 }
 
-fn starts_small(text: Str) -> Bool { text.char_list().first() is some(c) and unicode.is_lower(c) }
+fn starts_small(text: Str) -> Bool {
+  characters.first(text) is some(c) and unicode.is_lower(c) and characters.is_word_char(c)
+}

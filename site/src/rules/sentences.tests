@@ -38,6 +38,22 @@ test "a sentence knows when it would have run into or out of a question" {
     == ["Noisy", "Who built this? and why", "Dirty."]
 }
 
-test "cutting any text loses nothing but a byte order mark" (text: Text) {
-  expect split(text).join(" ").words().list() == text.trim_prefix("\u{feff}").words().list()
+fn spaced_plainly(text: Str) -> Text {
+  unicode.split_where(text, characters.is_space).filter(it => not it.is_empty()).join(" ")
+}
+
+test "the sentences of any text spell it, with only spaces between them" (text: Text) {
+  whole = spaced_plainly(text)
+  var rest = whole[..]
+  for sentence in split(text) {
+    rest = rest.trim_start().strip_prefix(spaced_plainly(sentence)) else panic("it was altered")
+  }
+
+  expect rest == ""
+}
+
+test "a sentence is quoted with the gaps that it was typed with" {
+  text =
+    each("Never.Ever.Quiet.", "Well...Quiet.", "Quiet.\u{a0}Not\u{a0}really.", "At 3 A.M. too.")
+  expect split("{text}\u{a0}Comfy.Clean.") == [text, "Comfy.", "Clean."]
 }

@@ -43,12 +43,12 @@ pub fn split(sentence: Str) -> List<Word> {
     size = if written.is_empty() { rest.first_chars(1).size } else { written.size }
     if not written.is_empty() {
       gap = sentence[found.last()?.to else 0..at]
-      is_set_off = gap != "-" and not unicode.trim(gap).is_empty()
+      is_set_off = gap != "-" and not characters.trim(gap).is_empty()
       key = if mistyped is none { key_of(written) } else { "not" }
       add_word(edit found, Word { key, from: at, to: at + size, is_set_off })
     } else if is_idle_stop(found, rest, at) {
       if edit found.last() is some(last) and last.key == "no" { last.key = "number" }
-    } else if is_pause(rest) and not is_in_number(sentence, at) {
+    } else if (is_pause(rest) and not is_in_number(sentence, at)) or is_tight_stop(sentence, at) {
       found.push(Word { key: pause, from: at, to: at + size })
     }
 
@@ -85,9 +85,36 @@ fn is_inner_mark(c: Char) -> Bool { is_apostrophe(c) or c == soft_hyphen }
 fn is_apostrophe(c: Char) -> Bool { c is '\'' | '’' | '‘' | '`' | '´' | 'ʼ' | '′' }
 
 fn is_pause(text: Str) -> Bool {
-  marks = [",", ";", ":", "(", ")", "—", "–", "\n", "- ", ". ", "! ", "? "]
-  marks.any(mark => text.starts_with(mark))
+  if text[0] is '-' | '.' | '!' | '?' {
+    return characters.first(text[1..]) is some(next) and next != '\n' and characters.is_space(next)
+  }
+
+  [",", ";", ":", "(", ")", "—", "–", "\n"].any(mark => text.starts_with(mark))
 }
+
+// Whether the byte at `at` is a stop that's read as if a space came after it, since a capital or an
+// emoji does.
+pub fn is_tight_stop(text: Str, at: Size) -> Bool {
+  if text[at] is not '.' | '!' | '?' { return false }
+
+  after = text[at + 1..]
+  if characters.starts_with_emoji(after) { return true }
+  characters.first(after) is some(next) and unicode.is_upper(next) and not is_in_word(text, at)
+}
+
+// The stop in "WASN.T" is, and so is the first in "3 A.M." The one in "block B.I left" isn't.
+fn is_in_word(text: Str, stop: Size) -> Bool {
+  (_, before) = unicode.split_suffix_where(text[..stop], c => is_letter(c) or is_inner_mark(c))
+  if mistyped_negative(text[stop - before.size..]) is not none { return true }
+
+  next = leading_word(text[stop + 1..])
+  text[stop] == '.'
+    and before.size == 1
+    and next.size == 1
+    and (next is not "A" | "I" or text.get(stop + 2) == '.')
+}
+
+fn is_letter(c: Char) -> Bool { unicode.is_letter(c) and is_word_char(c) }
 
 // Whether `rest`, which starts at `at`, opens with an abbreviation's stop that ends nothing. A "no"
 // that opens its clause is an answer, as in "quiet, no. 3 trains an hour".
@@ -96,7 +123,7 @@ fn is_idle_stop(before: [Word], rest: Str, at: Size) -> Bool {
   following = rest.strip_prefix(".") else return false
   is_answer =
     last.key == "no" and (last.is_set_off or (before.get(before.size - 2)?.key else pause) == pause)
-  last.to == at and not is_answer and runs_into(last.key, following.trim())
+  last.to == at and not is_answer and runs_into(last.key, characters.trim(following))
 }
 
 // The mark in "4:40" or "1,000".

@@ -11,6 +11,7 @@ test "an abbreviation's stop is only a pause where a sentence may end with it" {
   expect keys("6 a.m. or 4:40 p.m. Great")
     == ["6", "a", "m", "or", "4", "40", "p", "m", ",", "great"]
   expect keys("No. Quiet") == ["no", ",", "quiet"]
+  expect keys("6 A.M. in block B.I left") == ["6", "a", "m", "in", "block", "b", ",", "i", "left"]
 }
 
 test "every way of writing a negative verb reads as not" {
