@@ -208,3 +208,16 @@ test "a stop before a capital or an emoji is read the same with no space" (picks
 test "every emoji ends a sentence straight after a stop" {
   for it in emoji { expect votes("Not big!{it}Quiet.") == "noise praise" }
 }
+
+test "an emoji after a stop, or a line break in a negative, doesn't free the praise" {
+  for review in [
+    "It was never!😊 quiet.",
+    "Never.😊\nEver.😊\nQuiet.",
+    "It was far\nfrom quiet.",
+    "It was anything\nbut quiet.",
+  ] {
+    expect votes(review) == "noise complaint"
+  }
+
+  expect votes("Quiet.😊\nNot really.") == ""
+}
