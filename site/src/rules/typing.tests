@@ -4,6 +4,7 @@ import unicode
 import ./ballots
 import ./fixtures { starter_index }
 import ./reader
+import ./rulebook
 import ./sentences
 import ./topics { Topic }
 
@@ -220,4 +221,47 @@ test "an emoji after a stop, or a line break in a negative, doesn't free the pra
   }
 
   expect votes("Quiet.😊\nNot really.") == ""
+}
+
+// Denied praise, with each negative and each mark that the reader sees through.
+const denials: List<Text> = rulebook.negatives.map(negative => "It was {negative} quiet.") + [
+  "It was never, ever quiet.",
+  "It was never... Quiet.",
+  "It was never. quiet.",
+  "It was never! quiet.",
+  "Never. Ever. Quiet.",
+  "Quiet. Not really.",
+  "Quiet it was not.",
+  "Would I go back? no, it was never quiet.",
+  "Would I go back? no, it was never. quiet.",
+]
+
+// What may be typed in place of a space. An "@" is an emoji.
+const gaps: List<Text> = [
+  " ",
+  "\u{a0}",
+  "\u{200b}",
+  "\n",
+  "\r\n",
+  " \n ",
+  "@",
+  "@ ",
+  " @",
+  " @ ",
+  "@\n",
+  "\n@",
+  " @ @\u{a0}\n",
+]
+
+test "no emoji, space or single line break turns denied praise into praise" (picks: [u8; 9]) {
+  for denial in denials {
+    for emoji_in_gap in ["😊", "☹️", "ℹ️", "1️⃣"] {
+      var review = ""
+      for at, part in denial.words().list() {
+        review.add(gaps[picks[at] % gaps.size].replace("@", emoji_in_gap) + part)
+      }
+
+      expect not is_favorable(review)
+    }
+  }
 }
