@@ -111,6 +111,7 @@ The rules have limits:
 - **An "n't" word with its apostrophe one letter early,** such as "was'nt", is read as the rightly spelled word is.
 - **Every kind of space is read as a plain one,** even a no-break space or one with no width.
 - **A ".", "!" or "?" with a capital or an emoji straight after it** is read as if a space came between. So "not big.It was quiet" is two sentences, and "booking.com" ends none. The stops inside "A.M." and "WASN.T" are left alone, since a space there would cut off a negative. A quote gains no space.
+- **No emoji, kind of space or single line break parts "never" from "quiet".** After "never" and a stop, the sentence runs on if the next word has no capital, even past an emoji or on the next line. "Far from", "anything but" and "everything but" still deny praise with a line break inside them, unless the second line starts "From" or "But". Elsewhere a line break is read as a comma, with the limits under "Negatives".
 - **Praise doesn't count if its sentence would run into or out of a part with a question mark.** That's wherever a sentence otherwise runs on, as at a line break or an abbreviation, so "Was it quiet at 3 a.m. Sunday?" is no praise. Complaints there count as they would with no question beside them.
 - **That loses some true praise,** such as "Very quiet room" with no stop after it and "Would I go back? Yes." on the next line, or "Was it noisy? No, it was quiet." Its explanation says why, and you can correct it.
 

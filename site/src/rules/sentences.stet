@@ -13,11 +13,11 @@ pub data Sentence { text: Text, adjoins_question: Bool = false }
 pub fn split(review: Str) -> List<Text> { find(review).map(sentence => sentence.text) }
 
 pub fn find(review: Str) -> List<Sentence> {
-  var found = List<Sentence>(), paragraph = List<Text>()
-  for line in review.lines() {
-    if line.is_blank() { paragraph.clear() }
-    for (gap, piece) in cut_at_stops(line) {
-      if runs_on(paragraph, piece) and edit found.last() is some(sentence) {
+  var found = List<Sentence>()
+  for paragraph in paragraphs(review) {
+    pieces = paragraph.map(((_, piece)) => piece)
+    for at, (gap, piece) in paragraph {
+      if runs_on(pieces[..at], pieces[at..]) and edit found.last() is some(sentence) {
         if sentence.text.has('?') or piece.has('?') {
           sentence.adjoins_question = true
           found.push(Sentence { text: piece, adjoins_question: true })
@@ -27,12 +27,14 @@ pub fn find(review: Str) -> List<Sentence> {
       } else {
         found.push(Sentence { text: piece })
       }
-
-      paragraph.push(piece)
     }
   }
 
   found
+}
+
+fn paragraphs(review: Str) -> List<List<(Text, Text)>> {
+  review.lines().split_where(line => line.is_blank()).map(lines => lines.flat_map(cut_at_stops))
 }
 
 // Cuts at each stop that a space and no small letter follow, but not inside "St. Mary's". Each
@@ -74,14 +76,31 @@ fn cut_at_spaces(line: Str) -> List<(Text, Text)> {
   found
 }
 
-// Whether the next piece goes on the sentence that the earlier ones end with.
-fn runs_on(earlier: [Text], next: Str) -> Bool {
+// Whether the first of the later pieces goes on the sentence that the earlier ones end with.
+fn runs_on(earlier: [Text], later: [Text]) -> Bool {
   last = earlier.last() else return false
-  not ends_with_stop(last)
-    or last.ends_with("..")
+  if not ends_with_stop(last) { return true }
+
+  // An emoji at the end of a line goes the way that the next line does.
+  next = later.first_where(piece => not is_only_emoji(piece)) else later[0]
+  last.ends_with("..")
     or (key_before_stop(last) is some(key) and words.is_abbreviation(key))
     or opens_with_bare_denial(next)
     or is_drawn_out(earlier, next)
+    or is_still_waiting(last, next)
+}
+
+fn is_only_emoji(piece: Str) -> Bool {
+  characters.starts_with_emoji(piece)
+    and not ends_with_stop(piece)
+    and words.split(piece).is_empty()
+}
+
+// "It was never! quiet" is one sentence, and an emoji or a line break before "quiet" leaves it one.
+fn is_still_waiting(last: Str, next: Str) -> Bool {
+  words.split(last).last()?.key == "never"
+    and words.split(next).first() is some(word)
+    and starts_small(next[word.from..])
 }
 
 // "Not really" does, but "it is never, ever quiet" goes on to say what it denies.
@@ -93,7 +112,8 @@ fn opens_with_bare_denial(piece: Str) -> Bool {
 // "Never. Ever. Quiet."
 fn is_drawn_out(earlier: [Text], next: Str) -> Bool {
   lone_role(next) is not none
-    and earlier.last_where(piece => lone_role(piece) != :filler) is some(first)
+    and earlier.last_where(piece => lone_role(piece) != :filler and not is_only_emoji(piece))
+      is some(first)
     and lone_role(first) == :negator
 }
 

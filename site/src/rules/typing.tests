@@ -213,14 +213,18 @@ test "every emoji ends a sentence straight after a stop" {
 test "an emoji after a stop, or a line break in a negative, doesn't free the praise" {
   for review in [
     "It was never!😊 quiet.",
-    "Never.😊\nEver.😊\nQuiet.",
+    "Never.😊 Ever.😊 Quiet.",
     "It was far\nfrom quiet.",
     "It was anything\nbut quiet.",
   ] {
     expect votes(review) == "noise complaint"
   }
 
+  expect votes("Never.😊\nEver.😊\nQuiet.") == ""
   expect votes("Quiet.😊\nNot really.") == ""
+  expect votes("Loved everything\nbut noisy.") == ""
+  expect votes("Loved everything\nBut noisy.") == "noise complaint"
+  expect votes("No complaints!😊 very quiet room.") == "noise praise"
 }
 
 // Denied praise, with each negative and each mark that the reader sees through.

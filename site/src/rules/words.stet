@@ -7,7 +7,7 @@ import ./grammar
 // compared by their `key`, which is in lower case, and is "not" for a word such as "wasn't".
 //
 // A word `is_set_off` if it follows a symbol that isn't sure to end a clause, and so is no word
-// itself, such as "…", "/" or an emoji.
+// itself, such as "…", "/" or an emoji. So is one that follows a negative with a line break in it.
 pub data Word { key: Text, from: Size, to: Size, is_set_off: Bool = false }
 
 // Every comma, dash, bracket and the like has this key, since the reader treats them all alike.
@@ -43,8 +43,10 @@ pub fn split(sentence: Str) -> List<Word> {
     size = if written.is_empty() { rest.first_chars(1).size } else { written.size }
     if not written.is_empty() {
       gap = sentence[found.last()?.to else 0..at]
-      is_set_off = gap != "-" and not characters.trim(gap).is_empty()
+      is_set_off = (gap != "-" and not characters.trim(gap).is_empty())
+        or follows_wrapped_negative(found, sentence)
       key = if mistyped is none { key_of(written) } else { "not" }
+      if ends_wrapped_negative(written, found, sentence) { _ = found.pop() }
       add_word(edit found, Word { key, from: at, to: at + size, is_set_off })
     } else if is_idle_stop(found, rest, at) {
       if edit found.last() is some(last) and last.key == "no" { last.key = "number" }
@@ -167,6 +169,20 @@ fn key_of(written: Str) -> Text {
     "noone" => "nobody"
     else => key
   }
+}
+
+// Whether this is the "from" of a "far from" that has a line break in it. A capital, as in
+// "Everything" with "But…" below it, starts a line of its own.
+fn ends_wrapped_negative(written: Str, before: [Word], sentence: Str) -> Bool {
+  [.., first, mark] = before else return false
+  sentence[mark.from] == '\n'
+    and written is "from" | "but" | "FROM" | "BUT"
+    and grammar.role_of("{first.key} {key_of(written)}") == :negator
+}
+
+// Such a negative denies praise, but is too doubtful to make a complaint into praise.
+fn follows_wrapped_negative(before: [Word], sentence: Str) -> Bool {
+  before.last() is some(last) and last.key != pause and sentence[last.from..last.to].has('\n')
 }
 
 // A negative prefix is joined to its word, so that "non-soundproof" is no more praise than
