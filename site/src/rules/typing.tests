@@ -269,3 +269,25 @@ test "no emoji, space or single line break turns denied praise into praise" (pic
     }
   }
 }
+
+test "a wish doesn't vote, however it's put" {
+  review = each(
+    "It could've been quieter.",
+    "It should've been quiet.",
+    "I would've liked a quieter room.",
+    "I'd have liked a quieter room.",
+    "A quiet room would have been nice.",
+    "A quiet room would've been nice.",
+    "Clean towels would be nice.",
+    "Fast wifi would have helped.",
+    "Less noise would be nice.",
+  )
+  expect votes(review) == ""
+}
+
+test "a wish leaves alone the praise in another clause, and a complaint before it" {
+  expect votes("Very quiet room, and I would be glad to return.") == "noise praise"
+  expect votes("The noise would have been bearable with a fan.") == "noise complaint"
+  expect votes("We would've stayed longer but it was never quiet.") == "noise complaint"
+  expect votes("Never quiet would be a fair summary.") == "noise complaint"
+}
