@@ -74,6 +74,13 @@ pub type Reading {
     }
   }
 
+  // Nor does a wish, such as "a quiet room would be nice".
+  claim every finding in @findings {
+    if finding.verdict.tone == :praise {
+      not rulebook_stops.is_wished_for(finding.phrase, @context.words, @context.matches)
+    }
+  }
+
   // Listed praise is only held against a hotel if a negative denies it outright.
   claim every finding in @findings {
     if finding.phrase.meaning.tone == :praise and finding.verdict.tone == :complaint {

@@ -270,6 +270,22 @@ test "every n't word is the same word with its apostrophe one letter early" {
   }
 }
 
+test "a contracted doubt has the words that it's short for" {
+  apostrophe = each("'", "’", "‘", "`", "´", "ʼ", "′")
+  subjects = ["I", "we", "it", "they", "that", "the room", "nobody"]
+  pairs = [
+    ("could've", "could have"), ("would've", "would have"), ("should've", "should have"),
+  ].flat_map(((short, full)) => subjects.map(it => ("{it} {short}", "{it} {full}")))
+    + subjects.flat_map(it => ["'d have", "'d've"].map(short => (it + short, "{it} would have")))
+  for (short, full) in pairs {
+    for written in [short, short.upper_ascii()] {
+      expect keys("{written.replace("'", apostrophe)} been quiet.") == keys("{full} been quiet.")
+    }
+  }
+
+  expect keys("We'd had quiet, I've heard") == ["we'd", "had", "quiet", ",", "i've", "heard"]
+}
+
 test "a negative isn't lost to the way that it's written" {
   text = each(
     "It wasn´t quiet.",

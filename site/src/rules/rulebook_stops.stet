@@ -54,6 +54,14 @@ pub spec fn is_clear_before(phrase: Match, sentence: [Word], found: [Match]) -> 
   }
 }
 
+// Whether "would be" or "would have" comes later in its clause, which ends where it does for rule 1.
+pub spec fn is_wished_for(phrase: Match, sentence: [Word], found: [Match]) -> Bool {
+  any at in phrase.end..sentence.size {
+    (is_word(sentence, at, "would be") or is_word(sentence, at, "would have"))
+      and every between in phrase.end..at { not ends_clause(sentence, between, found) }
+  }
+}
+
 // Rules 2 and 3 only apply to a denied complaint in the form "without noise" or "with no noise".
 pub spec fn is_reached_from_afar(phrase: Match, sentence: [Word]) -> Bool {
   opaque
