@@ -115,6 +115,17 @@ The rules have limits:
 - **Praise doesn't count if its sentence would run into or out of a part with a question mark.** That's wherever a sentence otherwise runs on, as at a line break or an abbreviation, so "Was it quiet at 3 a.m. Sunday?" is no praise. Complaints there count as they would with no question beside them.
 - **That loses some true praise,** such as "Very quiet room" with no stop after it and "Would I go back? Yes." on the next line, or "Was it noisy? No, it was quiet." Its explanation says why, and you can correct it.
 
+## Wishes
+
+"Could've", "would've", "should've" and "'d have" are read as the full words are, so "it could've been quieter" doesn't count. **Praise also counts for neither side if "would be" or "would have" comes later in its clause,** as in "clean towels would be nice" and "less noise would be nice". The clause ends where it does for rule 1 above, so "clean and quiet rooms would be nice" praises neither. A complaint before those words still counts, as in "the noise would have been bearable with a fan".
+
+The rule has limits:
+
+- **Some true praise is lost,** such as "a quiet room that I would be glad to book again". A comma or an "and" before the "would" keeps it, as in "very quiet room, and I would be glad to return".
+- **A wish doesn't reach back over a comma, a line break or most "and"s.** So "a quiet, clean room would be nice" and "a quiet room and a view would be nice" still praise the quiet.
+- **Only those two pairs of words count, and only side by side on one line.** "A quiet room would help", "would really be nice", "could have helped" and "I'd be happier with a quiet room" are still praise.
+- **A wish isn't a complaint,** though the guest may have meant one. Nor does it cancel one, so "it was noisy, but a quiet room would be nice" is a complaint.
+
 ## Contrasts
 
 A clause is conceded if it comes before a "but", "however", "yet", "except" or "until", or straight after an "although", "though" or "despite". What it says can give way to the main clause, on the same topic only. The rule is the same for every topic:

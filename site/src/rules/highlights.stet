@@ -59,7 +59,7 @@ fn qualifier_of(finding: Finding) -> Role? {
   match finding.verdict {
     :denied_praise | :denied_complaint | :missing | :unclear => :negator
     :doubted => :doubt
-    :questioned => if finding.phrase.meaning.tone == :complaint { :negator } else { none }
+    :wished | :questioned => if finding.phrase.meaning.tone == :complaint { :negator } else { none }
     :praise | :complaint | :named => none
   }
 }

@@ -52,6 +52,13 @@ test "praise that was only hoped for isn't blamed on a negative" {
     == ["“quiet” was only hoped, feared or asked, so it doesn't count."]
 }
 
+test "a wish is set aside, and marked with the guest's own words" {
+  expect marked("I'd have liked quiet.", [:noise]) == "I[set_aside: 'd have liked quiet]."
+  expect marked("It should've been quiet.", [:noise]) == "It [set_aside: should've been quiet]."
+  expect explained("Less noise would be nice.")
+    == ["“Less noise” may be only a wish, with the “would” after it, so it doesn't count."]
+}
+
 test "the pieces always spell the sentence" (picks: List<u8>, tail: Text) {
   vocabulary = [
     "not", "no", "but", "and", ",", "quiet", "noisy", "bed", "great", "if", "é", "sleep",

@@ -17,6 +17,7 @@ pub table Verdict  | tone: Tone? | explanation: Str {
   denied_complaint | :praise     | "denies the complaint, so it's praise"
   missing          | :complaint  | "says it was missing, so it's a complaint"
   doubted          | none        | "was only hoped, feared or asked, so it doesn't count"
+  wished           | none        | "may be only a wish, with the “would” after it, so it doesn't count"
   questioned       | none        | "may be part of the question beside it, so it doesn't count"
   unclear          | none        | "is near a negative that may apply to it, so it doesn't count"
   named            | none        | "names the topic"

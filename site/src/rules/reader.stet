@@ -180,6 +180,8 @@ fn finding_of(phrase: Match, context: Context, index: Index) -> Finding? {
   stopped_by = if judged.tone == :praise { stops.find(phrase, context) } else { none }
   verdict = if stopped_by is not none {
     Verdict.unclear
+  } else if judged.tone == :praise and stops.is_wished_for(phrase, context) {
+    Verdict.wished
   } else if judged.tone == :praise and context.adjoins_question {
     Verdict.questioned
   } else {

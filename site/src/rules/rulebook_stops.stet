@@ -54,7 +54,8 @@ pub spec fn is_clear_before(phrase: Match, sentence: [Word], found: [Match]) -> 
   }
 }
 
-// Whether "would be" or "would have" comes later in its clause, which ends where it does for rule 1.
+// Whether "would be" or "would have" comes later in its clause, which ends where it does for
+// rule 1.
 pub spec fn is_wished_for(phrase: Match, sentence: [Word], found: [Match]) -> Bool {
   any at in phrase.end..sentence.size {
     (is_word(sentence, at, "would be") or is_word(sentence, at, "would have"))

@@ -1,5 +1,5 @@
-// Finds a negative that stops praise from counting. Nobody can always tell what a negative applies
-// to, so these rules would rather lose true praise than count false praise.
+// Finds a negative or a wish that stops praise from counting. Nobody can always tell what those
+// apply to, so these rules would rather lose true praise than count false praise.
 import ./grammar
 import ./negation { Context }
 import ./phrases { Match }
@@ -31,6 +31,20 @@ fn later_in_clause(phrase: Match, context: Context) -> Size? {
   }
 
   none
+}
+
+// "A quiet room would have been nice."
+pub fn is_wished_for(phrase: Match, context: Context) -> Bool {
+  require phrase.end <= context.roles.size
+  claim result == rulebook_stops.is_wished_for(phrase, context.words, context.matches)
+
+  rest = context.words[phrase.end..]
+  gap = rest.find_where(word => word.key is "would be" | "would have") else return false
+  for at in phrase.end..phrase.end + gap {
+    if ends_clause(at, context) { return false }
+  }
+
+  true
 }
 
 // "Quiet, it was not."

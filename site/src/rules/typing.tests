@@ -291,3 +291,30 @@ test "a wish leaves alone the praise in another clause, and a complaint before i
   expect votes("We would've stayed longer but it was never quiet.") == "noise complaint"
   expect votes("Never quiet would be a fair summary.") == "noise complaint"
 }
+
+test "no praise counts with a wish later in its clause" {
+  wish = each("would be", "would have been", "would've been", "WOULD BE")
+  for praise in praises {
+    expect is_favorable("{praise} for two, and it {wish} nice to return.")
+    expect not is_favorable("{praise} for two {wish} nice.")
+    expect not is_favorable("Clean and silent {praise} {wish} nice.")
+  }
+}
+
+test "the limits that README.md gives for wishes are real" {
+  for review in [
+    "A quiet, clean room would be nice.",
+    "A quiet room and a view would be nice.",
+    "A quiet room\nwould be nice.",
+    "A quiet room would\nbe nice.",
+    "A quiet room would help.",
+    "A quiet room would really be nice.",
+    "A quiet room could have helped.",
+    "I'd be happier with a quiet room.",
+  ] {
+    expect votes(review) == "noise praise"
+  }
+
+  expect votes("A quiet room that I would be glad to book again.") == ""
+  expect votes("It was noisy, but a quiet room would be nice.") == "noise complaint"
+}

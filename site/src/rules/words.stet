@@ -47,7 +47,13 @@ pub fn split(sentence: Str) -> List<Word> {
         or follows_wrapped_negative(found, sentence)
       key = if mistyped is none { key_of(written) } else { "not" }
       if ends_wrapped_negative(written, found, sentence) { _ = found.pop() }
-      add_word(edit found, Word { key, from: at, to: at + size, is_set_off })
+      word = Word { key, from: at, to: at + size, is_set_off }
+      if cut_at_contraction(written, rest[size..]) is some((head, verb)) {
+        add_word(edit found, Word { ..word, key: key_of(head), to: at + head.size })
+        add_word(edit found, Word { key: verb, from: at + head.size, to: word.to })
+      } else {
+        add_word(edit found, word)
+      }
     } else if is_idle_stop(found, rest, at) {
       if edit found.last() is some(last) and last.key == "no" { last.key = "number" }
     } else if (is_pause(rest) and not is_in_number(sentence, at)) or is_tight_stop(sentence, at) {
@@ -78,6 +84,20 @@ fn mistyped_negative(text: Str) -> Str? {
     and leading_word(after) is "t" | "T"
     and negative_verbs.has("{stem.lower_ascii()}t")
   if is_negative { text[..stem.size + gap.size + 1] } else { none }
+}
+
+// Cuts "could've" into "could" and "have", and the "I'd" of "I'd have" into "I" and "would".
+fn cut_at_contraction(written: Str, following: Str) -> (Text, Text)? {
+  (head, ending) = unicode.split_prefix_where(written, c => not is_apostrophe(c))
+  if ending.is_empty() { return none }
+
+  (_, next) = unicode.split_prefix_where(following, c => not is_word_char(c))
+  match key_of(ending) {
+    "'ve" if key_of(head) is "could" | "would" | "should" => (head, "have")
+    "'d" if key_of(leading_word(next)) == "have" => (head, "would")
+    "'d've" => (head, "would have")
+    else => none
+  }
 }
 
 const soft_hyphen = '\u{ad}'
