@@ -201,6 +201,21 @@ test "earplugs that weren't enough are a complaint, wherever that's said" {
   }
 }
 
+test "hot water that ran out or was broken is a complaint" {
+  for text in ["The hot water ran out.", "We ran out of hot water.", "The hot water was broken."] {
+    expect says(text) == "showers complaint"
+  }
+
+  expect says("Plenty of hot water.") == "showers praise"
+  expect says("We never ran out of hot water.") == "showers praise"
+}
+
+test "noise that was no problem counts for neither side" {
+  (denial, what) = (each("was never", "was not", "wasn't"), each("a problem", "an issue"))
+  expect says("Noise {denial} {what}.") == ""
+  expect says("Noise was {what}.") == "noise complaint"
+}
+
 test "the limits that README.md gives for negatives are real" {
   for text in [
     "I have never heard that much noise.",
