@@ -208,7 +208,8 @@ Three things are saved apart: your phrases with your corrections of the town, yo
 - A negative doesn't deny a complaint across punctuation or a joining word, except in "never, ever" and "not yet". If the mark comes straight after it, as in "we couldn't, too noisy" and "not, however, noisy", the complaint counts for neither side. It does count after a negative that needs nothing more, as in "sleep was impossible, thin walls". "Everything but" and "the least" only deny one that comes straight after them, so "we loved everything but the noise" is a complaint.
 - A hotel that's unknown on one ticked topic and complained about on another is listed as complained about.
 - Negators and joining words can't be edited, and a phrase with a negator can't be listed as praise. One with a doubt in it can, as "better than expected" has. A bracket or the like at either end of a phrase is ignored.
-- A list that you've edited is saved whole, so it doesn't gain what the original gains later, such as "noise insulation", "amazing" and "filthy".
+- A list that you've edited is saved whole, so it doesn't gain what the original gains later, such as "noise insulation", "filthy", "hot water ran out" and "noise was never a problem".
+- "Noise was never a problem", and the same with "was not", "wasn't" or "an issue", are phrases to skip. So they're only under "All reviews", and their negative can stop praise after them, as in "noise was never a problem, comfy bed". Other wordings, such as "noise is not a problem", are still complaints.
 - Your correction overrules the reader, even on a sentence with a negator in it. "I have never slept so well" needs that.
 - "Strongest evidence" ranks a hotel by its weakest ticked topic, and puts 9 of 10 ahead of 3 of 3.
 - Undo is offered for the latest correction, change to the phrase list or change to your hotels, until another tab makes one. If this tab missed that change, Undo is refused and says why. A paste that only skips has nothing to undo.

@@ -16,6 +16,7 @@ pub const list = PhraseList {
     group(:showers, none, "shower, water pressure, pressure"),
     group(:showers, :praise, "hot water"),
     group(:showers, :complaint, "trickle, dribble, lukewarm, cold water, ran cold"),
+    group(:showers, :complaint, "hot water ran out, ran out of hot water, hot water was broken"),
     group(:cleanliness, none, "housekeeping, cleanliness"),
     group(:cleanliness, :praise, "clean, spotless, immaculate, spotlessly"),
     group(:cleanliness, :complaint, "dirty, dust, dusty, grubby, mold, stain, stained, bed bugs"),
@@ -32,6 +33,9 @@ pub const list = PhraseList {
     group(none, :complaint, "uncomfortable, hard, weak, cold, slow, patchy, broken, overpriced"),
     group(none, :complaint, "problem, trouble, horrible"),
     group(none, none, "quiet word, out loud, went to bed, bed and breakfast"),
+    group(none, none, "noise was never a problem, noise was never an issue"),
+    group(none, none, "noise was not a problem, noise was not an issue"),
+    group(none, none, "noise wasn't a problem, noise wasn't an issue"),
   ].flatten(),
 }
 
