@@ -1,0 +1,68 @@
+// Corrections that were saved when a sentence only ended before a plain space.
+import json
+import test_tabs { BrowserTab, css, open_blank_tab, open_tab, role }
+import ./reading_back { summaries }
+import ./rules/corrections { Corrections, Spot }
+import ./rules/stances { Stance }
+
+with test_tabs
+
+// What that page saved for one hotel, with one review that had these corrections on noise.
+fn saved_before(review: Str, corrected: [(Text, Stance)]) -> Text {
+  stances = Map.of(corrected, it => (Spot { review_id: -1, sentence: it.0, topic: :noise }, it.1))
+  `{"hotels":[[1,{"name":"Harbor View","price":120,"area":""}]],"guestbook":{"reviews":[[`
+    + `{"hotel":1,"date":"2026-11-03","guest":"maria"},`
+    + `{"id":-1,"guest":"Maria","date":"2026-11-03","text":`
+    + json.encode(Text(review))
+    + `}]],"corrections":`
+    + json.encode(Corrections { stances })
+    + `,"last_id":-1},"last_hotel":1}`
+}
+
+fn open_on(saved: Str) -> BrowserTab {
+  tab = open_blank_tab()
+  tab.store(:local, "hotels", saved)
+  tab.store(:local, "wishes", `{"chosen_set":"mine"}`)
+  tab.visit("/")
+  tab
+}
+
+// Each is a sentence and what the traveler says of it.
+fn listed_corrections() -> List<Text> {
+  tab = open_tab("/?screen=corrections")
+  said = tab.texts(css("main .verdict .badge:last-child"))
+  quoted = tab.texts(css("main q"))
+  tab.close()
+  List.filled_by(quoted.size, at => "{quoted[at]} {said[at]}").sorted()
+}
+
+const brass_band = "Wonderfully quiet.If you like a brass band."
+const one_for = "Only 1 of the 3 votes needed: 1 for, 0 against"
+const one_against = "Only 1 of the 3 votes needed: 0 for, 1 against"
+
+test "a corrected sentence that's now two passes its correction to both" {
+  saved = saved_before(brass_band, [(brass_band, :complaint)])
+  tab = open_on(saved)
+  expect tab.count(role(:alert)) == 0 and tab.stored(:local, "hotels") == saved
+  expect summaries(tab, "my-1") == [one_against]
+  expect listed_corrections()
+    == ["If you like a brass band. Complaint", "Wonderfully quiet. Complaint"]
+
+  tab.click("Corrections 2")
+  tab.click("Remove the correction on Noise: Wonderfully quiet.")
+  tab.reload()
+  expect listed_corrections() == ["If you like a brass band. Complaint"]
+  tab.click("Remove the correction on Noise: If you like a brass band.")
+  tab.visit("/")
+  tab.reload()
+  expect summaries(tab, "my-1") == [one_for] and listed_corrections() == []
+}
+
+test "such corrections outlast Undo, and a longer text for their review" {
+  tab = open_on(saved_before(brass_band, [(brass_band, :complaint)]))
+  reading_back.paste(tab, "2026-11-03 Maria\n{brass_band} Comfy bed.")
+  expect summaries(tab, "my-1") == [one_against] and listed_corrections().size == 2
+  tab.click("Undo")
+  tab.reload()
+  expect summaries(tab, "my-1") == [one_against] and listed_corrections().size == 2
+}
