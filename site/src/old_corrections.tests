@@ -9,13 +9,13 @@ with test_tabs
 
 // What that page saved for one hotel, with one review that had these corrections on noise.
 fn saved_before(review: Str, corrected: [(Text, Stance)]) -> Text {
-  stances = Map.of(corrected, it => (Spot { review_id: -1, sentence: it.0, topic: :noise }, it.1))
+  made = Map.of(corrected, it => (Spot { review_id: -1, sentence: it.0, topic: :noise }, it.1))
   `{"hotels":[[1,{"name":"Harbor View","price":120,"area":""}]],"guestbook":{"reviews":[[`
     + `{"hotel":1,"date":"2026-11-03","guest":"maria"},`
     + `{"id":-1,"guest":"Maria","date":"2026-11-03","text":`
     + json.encode(Text(review))
     + `}]],"corrections":`
-    + json.encode(Corrections { stances })
+    + json.encode(Corrections { stances: made })
     + `,"last_id":-1},"last_hotel":1}`
 }
 
@@ -65,4 +65,45 @@ test "such corrections outlast Undo, and a longer text for their review" {
   tab.click("Undo")
   tab.reload()
   expect summaries(tab, "my-1") == [one_against] and listed_corrections().size == 2
+}
+
+// Paragraphs that are cut as they were, into more, into fewer, or elsewhere, and that have each
+// other's sentences in them. Each sentence that they had comes with those that now hold its words.
+const paragraphs: List<List<(Text, List<Text>)>> = [
+  [("Quiet.", ["Quiet."])],
+  [("Quiet. Not really.", ["Quiet. Not really."])],
+  [("Quiet.Loud.", ["Quiet.", "Loud."])],
+  [("Never Quiet.Loud.", ["Never Quiet.", "Loud."])],
+  [("Calm.\u{a0}Dim.\u{a0}", ["Calm.", "Dim."])],
+  [("Quiet.", ["Quiet. It was'nt."]), ("It was'nt.", ["Quiet. It was'nt."])],
+  [("Calm.", ["Calm. Not really."]), ("Not really.Dim.", ["Calm. Not really.", "Dim."])],
+  [("Calm.", ["Calm. ☹️Never."]), ("☹️Never.", ["Calm. ☹️Never."])],
+  [("Silent!☹️", ["Silent!"])],
+  [("😡!👎", ["😡!", "👎"])],
+]
+
+type Picks = List<u8> where 1 <= it.size <= 12
+
+test "each sentence takes the corrections of all whose words it holds" (
+  picks: Picks,
+  said: [Stance?; 16],
+) {
+  set_time_limit(3m)
+  chosen = picks.map(pick => paragraphs[pick % paragraphs.size])
+  review = chosen.map(it => it.map(((was, _)) => was).join(" ")).join("\n\n")
+  var corrected = Map<Text, Stance?>(), landed = Map<Text, List<Stance>>()
+  for (was, holders) in chosen.flatten() {
+    next = said[corrected.size]
+    stance = corrected.get_or_insert(was, next) else continue
+    for holder in holders { landed.get_or_insert(holder, []).push(stance) }
+  }
+
+  made = corrected.map((was, stance) => (was, stance)).filter_map(it => (it.0, try it.1))
+  tab = open_on(saved_before(review, made))
+  expected = landed.map((holder, all) => "{holder} {stances.combine(all).label}").sorted()
+  expect listed_corrections() == expected
+
+  // They're only moved once, however often they're saved and read.
+  reading_back.add_hotel(tab, "Bell")
+  expect listed_corrections() == expected
 }
