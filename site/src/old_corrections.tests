@@ -2,10 +2,10 @@
 import json
 import test_tabs { BrowserTab, css, open_blank_tab, open_tab, role }
 import ./reading_back { summaries }
-import ./rules/corrections { Corrections, Spot }
+import ./rules/collections
+import ./rules/corrections { Correction, Corrections, Spot }
+import ./rules/sentences
 import ./rules/stances { Stance }
-
-with test_tabs
 
 // What that page saved for one hotel, with one review that had these corrections on noise.
 fn saved_before(review: Str, corrected: [(Text, Stance)]) -> Text {
@@ -40,7 +40,7 @@ const brass_band = "Wonderfully quiet.If you like a brass band."
 const one_for = "Only 1 of the 3 votes needed: 1 for, 0 against"
 const one_against = "Only 1 of the 3 votes needed: 0 for, 1 against"
 
-test "a corrected sentence that's now two passes its correction to both" {
+test "a corrected sentence that's now two passes its correction to both" with test_tabs {
   saved = saved_before(brass_band, [(brass_band, :complaint)])
   tab = open_on(saved)
   expect tab.count(role(:alert)) == 0 and tab.stored(:local, "hotels") == saved
@@ -58,7 +58,7 @@ test "a corrected sentence that's now two passes its correction to both" {
   expect summaries(tab, "my-1") == [one_for] and listed_corrections() == []
 }
 
-test "such corrections outlast Undo, and a longer text for their review" {
+test "such corrections outlast Undo, and a longer text for their review" with test_tabs {
   tab = open_on(saved_before(brass_band, [(brass_band, :complaint)]))
   reading_back.paste(tab, "2026-11-03 Maria\n{brass_band} Comfy bed.")
   expect summaries(tab, "my-1") == [one_against] and listed_corrections().size == 2
@@ -88,7 +88,6 @@ test "each sentence takes the corrections of all whose words it holds" (
   picks: Picks,
   said: [Stance?; 16],
 ) {
-  set_time_limit(3m)
   chosen = picks.map(pick => paragraphs[pick % paragraphs.size])
   review = chosen.map(it => it.map(((was, _)) => was).join(" ")).join("\n\n")
   var corrected = Map<Text, Stance?>(), landed = Map<Text, List<Stance>>()
@@ -99,11 +98,18 @@ test "each sentence takes the corrections of all whose words it holds" (
   }
 
   made = corrected.map((was, stance) => (was, stance)).filter_map(it => (it.0, try it.1))
-  tab = open_on(saved_before(review, made))
-  expected = landed.map((holder, all) => "{holder} {stances.combine(all).label}").sorted()
-  expect listed_corrections() == expected
+  var mine = collections.load(saved_before(review, made)) else panic("it couldn't be read")
+  expect mine.guestbook.corrections.stances
+      .map((spot, stance) => (spot.sentence, stance.label))
+      .sorted()
+    == landed.map((holder, all) => (holder, stances.combine(all).label)).sorted()
 
   // They're only moved once, however often they're saved and read.
-  reading_back.add_hotel(tab, "Bell")
-  expect listed_corrections() == expected
+  signature = mine.guestbook.signature_of(-1) else panic("the review is gone")
+  for sentence in sentences.split(review) {
+    spot = Spot { review_id: -1, sentence, topic: :beds }
+    step = mine.apply(:correct(signature, [Correction { spot, stance: :praise }]))
+    expect collections.load(json.encode(mine)) == mine
+    expect mine.undo(step) and collections.load(json.encode(mine)) == mine
+  }
 }

@@ -33,6 +33,17 @@ pub Collection is Json
 
 pub proof fn a_saved_collection_reads_back(mine: Collection) {
   claim json.try_decode<Collection>(json.encode(mine)) == mine
+  claim mine.guestbook.needs_recut or load(json.encode(mine)) == mine
+}
+
+// Reads what this page or an earlier one saved.
+pub fn load(saved: Str) -> Collection? {
+  claim (result is none) == (json.try_decode<Collection>(saved) is none)
+  claim if result is some(mine) { not mine.guestbook.needs_recut }
+
+  var mine = try json.try_decode<Collection>(saved)
+  mine.guestbook.recut()
+  mine
 }
 
 pub fn Collection.new() -> Collection {

@@ -6,6 +6,7 @@ import ./corrections { Correction, Corrections, Spot }
 import ./hotels { Review }
 import ./names
 import ./pastes { Pasted }
+import ./recutting
 import ./sentences
 
 pub const most_reviews = 1000
@@ -21,6 +22,8 @@ pub type Guestbook {
   pub readonly reviews: Map<Signature, Review>,
   pub readonly corrections: Corrections,
   pub readonly last_id: Int,
+  // What was saved without this field has corrections that name old_sentences.stet's sentences.
+  pub readonly needs_recut: Bool = true,
 }
   claim @reviews.size <= 1000 and @last_id <= 0
 
@@ -47,7 +50,7 @@ pub type Guestbook {
 pub Guestbook is Json
 
 pub fn Guestbook.new() -> Guestbook {
-  Guestbook { reviews: Map(), corrections: Corrections {}, last_id: 0 }
+  Guestbook { reviews: Map(), corrections: Corrections {}, last_id: 0, needs_recut: false }
 }
 
 // Those of one date stay in the order that they were first pasted, which their ids give.
@@ -235,6 +238,43 @@ pub fn Guestbook.correct(edit self, changes: [Correction]) -> Bool {
 
 fn Guestbook.has_sentence(self, spot: Spot) -> Bool {
   @reviews.any((_, it) => it.id == spot.review_id and sentences.split(it.text).has(spot.sentence))
+}
+
+// Moves each correction to the sentences that now hold its words.
+pub fn Guestbook.recut(edit self) {
+  claim identical(@reviews, old @reviews) and @last_id == old @last_id and not @needs_recut
+  claim if not old @needs_recut { identical(self, old self) }
+
+  // None is lost, and each still counts.
+  claim if old @needs_recut {
+    every spot, stance in old @corrections.stances {
+      every sentence in holders(@reviews, spot) {
+        @corrections.stances.get(Spot { ..spot, sentence }) is some(now)
+          and (if stance.praises() { now.praises() })
+          and (if stance.complains() { now.complains() })
+      }
+    }
+  }
+
+  if not @needs_recut { return }
+
+  var moved = Corrections {}
+  for spot, stance in @corrections.stances {
+    for sentence in holders(@reviews, spot) { moved.join(Spot { ..spot, sentence }, stance) }
+  }
+
+  @corrections = moved
+  @needs_recut = false
+}
+
+fn holders(reviews: Map<Signature, Review>, spot: Spot) -> List<Text> {
+  claim not result.is_empty()
+
+  for _, review in reviews {
+    if review.id == spot.review_id { return recutting.holders(review.text, spot.sentence) }
+  }
+
+  panic("a correction doesn't outlive its review")
 }
 
 // The ids that were given out since then aren't used again.
