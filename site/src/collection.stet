@@ -13,7 +13,12 @@ import ./rules/review_edits { ReviewEdit }
 import ./trip
 import ./views/wording
 
-live saved = storage.slot("hotels", Collection(), from_text: collections.load, on.outside_change: reports.withdraw_undo())
+live saved = storage.slot(
+  "hotels",
+  Collection(),
+  from_text: collections.load,
+  on.outside_change: reports.withdraw_undo(),
+)
 
 pub live is_unreadable = @saved.is_unreadable
 pub live is_blank = @saved.value.hotels.is_empty()

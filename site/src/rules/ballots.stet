@@ -96,6 +96,8 @@ fn vote_of(review_id: Int, sentences: [Reading], topic: Topic, corrections: Corr
         said.praises()
       } else {
         rulebook_stops.has_clear_praise(reading.context.words, reading.context.matches, topic)
+          and not reading.context.is_question
+          and not reading.context.adjoins_question
       }
     }
   }

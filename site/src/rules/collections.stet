@@ -33,13 +33,15 @@ pub Collection is Json
 
 pub proof fn a_saved_collection_reads_back(mine: Collection) {
   claim json.try_decode<Collection>(json.encode(mine)) == mine
-  claim mine.guestbook.needs_recut or load(json.encode(mine)) == mine
 }
 
 // Reads what this page or an earlier one saved.
 pub fn load(saved: Str) -> Collection? {
   claim (result is none) == (json.try_decode<Collection>(saved) is none)
   claim if result is some(mine) { not mine.guestbook.needs_recut }
+  claim if json.try_decode<Collection>(saved) is some(it) and not it.guestbook.needs_recut {
+    result == it
+  }
 
   var mine = try json.try_decode<Collection>(saved)
   mine.guestbook.recut()
@@ -123,6 +125,9 @@ pub fn Collection.apply(edit self, change: Change) -> Step {
   claim if succeeds {
     identical(result.before, old self) and identical(result.after, self)
   }
+
+  // Corrections that have been moved to their new sentences aren't moved again.
+  claim @guestbook.needs_recut == old @guestbook.needs_recut
 
   // No id passes from one review to another, and only a correction makes one.
   claim change is :edit_review(_) or guestbooks.keeps_ids(old @guestbook, @guestbook)

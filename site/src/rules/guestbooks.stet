@@ -256,6 +256,23 @@ pub fn Guestbook.recut(edit self) {
     }
   }
 
+  // Each that there is now comes from those, and takes no side that they didn't.
+  claim if old @needs_recut {
+    every spot, now in @corrections.stances {
+      (any earlier, _ in old @corrections.stances { lands_on(spot, earlier, @reviews) })
+        and (if now.praises() {
+          any earlier, stance in old @corrections.stances {
+            stance.praises() and lands_on(spot, earlier, @reviews)
+          }
+        })
+        and (if now.complains() {
+          any earlier, stance in old @corrections.stances {
+            stance.complains() and lands_on(spot, earlier, @reviews)
+          }
+        })
+    }
+  }
+
   if not @needs_recut { return }
 
   var moved = Corrections {}
@@ -265,6 +282,12 @@ pub fn Guestbook.recut(edit self) {
 
   @corrections = moved
   @needs_recut = false
+}
+
+spec fn lands_on(spot: Spot, earlier: Spot, reviews: Map<Signature, Review>) -> Bool {
+  spot.review_id == earlier.review_id
+    and spot.topic == earlier.topic
+    and holders(reviews, earlier).has(spot.sentence)
 }
 
 fn holders(reviews: Map<Signature, Review>, spot: Spot) -> List<Text> {

@@ -91,7 +91,7 @@ pub type Reading {
   // Stopped praise counts for neither side, and there's a negator to show for it.
   claim every finding in @findings {
     if finding.stopped_by is some(at) {
-      finding.verdict.tone is none and rulebook.is_negative(@context.words, at)
+      finding.verdict == :unclear and rulebook.is_negative(@context.words, at)
     }
   }
 
@@ -313,6 +313,8 @@ pub fn Reading.stance(self, topic: Topic) -> Stance {
 
   claim if result.praises() {
     rulebook_stops.has_clear_praise(@context.words, @context.matches, topic)
+      and not @context.is_question
+      and not @context.adjoins_question
   }
 
   // A complaint that was found counts just when it doesn't give way to praise of the room.

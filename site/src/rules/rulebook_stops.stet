@@ -6,8 +6,8 @@ import ./rulebook_shapes { is_bare_denial_after, is_statement }
 import ./topics { Topic }
 import ./words { Word }
 
-// Whether the sentence has praise that may be about this topic, and that no negative denies or
-// stops.
+// Whether the sentence has praise that may be about this topic, that no negative denies or stops,
+// and that isn't wished for.
 pub spec fn has_clear_praise(sentence: [Word], found: [Match], topic: Topic) -> Bool {
   opaque
 
@@ -15,6 +15,7 @@ pub spec fn has_clear_praise(sentence: [Word], found: [Match], topic: Topic) -> 
     (phrase.meaning.topic else topic) == topic
       and rulebook.reads_as_praise(phrase, sentence)
       and is_clear(phrase, sentence, found)
+      and not is_wished_for(phrase, sentence, found)
   }
 }
 
