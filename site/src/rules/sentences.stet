@@ -98,7 +98,8 @@ fn is_only_emoji(piece: Str) -> Bool {
 
 // "It was never! quiet" is one sentence, and an emoji or a line break before "quiet" leaves it one.
 fn is_still_waiting(last: Str, next: Str) -> Bool {
-  words.split(last).last()?.key == "never"
+  (starts_small(next) or characters.starts_with_emoji(next))
+    and words.split(last).last()?.key == "never"
     and words.split(next).first() is some(word)
     and starts_small(next[word.from..])
 }
