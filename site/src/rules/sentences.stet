@@ -128,9 +128,12 @@ fn is_mid_clause(piece: Str, next: Str) -> Bool {
   key_before_stop(piece) is some(key) and words.runs_into(key, next)
 }
 
+// Only the piece's end is cut into words. That reaches back two spaces, for one such as "wasn t".
 fn key_before_stop(piece: Str) -> Text? {
-  word = try words.split(piece).last()
-  if piece[word.to..] == "." { word.key } else { none }
+  (head, rest) = piece.cut_last(' ').0.cut_last(' ')
+  ending = if rest is none { piece } else { piece[head.size..] }
+  word = try words.split(ending).last()
+  if ending[word.to..] == "." { word.key } else { none }
 }
 
 fn ends_with_stop(text: Str) -> Bool {

@@ -8,6 +8,10 @@ test "a review is cut at the ends of its sentences and paragraphs" {
   expect split(" \n ") == []
 }
 
+test "the t of a mistyped negative is no initial" {
+  expect split("Sadly it just wasn t. Lumpy bed.") == ["Sadly it just wasn t.", "Lumpy bed."]
+}
+
 test "a stop inside a sentence doesn't end it" {
   expect split("Bells at 6 a.m. every day. It cost 9.50 too.")
     == ["Bells at 6 a.m. every day.", "It cost 9.50 too."]
