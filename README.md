@@ -22,19 +22,20 @@ The rules in these tables are proved for any reviews, phrase list, corrections a
 
 ### Reading a review
 
-**These proofs start from the sentences, words and phrases that the reader finds. Finding them is only tested.** If it misses a negative or a sentence's end, the vote can be wrong though every rule here holds. [REVIEWS.md](REVIEWS.md) has cases in which "never quiet" counts as praise that way.
+**These proofs start from the sentences, words and phrases that the reader finds. Finding them is only tested.** If it misses a negative or a sentence's end, the vote can be wrong though every rule here holds. "Quiet it was not… just awful" counts as praise that way, and [REVIEWS.md](REVIEWS.md) has more.
 
 | Rule | Where |
 |-|-|
 | **"Never quiet" isn't praise for quiet.** Listed praise is never read as praise if a negative is inside it, or comes before it with no punctuation or joining word between. The commas in "never, ever quiet" and "not, I think, quiet" don't part the two. | reader, negation |
 | **Praise that a negative stops never counts in a hotel's favor,** unless you correct it. "Negatives" below says when one does. | reader, stops, shapes |
+| **Praise never counts in a question, in a sentence that's marked as running into or out of one, or with "would be" or "would have" later in its clause,** unless you correct it. Marking those sentences is only tested. | reader, stops, ballots |
 | Listed praise is only read as a complaint if there's a negative in its clause, as in "never quiet" and "quiet it was not". The guest may have meant that negative for something else. | reader, negation |
 | A listed complaint is only read as praise if a negative is right beside it, as in "no noise" or "never heard any noise". No punctuation or symbol comes between them, except a hyphen or the comma in "never, ever noisy". | reader, negation |
 | **The rules above hold for the vote too.** A review only votes in favor, or both ways, if it has praise that passes them, or a sentence that you corrected to say so. | ballots (`denied_praise_wins_no_vote`) |
 | **A review in which the reader finds denied praise votes against, or both ways,** unless you correct that sentence on that topic. It doesn't find any in a question, or after a doubt such as "feared". | ballots (`denied_praise_is_never_outvoted`) |
-| **Once the reader has counted a complaint, only praise of a room can cancel it,** by the rule under "Contrasts" below. Stopped praise can't. A doubt, a question mark or a negative can keep a complaint from being counted at all. | reader |
+| **Once the reader has counted a complaint, only praise of a room can cancel it,** by the rule under "Contrasts" below. Stopped praise and wishes can't, though praise that's only lost to a question beside it can. A doubt, a question mark or a negative can keep a complaint from being counted at all. | reader |
 | Praise that the reader counts in a sentence's main clause is never canceled. | reader |
-| Plain words do count. A topic's listed praise or complaint reaches the vote if its sentence is uncorrected, and has no negative, doubt, question mark, "but" or the like. | reader, ballots |
+| Plain words do count. A topic's listed praise or complaint reaches the vote if its sentence is uncorrected, has no negative, doubt, question mark, "but" or the like, and doesn't run into or out of a question. | reader, ballots |
 | "Try to fool the reader" gives its text the votes that it would get as a real review with no corrections. Its box takes only 1,000 characters. | ballots |
 
 The proofs about negatives check the reader against the three `rulebook` files, which define a negative, a clause's end and the like with word lists of their own. To change one of those, change both the reader and the rulebook, or `stet prove` fails. That shows that the two agree, and not that they know all of English.
@@ -58,6 +59,7 @@ The proofs about negatives check the reader against the three `rulebook` files, 
 | Rule | Where |
 |-|-|
 | A correction decides what its sentence says on its topic, and setting one changes no other. | corrections, ballots |
+| **Loading loses no correction from before sentences were cut as they are now.** Each lands on at least one sentence, which then takes every side that those landing on it took, and no other. Finding the sentences that hold its words is only tested. | guestbooks (`recut`), recutting |
 | An edit to the phrase list adds and removes just the phrases that it names, and a phrase that's added has no other entry. | phrases |
 | Editing or restoring the phrase list loses no correction, and a correction leaves the list alone. | notebooks |
 | **One guest casts at most one vote on each topic for one of your hotels on one date,** however often you paste the review. If you edit its hotel, date or guest, pasting the original again adds a second review. | guestbooks, collections (`a_guest_votes_once`) |
@@ -68,13 +70,15 @@ The proofs about negatives check the reader against the three `rulebook` files, 
 | One of your hotels has its reviews from the newest, and those of one date in the order that they were first pasted. | guestbooks |
 | You have at most 20 hotels, no two with the same name, and 1,000 reviews. A change that's refused changes nothing, so a refused paste adds no review. | collections |
 | Undo puts back your corrections and phrases, or your hotels with their reviews and corrections, exactly as they were. If they've been changed since, it changes nothing. | notebooks, collections |
-| Your corrections, phrases and hotels read back the same from the text that they're saved as. | notebooks, collections |
+| Your corrections, phrases and hotels read back the same from the text that they're saved as. Corrections that have been moved to new sentences aren't moved again. | notebooks, collections |
 
 Three more rules are proved for the whole page, in app.stet, though such proofs are experimental. Nothing is undone unless you pressed a message's button. The original list is only restored, and a hotel only deleted, after you've said yes. Nothing is saved but by eight named functions.
 
 ### What's only tested
 
 - **Finding sentences, words and phrases.** That includes telling which marks are punctuation, reading "wasn't" as "not", joining pairs such as "far from" and "not just" into one word, and telling that two spellings are one phrase. Each of the rulebook's negatives is tried in whole sentences.
+- **All of "How a review is typed", and spelling out "could've".** Every emoji and every kind of space is tried, questions are wrapped in every way, and emoji, spaces and line breaks are drawn into denied praise.
+- **Where an old correction lands.** Drawn reviews and corrections are compared with sentences that were cut by hand.
 - **The rest of understanding English.** That's giving an opinion such as "great" to a topic, telling which clause is conceded, letting praise give way, weighing doubt, finding that "never quiet" and "quiet it was not" are denied praise, and counting the praise and the complaints that a negative leaves alone.
 - **Taking in your hotels.** That's reading the forms for a hotel and a review, telling which of a review's fields you changed, and telling that two spellings are one name. It's also cutting a paste into reviews, deciding whether to refuse it, putting each review into the right hotel in order, the counts that are reported, and giving each hotel its own reviews and corrections. Random pastes, edits, corrections, deletions and Undos are compared with a plain list.
 - **The page.** That's all that it draws, such as a card's latest quotes and the words for a move, the order of the hotels, which phrases it refuses, and that it hands the rules the right values.
@@ -112,7 +116,7 @@ The rules have limits:
 - **Every kind of space is read as a plain one,** even a no-break space or one with no width.
 - **A ".", "!" or "?" with a capital or an emoji straight after it** is read as if a space came between. So "not big.It was quiet" is two sentences, and "booking.com" ends none. The stops inside "A.M." and "WASN.T" are left alone, since a space there would cut off a negative. A quote gains no space.
 - **No emoji, kind of space or single line break parts "never" from "quiet".** After "never" and a stop, the sentence runs on if the next word has no capital, even past an emoji or on the next line. "Far from", "anything but" and "everything but" still deny praise with a line break inside them, unless the second line starts "From" or "But". Elsewhere a line break is read as a comma, with the limits under "Negatives".
-- **Praise doesn't count if its sentence would run into or out of a part with a question mark.** That's wherever a sentence otherwise runs on, as at a line break or an abbreviation, so "Was it quiet at 3 a.m. Sunday?" is no praise. Complaints there count as they would with no question beside them.
+- **Praise doesn't count if its sentence would run into or out of a part with a question mark.** That's wherever a sentence otherwise runs on, as at a line break or an abbreviation, so "Was it quiet at 3 a.m. Sunday?" is no praise. The part with the question mark is still a sentence of its own, so a complaint beside it counts, as in "The bar was loud" with "Why did we book?" on the next line. One that gives way to praise of the room still does.
 - **That loses some true praise,** such as "Very quiet room" with no stop after it and "Would I go back? Yes." on the next line, or "Was it noisy? No, it was quiet." Its explanation says why, and you can correct it.
 
 ## Wishes
@@ -193,7 +197,7 @@ Three things are saved apart: your phrases with your corrections of the town, yo
 - A tab that was open before the damage keeps what it had read, as it keeps a change that it couldn't save, and its message says so.
 - A change that can't be saved is announced, and lasts until the tab is reloaded or another tab saves over it.
 - Undo takes back the change that replaced unreadable work, but doesn't put the damaged text back.
-- **Corrections that were saved when sentences were cut differently still count.** Each goes to every sentence that holds any of its sentence's words, or its marks if it had no words. If several land on one sentence and topic, it takes the vote that they cast together. That's done as they're read, and saved with your next change to your hotels.
+- **Corrections that were saved when sentences were cut differently still count.** Each goes to every sentence that holds any of its sentence's words, or its marks if it had no words. If several land on one sentence and topic, it takes the vote that they cast together. A sentence is known by its text, so a twin of it in the same review takes the correction too. That's done as they're read, and saved with your next change to your hotels. Until then, corrected reviews take about twice as long to load.
 - Damage that leaves text of the right shape goes unnoticed. A field with a misspelled name is taken to be missing, and gets its default if it has one.
 - The text under "Try to fool the reader" isn't kept after a reload.
 
@@ -202,7 +206,7 @@ Three things are saved apart: your phrases with your corrections of the town, yo
 - "Enough" starts at 3 votes with 70% in favor. Shares are rounded down.
 - A review from before a renovation starts at ¼ of a vote, whether it's praise or a complaint. That's only on the topics that the work affected, since new windows say nothing about breakfast. One from the day that the work ended counts in full. The discount also applies to the number of votes, so a renovation can make a hotel unknown again.
 - A review that both praises and complains about a topic casts one vote "both ways", which is a mention but isn't in favor.
-- Hopes, fears and questions don't count.
+- Hopes, fears and questions don't count. The reader misses some, so "Is there no Wi-Fi?" and the second fear in "we feared noise and thin walls" are complaints.
 - A denied complaint, such as "no noise", is praise that rule 1 can stop. Rules 2 and 3 only stop it in the form "without noise" or "with no noise", since "no view, no noise" and "no noise, none at all" mean what they say.
 - An "and" between two phrases of praise doesn't end the clause for rule 1, so "quiet and clean are not words I'd use" stops both. It does after a statement, as in "the bed was comfy and hot water never came".
 - Stopped praise never cancels a complaint before a "but". Praise before the "but" still gives way to it, as in "quiet by day, but a peaceful night is impossible here".
@@ -220,6 +224,6 @@ Three things are saved apart: your phrases with your corrections of the town, yo
 
 ## The code
 
-site/src/rules has no state or views. A review goes through `sentences`, `words`, `grammar`, `phrases`, `negation`, `stops` (with `shapes`) and `reader`, and its votes through `ballots`, `tallies`, `evidence` and `shortlist`. Your phrases and the town's corrections go through `notebooks`. Your hotels go through `collections`, with `listings` for their form, and `pastes`, `review_edits` and `guestbooks` for their reviews. The `rulebook` files are only for claims and tests. The town's reviews are in town.json. Above that, trip.stet, notebook.stet, collection.stet and address.stet hold the state, correcting.stet and reports.stet serve both sets, and site/src/views draws it.
+site/src/rules has no state or views. A review goes through `sentences`, `words` (with `characters`), `grammar`, `phrases`, `negation`, `stops` (with `shapes`) and `reader`, and its votes through `ballots`, `tallies`, `evidence` and `shortlist`. Your phrases and the town's corrections go through `notebooks`. Your hotels go through `collections`, with `listings` for their form, and `pastes`, `review_edits` and `guestbooks` for their reviews. `recutting` moves old corrections, and `old_sentences` and `old_words` are the earlier cutting, which is kept for that alone. The `rulebook` files are only for claims and tests. The town's reviews are in town.json. Above that, trip.stet, notebook.stet, collection.stet and address.stet hold the state, correcting.stet and reports.stet serve both sets, and site/src/views draws it.
 
 It uses Stet's look, icons, dialog, tabs, toasts, tooltips, popover, MultiSelect and extra/data_table. It leaves out extra/undo, since a toast's single Undo needs no history. The phrases are chips and the corrections are a list of quotations, so neither is a table. The switch is two buttons and not tabs, since it's a setting for every screen and has no panel. A review's hotel is chosen in a plain select and not a combobox or a menu, since there are at most 20 plain names. Its date is a text field, since a browser's date field can't hold every date that a paste takes.

@@ -1,5 +1,7 @@
 # Reviews
 
+Since these were written, the first review's bugs 1, 2 and 4 and the second's bugs 1 and 2 have been fixed. So have "The hot water ran out", "Less noise would be nice" and "Noise was not a problem". The other bugs are open.
+
 ## 2027-01-09, at 928e677
 
 I read the rules and the views, gave the reader about 100 odd sentences, and used the page in Chromium at desktop and phone sizes. I tried editing a review (from two tabs, after Undo, and with another tab deleting it), pasting twice, double clicks and double taps, the years 0000 and 9999, full and cut-short storage, editing and restoring the phrase list, and 1,000 reviews. I found no bug in editing or saving, no panic, and nothing that took minutes.
