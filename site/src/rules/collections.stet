@@ -313,6 +313,7 @@ pub fn Collection.undo(edit self, step: Step) -> Bool {
     identical(@hotels, step.before.hotels)
       and identical(@guestbook.reviews, step.before.guestbook.reviews)
       and identical(@guestbook.corrections, step.before.guestbook.corrections)
+      and @guestbook.needs_recut == step.before.guestbook.needs_recut
   }
 
   // Undo never erases a later change, such as another tab's.
