@@ -197,7 +197,7 @@ Three things are saved apart: your phrases with your corrections of the town, yo
 - A tab that was open before the damage keeps what it had read, as it keeps a change that it couldn't save, and its message says so.
 - A change that can't be saved is announced, and lasts until the tab is reloaded or another tab saves over it.
 - Undo takes back the change that replaced unreadable work, but doesn't put the damaged text back.
-- **Corrections that were saved when sentences were cut differently still count.** Each goes to every sentence that holds any of its sentence's words, or its marks if it had no words. If several land on one sentence and topic, it takes the vote that they cast together. A sentence is known by its text, so a twin of it in the same review takes the correction too. That's done as they're read, and saved with your next change to your hotels. Until then, corrected reviews take about twice as long to load.
+- **Corrections that were saved when sentences were cut differently still count.** Each goes to every sentence that holds any of its sentence's words, or its marks if it had no words. One of a blank line goes to the sentence before. If several land on one sentence and topic, it takes the vote that they cast together. A sentence is known by its text, so a twin of it in the same review takes the correction too. That's done as they're read, and saved with your next change to your hotels. Until then, corrected reviews take about twice as long to load.
 - Damage that leaves text of the right shape goes unnoticed. A field with a misspelled name is taken to be missing, and gets its default if it has one.
 - The text under "Try to fool the reader" isn't kept after a reload.
 

@@ -1,8 +1,11 @@
 // Tells which characters are spaces, which are part of a word, and which of an emoji.
 import unicode
 
-// Text that's copied from a web page can have spaces with no width in it.
-pub fn is_space(c: Char) -> Bool { c.is_space() or c is '\u{200b}' | '\u{2060}' | '\u{feff}' }
+// Text that's copied from a web page can have spaces with no width in it. These are the
+// characters that `is_blank` takes, so a blank line has nothing else.
+pub fn is_space(c: Char) -> Bool {
+  c.is_space() or c is '\u{200b}'..='\u{200d}' | '\u{2060}' | '\u{feff}'
+}
 
 pub fn trim(text: Str) -> Str { unicode.trim_where(text, is_space) }
 

@@ -7,7 +7,8 @@ import ./sentences
 import ./words
 
 // The sentences of the review that now hold any of this one's words. One with no words, such as a
-// row of emoji, is followed by its marks. One that the review never had stays as it is.
+// row of emoji, is followed by its marks, and a blank one goes to the sentence before it. One that
+// the review never had stays as it is.
 pub fn holders(review: Str, old_sentence: Str) -> List<Text> {
   claim not result.is_empty()
 
@@ -16,6 +17,8 @@ pub fn holders(review: Str, old_sentence: Str) -> List<Text> {
   whole = without_spaces(current.join(""))
   places = spans(old_sentences.split(review)).filter(it => it.text == old_sentence)
   found = spans(current).filter(now => places.any(was => {
+    if was.from == was.to { return now.from < max(was.from, 1) <= now.to }
+
     (from, to) = (max(was.from, now.from), min(was.to, now.to))
     from < to and (not has_words or has_a_word(whole[from..to]))
   }))

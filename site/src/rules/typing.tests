@@ -184,8 +184,8 @@ fn as_read(review: Str) -> List<(List<(Text, Bool)>, Bool, Bool)> {
   )
 }
 
-const spaces: List<Text> =
-  all_with("White_Space").filter(it => it != "\n") + ["\u{200b}", "\u{2060}", "\u{feff}"]
+const spaces: List<Text> = all_with("White_Space").filter(it => it != "\n")
+  + ["\u{200b}", "\u{200c}", "\u{200d}", "\u{2060}", "\u{feff}"]
 
 test "every kind of space is read as a plain one" (picks: Picks) {
   plain = picked(picks).join(" ")
