@@ -1,4 +1,4 @@
-import test_tabs { css, open_tab }
+import test_tabs { BrowserTab, css, open_tab }
 import ./reading_back {
   add_hotel, five_reviews, open_harbor_view, paste, sarcasm, sixty_percent, summaries,
 }
@@ -98,4 +98,41 @@ test "praise that's lost beside a question says why, and can be corrected to pra
 
   tab.visit("/?screen=corrections")
   expect tab.texts(css("main .verdict")) == ["Noise: the reader says Neither and you say Praise"]
+}
+
+// Harbor View has three reviews in favor, and Maria's says "Quiet." twice.
+fn open_three_in_favor() -> BrowserTab {
+  tab = open_tab("/")
+  tab.click("My hotels")
+  add_hotel(tab, "Harbor View")
+  paste(
+    tab,
+    "2026-11-03 Maria\nQuiet. Comfy bed. Quiet.\n2026-10-12 Tom\nVery quiet.\n2026-09-20 Aiko\nSilent.",
+  )
+  tab
+}
+
+test "a sentence that a review has twice is corrected once, in both places" {
+  tab = open_three_in_favor()
+  tab.visit("/?hotel=my-1&topic=all")
+  tab.click(css(".reviews li:first-child .sentence:last-child button"))
+  for control in ["Noise: Complaint", "Save"] { tab.click(control) }
+  expect tab.is_visible("Corrected. Harbor View left your shortlist.")
+  expect tab.texts(css(".reviews .sentence:has(.badge) .words")) == ["Quiet.", "Quiet."]
+  expect tab.texts(css(".reviews .badge")) == List.filled(2, Text("You said Noise: Complaint"))
+  tab.click("Close")
+  expect tab.is_visible("Corrections 1")
+  expect summaries(tab, "my-1") == ["66% in favor: 2 for, 1 against"]
+}
+
+test "while the town is chosen, a change to my hotel is made but reports no move" {
+  tab = open_three_in_favor()
+  tab.click("Port Marlow")
+  tab.visit("/?hotel=my-1&topic=all")
+  reading_back.correct(tab, "Silent.", "Noise: Complaint")
+  expect tab.is_visible("Corrected.")
+  tab.click("Delete the review by Tom, Oct 12, 2026")
+  expect tab.is_visible("Deleted Tom's review.")
+  for control in ["Close", "My hotels"] { tab.click(control) }
+  expect summaries(tab, "my-1") == ["Only 2 of the 3 votes needed: 1 for, 1 against"]
 }

@@ -1,4 +1,4 @@
-import test_tabs { BrowserTab, css, open_blank_tab, open_tab, role }
+import test_tabs { BrowserTab, css, open_blank_tab, open_tab, role, wait }
 import ./reading_back { listed, sarcasm }
 
 with test_tabs
@@ -89,4 +89,13 @@ test "settings that an earlier build saved are still read, and show the town" {
   tab.store(:local, "wishes", `{"ticked":["noise","beds"],"order":"price"}`)
   tab.visit("/")
   expect listed(tab, "kept") == ["The Signal Box", "The Lantern Inn", "Weavers' Yard"]
+}
+
+test "Undo goes after about ten seconds" {
+  tab = open_tab("/")
+  reading_back.correct(tab, sarcasm, "Noise: Complaint")
+  wait(9s)
+  expect tab.is_visible("Undo")
+  wait(2s)
+  expect not tab.is_visible("Undo")
 }

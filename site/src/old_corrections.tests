@@ -7,16 +7,18 @@ import ./rules/corrections { Correction, Corrections, Spot }
 import ./rules/sentences
 import ./rules/stances { Stance }
 
-// What that page saved for one hotel, with one review that had these corrections on noise.
+// What that page saved for Harbor View, whose one review had these corrections on noise, and for
+// Bell, which had none.
 fn saved_before(review: Str, corrected: [(Text, Stance)]) -> Text {
   made = Map.of(corrected, it => (Spot { review_id: -1, sentence: it.0, topic: :noise }, it.1))
-  `{"hotels":[[1,{"name":"Harbor View","price":120,"area":""}]],"guestbook":{"reviews":[[`
+  `{"hotels":[[1,{"name":"Harbor View","price":120,"area":""}],`
+    + `[2,{"name":"Bell","price":90,"area":""}]],"guestbook":{"reviews":[[`
     + `{"hotel":1,"date":"2026-11-03","guest":"maria"},`
     + `{"id":-1,"guest":"Maria","date":"2026-11-03","text":`
     + json.encode(Text(review))
     + `}]],"corrections":`
     + json.encode(Corrections { stances: made })
-    + `,"last_id":-1},"last_hotel":1}`
+    + `,"last_id":-1},"last_hotel":2}`
 }
 
 fn open_on(saved: Str) -> BrowserTab {
@@ -65,6 +67,19 @@ test "such corrections outlast Undo, and a longer text for their review" with te
   tab.click("Undo")
   tab.reload()
   expect summaries(tab, "my-1") == [one_against] and listed_corrections().size == 2
+}
+
+test "such corrections go along when their review is moved to another hotel" with test_tabs {
+  tab = open_on(saved_before(brass_band, [(brass_band, :complaint)]))
+  tab.visit("/?hotel=my-1&topic=all")
+  tab.click("Edit the review by Maria, Nov 3, 2026")
+  tab.type("Hotel", "Bell")
+  for control in ["Save", "Close"] { tab.click(control) }
+  tab.reload()
+  expect summaries(tab, "my-2") == [one_against]
+  tab.click("Corrections 2")
+  expect tab.texts(css("main q")) == ["If you like a brass band.", "Wonderfully quiet."]
+  expect tab.texts(css("main .source")) == List.filled(2, Text("Bell · Maria, Nov 2026"))
 }
 
 // Paragraphs that are cut as they were, into more, into fewer, or elsewhere, and that have each

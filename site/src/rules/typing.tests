@@ -318,3 +318,29 @@ test "the limits that README.md gives for wishes are real" {
   expect votes("A quiet room that I would be glad to book again.") == ""
   expect votes("It was noisy, but a quiet room would be nice.") == "noise complaint"
 }
+
+test "the No of a room's number is no negative, and its stop ends nothing" {
+  review = "Room No.5 was'nt quiet.Comfy bed."
+  expect sentences.split(review) == ["Room No.5 was'nt quiet.", "Comfy bed."]
+  expect votes(review) == "noise complaint, beds praise"
+  expect votes("Room No.5 was quiet.") == "noise praise"
+}
+
+test "a negative with a line break in it makes no praise of a complaint" {
+  expect votes("It was far from noisy.") == "noise praise"
+  expect votes("It was far\nfrom noisy.") == ""
+  expect votes("It wasn\nt noisy.") == ""
+}
+
+test "in a review, a direction mark is a symbol and not a space" {
+  expect votes("No\u{200b} noise.") == "noise praise"
+  expect votes("No\u{200e} noise.") == ""
+}
+
+test "the misreadings that README.md admits to are real" {
+  expect votes("Quiet it was not… just awful.") == "noise praise"
+  expect votes("Everything was perfect apart from the Wi-Fi.") == "wifi praise"
+  expect votes("Is there no Wi-Fi?") == "wifi complaint"
+  expect votes("The room was dust-free.") == "cleanliness complaint"
+  expect votes("Was it noisy? No, it was quiet.") == ""
+}

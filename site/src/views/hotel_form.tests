@@ -80,3 +80,9 @@ test "two tabs can't add the same name" {
   expect refusals(second) == ["You already have a hotel with that name."]
   expect second.value("Name") == "bell"
 }
+
+test "a direction mark doesn't make a name new" {
+  tab = with_harbor_view()
+  add_hotel(tab, "Harbor\u{200e} View")
+  expect refusals(tab) == ["You already have a hotel with that name."]
+}

@@ -232,3 +232,16 @@ test "earplugs that didn't help and noise insulation aren't read backwards" {
   expect votes_for(tab, "Great noise insulation.") == ["Noise: Praise"]
   expect votes_for(tab, "No noise at all.") == ["Noise: Praise"]
 }
+
+test "praise that doesn't count has its own reason, and a negative's comes before a wish's" {
+  tab = open_tab("/?screen=phrases")
+  for (review, why) in [
+    ("Quiet is not what it would be\nWhy?", "“Quiet” may be denied by the negative “not” after it"),
+    ("A quiet room would be nice\nWhy?", "“quiet” may be only a wish, with the “would” after it"),
+    ("A quiet room\nWhy?", "“quiet” may be part of the question beside it"),
+    ("A quiet room?", "“quiet” was only hoped, feared or asked"),
+  ] {
+    expect votes_for(tab, review) == ["None"]
+    expect tab.texts(css(".explanation li"))[0] == "Noise: {why}, so it doesn't count."
+  }
+}
