@@ -101,8 +101,8 @@ pub type Reading {
   }
 
   // In a plain statement, each phrase means what the list says.
-  claim if is_plain_statement(@context) {
-    every phrase in @context.matches { is_taken_as_listed(phrase, @findings) }
+  claim every phrase in @context.matches {
+    if is_plainly_stated(phrase, @context) { is_taken_as_listed(phrase, @findings) }
   }
 
 // Whether the word at `at` is a negative with no punctuation or symbol between it and the word at
@@ -118,8 +118,11 @@ spec fn is_unparted_negative(sentence: [Word], at: Int, end: Int) -> Bool {
     }
 }
 
-spec fn is_plain_statement(context: Context) -> Bool {
-  not context.is_question and not context.adjoins_question and rulebook.is_plain(context.words)
+// A question beside the sentence only costs it its praise.
+spec fn is_plainly_stated(phrase: Match, context: Context) -> Bool {
+  not context.is_question
+    and rulebook.is_plain(context.words)
+    and (phrase.meaning.tone == :complaint or not context.adjoins_question)
 }
 
 spec fn is_taken_as_listed(phrase: Match, findings: [Finding]) -> Bool {
@@ -130,10 +133,12 @@ spec fn is_taken_as_listed(phrase: Match, findings: [Finding]) -> Bool {
   }
 }
 
-// Whether it's a plain statement with a phrase that's listed under this topic and tone.
+// Whether it plainly states a phrase that's listed under this topic and tone.
 pub spec fn plainly_says(reading: Reading, topic: Topic, tone: Tone) -> Bool {
-  is_plain_statement(reading.context) and any phrase in reading.context.matches {
-    phrase.meaning.topic == topic and phrase.meaning.tone == tone
+  any phrase in reading.context.matches {
+    phrase.meaning.topic == topic
+      and phrase.meaning.tone == tone
+      and is_plainly_stated(phrase, reading.context)
   }
 }
 
@@ -160,7 +165,7 @@ fn finding_of(phrase: Match, context: Context, index: Index) -> Finding? {
   }
 
   claim if result?.verdict == :unclear { rulebook.has_negative(context.words) }
-  claim if is_plain_statement(context)
+  claim if is_plainly_stated(phrase, context)
       and phrase.meaning.topic is some(topic)
       and phrase.meaning.tone is some(tone) {
     result is some(it) and it.topic == topic and it.verdict.tone == tone and not it.is_conceded
