@@ -14,6 +14,10 @@ pub fn first(text: Str) -> Char? {
   rest.next_char()
 }
 
+pub fn starts_small(text: Str) -> Bool {
+  first(text) is some(c) and unicode.is_lower(c) and is_word_char(c)
+}
+
 // Unicode counts a few parts of emoji as letters or accents: the letter in "ℹ️", the selector that
 // ends it and many others, and the frame of a keycap such as "1️⃣".
 pub fn is_word_char(c: Char) -> Bool {

@@ -113,7 +113,7 @@ pub fn denies_complaint(at: Size, context: Context) -> Bool {
 }
 
 // Finds the negator that's right beside a complaint. "Didn't hear any noise" has one, and "didn't
-// block the noise" hasn't.
+// block the noise" hasn't. A negator with a line break in it is too doubtful to count.
 pub fn denier_of(complaint: Match, context: Context) -> Size? {
   claim every at: Size {
     (result == at) == rulebook.denies(context.words, at, complaint)
@@ -122,6 +122,7 @@ pub fn denier_of(complaint: Match, context: Context) -> Size? {
   at = try context.roles[..complaint.start].find_last(:negator)
   lead = context.words[at..complaint.start]
   is_beside = role_toward(complaint, at, context) == :negator
+    and not context.words[at].is_wrapped
     and not grammar.role_of(context.words[complaint.start].key).is_break()
     and not context.words[at + 1..complaint.start + 1].any(word => word.is_set_off)
     and (lead[1..].all(word => grammar.role_of(word.key) == :filler) or is_set_phrase(lead))

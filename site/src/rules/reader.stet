@@ -105,10 +105,11 @@ pub type Reading {
     if is_plainly_stated(phrase, @context) { is_taken_as_listed(phrase, @findings) }
   }
 
-// Whether the word at `at` is a negative with no punctuation or symbol between it and the word at
-// `end`. The comma in "never, ever" doesn't count.
+// Whether the word at `at` is a negative on one line, with no punctuation or symbol between it and
+// the word at `end`. The comma in "never, ever" doesn't count.
 spec fn is_unparted_negative(sentence: [Word], at: Int, end: Int) -> Bool {
   rulebook.is_negative(sentence, at)
+    and not sentence[at].is_wrapped
     and end < sentence.size
     and (every next in at + 1..=end { not sentence[next].is_set_off })
     and every mark in at + 1..=end {

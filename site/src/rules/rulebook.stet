@@ -115,6 +115,7 @@ pub spec fn is_passed_over(sentence: [Word], at: Int) -> Bool {
 pub spec fn denies(sentence: [Word], at: Int, complaint: Match) -> Bool {
   is_negative(sentence, at)
     and at < complaint.start < sentence.size
+    and not sentence[at].is_wrapped
     and not is_joining(sentence[complaint.start].key)
     and (every next in at + 1..=complaint.start { not sentence[next].is_set_off })
     and (if sentence[at].key is "everything but" | "the least" { at + 1 == complaint.start })

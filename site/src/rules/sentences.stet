@@ -1,8 +1,9 @@
 // Cuts a review into sentences. No negative reaches past a sentence's end, so where an end is in
 // doubt the sentence runs on, and the mark there is read as a comma would be.
 import unicode
-import ./characters
+import ./characters { starts_small }
 import ./grammar
+import ./punctuation
 import ./shapes
 import ./words
 
@@ -44,7 +45,7 @@ fn cut_at_stops(line: Str) -> List<(Text, Text)> {
   var found = List<(Text, Text)>()
   for (gap, next) in cut_at_spaces(line.words().list().join(" ")) {
     if edit found.last() is some(last) {
-      if ends_with_stop(last.1) and not starts_small(next) and not is_mid_clause(last.1, next) {
+      if punctuation.may_end(last.1, next) {
         found.push((gap, next))
       } else {
         last.1.add(gap + next)
@@ -65,7 +66,7 @@ fn cut_at_spaces(line: Str) -> List<(Text, Text)> {
     (run, after) = unicode.split_prefix_where(from_run, c => not characters.is_space(c))
     var start = 0
     for end in 1..=run.size {
-      if end < run.size and not words.is_tight_stop(run, end - 1) { continue }
+      if end < run.size and not punctuation.is_unspaced_stop(run, end - 1) { continue }
       found.push((if start == 0 { gap } else { "" }, run[start..end]))
       start = end
     }
@@ -79,20 +80,16 @@ fn cut_at_spaces(line: Str) -> List<(Text, Text)> {
 // Whether the first of the later pieces goes on the sentence that the earlier ones end with.
 fn runs_on(earlier: [Text], later: [Text]) -> Bool {
   last = earlier.last() else return false
-  if not ends_with_stop(last) { return true }
+  if not punctuation.ends_firmly(last) { return true }
 
   // An emoji at the end of a line goes the way that the next line does.
   next = later.first_where(piece => not is_only_emoji(piece)) else later[0]
-  last.ends_with("..")
-    or (key_before_stop(last) is some(key) and words.is_abbreviation(key))
-    or opens_with_bare_denial(next)
-    or is_drawn_out(earlier, next)
-    or is_still_waiting(last, next)
+  opens_with_bare_denial(next) or is_drawn_out(earlier, next) or is_still_waiting(last, next)
 }
 
 fn is_only_emoji(piece: Str) -> Bool {
   characters.starts_with_emoji(piece)
-    and not ends_with_stop(piece)
+    and not punctuation.ends_with_stop(piece)
     and words.split(piece).is_empty()
 }
 
@@ -122,25 +119,4 @@ fn is_drawn_out(earlier: [Text], next: Str) -> Bool {
 fn lone_role(piece: Str) -> grammar.Role? {
   [word] = words.split(piece) else return none
   grammar.role_of(word.key)
-}
-
-fn is_mid_clause(piece: Str, next: Str) -> Bool {
-  key_before_stop(piece) is some(key) and words.runs_into(key, next)
-}
-
-// Only the piece's end is cut into words. That reaches back two spaces, for one such as "wasn t".
-fn key_before_stop(piece: Str) -> Text? {
-  (head, rest) = piece.cut_last(' ').0.cut_last(' ')
-  ending = if rest is none { piece } else { piece[head.size..] }
-  word = try words.split(ending).last()
-  if ending[word.to..] == "." { word.key } else { none }
-}
-
-fn ends_with_stop(text: Str) -> Bool {
-  bare = unicode.trim_where(text, c => c is '"' | '”' | '’' | ')')
-  bare.ends_with(".") or bare.ends_with("!") or bare.ends_with("?")
-}
-
-fn starts_small(text: Str) -> Bool {
-  characters.first(text) is some(c) and unicode.is_lower(c) and characters.is_word_char(c)
 }

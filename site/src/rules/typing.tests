@@ -174,10 +174,10 @@ type Picks = List<u8> where it.size <= 12
 fn picked(picks: Picks) -> List<Text> { picks.map(pick => pieces[pick % pieces.size]) }
 
 // All that's read in each sentence, apart from where in it each word is.
-fn as_read(review: Str) -> List<(List<(Text, Bool)>, Bool, Bool)> {
+fn as_read(review: Str) -> List<(List<(Text, Bool, Bool)>, Bool, Bool)> {
   reader.read_review(review, starter_index).map(
     it => (
-      it.context.words.map(word => (word.key, word.is_set_off)),
+      it.context.words.map(word => (word.key, word.is_set_off, word.is_wrapped)),
       it.context.is_question,
       it.context.adjoins_question,
     )
