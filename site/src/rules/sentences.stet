@@ -13,20 +13,19 @@ pub data Sentence { text: Text, adjoins_question: Bool = false }
 
 pub fn split(review: Str) -> List<Text> { find(review).map(sentence => sentence.text) }
 
+// Part of a line, and the gap that was before it, so that a quote can be put together as it was
+// typed.
+data Piece { gap: Text, text: Text }
+
 pub fn find(review: Str) -> List<Sentence> {
   var found = List<Sentence>()
-  for paragraph in paragraphs(review) {
-    pieces = paragraph.map(((_, piece)) => piece)
-    for at, (gap, piece) in paragraph {
-      if runs_on(pieces[..at], pieces[at..]) and edit found.last() is some(sentence) {
-        if sentence.text.has('?') or piece.has('?') {
-          sentence.adjoins_question = true
-          found.push(Sentence { text: piece, adjoins_question: true })
-        } else {
-          sentence.text.add(gap + piece)
-        }
+  for lines in review.lines().split_where(line => line.is_blank()) {
+    paragraph = lines.flat_map(cut_at_stops)
+    for at, piece in paragraph {
+      if runs_on(paragraph[..at], paragraph[at..]) {
+        run_on(edit found, piece)
       } else {
-        found.push(Sentence { text: piece })
+        found.push(Sentence { text: piece.text })
       }
     }
   }
@@ -34,24 +33,27 @@ pub fn find(review: Str) -> List<Sentence> {
   found
 }
 
-fn paragraphs(review: Str) -> List<List<(Text, Text)>> {
-  review.lines().split_where(line => line.is_blank()).map(lines => lines.flat_map(cut_at_stops))
+// Adds the piece to the last sentence, unless a question mark keeps them apart.
+fn run_on(edit found: List<Sentence>, piece: Piece) {
+  edit last = found[found.size - 1]
+  if last.text.has('?') or piece.text.has('?') {
+    last.adjoins_question = true
+    found.push(Sentence { text: piece.text, adjoins_question: true })
+  } else {
+    last.text.add(piece.gap + piece.text)
+  }
 }
 
-// Cuts at each stop that a space and no small letter follow, but not inside "St. Mary's". Each
-// piece comes after the gap that was before it, so that a quote can be put together as it was
-// typed.
-fn cut_at_stops(line: Str) -> List<(Text, Text)> {
-  var found = List<(Text, Text)>()
-  for (gap, next) in cut_at_spaces(line.words().list().join(" ")) {
-    if edit found.last() is some(last) {
-      if punctuation.may_end(last.1, next) {
-        found.push((gap, next))
-      } else {
-        last.1.add(gap + next)
-      }
+// Cuts a line wherever a sentence may end.
+fn cut_at_stops(line: Str) -> List<Piece> {
+  var found = List<Piece>()
+  for next in cut_at_spaces(line.words().list().join(" ")) {
+    if found.is_empty() {
+      found.push(Piece { gap: "\n", text: next.text })
+    } else if edit found.last() is some(last) and not punctuation.may_end(last.text, next.text) {
+      last.text.add(next.gap + next.text)
     } else {
-      found.push(("\n", next))
+      found.push(next)
     }
   }
 
@@ -59,15 +61,15 @@ fn cut_at_stops(line: Str) -> List<(Text, Text)> {
 }
 
 // The gap is empty after a stop that's only read as if a space followed it.
-fn cut_at_spaces(line: Str) -> List<(Text, Text)> {
-  var found = List<(Text, Text)>(), rest = characters.trim(line)
+fn cut_at_spaces(line: Str) -> List<Piece> {
+  var found = List<Piece>(), rest = characters.trim(line)
   while not rest.is_empty() {
     (gap, from_run) = unicode.split_prefix_where(rest, characters.is_space)
     (run, after) = unicode.split_prefix_where(from_run, c => not characters.is_space(c))
     var start = 0
     for end in 1..=run.size {
       if end < run.size and not punctuation.is_unspaced_stop(run, end - 1) { continue }
-      found.push((if start == 0 { gap } else { "" }, run[start..end]))
+      found.push(Piece { gap: if start == 0 { gap } else { "" }, text: run[start..end] })
       start = end
     }
 
@@ -78,19 +80,21 @@ fn cut_at_spaces(line: Str) -> List<(Text, Text)> {
 }
 
 // Whether the first of the later pieces goes on the sentence that the earlier ones end with.
-fn runs_on(earlier: [Text], later: [Text]) -> Bool {
+fn runs_on(earlier: [Piece], later: [Piece]) -> Bool {
   last = earlier.last() else return false
-  if not punctuation.ends_firmly(last) { return true }
+  if not punctuation.ends_firmly(last.text) { return true }
 
   // An emoji at the end of a line goes the way that the next line does.
-  next = later.first_where(piece => not is_only_emoji(piece)) else later[0]
-  opens_with_bare_denial(next) or is_drawn_out(earlier, next) or is_still_waiting(last, next)
+  next = later.first_where(piece => not is_only_emoji(piece.text)) else later[0]
+  opens_with_bare_denial(next.text)
+    or is_drawn_out(earlier, next.text)
+    or is_still_waiting(last.text, next.text)
 }
 
-fn is_only_emoji(piece: Str) -> Bool {
-  characters.starts_with_emoji(piece)
-    and not punctuation.ends_with_stop(piece)
-    and words.split(piece).is_empty()
+fn is_only_emoji(text: Str) -> Bool {
+  characters.starts_with_emoji(text)
+    and not punctuation.ends_with_stop(text)
+    and words.split(text).is_empty()
 }
 
 // "It was never! quiet" is one sentence, and an emoji or a line break before "quiet" leaves it one.
@@ -102,21 +106,21 @@ fn is_still_waiting(last: Str, next: Str) -> Bool {
 }
 
 // "Not really" does, but "it is never, ever quiet" goes on to say what it denies.
-fn opens_with_bare_denial(piece: Str) -> Bool {
-  joined = words.split(", {piece}")
+fn opens_with_bare_denial(text: Str) -> Bool {
+  joined = words.split(", {text}")
   shapes.bare_denial_after(joined, 0) is some(at) and grammar.roles(joined).get(at + 1) != :aside
 }
 
 // "Never. Ever. Quiet."
-fn is_drawn_out(earlier: [Text], next: Str) -> Bool {
+fn is_drawn_out(earlier: [Piece], next: Str) -> Bool {
   lone_role(next) is not none
-    and earlier.last_where(piece => lone_role(piece) != :filler and not is_only_emoji(piece))
+    and earlier.last_where(it => lone_role(it.text) != :filler and not is_only_emoji(it.text))
       is some(first)
-    and lone_role(first) == :negator
+    and lone_role(first.text) == :negator
 }
 
-// The role of a piece's word, if it has just one.
-fn lone_role(piece: Str) -> grammar.Role? {
-  [word] = words.split(piece) else return none
+// The role of a text's word, if it has just one.
+fn lone_role(text: Str) -> grammar.Role? {
+  [word] = words.split(text) else return none
   grammar.role_of(word.key)
 }
