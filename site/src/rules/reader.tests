@@ -2,40 +2,34 @@ import unicode
 import ./fixtures { starter_index }
 import ./phrases { Meaning, Phrase, PhraseList }
 import ./starter_phrases
-
-// Gives the stance on each topic that has one, as in "noise praise, beds complaint".
-fn says(text: Str) -> Text {
-  reading = read_sentence(Sentence { text }, starter_index)
-  taken = Topic.all.filter(topic => reading.stance(topic) != :neutral)
-  taken.map(topic => "{topic.name} {reading.stance(topic).name}").join(", ")
-}
+import ./trying { contractions, is_favorable, keys, marks, negatives, praises, votes }
 
 test "each clause goes to its own topic" {
-  expect says("Great bed, terrible shower.") == "beds praise, showers complaint"
-  expect says("The Wi-Fi was slow and breakfast was good.") == "wifi complaint, breakfast praise"
-  expect says("A hard mattress with great coffee.") == "beds complaint, breakfast praise"
-  expect says("No hot water and no noise.") == "noise praise, showers complaint"
+  expect votes("Great bed, terrible shower.") == "beds praise, showers complaint"
+  expect votes("The Wi-Fi was slow and breakfast was good.") == "wifi complaint, breakfast praise"
+  expect votes("A hard mattress with great coffee.") == "beds complaint, breakfast praise"
+  expect votes("No hot water and no noise.") == "noise praise, showers complaint"
 }
 
 test "the everyday words of real reviews are read, on whichever topic is named" {
   praise = each("amazing", "fantastic", "nice")
-  expect says("The bed was {praise}.") == "beds praise"
-  expect says("The shower wasn't {praise}.") == "showers complaint"
-  expect says("The staff were {praise}.") == ""
-  expect says("Horrible coffee, horrible view.") == "breakfast complaint"
-  expect says("The room was filthy.") == "cleanliness complaint"
+  expect votes("The bed was {praise}.") == "beds praise"
+  expect votes("The shower wasn't {praise}.") == "showers complaint"
+  expect votes("The staff were {praise}.") == ""
+  expect votes("Horrible coffee, horrible view.") == "breakfast complaint"
+  expect votes("The room was filthy.") == "cleanliness complaint"
 }
 
 test "an opinion of something else isn't pinned on a topic" {
-  expect says("The staff were wonderful.") == ""
-  expect says("We had breakfast and the staff were awful.") == ""
-  expect says("Twin beds, great location.") == ""
-  expect says("I had a quiet word with the manager.") == ""
+  expect votes("The staff were wonderful.") == ""
+  expect votes("We had breakfast and the staff were awful.") == ""
+  expect votes("Twin beds, great location.") == ""
+  expect votes("I had a quiet word with the manager.") == ""
 }
 
 test "an opinion with no subject goes on from the clause before" {
-  expect says("The bed was big and comfortable.") == "beds praise"
-  expect says("The Wi-Fi is free but slow in the evenings.") == "wifi complaint"
+  expect votes("The bed was big and comfortable.") == "beds praise"
+  expect votes("The Wi-Fi is free but slow in the evenings.") == "wifi complaint"
 }
 
 test "it goes on from the latest topic, and a preposition after it isn't its subject" {
@@ -50,11 +44,11 @@ test "it goes on from the latest topic, and a preposition after it isn't its sub
     "enough",
     "as ever",
   )
-  expect says("We skipped breakfast, and the Wi-Fi was free but slow {rest}.") == "wifi complaint"
+  expect votes("We skipped breakfast, and the Wi-Fi was free but slow {rest}.") == "wifi complaint"
 }
 
 test "an opinion between two topics goes to the one that follows" {
-  expect says("After the shower great coffee.") == "breakfast praise"
+  expect votes("After the shower great coffee.") == "breakfast praise"
 }
 
 test "an idiom isn't taken for the negative or the doubt in it" {
@@ -69,15 +63,15 @@ test "an idiom isn't taken for the negative or the doubt in it" {
     "as advertised",
     "as expected",
   )
-  expect says("It was {idiom} quiet.") == "noise praise"
-  expect says("It was {idiom} noisy.") == "noise complaint"
+  expect votes("It was {idiom} quiet.") == "noise praise"
+  expect votes("It was {idiom} noisy.") == "noise complaint"
 }
 
 test "the main clause outweighs a conceded one on the same topic" {
-  expect says("Quiet by day but loud at night.") == "noise complaint"
-  expect says("The street is loud, but our room was quiet.") == "noise praise"
-  expect says("It was loud at night, although quiet by day.") == "noise complaint"
-  expect says("The bed looked lovely but was hard.") == "beds complaint"
+  expect votes("Quiet by day but loud at night.") == "noise complaint"
+  expect votes("The street is loud, but our room was quiet.") == "noise praise"
+  expect votes("It was loud at night, although quiet by day.") == "noise complaint"
+  expect votes("The bed looked lovely but was hard.") == "beds complaint"
 }
 
 // Each way of granting one clause so as to make the other's point.
@@ -111,34 +105,34 @@ test "on every topic, a complaint only gives way from outside the room to praise
       praise = "{praised.text} was {good}"
       expected = if praised.is_room and not blamed.is_room { "praise" } else { "mixed" }
       for text in contrasted("{blamed.text} was {bad}", praise) {
-        expect says(text) == "{topic} {expected}"
+        expect votes(text) == "{topic} {expected}"
       }
 
       for text in contrasted("{blamed.text} was never {good}", praise) {
-        expect says(text) == "{topic} mixed"
+        expect votes(text) == "{topic} mixed"
       }
 
       for text in contrasted(praise, "{blamed.text} was {bad}") {
-        expect says(text) == "{topic} complaint"
+        expect votes(text) == "{topic} complaint"
       }
     }
   }
 }
 
 test "a listed complaint with a negative in it, but no praise, gives way like any other" {
-  expect says("We couldn't sleep on the terrace, but the room was quiet.") == "noise praise"
+  expect votes("We couldn't sleep on the terrace, but the room was quiet.") == "noise praise"
 }
 
 test "a room only counts in the phrase's own clause" {
-  expect says("Quiet despite the noise outside.") == "noise mixed"
-  expect says("The street is noisy, but the room was big and quiet.") == "noise mixed"
-  expect says("The room was small and noisy, but the back rooms are quiet.") == "noise praise"
-  expect says("The street is noisy, but we heard no noise in the room.") == "noise praise"
+  expect votes("Quiet despite the noise outside.") == "noise mixed"
+  expect votes("The street is noisy, but the room was big and quiet.") == "noise mixed"
+  expect votes("The room was small and noisy, but the back rooms are quiet.") == "noise praise"
+  expect votes("The street is noisy, but we heard no noise in the room.") == "noise praise"
 }
 
 test "stopped praise neither cancels a conceded complaint nor revives conceded praise" {
-  expect says("Loud by day, but a quiet night is impossible too.") == "noise complaint"
-  expect says("Quiet by day, but a peaceful night is impossible here.") == ""
+  expect votes("Loud by day, but a quiet night is impossible too.") == "noise complaint"
+  expect votes("Quiet by day, but a peaceful night is impossible here.") == ""
 }
 
 test "a denied complaint isn't stopped by a negative that only echoes it" {
@@ -148,46 +142,46 @@ test "a denied complaint isn't stopped by a negative that only echoes it" {
     "No view, no noise.",
     "No noise, none at all.",
   )
-  expect says(text) == "noise praise"
+  expect votes(text) == "noise praise"
 }
 
 test "a negative is only spent on a complaint that it denies" {
-  expect says("No noise at all, comfy bed.") == "noise praise, beds praise"
-  expect says("Couldn't sleep, comfy bed.") == "noise complaint"
-  expect says("No view, no noise, comfy bed.") == "noise praise"
+  expect votes("No noise at all, comfy bed.") == "noise praise, beds praise"
+  expect votes("Couldn't sleep, comfy bed.") == "noise complaint"
+  expect votes("No view, no noise, comfy bed.") == "noise praise"
 }
 
 test "a negative after two joined phrases of praise stops both" {
-  expect says("Quiet and clean are not words I would use.") == ""
-  expect says("Quiet and clean it was not.") == "cleanliness complaint"
-  expect says("A quiet bed and breakfast it was not.") == ""
-  expect says("The bed was comfy and hot water never came.") == "beds praise"
+  expect votes("Quiet and clean are not words I would use.") == ""
+  expect votes("Quiet and clean it was not.") == "cleanliness complaint"
+  expect votes("A quiet bed and breakfast it was not.") == ""
+  expect votes("The bed was comfy and hot water never came.") == "beds praise"
 }
 
 test "a contrast between two topics keeps both" {
-  expect says("A comfy bed but a weak shower.") == "beds praise, showers complaint"
-  expect says("Although it was noisy, it was clean.") == "noise complaint, cleanliness praise"
+  expect votes("A comfy bed but a weak shower.") == "beds praise, showers complaint"
+  expect votes("Although it was noisy, it was clean.") == "noise complaint, cleanliness praise"
 }
 
 test "praise and a complaint of the same standing are mixed" {
-  expect says("One room was quiet and the other was noisy.") == "noise mixed"
+  expect votes("One room was quiet and the other was noisy.") == "noise mixed"
 }
 
 test "a topic that's only named has no stance, unless it was missing" {
-  expect says("We didn't try the breakfast.") == ""
-  expect says("There was no Wi-Fi.") == "wifi complaint"
-  expect says("No Wi-Fi problems.") == ""
-  expect says("No problems with the Wi-Fi.") == "wifi praise"
+  expect votes("We didn't try the breakfast.") == ""
+  expect votes("There was no Wi-Fi.") == "wifi complaint"
+  expect votes("No Wi-Fi problems.") == ""
+  expect votes("No problems with the Wi-Fi.") == "wifi praise"
 }
 
 test "each name for soundproofing takes the opinion that's given of it" {
   name = each("soundproofing", "glazing", "sound insulation", "noise insulation")
-  expect says("There was no {name}.") == "noise complaint"
-  expect says("We asked about it, and they have {name}.") == ""
+  expect votes("There was no {name}.") == "noise complaint"
+  expect votes("We asked about it, and they have {name}.") == ""
   for tone in Tone.all {
     for opinion in starter_phrases.list.meaning(Meaning { tone }) {
-      expect says("{opinion} {name}.") == "noise {tone.name}"
-      expect says("The {name} was {opinion}.") == "noise {tone.name}"
+      expect votes("{opinion} {name}.") == "noise {tone.name}"
+      expect votes("The {name} was {opinion}.") == "noise {tone.name}"
     }
   }
 
@@ -197,23 +191,23 @@ test "each name for soundproofing takes the opinion that's given of it" {
 test "earplugs that weren't enough are a complaint, wherever that's said" {
   opening = each("", "Sadly, ", "We tried, but ", "Sleep was impossible, ", "It was so loud that ")
   for ending in ["helped", "were enough", "could block it out", "will save you, sadly"] {
-    expect says("{opening}not even earplugs {ending}.") == "noise complaint"
+    expect votes("{opening}not even earplugs {ending}.") == "noise complaint"
   }
 }
 
 test "hot water that ran out or was broken is a complaint" {
   for text in ["The hot water ran out.", "We ran out of hot water.", "The hot water was broken."] {
-    expect says(text) == "showers complaint"
+    expect votes(text) == "showers complaint"
   }
 
-  expect says("Plenty of hot water.") == "showers praise"
-  expect says("We never ran out of hot water.") == "showers praise"
+  expect votes("Plenty of hot water.") == "showers praise"
+  expect votes("We never ran out of hot water.") == "showers praise"
 }
 
 test "noise that was no problem counts for neither side" {
   (denial, what) = (each("was never", "was not", "wasn't"), each("a problem", "an issue"))
-  expect says("Noise {denial} {what}.") == ""
-  expect says("Noise was {what}.") == "noise complaint"
+  expect votes("Noise {denial} {what}.") == ""
+  expect votes("Noise was {what}.") == "noise complaint"
 }
 
 test "the limits that README.md gives for negatives are real" {
@@ -227,13 +221,13 @@ test "the limits that README.md gives for negatives are real" {
     "Quiet, not at night.",
     "Quiet, though not at night.",
   ] {
-    expect says(text) == "noise praise"
+    expect votes(text) == "noise praise"
   }
 
-  expect says("Clean and not expensive.") == "cleanliness praise"
-  expect says("Hot water and towels were not provided.") == "showers praise"
-  expect says("The Wi-Fi never gave me trouble.") == ""
-  expect says("We couldn't hear the TV for the noise.") == ""
+  expect votes("Clean and not expensive.") == "cleanliness praise"
+  expect votes("Hot water and towels were not provided.") == "showers praise"
+  expect votes("The Wi-Fi never gave me trouble.") == ""
+  expect votes("We couldn't hear the TV for the noise.") == ""
 }
 
 type Padding = really | ever | comma | exactly | at_all | what_you_would_call
@@ -247,33 +241,18 @@ test "no padding lets a negated quiet through" (padding: List<Padding>) {
     text.add(if piece == :comma { "," } else { " {piece.name.replace("_", " ")}" })
   }
 
-  expect says("{text} quiet.") == "noise complaint"
+  expect votes("{text} quiet.") == "noise complaint"
 }
-
-// Every English word that ends in "n't".
-const contractions: List<Text> = [
-  "ain't", "amn't", "aren't", "can't", "couldn't", "daren't", "didn't", "doesn't", "don't",
-  "hadn't", "hasn't", "haven't", "isn't", "mayn't", "mightn't", "mustn't", "needn't", "oughtn't",
-  "shan't", "shouldn't", "usedn't", "wasn't", "weren't", "won't", "wouldn't",
-]
-
-const negatives: List<Text> = [
-  ["never", "not", "hardly", "far from", "nobody", "unable", "everything but", "the least"],
-  contractions,
-  contractions.map(word => word.replace("'", "")),
-].flatten()
 
 test "every negative does to every opinion what never does" {
   opinions = starter_phrases.list.phrases.filter(it => it.meaning.tone is not none)
   for negative in negatives {
     for opinion in opinions {
-      expect says("The bed was {negative} {opinion.text}.")
-        == says("The bed was never {opinion.text}.")
+      expect votes("The bed was {negative} {opinion.text}.")
+        == votes("The bed was never {opinion.text}.")
     }
   }
 }
-
-fn keys(text: Str) -> List<Text> { words.split(text).map(word => word.key) }
 
 test "every n't word is the same word with its apostrophe one letter early" {
   apostrophe = each("'", "’", "‘", "`", "´", "ʼ", "′")
@@ -309,7 +288,7 @@ test "a negative isn't lost to the way that it's written" {
     "Nobody'd call it quiet.",
     "They lack quiet rooms.",
   )
-  expect says(text) == "noise complaint"
+  expect votes(text) == "noise complaint"
 }
 
 test "no complaint becomes praise by starting a new thought after a negative" {
@@ -317,9 +296,7 @@ test "no complaint becomes praise by starting a new thought after a negative" {
   opening = each("", "too ", "it was ", "with all the ")
   ending = each(".", ", sadly.")
   for negative in negatives {
-    reading =
-      read_sentence(Sentence { text: "We {negative}{turn}{opening}noise{ending}" }, starter_index)
-    expect not reading.stance(:noise).praises()
+    expect not is_favorable("We {negative}{turn}{opening}noise{ending}")
   }
 }
 
@@ -335,7 +312,7 @@ test "every complaint counts after a negative that needs nothing more" {
   complaints = starter_phrases.list.phrases.filter(it => it.meaning.tone == :complaint)
   for mark in marks + [" and ", " because ", "… ", "\n", ", sadly, "] {
     for it in complaints {
-      expect says("{ending}{mark}{it.text} bed, sadly.") == says("{it.text} bed, sadly.")
+      expect votes("{ending}{mark}{it.text} bed, sadly.") == votes("{it.text} bed, sadly.")
     }
   }
 }
@@ -349,26 +326,6 @@ test "a second negative makes no praise of a complaint that the first still reac
       expect not is_favorable("It was {first}{mark}{second} noise.")
     }
   }
-}
-
-// The starter list, with praise of the traveler's own that has a joining word or a comma in it.
-const own_index = Index(PhraseList {
-  phrases: starter_phrases.list.phrases + [
-    Phrase { text: "peace and calm", meaning: Meaning { topic: :noise, tone: :praise } },
-    Phrase { text: "big, soft", meaning: Meaning { topic: :beds, tone: :praise } },
-  ],
-})
-
-// Praise on every topic, in each form that it takes.
-const praises: List<Text> = [
-  "quiet", "a comfy room", "hot water", "spotless sheets", "fast Wi-Fi", "homemade jam",
-  "a great bed", "peace and calm", "a big, soft one", "a night without noise",
-  "a room with no dust",
-]
-
-fn is_favorable(text: Str) -> Bool {
-  reading = read_sentence(Sentence { text }, own_index)
-  Topic.all.any(topic => reading.stance(topic).praises())
 }
 
 test "no praise counts with a negative later in its clause" {
@@ -390,8 +347,6 @@ test "any praise counts with a negative that only adds something" {
     expect not is_favorable("{praise} {addition} is not on offer.")
   }
 }
-
-const marks: List<Text> = [", ", "; ", ": ", " - ", " — ", " (", "... "]
 
 table Aside      | text: Str {
   time           | "day or night"
@@ -441,10 +396,6 @@ test "no praise counts before a bare denial" {
   }
 }
 
-fn wins_a_vote(review: Str) -> Bool {
-  read_review(review, own_index).any(it => Topic.all.any(topic => it.stance(topic).praises()))
-}
-
 // Each has a stop, a comma or a colon in it that ends nothing.
 const settings: List<Text> = [
   "at St. Mary's", "for Mr. Lee", "for Mrs. Lee", "for Ms. Lee", "for Dr. Lee", "by Mt. Snow",
@@ -455,12 +406,12 @@ const settings: List<Text> = [
 test "the marks in a name, a time or a number change nothing that a negative does" {
   setting = each(settings)
   for praise in praises {
-    expect wins_a_vote("We had {praise} {setting}.")
-    expect not wins_a_vote("{praise} {setting} is not on offer.")
+    expect is_favorable("We had {praise} {setting}.")
+    expect not is_favorable("{praise} {setting} is not on offer.")
   }
 
   for negative in negatives {
-    expect not wins_a_vote("A night {negative} spent {setting} was quiet.")
+    expect not is_favorable("A night {negative} spent {setting} was quiet.")
   }
 }
 
@@ -468,9 +419,9 @@ test "a break in a sentence stops praise wherever a comma would" {
   pause = each("\n", "\r\n", ",\n", "\n- ", "... ", "…\n")
   for praise in praises {
     for written in [praise, praise.upper_ascii()] {
-      expect wins_a_vote("Cheap{pause}{written}.")
-      expect not wins_a_vote("It was never{pause}{written}.")
-      expect not wins_a_vote("It was never once{pause}Day or night{pause}{written}.")
+      expect is_favorable("Cheap{pause}{written}.")
+      expect not is_favorable("It was never{pause}{written}.")
+      expect not is_favorable("It was never once{pause}Day or night{pause}{written}.")
     }
   }
 }
@@ -486,10 +437,10 @@ test "a bare denial stops the praise before it, however that ended" {
   )
   for praise in praises {
     for ending in [". ", "! ", "... ", "\n", ".\n", ".” "] {
-      expect not wins_a_vote("{praise}{ending}{denial}")
+      expect not is_favorable("{praise}{ending}{denial}")
     }
 
-    expect wins_a_vote("{praise}. Was it cheap? {denial}")
+    expect is_favorable("{praise}. Was it cheap? {denial}")
   }
 }
 
@@ -500,8 +451,7 @@ test "never quiet isn't praise even if the list says that it is" {
     meaning: Meaning { topic: :noise, tone: :praise },
   })
 
-  expect read_sentence(Sentence { text: "It was never quiet." }, Index(list)).stance(:noise)
-    == :complaint
+  expect votes("It was never quiet.", index: Index(list)) == "noise complaint"
 }
 
 test "denied praise never gives way, even if it's listed whole as a complaint" {
@@ -544,8 +494,7 @@ test "any phrase that the list accepts counts as listed" (tokens: Tokens, tone: 
 
   index = Index(PhraseList { phrases: [phrase] })
   said = unicode.trim_where(text, c => c is ',' | ')' | ' ')
-  expected = if tone == :praise { Stance.praise } else { Stance.complaint }
-  expect read_sentence(Sentence { text: "It felt {said} here." }, index).stance(:noise) == expected
+  expect votes("It felt {said} here.", index: index) == "noise {tone.name}"
 }
 
 test "any text can be read" (pieces: List<u8>, noise: Text) {
@@ -570,7 +519,7 @@ const symbols: List<Text> = [(0x21, 0x7f), (0x2010, 0x2060), (0x1f620, 0x1f630)]
 test "a negative verb denies praise whatever is typed for its apostrophe" {
   for mark in symbols + [" ", " '", "' "] {
     for verb in ["wasn't", "ISN'T", "can't"] {
-      expect says("It {verb.replace("'", mark)} be quiet.")
+      expect votes("It {verb.replace("'", mark)} be quiet.")
         == if mark == "?" { "" } else { "noise complaint" }
     }
   }
@@ -579,13 +528,13 @@ test "a negative verb denies praise whatever is typed for its apostrophe" {
 test "a negative denies praise with a soft hyphen inside it, or a verb joined to it" {
   for negative in rulebook.negatives + negatives {
     for at in 1..negative.size {
-      expect says("It was {negative[..at]}\u{ad}{negative[at..]} quiet.") == "noise complaint"
+      expect votes("It was {negative[..at]}\u{ad}{negative[at..]} quiet.") == "noise complaint"
     }
   }
 
   for negative in ["nobody", "noone", "none", "nothing", "nowhere", "neither"] {
     for verb in ["", "'s", "'d", "'ll", "'ve"] {
-      expect says("{negative}{verb} quiet.") == "noise complaint"
+      expect votes("{negative}{verb} quiet.") == "noise complaint"
     }
   }
 }
@@ -607,5 +556,5 @@ test "no mark of any kind lets a negative make a complaint into praise" {
     }
   }
 
-  expect says(each("A no-noise hotel.", "No\u{a0}noise.")) == "noise praise"
+  expect votes(each("A no-noise hotel.", "No\u{a0}noise.")) == "noise praise"
 }

@@ -1,22 +1,11 @@
 // How a review is typed mustn't change what it says. These tests go from a whole review's text to
 // its votes.
 import unicode
-import ./ballots
 import ./fixtures { starter_index }
 import ./reader
 import ./rulebook
 import ./sentences
-import ./topics { Topic }
-
-// Gives the vote on each topic that has one, as in "noise praise, beds complaint".
-fn votes(review: Str) -> Text {
-  readings = reader.read_review(review, starter_index)
-  Topic.all
-    .map(topic => (topic, ballots.trial_vote(readings, topic)))
-    .filter(((_, vote)) => vote != :neutral)
-    .map(((topic, vote)) => "{topic.name} {vote.name}")
-    .join(", ")
-}
+import ./trying { complaints, is_favorable, praises, votes }
 
 test "a word is read though an emoji touches it" {
   for review in ["☹️Never quiet.", "Hated it ☹️never quiet.", "⚠️Not quiet.", "⚠️Noisy room."] {
@@ -82,11 +71,6 @@ test "a question leaves alone the praise that a stop parts from it, and any comp
   expect votes("It was never quiet\nWhy did we book?") == "noise complaint"
 }
 
-// Praise on each topic, and praise that's a denied complaint.
-const praises: List<Text> = [
-  "quiet", "comfy", "hot water", "spotless", "fast Wi-Fi", "homemade", "without noise",
-]
-
 // None of these is in favor of what's put for its "_".
 const unfavorable: List<Text> = [
   "It was never _.",
@@ -115,11 +99,6 @@ test "no way of wrapping its lines makes praise of a question or a denial" {
   }
 }
 
-fn is_favorable(review: Str) -> Bool {
-  readings = reader.read_review(review, starter_index)
-  Topic.all.any(topic => ballots.trial_vote(readings, topic).praises())
-}
-
 test "a question on the next line changes no complaint" {
   for it in [
     "The street is noisy, but the rooms are silent",
@@ -130,11 +109,6 @@ test "a question on the next line changes no complaint" {
     expect complaints("{it}\nWhy not?") == complaints(it)
     expect complaints("Why not? we say\n{it}") == complaints(it)
   }
-}
-
-fn complaints(review: Str) -> List<Topic> {
-  readings = reader.read_review(review, starter_index)
-  Topic.all.filter(topic => ballots.trial_vote(readings, topic).complains())
 }
 
 test "a sentence ends at its stop, with any space after it or none" {

@@ -1,4 +1,4 @@
-fn keys(sentence: Str) -> List<Text> { split(sentence).map(word => word.key) }
+import ./trying { keys }
 
 test "words lose their case, their hyphens and their quotation marks" {
   expect keys("A 'QUIET' café, not-so-good Wi-Fi.")
