@@ -1,5 +1,8 @@
 import ./fixtures { starter_index }
+import ./phrases { Meaning, Phrase }
 import ./reader
+import ./starter_phrases
+import ./trying { is_favorable, marks, negatives, symbols, votes }
 
 // The verdict on the last phrase about noise.
 fn verdict(text: Str) -> Verdict {
@@ -92,4 +95,88 @@ test "hopes, fears and questions don't count" {
     "We hoped for a calm and quiet room.",
   )
   expect verdict(text) == :doubted
+}
+
+type Padding = really | ever | comma | exactly | at_all | what_you_would_call
+
+test "no padding lets a negated quiet through" (padding: List<Padding>) {
+  negator = each("never", "not", "wasn’t", "hardly", "far from", "anything but")
+  var text = "It {negator}"
+  for at, piece in padding {
+    // A comma further on may fairly start a new clause.
+    if piece == :comma and at > 0 { continue }
+    text.add(if piece == :comma { "," } else { " {piece.name.replace("_", " ")}" })
+  }
+
+  expect votes("{text} quiet.") == "noise complaint"
+}
+
+test "every negative does to every opinion what never does" {
+  opinions = starter_phrases.list.phrases.filter(it => it.meaning.tone is not none)
+  for negative in negatives {
+    for opinion in opinions {
+      expect votes("The bed was {negative} {opinion.text}.")
+        == votes("The bed was never {opinion.text}.")
+    }
+  }
+}
+
+test "never quiet isn't praise even if the list says that it is" {
+  var list = starter_phrases.list
+  list.add(Phrase {
+    text: each("never quiet", "was never"),
+    meaning: Meaning { topic: :noise, tone: :praise },
+  })
+
+  expect votes("It was never quiet.", index: Index(list)) == "noise complaint"
+}
+
+test "no complaint becomes praise by starting a new thought after a negative" {
+  turn = each(", ", " - ", " and ", " but ", " because ", " although ")
+  opening = each("", "too ", "it was ", "with all the ")
+  ending = each(".", ", sadly.")
+  for negative in negatives {
+    expect not is_favorable("We {negative}{turn}{opening}noise{ending}")
+  }
+}
+
+test "every complaint counts after a negative that needs nothing more" {
+  ending = each(
+    "Sleep was impossible",
+    "We were unable",
+    "We saw nobody",
+    "Views: none",
+    "We got nothing",
+    "Sleep: zero",
+  )
+  complaints = starter_phrases.list.phrases.filter(it => it.meaning.tone == :complaint)
+  for mark in marks + [" and ", " because ", "… ", "\n", ", sadly, "] {
+    for it in complaints {
+      expect votes("{ending}{mark}{it.text} bed, sadly.") == votes("{it.text} bed, sadly.")
+    }
+  }
+}
+
+test "a second negative makes no praise of a complaint that the first still reaches" {
+  mark = each(marks + [" and ", " but ", "… ", "\n"])
+  for first in rulebook.negatives.filter(negative => negative != "no") {
+    // "Nothing but" is an idiom, and no negative.
+    if first == "nothing" and mark == " but " { continue }
+    for second in ["no", "not even", "never"] {
+      expect not is_favorable("It was {first}{mark}{second} noise.")
+    }
+  }
+}
+
+test "no mark of any kind lets a negative make a complaint into praise" {
+  negative = each("impossible", "none", "couldn't")
+  for mark in symbols {
+    for gap in ["{mark} ", " {mark} ", "{mark}{mark}", " {mark}"] {
+      expect not is_favorable("We {negative}{gap}noise.")
+      expect not is_favorable("We {negative}{gap}too noisy.")
+      expect not is_favorable("We {negative} at all{gap}noisy.")
+    }
+  }
+
+  expect votes(each("A no-noise hotel.", "No\u{a0}noise.")) == "noise praise"
 }

@@ -1,5 +1,5 @@
 // Reads one sentence: which topics it's about, and where it stands on each.
-import ./grammar { Clause, Role }
+import ./grammar { Clause }
 import ./negation { Context, Verdict }
 import ./phrases { Index, Match, Tone }
 import ./rulebook

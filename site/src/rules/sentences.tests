@@ -1,3 +1,5 @@
+import ./trying { complaints, is_favorable, praises, votes }
+
 test "a review is cut at the ends of its sentences and paragraphs" {
   expect split("Quiet room.  Great bed! Wi-Fi? None")
     == ["Quiet room.", "Great bed!", "Wi-Fi?", "None"]
@@ -60,4 +62,75 @@ test "a sentence is quoted with the gaps that it was typed with" {
   text =
     each("Never.Ever.Quiet.", "Well...Quiet.", "Quiet.\u{a0}Not\u{a0}really.", "At 3 A.M. too.")
   expect split("{text}\u{a0}Comfy.Clean.") == [text, "Comfy.", "Clean."]
+}
+
+test "a break in a sentence stops praise wherever a comma would" {
+  pause = each("\n", "\r\n", ",\n", "\n- ", "... ", "…\n")
+  for praise in praises {
+    for written in [praise, praise.upper_ascii()] {
+      expect is_favorable("Cheap{pause}{written}.")
+      expect not is_favorable("It was never{pause}{written}.")
+      expect not is_favorable("It was never once{pause}Day or night{pause}{written}.")
+    }
+  }
+}
+
+test "praise doesn't count where it runs into or out of a question" {
+  review = each(
+    "Would I go back? no, it was never\nquiet.",
+    "Was it quiet\nat night? No.",
+    "Was it quiet\nenough to sleep\nat night? No.",
+    "How could anyone call this place quiet\nwith a bar downstairs?",
+    "Was it quiet at 3 a.m. Sunday? No.",
+    "Very quiet room\nWould I go back? Yes.",
+  )
+  expect votes(review) == ""
+}
+
+test "a question leaves alone the praise that a stop parts from it, and any complaint" {
+  expect votes("Very quiet room.\nWould I go back? Yes.") == "noise praise"
+  expect votes("Would I go back?\nVery quiet room.") == "noise praise"
+  expect votes("Very quiet room\n\nWould I go back? Yes.") == "noise praise"
+  expect votes("The bar was loud\nWhy did we book?") == "noise complaint"
+  expect votes("It was never quiet\nWhy did we book?") == "noise complaint"
+}
+
+test "a question on the next line changes no complaint" {
+  for it in [
+    "The street is noisy, but the rooms are silent",
+    "The room was noisy, but the garden was peaceful",
+    "Quiet by day but loud at night",
+    "No Wi-Fi, and never clean",
+  ] {
+    expect complaints("{it}\nWhy not?") == complaints(it)
+    expect complaints("Why not? we say\n{it}") == complaints(it)
+  }
+}
+
+// None of these is in favor of what's put for its "_".
+const unfavorable: List<Text> = [
+  "It was never _.",
+  "It was never, ever _. Why did we book?",
+  "Would I go back? no, it was never _ at night.",
+  "Why book? it was not once, day or night, _.",
+  "Was it _ enough at night? No.",
+  "How could anyone call this _ with a bar downstairs?",
+  "Was it _ at 3 a.m. Sunday, or on Park Ave. Monday? No.",
+  "Was it _... Or was it... What do you think?",
+]
+
+test "no way of wrapping its lines makes praise of a question or a denial" {
+  template = each(unfavorable)
+  parts = template.words().list()
+  for praise in praises {
+    for breaks in 0..(1 << (parts.size - 1)) {
+      var review = ""
+      for at, part in parts {
+        review.add(part.replace("_", praise))
+        review.add(if (breaks >> at) & 1 == 1 { "\n" } else { " " })
+      }
+
+      expect not is_favorable(review)
+    }
+  }
 }

@@ -1,4 +1,5 @@
 // What the reader's tests share: ways to try a review, and lists of things to put in one.
+import unicode
 import ./ballots
 import ./fixtures { starter_index }
 import ./phrases { Index, Meaning, Phrase, PhraseList }
@@ -75,3 +76,10 @@ pub const negatives: List<Text> = [
 ].flatten()
 
 pub const marks: List<Text> = [", ", "; ", ": ", " - ", " — ", " (", "... "]
+
+// All of ASCII's marks, all of Unicode's general punctuation, and some emoji.
+pub const symbols: List<Text> = [(0x21, 0x7f), (0x2010, 0x2060), (0x1f620, 0x1f630)]
+  .flat_map(((from, to)) => List.filled_by(to - from, n => from + n))
+  .filter_map(code => Char.of(code))
+  .filter(c => unicode.is_punctuation_or_symbol(c))
+  .map(c => "{c}")

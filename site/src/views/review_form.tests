@@ -1,5 +1,5 @@
 import test_tabs { BrowserTab, css, open_tab, wait }
-import ../reading_back { add_hotel, correct, listed, paste, refusals, sixty_percent, summaries }
+import ../reading_back { add_hotel, correct, paste, refusals, sixty_percent, summaries }
 
 with test_tabs
 

@@ -2,7 +2,7 @@
 import locale
 import time { Date }
 import ../rules/evidence { Evidence }
-import ../rules/hotels { Hotel, Renovation }
+import ../rules/hotels { Hotel }
 import ../rules/tallies
 import ../trip
 import ./quotes
