@@ -26,6 +26,23 @@ test "denied praise is a complaint" {
   expect verdict(text) == :denied_praise
 }
 
+test "a negative denies praise however it's put" {
+  for review in [
+    "Nobody could call it quiet.",
+    "We havent had a quiet night.",
+    "It hasnt been quiet.",
+    "It aint quiet.",
+    "We were unable to find a quiet spot.",
+    "It was everything but quiet.",
+    "The least quiet hotel in town.",
+  ] {
+    expect votes(review) == "noise complaint"
+  }
+
+  expect votes("Nobody was noisy.") == "noise praise"
+  expect votes("At least it was quiet.") == "noise praise"
+}
+
 test "a negator in another clause leaves praise alone" {
   text = each(
     "Not cheap, but quiet.",
@@ -74,6 +91,26 @@ test "a negative that ends its own thought doesn't deny the complaint that follo
   expect verdict("We saw nobody and it was noisy.") == :complaint
   expect verdict("Sleep was impossible, not even earplugs helped.") == :complaint
   expect verdict(each("Never, ever noisy.", "Not yet noisy.")) == :denied_complaint
+}
+
+test "complaints aren't denied or lost after a negative that has ended its thought" {
+  for review in [
+    "Sleep was impossible, thin walls, loud neighbors.",
+    "We saw nobody, however, noise was constant.",
+    "Sleep was impossible… too much noise.",
+    "Sleep was impossible...too much noise.",
+    "Sleep was impossible--too noisy.",
+    "Sleep was impossible 😡 too noisy.",
+    "Sleep was impossible\nNoisy",
+  ] {
+    expect votes(review) == "noise complaint"
+  }
+
+  expect votes("Sleep was impossible, lumpy bed, dirty room.")
+    == "beds complaint, cleanliness complaint"
+
+  // This one has the same words as "not, sadly, too noisy".
+  expect votes("We tried to sleep but couldn't, sadly, too noisy.") == ""
 }
 
 test "everything but and the least leave a complaint that they don't come straight before" {

@@ -36,6 +36,28 @@ test "the marks in a name, a time or a number change nothing that a negative doe
   }
 }
 
+test "an abbreviation, a new line or a dramatic stop doesn't hide a negative" {
+  for review in [
+    "Not even St. Mary's wing was quiet.",
+    "We never found room No. 5 quiet.",
+    "It was never\nquiet.",
+    "It was never... Quiet.",
+    "Never. Ever. Quiet.",
+  ] {
+    expect votes(review) == "noise complaint"
+  }
+
+  for review in [
+    "Quiet. Not really.",
+    "Quiet... NOT!",
+    "Quiet at 3 a.m. is not on offer.",
+    "Quiet at 4:40 is not on offer.",
+    "No view\nquiet room",
+  ] {
+    expect votes(review) == ""
+  }
+}
+
 test "a sentence ends at its stop, with any space after it or none" {
   for review in [
     "The room was not big.\u{a0}It was very quiet.",

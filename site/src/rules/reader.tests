@@ -1,5 +1,6 @@
 import unicode
 import ./fixtures { starter_index }
+import ./highlights
 import ./phrases { Meaning, Phrase, PhraseList }
 import ./starter_phrases
 import ./trying { votes }
@@ -54,6 +55,46 @@ test "the main clause outweighs a conceded one on the same topic" {
   expect votes("The street is loud, but our room was quiet.") == "noise praise"
   expect votes("It was loud at night, although quiet by day.") == "noise complaint"
   expect votes("The bed looked lovely but was hard.") == "beds complaint"
+}
+
+test "praise gives way to a complaint, on the same topic only" {
+  expect votes("Quiet by day but loud at night.") == "noise complaint"
+  expect votes("The room was quiet, but the street was loud.") == "noise complaint"
+  expect votes("Our room was never quiet, but the breakfast was great.")
+    == "noise complaint, breakfast praise"
+}
+
+fn is_said_to_give_way(text: Str) -> Bool {
+  reading = read_sentence(Sentence { text }, starter_index)
+  reading.findings.any(it => highlights.explain(reading, it).contains("gives way"))
+}
+
+test "praise after a but doesn't cancel a warning" {
+  for review in [
+    "Our room was never quiet, but the garden was peaceful.",
+    "Although it was never quiet, the garden was peaceful.",
+    "The room was noisy, but the garden was peaceful.",
+    "The garden was peaceful, though the room was noisy.",
+    "The street is never quiet, but the rooms are silent.",
+    "Our room was noisy, but the back rooms are quieter.",
+  ] {
+    expect votes(review) == "noise mixed"
+    expect not is_said_to_give_way(review)
+  }
+
+  expect votes("The room was not clean, but the lobby was spotless.") == "cleanliness mixed"
+  expect votes("The bed was lumpy, but the pillows were great.") == "beds mixed"
+}
+
+test "a complaint about somewhere else gives way to praise of the room" {
+  for review in [
+    "The street is noisy, but the rooms are silent.",
+    "Although the station is loud, our room was quiet.",
+    "It was noisy, but the breakfast room was peaceful.",
+  ] {
+    expect votes(review) == "noise praise"
+    expect is_said_to_give_way(review)
+  }
 }
 
 // Each way of granting one clause so as to make the other's point.

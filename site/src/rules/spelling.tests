@@ -17,6 +17,22 @@ test "a negative isn't lost to the way that it's written" {
   expect votes(text) == "noise complaint"
 }
 
+test "a negative isn't lost to a common way of typing it" {
+  for review in [
+    "Least quiet hotel in town.",
+    "Noone could call it quiet.",
+    "Neither's quiet.",
+    "It wasn\"t quiet.",
+    "It wasn t quiet.",
+  ] {
+    expect votes(review) == "noise complaint"
+  }
+
+  expect votes("A non-soundproof room.") == ""
+  expect votes("At the very least it was quiet.") == "noise praise"
+  expect votes("A non-smoking quiet room.") == "noise praise"
+}
+
 test "a negative is read with its apostrophe one letter early" {
   expect votes("It was'nt quiet.") == "noise complaint"
   expect votes("The room is'nt clean.") == "cleanliness complaint"

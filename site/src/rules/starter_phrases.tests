@@ -31,6 +31,13 @@ test "earplugs that weren't enough are a complaint, wherever that's said" {
   }
 }
 
+test "earplugs that didn't help and noise insulation aren't read backwards" {
+  expect votes("Not even earplugs helped.") == "noise complaint"
+  expect votes("No noise insulation.") == "noise complaint"
+  expect votes("Great noise insulation.") == "noise praise"
+  expect votes("No noise at all.") == "noise praise"
+}
+
 test "hot water that ran out or was broken is a complaint" {
   for text in ["The hot water ran out.", "We ran out of hot water.", "The hot water was broken."] {
     expect votes(text) == "showers complaint"

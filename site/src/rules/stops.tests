@@ -1,5 +1,48 @@
 import ./trying { is_favorable, marks, negatives, praises, votes }
 
+test "a negative later in the clause stops praise" {
+  for review in [
+    "A quiet night is impossible here.",
+    "Quiet is not the word I would use.",
+    "Quiet hours are never enforced.",
+    "The hot water never came.",
+    "The hot water didn't work.",
+  ] {
+    expect votes(review) == ""
+  }
+
+  expect votes("The bed was comfy, the hot water never came.") == "beds praise"
+}
+
+test "a negative stops praise across punctuation" {
+  for review in [
+    "It was never once, day or night, quiet.",
+    "It was not exactly, shall we say, quiet.",
+    "It was not at all, in my view, quiet.",
+    "Quiet, it was not.",
+    "Quiet - not really.",
+    "Quiet: never.",
+  ] {
+    expect votes(review) == ""
+  }
+}
+
+test "a negative that isn't about the praise leaves it alone" {
+  for review in [
+    "A quiet room with no view.",
+    "Not cheap, but quiet.",
+    "No, it was quiet.",
+    "There's no view and the room is quiet.",
+    "The room was quiet and we didn't want to leave.",
+  ] {
+    expect votes(review) == "noise praise"
+  }
+
+  expect votes("No noise, comfy bed.") == "noise praise, beds praise"
+  expect votes("Quiet but not clean.") == "noise praise, cleanliness complaint"
+  expect votes("Quiet it was not.") == "noise complaint"
+}
+
 test "no praise counts with a negative later in its clause" {
   praise = each(praises)
   expect is_favorable("{praise} is on offer.")
