@@ -1,5 +1,6 @@
 import test_tabs { BrowserTab, css, open_blank_tab, open_tab, role }
-import ./reading_back { add_hotel, correct, listed, paste, sarcasm, summaries }
+import ./acting { add_hotel, correct, open_harbor_view, paste, sarcasm }
+import ./reading_back { listed, summaries }
 
 with test_tabs
 
@@ -272,7 +273,7 @@ test "my hotels fit a phone too, with the longest words" {
 
 test "random use of my hotels breaks nothing" {
   set_time_limit(5m)
-  tab = reading_back.open_harbor_view()
+  tab = open_harbor_view()
   tab.visit(each("/", "/?hotel=my-1"))
   tab.run_random_steps(40)
 }

@@ -1,25 +1,21 @@
 import json
 import test_tabs { css, open_blank_tab, open_tab, role }
-import ./reading_back { open_harbor_view, sixty_percent, summaries }
+import ./acting { add_phrase, open_harbor_view, sixty_percent }
+import ./reading_back { listed_corrections, refusals, summaries }
 import ./rules/listings { Form }
 
 with test_tabs
 
 const delete_aiko = "Delete the review by Aiko, Sep 20, 2026"
 
-fn corrected_sentences() -> List<Text> {
-  other = open_tab("/?screen=corrections")
-  other.texts(css("main q"))
-}
-
 test "a correction outlasts a longer text, goes with its review, and comes back with Undo" {
   tab = open_harbor_view()
   tab.visit("/?hotel=my-1")
-  reading_back.correct(tab, "Peaceful garden.", "Noise: Complaint")
+  acting.correct(tab, "Peaceful garden.", "Noise: Complaint")
   forty_percent = "40% in favor: 2 for, 3 against"
   expect summaries(tab, "my-1") == [forty_percent]
 
-  reading_back.paste(tab, "2026-09-20 Aiko\nPeaceful garden. The room was filthy.")
+  acting.paste(tab, "2026-09-20 Aiko\nPeaceful garden. The room was filthy.")
   expect summaries(tab, "my-1") == [forty_percent]
   tab.click(role(:tab, "Cleanliness"))
   expect tab.texts(css("dialog .summary")) == ["Only 1 of the 3 votes needed: 0 for, 1 against"]
@@ -28,21 +24,21 @@ test "a correction outlasts a longer text, goes with its review, and comes back 
   tab.click(delete_aiko)
   expect tab.is_visible("Deleted Aiko's review. No hotel changed its group.")
   expect summaries(tab, "my-1") == ["50% in favor: 2 for, 2 against"]
-  expect corrected_sentences() == []
+  expect listed_corrections() == []
 
   tab.click("Undo")
-  expect summaries(tab, "my-1") == [forty_percent] and corrected_sentences() == ["Peaceful garden."]
+  expect summaries(tab, "my-1") == [forty_percent]
+    and listed_corrections() == ["Peaceful garden. Complaint"]
 
   tab.click(delete_aiko)
-  reading_back.paste(tab, "2026-09-20 Aiko\nPeaceful garden.")
-  expect summaries(tab, "my-1") == [sixty_percent] and corrected_sentences() == []
+  acting.paste(tab, "2026-09-20 Aiko\nPeaceful garden.")
+  expect summaries(tab, "my-1") == [sixty_percent] and listed_corrections() == []
 }
 
 test "my hotels outlast a restored phrase list and a reload, and reach another tab" {
   tab = open_harbor_view()
   tab.click("Phrase list")
-  tab.type("Noise: Complaints", "garden")
-  tab.press_in("Noise: Complaints", "enter")
+  add_phrase(tab, "Noise: Complaints", "garden")
   tab.click("Hotels")
   expect summaries(tab, "my-1") == ["40% in favor: 2 for, 2 against, 1 both ways"]
   for control in ["Phrase list", "Restore the original list", "Restore", "Hotels"] {
@@ -59,7 +55,7 @@ test "my hotels outlast a restored phrase list and a reload, and reach another t
 test "deleting a hotel asks first, and Undo brings back its reviews and corrections" {
   tab = open_harbor_view()
   tab.click("A good bed")
-  reading_back.correct(tab, "Amazing bed.", "Beds: Both")
+  acting.correct(tab, "Amazing bed.", "Beds: Both")
   tab.click("A good bed")
   if each(false, true) { tab.click("All the evidence for Harbor View") }
   before = tab.stored(:local, "hotels")
@@ -73,9 +69,9 @@ test "deleting a hotel asks first, and Undo brings back its reviews and correcti
   tab.click("Delete Harbor View")
   tab.click("Delete")
   expect tab.is_visible("Deleted Harbor View, with 5 reviews.") and tab.address() == "/"
-  expect tab.texts(css("h2")) == ["You have no hotels yet"] and corrected_sentences() == []
+  expect tab.texts(css("h2")) == ["You have no hotels yet"] and listed_corrections() == []
   tab.click("Undo")
-  expect summaries(tab, "my-1") == [sixty_percent] and corrected_sentences() == ["Amazing bed."]
+  expect summaries(tab, "my-1") == [sixty_percent] and listed_corrections() == ["Amazing bed. Both"]
 }
 
 test "a paste into a hotel that another tab deleted is refused, and stays in the box" {
@@ -86,11 +82,10 @@ test "a paste into a hotel that another tab deleted is refused, and stays in the
 
   second = open_tab("/")
   for control in ["Delete Harbor View", "Delete"] { second.click(control) }
-  reading_back.add_hotel(second, "Harbor View")
+  acting.add_hotel(second, "Harbor View")
   expect not first.is_visible("Undo")
   first.click("Add reviews")
-  expect reading_back.refusals(first)
-    == ["That's no longer there. It may have been changed in another tab."]
+  expect refusals(first) == ["That's no longer there. It may have been changed in another tab."]
   expect first.value("Reviews") == "2026-12-01 Zoe\nQuiet."
 }
 
@@ -106,7 +101,7 @@ test "Undo keeps what another tab saved unheard" {
 test "a paste that can't be saved says so, and can still be undone" {
   tab = open_harbor_view()
   tab.set_storage_full(true)
-  reading_back.paste(tab, "2026-12-01 Zoe\nQuiet.")
+  acting.paste(tab, "2026-12-01 Zoe\nQuiet.")
   expect tab.has_text(role(:alert), "Your changes couldn't be saved on this device.")
   expect summaries(tab, "my-1") == ["66% in favor: 4 for, 2 against"]
   tab.click("Undo")
@@ -144,20 +139,19 @@ test "with 20 hotels of 50 reviews the page still works, and takes no more" {
   tab.click("My hotels")
   expect reading_back.listed(tab, "kept").size == 20
   tab.click("A good bed")
-  reading_back.correct(tab, "Quiet at 20/0.", "Noise: Complaint")
+  acting.correct(tab, "Quiet at 20/0.", "Noise: Complaint")
   tab.reload()
   expect reading_back.listed(tab, "rejected").size == 20
   expect summaries(tab, "my-20")
     == ["98% in favor: 49 for, 1 against", "0% in favor: 0 for, 50 against"]
 
-  reading_back.add_hotel(tab, "Inn 21")
-  expect reading_back.refusals(tab)
-    == ["You can't have more than 20 hotels. Delete one to make room."]
+  acting.add_hotel(tab, "Inn 21")
+  expect refusals(tab) == ["You can't have more than 20 hotels. Delete one to make room."]
   tab.click("Cancel")
 
   replacement = "2026-06-01 Guest 7\nLoud."
-  reading_back.paste(tab, "{replacement}\n2026-06-02 Zoe\nQuiet.", hotel: "Inn 1")
-  expect reading_back.refusals(tab) == [
+  acting.paste(tab, "{replacement}\n2026-06-02 Zoe\nQuiet.", hotel: "Inn 1")
+  expect refusals(tab) == [
     "Line 3: this review would take your hotels past 1,000 reviews in all. Nothing was pasted. Look for “2026-06-02 Zoe”.",
   ]
   tab.type("Reviews", replacement)

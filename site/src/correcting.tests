@@ -1,7 +1,6 @@
-import test_tabs { BrowserTab, css, open_tab }
-import ./reading_back {
-  add_hotel, five_reviews, open_harbor_view, paste, sarcasm, sixty_percent, summaries,
-}
+import test_tabs { css, open_tab }
+import ./acting { add_hotel, five_reviews, open_harbor_view, paste, sarcasm, sixty_percent }
+import ./reading_back { summaries }
 
 with test_tabs
 
@@ -22,10 +21,10 @@ test "a correction of my hotel leaves the same review of another alone" {
 
 test "Corrections has both sets, but moves are only reported for the chosen one" {
   tab = open_harbor_view()
-  reading_back.correct(tab, "It was never quiet.", "Noise: Praise")
+  acting.correct(tab, "It was never quiet.", "Noise: Praise")
   expect tab.is_visible("Corrected. Harbor View joined your shortlist.")
   tab.visit("/?hotel=lantern")
-  reading_back.correct(tab, sarcasm, "Noise: Complaint")
+  acting.correct(tab, sarcasm, "Noise: Complaint")
   expect tab.is_visible("Corrected.")
   tab.click("Close")
   tab.click("Corrections 2")
@@ -56,7 +55,7 @@ test "a correction is refused if another tab has replaced its sentence unheard" 
   tab = open_harbor_view()
   replaced = (tab.stored(:local, "hotels") else panic("it was just saved")).replace("bar", "pub")
   tab.store(:local, "hotels", replaced, is_heard: false)
-  reading_back.correct(tab, "The bar was loud.", "Noise: Praise")
+  acting.correct(tab, "The bar was loud.", "Noise: Praise")
   expect tab.is_visible("That's no longer there. It may have been changed in another tab.")
   expect tab.stored(:local, "hotels") == replaced
 }
@@ -66,14 +65,14 @@ test "a correction is refused if its review's id has gone to another guest unhea
   lenas = tab.stored(:local, "hotels") else panic("it was just saved")
   ninas = lenas.replace("Lena", "Nina").replace("lena", "nina")
   tab.store(:local, "hotels", ninas, is_heard: false)
-  reading_back.correct(tab, "The bar was loud.", "Noise: Praise")
+  acting.correct(tab, "The bar was loud.", "Noise: Praise")
   expect tab.is_visible("That's no longer there. It may have been changed in another tab.")
   expect tab.stored(:local, "hotels") == ninas
 }
 
 test "hotels that can't be read leave no corrections for those that replace them" {
   tab = open_harbor_view()
-  reading_back.correct(tab, "It was never quiet.", "Noise: Praise")
+  acting.correct(tab, "It was never quiet.", "Noise: Praise")
   tab.store(:local, "hotels", "\{")
   tab.reload()
   add_hotel(tab, "Harbor View")
@@ -100,20 +99,17 @@ test "praise that's lost beside a question says why, and can be corrected to pra
   expect tab.texts(css("main .verdict")) == ["Noise: the reader says Neither and you say Praise"]
 }
 
-// Harbor View has three reviews in favor, and Maria's says "Quiet." twice.
-fn open_three_in_favor() -> BrowserTab {
-  tab = open_tab("/")
-  tab.click("My hotels")
-  add_hotel(tab, "Harbor View")
-  paste(
-    tab,
-    "2026-11-03 Maria\nQuiet. Comfy bed. Quiet.\n2026-10-12 Tom\nVery quiet.\n2026-09-20 Aiko\nSilent.",
-  )
-  tab
-}
+const three_in_favor = """
+  2026-11-03 Maria
+  Quiet. Comfy bed. Quiet.
+  2026-10-12 Tom
+  Very quiet.
+  2026-09-20 Aiko
+  Silent.
+  """
 
 test "a sentence that a review has twice is corrected once, in both places" {
-  tab = open_three_in_favor()
+  tab = open_harbor_view(reviews: three_in_favor)
   tab.visit("/?hotel=my-1&topic=all")
   tab.click(css(".reviews li:first-child .sentence:last-child button"))
   for control in ["Noise: Complaint", "Save"] { tab.click(control) }
@@ -126,10 +122,10 @@ test "a sentence that a review has twice is corrected once, in both places" {
 }
 
 test "while the town is chosen, a change to my hotel is made but reports no move" {
-  tab = open_three_in_favor()
+  tab = open_harbor_view(reviews: three_in_favor)
   tab.click("Port Marlow")
   tab.visit("/?hotel=my-1&topic=all")
-  reading_back.correct(tab, "Silent.", "Noise: Complaint")
+  acting.correct(tab, "Silent.", "Noise: Complaint")
   expect tab.is_visible("Corrected.")
   tab.click("Delete the review by Tom, Oct 12, 2026")
   expect tab.is_visible("Deleted Tom's review.")

@@ -1,5 +1,6 @@
-import test_tabs { BrowserTab, css, open_blank_tab, open_tab, role, wait }
-import ./reading_back { listed, sarcasm }
+import test_tabs { css, open_blank_tab, open_tab, role, wait }
+import ./acting { add_phrase, sarcasm }
+import ./reading_back { listed, listed_corrections }
 
 with test_tabs
 
@@ -7,33 +8,27 @@ with test_tabs
 const other_work =
   `{"corrections":{"stances":[[{"review_id":9,"sentence":"Gone.","topic":"noise"},"praise"]]}}`
 
-fn saved_corrections(tab: BrowserTab) -> List<Text> {
-  tab.visit("/?screen=corrections")
-  tab.reload()
-  tab.texts(css("main q"))
-}
-
 test "Undo keeps what another tab saved unheard before the change" {
   tab = open_tab("/")
   tab.store(:local, "notebook", other_work, is_heard: false)
-  reading_back.correct(tab, sarcasm, "Noise: Complaint")
+  acting.correct(tab, sarcasm, "Noise: Complaint")
   tab.click("Undo")
-  expect saved_corrections(tab) == ["Gone."]
+  expect listed_corrections() == ["Gone. Praise"]
 }
 
 test "Undo keeps what another tab saved unheard after the change" {
   tab = open_tab("/")
-  reading_back.correct(tab, sarcasm, "Noise: Complaint")
+  acting.correct(tab, sarcasm, "Noise: Complaint")
   tab.store(:local, "notebook", other_work, is_heard: false)
   tab.click("Undo")
   expect tab.is_visible("That can't be undone, since another tab has made a change.")
-  expect saved_corrections(tab) == ["Gone."]
+  expect listed_corrections() == ["Gone. Praise"]
 }
 
 test "a change that can't be saved says so, and can still be undone" {
   tab = open_tab("/")
   tab.set_storage_full(true)
-  reading_back.correct(tab, sarcasm, "Noise: Complaint")
+  acting.correct(tab, sarcasm, "Noise: Complaint")
   expect tab.has_text(role(:alert), "Your changes couldn't be saved on this device.")
   expect not listed(tab, "kept").has("The Lantern Inn")
   tab.click("Undo")
@@ -42,8 +37,7 @@ test "a change that can't be saved says so, and can still be undone" {
 
 test "Undo brings back a list that was thrown away, and that's saved" {
   tab = open_tab("/?screen=phrases")
-  tab.type("Noise: Praise", "pin drop")
-  tab.press_in("Noise: Praise", "enter")
+  add_phrase(tab, "Noise: Praise", "pin drop")
   tab.click("Restore the original list")
   tab.click("Restore")
   expect tab.is_visible("The original list is back. Fig Tree Court left your shortlist.")
@@ -93,7 +87,7 @@ test "settings that an earlier build saved are still read, and show the town" {
 
 test "Undo goes after about ten seconds" {
   tab = open_tab("/")
-  reading_back.correct(tab, sarcasm, "Noise: Complaint")
+  acting.correct(tab, sarcasm, "Noise: Complaint")
   wait(9s)
   expect tab.is_visible("Undo")
   wait(2s)

@@ -1,7 +1,8 @@
 // Corrections that were saved when a sentence only ended before a plain space.
 import json
-import test_tabs { BrowserTab, css, open_blank_tab, open_tab, role }
-import ./reading_back { summaries }
+import test_tabs { BrowserTab, css, open_blank_tab, role }
+import ./acting { paste }
+import ./reading_back { listed_corrections, summaries }
 import ./rules/collections
 import ./rules/corrections { Correction, Corrections, Spot }
 import ./rules/sentences
@@ -29,15 +30,6 @@ fn open_on(saved: Str) -> BrowserTab {
   tab
 }
 
-// Each is a sentence and what the traveler says of it.
-fn listed_corrections() -> List<Text> {
-  tab = open_tab("/?screen=corrections")
-  said = tab.texts(css("main .verdict .badge:last-child"))
-  quoted = tab.texts(css("main q"))
-  tab.close()
-  List.filled_by(quoted.size, at => "{quoted[at]} {said[at]}").sorted()
-}
-
 const brass_band = "Wonderfully quiet.If you like a brass band."
 const one_for = "Only 1 of the 3 votes needed: 1 for, 0 against"
 const one_against = "Only 1 of the 3 votes needed: 0 for, 1 against"
@@ -62,7 +54,7 @@ test "a corrected sentence that's now two passes its correction to both" with te
 
 test "such corrections outlast Undo, and a longer text for their review" with test_tabs {
   tab = open_on(saved_before(brass_band, [(brass_band, :complaint)]))
-  reading_back.paste(tab, "2026-11-03 Maria\n{brass_band} Comfy bed.")
+  paste(tab, "2026-11-03 Maria\n{brass_band} Comfy bed.")
   expect summaries(tab, "my-1") == [one_against] and listed_corrections().size == 2
   tab.click("Undo")
   tab.reload()

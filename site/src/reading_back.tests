@@ -8,52 +8,14 @@ pub fn summaries(tab: BrowserTab, hotel: Str) -> List<Text> {
   tab.texts(css("#hotel-{hotel} .summary"))
 }
 
-pub const sarcasm = "Wonderfully quiet, for anyone who sleeps through a brass band."
-
-// `choice` is a radio button's label, such as "Noise: Complaint".
-pub fn correct(tab: BrowserTab, sentence: Str, choice: Str) {
-  tab.click("Misread? {sentence}")
-  tab.click(choice)
-  tab.click("Save")
-}
-
-pub fn add_hotel(tab: BrowserTab, name: Str, price: Str = "120") {
-  tab.click("Add a hotel")
-  tab.type("Name", name)
-  tab.type("Dollars a night", price)
-  tab.click("Save")
-}
-
 pub fn refusals(tab: BrowserTab) -> List<Text> { tab.texts(css("dialog form [role=alert]")) }
 
-pub fn paste(tab: BrowserTab, text: Str, hotel: Str = "Harbor View") {
-  tab.click("Paste reviews of {hotel}")
-  tab.type("Reviews", text)
-  tab.click("Add reviews")
-}
-
-pub const five_reviews = """
-  2026-11-03 Maria
-  Very quiet room.
-
-  Silent all night.
-  2026-10-12 Tom
-  We never heard any noise. Amazing bed.
-  2026-09-20 Aiko
-  Peaceful garden.
-  2026-03-05 Ben
-  It was never quiet.
-  2026-02-14 Lena
-  The bar was loud.
-  """
-
-pub const sixty_percent = "60% in favor: 3 for, 2 against"
-
-// Harbor View, whose id is "my-1", is the traveler's only hotel, and has the five reviews.
-pub fn open_harbor_view() -> BrowserTab {
-  tab = open_tab("/")
-  tab.click("My hotels")
-  add_hotel(tab, "Harbor View")
-  paste(tab, five_reviews)
-  tab
+// The saved corrections, as a new tab lists them. Each is a sentence and what the traveler says of
+// it.
+pub fn listed_corrections() -> List<Text> {
+  tab = open_tab("/?screen=corrections")
+  quoted = tab.texts(css("main q"))
+  said = tab.texts(css("main .verdict .badge:last-child"))
+  tab.close()
+  List.filled_by(quoted.size, at => "{quoted[at]} {said[at]}")
 }

@@ -1,5 +1,6 @@
 import test_tabs { css, open_tab, role }
-import ../reading_back { correct, listed, sarcasm, summaries }
+import ../acting { add_phrase, correct, sarcasm }
+import ../reading_back { listed, summaries }
 
 with test_tabs
 
@@ -125,8 +126,7 @@ test "a sentence counts as the traveler chose, whatever changed while the dialog
 
   chosen = each(Stance.all)
   field = each("Noise: Complaints", "Any topic: Phrases to skip")
-  other.type(field, "quiet")
-  other.press_in(field, "enter")
+  add_phrase(other, field, "quiet")
   tab.click("Noise: {chosen.label}")
   tab.click(if tab.is_disabled("Save") { "Cancel" } else { "Save" })
 

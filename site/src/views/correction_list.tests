@@ -1,5 +1,6 @@
 import test_tabs { css, open_tab }
-import ../reading_back { correct, listed, sarcasm }
+import ../acting { correct, sarcasm }
+import ../reading_back { listed }
 
 with test_tabs
 

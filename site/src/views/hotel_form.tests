@@ -1,14 +1,8 @@
-import test_tabs { BrowserTab, css, open_tab }
-import ../reading_back { add_hotel, listed, refusals, summaries }
+import test_tabs { css, open_tab }
+import ../acting { add_hotel, open_empty_harbor_view }
+import ../reading_back { listed, refusals, summaries }
 
 with test_tabs
-
-fn with_harbor_view() -> BrowserTab {
-  tab = open_tab("/")
-  tab.click("My hotels")
-  add_hotel(tab, "Harbor View")
-  tab
-}
 
 test "with no hotels yet, the finder and Compare say how to begin" {
   tab = open_tab(each("/", "/?screen=compare"))
@@ -22,7 +16,7 @@ test "with no hotels yet, the finder and Compare say how to begin" {
 }
 
 test "a new hotel is unknown, and has the street to itself" {
-  tab = with_harbor_view()
+  tab = open_empty_harbor_view()
   tab.reload()
   expect listed(tab, "unknown") == ["Harbor View"] and tab.count(css("h3")) == 1
   expect summaries(tab, "my-1") == ["No votes, and it takes 3"]
@@ -31,7 +25,7 @@ test "a new hotel is unknown, and has the street to itself" {
 }
 
 test "a hotel can be edited, and that can be undone" {
-  tab = with_harbor_view()
+  tab = open_empty_harbor_view()
   tab.click("Edit Harbor View")
   expect tab.value("Name") == "Harbor View" and tab.value("Dollars a night") == "120"
   tab.type("Name", "HARBOR VIEW")
@@ -49,7 +43,7 @@ test "a hotel can be edited, and that can be undone" {
 }
 
 test "a refusal says why, and keeps what was typed" {
-  tab = with_harbor_view()
+  tab = open_empty_harbor_view()
   add_hotel(tab, "harbor view", price: "0")
   expect refusals(tab) == ["The price has to be in whole dollars, from 1 to 9,999."]
   expect tab.value("Name") == "harbor view" and tab.value("Dollars a night") == "0"
@@ -70,7 +64,7 @@ test "a refusal says why, and keeps what was typed" {
 }
 
 test "two tabs can't add the same name" {
-  first = with_harbor_view()
+  first = open_empty_harbor_view()
   second = open_tab("/")
   second.click("Add a hotel")
   second.type("Name", "bell")
@@ -82,7 +76,7 @@ test "two tabs can't add the same name" {
 }
 
 test "a direction mark doesn't make a name new" {
-  tab = with_harbor_view()
+  tab = open_empty_harbor_view()
   add_hotel(tab, "Harbor\u{200e} View")
   expect refusals(tab) == ["You already have a hotel with that name."]
 }

@@ -1,5 +1,5 @@
 import test_tabs { css, open_tab, role }
-import ../reading_back { correct }
+import ../acting { correct }
 
 with test_tabs
 

@@ -1,8 +1,6 @@
 import test_tabs { css, open_tab, role }
-import ../reading_back {
-  add_hotel, correct, five_reviews, listed, open_harbor_view, paste, refusals, sixty_percent,
-  summaries,
-}
+import ../acting { add_hotel, correct, five_reviews, open_harbor_view, paste, sixty_percent }
+import ../reading_back { listed, refusals, summaries }
 
 with test_tabs
 
@@ -117,10 +115,8 @@ test "two tabs that paste the same reviews add them once" {
 }
 
 test "three guests who write never quiet straight after an emoji are three complaints" {
-  tab = open_tab("/")
-  tab.click("My hotels")
-  add_hotel(tab, "Harbor View")
-  paste(tab, ["Al", "Bo", "Cy"].map(guest => "2026-11-03 {guest}\n☹️Never quiet.").join("\n"))
+  reviews = ["Al", "Bo", "Cy"].map(guest => "2026-11-03 {guest}\n☹️Never quiet.")
+  tab = open_harbor_view(reviews: reviews.join("\n"))
   expect summaries(tab, "my-1") == ["0% in favor: 0 for, 3 against"]
   expect listed(tab, "rejected") == ["Harbor View"]
 }

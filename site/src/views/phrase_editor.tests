@@ -1,17 +1,13 @@
 import test_tabs { BrowserTab, css, open_tab, role }
-import ../reading_back { correct, listed, sarcasm, summaries }
+import ../acting { add_phrase, correct, sarcasm }
+import ../reading_back { listed, summaries }
 
 with test_tabs
-
-fn add(tab: BrowserTab, field: Str, text: Str) {
-  tab.type(field, text)
-  tab.press_in(field, "enter")
-}
 
 test "a new phrase is read in every review, and is kept" {
   tab = open_tab("/")
   tab.click("Phrase list")
-  add(tab, "Noise: Praise", "pin drop")
+  add_phrase(tab, "Noise: Praise", "pin drop")
   expect tab.is_visible("Added “pin drop”. Fig Tree Court joined your shortlist.")
   tab.reload()
   tab.click("Hotels")
@@ -20,7 +16,7 @@ test "a new phrase is read in every review, and is kept" {
 
 test "a new complaint is praise where it's denied" {
   tab = open_tab("/?screen=phrases")
-  add(tab, "Noise: Complaints", "peep")
+  add_phrase(tab, "Noise: Complaints", "peep")
   expect tab.is_visible("Added “peep”. Fig Tree Court joined your shortlist.")
 }
 
@@ -35,17 +31,17 @@ test "removing a phrase loses its votes, and Undo brings them back" {
 
 test "never quiet can't be listed as praise" {
   tab = open_tab("/?screen=phrases")
-  add(tab, "Noise: Praise", "never quiet")
+  add_phrase(tab, "Noise: Praise", "never quiet")
   expect tab.has_text(role(:alert), "“never quiet” has a negative in it")
   expect tab.count(css(".chip", showing: "never quiet")) == 0
   expect tab.is_disabled("Restore the original list")
-  add(tab, "Noise: Praise", "hushed")
+  add_phrase(tab, "Noise: Praise", "hushed")
   expect tab.count(css(".chip", showing: "hushed")) == 1 and tab.count(css(".danger")) == 0
 }
 
 test "a phrase that's listed elsewhere moves" {
   tab = open_tab("/?screen=phrases")
-  add(tab, "Any topic: Phrases to skip", "Earplugs")
+  add_phrase(tab, "Any topic: Phrases to skip", "Earplugs")
   expect tab.is_visible("Moved “Earplugs” here. No hotel changed its group.")
   expect tab.texts(css(".chip", showing: "arplugs")) == ["not even earplugs ×", "Earplugs ×"]
 }
@@ -68,10 +64,10 @@ test "corrections outlast changes to the list, and its restoring" {
 test "a phrase can be reworded, but isn't lost to a wording that's refused" {
   tab = open_tab("/?screen=phrases")
   tab.click("soundproof")
-  add(tab, "Noise: Praise", "not soundproof")
+  add_phrase(tab, "Noise: Praise", "not soundproof")
   expect tab.has_text(role(:alert), "has a negative in it")
   tab.click("soundproof")
-  add(tab, "Noise: Praise", "soundproofed")
+  add_phrase(tab, "Noise: Praise", "soundproofed")
   expect tab.is_visible("Removed “soundproof”. Added “soundproofed”. No hotel changed its group.")
 }
 
@@ -82,9 +78,9 @@ test "a change that moves several hotels names them all" {
   tab.click("Phrase list")
   tab.click("Remove: mold")
   expect tab.is_visible("Removed “mold”. Hotel Tranquil moved to Unknown.")
-  add(tab, "Cleanliness: Complaints", "mold")
+  add_phrase(tab, "Cleanliness: Complaints", "mold")
   expect tab.is_visible("Added “mold”. Hotel Tranquil moved to Guests complained.")
-  add(tab, "Cleanliness: Complaints", "immaculate")
+  add_phrase(tab, "Cleanliness: Complaints", "immaculate")
   expect tab.is_visible(
     "Moved “immaculate” here. Cloister House, Fig Tree Court, Grand Meridian, and Villa Belvedere left your shortlist."
   )
@@ -92,9 +88,9 @@ test "a change that moves several hotels names them all" {
 
 test "a phrase that's accepted counts, even with brackets round it or a doubt in it" {
   tab = open_tab("/?screen=phrases")
-  add(tab, "Noise: Praise", "(pin drop)")
+  add_phrase(tab, "Noise: Praise", "(pin drop)")
   expect tab.is_visible("Added “(pin drop)”. Fig Tree Court joined your shortlist.")
-  add(tab, "Any topic: Praise", "better than expected")
+  add_phrase(tab, "Any topic: Praise", "better than expected")
   tab.type("A review to try", "The bed was better than expected.")
   expect tab.texts(css(".votes .badge")) == ["Beds: Praise"]
 }
@@ -119,7 +115,7 @@ test "each pasted phrase is either listed or named as refused" {
 
 test "listing never quiet as a complaint doesn't let it give way" {
   tab = open_tab("/?screen=phrases")
-  add(tab, "Noise: Complaints", "never quiet")
+  add_phrase(tab, "Noise: Complaints", "never quiet")
   tab.type("A review to try", "The street is never quiet, but the rooms are silent.")
   expect tab.texts(css(".votes .badge")) == ["Noise: Both"]
 }
@@ -136,7 +132,7 @@ fn pin_drop_after_reload(tab: BrowserTab) -> (Bool, Bool) {
 
 test "restoring the list asks first, and anything but a yes changes nothing" {
   tab = open_tab("/?screen=phrases")
-  add(tab, "Noise: Praise", "pin drop")
+  add_phrase(tab, "Noise: Praise", "pin drop")
   before = tab.stored(:local, "notebook")
   tab.click("Restore the original list")
   expect tab.stored(:local, "notebook") == before
@@ -157,7 +153,7 @@ test "restoring the list asks first, and anything but a yes changes nothing" {
 
 test "agreeing restores the list, and Undo brings the traveler's own back" {
   tab = open_tab("/?screen=phrases")
-  add(tab, "Noise: Praise", "pin drop")
+  add_phrase(tab, "Noise: Praise", "pin drop")
   tab.click("Restore the original list")
   tab.click("Cancel")
   tab.click("Restore the original list")
@@ -170,7 +166,7 @@ test "agreeing restores the list, and Undo brings the traveler's own back" {
 
 test "a correction that another tab makes while the question is open is kept" {
   (asking, other) = (open_tab("/?screen=phrases"), open_tab("/"))
-  add(asking, "Noise: Praise", "pin drop")
+  add_phrase(asking, "Noise: Praise", "pin drop")
   asking.click("Restore the original list")
   correct(other, sarcasm, "Noise: Complaint")
   asking.click("Restore")

@@ -1,5 +1,5 @@
 import test_tabs { css, open_tab }
-import ../reading_back { correct, sarcasm }
+import ../acting { correct, sarcasm }
 
 with test_tabs
 

@@ -1,20 +1,8 @@
 import test_tabs { BrowserTab, css, open_tab, wait }
-import ../reading_back { add_hotel, correct, paste, refusals, sixty_percent, summaries }
+import ../acting { add_hotel, correct, open_harbor_view, paste, sixty_percent }
+import ../reading_back { refusals, summaries }
 
 with test_tabs
-
-const harbor_reviews = """
-  2026-11-03 Maria
-  Very quiet room.
-  2026-10-12 Tom
-  We never heard any noise.
-  2026-09-20 Aiko
-  Peaceful garden.
-  2026-03-05 Ben
-  It was never quiet.
-  2026-02-14 Lena
-  The bar was loud.
-  """
 
 const two_for = "Only 2 of the 3 votes needed: 2 for, 0 against"
 const aiko = "Aiko, Sep 20, 2026"
@@ -23,10 +11,7 @@ const lena = "Lena, Feb 14, 2026"
 
 // Harbor View is "my-1" and Bell is "my-2". Harbor View's drawer is open at "All reviews".
 fn open_two_hotels() -> BrowserTab {
-  tab = open_tab("/")
-  tab.click("My hotels")
-  add_hotel(tab, "Harbor View")
-  paste(tab, harbor_reviews)
+  tab = open_harbor_view()
   add_hotel(tab, "Bell", price: "90")
   paste(tab, "2026-08-01 Omar\nVery quiet.\n2026-07-01 Bea\nSilent all night.", hotel: "Bell")
   tab.visit("/?hotel=my-1&topic=all")
@@ -124,7 +109,7 @@ test "a name is shown as it's now spelled, and later pastes go by it" {
   expect bylines(tab)[0] == "MARIA, Nov 3, 2026" and scores(tab) == [sixty_percent, two_for]
 
   change(tab, "Tom, Oct 12, 2026", [("Guest", "Thomas")])
-  paste(tab, "2026-10-12 Thomas\nWe never heard any noise. Amazing bed.")
+  paste(tab, "2026-10-12 Thomas\nWe never heard any noise. Lumpy bed.")
   expect tab.is_visible("0 reviews added, 1 replaced, 0 skipped. No hotel changed its group.")
   paste(tab, "2026-10-12 Tom\nLoud.")
   expect tab.is_visible("1 review added, 0 replaced, 0 skipped. No hotel changed its group.")
@@ -170,7 +155,7 @@ test "a review keeps the text that another tab gave it, and stays deleted if tha
   first.click("Save")
   for tab in [first, second] {
     expect bylines(tab)[3] == "Ben, Mar 6, 2026"
-    expect tab.texts(css(".reviews .words"))[3] == "Very quiet."
+    expect tab.texts(css(".reviews > li:nth-child(4) .words")) == ["Very quiet."]
     expect summaries(tab, "my-1") == ["80% in favor: 4 for, 1 against"]
   }
 

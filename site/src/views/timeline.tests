@@ -1,5 +1,5 @@
 import test_tabs { css, open_tab }
-import ../reading_back { open_harbor_view, paste }
+import ../acting { open_harbor_view, paste }
 import ../rules/hotels { Review }
 
 fn scale_for(dates: [Date]) -> Scale? {

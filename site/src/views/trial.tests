@@ -1,4 +1,5 @@
 import test_tabs { BrowserTab, css, open_tab }
+import ../acting { add_phrase }
 
 with test_tabs
 
@@ -17,8 +18,7 @@ test "a tried review has one vote on a topic, and follows the phrase list" {
   tab = open_tab("/?screen=phrases")
   tab.type("A review to try", "Hushed. Hushed! So hushed.")
   expect tab.texts(css(".votes .badge")) == ["None"]
-  tab.type("Noise: Praise", "hushed")
-  tab.press_in("Noise: Praise", "enter")
+  add_phrase(tab, "Noise: Praise", "hushed")
   expect tab.texts(css(".votes .badge")) == ["Noise: Praise"]
 }
 
@@ -42,8 +42,7 @@ fn votes_for(tab: BrowserTab, review: Str) -> List<Text> {
 
 test "praise that the traveler lists is denied like any other" {
   tab = open_tab("/?screen=phrases")
-  tab.type("Noise: Praise", "restful")
-  tab.press_in("Noise: Praise", "enter")
+  add_phrase(tab, "Noise: Praise", "restful")
   expect votes_for(tab, "A restful night.") == ["Noise: Praise"]
   expect votes_for(tab, "A restful night was impossible.") == ["Noise: Complaint"]
   expect votes_for(tab, "Nobody found it restful.") == ["Noise: Complaint"]
