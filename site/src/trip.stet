@@ -74,7 +74,7 @@ pub fn source_of(review: Review, sentence: Sentence) -> ReadHotel? {
   among = if guestbooks.is_pasted(review.id) { @read_mine } else { @read_town }
   among.first_where(hotel => hotel.reviews.any(it => {
     (it.review.id, it.review.date, it.review.guest) == (review.id, review.date, review.guest)
-      and it.sentences.any(reading => reading.sentence() == sentence)
+      and it.sentences.any(reading => reading.sentence == sentence)
   }))
 }
 

@@ -32,11 +32,12 @@ pub fn ReadHotel.new(hotel: Hotel, index: Index) -> ReadHotel {
 pub data Quote { reading: Reading, stance: Stance, is_corrected: Bool }
 
 pub fn quote(review_id: Int, reading: Reading, topic: Topic, corrections: Corrections) -> Quote {
-  spec correction = corrections.stances.get(Spot { review_id, sentence: reading.text, topic })
+  spec correction =
+    corrections.stances.get(Spot { review_id, sentence: reading.sentence.text, topic })
   claim result.stance == (correction else reading.stance(topic))
   claim result.reading == reading and result.is_corrected == (correction is not none)
 
-  corrected = corrections.stances.get(Spot { review_id, sentence: reading.text, topic })
+  corrected = corrections.stances.get(Spot { review_id, sentence: reading.sentence.text, topic })
   Quote {
     reading,
     stance: corrected else reading.stance(topic),
@@ -92,19 +93,21 @@ fn vote_of(review_id: Int, sentences: [Reading], topic: Topic, corrections: Corr
   // It only praises if the traveler said so, or a sentence has praise that no negative touches.
   claim if result.praises() {
     any reading in sentences {
-      if corrections.stances.get(Spot { review_id, sentence: reading.text, topic }) is some(said) {
+      if corrections.stances.get(Spot { review_id, sentence: reading.sentence.text, topic })
+          is some(said) {
         said.praises()
       } else {
         rulebook_stops.has_clear_praise(reading.context.words, reading.context.matches, topic)
           and not reading.context.is_question
-          and not reading.context.adjoins_question
+          and not reading.sentence.adjoins_question
       }
     }
   }
 
   // No correction is overlooked, and nor is any plain praise or complaint.
   claim every reading in sentences {
-    if corrections.stances.get(Spot { review_id, sentence: reading.text, topic }) is some(said) {
+    if corrections.stances.get(Spot { review_id, sentence: reading.sentence.text, topic })
+        is some(said) {
       (if said.praises() { result.praises() }) and (if said.complains() { result.complains() })
     } else {
       (if reader.plainly_says(reading, topic, :praise) { result.praises() })
@@ -150,7 +153,7 @@ pub proof fn denied_praise_is_never_outvoted(
 ) {
   claim every at, ballot in cast(source, topic, corrections) {
     every reading in source.reviews[at].sentences {
-      spot = Spot { review_id: ballot.review.id, sentence: reading.text, topic }
+      spot = Spot { review_id: ballot.review.id, sentence: reading.sentence.text, topic }
       if reading.findings.any(it => it.topic == topic and it.verdict == :denied_praise)
           and not corrections.stances.has(spot) {
         ballot.vote is :complaint | :mixed

@@ -128,7 +128,7 @@ fn as_read(review: Str) -> List<(List<(Text, Bool, Bool)>, Bool, Bool)> {
     it => (
       it.context.words.map(word => (word.key, word.is_set_off, word.is_wrapped)),
       it.context.is_question,
-      it.context.adjoins_question,
+      it.sentence.adjoins_question,
     )
   )
 }

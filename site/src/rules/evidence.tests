@@ -12,7 +12,9 @@ const inn = hotel([
 fn quoted(side: Side, corrections: Corrections = Corrections {}) -> List<Text> {
   gather(inn, :noise, corrections, Standard {})
     .excerpts(side)
-    .map(it => "{it.ballot.review.id}: {it.quotes.map(quote => quote.reading.text).join(" ")}")
+    .map(
+      it => "{it.ballot.review.id}: {it.quotes.map(quote => quote.reading.sentence.text).join(" ")}"
+    )
 }
 
 test "each side has its own sentences, and one that goes both ways is on both" {
@@ -36,7 +38,8 @@ test "a warning before a but is quoted among the complaints, and wins the hotel 
   warning = "Our room was never quiet, but the garden was peaceful."
   found = gather(hotel([warning, warning, warning]), :noise, Corrections {}, Standard {})
   expect found.standing.has_complaints()
-  expect found.excerpts(each(Side.praise, Side.complaint)).map(it => it.quotes[0].reading.text)
+  expect found.excerpts(each(Side.praise, Side.complaint))
+      .map(it => it.quotes[0].reading.sentence.text)
     == [warning, warning, warning]
 }
 
@@ -46,7 +49,7 @@ test "a sentence isn't counted if it has a phrase or a name of the topic, and ta
   corrections.set(Spot { review_id: 1, sentence: "Not a peep.", topic: :noise }, :neutral)
   uncounted = Topic.all.map(topic => {
     excerpts = gather(source, topic, corrections, Standard {}).excerpts(:neither)
-    excerpts.flat_map(it => it.quotes.map(quote => quote.reading.text)).join(" ")
+    excerpts.flat_map(it => it.quotes.map(quote => quote.reading.sentence.text)).join(" ")
   })
 
   expect uncounted

@@ -17,12 +17,12 @@ pub fn pieces(reading: Reading, about: [Topic]) -> List<Piece> {
     (from, to) = extent(reading, finding)
     start = max(from, done)
     if start >= to { continue }
-    found.push(Piece { text: reading.text[done..start], mark: :plain })
-    found.push(Piece { text: reading.text[start..to], mark: mark_of(reading, finding) })
+    found.push(Piece { text: reading.sentence.text[done..start], mark: :plain })
+    found.push(Piece { text: reading.sentence.text[start..to], mark: mark_of(reading, finding) })
     done = to
   }
 
-  found.push(Piece { text: reading.text[done..], mark: :plain })
+  found.push(Piece { text: reading.sentence.text[done..], mark: :plain })
   found.filter(piece => not piece.text.is_empty())
 }
 
@@ -73,10 +73,10 @@ pub fn explain(reading: Reading, finding: Finding) -> Text {
   } else if finding.stopped_by is some(at) {
     word = reading.context.words[at]
     side = if at < finding.phrase.start { "before" } else { "after" }
-    "may be denied by the negative “{reading.text[word.from..word.to]}” {side} it, so it doesn't count"
+    "may be denied by the negative “{reading.sentence.text[word.from..word.to]}” {side} it, so it doesn't count"
   } else {
     finding.verdict.explanation
   }
 
-  "“{reading.text[from..to]}” {why}."
+  "“{reading.sentence.text[from..to]}” {why}."
 }

@@ -7,7 +7,6 @@ import ./grammar { Clause, Role }
 import ./phrases { Index, Match, Tone }
 import ./rulebook
 import ./rulebook_stops
-import ./sentences { Sentence }
 import ./words { Word }
 
 pub table Verdict  | tone: Tone? | explanation: Str {
@@ -23,30 +22,27 @@ pub table Verdict  | tone: Tone? | explanation: Str {
   named            | none        | "names the topic"
 }
 
-// A sentence, as far as this module needs to know it.
+// What's found in a sentence's text, which each of its phrases is judged by.
 pub type Context {
   pub readonly words: List<Word>,
   pub readonly roles: List<Role>,
   pub readonly matches: List<Match>,
   pub readonly is_question: Bool,
-  pub readonly adjoins_question: Bool,
 }
   claim @roles == grammar.roles(@words) and @roles.size == @words.size
   claim every at, role in @roles { grammar.is_by_the_book(role, @words, at) }
   claim every phrase in @matches { phrase.end <= @words.size }
 
-pub fn Context.new(source: Sentence, index: Index) -> Context {
-  claim result.words == words.split(source.text) and result.matches == index.search(result.words)
-  claim result.is_question == source.text.has('?')
-  claim result.adjoins_question == source.adjoins_question
+pub fn Context.new(text: Str, index: Index) -> Context {
+  claim result.words == words.split(text) and result.matches == index.search(result.words)
+  claim result.is_question == text.has('?')
 
-  sentence = words.split(source.text)
+  sentence = words.split(text)
   Context {
     words: sentence,
     roles: grammar.roles(sentence),
     matches: index.search(sentence),
-    is_question: source.text.has('?'),
-    adjoins_question: source.adjoins_question,
+    is_question: text.has('?'),
   }
 }
 

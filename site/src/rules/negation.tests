@@ -3,6 +3,7 @@ import ./phrases { Meaning, Phrase }
 import ./reader
 import ./starter_phrases
 import ./trying { is_favorable, marks, negatives, symbols, votes }
+import ./sentences { Sentence }
 
 // The verdict on the last phrase about noise.
 fn verdict(text: Str) -> Verdict {

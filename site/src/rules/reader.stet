@@ -22,7 +22,7 @@ pub data Finding {
 }
 
 pub type Reading {
-  pub readonly text: Text,
+  pub readonly sentence: Sentence,
   pub readonly context: Context,
   pub readonly findings: List<Finding>,
 }
@@ -70,7 +70,7 @@ pub type Reading {
   // Nor does praise that's in a question, or that runs into or out of one.
   claim every finding in @findings {
     if finding.verdict.tone == :praise {
-      not @context.is_question and not @context.adjoins_question
+      not @context.is_question and not @sentence.adjoins_question
     }
   }
 
@@ -102,7 +102,7 @@ pub type Reading {
 
   // In a plain statement, each phrase means what the list says.
   claim every phrase in @context.matches {
-    if is_plainly_stated(phrase, @context) { is_taken_as_listed(phrase, @findings) }
+    if is_plainly_stated(phrase, @sentence, @context) { is_taken_as_listed(phrase, @findings) }
   }
 
 // Whether the word at `at` is a negative on one line, with no punctuation or symbol between it and
@@ -120,10 +120,10 @@ spec fn is_unparted_negative(sentence: [Word], at: Int, end: Int) -> Bool {
 }
 
 // A question beside the sentence only costs it its praise.
-spec fn is_plainly_stated(phrase: Match, context: Context) -> Bool {
+spec fn is_plainly_stated(phrase: Match, sentence: Sentence, context: Context) -> Bool {
   not context.is_question
     and rulebook.is_plain(context.words)
-    and (phrase.meaning.tone == :complaint or not context.adjoins_question)
+    and (phrase.meaning.tone == :complaint or not sentence.adjoins_question)
 }
 
 spec fn is_taken_as_listed(phrase: Match, findings: [Finding]) -> Bool {
@@ -139,23 +139,23 @@ pub spec fn plainly_says(reading: Reading, topic: Topic, tone: Tone) -> Bool {
   any phrase in reading.context.matches {
     phrase.meaning.topic == topic
       and phrase.meaning.tone == tone
-      and is_plainly_stated(phrase, reading.context)
+      and is_plainly_stated(phrase, reading.sentence, reading.context)
   }
 }
 
 pub fn read_sentence(sentence: Sentence, index: Index) -> Reading {
   claim is_reading_of(result, sentence, index)
 
-  context = Context(sentence, index)
+  context = Context(sentence.text, index)
   var findings = List<Finding>()
   for phrase in context.matches {
-    findings.push(finding_of(phrase, context, index) else continue)
+    findings.push(finding_of(phrase, sentence, context, index) else continue)
   }
 
-  Reading { text: sentence.text, context, findings }
+  Reading { sentence, context, findings }
 }
 
-fn finding_of(phrase: Match, context: Context, index: Index) -> Finding? {
+fn finding_of(phrase: Match, sentence: Sentence, context: Context, index: Index) -> Finding? {
   require phrase.end <= context.words.size
   claim if result is some(it) and it.verdict.tone == :praise {
     it.phrase == phrase and rulebook_stops.is_clear(phrase, context.words, context.matches)
@@ -166,7 +166,7 @@ fn finding_of(phrase: Match, context: Context, index: Index) -> Finding? {
   }
 
   claim if result?.verdict == :unclear { rulebook.has_negative(context.words) }
-  claim if is_plainly_stated(phrase, context)
+  claim if is_plainly_stated(phrase, sentence, context)
       and phrase.meaning.topic is some(topic)
       and phrase.meaning.tone is some(tone) {
     result is some(it) and it.topic == topic and it.verdict.tone == tone and not it.is_conceded
@@ -188,7 +188,7 @@ fn finding_of(phrase: Match, context: Context, index: Index) -> Finding? {
     Verdict.unclear
   } else if judged.tone == :praise and stops.is_wished_for(phrase, context) {
     Verdict.wished
-  } else if judged.tone == :praise and context.adjoins_question {
+  } else if judged.tone == :praise and sentence.adjoins_question {
     Verdict.questioned
   } else {
     judged
@@ -216,11 +216,10 @@ pub spec fn are_readings_of(readings: [Reading], review: Str, index: Index) -> B
 }
 
 pub spec fn is_reading_of(reading: Reading, sentence: Sentence, index: Index) -> Bool {
-  reading.text == sentence.text
+  reading.sentence == sentence
     and reading.context.words == words.split(sentence.text)
     and reading.context.matches == index.search(reading.context.words)
     and reading.context.is_question == sentence.text.has('?')
-    and reading.context.adjoins_question == sentence.adjoins_question
 }
 
 // An opinion such as "great" is about the nearest topic that its clause names. If there's none, it
@@ -267,10 +266,6 @@ fn is_missing(subject: Match, clause: Clause, context: Context) -> Bool {
     and not context.matches.any(
       it => subject.end <= it.start < clause.end and it.meaning.tone is not none
     )
-}
-
-pub fn Reading.sentence(self) -> Sentence {
-  Sentence { text: @text, adjoins_question: @context.adjoins_question }
 }
 
 // Whether it has one of the topic's phrases or names.
@@ -320,7 +315,7 @@ pub fn Reading.stance(self, topic: Topic) -> Stance {
   claim if result.praises() {
     rulebook_stops.has_clear_praise(@context.words, @context.matches, topic)
       and not @context.is_question
-      and not @context.adjoins_question
+      and not @sentence.adjoins_question
   }
 
   // A complaint that was found counts just when it doesn't give way to praise of the room.

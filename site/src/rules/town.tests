@@ -23,7 +23,8 @@ test "the town's reviews are cut at each stop, as saved corrections expect" {
   for hotel in all {
     for it in ReadHotel(hotel, starter_index).reviews {
       by_hand = it.review.text.replace(". ", ".\n").replace("! ", "!\n").replace("? ", "?\n")
-      expect it.sentences.map(reading => reading.text) == by_hand.lines().map(line => Text(line))
+      expect it.sentences.map(reading => reading.sentence.text)
+        == by_hand.lines().map(line => Text(line))
     }
   }
 }

@@ -38,7 +38,7 @@ view Form(review: Review, reading: Reading) {
   live changes = Topic.all.filter_map(topic => change_to(topic))
 
   // Undo or another tab can take the sentence away while this is open.
-  live source = trip.source_of(review, reading.sentence())
+  live source = trip.source_of(review, reading.sentence)
 
   fn current(topic: Topic) -> Stance {
     ballots.quote(review.id, reading, topic, correcting.beside(review.id)).stance
@@ -48,7 +48,7 @@ view Form(review: Review, reading: Reading) {
   fn change_to(topic: Topic) -> Correction? {
     chosen = try @choices.get(topic)
     if chosen == current(topic) { return none }
-    spot = Spot { review_id: review.id, sentence: reading.text, topic }
+    spot = Spot { review_id: review.id, sentence: reading.sentence.text, topic }
     Correction { spot, stance: if chosen == reading.stance(topic) { none } else { chosen } }
   }
 

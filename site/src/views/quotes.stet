@@ -39,8 +39,8 @@ pub view Sentence(review: Review, reading: Reading, about: List<Topic>) {
     }
     <button
       class="plain"
-      aria-label="Misread? {reading.text}"
-      on.click={correction_dialog.open(review, reading.sentence())}
+      aria-label="Misread? {reading.sentence.text}"
+      on.click={correction_dialog.open(review, reading.sentence)}
     >
       <Icon name={icons.pencil}/>
       "Misread?"

@@ -76,7 +76,7 @@ pub view Timeline(hotel: Hotel, evidence: Evidence) {
       <span
         class="vote weight-{tallies.weight(ballot, trip.standard.discount)}"
         data-tone={ballot.vote.name}
-        data-tip="{quotes.byline(ballot.review)}: {ballot.quotes.map(it => it.reading.text).join(" ")}"
+        data-tip="{quotes.byline(ballot.review)}: {ballot.quotes.map(it => it.reading.sentence.text).join(" ")}"
         style.left="{scale.position(ballot.review.date)}%"
       ></span>
     }
