@@ -1,5 +1,6 @@
 // Shows the reader's work, by marking the words that each finding rests on.
 import ./grammar { Role }
+import ./negation { Verdict }
 import ./reader { Finding, Reading }
 import ./topics { Topic }
 
@@ -29,7 +30,7 @@ pub fn pieces(reading: Reading, about: [Topic]) -> List<Piece> {
 fn mark_of(reading: Reading, finding: Finding) -> Mark {
   if finding.verdict == :named { return :subject }
   if reading.is_outweighed(finding) { return :set_aside }
-  match finding.verdict.tone {
+  match finding.tone() {
     some(:praise) => :praise
     some(:complaint) => :complaint
     none => :set_aside
@@ -41,7 +42,7 @@ fn extent(reading: Reading, finding: Finding) -> (Size, Size) {
   roles = reading.context.roles
   clause = grammar.clause_around(roles, finding.phrase.start)
   var start = finding.phrase.start, end = finding.phrase.end
-  if qualifier_of(finding) is some(qualifier) {
+  if qualifier_of(finding.verdict) is some(qualifier) {
     if roles[clause.start..start].find_last(qualifier) is some(at) {
       start = clause.start + at
     } else if roles[start..clause.end].find(qualifier) is some(at) {
@@ -52,31 +53,31 @@ fn extent(reading: Reading, finding: Finding) -> (Size, Size) {
   (reading.context.words[start].from, reading.context.words[end - 1].to)
 }
 
-fn qualifier_of(finding: Finding) -> Role? {
-  // The negator that stopped it may be far away, so `explain` names that one instead.
-  if finding.stopped_by is not none and finding.phrase.meaning.tone == :praise { return none }
-
-  match finding.verdict {
-    :denied_praise | :denied_complaint | :missing | :unclear => :negator
-    :doubted => :doubt
-    :wished | :questioned => if finding.phrase.meaning.tone == :complaint { :negator } else { none }
-    :praise | :complaint | :named => none
-  }
+table qualifier_of(verdict: Verdict) -> Role? {
+  :denied_praise or :denied_complaint or :missing or :unclear => :negator
+  :doubted_or_asked               => :doubt
+  :praise or :complaint or :named => none
 }
 
 // Says in a sentence what the reader made of a finding.
 pub fn explain(reading: Reading, finding: Finding) -> Text {
   (from, to) = extent(reading, finding)
-  is_outweighed = finding.verdict.tone is not none and reading.is_outweighed(finding)
-  why = if is_outweighed {
-    "gives way to the sentence's main point"
-  } else if finding.stopped_by is some(at) {
-    word = reading.context.words[at]
-    side = if at < finding.phrase.start { "before" } else { "after" }
-    "may be denied by the negative “{reading.sentence.text[word.from..word.to]}” {side} it, so it doesn't count"
-  } else {
-    finding.verdict.explanation
+  "“{reading.sentence.text[from..to]}” {reason(reading, finding)}."
+}
+
+fn reason(reading: Reading, finding: Finding) -> Text {
+  if reading.is_outweighed(finding) { return "gives way to the sentence's main point" }
+
+  obstacle = finding.obstacle else return finding.verdict.explanation
+  why = match obstacle {
+    :negative(at) => {
+      word = reading.context.words[at]
+      side = if at < finding.phrase.start { "before" } else { "after" }
+      "may be denied by the negative “{reading.sentence.text[word.from..word.to]}” {side} it"
+    }
+    :wish => "may be only a wish, with the “would” after it"
+    :adjoining_question => "may be part of the question beside it"
   }
 
-  "“{reading.sentence.text[from..to]}” {why}."
+  "{why}, so it doesn't count"
 }

@@ -15,9 +15,7 @@ pub table Verdict  | tone: Tone? | explanation: Str {
   denied_praise    | :complaint  | "denies the praise, so it's a complaint"
   denied_complaint | :praise     | "denies the complaint, so it's praise"
   missing          | :complaint  | "says it was missing, so it's a complaint"
-  doubted          | none        | "was only hoped, feared or asked, so it doesn't count"
-  wished           | none        | "may be only a wish, with the “would” after it, so it doesn't count"
-  questioned       | none        | "may be part of the question beside it, so it doesn't count"
+  doubted_or_asked | none        | "was only hoped, feared or asked, so it doesn't count"
   unclear          | none        | "is near a negative that may apply to it, so it doesn't count"
   named            | none        | "names the topic"
 }
@@ -60,7 +58,7 @@ pub fn judge_praise(context: Context, phrase: Match) -> Verdict {
 
   clause = grammar.clause_around(context.roles, phrase.start)
   if context.is_question or context.roles[clause.start..phrase.start].has(:doubt) {
-    return :doubted
+    return :doubted_or_asked
   }
 
   // A doubt inside the phrase is part of the praise, as in "better than expected". A negator isn't.
@@ -69,7 +67,7 @@ pub fn judge_praise(context: Context, phrase: Match) -> Verdict {
     return :denied_praise
   }
 
-  if ends_doubted_list(context, phrase) { return :doubted }
+  if ends_doubted_list(context, phrase) { return :doubted_or_asked }
   if is_taken_back(context, clause) { :unclear } else { :praise }
 }
 
@@ -87,7 +85,7 @@ pub fn judge_complaint(context: Context, phrase: Match) -> Verdict {
   roles = List.filled_by(context.roles.size, at => role_toward(phrase, at, context))
   clause = grammar.clause_around(roles, phrase.start)
   lead = roles[clause.start..phrase.start]
-  if context.is_question or lead.has(:doubt) { return :doubted }
+  if context.is_question or lead.has(:doubt) { return :doubted_or_asked }
   if is_denied_afterward(roles, phrase, clause) { return :unclear }
   if not lead.has(:negator) { return :complaint }
 

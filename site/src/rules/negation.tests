@@ -1,14 +1,20 @@
 import ./fixtures { starter_index }
 import ./phrases { Meaning, Phrase }
-import ./reader
+import ./reader { Finding }
 import ./starter_phrases
 import ./trying { is_favorable, marks, negatives, symbols, votes }
 import ./sentences { Sentence }
 
-// The verdict on the last phrase about noise.
-fn verdict(text: Str) -> Verdict {
+// What's found of the last phrase about noise.
+fn finding_in(text: Str) -> Finding {
   findings = reader.read_sentence(Sentence { text }, starter_index).findings
-  (findings.last_where(it => it.topic == :noise) else panic("there's no phrase")).verdict
+  findings.last_where(it => it.topic == :noise) else panic("there's no phrase")
+}
+
+// This is none if there's an obstacle to it.
+fn verdict(text: Str) -> Verdict? {
+  found = finding_in(text)
+  if found.obstacle is none { found.verdict } else { none }
 }
 
 test "denied praise is a complaint" {
@@ -64,6 +70,12 @@ test "praise that a negator may reach doesn't count" {
     "Not a relaxing, calm, quiet place.",
     "Not a nice and very quiet place.",
     "We never had a night that was, you know, quiet.",
+  )
+  expect finding_in(text).obstacle is some(:negative(_)) and finding_in(text).tone() is none
+}
+
+test "praise that the next clause takes back doesn't count" {
+  text = each(
     "The room was quiet, NOT.",
     "Quiet, but not at night.",
     "The street was quiet but our room was not.",
@@ -132,7 +144,7 @@ test "hopes, fears and questions don't count" {
     "It could be quieter.",
     "We hoped for a calm and quiet room.",
   )
-  expect verdict(text) == :doubted
+  expect verdict(text) == :doubted_or_asked
 }
 
 type Padding = really | ever | comma | exactly | at_all | what_you_would_call

@@ -6,19 +6,24 @@ import ./rulebook
 import ./rulebook_stops
 import ./sentences { Sentence }
 import ./stances { Stance }
-import ./stops
+import ./stops { Obstacle }
 import ./topics { Topic }
 import ./words { Word }
 
-// What one phrase says about one topic. If it would have been praise but for a negator, it's
-// unclear, and `stopped_by` is that word's position.
+// What one phrase says about one topic. Praise may have an `obstacle`, which keeps it from
+// counting.
 pub data Finding {
   topic: Topic,
   phrase: Match,
   verdict: Verdict,
-  stopped_by: Size?,
+  obstacle: Obstacle?,
   is_conceded: Bool,
   is_about_a_room: Bool,
+}
+
+// The side that it counts for, unless it's outweighed.
+pub fn Finding.tone(self) -> Tone? {
+  if @obstacle is none { @verdict.tone } else { none }
 }
 
 pub type Reading {
@@ -38,12 +43,12 @@ pub type Reading {
 
   // "Never quiet" can't count as praise, whatever the phrase list holds.
   claim every finding in @findings {
-    if finding.verdict.tone == :praise { rulebook.reads_as_praise(finding.phrase, @context.words) }
+    if finding.tone() == :praise { rulebook.reads_as_praise(finding.phrase, @context.words) }
   }
 
   // This is the promise under "Try to fool the reader". It doesn't depend on the rulebook.
   claim every finding in @findings {
-    if finding.phrase.meaning.tone == :praise and finding.verdict.tone == :praise {
+    if finding.phrase.meaning.tone == :praise and finding.tone() == :praise {
       every at in max(0, finding.phrase.start - 1)..finding.phrase.end {
         @context.words[at].key is not "never" | "not" | "no"
       }
@@ -53,7 +58,7 @@ pub type Reading {
   // A guest's complaint is never made into praise by a negative from across a mark. This doesn't
   // depend on what the rulebook calls an aside or a denial.
   claim every finding in @findings {
-    if finding.phrase.meaning.tone == :complaint and finding.verdict.tone == :praise {
+    if finding.phrase.meaning.tone == :complaint and finding.tone() == :praise {
       any at in 0..finding.phrase.start {
         is_unparted_negative(@context.words, at, finding.phrase.start)
       }
@@ -62,37 +67,38 @@ pub type Reading {
 
   // Praise that a negative stops never counts, whatever the phrase list holds.
   claim every finding in @findings {
-    if finding.verdict.tone == :praise {
+    if finding.tone() == :praise {
       rulebook_stops.is_clear(finding.phrase, @context.words, @context.matches)
     }
   }
 
   // Nor does praise that's in a question, or that runs into or out of one.
   claim every finding in @findings {
-    if finding.verdict.tone == :praise {
-      not @context.is_question and not @sentence.adjoins_question
-    }
+    if finding.tone() == :praise { not @context.is_question and not @sentence.adjoins_question }
   }
 
   // Nor does a wish, such as "a quiet room would be nice".
   claim every finding in @findings {
-    if finding.verdict.tone == :praise {
+    if finding.tone() == :praise {
       not rulebook_stops.is_wished_for(finding.phrase, @context.words, @context.matches)
     }
   }
 
   // Listed praise is only held against a hotel if a negative denies it outright.
   claim every finding in @findings {
-    if finding.phrase.meaning.tone == :praise and finding.verdict.tone == :complaint {
+    if finding.phrase.meaning.tone == :praise and finding.tone() == :complaint {
       rulebook.is_denied_outright(finding.phrase, @context.words)
     }
   }
 
-  // Stopped praise counts for neither side, and there's a negator to show for it.
+  // Only praise has an obstacle, and it then counts for neither side.
   claim every finding in @findings {
-    if finding.stopped_by is some(at) {
-      finding.verdict == :unclear and rulebook.is_negative(@context.words, at)
-    }
+    if finding.obstacle is not none { finding.verdict.tone == :praise and finding.tone() is none }
+  }
+
+  // Praise that's said to be stopped by a negative has one to show for it.
+  claim every finding in @findings {
+    if finding.obstacle is some(:negative(at)) { rulebook.is_negative(@context.words, at) }
   }
 
   // The traveler is only told of a negative if the sentence has one.
@@ -129,7 +135,7 @@ spec fn is_plainly_stated(phrase: Match, sentence: Sentence, context: Context) -
 spec fn is_taken_as_listed(phrase: Match, findings: [Finding]) -> Bool {
   if phrase.meaning.topic is some(topic) and phrase.meaning.tone is some(tone) {
     any it in findings {
-      it.topic == topic and it.verdict.tone == tone and not it.is_conceded
+      it.topic == topic and it.tone() == tone and not it.is_conceded
     }
   }
 }
@@ -157,7 +163,7 @@ pub fn read_sentence(sentence: Sentence, index: Index) -> Reading {
 
 fn finding_of(phrase: Match, sentence: Sentence, context: Context, index: Index) -> Finding? {
   require phrase.end <= context.words.size
-  claim if result is some(it) and it.verdict.tone == :praise {
+  claim if result is some(it) and it.tone() == :praise {
     it.phrase == phrase and rulebook_stops.is_clear(phrase, context.words, context.matches)
   }
 
@@ -165,16 +171,19 @@ fn finding_of(phrase: Match, sentence: Sentence, context: Context, index: Index)
     it.is_about_a_room == rulebook.is_about_a_room(phrase, context.words)
   }
 
-  claim if result?.verdict == :unclear { rulebook.has_negative(context.words) }
+  claim if result is some(it) and (it.verdict == :unclear or it.obstacle is some(:negative(_))) {
+    rulebook.has_negative(context.words)
+  }
+
   claim if is_plainly_stated(phrase, sentence, context)
       and phrase.meaning.topic is some(topic)
       and phrase.meaning.tone is some(tone) {
-    result is some(it) and it.topic == topic and it.verdict.tone == tone and not it.is_conceded
+    result is some(it) and it.topic == topic and it.tone() == tone and not it.is_conceded
   }
 
   clause = grammar.clause_around(context.roles, phrase.start)
   topic = try topic_of(phrase, clause, context)
-  judged = match phrase.meaning.tone {
+  verdict = match phrase.meaning.tone {
     some(:praise) => negation.judge_praise(context, phrase)
     some(:complaint) => match negation.judge_complaint(context, phrase) {
       :complaint if hides_denied_praise(phrase, context, index) => :denied_praise
@@ -183,21 +192,16 @@ fn finding_of(phrase: Match, sentence: Sentence, context: Context, index: Index)
     none => if is_missing(phrase, clause, context) { :missing } else { :named }
   }
 
-  stopped_by = if judged.tone == :praise { stops.find(phrase, context) } else { none }
-  verdict = if stopped_by is not none {
-    Verdict.unclear
-  } else if judged.tone == :praise and stops.is_wished_for(phrase, context) {
-    Verdict.wished
-  } else if judged.tone == :praise and sentence.adjoins_question {
-    Verdict.questioned
+  obstacle = if verdict.tone == :praise {
+    stops.obstacle_to(phrase, sentence, context)
   } else {
-    judged
+    none
   }
 
   is_conceded = grammar.is_conceded(context.roles, clause)
   is_about_a_room =
     context.words[clause.start..clause.end].any(word => word.key is "room" | "rooms" | "room's")
-  Finding { topic, phrase, verdict, stopped_by, is_conceded, is_about_a_room }
+  Finding { topic, phrase, verdict, obstacle, is_conceded, is_about_a_room }
 }
 
 pub fn read_review(text: Str, index: Index) -> List<Reading> {
@@ -276,9 +280,9 @@ pub fn Reading.mentions(self, topic: Topic) -> Bool {
 // A conceded opinion only gives way to another on the same topic. So "a comfy bed but a weak
 // shower" still praises the bed.
 pub fn Reading.is_outweighed(self, finding: Finding) -> Bool {
-  // Stopped praise can't help a hotel by canceling a complaint.
-  claim if result and finding.verdict.tone == :complaint {
-    @findings.any(it => it.topic == finding.topic and not it.is_conceded and it.stopped_by is none)
+  // Only another complaint, or praise of the room, can take a complaint's place.
+  claim if @findings.has(finding) and finding.tone() == :complaint {
+    result == (gives_way_to_complaint(finding, self) or gives_way_to_praise(finding, self))
   }
 
   finding.is_conceded
@@ -288,28 +292,34 @@ pub fn Reading.is_outweighed(self, finding: Finding) -> Bool {
 }
 
 fn outweighs(main: Finding, conceded: Finding) -> Bool {
-  if conceded.verdict == :denied_praise { return false }
+  side = conceded.tone() else return false
+  if conceded.verdict == :denied_praise or not has_weight(main.obstacle, side) { return false }
 
-  // Silent rooms answer a noisy street, but a peaceful garden doesn't answer a noisy room. A
-  // question on the next line costs the guest their praise, but doesn't make them a complainer.
-  is_answer = main.verdict.tone == :praise or main.verdict == :questioned
-  if conceded.verdict.tone == :complaint and is_answer {
+  // Silent rooms answer a noisy street, but a peaceful garden doesn't answer a noisy room.
+  if side == :complaint and main.verdict.tone == :praise {
     return main.is_about_a_room and not conceded.is_about_a_room
   }
 
-  // Stopped praise doesn't leave the vote to conceded praise, as it would in "quiet by day, but a
-  // peaceful night is impossible here".
   main.verdict.tone is not none
-    or (main.stopped_by is not none and conceded.verdict.tone == :praise)
+}
+
+// Whether the main point, with this obstacle to it, still weighs against a conceded opinion.
+table has_weight(obstacle: Obstacle?, conceded: Tone) -> Bool {
+  none                      | _       => true
+  // A question on the next line costs the guest their praise, but doesn't make them a complainer.
+  some(:adjoining_question) | _       => true
+  // "Quiet by day, but a peaceful night is impossible here" doesn't leave the vote to "quiet".
+  some(:negative(_))        | :praise => true
+  _                         | _       => false
 }
 
 pub fn Reading.stance(self, topic: Topic) -> Stance {
   claim if result.praises() {
-    @findings.any(it => it.topic == topic and it.verdict.tone == :praise)
+    @findings.any(it => it.topic == topic and it.tone() == :praise)
   }
 
   claim if result.complains() {
-    @findings.any(it => it.topic == topic and it.verdict.tone == :complaint)
+    @findings.any(it => it.topic == topic and it.tone() == :complaint)
   }
 
   claim if result.praises() {
@@ -320,12 +330,12 @@ pub fn Reading.stance(self, topic: Topic) -> Stance {
 
   // A complaint that was found counts just when it doesn't give way to praise of the room.
   claim result.complains() == any it in @findings {
-    it.topic == topic and it.verdict.tone == :complaint and not gives_way_to_praise(it, self)
+    it.topic == topic and it.tone() == :complaint and not gives_way_to_praise(it, self)
   }
 
   // Praise in the main clause always counts, so with such a complaint the sentence goes both ways.
   claim every it in @findings {
-    if it.topic == topic and it.verdict.tone == :praise and not it.is_conceded { result.praises() }
+    if it.topic == topic and it.tone() == :praise and not it.is_conceded { result.praises() }
   }
 
   // A reader that took no side would keep the claims above, but not these.
@@ -342,15 +352,23 @@ spec fn gives_way_to_praise(complaint: Finding, reading: Reading) -> Bool {
     and not rulebook.is_about_a_room(complaint.phrase, reading.context.words)
     and any praise in reading.findings {
       praise.topic == complaint.topic
-        and (praise.verdict.tone == :praise or praise.verdict == :questioned)
+        and praise.verdict.tone == :praise
+        and praise.obstacle is none | some(:adjoining_question)
         and not praise.is_conceded
         and rulebook.is_about_a_room(praise.phrase, reading.context.words)
     }
 }
 
+// "It was noisy by day, but a racket at night."
+spec fn gives_way_to_complaint(complaint: Finding, reading: Reading) -> Bool {
+  complaint.is_conceded and complaint.verdict != :denied_praise and any other in reading.findings {
+    other.topic == complaint.topic and other.tone() == :complaint and not other.is_conceded
+  }
+}
+
 fn Reading.stance_of(self, finding: Finding, topic: Topic) -> Stance {
   if finding.topic != topic or @is_outweighed(finding) { return :neutral }
-  match finding.verdict.tone {
+  match finding.tone() {
     some(:praise) => :praise
     some(:complaint) => :complaint
     none => :neutral

@@ -1,14 +1,35 @@
-// Finds a negative or a wish that stops praise from counting. Nobody can always tell what those
-// apply to, so these rules would rather lose true praise than count false praise.
+// Finds the negative, the wish or the question that stops praise from counting. Nobody can always
+// tell what those apply to, so these rules would rather lose true praise than count false praise.
 import ./grammar
 import ./negation { Context }
 import ./phrases { Match }
 import ./rulebook
 import ./rulebook_stops
+import ./sentences { Sentence }
 import ./shapes
 
+// Why a phrase that reads as praise doesn't count.
+pub type Obstacle =
+  | negative(at: Size)  // That's the negator's position among the words.
+  | wish
+  | adjoining_question
+
+// If there are several, the traveler is told of the first in that order.
+pub fn obstacle_to(praise: Match, sentence: Sentence, context: Context) -> Obstacle? {
+  require praise.end <= context.roles.size
+  claim (result is none)
+    == (rulebook_stops.is_clear(praise, context.words, context.matches)
+      and not rulebook_stops.is_wished_for(praise, context.words, context.matches)
+      and not sentence.adjoins_question)
+  claim if result is some(:negative(at)) { rulebook.is_negative(context.words, at) }
+
+  if stopping_negator(praise, context) is some(at) { return :negative(at) }
+  if is_wished_for(praise, context) { return :wish }
+  if sentence.adjoins_question { :adjoining_question } else { none }
+}
+
 // The position of a negator that stops this phrase.
-pub fn find(phrase: Match, context: Context) -> Size? {
+fn stopping_negator(phrase: Match, context: Context) -> Size? {
   require phrase.end <= context.roles.size
   claim (result is none) == rulebook_stops.is_clear(phrase, context.words, context.matches)
   claim if result is some(at) { rulebook.is_negative(context.words, at) }
@@ -34,7 +55,7 @@ fn later_in_clause(phrase: Match, context: Context) -> Size? {
 }
 
 // "A quiet room would have been nice."
-pub fn is_wished_for(phrase: Match, context: Context) -> Bool {
+fn is_wished_for(phrase: Match, context: Context) -> Bool {
   require phrase.end <= context.roles.size
   claim result == rulebook_stops.is_wished_for(phrase, context.words, context.matches)
 
