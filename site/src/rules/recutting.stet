@@ -1,8 +1,8 @@
 // Finds where a sentence has gone, if it was corrected when reviews were cut as old_sentences.stet
 // cuts them.
 import unicode
+import old_cutting/old_sentences
 import ./characters
-import ./old_sentences
 import ./sentences
 import ./words
 

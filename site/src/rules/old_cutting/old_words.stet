@@ -1,7 +1,10 @@
 // words.stet as old_sentences.stet had it. Don't mend it, or old corrections will be misplaced.
 import unicode
-import ./grammar
-import ./words { Word, pause }
+import ./old_grammar
+
+pub data Word { key: Text, from: Size, to: Size, is_set_off: Bool = false }
+
+const pause = ","
 
 // These pairs mean something that neither word does alone, so each becomes a single word.
 const idioms: List<Text> = [
@@ -133,7 +136,8 @@ fn key_of(written: Str) -> Text {
 // A negative prefix is joined to its word, so that "non-soundproof" is no more praise than
 // "unclean" is.
 fn is_one_word(first: Str, second: Str) -> Bool {
-  idioms.has("{first} {second}") or (first is "non" | "un" and grammar.role_of(second) == :plain)
+  idioms.has("{first} {second}")
+    or (first is "non" | "un" and old_grammar.role_of(second) == :plain)
 }
 
 fn add_word(edit found: List<Word>, take word: Word) {

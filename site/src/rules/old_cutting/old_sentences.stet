@@ -1,9 +1,11 @@
 // How reviews were cut when a sentence only ended before a plain space. It's kept to find what the
-// corrections of that time were about, so don't mend it.
+// corrections of that time were about, so don't mend it. package.stet keeps this folder from
+// importing the rest of the program, so no change to today's cutting can reach it.
+pub module
+
 import unicode
-import ./grammar
+import ./old_grammar
 import ./old_words
-import ./shapes
 
 pub fn split(review: Str) -> List<Text> {
   var found = List<Text>(), paragraph = List<Text>()
@@ -47,14 +49,8 @@ fn runs_on(earlier: [Text], next: Str) -> Bool {
   not ends_with_stop(last)
     or last.ends_with("..")
     or (key_before_stop(last) is some(key) and old_words.is_abbreviation(key))
-    or opens_with_bare_denial(next)
+    or old_grammar.opens_with_bare_denial(old_words.split(next))
     or is_drawn_out(earlier, next)
-}
-
-// "Not really" does, but "it is never, ever quiet" goes on to say what it denies.
-fn opens_with_bare_denial(piece: Str) -> Bool {
-  joined = old_words.split(", {piece}")
-  shapes.bare_denial_after(joined, 0) is some(at) and grammar.roles(joined).get(at + 1) != :aside
 }
 
 // "Never. Ever. Quiet."
@@ -65,9 +61,9 @@ fn is_drawn_out(earlier: [Text], next: Str) -> Bool {
 }
 
 // The role of a piece's word, if it has just one.
-fn lone_role(piece: Str) -> grammar.Role? {
+fn lone_role(piece: Str) -> old_grammar.Role? {
   [word] = old_words.split(piece) else return none
-  grammar.role_of(word.key)
+  old_grammar.role_of(word.key)
 }
 
 fn is_mid_clause(piece: Str, next: Str) -> Bool {
