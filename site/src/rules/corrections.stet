@@ -25,19 +25,6 @@ pub fn Corrections.set(edit self, spot: Spot, stance: Stance?) {
   }
 }
 
-// With a correction there already, the sentence takes the vote that the two cast together.
-pub fn Corrections.join(edit self, spot: Spot, stance: Stance) {
-  spec earlier = (old @stances).get(spot) else :neutral
-  claim @stances.get(spot) is some(both)
-    and both.praises() == (earlier.praises() or stance.praises())
-    and both.complains() == (earlier.complains() or stance.complains())
-  claim every other: Spot {
-    other == spot or @stances.get(other) == (old @stances).get(other)
-  }
-
-  @set(spot, stances.combine([@stances.get(spot) else :neutral, stance]))
-}
-
 pub data Correction { spot: Spot, stance: Stance? }
 
 pub fn Corrections.apply(edit self, changes: [Correction]) {

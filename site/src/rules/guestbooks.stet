@@ -6,8 +6,9 @@ import ./corrections { Correction, Corrections, Spot }
 import ./hotels { Review }
 import ./names
 import ./pastes { Pasted }
-import ./recutting
 import ./sentences
+
+part recutting
 
 pub const most_reviews = 1000
 
@@ -22,7 +23,7 @@ pub type Guestbook {
   pub readonly reviews: Map<Signature, Review>,
   pub readonly corrections: Corrections,
   pub readonly last_id: Int,
-  // What was saved without this field has corrections that name old_sentences.stet's sentences.
+  // What was saved without this field has corrections for recutting.stet to move.
   pub readonly needs_recut: Bool = true,
 }
   claim @reviews.size <= 1000 and @last_id <= 0
@@ -238,66 +239,6 @@ pub fn Guestbook.correct(edit self, changes: [Correction]) -> Bool {
 
 fn Guestbook.has_sentence(self, spot: Spot) -> Bool {
   @reviews.any((_, it) => it.id == spot.review_id and sentences.split(it.text).has(spot.sentence))
-}
-
-// Moves each correction to the sentences that now hold its words.
-pub fn Guestbook.recut(edit self) {
-  claim identical(@reviews, old @reviews) and @last_id == old @last_id and not @needs_recut
-  claim if not old @needs_recut { identical(self, old self) }
-
-  // None is lost, and each still counts.
-  claim if old @needs_recut {
-    every spot, stance in old @corrections.stances {
-      every sentence in holders(@reviews, spot) {
-        @corrections.stances.get(Spot { ..spot, sentence }) is some(now)
-          and (if stance.praises() { now.praises() })
-          and (if stance.complains() { now.complains() })
-      }
-    }
-  }
-
-  // Each that there is now comes from those, and takes no side that they didn't.
-  claim if old @needs_recut {
-    every spot, now in @corrections.stances {
-      (any earlier, _ in old @corrections.stances { lands_on(spot, earlier, @reviews) })
-        and (if now.praises() {
-          any earlier, stance in old @corrections.stances {
-            stance.praises() and lands_on(spot, earlier, @reviews)
-          }
-        })
-        and (if now.complains() {
-          any earlier, stance in old @corrections.stances {
-            stance.complains() and lands_on(spot, earlier, @reviews)
-          }
-        })
-    }
-  }
-
-  if not @needs_recut { return }
-
-  var moved = Corrections {}
-  for spot, stance in @corrections.stances {
-    for sentence in holders(@reviews, spot) { moved.join(Spot { ..spot, sentence }, stance) }
-  }
-
-  @corrections = moved
-  @needs_recut = false
-}
-
-spec fn lands_on(spot: Spot, earlier: Spot, reviews: Map<Signature, Review>) -> Bool {
-  spot.review_id == earlier.review_id
-    and spot.topic == earlier.topic
-    and holders(reviews, earlier).has(spot.sentence)
-}
-
-fn holders(reviews: Map<Signature, Review>, spot: Spot) -> List<Text> {
-  claim not result.is_empty()
-
-  for _, review in reviews {
-    if review.id == spot.review_id { return recutting.holders(review.text, spot.sentence) }
-  }
-
-  panic("a correction doesn't outlive its review")
 }
 
 // The ids that were given out since then aren't used again.
