@@ -2,8 +2,8 @@
 import ./collection
 import ./notebook
 import ./rules/corrections { Correction, Corrections, Spot }
-import ./rules/guestbooks
 import ./rules/stances { Stance }
+import ./trip
 
 // Those of the traveler's own hotels come first, and each set's go from the latest.
 pub live all = (entries(notebook.corrected) + entries(collection.corrected)).reversed()
@@ -12,15 +12,10 @@ fn entries(made: Corrections) -> List<(Spot, Stance)> {
   made.stances.map((spot, stance) => (spot, stance))
 }
 
-// The corrections of the set that this review is in.
-pub fn beside(review_id: Int) -> Corrections {
-  if guestbooks.is_pasted(review_id) { collection.corrected } else { notebook.corrected }
-}
-
 // The changes are all to one review.
 pub fn correct(changes: List<Correction>) {
   what = if changes.all(it => it.stance is none) { "Correction removed." } else { "Corrected." }
-  if changes.first() is some(first) and guestbooks.is_pasted(first.spot.review_id) {
+  if changes.first() is some(first) and trip.set_of_review(first.spot.review_id) == :mine {
     collection.correct(first.spot.review_id, changes, what)
   } else {
     notebook.correct(changes, what)

@@ -5,11 +5,11 @@ import ./collection
 import ./notebook
 import ./rules/ballots { ReadHotel }
 import ./rules/collections
+import ./rules/corrections { Corrections }
 import ./rules/evidence { Assessment }
 import ./rules/guestbooks
 import ./rules/hotels { Hotel, Review }
 import ./rules/phrases { Index }
-import ./rules/sentences { Sentence }
 import ./rules/shortlist { Group, Order }
 import ./rules/standards { Adjustment, Standard }
 import ./rules/topics { Topic }
@@ -48,34 +48,58 @@ live assessed_town = @read_town.map(hotel => evidence.assess(hotel, notebook.cor
 live assessed_mine =
   @read_mine.map(hotel => evidence.assess(hotel, collection.corrected, @standard))
 
-pub live hotels = if @chosen_set == :town { @assessed_town } else { @assessed_mine }
+pub live hotels = assessed_in(@chosen_set)
 
-fn set_of(hotel_id: Str) -> HotelSet {
-  if collections.number_of(hotel_id) is none { :town } else { :mine }
+// An id says which set it's from, so a link or a correction works whichever set is chosen.
+fn set_of_hotel(id: Str) -> HotelSet {
+  if collections.number_of(id) is none { :town } else { :mine }
+}
+
+pub fn set_of_review(id: Int) -> HotelSet {
+  if guestbooks.is_pasted(id) { :mine } else { :town }
+}
+
+fn hotels_in(set: HotelSet) -> List<Hotel> {
+  if set == :town { town.all } else { collection.hotels }
+}
+
+fn corrections_in(set: HotelSet) -> Corrections {
+  if set == :town { notebook.corrected } else { collection.corrected }
+}
+
+fn read_in(set: HotelSet) -> List<ReadHotel> {
+  if set == :town { @read_town } else { @read_mine }
+}
+
+fn assessed_in(set: HotelSet) -> List<Assessment> {
+  if set == :town { @assessed_town } else { @assessed_mine }
 }
 
 // All the hotels of the set that this one is in.
-pub fn set_around(id: Str) -> List<Hotel> {
-  if set_of(id) == :town { town.all } else { collection.hotels }
-}
+pub fn hotels_beside(id: Str) -> List<Hotel> { hotels_in(set_of_hotel(id)) }
 
-// These two look in either set, so that a link to a hotel works whichever is chosen.
+// All the corrections of the set that this review is in.
+pub fn corrections_beside(review_id: Int) -> Corrections { corrections_in(set_of_review(review_id)) }
+
 pub fn read_hotel(id: Str) -> ReadHotel? {
-  (if set_of(id) == :town { @read_town } else { @read_mine }).first_where(it => it.hotel.id == id)
+  read_in(set_of_hotel(id)).first_where(it => it.hotel.id == id)
 }
 
 pub fn assessment(id: Str) -> Assessment? {
-  among = if set_of(id) == :town { @assessed_town } else { @assessed_mine }
-  among.first_where(it => it.hotel.id == id)
+  assessed_in(set_of_hotel(id)).first_where(it => it.hotel.id == id)
 }
 
-// The hotel that has this review, if the review still has that sentence.
-pub fn source_of(review: Review, sentence: Sentence) -> ReadHotel? {
-  among = if guestbooks.is_pasted(review.id) { @read_mine } else { @read_town }
-  among.first_where(hotel => hotel.reviews.any(it => {
-    (it.review.id, it.review.date, it.review.guest) == (review.id, review.date, review.guest)
-      and it.sentences.any(reading => reading.sentence == sentence)
-  }))
+// A review as it is now, and the hotel that has it.
+pub data FoundReview { review: Review, hotel_id: Text, hotel_name: Text }
+
+pub fn find_review(id: Int) -> FoundReview? {
+  for hotel in hotels_in(set_of_review(id)) {
+    if hotel.reviews.first_where(it => it.id == id) is some(review) {
+      return FoundReview { review, hotel_id: hotel.id, hotel_name: hotel.name }
+    }
+  }
+
+  none
 }
 
 pub fn members(group: Group) -> List<Assessment> {

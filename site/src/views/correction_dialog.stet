@@ -1,6 +1,5 @@
 // Where the traveler says what a sentence really means.
 import widgets/dialog
-import ../collection
 import ../correcting
 import ../rules/ballots { ReadHotel }
 import ../rules/corrections { Correction, Spot }
@@ -38,10 +37,10 @@ view Form(review: Review, reading: Reading) {
   live changes = Topic.all.filter_map(topic => change_to(topic))
 
   // Undo or another tab can take the sentence away while this is open.
-  live source = trip.source_of(review, reading.sentence)
+  live source = source_of(review, reading.sentence)
 
   fn current(topic: Topic) -> Stance {
-    ballots.quote(review.id, reading, topic, correcting.beside(review.id)).stance
+    ballots.quote(review.id, reading, topic, trip.corrections_beside(review.id)).stance
   }
 
   // Choosing what the reader found takes the correction away.
@@ -72,7 +71,7 @@ view Form(review: Review, reading: Reading) {
     <div class="preview" role="status">
       if @source is some(source) {
         for line in preview(source, review, @changes) { <p>{line}</p> }
-      } else if is_edited(review) {
+      } else if has_same_text(review) {
         <p>"This review's date or guest has changed. Cancel, and press “Misread?” again."</p>
       } else {
         <p>"This sentence has been deleted or replaced, so it can't be corrected."</p>
@@ -85,12 +84,16 @@ view Form(review: Review, reading: Reading) {
   </form>
 }
 
-// Whether a review that can't be found as it was is still there, under another date or guest.
-fn is_edited(review: Review) -> Bool {
-  collection.hotels.any(
-    hotel => hotel.reviews.any(it => it.id == review.id and it.text == review.text)
-  )
+// The hotel that has this review, if the review still has its date, its guest and that sentence.
+fn source_of(shown: Review, sentence: Sentence) -> ReadHotel? {
+  found = try trip.find_review(shown.id)
+  is_as_shown = found.review.date == shown.date
+    and found.review.guest == shown.guest
+    and sentences.find(found.review.text).has(sentence)
+  if is_as_shown { trip.read_hotel(found.hotel_id) } else { none }
 }
+
+fn has_same_text(shown: Review) -> Bool { trip.find_review(shown.id)?.review.text == shown.text }
 
 pub view Explanation(reading: Reading) {
   live opinions = reading.findings.filter(finding => finding.verdict != :named)
@@ -130,7 +133,7 @@ fn preview(source: ReadHotel, review: Review, changes: [Correction]) -> List<Tex
     return ["Pick a different meaning to see what it would change."]
   }
 
-  corrected = correcting.beside(review.id)
+  corrected = trip.corrections_beside(review.id)
   var proposed = copy corrected
   proposed.apply(changes)
   before = evidence.assess(source, corrected, trip.standard)

@@ -1,14 +1,10 @@
 // The screen that lists the traveler's corrections.
 import ../address
-import ../collection
 import ../correcting
 import ../rules/corrections { Correction, Spot }
-import ../rules/guestbooks
-import ../rules/hotels { Review }
 import ../rules/reader
 import ../rules/sentences { Sentence }
 import ../rules/stances { Stance }
-import ../rules/town
 import ../trip
 import ./quotes
 
@@ -68,22 +64,11 @@ view Row(spot: Spot, stance: Stance) {
 // How a sentence is read depends on what's beside it in its review.
 fn sentence_at(spot: Spot) -> Sentence {
   alone = Sentence { text: spot.sentence }
-  (_, review) = hotel_and_review(spot) else return alone
-  sentences.find(review.text).first_where(it => it.text == spot.sentence) else alone
+  found = trip.find_review(spot.review_id) else return alone
+  sentences.find(found.review.text).first_where(it => it.text == spot.sentence) else alone
 }
 
 fn source(spot: Spot) -> Text {
-  (hotel, review) = hotel_and_review(spot) else return "This review is no longer listed."
-  "{hotel} · {quotes.byline(review)}"
-}
-
-fn hotel_and_review(spot: Spot) -> (Text, Review)? {
-  among = if guestbooks.is_pasted(spot.review_id) { collection.hotels } else { town.all }
-  for hotel in among {
-    if hotel.reviews.first_where(it => it.id == spot.review_id) is some(review) {
-      return (hotel.name, review)
-    }
-  }
-
-  none
+  found = trip.find_review(spot.review_id) else return "This review is no longer listed."
+  "{found.hotel_name} · {quotes.byline(found.review)}"
 }

@@ -1,7 +1,6 @@
 // Guests' own words, with the phrases that were read marked in them.
 import icons { Icon }
 import locale
-import ../correcting
 import ../rules/ballots { Quote }
 import ../rules/evidence { Evidence, Excerpt, Side }
 import ../rules/highlights
@@ -26,7 +25,7 @@ pub view Sentence(review: Review, reading: Reading, about: List<Topic>) {
   live corrected = about.filter(topic => quote_on(topic).is_corrected)
 
   fn quote_on(topic: Topic) -> Quote {
-    ballots.quote(review.id, reading, topic, correcting.beside(review.id))
+    ballots.quote(review.id, reading, topic, trip.corrections_beside(review.id))
   }
 
   <p class="sentence">

@@ -44,7 +44,7 @@ fn Scale.position(self, date: Date) -> F64 {
 }
 
 pub view Timeline(hotel: Hotel, evidence: Evidence) {
-  live whole_scale = scale_of(trip.set_around(hotel.id))
+  live whole_scale = scale_of(trip.hotels_beside(hotel.id))
 
   scale = @whole_scale else return
   has_year = scale.ticks.any(date => date.month == 1)
