@@ -31,7 +31,7 @@ pub fn add_hotel(listing: Listing) {
 }
 
 pub fn edit_hotel(number: Int, listing: Listing) {
-  save(:edit_hotel(number, listing), "Changed {listing.name}.")
+  save(:edit_hotel(number, listing), _ => :with_undo("Changed {listing.name}."))
 }
 
 pub action delete_hotel(number: Int, hotel: Hotel) {
@@ -55,52 +55,50 @@ pub action delete_hotel(number: Int, hotel: Hotel) {
 }
 
 pub fn paste(number: Int, text: Str) {
-  before = copy trip.hotels
-  step = write(:paste(number, text))
-  message = reports.with_moves(wording.pasted(step.counts), before, :mine)
+  save(:paste(number, text), step => {
+    what = wording.pasted(step.counts)
 
-  // If all were skipped there's nothing to undo, and the last change still can be.
-  if step.counts.added + step.counts.replaced == 0 {
-    toasts.show(message)
-  } else {
-    reports.offer_undo(message, :in_collection(step))
-  }
+    // If all were skipped there's nothing to undo, and the last change still can be.
+    if step.counts.added + step.counts.replaced == 0 { :plain(what) } else { :with_undo(what) }
+  })
 }
 
 pub fn edit_review(wanted: ReviewEdit) {
-  before = copy trip.hotels
-  step = write(:edit_review(wanted))
-
   // Another tab may have made the same change, which leaves nothing to undo here.
-  if step.after == step.before { return }
+  save(:edit_review(wanted), step => {
+    if step.after == step.before { :silent } else { :with_undo(described(wanted, step.after)) }
+  })
+}
 
-  book = step.after.guestbook
-  signature = book.signature_of(wanted.shown.id) else panic("an edit loses no review")
-  moved = if wanted.hotel is some(to) {
-    ", and moved it to {step.after.hotels[to].name}"
-  } else {
-    ""
-  }
-
-  what = "Changed {book.reviews[signature].guest}'s review{moved}."
-  reports.offer_undo(reports.with_moves(what, before, :mine), :in_collection(step))
+fn described(wanted: ReviewEdit, after: Collection) -> Text {
+  signature = after.guestbook.signature_of(wanted.shown.id) else panic("an edit loses no review")
+  moved = if wanted.hotel is some(to) { ", and moved it to {after.hotels[to].name}" } else { "" }
+  "Changed {after.guestbook.reviews[signature].guest}'s review{moved}."
 }
 
 pub fn delete_review(review: Review) {
-  save(:delete_review(review.id), "Deleted {review.guest}'s review.") catch why {
+  save(:delete_review(review.id), _ => :with_undo("Deleted {review.guest}'s review.")) catch why {
     reports.refuse(why)
   }
 }
 
 pub fn correct(review_id: Int, changes: List<Correction>, what: Str) {
-  shown = @saved.value.guestbook.signature_of(review_id) else return reports.refuse(:gone)
-  save(:correct(shown, changes), what) catch why { reports.refuse(why) }
+  shown = @saved.value.guestbook.signature_of(review_id) else return reports.refuse(:target_gone)
+  save(:correct(shown, changes), _ => :with_undo(what)) catch why { reports.refuse(why) }
 }
 
-fn save(change: Change, what: Str) {
+// What the traveler is told of a change. Any moves between groups are added to the text.
+type Report = with_undo(Text) | plain(Text) | silent
+
+fn save(change: Change, report_of: fn(Step) -> Report) {
   before = copy trip.hotels
   step = write(change)
-  reports.offer_undo(reports.with_moves(what, before, :mine), :in_collection(step))
+  match report_of(step) {
+    :with_undo(what) =>
+      reports.offer_undo(reports.with_moves(what, before, :mine), :in_collection(step))
+    :plain(what) => toasts.show(reports.with_moves(what, before, :mine))
+    :silent => {}
+  }
 }
 
 // These two work on the newest saved collection, which this tab may not have heard of yet.

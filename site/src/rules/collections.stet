@@ -99,15 +99,16 @@ pub type Change =
   | delete_review(Int)
   | correct(review: Signature, changes: List<Correction>)
 
-// What a change names may be `gone` if another tab has deleted it.
+// What a change names may have gone, through Undo or another tab. An edit of a review names both a
+// review and a hotel, so its refusals say which. Every other change has `target_gone`.
 pub type Refusal =
   | too_many_hotels
   | name_taken
-  | gone
+  | target_gone
   | faulty_paste(line: Int, fault: Fault)
   | too_many_reviews(line: Int)
-  | review_gone
-  | hotel_gone
+  | edited_review_gone
+  | destination_gone  // That's the hotel that the edit would move its review to.
   | signature_taken
 
 // What a paste did with its reviews.
@@ -184,12 +185,12 @@ pub fn Collection.apply(edit self, change: Change) -> Step {
     :delete_hotel(number) => after.delete_hotel(number)
     :paste(number, text) => counts = after.paste(number, text)
     :edit_review(wanted) => after.edit_review(wanted)
-    :delete_review(id) => if not after.guestbook.delete(id) { fail Refusal.gone }
+    :delete_review(id) => if not after.guestbook.delete(id) { fail Refusal.target_gone }
     :correct(review, changes) => {
       // The ids start again if what was saved is lost, and a tab may not have heard of that.
       id = after.guestbook.reviews.get(review)?.id
-      if changes.any(it => id != it.spot.review_id) { fail Refusal.gone }
-      if not after.guestbook.correct(changes) { fail Refusal.gone }
+      if changes.any(it => id != it.spot.review_id) { fail Refusal.target_gone }
+      if not after.guestbook.correct(changes) { fail Refusal.target_gone }
     }
   }
 
@@ -214,7 +215,7 @@ fn Collection.edit_hotel(edit self, number: Int, listing: Listing) {
     other == number or @hotels.get(other) == (old @hotels).get(other)
   }
 
-  if not @hotels.has(number) { fail Refusal.gone }
+  if not @hotels.has(number) { fail Refusal.target_gone }
   if @has_name(listing.name, apart_from: number) { fail Refusal.name_taken }
   @hotels[number] = listing
 }
@@ -229,7 +230,7 @@ fn Collection.delete_hotel(edit self, number: Int) {
     other == number or @hotels.get(other) == (old @hotels).get(other)
   }
 
-  if not @hotels.has(number) { fail Refusal.gone }
+  if not @hotels.has(number) { fail Refusal.target_gone }
   @guestbook.delete_hotel(number)
   @hotels.retain((other, _) => other != number)
 }
@@ -244,7 +245,7 @@ fn Collection.paste(edit self, number: Int, text: Str) -> Counts {
       and every part in parts { part.content is :review(_) }
   }
 
-  if not @hotels.has(number) { fail Refusal.gone }
+  if not @hotels.has(number) { fail Refusal.target_gone }
 
   var counts = Counts {}
   for part in pastes.split(text) {
@@ -263,12 +264,12 @@ fn Collection.paste(edit self, number: Int, text: Str) -> Counts {
 }
 
 fn Collection.edit_review(edit self, wanted: ReviewEdit) {
-  from = @guestbook.signature_of(wanted.shown.id) else fail Refusal.review_gone
+  from = @guestbook.signature_of(wanted.shown.id) else fail Refusal.edited_review_gone
   review = @guestbook.reviews[from]
-  if not wanted.is_for(review) { fail Refusal.review_gone }
+  if not wanted.is_for(review) { fail Refusal.edited_review_gone }
 
   hotel = wanted.hotel else from.hotel
-  if not @hotels.has(hotel) { fail Refusal.hotel_gone }
+  if not @hotels.has(hotel) { fail Refusal.destination_gone }
 
   (date, guest) = (wanted.date else review.date, wanted.guest else review.guest)
   if not @guestbook.refile(from, hotel, date, guest) { fail Refusal.signature_taken }

@@ -44,8 +44,8 @@ test "a hotel that was undone can't be taken for the next one" {
   step = mine.apply(:add_hotel(listing("Abbey")))
   expect mine.undo(step)
   _ = mine.apply(:add_hotel(listing("Bell")))
-  expect mine.apply(:edit_hotel(1, listing("Abbey"))) fails Refusal.gone
-  expect mine.apply(:delete_hotel(1)) fails Refusal.gone
+  expect mine.apply(:edit_hotel(1, listing("Abbey"))) fails Refusal.target_gone
+  expect mine.apply(:delete_hotel(1)) fails Refusal.target_gone
   expect not mine.undo(step) and described(mine) == ["my-2 Bell 100"]
 }
 
@@ -56,7 +56,7 @@ test "a paste is refused whole, at its first faulty line, whatever the fault" {
   (zoe, sam, faulty) = ("2026-12-01 Zoe\nQuiet.\n", "2026-12-01 Sam\nLoud.\n", "2026-02-30 Al\n")
   expect mine.apply(:paste(2, zoe + faulty + sam)) fails Refusal.faulty_paste(3, :impossible_date)
   expect mine.apply(:paste(2, zoe + sam + faulty)) fails Refusal.too_many_reviews(3)
-  expect mine.apply(:paste(3, zoe)) fails Refusal.gone
+  expect mine.apply(:paste(3, zoe)) fails Refusal.target_gone
   expect mine == before
   expect mine.apply(:paste(2, zoe + zoe)).counts == Counts { added: 1, skipped: 1 }
 }
@@ -109,11 +109,14 @@ test "an edit is refused if its hotel or its review has gone, even if that was p
   var mine = with_three_reviews()
   shown = listed(mine, 1)[0]
   _ = mine.apply(:delete_hotel(2))
-  expect mine.apply(:edit_review(ReviewEdit { shown, hotel: 2 })) fails Refusal.hotel_gone
+  expect mine.apply(:edit_review(ReviewEdit { shown, hotel: 2 })) fails Refusal.destination_gone
 
   _ = mine.apply(:delete_review(shown.id))
   _ = mine.apply(:paste(1, "2026-06-02 Bo\nLoud."))
-  expect mine.apply(:edit_review(ReviewEdit { shown, guest: "Bob" })) fails Refusal.review_gone
+  expect mine.apply(:edit_review(ReviewEdit {
+    shown,
+    guest: "Bob",
+  })) fails Refusal.edited_review_gone
 }
 
 test "an edit doesn't land on a review that took its id after what was saved was lost" {
@@ -121,7 +124,10 @@ test "an edit doesn't land on a review that took its id after what was saved was
   var afresh = with_hotels(["Crown"])
   _ = afresh.apply(:paste(1, "2026-06-01 Di\nLumpy."))
   expect listed(afresh, 1)[0].id == shown.id
-  expect afresh.apply(:edit_review(ReviewEdit { shown, guest: "Al" })) fails Refusal.review_gone
+  expect afresh.apply(:edit_review(ReviewEdit {
+    shown,
+    guest: "Al",
+  })) fails Refusal.edited_review_gone
 }
 
 // With so few of each, random moves often name the same review.

@@ -85,14 +85,14 @@ pub fn refusal(why: Refusal) -> Text {
   match why {
     :too_many_hotels => "You can't have more than {most_hotels} hotels. Delete one to make room."
     :name_taken => "You already have a hotel with that name."
-    :gone => "That's no longer there. It may have been changed in another tab."
+    :target_gone => "That's no longer there. It may have been changed in another tab."
     :faulty_paste(line, fault) => refused_at(line, described(fault))
     :too_many_reviews(line) => refused_at(
       line,
       "this review would take your hotels past {most_reviews.with_commas()} reviews in all",
     )
-    :review_gone => "This review is no longer there. It may have been deleted in another tab."
-    :hotel_gone => "That hotel is no longer there. It may have been deleted in another tab."
+    :edited_review_gone => "This review is no longer there. It may have been deleted in another tab."
+    :destination_gone => "That hotel is no longer there. It may have been deleted in another tab."
     :signature_taken => "That hotel already has a review by that guest on that date. Delete one of the two, or tell the guests apart, as with an initial."
   }
 }
