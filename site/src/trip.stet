@@ -79,7 +79,9 @@ fn assessed_in(set: HotelSet) -> List<Assessment> {
 pub fn hotels_beside(id: Str) -> List<Hotel> { hotels_in(set_of_hotel(id)) }
 
 // All the corrections of the set that this review is in.
-pub fn corrections_beside(review_id: Int) -> Corrections { corrections_in(set_of_review(review_id)) }
+pub fn corrections_beside(review_id: Int) -> Corrections {
+  corrections_in(set_of_review(review_id))
+}
 
 pub fn read_hotel(id: Str) -> ReadHotel? {
   read_in(set_of_hotel(id)).first_where(it => it.hotel.id == id)

@@ -90,7 +90,8 @@ fn ballot_of(source: ReadReview, hotel: Hotel, topic: Topic, corrections: Correc
 fn sum_up(quotes: [Quote]) -> Stance { stances.combine(quotes.map(it => it.stance)) }
 
 fn vote_of(review_id: Int, sentences: [Reading], topic: Topic, corrections: Corrections) -> Stance {
-  // It only praises if the traveler said so, or a sentence has praise that no negative touches.
+  // It only praises if the traveler said so, or a sentence has praise that no negative, wish or
+  // question touches.
   claim if result.praises() {
     any reading in sentences {
       if corrections.stances.get(Spot { review_id, sentence: reading.sentence.text, topic })
@@ -162,8 +163,8 @@ pub proof fn denied_praise_is_never_outvoted(
   }
 }
 
-// Whether some sentence was corrected to praise, or else has praise that no negative or question
-// touches.
+// Whether some sentence was corrected to praise, or else has praise that no negative, wish or
+// question touches.
 spec fn has_true_praise(
   review: Review,
   index: Index,

@@ -2,12 +2,14 @@
 import unicode
 
 // Text that's copied from a web page can have spaces with no width in it. These are the
-// characters that `is_blank` takes, so a blank line has nothing else.
+// characters that Stet's `Str.is_blank` takes, since that finds the blank lines between paragraphs,
+// and the two have to agree. That leaves out direction marks, which names.stet and form_text.stet
+// drop, so inside a review one is read as a symbol.
 pub fn is_space(c: Char) -> Bool {
   c.is_space() or c is '\u{200b}'..='\u{200d}' | '\u{2060}' | '\u{feff}'
 }
 
-pub fn trim(text: Str) -> Str { unicode.trim_where(text, is_space) }
+pub fn trim_spaces(text: Str) -> Str { unicode.trim_where(text, is_space) }
 
 pub fn first(text: Str) -> Char? {
   var rest = text

@@ -1,6 +1,7 @@
 // What the traveler says about a hotel of their own, and the form that it's typed in.
 import json { Json }
 import time { Date }
+import ./form_text
 import ./hotels { Renovation }
 import ./names { Name }
 import ./topics { Topic }
@@ -33,20 +34,20 @@ pub fn Form.of(listing: Listing) -> Form {
 }
 
 pub fn Form.listing(self) -> Listing {
-  name = names.trim(@name)
+  name = form_text.trim(@name)
   if name.is_empty() { fail Mistake.no_name }
 
   Listing {
     name: Name.of(name) else fail Mistake.long_name,
-    price: read_price(names.trim(@price)) else fail Mistake.bad_price,
-    area: names.trim(@area),
+    price: read_price(form_text.trim(@price)) else fail Mistake.bad_price,
+    area: form_text.trim(@area),
     renovation: if @is_renovated { @renovation() } else { none },
   }
 }
 
 fn Form.renovation(self) -> Renovation {
   finished = @finished else fail Mistake.no_date
-  work = names.trim(@work)
+  work = form_text.trim(@work)
   if work.is_empty() { fail Mistake.no_work }
   topics = Topic.all.filter(topic => @topics.has(topic))
   if topics.is_empty() { fail Mistake.no_topic }

@@ -7,13 +7,12 @@ pub type Name = Text where 1 <= it.char_count() <= longest
 
 // Two names are the same if they have the same key, which ignores case and spacing.
 pub fn key(name: Str) -> Text {
-  unicode.name_key(unicode.split_where(name, is_blank).join(""))
+  unicode.name_key(unicode.split_where(name, is_ignored).join(""))
 }
 
-pub fn trim(text: Str) -> Str { unicode.trim_where(text, is_blank) }
-
-// Text that's copied from a web page can have invisible spaces and direction marks in it.
-fn is_blank(c: Char) -> Bool {
+// These are the spaces and direction marks that `form_text.trim` takes. They're spelled out here
+// since keys are saved, and reviews would no longer load if a name's key changed.
+fn is_ignored(c: Char) -> Bool {
   c.is_space() or c is '\u{200b}'..='\u{200f}' | '\u{2060}' | '\u{feff}'
 }
 

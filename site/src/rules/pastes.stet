@@ -1,5 +1,6 @@
 // Cuts pasted text into reviews, each of which starts with a line such as "2026-11-03 Maria".
 import time { Date }
+import ./form_text
 import ./names { Name }
 
 pub const longest_text = 4000
@@ -21,13 +22,13 @@ pub fn split(paste: Str) -> List<Part> {
 
   var parts = List<Part>()
   before_first = lines[..starts.first() else lines.size]
-  if before_first.find_where(line => not names.trim(line).is_empty()) is some(at) {
+  if before_first.find_where(line => not form_text.trim(line).is_empty()) is some(at) {
     parts.push(Part { line: at + 1, content: :faulty(:text_before_date) })
   }
 
   for nth, start in starts {
     end = starts.get(nth + 1) else lines.size
-    content = read_review(names.trim(lines[start]), lines[start + 1..end].join("\n"))
+    content = read_review(form_text.trim(lines[start]), lines[start + 1..end].join("\n"))
     parts.push(Part { line: start + 1, content })
   }
 
@@ -38,7 +39,7 @@ const date_size = "2026-11-03".size
 
 // This goes by shape alone, so that February 30 is refused and not taken for text.
 fn begins_with_date(line: Str) -> Bool {
-  shape = names.trim(line).bytes
+  shape = form_text.trim(line).bytes
     .first_items(date_size + 1)
     .map(byte => if byte.is_digit() { u8('0') } else { byte })
   shape.starts_with("0000-00-00") and not shape.starts_with("0000-00-000")
@@ -47,11 +48,11 @@ fn begins_with_date(line: Str) -> Bool {
 fn read_review(heading: Str, body: Str) -> Content {
   date = Date.parse(heading[..date_size]) else return :faulty(:impossible_date)
 
-  name = names.trim(heading[date_size..])
+  name = form_text.trim(heading[date_size..])
   if name.is_empty() { return :faulty(:no_name) }
   guest = Name.of(name) else return :faulty(:long_name)
 
-  written = names.trim(body)
+  written = form_text.trim(body)
   if written.is_empty() { return :faulty(:no_text) }
   text = ReviewText.of(written) else return :faulty(:long_text)
 

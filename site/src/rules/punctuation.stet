@@ -23,7 +23,7 @@ pub type Mark =
 // `before` is the words that come before the character at `at`.
 pub fn mark_at(sentence: Str, at: Size, before: [Word]) -> Mark {
   if sentence[at] == '.' and before.last() is some(last) and last.to == at {
-    match dot_after(last.key, characters.trim(sentence[at + 1..])) {
+    match dot_after(last.key, characters.trim_spaces(sentence[at + 1..])) {
       some(:number) => if not is_answer(before) { return :number_dot }
       some(:abbreviation) => return :idle
       none => {}

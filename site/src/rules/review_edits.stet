@@ -1,5 +1,6 @@
 // A change to a pasted review's hotel, date or guest, and the form that it's typed in.
 import time { Date }
+import ./form_text
 import ./hotels { Review }
 import ./names { Name }
 
@@ -27,11 +28,11 @@ pub fn Form.of(review: Review, hotel: Int) -> Form {
 
 // What the form changes of a review that it was filled in from. This is none if that's nothing.
 pub fn Form.changes(self, shown: Review, shown_hotel: Int) -> ReviewEdit? {
-  written = names.trim(@date)
+  written = form_text.trim(@date)
   if written.is_empty() { fail Mistake.no_date }
   date = Date.parse(written) else fail Mistake.bad_date
 
-  name = names.trim(@guest)
+  name = form_text.trim(@guest)
   if name.is_empty() { fail Mistake.no_name }
   guest = Name.of(name) else fail Mistake.long_name
 

@@ -62,7 +62,7 @@ fn cut_at_stops(line: Str) -> List<Piece> {
 
 // The gap is empty after a stop that's only read as if a space followed it.
 fn cut_at_spaces(line: Str) -> List<Piece> {
-  var found = List<Piece>(), rest = characters.trim(line)
+  var found = List<Piece>(), rest = characters.trim_spaces(line)
   while not rest.is_empty() {
     (gap, from_run) = unicode.split_prefix_where(rest, characters.is_space)
     (run, after) = unicode.split_prefix_where(from_run, c => not characters.is_space(c))

@@ -77,7 +77,7 @@ fn add_word(edit found: List<Word>, sentence: Str, key: Str, from: Size, to: Siz
     key: if is_bare_least(found, key) { "the least" } else { key },
     from,
     to,
-    is_set_off: gap != "-" and not characters.trim(gap).is_empty(),
+    is_set_off: gap != "-" and not characters.trim_spaces(gap).is_empty(),
     is_wrapped: sentence[from..to].has('\n'),
   })
 }

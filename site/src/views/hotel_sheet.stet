@@ -12,7 +12,7 @@ import ../rules/topics { Topic }
 import ../trip
 import ./hotel_card { Nameplate, Particulars }
 import ./my_hotels { HotelButtons }
-import ./quotes { BothSides, Quotes, Sentence }
+import ./quotes { BothSides, CorrectableSentence, Quotes }
 import ./review_form
 import ./score { Score }
 import ./timeline { Timeline }
@@ -92,7 +92,7 @@ view Reviews(hotel_id: Str) {
           <h4>{quotes.byline(it.review)}</h4>
         }
         for at, reading in it.sentences key at {
-          <Sentence review={it.review} reading={reading} about={Topic.all.list()}/>
+          <CorrectableSentence review={it.review} reading={reading} about={Topic.all.list()}/>
         }
       </li>
     }

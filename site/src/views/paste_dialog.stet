@@ -3,7 +3,7 @@ import unicode
 import widgets/dialog
 import ../collection
 import ../rules/collections { Refusal }
-import ../rules/names
+import ../rules/form_text
 import ./wording
 
 // It stays open if another tab deletes the hotel, so that the text isn't lost.
@@ -54,7 +54,7 @@ view Box(target: Target) {
     if @problem is some(why) { <p class="alert danger" role="alert">{why}</p> }
     <footer>
       <button type="button" on.click={@opened = none}>"Cancel"</button>
-      <button class="primary" disabled={names.trim(@text).is_empty()}>"Add reviews"</button>
+      <button class="primary" disabled={form_text.trim(@text).is_empty()}>"Add reviews"</button>
     </footer>
   </form>
 }
@@ -63,7 +63,7 @@ view Box(target: Target) {
 fn quoted_line(refusal: Refusal, text: Str) -> Text {
   match refusal {
     :faulty_paste(line, _) | :too_many_reviews(line) =>
-      " Look for “{unicode.truncate(names.trim(text.lines()[line - 1]), 50)}”."
+      " Look for “{unicode.truncate(form_text.trim(text.lines()[line - 1]), 50)}”."
     else => ""
   }
 }

@@ -21,7 +21,7 @@ pub view Marked(reading: Reading, about: List<Topic>) {
 }
 
 // A sentence with its button. A correction shows in place of the marks that it overrules.
-pub view Sentence(review: Review, reading: Reading, about: List<Topic>) {
+pub view CorrectableSentence(review: Review, reading: Reading, about: List<Topic>) {
   live corrected = about.filter(topic => quote_on(topic).is_corrected)
 
   fn quote_on(topic: Topic) -> Quote {
@@ -83,7 +83,7 @@ view Quotation(excerpt: Excerpt, topic: Topic) {
   <figure class.outdated={ballot.is_outdated}>
     <blockquote>
       for at, quote in excerpt.quotes key at {
-        <Sentence review={ballot.review} reading={quote.reading} about={[topic]}/>
+        <CorrectableSentence review={ballot.review} reading={quote.reading} about={[topic]}/>
       }
     </blockquote>
     <figcaption>{([byline(ballot.review)] + notes(excerpt)).join(" · ")}</figcaption>

@@ -91,7 +91,8 @@ pub fn refusal(why: Refusal) -> Text {
       line,
       "this review would take your hotels past {most_reviews.with_commas()} reviews in all",
     )
-    :edited_review_gone => "This review is no longer there. It may have been deleted in another tab."
+    :edited_review_gone =>
+      "This review is no longer there. It may have been deleted in another tab."
     :destination_gone => "That hotel is no longer there. It may have been deleted in another tab."
     :signature_taken => "That hotel already has a review by that guest on that date. Delete one of the two, or tell the guests apart, as with an initial."
   }
