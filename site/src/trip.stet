@@ -48,7 +48,7 @@ live assessed_town = @read_town.map(hotel => evidence.assess(hotel, notebook.cor
 live assessed_mine =
   @read_mine.map(hotel => evidence.assess(hotel, collection.corrected, @standard))
 
-pub live hotels = assessed_in(@chosen_set)
+pub live hotels = if @chosen_set == :town { @assessed_town } else { @assessed_mine }
 
 // An id says which set it's from, so a link or a correction works whichever set is chosen.
 fn set_of_hotel(id: Str) -> HotelSet {
@@ -59,43 +59,33 @@ pub fn set_of_review(id: Int) -> HotelSet {
   if guestbooks.is_pasted(id) { :mine } else { :town }
 }
 
-fn hotels_in(set: HotelSet) -> List<Hotel> {
-  if set == :town { town.all } else { collection.hotels }
-}
-
-fn corrections_in(set: HotelSet) -> Corrections {
-  if set == :town { notebook.corrected } else { collection.corrected }
-}
-
-fn read_in(set: HotelSet) -> List<ReadHotel> {
-  if set == :town { @read_town } else { @read_mine }
-}
-
-fn assessed_in(set: HotelSet) -> List<Assessment> {
-  if set == :town { @assessed_town } else { @assessed_mine }
-}
-
 // All the hotels of the set that this one is in.
-pub fn hotels_beside(id: Str) -> List<Hotel> { hotels_in(set_of_hotel(id)) }
+pub fn hotels_beside(id: Str) -> List<Hotel> {
+  if set_of_hotel(id) == :town { town.all } else { collection.hotels }
+}
 
 // All the corrections of the set that this review is in.
 pub fn corrections_beside(review_id: Int) -> Corrections {
-  corrections_in(set_of_review(review_id))
+  if set_of_review(review_id) == :town { notebook.corrected } else { collection.corrected }
 }
 
+// This and the two below each pick their own list, since a helper that returned one would copy it.
 pub fn read_hotel(id: Str) -> ReadHotel? {
-  read_in(set_of_hotel(id)).first_where(it => it.hotel.id == id)
+  among = if set_of_hotel(id) == :town { @read_town } else { @read_mine }
+  among.first_where(it => it.hotel.id == id)
 }
 
 pub fn assessment(id: Str) -> Assessment? {
-  assessed_in(set_of_hotel(id)).first_where(it => it.hotel.id == id)
+  among = if set_of_hotel(id) == :town { @assessed_town } else { @assessed_mine }
+  among.first_where(it => it.hotel.id == id)
 }
 
 // A review as it is now, and the hotel that has it.
 pub data FoundReview { review: Review, hotel_id: Text, hotel_name: Text }
 
 pub fn find_review(id: Int) -> FoundReview? {
-  for hotel in hotels_in(set_of_review(id)) {
+  among = if set_of_review(id) == :town { town.all } else { collection.hotels }
+  for hotel in among {
     if hotel.reviews.first_where(it => it.id == id) is some(review) {
       return FoundReview { review, hotel_id: hotel.id, hotel_name: hotel.name }
     }
