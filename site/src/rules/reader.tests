@@ -223,9 +223,29 @@ test "any text can be read" (pieces: List<u8>, noise: Text) {
 }
 
 test "the misreadings that README.md admits to are real" {
-  expect votes("Quiet it was not… just awful.") == "noise praise"
-  expect votes("Everything was perfect apart from the Wi-Fi.") == "wifi praise"
-  expect votes("Is there no Wi-Fi?") == "wifi complaint"
+  expect votes("The shower needs work.") == "showers praise"
+  expect votes("The Wi-Fi refused to work.") == "wifi praise"
+  expect votes("Clean: 1/10") == "cleanliness praise"
   expect votes("The room was dust-free.") == "cleanliness complaint"
+  expect votes("The room was free of noise.") == "noise complaint"
+  expect votes("We came in spring.") == "beds complaint"
+  expect votes("The bed and the shower were great.") == "showers praise"
+  expect votes("Everything was perfect apart from the Wi-Fi.") == "wifi praise"
+  expect votes("Quiet it was not… just awful.") == "noise praise"
+  expect votes("Not even Prof. Lee found it quiet.") == "noise praise"
+  expect votes("Without earplugs, sleep is impossible.") == "noise praise"
+  expect votes("No view, the garden offers silence.") == ""
+  expect votes("Couldn't have been quieter.") == "noise complaint"
+  expect votes("Quiet to say the least.") == "noise complaint"
+  expect votes("No-frills quiet hotel.") == "noise complaint"
+  expect votes("No\nnoise.") == "noise complaint"
+  expect votes("Cons: none\nPros: very quiet") == "noise complaint"
+  expect votes("Noise is not a problem.") == "noise complaint"
+  expect votes("We were told it was quiet.") == "noise praise"
+  expect votes("I was afraid it might be noisy.") == "noise complaint"
+  expect votes("Is there no Wi-Fi?") == "wifi complaint"
+  expect votes("We feared noise and thin walls.") == "noise complaint"
   expect votes("Was it noisy? No, it was quiet.") == ""
+  expect votes("As we feared it was never quiet. Peaceful garden.") == "noise praise"
+  expect votes("the bar was loud. would i go back? no.") == ""
 }

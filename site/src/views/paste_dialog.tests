@@ -4,6 +4,29 @@ import ../reading_back { listed, refusals, summaries }
 
 with test_tabs
 
+test "README.md's example runs as it's shown" {
+  reviews = """
+    2026-11-03 Maria
+    Very quiet room, but a lumpy bed.
+    2026-10-12 Tom
+    We never heard any noise. The mattress sagged.
+    2026-09-20 Aiko
+    Silent all night, and a comfy bed.
+    2026-03-05 Ben
+    It was never quiet.
+    """
+  tab = open_harbor_view(reviews: reviews)
+  expect tab.is_visible(
+    "4 reviews added, 0 replaced, 0 skipped. Harbor View joined your shortlist."
+  )
+  expect tab.is_checked("Quiet nights") and listed(tab, "kept") == ["Harbor View"]
+  expect summaries(tab, "my-1") == ["75% in favor: 3 for, 1 against"]
+
+  tab.click("A good bed")
+  expect listed(tab, "rejected") == ["Harbor View"]
+  expect summaries(tab, "my-1")[1] == "33% in favor: 1 for, 2 against"
+}
+
 test "pasted reviews vote, and only in my hotels" {
   tab = open_harbor_view()
   expect tab.is_visible(
